@@ -1,0 +1,114 @@
+// Lays out a new town from a seed. Junctions are scattered over the dry land, and two are joined if
+// no third lies between them, which gives the uneven blocks of a town that nobody planned.
+import math { tau }
+import random { Rng }
+import shading { Vec2, direction, mix, smoothstep, vec2 }
+import ./geography
+import ./streets { Junction, JunctionId, Lane, LaneKind, Streets }
+
+const spacing: F32 = 76
+const longest_lane: F32 = 185
+
+// How far up the valley each bridge is.
+const bridges: [F32; _] = [330, 790, 1210]
+
+// A workplace needs this much room on every side of its middle.
+pub const plot_radius: F32 = 33
+
+pub fn lay_out(seed: Int) -> Streets {
+  var rng = random.new(seed), plan = Streets {}
+  add_harbor(edit plan)
+  for along in bridges { add_bridge(edit plan, along) }
+  scatter_junctions(edit plan, edit rng)
+  join_neighbors(edit plan, edit rng)
+  for id in 0..plan.junctions.size { plan.junctions[id].plot = plot_beside(plan, id) }
+  plan
+}
+
+fn add_junction(edit plan: Streets, at: Vec2) -> JunctionId {
+  plan.junctions.push(Junction { at })
+  plan.junctions.size - 1
+}
+
+fn straight(plan: Streets, kind: LaneKind, from: JunctionId, to: JunctionId, width: F32) -> Lane {
+  Lane { kind, from, to, start: plan.junctions[from].at, end: plan.junctions[to].at, width }
+}
+
+// The pier, and the streets that fan out from its foot.
+fn add_harbor(edit plan: Streets) {
+  berth = add_junction(edit plan, geography.berth)
+  quay = add_junction(edit plan, geography.quay)
+  plan.add_lane(straight(plan, :pier, berth, quay, 40))
+  for degrees in [-84, -29, 27, 86] {
+    end = add_junction(edit plan, geography.quay + direction(F32(degrees).to_radians()) * 108)
+    plan.add_lane(Lane { ..straight(plan, :alley, quay, end, 26), bend: 0.04 })
+  }
+}
+
+fn add_bridge(edit plan: Streets, along: F32) {
+  middle = geography.river_at(along)
+  across = (geography.river_at(along + 1) - middle).normalize_or_zero().perpendicular()
+  reach = across * (geography.river_half_width + 30)
+  near = add_junction(edit plan, middle - reach)
+  far = add_junction(edit plan, middle + reach)
+  plan.add_lane(straight(plan, :bridge, near, far, 23))
+}
+
+fn scatter_junctions(edit plan: Streets, edit rng: Rng) {
+  for _ in 0..2500 {
+    (x, y) = rng.float32_pair()
+    at = vec2(x, y) * geography.extent
+    if geography.from_water(at) < 28 or geography.from_country(at) < 0 { continue }
+    if plan.junctions.any(other => (other.at - at).length() < spacing) { continue }
+    _ = add_junction(edit plan, at)
+  }
+}
+
+fn join_neighbors(edit plan: Streets, edit rng: Rng) {
+  for to in 0..plan.junctions.size {
+    for from in streets.berth + 1..to {
+      if not are_neighbors(plan, from, to) { continue }
+      lane = crooked(straight(plan, :alley, from, to, 0), edit rng)
+      if is_dry(lane) { plan.add_lane(lane) }
+    }
+  }
+}
+
+fn are_neighbors(plan: Streets, from: JunctionId, to: JunctionId) -> Bool {
+  (start, end) = (plan.junctions[from].at, plan.junctions[to].at)
+  apart = (end - start).length()
+  if apart > longest_lane or plan.junctions[from].exits.any(way => way.to == to) { return false }
+  not plan.junctions.any(third => {
+    (to_start, to_end) = (start - third.at, end - third.at)
+    to_start.dot(to_end) < 0 or max(to_start.length(), to_end.length()) < apart * 0.96
+  })
+}
+
+// Lanes are broad near the harbor, and dwindle to alleys at the back of the town.
+fn crooked(lane: Lane, edit rng: Rng) -> Lane {
+  (bend, kink) = rng.float32_pair()
+  remoteness = smoothstep(100, 900, (lane.start - geography.quay).length())
+  width = mix(22, 15, remoteness) + F32(rng.float()) * 4
+  Lane { ..lane, width, bend: (bend - 0.5) * 0.22, kink: (kink - 0.5) * 0.13 }
+}
+
+fn is_dry(lane: Lane) -> Bool {
+  for piece in 0..=streets.pieces_per_lane {
+    if geography.from_water(lane.joint(piece)) < lane.width / 2 + 2 { return false }
+  }
+
+  true
+}
+
+// The roomiest spot that's a few steps from a junction, if it's roomy enough.
+fn plot_beside(plan: Streets, id: JunctionId) -> Vec2? {
+  junction = plan.junctions[id]
+  if junction.exits.is_empty() { return none }
+  spots = List.filled_by(16, k => junction.at + direction(F32(k) * tau / 16) * 54)
+  best = try spots.max_by(spot => room_at(plan, spot))
+  if room_at(plan, best) >= plot_radius { best } else { none }
+}
+
+fn room_at(plan: Streets, at: Vec2) -> F32 {
+  min(plan.clearance(at, 50), min(geography.from_water(at), geography.from_country(at) + 45))
+}
