@@ -1,0 +1,156 @@
+// The town as it stands today: its streets, and everything in them that the viewer can change.
+import shading { Vec2, vec2 }
+import ./layout
+import ./routes
+import ./streets { JunctionId, LaneId, Streets, Way }
+
+// `site` is roughly where each workplace stands in a new town.
+pub table Workplace | title: Str    | site: Vec2 {
+  bakery            | "Bakery"      | vec2(660, 170)
+  observatory       | "Observatory" | vec2(1130, 130)
+  glasshouse        | "Glasshouse"  | vec2(1500, 480)
+  foundry           | "Foundry"     | vec2(1260, 820)
+  library           | "Library"     | vec2(850, 850)
+}
+
+// A sign stands at the start of `way`, and says that it leads to the workplace. It may be wrong.
+pub data Sign { workplace: Workplace, way: Way }
+
+// `from_berth` and `from_doors` are true distances, which are worked out again after each change.
+pub type Town {
+  pub readonly streets: Streets,
+  pub readonly closed: List<Bool>,
+  pub readonly signs: List<Sign> = [],
+  doors: List<JunctionId> = [],
+  from_berth: List<Int> = [],
+  from_doors: List<List<Int>> = [],
+}
+
+pub fn Town.new(seed: Int) -> Town {
+  plan = layout.lay_out(seed)
+  var town = Town { closed: List.filled(plan.lanes.size, false), streets: plan }
+  for workplace in Workplace.all {
+    town.doors.push(town.free_plot_near(workplace.site, workplace) else panic("no plot is free"))
+  }
+
+  town.survey()
+  for workplace in Workplace.all { town.put_up_signs(workplace) }
+  town
+}
+
+fn Town.survey(edit self) {
+  @from_berth = routes.distances_from(@streets, streets.berth, @closed)
+  @from_doors = @doors.map(door => routes.distances_from(@streets, door, @closed))
+}
+
+// ## Lanes
+
+pub fn Town.open_exits(self, junction: JunctionId) -> List<Way> {
+  claim every way in result { not @closed[way.lane] }
+
+  @streets.junctions[junction].exits.filter(way => not @closed[way.lane])
+}
+
+// Closes an open lane, or opens a closed one. The pier always stays open.
+pub fn Town.toggle_lane(edit self, lane: LaneId) {
+  if @streets.lanes[lane].kind == :pier { return }
+  @closed[lane] = not @closed[lane]
+  @survey()
+}
+
+// Whether this way is part of a walk from the ferry to the workplace that's within a twelfth of the
+// shortest.
+pub fn Town.is_useful(self, way: Way, workplace: Workplace) -> Bool {
+  to_work = @from_doors[Int(workplace)]
+  shortest = to_work[streets.berth]
+  by_this_way = @from_berth[way.from] + way.length + to_work[way.to]
+  shortest < routes.unreachable and by_this_way <= shortest + shortest / 12
+}
+
+// The first way of the shortest walk from here to the workplace, if there is such a walk.
+pub fn Town.best_exit(self, junction: JunctionId, workplace: Workplace) -> Way? {
+  to_work = @from_doors[Int(workplace)]
+  @open_exits(junction).first_where(way => way.length + to_work[way.to] == to_work[junction])
+}
+
+// ## Workplaces
+
+pub fn Town.door_of(self, workplace: Workplace) -> JunctionId { @doors[Int(workplace)] }
+
+// The middle of the workplace's building.
+pub fn Town.plot_of(self, workplace: Workplace) -> Vec2 {
+  @streets.junctions[@door_of(workplace)].plot else panic("a door is always beside a plot")
+}
+
+// The door of the nearest plot that no other workplace is in the way of.
+pub fn Town.free_plot_near(self, at: Vec2, workplace: Workplace) -> JunctionId? {
+  var nearest: JunctionId? = none, distance = F32.infinity()
+  for id, junction in @streets.junctions {
+    plot = junction.plot else continue
+    if (plot - at).length() >= distance or @is_built_on(plot, workplace) { continue }
+    (nearest, distance) = (id, (plot - at).length())
+  }
+
+  nearest
+}
+
+fn Town.is_built_on(self, plot: Vec2, mover: Workplace) -> Bool {
+  Workplace.all[..@doors.size].any(other => {
+    other != mover and (@plot_of(other) - plot).length() < layout.plot_radius * 2.4
+  })
+}
+
+// Moves a workplace to the free plot that's nearest to a point. Its signs aren't corrected.
+pub fn Town.relocate(edit self, workplace: Workplace, near: Vec2) {
+  @doors[Int(workplace)] = @free_plot_near(near, workplace) else return
+  @survey()
+}
+
+// ## Signs
+
+// Each workplace starts with two signs, a third and two thirds of the way there.
+fn Town.put_up_signs(edit self, workplace: Workplace) {
+  var route = List<Way>(), here = streets.berth
+  while @best_exit(here, workplace) is some(way) {
+    route.push(way)
+    here = way.to
+  }
+
+  for thirds in 1..=2 {
+    near = @streets.junctions[route[route.size * thirds / 3].from].at
+    if @sign_near(near, workplace, none) is some(sign) { @signs.push(sign) }
+  }
+}
+
+// A sign for the nearest junction that hasn't got one, apart from the sign that's being moved. It
+// points the shortest way if it can.
+pub fn Town.sign_near(self, at: Vec2, workplace: Workplace, moved: Size?) -> Sign? {
+  var nearest: Sign? = none, distance = F32.infinity()
+  for id, junction in @streets.junctions {
+    any_exit = junction.exits.first() else continue
+    standing = @signs.find_where(sign => sign.way.from == id)
+    is_free = id != streets.berth and (standing is none or standing == moved)
+    if not is_free or (junction.at - at).length() >= distance { continue }
+    nearest = Sign { workplace, way: @best_exit(id, workplace) else any_exit }
+    distance = (junction.at - at).length()
+  }
+
+  nearest
+}
+
+pub fn Town.move_sign(edit self, index: Size, near: Vec2) {
+  @signs[index] = @sign_near(near, @signs[index].workplace, index) else return
+}
+
+// Turns a sign to point down the next lane of its junction.
+pub fn Town.turn_sign(edit self, index: Size) {
+  way = @signs[index].way
+  exits = @streets.junctions[way.from].exits
+  current = exits.find(way) else panic("a sign points down one of its junction's lanes")
+  @signs[index].way = exits[(current + 1) % exits.size]
+}
+
+// The way that a sign at this junction gives for the workplace.
+pub fn Town.signposted(self, junction: JunctionId, workplace: Workplace) -> Way? {
+  @signs.first_where(sign => sign.way.from == junction and sign.workplace == workplace)?.way
+}

@@ -1,0 +1,61 @@
+test "a new town has two true signs for each workplace, each at its own junction" (seed: u16) {
+  town = Town.new(seed)
+  expect Workplace.all.all(workplace => town.signs.count(sign => sign.workplace == workplace) == 2)
+  expect Set.of(town.signs.map(sign => sign.way.from)).size == town.signs.size
+  for sign in town.signs {
+    to_work = town.from_doors[Int(sign.workplace)]
+    expect to_work[sign.way.to] < to_work[sign.way.from] or to_work[sign.way.from] == 0
+  }
+}
+
+test "a closed lane is no exit from either end, until it's opened again" {
+  var town = Town.new(1)
+  way = town.streets.junctions[1].exits[1]
+  town.toggle_lane(way.lane)
+  expect not town.open_exits(way.from).has(way)
+  expect not town.open_exits(way.to).has(way.reversed())
+  town.toggle_lane(way.lane)
+  expect town.open_exits(way.from).has(way)
+}
+
+test "the pier can't be closed" {
+  var town = Town.new(1)
+  town.toggle_lane(town.streets.gangway().lane)
+  expect town.open_exits(streets.berth).size == 1
+}
+
+test "the shortest way is useful, until there's no way at all" {
+  var town = Town.new(1)
+  gangway = town.streets.gangway()
+  expect town.is_useful(gangway, :foundry) and not town.is_useful(gangway.reversed(), :foundry)
+  for id, lane in copy town.streets.lanes {
+    if lane.kind == :bridge { town.toggle_lane(id) }
+  }
+
+  expect not town.is_useful(gangway, :foundry) and town.is_useful(gangway, :bakery)
+}
+
+test "a workplace that's dropped on another settles beside it, and leaves its signs as they were" {
+  var town = Town.new(1)
+  before = town.signs
+  town.relocate(:bakery, town.plot_of(:foundry))
+  expect 66 < (town.plot_of(:bakery) - town.plot_of(:foundry)).length() < 250
+  expect town.signs == before
+}
+
+test "a moved sign points the shortest way, and can be turned through every lane" {
+  var town = Town.new(1)
+  quay = town.streets.junctions[1]
+  town.move_sign(0, quay.at)
+  best = town.best_exit(1, :bakery)
+  expect best is not none and town.signposted(1, :bakery) == best
+  expect town.signposted(1, :library) is none
+
+  var pointed = Set<Way?>()
+  for _ in quay.exits {
+    town.turn_sign(0)
+    pointed.add(town.signposted(1, :bakery))
+  }
+
+  expect pointed.size == quay.exits.size and town.signposted(1, :bakery) == best
+}
