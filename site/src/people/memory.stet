@@ -1,0 +1,93 @@
+// What one person knows of the town: which turn to take at each of the junctions they remember.
+import ../town/streets { JunctionId, LaneId, Way }
+
+// A morning's walk fixes no more than this many new junctions in the mind.
+pub const lessons_per_morning = 4
+
+// `trail` is the ways that they've walked to the end of this morning. `usual_length` is the length
+// of the route that they last learned from, and `knows_the_way` is true if they learned all of it.
+pub type Memory {
+  pub readonly reached: Set<JunctionId> = Set(),
+  pub readonly turns: Map<JunctionId, Way> = Map(),
+  pub readonly trail: List<Way> = [],
+  pub readonly knows_the_way: Bool = false,
+  usual_length: Int? = none,
+}
+  // People remember only junctions that they have reached, and only lanes that they have walked to
+  // the end of.
+  claim every junction, way in @turns {
+    way.from == junction and @reached.has(junction) and @reached.has(way.to)
+  }
+  claim every way in @trail { @reached.has(way.from) and @reached.has(way.to) }
+
+pub fn Memory.new() -> Memory {
+  claim result.reached.size == 0
+
+  Memory {}
+}
+
+pub fn Memory.start_morning(edit self) {
+  claim identical(@reached, old @reached) and identical(@turns, old @turns)
+
+  @trail.clear()
+}
+
+// Records a way that has just been walked from end to end. Nothing else adds to `reached`.
+pub fn Memory.walked(edit self, way: Way) {
+  claim every junction: JunctionId {
+    @reached.has(junction)
+      == ((old @reached).has(junction) or junction == way.from or junction == way.to)
+  }
+
+  @reached.add(way.from)
+  @reached.add(way.to)
+  @trail.push(way)
+}
+
+// How often they've been along a lane this morning, in either direction.
+pub fn Memory.times_along(self, lane: LaneId) -> Int { @trail.count(way => way.lane == lane) }
+
+// After a barrier or a move, the old route is no longer one to measure others against.
+pub fn Memory.expect_change(edit self) {
+  claim identical(@reached, old @reached)
+
+  @usual_length = none
+  @knows_the_way = false
+}
+
+// Learns from a walk that ended at work. What's learned is the way that they really came, detours
+// and all, except that an experiment is dropped if it turned out longer than the usual route.
+pub fn Memory.learn(edit self, was_experiment: Bool) {
+  claim identical(@reached, old @reached)
+  claim @turns.size <= old @turns.size + lessons_per_morning
+
+  route = without_loops(@trail)
+  length = route.sum(way => way.length)
+  if was_experiment and @usual_length is some(usual) and length > usual { return }
+
+  var lessons = 0
+  for way in route {
+    if not @turns.has(way.from) {
+      if lessons == lessons_per_morning { continue }
+      lessons += 1
+    }
+
+    @turns[way.from] = way
+  }
+
+  @usual_length = length
+  @knows_the_way = route.all(way => @turns.has(way.from))
+}
+
+// Anyone can tell when they've come round in a circle, so those stretches are cut out.
+fn without_loops(trail: [Way]) -> List<Way> {
+  claim every way in result { trail.has(way) }
+
+  var route = List<Way>()
+  for way in trail {
+    route.push(way)
+    if route.find_where(earlier => earlier.from == way.to) is some(start) { route.truncate(start) }
+  }
+
+  route
+}
