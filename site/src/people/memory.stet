@@ -47,6 +47,9 @@ pub fn Memory.walked(edit self, way: Way) {
 // How often they've been along a lane this morning, in either direction.
 pub fn Memory.times_along(self, lane: LaneId) -> Int { @trail.count(way => way.lane == lane) }
 
+// The next step back toward the ferry, by the way that they came.
+pub fn Memory.way_back(self) -> Way? { without_loops(@trail).last().map(way => way.reversed()) }
+
 // After a barrier or a move, the old route is no longer one to measure others against.
 pub fn Memory.expect_change(edit self) {
   claim identical(@reached, old @reached)
