@@ -1,0 +1,174 @@
+// One passenger: who they are, what they know, and where they've got to this morning.
+import random { Rng }
+import ../town/streets { JunctionId, Way }
+import ../town/town { Workplace }
+import ./guides { Doubt, Pace }
+import ./memory { Memory }
+import ./wayfinding { Choice, Corner, Passer, Reason }
+
+// How fast someone walks when they're unsure. A few look brisk even then, and get followed.
+pub type Gait = Int where 120 <= it <= 180
+
+// `skew` is how many degrees their sense of direction is out by, and `patience` is how many ticks
+// they'll search for.
+pub data Nature { workplace: Workplace, gait: Gait, skew: Int, patience: Int }
+
+pub fn Nature.random(edit rng: Rng) -> Nature {
+  Nature {
+    workplace: Workplace.all[rng.below(Workplace.all.size)],
+    gait: 120 + rng.below(61),
+    skew: rng.between(-28, 28),
+    patience: rng.between(1000, 1400),
+  }
+}
+
+// `expected_door` is where they believe their workplace to be. They're `along` steps down `way`,
+// and stand still for `pause` more ticks.
+pub type Walker {
+  pub readonly nature: Nature,
+  pub readonly memory: Memory,
+  pub readonly expected_door: JunctionId,
+  pub readonly mornings: Size = 0,
+  pub readonly way: Way,
+  pub readonly along: Size = 0,
+  pub readonly reason: Reason = :guess,
+  pub readonly pause: Size = 0,
+  ticks_left: Int = 0,
+  has_experimented: Bool = false,
+}
+
+pub fn Walker.new(nature: Nature, door: JunctionId, gangway: Way) -> Walker {
+  claim result.memory.reached.size == 0
+
+  Walker { nature, memory: Memory.new(), expected_door: door, way: gangway }
+}
+
+pub fn Walker.step_ashore(edit self, gangway: Way) {
+  claim identical(@memory.reached, old @memory.reached)
+
+  @memory.start_morning()
+  @mornings += 1
+  (@way, @along, @pause) = (gangway, 0, 0)
+  @reason = if @memory.turns.has(gangway.from) { :habit } else { :guess }
+  (@ticks_left, @has_experimented) = (@nature.patience, false)
+}
+
+// ## What others can see
+
+pub fn Walker.pace(self) -> Pace {
+  if @pause > 0 or @is_at_junction() { return 0 }
+  match @reason {
+    :habit | :experiment => @nature.gait + 75
+    :sign => @nature.gait + 55
+    :guide(guide) => min(guide.pace, @nature.gait + 65)
+    :guess => @nature.gait
+    :homeward => 160
+  }
+}
+
+pub fn Walker.as_seen(self, id: Size) -> Passer { Passer { id, way: @way, pace: @pace() } }
+
+// Two people who differ only in where they're going, or in what they know, look exactly alike.
+pub proof fn destination_is_hidden(
+  walker: Walker,
+  workplace: Workplace,
+  door: JunctionId,
+  memory: Memory,
+  id: Size,
+) {
+  spec double = Walker {
+    ..walker,
+    nature: Nature { ..walker.nature, workplace },
+    expected_door: door,
+    memory,
+  }
+
+  claim double.as_seen(id) == walker.as_seen(id)
+}
+
+// ## Walking
+
+pub fn Walker.is_at_junction(self) -> Bool { @along >= @way.length }
+
+pub fn Walker.guide(self) -> Size? {
+  if @reason is :guide(guide) { guide.id } else { none }
+}
+
+pub fn Walker.has_given_up(self) -> Bool { @ticks_left <= 0 }
+
+// Walks for one tick, and returns true if that brought them to the end of their lane.
+pub fn Walker.stride(edit self) -> Bool {
+  claim result == (@is_at_junction() and not old @is_at_junction())
+  claim @way == old @way and @along == old @along + old @pace()
+
+  // The only junctions that they come to know are the ends of a lane that they've just walked.
+  claim every junction: JunctionId {
+    @memory.reached.has(junction)
+      == ((old @memory.reached).has(junction)
+        or (result and (junction == @way.from or junction == @way.to)))
+  }
+
+  @ticks_left -= 1
+  if @is_at_junction() { return false }
+  @along += @pace()
+  if @pause > 0 { @pause -= 1 }
+  if @is_at_junction() { @memory.walked(@way) }
+  @is_at_junction()
+}
+
+// Chooses a lane and sets off down it. Someone who has no lane to take stays where they are.
+pub fn Walker.turn(edit self, corner: Corner, edit rng: Rng) {
+  claim identical(@memory.reached, old @memory.reached)
+  claim (@way == old @way and @along == old @along) or (corner.exits.has(@way) and @along == 0)
+
+  if @memory.turns.get(corner.junction) is some(usual) and not corner.exits.has(usual) {
+    @memory.expect_change()
+  }
+
+  choice = @choose(corner, edit rng) else return
+  (@way, @along, @reason) = (choice.way, 0, choice.reason)
+  if choice.reason == :experiment { @has_experimented = true }
+  @pause += @hesitation(edit rng)
+}
+
+fn Walker.choose(self, corner: Corner, edit rng: Rng) -> Choice? {
+  claim if result is some(choice) { corner.exits.has(choice.way) }
+
+  if @has_given_up() {
+    way = try @memory.way_back()
+    return if corner.exits.has(way) { Choice { way, reason: :homeward } } else { none }
+  }
+
+  if @memory.knows_the_way and not @has_experimented {
+    if wayfinding.experiment(corner, @memory, edit rng) is some(choice) { return choice }
+  }
+
+  doubt: Doubt = if @reason is :guide(guide) { guide.doubt } else { 0 }
+  wayfinding.choose(corner, @memory, doubt, edit rng)
+}
+
+// It takes a moment to read a sign, and longer to make up one's own mind.
+fn Walker.hesitation(self, edit rng: Rng) -> Size {
+  match @reason {
+    :sign => 8
+    :guess if @nature.gait < guides.brisk => 10 + rng.below(30)
+    else => 0
+  }
+}
+
+// They've come to the old door, where a notice gives the new address. They take fresh heart.
+pub fn Walker.read_notice(edit self, door: JunctionId) {
+  claim identical(@memory.reached, old @memory.reached)
+
+  @expected_door = door
+  @memory.expect_change()
+  (@pause, @ticks_left) = (40, @nature.patience)
+}
+
+pub fn Walker.arrive(edit self) {
+  claim identical(@memory.reached, old @memory.reached)
+
+  if @expected_door != @way.to { @memory.expect_change() }
+  @expected_door = @way.to
+  @memory.learn(@has_experimented)
+}
