@@ -1,0 +1,132 @@
+// All of the ferry's passengers, and how they come across each other and the town.
+import random { Rng }
+import ../town/compass { Heading }
+import ../town/streets { JunctionId, Way }
+import ../town/town { Town }
+import ./roll { Roll }
+import ./walker { Nature, Walker }
+import ./wayfinding { Corner, Passer }
+
+// From a corner, one can make out this many people in each lane, and see this many steps along it.
+const faces_per_lane = 4
+const sight = 5500
+
+// A workplace can be seen over the roofs from this far, which corrects anyone's sense of direction.
+const landmark_range: F32 = 170
+
+pub type Percent = Int where 0 <= it <= 100
+
+// A passenger's id is their place in both `walkers` and the roll. `departures` has the last few
+// people to have set off down each way.
+pub type Crowd {
+  pub readonly walkers: List<Walker>,
+  pub readonly roll: Roll,
+  departures: List<List<Size>>,
+  rng: Rng,
+}
+  claim @walkers.size == @roll.statuses.size
+
+pub fn Crowd.new(town: Town, passengers: Size, seed: Int) -> Crowd {
+  var rng = random.new(seed)
+  walkers = List.filled_by(passengers, _ => newcomer(town, edit rng))
+  departures = List.filled(town.streets.lanes.size * 2, List<Size>())
+  Crowd { walkers, roll: Roll.new(passengers), departures, rng }
+}
+
+fn newcomer(town: Town, edit rng: Rng) -> Walker {
+  nature = Nature.random(edit rng)
+  Walker.new(nature, town.door_of(nature.workplace), town.streets.gangway())
+}
+
+// Fills the next morning's ferry. Some seats go to newcomers, and so do half of the seats of those
+// who gave up.
+pub fn Crowd.board(edit self, town: Town, turnover: Percent) {
+  for id in 0..@walkers.size {
+    is_discouraged = @roll.statuses[id] == :gone_home and @rng.chance(0.5)
+    if is_discouraged or @rng.below(100) < turnover { @walkers[id] = newcomer(town, edit @rng) }
+  }
+
+  @roll = Roll.new(@walkers.size)
+}
+
+// Lets people off the ferry until this many are ashore.
+pub fn Crowd.land(edit self, town: Town, due: Int) {
+  for _ in @roll.ashore..due {
+    id = @roll.land_next() else return
+    @walkers[id].step_ashore(town.streets.gangway())
+  }
+}
+
+// Whoever is still out at the last bell goes home.
+pub fn Crowd.ring_last_bell(edit self) {
+  claim @roll.walking == 0 and @roll.ashore == old @roll.ashore
+
+  for id in 0..@walkers.size { @roll.send_home(id) }
+}
+
+// Everyone who is walking takes one stride.
+pub fn Crowd.step(edit self, town: Town) {
+  for id in 0..@roll.ashore {
+    if not @roll.is_walking(id) { continue }
+    _ = @walkers[id].stride()
+    if @walkers[id].is_at_junction() { @meet_junction(id, town) }
+  }
+}
+
+fn Crowd.meet_junction(edit self, id: Size, town: Town) {
+  edit walker = @walkers[id]
+  (here, door) = (walker.way.to, town.door_of(walker.nature.workplace))
+  if here == door {
+    walker.arrive()
+    @roll.arrive(id)
+  } else if here == streets.berth and walker.has_given_up() {
+    @roll.send_home(id)
+  } else {
+    if here == walker.expected_door { walker.read_notice(door) }
+    @turn(id, town)
+  }
+}
+
+fn Crowd.turn(edit self, id: Size, town: Town) {
+  corner = @corner_of(@walkers[id], town)
+  @walkers[id].turn(corner, edit @rng)
+  if @walkers[id].is_at_junction() { return }
+  edit latest = @departures[@walkers[id].way.index()]
+  if latest.size == faces_per_lane { latest.remove(0) }
+  latest.push(id)
+}
+
+// All that a walker can see from the junction that they've come to.
+fn Crowd.corner_of(self, walker: Walker, town: Town) -> Corner {
+  junction = walker.way.to
+  exits = town.open_exits(junction)
+  Corner {
+    junction,
+    bearing: bearing_of(walker, junction, town),
+    sign: town.signposted(junction, walker.nature.workplace),
+    passers: exits.flat_map(way => @passers_on(way)),
+    guide: if walker.guide() is some(guide) { @leaving(junction, guide) } else { none },
+    exits,
+  }
+}
+
+fn Crowd.passers_on(self, way: Way) -> List<Passer> {
+  @departures[way.index()].filter_map(id => {
+    other = @walkers[id]
+    if other.way == way and other.along < sight { @leaving(way.from, id) } else { none }
+  })
+}
+
+// How someone looks, if they're walking away from this junction.
+fn Crowd.leaving(self, junction: JunctionId, id: Size) -> Passer? {
+  if not @roll.is_walking(id) or @walkers[id].way.from != junction { return none }
+  @walkers[id].as_seen(id)
+}
+
+// A walker's rough idea of which way work lies from a junction.
+pub fn bearing_of(walker: Walker, junction: JunctionId, town: Town) -> Heading {
+  junctions = town.streets.junctions
+  toward = junctions[walker.expected_door].at - junctions[junction].at
+  skew = if toward.length() < landmark_range { 0 } else { walker.nature.skew }
+  compass.turned(compass.heading_of(toward), skew)
+}
