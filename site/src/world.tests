@@ -80,6 +80,36 @@ test "strangers go where a sign at the quay points, even when it's wrong" {
   expect not staff(world, :library).all(walker => walker.memory.trail[1] == wrong)
 }
 
+test "a detour outlives its cause, and is handed down to people who never saw the barrier" {
+  var world = World.new(1, passengers: 600)
+  bridge = world.town.streets.lanes.find_where(lane => lane.kind == :bridge) else panic("no bridge")
+  world.town.toggle_lane(bridge)
+  run_mornings(edit world, 6)
+  world.town.toggle_lane(bridge)
+  run_mornings(edit world, 4)
+
+  var undisturbed = World.new(1, passengers: 600)
+  run_mornings(edit undisturbed, 10)
+  expect heirs_of_detours(world) > heirs_of_detours(undisturbed) * 2 + 5
+  expect world.history[9].detour_percent > undisturbed.history[9].detour_percent
+}
+
+// The foundry's workers who came in the last four mornings, and have learned a roundabout route.
+fn heirs_of_detours(world: World) -> Int {
+  staff(world, :foundry).count(walker => {
+    learned = walker.memory.trail.filter(way => walker.memory.turns.get(way.from) == way)
+    walker.mornings <= 4 and learned.count(way => not world.town.is_useful(way, :foundry)) >= 2
+  })
+}
+
+test "the pavement weathers overnight" {
+  var world = World.new(1, passengers: 100)
+  run_mornings(edit world, 1)
+  expect world.pavement.lanes[0].useful == 100
+  run_to(edit world, 0)
+  expect 70 < world.pavement.lanes[0].useful < 80
+}
+
 // ## The rules, as an onlooker would check them
 
 type Meddling = toggle(u8) | move_sign(u8, u8, u8) | turn_sign(u8) | relocate(Workplace, u8, u8)

@@ -1,5 +1,6 @@
 // All of the ferry's passengers, and how they come across each other and the town.
 import random { Rng }
+import ../pavement { Pavement, mark_of }
 import ../town/compass { Heading }
 import ../town/streets { JunctionId, Way }
 import ../town/town { Town }
@@ -65,11 +66,16 @@ pub fn Crowd.ring_last_bell(edit self) {
 }
 
 // Everyone who is walking takes one stride.
-pub fn Crowd.step(edit self, town: Town) {
+pub fn Crowd.step(edit self, town: Town, edit paving: Pavement) {
   for id in 0..@roll.ashore {
     if not @roll.is_walking(id) { continue }
-    _ = @walkers[id].stride()
-    if @walkers[id].is_at_junction() { @meet_junction(id, town) }
+    edit walker = @walkers[id]
+    if walker.stride() {
+      is_useful = town.is_useful(walker.way, walker.nature.workplace)
+      paving.tread(walker.way, mark_of(is_useful, walker.reason))
+    }
+
+    if walker.is_at_junction() { @meet_junction(id, town) }
   }
 }
 

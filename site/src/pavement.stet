@@ -1,0 +1,68 @@
+// The pavement's record of who has walked where. Nobody steers by it.
+import ./people/wayfinding { Reason }
+import ./town/streets { Way }
+
+// A lane is `useful` to someone if it's on a nearly shortest route to their work. Otherwise it's a
+// `detour` if they were sure of it, whether from habit, a guide or a sign, and a `scuff` if not.
+pub type Mark = useful | detour | scuff
+
+pub table mark_of(is_useful: Bool, reason: Reason) -> Mark {
+  _     | :homeward             => :scuff
+  true  | _                     => :useful
+  false | :guess or :experiment => :scuff
+  false | _                     => :detour
+}
+
+pub data Wear { useful: F32 = 0, detour: F32 = 0, scuff: F32 = 0 }
+pub Wear is vector
+
+fn Wear.add(edit self, mark: Mark, amount: F32) {
+  match mark {
+    :useful => @useful += amount
+    :detour => @detour += amount
+    :scuff => @scuff += amount
+  }
+}
+
+// What's left of the wear after each tick of the night. A whole night leaves about three quarters.
+const weathering: F32 = 0.999
+
+// Each lane's wear is counted in crossings. `today` is the distance that was walked this morning.
+pub type Pavement { pub readonly lanes: List<Wear>, today: Wear = Wear {} }
+
+pub fn Pavement.new(lane_count: Size) -> Pavement {
+  Pavement { lanes: List.filled(lane_count, Wear {}) }
+}
+
+pub fn Pavement.tread(edit self, way: Way, mark: Mark) {
+  @lanes[way.lane].add(mark, 1)
+  @today.add(mark, F32(way.length) / streets.steps_per_unit)
+}
+
+pub fn Pavement.weather(edit self) {
+  for edit wear in @lanes { wear *= weathering }
+}
+
+// Returns the percentage of this morning's walking that was on detours, and starts a new count.
+pub fn Pavement.close_morning(edit self) -> Int {
+  today = replace(edit @today, Wear {})
+  total = max(today.useful + today.detour + today.scuff, 1)
+  (today.detour / total * 100).round().to_int_clamped(0, 100)
+}
+
+test mark_of {
+  true, :guess    => :useful
+  true, :homeward => :scuff
+  false, :habit   => :detour
+  false, :sign    => :detour
+  false, :guess   => :scuff
+}
+
+test "the share of detours goes by distance, and starts afresh each morning" {
+  var pavement = Pavement.new(2)
+  pavement.tread(Way { lane: 0, from: 0, to: 1, length: 3000, heading: 0 }, :useful)
+  pavement.tread(Way { lane: 1, from: 1, to: 2, length: 1000, heading: 0 }, :detour)
+  expect pavement.lanes == [Wear { useful: 1 }, Wear { detour: 1 }]
+  expect pavement.close_morning() == 25
+  expect pavement.close_morning() == 0
+}
