@@ -1,0 +1,57 @@
+import shading { vec2 }
+import test_tabs { open_tab, role, wait }
+import ./looking {
+  brightness, color_on_map, draw, is_cobble, is_gold, is_rose, is_water, open_town, skip,
+}
+import ./timetable
+import ./town/geography
+import ./town/town { Town }
+import ./world { World }
+
+with test_tabs
+
+test "a browser without WebGPU is told so" {
+  tab = open_tab("/")
+  wait(100ms)
+  expect tab.texts(role(:alert)) == ["This page needs WebGPU."]
+}
+
+test "the sea, the river, the fields and the lanes are where the map has them" {
+  set_time_limit(3m)
+  tab = open_town()
+  draw(tab)
+  expect is_water(color_on_map(tab, vec2(120, 800)))
+  expect is_water(color_on_map(tab, geography.river_at(1040)))
+  field = color_on_map(tab, vec2(1640, 1010))
+  expect field.g > field.b and not is_water(field)
+
+  far_lanes = Town.new(1).streets.lanes.filter(lane => lane.start.x > 1400)
+  expect far_lanes.size > 10
+  expect far_lanes.all(lane => is_cobble(color_on_map(tab, lane.point_at(0.5))))
+}
+
+test "at night the town is dark, and the pavement shows useful routes in gold and detours in rose" {
+  set_time_limit(3m)
+  var world = World.new(1)
+  for _ in 0..timetable.last_bell { world.step() }
+  (lanes, wear) = (world.town.streets.lanes, world.pavement.lanes)
+  ids = List.filled_by(lanes.size - 1, k => k + 1)
+  useful = ids.max_by(id => wear[id].useful - wear[id].detour * 9) else panic("no lanes")
+  detour = ids.max_by(id => wear[id].detour - wear[id].useful * 9) else panic("no lanes")
+  unused =
+    ids.min_by(id => wear[id].useful + wear[id].detour + wear[id].scuff) else panic("no lanes")
+
+  tab = open_town()
+  skip(tab, 63s)
+  expect is_gold(color_on_map(tab, lanes[useful].point_at(0.5)))
+  expect is_rose(color_on_map(tab, lanes[detour].point_at(0.5)))
+  expect brightness(color_on_map(tab, lanes[unused].point_at(0.5))) < 130
+}
+
+test "the town is drawn again after the GPU is lost" {
+  set_time_limit(3m)
+  tab = open_town()
+  tab.lose_gpu(missing_for: 1s)
+  skip(tab, 5s)
+  expect is_water(color_on_map(tab, vec2(120, 800)))
+}

@@ -1,0 +1,49 @@
+// Helpers for tests that open the page and look at its picture.
+import shading { Vec2 }
+import test_tabs { BrowserTab, TestColor, css, open_blank_tab, wait }
+
+// In a window of this size, a pixel is exactly this many of the map's units.
+const units_per_pixel = 1.25
+
+pub fn open_town() -> BrowserTab {
+  tab = open_blank_tab()
+  tab.add_gpu()
+  tab.resize(1360, 848)
+  tab.set_frame_rate(10)
+  tab.set_gpu_drawing(false)
+  tab.visit("/")
+  wait(300ms)
+  tab
+}
+
+// Drawing is slow without a real GPU, so it's only turned on for a frame before each look.
+pub fn draw(tab: BrowserTab) {
+  tab.set_gpu_drawing(true)
+  wait(100ms)
+}
+
+pub fn skip(tab: BrowserTab, time: Duration) {
+  tab.set_gpu_drawing(false)
+  wait(time)
+  draw(tab)
+}
+
+pub fn color_on_map(tab: BrowserTab, at: Vec2) -> TestColor {
+  tab.color_at(css("canvas"), F64(at.x) / units_per_pixel, F64(at.y) / units_per_pixel)
+}
+
+pub fn brightness(color: TestColor) -> Int { Int(color.r) + color.g + color.b }
+
+pub fn is_water(color: TestColor) -> Bool { color.b > Int(color.r) + 25 and color.g > Int(color.r) + 15 }
+
+pub fn is_cobble(color: TestColor) -> Bool {
+  color.b >= color.g and (Int(color.r) - color.g).abs() < 22 and 110 < brightness(color) < 400
+}
+
+pub fn is_gold(color: TestColor) -> Bool {
+  color.r > color.g > Int(color.b) + 20 and color.r > 150
+}
+
+pub fn is_rose(color: TestColor) -> Bool {
+  color.r > Int(color.g) + 40 and color.b > Int(color.g) + 25
+}

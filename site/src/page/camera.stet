@@ -1,0 +1,48 @@
+// Which part of the map the window shows.
+import shading { Camera2d, Vec2, vec2 }
+import extra/gestures { Motion }
+import extra/zoomable/zoom { Extent, Zoom }
+import ../town/geography
+
+// The camera roams over the map, and a strip below it that the toolbar can cover.
+const picture = geography.extent + vec2(0, 60)
+const closest = 12.0
+
+// `window` is in the page's pixels.
+pub type Camera { window: Vec2, zoom: Zoom }
+
+// A tall window starts close to the harbor, since the whole town would be tiny in it.
+pub fn Camera.new(window: Vec2) -> Camera {
+  scale = if window.x < window.y { F64(window.y / window.x) * 1.3 } else { 1.0 }
+  Camera { window, zoom: Zoom.new(scale, x: if scale > 1.0 { 0.24 } else { 0.5 }) }
+}
+
+pub fn Camera.resize(edit self, window: Vec2) { @window = window }
+
+fn Camera.extents(self) -> (Extent, Extent) {
+  fitted = picture * min(@window.x / picture.x, @window.y / picture.y)
+  (Extent.new(F64(@window.x), F64(fitted.x)), Extent.new(F64(@window.y), F64(fitted.y)))
+}
+
+pub fn Camera.follow(edit self, motion: Motion) {
+  (across, down) = @extents()
+  @zoom.follow(motion, across, down, closest)
+}
+
+// The point of the map that's under a pixel of the window.
+pub fn Camera.to_map(self, pixel: Vec2) -> Vec2 {
+  (across, down) = @extents()
+  x = zoom.point_at(F64(pixel.x), @zoom.x, @zoom.scale, across)
+  y = zoom.point_at(F64(pixel.y), @zoom.y, @zoom.scale, down)
+  vec2(F32(x), F32(y)) * picture
+}
+
+pub fn Camera.view(self) -> Camera2d {
+  top_left = @to_map(Vec2.zero())
+  Camera2d { top_left, size: @to_map(@window) - top_left }
+}
+
+pub fn Camera.to_window(self, at: Vec2) -> Vec2 {
+  view = @view()
+  (at - view.top_left) / view.size * @window
+}

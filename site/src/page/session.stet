@@ -1,0 +1,47 @@
+// One visit to the world: its clock, the camera, and whatever the viewer is doing.
+import shading { Vec2 }
+import ../scene/scene { Shot }
+import ../timetable
+import ../world { World }
+import ./camera { Camera }
+
+// The page opens with the crowd already pouring up the pier.
+const opening_tick = 330
+
+// Once the streets are empty, the rest of the day passes this many times faster.
+const empty_streets_haste: F32 = 4
+
+// `unspent` is the part of a tick that has passed since the world's last step.
+pub type Session {
+  pub readonly world: World,
+  pub readonly camera: Camera,
+  unspent: F32 = 0,
+  seconds: F32 = 0,
+}
+
+pub fn Session.new(seed: Int, window: Vec2) -> Session {
+  var world = World.new(seed)
+  for _ in 0..opening_tick { world.step() }
+  Session { world, camera: Camera.new(window) }
+}
+
+pub fn Session.resize(edit self, window: Vec2) { @camera.resize(window) }
+
+// Lets some real time pass. At a speed of 1, so does the same amount in the town.
+pub fn Session.advance(edit self, seconds: F32, speed: F32) {
+  @seconds += seconds
+  @unspent += seconds * speed * @haste() * timetable.ticks_per_second
+  while @unspent >= 1 {
+    @world.step()
+    @unspent -= 1
+  }
+}
+
+fn Session.haste(self) -> F32 {
+  is_daytime = timetable.ferry_is_empty < @world.tick < timetable.last_bell
+  if is_daytime and @world.crowd.roll.walking == 0 { empty_streets_haste } else { 1 }
+}
+
+pub fn Session.shot(self) -> Shot {
+  Shot { view: @camera.view(), clock: F32(@world.tick) + @unspent, seconds: @seconds }
+}
