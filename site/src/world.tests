@@ -1,6 +1,6 @@
 import shading { vec2 }
 import ./people/walker { Walker }
-import ./town/streets { JunctionId }
+import ./town/streets { JunctionId, Way }
 import ./town/town { Workplace }
 
 fn run_to(edit world: World, tick: Int) {
@@ -80,26 +80,52 @@ test "strangers go where a sign at the quay points, even when it's wrong" {
   expect not staff(world, :library).all(walker => walker.memory.trail[1] == wrong)
 }
 
-test "a detour outlives its cause, and is handed down to people who never saw the barrier" {
+test "regulars keep to a detour after the barrier that caused it has gone" {
+  var undisturbed = World.new(1, passengers: 600)
+  run_mornings(edit undisturbed, 9)
+  bridge = busiest_bridge(undisturbed)
+
   var world = World.new(1, passengers: 600)
-  bridge = world.town.streets.lanes.find_where(lane => lane.kind == :bridge) else panic("no bridge")
   world.town.toggle_lane(bridge)
   run_mornings(edit world, 6)
   world.town.toggle_lane(bridge)
-  run_mornings(edit world, 4)
-
-  var undisturbed = World.new(1, passengers: 600)
-  run_mornings(edit undisturbed, 10)
-  expect heirs_of_detours(world) > heirs_of_detours(undisturbed) * 2 + 5
-  expect world.history[9].detour_percent > undisturbed.history[9].detour_percent
+  run_mornings(edit world, 3)
+  expect old_hands_on(bridge, world) < old_hands_on(bridge, undisturbed) / 2
+  expect world.history[8].detour_percent > undisturbed.history[8].detour_percent
 }
 
-// The foundry's workers who came in the last four mornings, and have learned a roundabout route.
-fn heirs_of_detours(world: World) -> Int {
-  staff(world, :foundry).count(walker => {
-    learned = walker.memory.trail.filter(way => walker.memory.turns.get(way.from) == way)
-    walker.mornings <= 4 and learned.count(way => not world.town.is_useful(way, :foundry)) >= 2
-  })
+fn busiest_bridge(world: World) -> Size {
+  lanes = world.town.streets.lanes
+  bridges = List.filled_by(lanes.size, id => id).filter(id => lanes[id].kind == :bridge)
+  bridges.max_by(id => world.pavement.lanes[id].useful) else panic("a town has bridges")
+}
+
+fn old_hands_on(lane: Size, world: World) -> Int {
+  world.crowd.walkers.count(walker => walker.mornings > 5 and walker.memory.times_along(lane) > 0)
+}
+
+test "a regular's detour is handed down to the strangers who follow them" {
+  var world = World.new(1, passengers: 600)
+  run_mornings(edit world, 5)
+  run_to(edit world, 0)
+  var led_astray = Set<(Int, Way)>()
+  while world.tick < timetable.last_bell {
+    world.step()
+    for id, walker in world.crowd.walkers {
+      guide = world.crowd.walkers[walker.guide() else continue]
+      is_detour = not world.town.is_useful(walker.way, walker.nature.workplace)
+      if walker.mornings == 1 and guide.reason == :habit and is_detour {
+        led_astray.add((id, walker.way))
+      }
+    }
+  }
+
+  var inherited = 0
+  for (id, way) in led_astray {
+    if world.crowd.walkers[id].memory.turns.get(way.from) == way { inherited += 1 }
+  }
+
+  expect inherited > 5
 }
 
 test "the pavement weathers overnight" {

@@ -17,8 +17,8 @@ pub fn Nature.random(edit rng: Rng) -> Nature {
   Nature {
     workplace: Workplace.all[rng.below(Workplace.all.size)],
     gait: 120 + rng.below(61),
-    skew: rng.between(-28, 28),
-    patience: rng.between(1000, 1400),
+    skew: rng.between(-42, 42),
+    patience: rng.between(1100, 1500),
   }
 }
 

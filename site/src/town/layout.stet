@@ -10,7 +10,7 @@ const spacing: F32 = 76
 const longest_lane: F32 = 185
 
 // How far up the valley each bridge is.
-const bridges: [F32; _] = [330, 790, 1210]
+const bridges: [F32; _] = [310, 600, 890, 1220]
 
 // A workplace needs this much room on every side of its middle.
 pub const plot_radius: F32 = 33
@@ -19,6 +19,7 @@ pub fn lay_out(seed: Int) -> Streets {
   var rng = random.new(seed), plan = Streets {}
   add_harbor(edit plan)
   for along in bridges { add_bridge(edit plan, along) }
+  line_the_banks(edit plan, edit rng)
   scatter_junctions(edit plan, edit rng)
   join_neighbors(edit plan, edit rng)
   for id in 0..plan.junctions.size { plan.junctions[id].plot = plot_beside(plan, id) }
@@ -46,22 +47,38 @@ fn add_harbor(edit plan: Streets) {
 }
 
 fn add_bridge(edit plan: Streets, along: F32) {
+  near = add_junction(edit plan, beside_river(along, -1))
+  far = add_junction(edit plan, beside_river(along, 1))
+  plan.add_lane(straight(plan, :bridge, near, far, 23))
+}
+
+// A spot a little back from the north bank if `side` is -1, or from the south bank if it's 1.
+fn beside_river(along: F32, side: F32) -> Vec2 {
   middle = geography.river_at(along)
   across = (geography.river_at(along + 1) - middle).normalize_or_zero().perpendicular()
-  reach = across * (geography.river_half_width + 30)
-  near = add_junction(edit plan, middle - reach)
-  far = add_junction(edit plan, middle + reach)
-  plan.add_lane(straight(plan, :bridge, near, far, 23))
+  middle + across * (side * (geography.river_half_width + 30))
+}
+
+// The waterside is settled first, so that the town comes right down to the river.
+fn line_the_banks(edit plan: Streets, edit rng: Rng) {
+  for _ in 0..40 {
+    side: F32 = if rng.chance(0.5) { -1 } else { 1 }
+    settle(edit plan, beside_river(F32(rng.float()) * 1400, side))
+  }
 }
 
 fn scatter_junctions(edit plan: Streets, edit rng: Rng) {
   for _ in 0..2500 {
     (x, y) = rng.float32_pair()
-    at = vec2(x, y) * geography.extent
-    if geography.from_water(at) < 28 or geography.from_country(at) < 0 { continue }
-    if plan.junctions.any(other => (other.at - at).length() < spacing) { continue }
-    _ = add_junction(edit plan, at)
+    settle(edit plan, vec2(x, y) * geography.extent)
   }
+}
+
+// Adds a junction here, if it's a dry spot in town that isn't too near another.
+fn settle(edit plan: Streets, at: Vec2) {
+  if geography.from_water(at) < 26 or geography.from_country(at) < 0 { return }
+  if plan.junctions.any(other => (other.at - at).length() < spacing) { return }
+  _ = add_junction(edit plan, at)
 }
 
 fn join_neighbors(edit plan: Streets, edit rng: Rng) {

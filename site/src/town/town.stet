@@ -6,11 +6,11 @@ import ./streets { JunctionId, LaneId, Streets, Way }
 
 // `site` is roughly where each workplace stands in a new town.
 pub table Workplace | title: Str    | site: Vec2 {
-  bakery            | "Bakery"      | vec2(660, 170)
-  observatory       | "Observatory" | vec2(1130, 130)
-  glasshouse        | "Glasshouse"  | vec2(1500, 480)
-  foundry           | "Foundry"     | vec2(1260, 820)
-  library           | "Library"     | vec2(850, 850)
+  bakery            | "Bakery"      | vec2(470, 140)
+  observatory       | "Observatory" | vec2(1050, 130)
+  glasshouse        | "Glasshouse"  | vec2(1520, 420)
+  foundry           | "Foundry"     | vec2(1300, 800)
+  library           | "Library"     | vec2(830, 870)
 }
 
 // A sign stands at the start of `way`, and says that it leads to the workplace. It may be wrong.
@@ -58,13 +58,13 @@ pub fn Town.toggle_lane(edit self, lane: LaneId) {
   @survey()
 }
 
-// Whether this way is part of a walk from the ferry to the workplace that's within a twelfth of the
+// Whether this way is part of a walk from the ferry to the workplace that's within an eighth of the
 // shortest.
 pub fn Town.is_useful(self, way: Way, workplace: Workplace) -> Bool {
   to_work = @from_doors[Int(workplace)]
   shortest = to_work[streets.berth]
   by_this_way = @from_berth[way.from] + way.length + to_work[way.to]
-  shortest < routes.unreachable and by_this_way <= shortest + shortest / 12
+  shortest < routes.unreachable and by_this_way <= shortest + shortest / 8
 }
 
 // The first way of the shortest walk from here to the workplace, if there is such a walk.
