@@ -1,7 +1,8 @@
 import shading { vec2 }
 import test_tabs { open_tab, role, wait }
 import ./looking {
-  brightness, color_on_map, draw, is_cobble, is_gold, is_rose, is_water, open_town, skip,
+  brightness, colors_along, is_white, color_on_map, draw, is_cobble, is_gold, is_rose, is_water,
+  open_town, skip,
 }
 import ./timetable
 import ./town/geography
@@ -28,6 +29,16 @@ test "the sea, the river, the fields and the lanes are where the map has them" {
   far_lanes = Town.new(1).streets.lanes.filter(lane => lane.start.x > 1400)
   expect far_lanes.size > 10
   expect far_lanes.all(lane => is_cobble(color_on_map(tab, lane.point_at(0.5))))
+}
+
+test "the pier is crowded with pale strangers in the morning, and is empty by noon" {
+  set_time_limit(3m)
+  tab = open_town()
+  draw(tab)
+  (from, to) = (geography.berth + vec2(25, 9), geography.quay + vec2(-20, 9))
+  expect colors_along(tab, from, to, 20).count(is_white) >= 3
+  skip(tab, 22s)
+  expect colors_along(tab, from, to, 20).count(is_white) == 0
 }
 
 test "at night the town is dark, and the pavement shows useful routes in gold and detours in rose" {

@@ -34,16 +34,23 @@ pub fn color_on_map(tab: BrowserTab, at: Vec2) -> TestColor {
 
 pub fn brightness(color: TestColor) -> Int { Int(color.r) + color.g + color.b }
 
-pub fn is_water(color: TestColor) -> Bool { color.b > Int(color.r) + 25 and color.g > Int(color.r) + 15 }
+pub fn is_water(color: TestColor) -> Bool {
+  color.b > Int(color.r) + 25 and color.g > Int(color.r) + 15
+}
 
 pub fn is_cobble(color: TestColor) -> Bool {
   color.b >= color.g and (Int(color.r) - color.g).abs() < 22 and 110 < brightness(color) < 400
 }
 
-pub fn is_gold(color: TestColor) -> Bool {
-  color.r > color.g > Int(color.b) + 20 and color.r > 150
-}
+pub fn is_gold(color: TestColor) -> Bool { color.r > color.g > Int(color.b) + 20 and color.r > 150 }
 
 pub fn is_rose(color: TestColor) -> Bool {
   color.r > Int(color.g) + 40 and color.b > Int(color.g) + 25
 }
+
+// The colors at evenly spaced points of a line on the map.
+pub fn colors_along(tab: BrowserTab, from: Vec2, to: Vec2, count: Size) -> List<TestColor> {
+  List.filled_by(count, k => color_on_map(tab, from.mix(to, F32(k) / F32(count))))
+}
+
+pub fn is_white(color: TestColor) -> Bool { min(color.r, min(color.g, color.b)) > 185 }

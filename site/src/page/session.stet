@@ -1,5 +1,7 @@
 // One visit to the world: its clock, the camera, and whatever the viewer is doing.
 import shading { Vec2 }
+import ../scene/figures { Figure }
+import ../scene/palette { Lens }
 import ../scene/scene { Shot }
 import ../timetable
 import ../world { World }
@@ -14,6 +16,7 @@ const empty_streets_haste: F32 = 4
 // `unspent` is the part of a tick that has passed since the world's last step.
 pub type Session {
   pub readonly world: World,
+  pub readonly figures: List<Figure>,
   pub readonly camera: Camera,
   unspent: F32 = 0,
   seconds: F32 = 0,
@@ -22,7 +25,9 @@ pub type Session {
 pub fn Session.new(seed: Int, window: Vec2) -> Session {
   var world = World.new(seed)
   for _ in 0..opening_tick { world.step() }
-  Session { world, camera: Camera.new(window) }
+  var crowd = figures.line_up(world.crowd.walkers.size)
+  figures.follow(edit crowd, world, opening_tick)
+  Session { world, figures: crowd, camera: Camera.new(window) }
 }
 
 pub fn Session.resize(edit self, window: Vec2) { @camera.resize(window) }
@@ -30,11 +35,14 @@ pub fn Session.resize(edit self, window: Vec2) { @camera.resize(window) }
 // Lets some real time pass. At a speed of 1, so does the same amount in the town.
 pub fn Session.advance(edit self, seconds: F32, speed: F32) {
   @seconds += seconds
-  @unspent += seconds * speed * @haste() * timetable.ticks_per_second
+  ticks = seconds * speed * @haste() * timetable.ticks_per_second
+  @unspent += ticks
   while @unspent >= 1 {
     @world.step()
     @unspent -= 1
   }
+
+  figures.follow(edit @figures, @world, ticks)
 }
 
 fn Session.haste(self) -> F32 {
@@ -42,6 +50,6 @@ fn Session.haste(self) -> F32 {
   if is_daytime and @world.crowd.roll.walking == 0 { empty_streets_haste } else { 1 }
 }
 
-pub fn Session.shot(self) -> Shot {
-  Shot { view: @camera.view(), clock: F32(@world.tick) + @unspent, seconds: @seconds }
+pub fn Session.shot(self, lens: Lens) -> Shot {
+  Shot { view: @camera.view(), clock: F32(@world.tick) + @unspent, seconds: @seconds, lens }
 }

@@ -8,14 +8,15 @@ import ../pavement { Wear }
 import ../town/geography
 import ../town/streets { Lane, LaneId, Streets }
 import ./light { Light }
+import ./palette
 import ./shapes { scatter, to_segment, zigzag }
 
 const curb = srgb(0xb5ab98)
 const cobble = srgb(0x4f5566)
 const dust = srgb(0x7d8496)
 const planks = srgb(0x6e5a48)
-pub const useful_gold = srgb(0xe6bd6a)
-pub const detour_rose = srgb(0xdb5fb4)
+const useful_gold = srgb(palette.useful)
+const detour_rose = srgb(palette.detour)
 
 const curb_width: F32 = 2.2
 const cobble_size = vec2(2.7, 2.1)

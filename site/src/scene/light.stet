@@ -33,6 +33,9 @@ pub fn Light.at(clock: F32, seconds: F32, pixel: F32) -> Light {
 // The light on level ground, when `exposure` of the sun reaches it.
 pub fn Light.on_ground(self, exposure: F32 = 1) -> Rgb { @sky + @sun * exposure }
 
+// People are lit more evenly than the ground is, so that their colors can always be told apart.
+pub fn Light.on_people(self) -> Rgb { @on_ground().mix(rgb(1.1, 1.05, 1), 0.6) }
+
 // How much of a pixel a shape covers, given the distance to its edge, which is negative inside it.
 pub fn Light.cover(self, distance: F32) -> F32 { saturate(0.5 - distance / @pixel) }
 

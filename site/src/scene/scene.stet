@@ -6,27 +6,31 @@ import shading { Camera2d, Rgb, Vec2, black, transparent, vec2 }
 import ../town/geography
 import ../town/town { Town }
 import ../world { World }
+import ./figures { Figure }
 import ./ground
 import ./lanes { Piece }
 import ./light { Light }
+import ./palette { Lens }
+import ./people
 
 // The parts of a town that stay on the GPU from frame to frame.
 pub type Scene { pieces: gpu.Buffer<Piece> }
 
 // What to show in one frame, apart from the world itself. `clock` is the time of day in ticks.
-pub data Shot { view: Camera2d, clock: F32, seconds: F32 }
+pub data Shot { view: Camera2d, clock: F32, seconds: F32, lens: Lens }
 
 pub fn Scene.new(town: Town) -> Scene {
   Scene { pieces: gpu.Buffer.of(lanes.pieces_of(town.streets)) }
 }
 
-pub fn Scene.draw(self, canvas: HTMLCanvasElement, world: World, shot: Shot) {
+pub fn Scene.draw(self, canvas: HTMLCanvasElement, world: World, crowd: [Figure], shot: Shot) {
   var frame = Frame.new(canvas)
   light = Light.at(shot.clock, shot.seconds, shot.view.size.y / F32(frame.height))
   record = @draw_record(edit frame, world)
   picture = frame.render_to_texture(frame.width, frame.height, transparent, (edit pass) => {
     pass.camera = shot.view
     @draw_streets(edit pass, light, record)
+    draw_people(edit pass, world, crowd, shot.lens, light)
   })
 
   frame.render_to_screen(black, (edit pass) => {
@@ -66,6 +70,21 @@ fn Scene.draw_streets(self, edit pass: RenderPass, light: Light, record: Texture
   pass.fill_with_alpha(
     :add,
     pixel => lanes.glow_at(pixel.position_2d(), record).with_alpha(light.night),
+  )
+}
+
+fn draw_people(edit pass: RenderPass, world: World, crowd: [Figure], lens: Lens, light: Light) {
+  pass.draw_quads(
+    gpu.Buffer.of(people.threads(crowd, world)),
+    :alpha,
+    thread => thread.quad(light),
+    (pixel, thread) => thread.color_at(pixel, light),
+  )
+  pass.draw_quads(
+    gpu.Buffer.of(people.visible(crowd, world, lens)),
+    :alpha,
+    person => person.quad(light),
+    (pixel, person) => person.color_at(pixel, light),
   )
 }
 

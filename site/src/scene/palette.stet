@@ -1,0 +1,37 @@
+// The colors that mean something. The page's legend takes its own from here too.
+import ../people/wayfinding { Reason }
+import ../town/town { Workplace }
+
+pub const useful: u32 = 0xe6bd6a
+pub const detour: u32 = 0xdb5fb4
+
+pub table of_workplace(workplace: Workplace) -> u32 {
+  :bakery      => 0xff6347
+  :observatory => 0x9d8cff
+  :glasshouse  => 0x4fe07a
+  :foundry     => 0xffd21f
+  :library     => 0x2fcfff
+}
+
+// What someone is steering by, as the viewer is told it.
+pub table Steering | label: Str       | color: u32 {
+  memory           | "From memory"    | 0xffb01f
+  guide            | "Behind a guide" | 0x38c8ff
+  sign             | "By a sign"      | 0x5fe88a
+  guesswork        | "Guessing"       | 0xffffff
+  homeward         | "Giving up"      | 0xff4d5e
+}
+
+pub table steering_of(reason: Reason) -> Steering {
+  :habit or :experiment => :memory
+  :guide(_)             => :guide
+  :sign                 => :sign
+  :guess                => :guesswork
+  :homeward             => :homeward
+}
+
+// What the color of a coat shows.
+pub table Lens | label: Str {
+  workplace    | "Workplace"
+  steering     | "Wayfinding"
+}
