@@ -4,6 +4,7 @@ import ./looking {
   brightness, colors_along, is_white, color_on_map, draw, is_cobble, is_gold, is_rose, is_water,
   open_town, skip,
 }
+import ./scene/blocks
 import ./timetable
 import ./town/geography
 import ./town/town { Town }
@@ -31,6 +32,23 @@ test "the sea, the river, the fields and the lanes are where the map has them" {
   expect far_lanes.all(lane => is_cobble(color_on_map(tab, lane.point_at(0.5))))
 }
 
+test "roofs and trees stand in the blocks" {
+  set_time_limit(3m)
+  built = blocks.fill(Town.new(1).streets)
+  tab = open_town()
+  draw(tab)
+  tiled = built.houses.reversed().filter(house => house.luck > 0.2)[..12]
+  roofs = tiled.map(house => color_on_map(tab, house.at))
+  expect roofs.count(color => color.r > Int(color.g) + 12) >= 10
+  waterside = built.trees.filter(tree => geography.from_water(tree.at) < 9 and 0 < tree.at.y < 1000)
+  overhangs = waterside.filter(tree => tree.radius > 9 and geography.from_sea(tree.at) < 9)
+  expect overhangs.size > 0
+  for tree in overhangs {
+    leaves = color_on_map(tab, tree.at - vec2(5, 0))
+    expect leaves.g > max(leaves.r, leaves.b)
+  }
+}
+
 test "the pier is crowded with pale strangers in the morning, and is empty by noon" {
   set_time_limit(3m)
   tab = open_town()
@@ -56,7 +74,7 @@ test "at night the town is dark, and the pavement shows useful routes in gold an
   skip(tab, 63s)
   expect is_gold(color_on_map(tab, lanes[useful].point_at(0.5)))
   expect is_rose(color_on_map(tab, lanes[detour].point_at(0.5)))
-  expect brightness(color_on_map(tab, lanes[unused].point_at(0.5))) < 130
+  expect brightness(color_on_map(tab, lanes[unused].point_at(0.5))) < 150
 }
 
 test "the town is drawn again after the GPU is lost" {

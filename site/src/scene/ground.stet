@@ -5,13 +5,13 @@ import ./light { Light }
 import ./shapes { scatter, zigzag }
 
 const deep_water = srgb(0x17566e)
-const shallow_water = srgb(0x3f9c9c)
+const shallow_water = srgb(0x3a8a8e)
 const foam = srgb(0xdff2ea)
 const quay_stone = srgb(0xa39a8a)
-const earth = srgb(0x8a8468)
-const lawn = srgb(0x5f7d4c)
-const pasture = srgb(0x64844a)
-const barley = srgb(0xa39d5c)
+const earth = srgb(0x777560)
+const lawn = srgb(0x566f4a)
+const pasture = srgb(0x5b7748)
+const barley = srgb(0x8f8c58)
 const hedge = srgb(0x36543a)
 
 pub fn color_at(at: Vec2, light: Light) -> Rgb {
@@ -31,13 +31,13 @@ fn water(at: Vec2, depth: F32, light: Light) -> Rgb {
 
   // Lines of foam roll in toward the wall, which shades the water at its foot.
   lapping = smoothstep(0.75, 1, sin(depth * 0.55 + light.seconds * 1.1 + swell * 14))
-  froth = lapping * smoothstep(17, 2, depth) * 0.2 + smoothstep(0.56, 0.75, ripple) * 0.16
+  froth = lapping * smoothstep(17, 2, depth) * 0.2 + smoothstep(0.5, 0.9, ripple) * 0.1
   body.mix(foam, froth) * (0.55 + 0.45 * saturate(depth / 4))
 }
 
 fn land(at: Vec2, light: Light) -> Rgb {
   patches = noise(at * 0.021) * 0.65 + noise(at * 0.09) * 0.35
-  gardens = earth.mix(lawn, smoothstep(0.25, 0.55, patches))
+  gardens = earth.mix(lawn, smoothstep(0.15, 0.6, patches))
   country = smoothstep(-22, -40, geography.from_country(at) + patches * 20)
   blend = if country > 0 { gardens.mix(fields(at, light), country) } else { gardens }
   blend * (1 + (noise(at * 0.9) - 0.5) * 0.22 * light.detail(2.5))

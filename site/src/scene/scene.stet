@@ -2,34 +2,54 @@
 import browser
 import gpu
 import graphics { Frame, RenderPass, Texture }
-import shading { Camera2d, Rgb, Vec2, black, transparent, vec2 }
+import shading { Camera2d, Quad, Rgb, Vec2, black, rgba, smoothstep, transparent, vec2 }
 import ../town/geography
 import ../town/town { Town }
 import ../world { World }
+import ./blocks
 import ./figures { Figure }
 import ./ground
+import ./houses { House }
 import ./lanes { Piece }
 import ./light { Light }
 import ./palette { Lens }
 import ./people
+import ./trees { Tree }
+
+const lamp_reach: F32 = 34
 
 // The parts of a town that stay on the GPU from frame to frame.
-pub type Scene { pieces: gpu.Buffer<Piece> }
+pub type Scene {
+  pieces: gpu.Buffer<Piece>,
+  houses: gpu.Buffer<House>,
+  trees: gpu.Buffer<Tree>,
+  lamps: gpu.Buffer<Vec2>,
+}
 
 // What to show in one frame, apart from the world itself. `clock` is the time of day in ticks.
 pub data Shot { view: Camera2d, clock: F32, seconds: F32, lens: Lens }
 
 pub fn Scene.new(town: Town) -> Scene {
-  Scene { pieces: gpu.Buffer.of(lanes.pieces_of(town.streets)) }
+  built = blocks.fill(town.streets)
+  crossroads = town.streets.junctions.filter(junction => junction.exits.size > 2)
+  Scene {
+    pieces: gpu.Buffer.of(lanes.pieces_of(town.streets)),
+    houses: gpu.Buffer.of(built.houses),
+    trees: gpu.Buffer.of(built.trees),
+    lamps: gpu.Buffer.of(crossroads.map(junction => junction.at)),
+  }
 }
 
 pub fn Scene.draw(self, canvas: HTMLCanvasElement, world: World, crowd: [Figure], shot: Shot) {
   var frame = Frame.new(canvas)
   light = Light.at(shot.clock, shot.seconds, shot.view.size.y / F32(frame.height))
   record = @draw_record(edit frame, world)
+  shade = @draw_shade(edit frame, shot.view, light)
   picture = frame.render_to_texture(frame.width, frame.height, transparent, (edit pass) => {
     pass.camera = shot.view
     @draw_streets(edit pass, light, record)
+    light_the_ground(edit pass, light, shade, record)
+    @draw_blocks(edit pass, light)
     draw_people(edit pass, world, crowd, shot.lens, light)
   })
 
@@ -66,11 +86,64 @@ fn Scene.draw_streets(self, edit pass: RenderPass, light: Light, record: Texture
     piece => piece.quad(2),
     (pixel, piece) => piece.paving_at(pixel, light, record),
   )
-  pass.fill_with_alpha(:multiply, _ => light.on_ground().opaque())
+}
+
+// The shadows in red, and the pools of lamplight in green.
+fn Scene.draw_shade(self, edit frame: Frame, view: Camera2d, light: Light) -> Texture {
+  frame.render_to_texture(
+    max(frame.width / 2, 1),
+    max(frame.height / 2, 1),
+    transparent,
+    (edit pass) => {
+      pass.camera = view
+      pass.draw_quads(
+        @houses,
+        :max,
+        house => house.shadow_quad(light),
+        (pixel, house) => rgba(house.shadow_at(pixel.position_2d(), light), 0, 0, 1),
+      )
+      pass.draw_quads(
+        @trees,
+        :max,
+        tree => tree.shadow_quad(light),
+        (pixel, tree) => rgba(tree.shadow_at(pixel.position_2d(), light), 0, 0, 1),
+      )
+      pass.draw_quads(
+        @lamps,
+        :max,
+        lamp => Quad.square(lamp, lamp_reach),
+        (pixel, lamp) => rgba(
+          0,
+          smoothstep(lamp_reach, 0, (pixel.position_2d() - lamp).length()).powi(2),
+          0,
+          1,
+        ),
+      )
+    },
+  )
+}
+
+// All that's been drawn so far lies on the ground, and is lit at once.
+fn light_the_ground(edit pass: RenderPass, light: Light, shade: Texture, record: Texture) {
+  pass.fill_with_alpha(:multiply, pixel => {
+    here = pixel.sample(shade, pixel.uv)
+    (light.on_ground(1 - here.r) + light.lamp() * (here.g * light.night * 0.6)).opaque()
+  })
+
   pass.fill_with_alpha(
     :add,
     pixel => lanes.glow_at(pixel.position_2d(), record).with_alpha(light.night),
   )
+}
+
+fn Scene.draw_blocks(self, edit pass: RenderPass, light: Light) {
+  pass.draw_quads(
+    @houses,
+    :alpha,
+    house => house.quad(),
+    (pixel, house) => house.color_at(pixel, light),
+  )
+  pass.draw_quads(@trees, :alpha, tree => tree.quad(), (pixel, tree) => tree.color_at(pixel, light))
 }
 
 fn draw_people(edit pass: RenderPass, world: World, crowd: [Figure], lens: Lens, light: Light) {
