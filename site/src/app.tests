@@ -1,8 +1,8 @@
 import shading { vec2 }
 import test_tabs { open_tab, role, wait }
 import ./looking {
-  brightness, colors_along, is_white, color_on_map, draw, is_cobble, is_gold, is_rose, is_water,
-  open_town, skip,
+  brightness, colors_along, is_white, color_on_map, draw, is_cobble, is_gold, is_red, is_rose,
+  is_water, open_town, skip,
 }
 import ./scene/blocks
 import ./timetable
@@ -30,6 +30,16 @@ test "the sea, the river, the fields and the lanes are where the map has them" {
   far_lanes = Town.new(1).streets.lanes.filter(lane => lane.start.x > 1400)
   expect far_lanes.size > 10
   expect far_lanes.all(lane => is_cobble(color_on_map(tab, lane.point_at(0.5))))
+}
+
+test "the ferry lies at the pier by day, and has sailed by midnight" {
+  set_time_limit(3m)
+  funnel_rim = geography.berth + vec2(-149, 5.6)
+  tab = open_town()
+  draw(tab)
+  expect is_red(color_on_map(tab, funnel_rim))
+  skip(tab, 63s)
+  expect is_water(color_on_map(tab, funnel_rim))
 }
 
 test "roofs and trees stand in the blocks" {

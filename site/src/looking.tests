@@ -54,3 +54,5 @@ pub fn colors_along(tab: BrowserTab, from: Vec2, to: Vec2, count: Size) -> List<
 }
 
 pub fn is_white(color: TestColor) -> Bool { min(color.r, min(color.g, color.b)) > 185 }
+
+pub fn is_red(color: TestColor) -> Bool { color.r > Int(max(color.g, color.b)) + 60 }

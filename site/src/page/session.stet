@@ -1,5 +1,6 @@
 // One visit to the world: its clock, the camera, and whatever the viewer is doing.
 import shading { Vec2 }
+import ../scene/ferry { Ferry }
 import ../scene/figures { Figure }
 import ../scene/palette { Lens }
 import ../scene/scene { Shot }
@@ -26,7 +27,7 @@ pub fn Session.new(seed: Int, window: Vec2) -> Session {
   var world = World.new(seed)
   for _ in 0..opening_tick { world.step() }
   var crowd = figures.line_up(world.crowd.walkers.size)
-  figures.follow(edit crowd, world, opening_tick)
+  figures.follow(edit crowd, world, Ferry.at_time(opening_tick), opening_tick)
   Session { world, figures: crowd, camera: Camera.new(window) }
 }
 
@@ -42,8 +43,10 @@ pub fn Session.advance(edit self, seconds: F32, speed: F32) {
     @unspent -= 1
   }
 
-  figures.follow(edit @figures, @world, ticks)
+  figures.follow(edit @figures, @world, Ferry.at_time(@clock()), ticks)
 }
+
+fn Session.clock(self) -> F32 { F32(@world.tick) + @unspent }
 
 fn Session.haste(self) -> F32 {
   is_daytime = timetable.ferry_is_empty < @world.tick < timetable.last_bell
@@ -51,5 +54,5 @@ fn Session.haste(self) -> F32 {
 }
 
 pub fn Session.shot(self, lens: Lens) -> Shot {
-  Shot { view: @camera.view(), clock: F32(@world.tick) + @unspent, seconds: @seconds, lens }
+  Shot { view: @camera.view(), clock: @clock(), seconds: @seconds, lens }
 }

@@ -4,6 +4,7 @@ import shading { Vec2, direction, exp, mix, random, sin, vec2 }
 import ../people/walker { Walker }
 import ../town/geography
 import ../world { World }
+import ./ferry { Ferry }
 
 // `aside` runs from -1 at the left of the lane to 1 at the right, `stride` is the angle that their
 // legs have swung through, and `presence` fades from 1 to 0 as they go indoors or go home.
@@ -16,7 +17,7 @@ pub fn line_up(count: Size) -> List<Figure> {
 fn own_side(id: Int) -> F32 { random(id) * 1.6 - 0.8 }
 
 // Moves every figure on by this many ticks, which needn't be a whole number.
-pub fn follow(edit figures: [Figure], world: World, ticks: F32) {
+pub fn follow(edit figures: [Figure], world: World, boat: Ferry, ticks: F32) {
   (quick, slow) = (1 - exp(-ticks * 0.3), 1 - exp(-ticks * 0.06))
   for id, status in world.crowd.roll.statuses {
     walker = world.crowd.walkers[id]
@@ -30,7 +31,7 @@ pub fn follow(edit figures: [Figure], world: World, ticks: F32) {
 
     edit figure = figures[id]
     match status {
-      :aboard => figure.wait_aboard(id)
+      :aboard => figure.queue_on(boat, id, id - world.crowd.roll.ashore, quick)
       :walking => {
         figure.aside = mix(figure.aside, side, slow)
         figure.glide_to(place_of(walker, id, figure.aside, world), quick)
@@ -50,8 +51,12 @@ fn place_of(walker: Walker, id: Int, aside: F32, world: World) -> Vec2 {
   world.town.streets.point_on(walker.way, progress, aside: aside) + knot
 }
 
-fn Figure.wait_aboard(edit self, id: Int) {
-  (@at, @facing, @presence) = (geography.berth + vec2(0, own_side(id) * 20), vec2(1, 0), 0)
+// People stand still on deck while the ferry moves, and shuffle forward once it has docked.
+fn Figure.queue_on(edit self, boat: Ferry, id: Int, ahead: Int, share: F32) {
+  spot = boat.deck_spot(min(ahead, ferry.deck_capacity), own_side(id))
+  if @presence > 0 and boat.speed == 0 { @glide_to(spot, share) } else { @at = spot }
+  @facing = vec2(1, 0)
+  @presence = if ahead < ferry.deck_capacity { 1 } else { 0 }
 }
 
 fn Figure.glide_to(edit self, goal: Vec2, share: F32) {

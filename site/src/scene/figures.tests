@@ -4,7 +4,7 @@ test "figures keep up with their walkers, stay on the pavement, and are gone by 
   var world = World.new(1, passengers: 60), crowd = line_up(60)
   for tick in 1..timetable.last_bell + 40 {
     world.step()
-    follow(edit crowd, world, 1)
+    follow(edit crowd, world, Ferry.at_time(F32(tick)), 1)
     if tick % 50 != 0 { continue }
     for id, figure in crowd {
       if not world.crowd.roll.is_walking(id) { continue }

@@ -22,9 +22,7 @@ pub fn Light.at(clock: F32, seconds: F32, pixel: F32) -> Light {
     seconds,
     pixel,
     sun: sun * smoothstep(0.7, 0, night) + moon * night,
-    sky: rgb(0.3, 0.36, 0.55)
-      .mix(rgb(0.36, 0.43, 0.58), height)
-      .mix(rgb(0.045, 0.07, 0.18), night),
+    sky: rgb(0.3, 0.36, 0.55).mix(rgb(0.36, 0.43, 0.58), height).mix(rgb(0.045, 0.07, 0.18), night),
     shadow: direction(pi + 0.25 + progress * 2.6) * mix(2, 0.75, height),
     night,
   }

@@ -7,6 +7,7 @@ import ../town/geography
 import ../town/town { Town }
 import ../world { World }
 import ./blocks
+import ./ferry { Ferry }
 import ./figures { Figure }
 import ./ground
 import ./houses { House }
@@ -50,6 +51,7 @@ pub fn Scene.draw(self, canvas: HTMLCanvasElement, world: World, crowd: [Figure]
     @draw_streets(edit pass, light, record)
     light_the_ground(edit pass, light, shade, record)
     @draw_blocks(edit pass, light)
+    draw_ferry(edit pass, Ferry.at_time(shot.clock), light)
     draw_people(edit pass, world, crowd, shot.lens, light)
   })
 
@@ -144,6 +146,15 @@ fn Scene.draw_blocks(self, edit pass: RenderPass, light: Light) {
     (pixel, house) => house.color_at(pixel, light),
   )
   pass.draw_quads(@trees, :alpha, tree => tree.quad(), (pixel, tree) => tree.color_at(pixel, light))
+}
+
+fn draw_ferry(edit pass: RenderPass, boat: Ferry, light: Light) {
+  pass.draw_quads(
+    gpu.Buffer.of([boat]),
+    :alpha,
+    it => it.quad(),
+    (pixel, it) => it.color_at(pixel, light),
+  )
 }
 
 fn draw_people(edit pass: RenderPass, world: World, crowd: [Figure], lens: Lens, light: Light) {
