@@ -1,13 +1,14 @@
 import shading { vec2 }
 import test_tabs { open_tab, role, wait }
 import ./looking {
-  brightness, colors_along, is_white, color_on_map, draw, is_cobble, is_gold, is_red, is_rose,
-  is_water, open_town, skip,
+  brightness, colors_along, is_white, color_on_map, draw, has_hue_of, is_cobble, is_gold, is_red,
+  is_rose, is_water, open_town, skip,
 }
 import ./scene/blocks
+import ./scene/palette
 import ./timetable
 import ./town/geography
-import ./town/town { Town }
+import ./town/town { Town, Workplace }
 import ./world { World }
 
 with test_tabs
@@ -40,6 +41,29 @@ test "the ferry lies at the pier by day, and has sailed by midnight" {
   expect is_red(color_on_map(tab, funnel_rim))
   skip(tab, 63s)
   expect is_water(color_on_map(tab, funnel_rim))
+}
+
+test "each workplace and each sign has its own color, and a yard's rim fills as people arrive" {
+  set_time_limit(3m)
+  town = Town.new(1)
+  tab = open_town()
+  draw(tab)
+  for workplace in Workplace.all {
+    plot = town.plot_of(workplace)
+    roof = colors_along(tab, plot - vec2(12, 5), plot + vec2(12, 5), 6)
+    expect roof.any(color => has_hue_of(color, palette.of_workplace(workplace)))
+  }
+
+  for sign in town.signs {
+    post = town.streets.junctions[sign.way.from].at
+    board = post + (town.streets.point_on(sign.way, 0.3) - post).normalize_or_zero() * 17
+    expect has_hue_of(color_on_map(tab, board), palette.of_workplace(sign.workplace))
+  }
+
+  rim = town.plot_of(:bakery) + vec2(32, 0)
+  expect brightness(color_on_map(tab, rim)) < 130
+  skip(tab, 20s)
+  expect has_hue_of(color_on_map(tab, rim), palette.of_workplace(:bakery))
 }
 
 test "roofs and trees stand in the blocks" {

@@ -1,5 +1,5 @@
 // Helpers for tests that open the page and look at its picture.
-import shading { Vec2 }
+import shading { Vec2, vec3 }
 import test_tabs { BrowserTab, TestColor, css, open_blank_tab, wait }
 
 // In a window of this size, a pixel is exactly this many of the map's units.
@@ -56,3 +56,10 @@ pub fn colors_along(tab: BrowserTab, from: Vec2, to: Vec2, count: Size) -> List<
 pub fn is_white(color: TestColor) -> Bool { min(color.r, min(color.g, color.b)) > 185 }
 
 pub fn is_red(color: TestColor) -> Bool { color.r > Int(max(color.g, color.b)) + 60 }
+
+// Whether a color has about the hue of one from the palette, however brightly it's lit.
+pub fn has_hue_of(color: TestColor, hex: u32) -> Bool {
+  seen = vec3(F32(color.r), F32(color.g), F32(color.b))
+  wanted = vec3(F32(hex >> 16), F32((hex >> 8) & 255), F32(hex & 255))
+  seen.length() > 130 and seen.normalize_or_zero().dot(wanted.normalize_or_zero()) > 0.985
+}

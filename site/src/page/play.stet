@@ -47,7 +47,7 @@ task play {
     session.advance(F32(seconds), 1)
     if scene is none { scene = Scene.new(session.world.town) }
     graphics.resize_to_display(canvas)
-    if scene is some(ready) {
+    if edit scene is some(ready) {
       ready.draw(canvas, session.world, session.figures, session.shot(:workplace))
     }
   }

@@ -3,7 +3,7 @@ import random { Rng }
 import ../pavement { Pavement, mark_of }
 import ../town/compass { Heading }
 import ../town/streets { JunctionId, Way }
-import ../town/town { Town }
+import ../town/town { Town, Workplace }
 import ./roll { Roll }
 import ./walker { Nature, Walker }
 import ./wayfinding { Corner, Passer }
@@ -63,6 +63,18 @@ pub fn Crowd.ring_last_bell(edit self) {
   claim @roll.walking == 0 and @roll.ashore == old @roll.ashore
 
   for id in 0..@walkers.size { @roll.send_home(id) }
+}
+
+// How many of a workplace's people have arrived, and how many it has in all.
+pub fn Crowd.attendance(self, workplace: Workplace) -> (Int, Int) {
+  var arrived = 0, staff = 0
+  for id, walker in @walkers {
+    if walker.nature.workplace != workplace { continue }
+    staff += 1
+    if @roll.statuses[id] == :arrived { arrived += 1 }
+  }
+
+  (arrived, staff)
 }
 
 // Everyone who is walking takes one stride.

@@ -4,23 +4,28 @@ import gpu
 import graphics { Frame, RenderPass, Texture }
 import shading { Camera2d, Quad, Rgb, Vec2, black, rgba, smoothstep, transparent, vec2 }
 import ../town/geography
-import ../town/town { Town }
+import ../town/town { Town, Workplace }
 import ../world { World }
-import ./blocks
+import ./blocks { Blocks }
 import ./ferry { Ferry }
 import ./figures { Figure }
 import ./ground
 import ./houses { House }
+import ./landmarks { Landmark }
 import ./lanes { Piece }
 import ./light { Light }
+import ./markers { Arrow }
 import ./palette { Lens }
 import ./people
 import ./trees { Tree }
 
 const lamp_reach: F32 = 34
 
-// The parts of a town that stay on the GPU from frame to frame.
+// The parts of a town that stay on the GPU from frame to frame. `doors` is where the workplaces
+// stood when room was last made for them among the `blocks`.
 pub type Scene {
+  blocks: Blocks,
+  doors: List<Vec2> = [],
   pieces: gpu.Buffer<Piece>,
   houses: gpu.Buffer<House>,
   trees: gpu.Buffer<Tree>,
@@ -34,6 +39,7 @@ pub fn Scene.new(town: Town) -> Scene {
   built = blocks.fill(town.streets)
   crossroads = town.streets.junctions.filter(junction => junction.exits.size > 2)
   Scene {
+    blocks: built,
     pieces: gpu.Buffer.of(lanes.pieces_of(town.streets)),
     houses: gpu.Buffer.of(built.houses),
     trees: gpu.Buffer.of(built.trees),
@@ -41,18 +47,35 @@ pub fn Scene.new(town: Town) -> Scene {
   }
 }
 
-pub fn Scene.draw(self, canvas: HTMLCanvasElement, world: World, crowd: [Figure], shot: Shot) {
+// Clears away the houses and trees where a workplace now stands, and puts them back where it stood.
+fn Scene.make_room(edit self, sites: [Landmark]) {
+  doors = sites.map(site => site.door)
+  if doors == @doors { return }
+  @doors = doors
+  @houses =
+    gpu.Buffer.of(@blocks.houses.filter(house => sites.all(site => site.distance_to(house.at) > 7)))
+  @trees = gpu.Buffer.of(
+    @blocks.trees.filter(tree => sites.all(site => site.distance_to(tree.at) > tree.radius * 0.7))
+  )
+}
+
+pub fn Scene.draw(edit self, canvas: HTMLCanvasElement, world: World, crowd: [Figure], shot: Shot) {
+  sites = Workplace.all.map(workplace => Landmark.of(workplace, world))
+  @make_room(sites)
+  workplaces = gpu.Buffer.of(sites)
+
   var frame = Frame.new(canvas)
   light = Light.at(shot.clock, shot.seconds, shot.view.size.y / F32(frame.height))
   record = @draw_record(edit frame, world)
   shade = @draw_shade(edit frame, shot.view, light)
   picture = frame.render_to_texture(frame.width, frame.height, transparent, (edit pass) => {
     pass.camera = shot.view
-    @draw_streets(edit pass, light, record)
+    @draw_streets(edit pass, workplaces, light, record)
     light_the_ground(edit pass, light, shade, record)
-    @draw_blocks(edit pass, light)
+    @draw_blocks(edit pass, workplaces, light)
     draw_ferry(edit pass, Ferry.at_time(shot.clock), light)
     draw_people(edit pass, world, crowd, shot.lens, light)
+    draw_markers(edit pass, world.town, light)
   })
 
   frame.render_to_screen(black, (edit pass) => {
@@ -74,8 +97,20 @@ fn Scene.draw_record(self, edit frame: Frame, world: World) -> Texture {
   })
 }
 
-fn Scene.draw_streets(self, edit pass: RenderPass, light: Light, record: Texture) {
+fn Scene.draw_streets(
+  self,
+  edit pass: RenderPass,
+  workplaces: gpu.Buffer<Landmark>,
+  light: Light,
+  record: Texture,
+) {
   pass.fill(pixel => ground.color_at(pixel.position_2d(), light))
+  pass.draw_quads(
+    workplaces,
+    :alpha,
+    site => site.quad(),
+    (pixel, site) => site.yard_at(pixel, light),
+  )
   pass.draw_quads(
     @pieces,
     :alpha,
@@ -138,7 +173,7 @@ fn light_the_ground(edit pass: RenderPass, light: Light, shade: Texture, record:
   )
 }
 
-fn Scene.draw_blocks(self, edit pass: RenderPass, light: Light) {
+fn Scene.draw_blocks(self, edit pass: RenderPass, workplaces: gpu.Buffer<Landmark>, light: Light) {
   pass.draw_quads(
     @houses,
     :alpha,
@@ -146,6 +181,12 @@ fn Scene.draw_blocks(self, edit pass: RenderPass, light: Light) {
     (pixel, house) => house.color_at(pixel, light),
   )
   pass.draw_quads(@trees, :alpha, tree => tree.quad(), (pixel, tree) => tree.color_at(pixel, light))
+  pass.draw_quads(
+    workplaces,
+    :alpha,
+    site => site.quad(),
+    (pixel, site) => site.color_at(pixel, light),
+  )
 }
 
 fn draw_ferry(edit pass: RenderPass, boat: Ferry, light: Light) {
@@ -169,6 +210,21 @@ fn draw_people(edit pass: RenderPass, world: World, crowd: [Figure], lens: Lens,
     :alpha,
     person => person.quad(light),
     (pixel, person) => person.color_at(pixel, light),
+  )
+}
+
+fn draw_markers(edit pass: RenderPass, town: Town, light: Light) {
+  pass.draw_quads(
+    gpu.Buffer.of(markers.barriers(town)),
+    :alpha,
+    barrier => barrier.quad(),
+    (pixel, barrier) => barrier.color_at(pixel, light),
+  )
+  pass.draw_quads(
+    gpu.Buffer.of(town.signs.map(sign => Arrow.of(sign, town.streets))),
+    :alpha,
+    arrow => arrow.quad(),
+    (pixel, arrow) => arrow.color_at(pixel, light),
   )
 }
 
