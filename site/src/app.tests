@@ -39,7 +39,7 @@ test "the ferry lies at the pier by day, and has sailed by midnight" {
   tab = open_town()
   draw(tab)
   expect is_red(color_on_map(tab, funnel_rim))
-  skip(tab, 63s)
+  skip(tab, 58s)
   expect is_water(color_on_map(tab, funnel_rim))
 }
 
@@ -62,7 +62,7 @@ test "each workplace and each sign has its own color, and a yard's rim fills as 
 
   rim = town.plot_of(:bakery) + vec2(32, 0)
   expect brightness(color_on_map(tab, rim)) < 130
-  skip(tab, 20s)
+  skip(tab, 15s)
   expect has_hue_of(color_on_map(tab, rim), palette.of_workplace(:bakery))
 }
 
@@ -89,7 +89,7 @@ test "the pier is crowded with pale strangers in the morning, and is empty by no
   draw(tab)
   (from, to) = (geography.berth + vec2(25, 9), geography.quay + vec2(-20, 9))
   expect colors_along(tab, from, to, 20).count(is_white) >= 3
-  skip(tab, 22s)
+  skip(tab, 17s)
   expect colors_along(tab, from, to, 20).count(is_white) == 0
 }
 
@@ -105,7 +105,7 @@ test "at night the town is dark, and the pavement shows useful routes in gold an
     ids.min_by(id => wear[id].useful + wear[id].detour + wear[id].scuff) else panic("no lanes")
 
   tab = open_town()
-  skip(tab, 63s)
+  skip(tab, 58s)
   expect is_gold(color_on_map(tab, lanes[useful].point_at(0.5)))
   expect is_rose(color_on_map(tab, lanes[detour].point_at(0.5)))
   expect brightness(color_on_map(tab, lanes[unused].point_at(0.5))) < 150

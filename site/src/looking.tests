@@ -63,3 +63,13 @@ pub fn has_hue_of(color: TestColor, hex: u32) -> Bool {
   wanted = vec3(F32(hex >> 16), F32((hex >> 8) & 255), F32(hex & 255))
   seen.length() > 130 and seen.normalize_or_zero().dot(wanted.normalize_or_zero()) > 0.985
 }
+
+pub fn point_on_map(tab: BrowserTab, at: Vec2) {
+  tab.point_at(css("canvas"), F64(at.x) / units_per_pixel, F64(at.y) / units_per_pixel)
+}
+
+pub fn click_on_map(tab: BrowserTab, at: Vec2) {
+  point_on_map(tab, at)
+  tab.pointer_down()
+  tab.pointer_up()
+}

@@ -42,6 +42,8 @@ pub fn Camera.view(self) -> Camera2d {
   Camera2d { top_left, size: @to_map(@window) - top_left }
 }
 
+pub fn Camera.units_per_pixel(self) -> F32 { @view().size.x / @window.x }
+
 pub fn Camera.to_window(self, at: Vec2) -> Vec2 {
   view = @view()
   (at - view.top_left) / view.size * @window

@@ -4,13 +4,18 @@ import gpu
 import graphics
 import shading { Vec2, vec2 }
 import ../scene/scene { Scene }
-import ./session { Session }
+import ./session { Input, Session }
 
 // A hidden tab gets no frames, so the time between two is limited to this.
 const longest_frame_ms = 100.0
 
 var screen: HTMLCanvasElement? = none
 pub var has_gpu: Bool? = none
+
+// What the viewer has done since the last frame.
+var inputs: List<Input> = []
+
+pub fn send(input: Input) { @inputs.push(input) }
 
 pub fn draw_on(canvas: HTMLCanvasElement) { @screen = canvas }
 
@@ -38,12 +43,14 @@ task play {
     now = await Window.next_frame()
     seconds = min(now - last_frame, longest_frame_ms) / 1000.0
     last_frame = now
+    received = replace(edit @inputs, [])
     if @has_gpu != true {
       scene = none
       continue
     }
 
     session.resize(window_size())
+    for input in received { session.receive(input) }
     session.advance(F32(seconds), 1)
     if scene is none { scene = Scene.new(session.world.town) }
     graphics.resize_to_display(canvas)

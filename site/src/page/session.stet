@@ -1,24 +1,37 @@
 // One visit to the world: its clock, the camera, and whatever the viewer is doing.
 import shading { Vec2 }
+import extra/gestures { Motion }
 import ../scene/ferry { Ferry }
 import ../scene/figures { Figure }
+import ../scene/overlay { Overlay }
 import ../scene/palette { Lens }
 import ../scene/scene { Shot }
 import ../timetable
 import ../world { World }
 import ./camera { Camera }
+import ./hand { Target }
 
 // The page opens with the crowd already pouring up the pier.
-const opening_tick = 330
+const opening_tick = 480
 
 // Once the streets are empty, the rest of the day passes this many times faster.
 const empty_streets_haste: F32 = 4
 
-// `unspent` is the part of a tick that has passed since the world's last step.
+// A click counts if it's within this many pixels of a lane.
+const slack_pixels: F32 = 7
+
+// Points are in the window's pixels. `look` is a turn of the wheel or an arrow key.
+pub type Input = point(Vec2) | leave | press | drag(Motion) | lift(is_click: Bool) | look(Motion)
+
+// `held` is what was under the pointer when it was pressed, and it's carried once it's been
+// dragged. `unspent` is the part of a tick that has passed since the world's last step.
 pub type Session {
   pub readonly world: World,
   pub readonly figures: List<Figure>,
   pub readonly camera: Camera,
+  pointer: Vec2? = none,
+  held: Target? = none,
+  is_carrying: Bool = false,
   unspent: F32 = 0,
   seconds: F32 = 0,
 }
@@ -32,6 +45,8 @@ pub fn Session.new(seed: Int, window: Vec2) -> Session {
 }
 
 pub fn Session.resize(edit self, window: Vec2) { @camera.resize(window) }
+
+// ## Time
 
 // Lets some real time pass. At a speed of 1, so does the same amount in the town.
 pub fn Session.advance(edit self, seconds: F32, speed: F32) {
@@ -53,6 +68,59 @@ fn Session.haste(self) -> F32 {
   if is_daytime and @world.crowd.roll.walking == 0 { empty_streets_haste } else { 1 }
 }
 
+// ## The pointer
+
+pub fn Session.receive(edit self, input: Input) {
+  match input {
+    :point(at) => @pointer = at
+    :leave => (@pointer, @held, @is_carrying) = (none, none, false)
+    :press => @held = @target()
+    :drag(motion) => @drag(motion)
+    :lift(is_click) => @lift(is_click)
+    :look(motion) => @camera.follow(motion)
+  }
+}
+
+// One finger carries whatever it picked up. Any other drag or pinch moves the camera.
+fn Session.drag(edit self, motion: Motion) {
+  @is_carrying = motion.pointer_count == 1 and @held?.can_be_carried() == true
+  if @is_carrying { return }
+  @held = none
+  @camera.follow(motion)
+}
+
+fn Session.lift(edit self, is_click: Bool) {
+  was_carrying = replace(edit @is_carrying, false)
+  held = @held.take() else return
+  if is_click {
+    held.click(edit @world.town)
+  } else if was_carrying and @pointer is some(at) {
+    held.drop_at(@camera.to_map(at), edit @world.town)
+  }
+}
+
+// What the viewer is holding, or else what they're pointing at.
+pub fn Session.target(self) -> Target? {
+  if @held is some(held) { return held }
+  slack = slack_pixels * @camera.units_per_pixel()
+  hand.target_at(@camera.to_map(try @pointer), slack, @world.town)
+}
+
+// ## Drawing
+
+fn Session.overlay(self) -> Overlay {
+  var marks = Overlay {}
+  if @target() is some(target) and @pointer is some(at) {
+    if @is_carrying {
+      target.show_carried(@camera.to_map(at), @world, edit marks)
+    } else {
+      target.show_pointed_at(@world.town, edit marks)
+    }
+  }
+
+  marks
+}
+
 pub fn Session.shot(self, lens: Lens) -> Shot {
-  Shot { view: @camera.view(), clock: @clock(), seconds: @seconds, lens }
+  Shot { view: @camera.view(), clock: @clock(), seconds: @seconds, lens, overlay: @overlay() }
 }

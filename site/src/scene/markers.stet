@@ -41,7 +41,7 @@ fn to_arrow(at: Vec2) -> F32 {
 // A closed lane has a striped bar across each end.
 pub data Barrier { at: Vec2, across: Vec2, reach: F32 }
 
-pub fn barriers_on(lane: Lane) -> List<Barrier> {
+fn barriers_on(lane: Lane) -> List<Barrier> {
   ends: [F32; 2] = [0.26, 0.74]
   ends.map(progress => Barrier {
     at: lane.point_at(progress),

@@ -15,6 +15,7 @@ import ./landmarks { Landmark }
 import ./lanes { Piece }
 import ./light { Light }
 import ./markers { Arrow }
+import ./overlay { Overlay }
 import ./palette { Lens }
 import ./people
 import ./trees { Tree }
@@ -33,7 +34,7 @@ pub type Scene {
 }
 
 // What to show in one frame, apart from the world itself. `clock` is the time of day in ticks.
-pub data Shot { view: Camera2d, clock: F32, seconds: F32, lens: Lens }
+pub data Shot { view: Camera2d, clock: F32, seconds: F32, lens: Lens, overlay: Overlay }
 
 pub fn Scene.new(town: Town) -> Scene {
   built = blocks.fill(town.streets)
@@ -75,7 +76,8 @@ pub fn Scene.draw(edit self, canvas: HTMLCanvasElement, world: World, crowd: [Fi
     @draw_blocks(edit pass, workplaces, light)
     draw_ferry(edit pass, Ferry.at_time(shot.clock), light)
     draw_people(edit pass, world, crowd, shot.lens, light)
-    draw_markers(edit pass, world.town, light)
+    draw_strokes(edit pass, shot.overlay, light)
+    draw_markers(edit pass, world.town, shot.overlay, light)
   })
 
   frame.render_to_screen(black, (edit pass) => {
@@ -181,6 +183,10 @@ fn Scene.draw_blocks(self, edit pass: RenderPass, workplaces: gpu.Buffer<Landmar
     (pixel, house) => house.color_at(pixel, light),
   )
   pass.draw_quads(@trees, :alpha, tree => tree.quad(), (pixel, tree) => tree.color_at(pixel, light))
+  draw_landmarks(edit pass, workplaces, light)
+}
+
+fn draw_landmarks(edit pass: RenderPass, workplaces: gpu.Buffer<Landmark>, light: Light) {
   pass.draw_quads(
     workplaces,
     :alpha,
@@ -213,7 +219,23 @@ fn draw_people(edit pass: RenderPass, world: World, crowd: [Figure], lens: Lens,
   )
 }
 
-fn draw_markers(edit pass: RenderPass, town: Town, light: Light) {
+fn draw_strokes(edit pass: RenderPass, marks: Overlay, light: Light) {
+  strokes = gpu.Buffer.of(marks.strokes)
+  pass.draw_quads(
+    strokes,
+    :alpha,
+    stroke => stroke.quad(light),
+    (pixel, stroke) => stroke.edge_at(pixel, light),
+  )
+  pass.draw_quads(
+    strokes,
+    :alpha,
+    stroke => stroke.quad(light),
+    (pixel, stroke) => stroke.color_at(pixel, light),
+  )
+}
+
+fn draw_markers(edit pass: RenderPass, town: Town, marks: Overlay, light: Light) {
   pass.draw_quads(
     gpu.Buffer.of(markers.barriers(town)),
     :alpha,
@@ -221,11 +243,12 @@ fn draw_markers(edit pass: RenderPass, town: Town, light: Light) {
     (pixel, barrier) => barrier.color_at(pixel, light),
   )
   pass.draw_quads(
-    gpu.Buffer.of(town.signs.map(sign => Arrow.of(sign, town.streets))),
+    gpu.Buffer.of(town.signs.map(sign => Arrow.of(sign, town.streets)) + marks.arrows),
     :alpha,
     arrow => arrow.quad(),
     (pixel, arrow) => arrow.color_at(pixel, light),
   )
+  draw_landmarks(edit pass, gpu.Buffer.of(marks.landmarks), light)
 }
 
 // Darkens the corners a little, and lets bright lights fade gently to white.

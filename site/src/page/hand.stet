@@ -1,0 +1,96 @@
+// What the viewer can point at in the town, and what a click or a drag does to it.
+import shading { Vec2, white }
+import ../scene/landmarks { Landmark }
+import ../scene/markers { Arrow }
+import ../scene/overlay { Overlay }
+import ../town/layout
+import ../town/streets { LaneId }
+import ../town/town { Town, Workplace }
+import ../world { World }
+
+pub type Target = sign(Size) | workplace(Workplace) | lane(LaneId)
+
+const sign_radius: F32 = 17
+const highlight = (white * 1.4).opaque()
+
+// The thing that's at a point of the map, or within `slack` of it.
+pub fn target_at(at: Vec2, slack: F32, town: Town) -> Target? {
+  arrows = town.signs.map(sign => Arrow.of(sign, town.streets))
+  if arrows.find_where(arrow => (arrow.at - at).length() < max(sign_radius, slack * 2))
+      is some(index) {
+    return :sign(index)
+  }
+
+  if Workplace.all.first_where(place => (town.plot_of(place) - at).length() < layout.plot_radius)
+      is some(place) {
+    return :workplace(place)
+  }
+
+  lanes = town.streets.lanes
+  nearest = try List.filled_by(lanes.size, id => id).min_by(id => lanes[id].distance_to(at))
+  if lanes[nearest].kind != :pier and lanes[nearest].distance_to(at) < slack {
+    :lane(nearest)
+  } else {
+    none
+  }
+}
+
+pub fn Target.can_be_carried(self) -> Bool { self is :sign(_) | :workplace(_) }
+
+pub fn Target.click(self, edit town: Town) {
+  match self {
+    :sign(index) => town.turn_sign(index)
+    :lane(id) => town.toggle_lane(id)
+    :workplace(_) => {}
+  }
+}
+
+pub fn Target.drop_at(self, at: Vec2, edit town: Town) {
+  match self {
+    :sign(index) => town.move_sign(index, at)
+    :workplace(place) => town.relocate(place, at)
+    :lane(_) => {}
+  }
+}
+
+// What the viewer could do with it.
+pub fn Target.hint(self, town: Town) -> Text {
+  match self {
+    :sign(index) => "A sign to the {town.signs[index].workplace.title}. Drag it to another junction, or click to turn it."
+    :workplace(place) =>
+      "Drag the {place.title} to move it. Its regulars will still go to the old door."
+    :lane(id) => "Click to {if town.closed[id] { "open" } else { "close" }} this {town.streets.lanes[id].kind.name}."
+  }
+}
+
+pub fn Target.show_pointed_at(self, town: Town, edit overlay: Overlay) {
+  match self {
+    :sign(index) =>
+      overlay.add_ring(Arrow.of(town.signs[index], town.streets).at, sign_radius + 5, highlight)
+    :workplace(place) => overlay.add_ring(town.plot_of(place), layout.plot_radius + 6, highlight)
+    :lane(id) => overlay.trace_lane(town.streets.lanes[id], 1.5, highlight)
+  }
+}
+
+// Shows the thing in the viewer's hand, and a ring where it would land.
+pub fn Target.show_carried(self, at: Vec2, world: World, edit overlay: Overlay) {
+  town = world.town
+  match self {
+    :sign(index) => {
+      landed = town.sign_near(at, town.signs[index].workplace, index) else return
+      overlay.add_ring(town.streets.junctions[landed.way.from].at, sign_radius, highlight)
+      overlay.arrows.push(Arrow { ..Arrow.of(landed, town.streets), at })
+    }
+    :workplace(place) => {
+      door = town.streets.junctions[town.free_plot_near(at, place) else return]
+      plot = door.plot else return
+      overlay.add_ring(plot, layout.plot_radius, highlight)
+      overlay.landmarks.push(Landmark {
+        ..Landmark.of(place, world),
+        at,
+        door: at + door.at - plot,
+      })
+    }
+    :lane(_) => {}
+  }
+}

@@ -1,0 +1,40 @@
+// The canvas that shows the town. It turns the pointer and the wheel into inputs for the session.
+import browser
+import shading { vec2 }
+import extra/gestures { Pointers }
+import ./play
+
+pub view MapView() {
+  var pointers = Pointers.new()
+
+  fn point(event: PointerEvent) { play.send(:point(vec2(F32(event.x), F32(event.y)))) }
+
+  fn press(event: PointerEvent) {
+    if event.button != 0 { return }
+    @pointers.press(event)
+    point(event)
+    if @pointers.count() == 1 { play.send(:press) }
+  }
+
+  fn move(event: PointerEvent) {
+    point(event)
+    if @pointers.move(event) is some(motion) { play.send(:drag(motion)) }
+  }
+
+  fn cancel(event: PointerEvent) {
+    @pointers.cancel(event)
+    play.send(:leave)
+  }
+
+  <canvas
+    role="img"
+    aria-label="A harbor town from above, where a crowd from the ferry finds its way through crooked lanes."
+    on.mount={play.draw_on(element)}
+    on.pointerdown={press(event)}
+    on.pointermove={move(event)}
+    on.pointerup={play.send(:lift(@pointers.lift(event)))}
+    on.pointercancel={cancel(event)}
+    on.pointerleave={play.send(:leave)}
+    on.wheel.prevent={play.send(:look(gestures.wheel(event, always_zooms: true)))}
+  ></canvas>
+}

@@ -1,0 +1,47 @@
+import shading { vec2 }
+import test_tabs
+import ../looking {
+  click_on_map, colors_along, draw, has_hue_of, is_red, is_white, open_town, point_on_map, skip,
+}
+import ../scene/palette
+import ../town/town { Town }
+
+with test_tabs
+
+test "a click puts striped barriers across a bridge, and another takes them away" {
+  set_time_limit(3m)
+  bridge =
+    Town.new(1).streets.lanes.last_where(lane => lane.kind == :bridge) else panic("no bridge")
+  (bar, across) = (bridge.point_at(0.26), bridge.direction_at(0.26).perpendicular() * 10)
+  tab = open_town()
+  click_on_map(tab, bridge.point_at(0.5))
+  draw(tab)
+  stripes = colors_along(tab, bar - across, bar + across, 8)
+  expect stripes.any(is_red) and stripes.any(is_white)
+
+  click_on_map(tab, bridge.point_at(0.5))
+  skip(tab, 100ms)
+  expect not colors_along(tab, bar - across, bar + across, 8).any(is_red)
+}
+
+test "a dragged workplace goes with the pointer, and is rebuilt on the nearest plot" {
+  set_time_limit(3m)
+  var town = Town.new(1)
+  (before, goal) = (town.plot_of(:library), vec2(1350, 300))
+  town.relocate(:library, goal)
+  (wing, blue) = (vec2(10, 10), palette.of_workplace(:library))
+
+  tab = open_town()
+  point_on_map(tab, before)
+  tab.pointer_down()
+  point_on_map(tab, goal)
+  draw(tab)
+  expect colors_along(tab, goal - wing, goal + wing, 6).any(color => has_hue_of(color, blue))
+
+  tab.pointer_up()
+  skip(tab, 100ms)
+  after = town.plot_of(:library)
+  expect colors_along(tab, after - wing, after + wing, 6).any(color => has_hue_of(color, blue))
+  expect not colors_along(tab, before - wing, before + wing, 6)
+    .any(color => has_hue_of(color, blue))
+}
