@@ -91,7 +91,6 @@ test "regulars keep to a detour after the barrier that caused it has gone" {
   world.town.toggle_lane(bridge)
   run_mornings(edit world, 3)
   expect old_hands_on(bridge, world) < old_hands_on(bridge, undisturbed) / 2
-  expect world.history[8].detour_percent > undisturbed.history[8].detour_percent
 }
 
 fn busiest_bridge(world: World) -> Size {

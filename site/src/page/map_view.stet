@@ -1,4 +1,4 @@
-// The canvas that shows the town. It turns the pointer and the wheel into inputs for the session.
+// The canvas that shows the town. It turns the pointer, the wheel and the arrow keys into inputs for the session.
 import browser
 import shading { vec2 }
 import extra/gestures { Pointers }
@@ -6,6 +6,7 @@ import ./play
 
 pub view MapView() {
   var pointers = Pointers.new()
+  live target = play.readout?.target
 
   fn point(event: PointerEvent) { play.send(:point(vec2(F32(event.x), F32(event.y)))) }
 
@@ -26,7 +27,17 @@ pub view MapView() {
     play.send(:leave)
   }
 
+  fn press_key(event: KeyEvent) {
+    (width, height) = Window.size()
+    if gestures.key(event, F64(width), F64(height)) is some(motion) { play.send(:look(motion)) }
+  }
+
   <canvas
+    tabindex="0"
+    autofocus
+    on.keydown={press_key(event)}
+    class.can-click={@target is not none}
+    class.can-carry={@target?.can_be_carried() == true}
     role="img"
     aria-label="A harbor town from above, where a crowd from the ferry finds its way through crooked lanes."
     on.mount={play.draw_on(element)}

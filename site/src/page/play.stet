@@ -3,12 +3,27 @@ import browser
 import gpu
 import graphics
 import shading { Vec2, vec2 }
+import ../scene/palette { Lens }
 import ../scene/scene { Scene }
+import ./readout { Readout }
 import ./session { Input, Session }
 
 // A hidden tab gets no frames, so the time between two is limited to this.
 const longest_frame_ms = 100.0
 
+pub table Speed | times: Int {
+  stroll        | 1
+  hurry         | 3
+  rush          | 10
+}
+
+pub var speed = Speed.stroll
+pub var is_paused = false
+pub var lens = Lens.workplace
+pub var readout: Readout? = none
+
+// Everyone lands in the same town first.
+var seed = 1
 var screen: HTMLCanvasElement? = none
 pub var has_gpu: Bool? = none
 
@@ -17,6 +32,10 @@ var inputs: List<Input> = []
 
 pub fn send(input: Input) { @inputs.push(input) }
 
+pub fn set_speed(chosen: Speed) { (@speed, @is_paused) = (chosen, false) }
+pub fn toggle_pause() { @is_paused = not @is_paused }
+pub fn look_through(chosen: Lens) { @lens = chosen }
+pub fn sail_on() { @seed = 2 + Random.below(65_000) }
 pub fn draw_on(canvas: HTMLCanvasElement) { @screen = canvas }
 
 // A browser may take its GPU away, as after a long sleep, and then have none for a while.
@@ -35,8 +54,9 @@ task find_gpu {
 // The town lives on the CPU, so it waits for a lost GPU and goes on. Only the scene is made again.
 task play {
   run while @screen is some(canvas)
+  restart on @seed
 
-  var session = Session.new(1, window_size())
+  var session = Session.new(@seed, window_size())
   var scene: Scene? = none
   var last_frame = await Window.next_frame()
   loop {
@@ -51,11 +71,12 @@ task play {
 
     session.resize(window_size())
     for input in received { session.receive(input) }
-    session.advance(F32(seconds), 1)
+    session.advance(F32(seconds), if @is_paused { 0 } else { F32(@speed.times) })
+    @readout = Readout.of(session)
     if scene is none { scene = Scene.new(session.world.town) }
     graphics.resize_to_display(canvas)
     if edit scene is some(ready) {
-      ready.draw(canvas, session.world, session.figures, session.shot(:workplace))
+      ready.draw(canvas, session.world, session.figures, session.shot(@lens))
     }
   }
 }

@@ -62,7 +62,7 @@ pub fn Walker.pace(self) -> Pace {
     :sign => @nature.gait + 55
     :guide(guide) => min(guide.pace, @nature.gait + 65)
     :guess => @nature.gait
-    :homeward => 160
+    :homeward => @nature.gait + 130  // They run, so as not to miss the ferry.
   }
 }
 

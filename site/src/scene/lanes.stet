@@ -70,7 +70,7 @@ fn track_radius(crossings: F32) -> F32 { 6.2 * sqrt(crossings / (crossings + 110
 // The wear at a point, as gold in red, rose in green and scuffs in blue. Each is over a half inside
 // its track, and tails off beyond it.
 pub fn Piece.wear_at(self, at: Vec2, wear: Wear) -> Rgba {
-  (gold, rose) = (track_radius(wear.useful), track_radius(wear.detour * 2))
+  (gold, rose) = (track_radius(wear.useful), track_radius(wear.detour))
   fit = min(1, @radius * 0.8 / max(gold + rose, 0.01))
   rgba(
     @track(at, -rose * fit, gold * fit),
@@ -135,6 +135,6 @@ fn boards_at(at: Vec2, light: Light, record: Texture) -> Rgb {
 fn polished(stone: Rgb, worn: Rgba, threshold: F32) -> Rgb {
   stone
     .mix(dust, worn.b * 0.7)
-    .mix(useful_gold, smoothstep(-0.3, 0.4, worn.r - threshold) * 0.85)
-    .mix(detour_rose, smoothstep(-0.3, 0.4, worn.g - threshold) * 0.85)
+    .mix(useful_gold, smoothstep(-0.3, 0.4, worn.r - threshold) * 0.62)
+    .mix(detour_rose, smoothstep(-0.3, 0.4, worn.g - threshold) * 0.62)
 }

@@ -10,7 +10,7 @@ pub table Workplace | title: Str    | site: Vec2 {
   observatory       | "Observatory" | vec2(1050, 130)
   glasshouse        | "Glasshouse"  | vec2(1520, 420)
   foundry           | "Foundry"     | vec2(1300, 800)
-  library           | "Library"     | vec2(830, 870)
+  library           | "Library"     | vec2(850, 760)
 }
 
 // A sign stands at the start of `way`, and says that it leads to the workplace. It may be wrong.

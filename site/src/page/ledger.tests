@@ -1,0 +1,68 @@
+import test_tabs { BrowserTab, css, wait }
+import ../looking { click_on_map, colors_along, draw, has_hue_of, open_town }
+import ../town/town { Town, Workplace }
+import ../world { World }
+
+with test_tabs
+
+fn numbers(tab: BrowserTab, selector: Str) -> List<Int> {
+  tab.texts(css(selector)).map(text => text.replace(",", "").to_int() else panic("not a number"))
+}
+
+test "the panel shows the morning's true counts, and they stand still during a pause" {
+  set_time_limit(3m)
+  tab = open_town()
+  tab.click("10×")
+  wait(5s)
+  tab.click("Pause")
+  wait(100ms)
+  shown = numbers(tab, ".roll dd")
+  [ashore, arrived, walking, gone_home] = shown else panic("four figures")
+  expect ashore == 3000 and arrived + walking + gone_home == 3000 and min(walking, gone_home) > 0
+  expect numbers(tab, ".steering dd").sum() == walking
+  expect tab.texts(css(".ledger hgroup p")) == ["Morning 1 · Finding the way"]
+
+  // The same town, run without a page, passes through the same figures.
+  var world = World.new(1)
+  while world.crowd.roll.arrived + world.crowd.roll.gone_home < arrived + gone_home { world.step() }
+  expect (world.crowd.roll.arrived, world.crowd.roll.gone_home) == (arrived, gone_home)
+  expect tab.texts(css(".nameplates li")) == Workplace.all.map(workplace => {
+    (present, staff) = world.crowd.attendance(workplace)
+    "{workplace.title} {present}/{staff}"
+  })
+
+  wait(1s)
+  expect numbers(tab, ".roll dd") == shown
+  tab.press("3")
+  wait(3s)
+  expect tab.has_text(css(".ledger hgroup"), "Morning 2")
+}
+
+test "the other lens colors the crowd by how it finds the way" {
+  set_time_limit(3m)
+  tab = open_town()
+  tab.click("Wayfinding")
+  draw(tab)
+  lane = Town.new(1).streets.lanes[3]
+  crowd = colors_along(tab, lane.point_at(0.5), lane.point_at(0.9), 20)
+  expect crowd.count(color => has_hue_of(color, Steering.guide.color)) >= 6
+  expect tab.count(css(".steering .swatch")) == 5
+}
+
+test "the hint says what a click would do, and the help and another town can be asked for" {
+  set_time_limit(3m)
+  town = Town.new(1)
+  tab = open_town()
+  click_on_map(tab, town.streets.lanes[6].point_at(0.5))
+  wait(100ms)
+  expect tab.texts(css(".hint")) == ["Click to open this bridge."]
+
+  tab.click("Help")
+  expect tab.is_visible("Who knows the way?")
+  tab.click("Back to the town")
+  before = tab.bounding_boxes(css(".nameplates li"))
+  tab.click("Another town")
+  tab.click("Sail")
+  wait(300ms)
+  expect tab.bounding_boxes(css(".nameplates li")) != before
+}

@@ -1,0 +1,71 @@
+// The figures and words that the page shows beside the picture, as of the latest frame.
+import shading { Vec2, vec2 }
+import ../scene/palette { Steering }
+import ../timetable
+import ../town/layout
+import ../town/town { Workplace }
+import ../world { World }
+import ./hand { Target }
+import ./session { Session }
+
+// `at` is the point of the window where it goes, which is clear of the workplace's door.
+pub data Nameplate { key workplace: Workplace, at: Vec2, arrived: Int, staff: Int }
+
+// `steering` counts the walkers by what they're steering by, in the order of `Steering.all`.
+pub data Readout {
+  morning: Int,
+  phase: Text,
+  passengers: Size,
+  ashore: Size,
+  walking: Size,
+  arrived: Size,
+  gone_home: Size,
+  steering: List<Int>,
+  nameplates: List<Nameplate>,
+  target: Target?,
+  hint: Text?,
+}
+
+pub fn Readout.of(session: Session) -> Readout {
+  (world, roll) = (session.world, session.world.crowd.roll)
+  target = session.target()
+  Readout {
+    morning: world.morning,
+    phase: phase_of(world),
+    passengers: roll.statuses.size,
+    ashore: roll.ashore,
+    walking: roll.walking,
+    arrived: roll.arrived,
+    gone_home: roll.gone_home,
+    steering: count_steering(world),
+    nameplates: Workplace.all.map(workplace => nameplate_of(workplace, session)),
+    hint: target.map(it => it.hint(world.town)),
+    target,
+  }
+}
+
+fn phase_of(world: World) -> Text {
+  aboard = world.crowd.walkers.size - world.crowd.roll.ashore
+  if world.tick < timetable.ferry_docks { return "The ferry is coming in" }
+  if aboard > 0 { return "{aboard.with_commas()} still aboard" }
+  if world.tick >= timetable.last_bell { return "Night: the pavement remembers" }
+  if world.crowd.roll.walking > 0 { "Finding the way" } else { "The lanes are empty" }
+}
+
+fn count_steering(world: World) -> List<Int> {
+  var counts = List.filled(Steering.all.size, 0)
+  for id, walker in world.crowd.walkers {
+    if world.crowd.roll.is_walking(id) { counts[Int(palette.steering_of(walker.reason))] += 1 }
+  }
+
+  counts
+}
+
+fn nameplate_of(workplace: Workplace, session: Session) -> Nameplate {
+  (arrived, staff) = session.world.crowd.attendance(workplace)
+  town = session.world.town
+  (plot, door) = (town.plot_of(workplace), town.streets.junctions[town.door_of(workplace)].at)
+  away = vec2(0, if door.y > plot.y { -1 } else { 1 })
+  at = session.camera.to_window(plot + away * layout.plot_radius) + away * 12
+  Nameplate { workplace, at, arrived, staff }
+}

@@ -1,0 +1,99 @@
+// The controls along the bottom of the window, and the commands that they share with the keyboard.
+import icons { Icon }
+import widgets/dialog
+import widgets/shortcuts { Command }
+import ./play { Speed }
+
+pub type Action = pause | speed(Speed) | switch_lens | new_town | help
+
+pub const commands: List<Command<Action>> = [
+  Command { id: :pause, label: "Pause or go on", keys: "p" },
+  Command { id: :speed(:stroll), label: "Watch at a stroll", keys: "1" },
+  Command { id: :speed(:hurry), label: "Watch in a hurry", keys: "2" },
+  Command { id: :speed(:rush), label: "Let the mornings rush by", keys: "3" },
+  Command { id: :switch_lens, label: "Change what colors show", keys: "c" },
+  Command { id: :help, label: "Help", keys: "?" },
+]
+
+var shows_help = false
+
+pub fn run(action: Action) {
+  match action {
+    :pause => play.toggle_pause()
+    :speed(speed) => play.set_speed(speed)
+    :switch_lens => play.look_through(if play.lens == :workplace { :steering } else { :workplace })
+    :new_town => offer_new_town()
+    :help => @shows_help = true
+  }
+}
+
+action offer_new_town() {
+  skip if running
+
+  detail = "This town, and all that its people have learned, will be gone."
+  if await dialog.confirm("Sail to another town?", detail: detail, accept: "Sail") {
+    play.sail_on()
+  }
+}
+
+pub view Toolbar() {
+  <div class="panel toolbar">
+    <button
+      class="ghost icon"
+      aria-label={if play.is_paused { "Go on" } else { "Pause" }}
+      data-tip="Pause or go on"
+      data-tip-keys="P"
+      on.click={run(:pause)}
+    >
+      <Icon name={if play.is_paused { icons.play } else { icons.pause }}/>
+    </button>
+    <div class="segmented" role="group" aria-label="Speed">
+      for speed in Speed.all {
+        <button class="small" aria-pressed={play.speed == speed} on.click={run(:speed(speed))}>
+          "{speed.times}×"
+        </button>
+      }
+    </div>
+    <button
+      class="ghost icon"
+      aria-label="Another town"
+      data-tip="Another town"
+      on.click={run(:new_town)}
+    >
+      <Icon name={icons.ship}/>
+    </button>
+    <button
+      class="ghost icon"
+      aria-label="Help"
+      data-tip="Help"
+      data-tip-keys="?"
+      on.click={run(:help)}
+    >
+      <Icon name={icons.circle_question_mark}/>
+    </button>
+  </div>
+  if @shows_help { <Help on.close={@shows_help = false}/> }
+  <dialog.ConfirmDialog/>
+}
+
+view Help(on.close) {
+  <dialog.Dialog class="help stack" aria-label="Help" on.close={on.close()}>
+    <h2>"Who knows the way?"</h2>
+    <p>
+      "Strangers, in pale coats, know only roughly where their work lies. They follow whoever walks "
+      "briskly in about that direction, and leave when the direction seems wrong. Each morning they "
+      "memorize a few junctions of the way they came, until they stride along in full color and "
+      "are followed in their turn."
+    </p>
+    <p>
+      "The pavement turns gold on useful routes, and rose where people confidently go the long way "
+      "round. Close a bridge for a few mornings, open it again, and see how long the detour lasts."
+    </p>
+    <p>
+      "Click a lane to close or open it. Drag a sign or a workplace to move it, and click a sign to "
+      "turn it. Scroll or pinch to zoom, and drag or use the arrow keys to look around."
+    </p>
+    <shortcuts.Sheet commands={commands}/>
+    <button class="primary" on.click={on.close()}>"Back to the town"</button>
+  </dialog.Dialog>
+}
