@@ -61,6 +61,10 @@ aside strong { color: var(--foreground); }
 .lens { display: flex; align-items: center; justify-content: space-between; font-size: 0.78rem; white-space: nowrap; color: var(--muted-foreground); }
 .lens button { padding-inline: 0.4rem; font-size: 0.76rem; }
 
+.portrait { position: relative; }
+.portrait button { position: absolute; top: 0.4rem; right: 0.4rem; }
+.doing { min-height: 2.8em; font-style: italic; }
+
 .nameplates { margin: 0; padding: 0; list-style: none; pointer-events: none; }
 .nameplates li {
   position: fixed;
@@ -91,4 +95,5 @@ dialog { pointer-events: auto; }
 @media (max-width: 48rem) {
   aside { inset: 0.5rem 0.5rem 8rem; width: auto; }
   main > footer { inset: auto 0.5rem 0.5rem; flex-direction: column; text-align: center; }
+  .toolbar { flex-wrap: wrap; justify-content: center; }
 }

@@ -4,9 +4,8 @@ import widgets/tooltips
 import ./page/ledger { Ledger, Nameplates }
 import ./page/map_view { MapView }
 import ./page/play
+import ./page/portrait_card { PortraitCard }
 import ./page/toolbar { Toolbar }
-
-const first_hint = "Click a lane to close it. Drag a sign or a workplace. Scroll to come closer."
 
 var listener = shortcuts.Listener()
 
@@ -21,10 +20,13 @@ view Page() {
       <p class="panel no-gpu" role="alert">"This page needs WebGPU."</p>
     } else if play.readout is some(now) {
       <Nameplates nameplates={now.nameplates}/>
-      <aside><Ledger now={now}/></aside>
+      <aside>
+        <Ledger now={now}/>
+        if now.portrait is some(person) { <PortraitCard person={person}/> }
+      </aside>
       <footer>
-        <p class="hint">{now.hint else first_hint}</p>
-        <Toolbar/>
+        <p class="hint">{now.hint}</p>
+        <Toolbar tool={now.tool}/>
       </footer>
     }
     <tooltips.Tooltips/>

@@ -29,6 +29,13 @@ pub fn Camera.follow(edit self, motion: Motion) {
   @zoom.follow(motion, across, down, closest)
 }
 
+// Moves this share of the way to having a point in the middle, as far as the map's edges allow.
+pub fn Camera.drift_toward(edit self, at: Vec2, share: F32) {
+  middle = (@window / 2).to_f64()
+  shift = (middle - @to_window(at).to_f64()) * F64(share)
+  @follow(Motion { x: middle.x, y: middle.y, dx: shift.x, dy: shift.y })
+}
+
 // The point of the map that's under a pixel of the window.
 pub fn Camera.to_map(self, pixel: Vec2) -> Vec2 {
   (across, down) = @extents()

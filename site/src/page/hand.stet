@@ -1,5 +1,6 @@
 // What the viewer can point at in the town, and what a click or a drag does to it.
 import shading { Vec2, white }
+import ../scene/figures { Figure }
 import ../scene/landmarks { Landmark }
 import ../scene/markers { Arrow }
 import ../scene/overlay { Overlay }
@@ -8,13 +9,27 @@ import ../town/streets { LaneId }
 import ../town/town { Town, Workplace }
 import ../world { World }
 
-pub type Target = sign(Size) | workplace(Workplace) | lane(LaneId)
+pub type Target = sign(Size) | workplace(Workplace) | lane(LaneId) | person(Size)
+
+// What a click in a lane is for. Signs and workplaces can be moved with either tool.
+pub table Tool | label: Str    | hint: Str {
+  barrier      | "Close lanes" | "Click a lane to close it. Drag a sign or a workplace. Scroll to come closer."
+  spyglass     | "Meet people" | "Click anyone in the crowd, to see what they know and whom they follow."
+}
 
 const sign_radius: F32 = 17
 const highlight = (white * 1.4).opaque()
 
 // The thing that's at a point of the map, or within `slack` of it.
-pub fn target_at(at: Vec2, slack: F32, town: Town) -> Target? {
+pub fn target_at(at: Vec2, slack: F32, tool: Tool, town: Town, crowd: [Figure]) -> Target? {
+  if fixture_at(at, slack, town) is some(fixture) { return fixture }
+  match tool {
+    :barrier => lane_at(at, slack, town)
+    :spyglass => person_at(at, slack * 3, crowd)
+  }
+}
+
+fn fixture_at(at: Vec2, slack: F32, town: Town) -> Target? {
   arrows = town.signs.map(sign => Arrow.of(sign, town.streets))
   if arrows.find_where(arrow => (arrow.at - at).length() < max(sign_radius, slack * 2))
       is some(index) {
@@ -26,6 +41,20 @@ pub fn target_at(at: Vec2, slack: F32, town: Town) -> Target? {
     return :workplace(place)
   }
 
+  none
+}
+
+fn person_at(at: Vec2, reach: F32, crowd: [Figure]) -> Target? {
+  var nearest: Target? = none, distance = reach
+  for id, figure in crowd {
+    if figure.presence < 1 or (figure.at - at).length() >= distance { continue }
+    (nearest, distance) = (:person(id), (figure.at - at).length())
+  }
+
+  nearest
+}
+
+fn lane_at(at: Vec2, slack: F32, town: Town) -> Target? {
   lanes = town.streets.lanes
   nearest = try List.filled_by(lanes.size, id => id).min_by(id => lanes[id].distance_to(at))
   if lanes[nearest].kind != :pier and lanes[nearest].distance_to(at) < slack {
@@ -41,7 +70,7 @@ pub fn Target.click(self, edit town: Town) {
   match self {
     :sign(index) => town.turn_sign(index)
     :lane(id) => town.toggle_lane(id)
-    :workplace(_) => {}
+    :workplace(_) | :person(_) => {}
   }
 }
 
@@ -49,7 +78,7 @@ pub fn Target.drop_at(self, at: Vec2, edit town: Town) {
   match self {
     :sign(index) => town.move_sign(index, at)
     :workplace(place) => town.relocate(place, at)
-    :lane(_) => {}
+    :lane(_) | :person(_) => {}
   }
 }
 
@@ -60,15 +89,17 @@ pub fn Target.hint(self, town: Town) -> Text {
     :workplace(place) =>
       "Drag the {place.title} to move it. Its regulars will still go to the old door."
     :lane(id) => "Click to {if town.closed[id] { "open" } else { "close" }} this {town.streets.lanes[id].kind.name}."
+    :person(_) => "Click to watch this passenger."
   }
 }
 
-pub fn Target.show_pointed_at(self, town: Town, edit overlay: Overlay) {
+pub fn Target.show_pointed_at(self, town: Town, crowd: [Figure], edit overlay: Overlay) {
   match self {
     :sign(index) =>
       overlay.add_ring(Arrow.of(town.signs[index], town.streets).at, sign_radius + 5, highlight)
     :workplace(place) => overlay.add_ring(town.plot_of(place), layout.plot_radius + 6, highlight)
     :lane(id) => overlay.trace_lane(town.streets.lanes[id], 1.5, highlight)
+    :person(id) => overlay.add_ring(crowd[id].at, 7, highlight)
   }
 }
 
@@ -91,6 +122,6 @@ pub fn Target.show_carried(self, at: Vec2, world: World, edit overlay: Overlay) 
         door: at + door.at - plot,
       })
     }
-    :lane(_) => {}
+    :lane(_) | :person(_) => {}
   }
 }

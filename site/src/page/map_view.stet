@@ -1,4 +1,5 @@
-// The canvas that shows the town. It turns the pointer, the wheel and the arrow keys into inputs for the session.
+// The canvas that shows the town. It turns the pointer, the wheel and the arrow keys into inputs
+// for the session.
 import browser
 import shading { vec2 }
 import extra/gestures { Pointers }

@@ -5,7 +5,8 @@ import ../timetable
 import ../town/layout
 import ../town/town { Workplace }
 import ../world { World }
-import ./hand { Target }
+import ./acquaintance { Portrait }
+import ./hand { Target, Tool }
 import ./session { Session }
 
 // `at` is the point of the window where it goes, which is clear of the workplace's door.
@@ -23,7 +24,9 @@ pub data Readout {
   steering: List<Int>,
   nameplates: List<Nameplate>,
   target: Target?,
-  hint: Text?,
+  tool: Tool,
+  hint: Text,
+  portrait: Portrait?,
 }
 
 pub fn Readout.of(session: Session) -> Readout {
@@ -39,7 +42,9 @@ pub fn Readout.of(session: Session) -> Readout {
     gone_home: roll.gone_home,
     steering: count_steering(world),
     nameplates: Workplace.all.map(workplace => nameplate_of(workplace, session)),
-    hint: target.map(it => it.hint(world.town)),
+    tool: session.tool,
+    hint: target.map(it => it.hint(world.town)) else session.tool.hint,
+    portrait: session.watched.map(id => Portrait.of(id, world)),
     target,
   }
 }

@@ -8,8 +8,9 @@ import ../scene/palette { Lens }
 import ../scene/scene { Shot }
 import ../timetable
 import ../world { World }
+import ./acquaintance
 import ./camera { Camera }
-import ./hand { Target }
+import ./hand { Target, Tool }
 
 // The page opens with the crowd already pouring up the pier.
 const opening_tick = 480
@@ -21,14 +22,26 @@ const empty_streets_haste: F32 = 4
 const slack_pixels: F32 = 7
 
 // Points are in the window's pixels. `look` is a turn of the wheel or an arrow key.
-pub type Input = point(Vec2) | leave | press | drag(Motion) | lift(is_click: Bool) | look(Motion)
+pub type Input =
+  | point(Vec2)
+  | leave
+  | press
+  | drag(Motion)
+  | lift(is_click: Bool)
+  | look(Motion)
+  | take_up(Tool)
+  | look_away
 
+// The camera tracks the `watched` passenger until the viewer drags it away.
 // `held` is what was under the pointer when it was pressed, and it's carried once it's been
 // dragged. `unspent` is the part of a tick that has passed since the world's last step.
 pub type Session {
   pub readonly world: World,
   pub readonly figures: List<Figure>,
   pub readonly camera: Camera,
+  pub readonly tool: Tool = :barrier,
+  pub readonly watched: Size? = none,
+  is_tracking: Bool = false,
   pointer: Vec2? = none,
   held: Target? = none,
   is_carrying: Bool = false,
@@ -59,6 +72,9 @@ pub fn Session.advance(edit self, seconds: F32, speed: F32) {
   }
 
   figures.follow(edit @figures, @world, Ferry.at_time(@clock()), ticks)
+  if @is_tracking and @watched is some(id) {
+    @camera.drift_toward(@figures[id].at, min(seconds * 3, 1))
+  }
 }
 
 fn Session.clock(self) -> F32 { F32(@world.tick) + @unspent }
@@ -78,6 +94,8 @@ pub fn Session.receive(edit self, input: Input) {
     :drag(motion) => @drag(motion)
     :lift(is_click) => @lift(is_click)
     :look(motion) => @camera.follow(motion)
+    :take_up(tool) => @tool = tool
+    :look_away => @watched = none
   }
 }
 
@@ -85,14 +103,16 @@ pub fn Session.receive(edit self, input: Input) {
 fn Session.drag(edit self, motion: Motion) {
   @is_carrying = motion.pointer_count == 1 and @held?.can_be_carried() == true
   if @is_carrying { return }
-  @held = none
+  (@held, @is_tracking) = (none, false)
   @camera.follow(motion)
 }
 
 fn Session.lift(edit self, is_click: Bool) {
   was_carrying = replace(edit @is_carrying, false)
   held = @held.take() else return
-  if is_click {
+  if is_click and held is :person(id) {
+    (@watched, @is_tracking) = (id, true)
+  } else if is_click {
     held.click(edit @world.town)
   } else if was_carrying and @pointer is some(at) {
     held.drop_at(@camera.to_map(at), edit @world.town)
@@ -103,18 +123,19 @@ fn Session.lift(edit self, is_click: Bool) {
 pub fn Session.target(self) -> Target? {
   if @held is some(held) { return held }
   slack = slack_pixels * @camera.units_per_pixel()
-  hand.target_at(@camera.to_map(try @pointer), slack, @world.town)
+  hand.target_at(@camera.to_map(try @pointer), slack, @tool, @world.town, @figures)
 }
 
 // ## Drawing
 
 fn Session.overlay(self) -> Overlay {
   var marks = Overlay {}
+  if @watched is some(id) { acquaintance.show(id, @world, @figures, edit marks) }
   if @target() is some(target) and @pointer is some(at) {
     if @is_carrying {
       target.show_carried(@camera.to_map(at), @world, edit marks)
     } else {
-      target.show_pointed_at(@world.town, edit marks)
+      target.show_pointed_at(@world.town, @figures, edit marks)
     }
   }
 

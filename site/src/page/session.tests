@@ -64,3 +64,16 @@ test "zooming keeps the place under the pointer, and a drag along a lane then pa
   expect (session.camera.to_map(middle) - (middle - vec2(20, 0))).length() < 0.1
   expect not session.world.town.closed.has(true)
 }
+
+test "a passenger can be met, and the camera then keeps them in the middle" {
+  var session = fresh()
+  session.receive(:take_up(:spyglass))
+  click(edit session, copy session.figures[1500].at)
+  expect session.watched == 1500 and not session.world.town.closed.has(true)
+
+  session.receive(:look(Motion { x: 800.0, y: 500.0, scale: 6.0 }))
+  for _ in 0..40 { session.advance(0.1, 1) }
+  expect (session.camera.to_map(vec2(850, 530)) - session.figures[1500].at).length() < 30
+  session.receive(:look_away)
+  expect session.watched is none
+}

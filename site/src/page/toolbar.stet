@@ -2,11 +2,14 @@
 import icons { Icon }
 import widgets/dialog
 import widgets/shortcuts { Command }
+import ./hand { Tool }
 import ./play { Speed }
 
-pub type Action = pause | speed(Speed) | switch_lens | new_town | help
+pub type Action = take_up(Tool) | pause | speed(Speed) | switch_lens | new_town | help
 
 pub const commands: List<Command<Action>> = [
+  Command { id: :take_up(:barrier), label: "Close lanes", keys: "l" },
+  Command { id: :take_up(:spyglass), label: "Meet people", keys: "m" },
   Command { id: :pause, label: "Pause or go on", keys: "p" },
   Command { id: :speed(:stroll), label: "Watch at a stroll", keys: "1" },
   Command { id: :speed(:hurry), label: "Watch in a hurry", keys: "2" },
@@ -19,6 +22,7 @@ var shows_help = false
 
 pub fn run(action: Action) {
   match action {
+    :take_up(tool) => play.send(:take_up(tool))
     :pause => play.toggle_pause()
     :speed(speed) => play.set_speed(speed)
     :switch_lens => play.look_through(if play.lens == :workplace { :steering } else { :workplace })
@@ -36,8 +40,15 @@ action offer_new_town() {
   }
 }
 
-pub view Toolbar() {
+pub view Toolbar(tool: Tool) {
   <div class="panel toolbar">
+    <div class="segmented" role="group" aria-label="Tool">
+      for choice in Tool.all {
+        <button class="small" aria-pressed={tool == choice} on.click={run(:take_up(choice))}>
+          {choice.label}
+        </button>
+      }
+    </div>
     <button
       class="ghost icon"
       aria-label={if play.is_paused { "Go on" } else { "Pause" }}

@@ -1,0 +1,112 @@
+// What the viewer is told and shown of the one passenger whom they've chosen to watch.
+import shading { direction, srgb, white }
+import ../people/crowd
+import ../people/roll { Status }
+import ../people/walker { Walker }
+import ../people/wayfinding { Reason }
+import ../scene/figures { Figure }
+import ../scene/overlay { Overlay }
+import ../scene/palette { Steering }
+import ../town/town { Workplace }
+import ../world { World }
+
+const first_names: List<Text> = [
+  "Ada", "Bram", "Cleo", "Dov", "Edda", "Finn", "Greta", "Hugo", "Ines", "Jory", "Kit", "Lena",
+  "Milo", "Nuala", "Otto", "Pia", "Quill", "Rosa", "Soren", "Tova", "Una", "Vik", "Wren",
+]
+
+const surnames: List<Text> = [
+  "Ashby", "Brill", "Costa", "Dunn", "Eske", "Fairley", "Gault", "Haddad", "Imrie", "Juhl", "Kerr",
+  "Lund", "Marsh", "Novak", "Okoro", "Pike", "Rusk", "Sato", "Tern",
+]
+
+pub data Portrait {
+  name: Text,
+  workplace: Workplace,
+  standing: Text,
+  doing: Text,
+  reached: Size,
+  remembered: Size,
+}
+
+pub fn Portrait.of(id: Size, world: World) -> Portrait {
+  walker = world.crowd.walkers[id]
+  Portrait {
+    name: name_of(id, walker),
+    workplace: walker.nature.workplace,
+    standing: standing_of(walker, world.morning),
+    doing: doing(world.crowd.roll.statuses[id], walker.reason),
+    reached: walker.memory.reached.size,
+    remembered: walker.memory.turns.size,
+  }
+}
+
+// Someone's nature never changes, so neither does a name that's made from it.
+fn name_of(id: Size, walker: Walker) -> Text {
+  number = id + walker.nature.patience * 61 + walker.nature.gait
+  "{first_names[number % first_names.size]} {surnames[number % surnames.size]}"
+}
+
+fn standing_of(walker: Walker, morning: Int) -> Text {
+  if walker.mornings <= 1 and walker.memory.turns.is_empty() {
+    return if morning == 1 { "A stranger here" } else { "A stranger, in a seat that was given up" }
+  }
+
+  rank = if walker.memory.knows_the_way { "A regular" } else { "Still learning" }
+  "{rank}, {walker.mornings.with_noun("morning", "mornings")} in town"
+}
+
+table doing(status: Status, reason: Reason) -> Str {
+  :aboard    | _           => "Waiting on the ferry."
+  :arrived   | _           => "Safely at work."
+  :gone_home | _           => "Gave up, and has gone home."
+  :walking   | :habit      => "Knows this turning, and strides on."
+  :walking   | :experiment => "Wonders whether this lane is quicker."
+  :walking   | :sign       => "Going the way that a sign pointed."
+  :walking   | :guide(_)   => "Following someone who looks sure."
+  :walking   | :guess      => "Has nobody to follow, and is guessing."
+  :walking   | :homeward   => "Has had enough, and is running for the ferry."
+}
+
+// Draws this morning's walk in white, and each remembered turning in their workplace's color.
+pub fn show(id: Size, world: World, everyone: [Figure], edit overlay: Overlay) {
+  (walker, plan) = (world.crowd.walkers[id], world.town.streets)
+  color = srgb(palette.of_workplace(walker.nature.workplace)).opaque()
+  if world.crowd.roll.statuses[id] != :aboard {
+    for way in walker.memory.trail {
+      overlay.trace_lane(plan.lanes[way.lane], 0.7, white.opaque())
+    }
+  }
+
+  for junction, way in walker.memory.turns {
+    at = plan.junctions[junction].at
+    overlay.add_line(at, plan.point_on(way, 0.3), 2.2, color)
+    overlay.add_line(at, at, 6, color)
+  }
+
+  if world.crowd.roll.is_walking(id) {
+    show_thoughts(walker, everyone[id], world, everyone, edit overlay)
+  }
+
+  if everyone[id].presence > 0 {
+    overlay.add_ring(everyone[id].at, 10, (white * 1.4).opaque())
+  }
+}
+
+// A needle for where they think work lies, and a ring round their guide.
+fn show_thoughts(
+  walker: Walker,
+  figure: Figure,
+  world: World,
+  everyone: [Figure],
+  edit overlay: Overlay,
+) {
+  if walker.reason is :habit | :homeward { return }
+  needle = direction(F32(crowd.bearing_of(walker, walker.way.from, world.town)).to_radians())
+  overlay.add_line(figure.at + needle * 10, figure.at + needle * 38, 1, white.opaque())
+
+  guide = everyone[walker.guide() else return]
+  if guide.presence > 0 {
+    overlay.add_ring(guide.at, 6.5, srgb(Steering.guide.color).opaque())
+  }
+}
