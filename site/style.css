@@ -61,6 +61,14 @@ aside strong { color: var(--foreground); }
 .lens { display: flex; align-items: center; justify-content: space-between; font-size: 0.78rem; white-space: nowrap; color: var(--muted-foreground); }
 .lens button { padding-inline: 0.4rem; font-size: 0.76rem; }
 
+.history svg { width: 100%; }
+.history rect { fill: currentColor; }
+.everyone { color: rgb(255 255 255 / 0.12); }
+.regulars { color: #8fc7e8; }
+.detours { color: #f07ccb; }
+.key { display: flex; gap: 1rem; }
+.history label { font-size: 0.8rem; font-weight: 400; color: var(--muted-foreground); }
+
 .portrait { position: relative; }
 .portrait button { position: absolute; top: 0.4rem; right: 0.4rem; }
 .doing { min-height: 2.8em; font-style: italic; }
@@ -95,5 +103,6 @@ dialog { pointer-events: auto; }
 @media (max-width: 48rem) {
   aside { inset: 0.5rem 0.5rem 8rem; width: auto; }
   main > footer { inset: auto 0.5rem 0.5rem; flex-direction: column; text-align: center; }
+  aside .history, aside .steering, aside .lens { display: none; }
   .toolbar { flex-wrap: wrap; justify-content: center; }
 }

@@ -1,6 +1,7 @@
 // The page: the town fills the window, and the panels float over the sea.
 import widgets/shortcuts
 import widgets/tooltips
+import ./page/history { History }
 import ./page/ledger { Ledger, Nameplates }
 import ./page/map_view { MapView }
 import ./page/play
@@ -22,7 +23,11 @@ view Page() {
       <Nameplates nameplates={now.nameplates}/>
       <aside>
         <Ledger now={now}/>
-        if now.portrait is some(person) { <PortraitCard person={person}/> }
+        if now.portrait is some(person) {
+          <PortraitCard person={person}/>
+        } else {
+          <History mornings={now.history}/>
+        }
       </aside>
       <footer>
         <p class="hint">{now.hint}</p>

@@ -20,7 +20,7 @@ pub view Ledger(now: Readout) {
       <div class="walking"><dt>"Walking"</dt><dd>{now.walking.with_commas()}</dd></div>
       <div class="gone-home"><dt>"Gone home"</dt><dd>{now.gone_home.with_commas()}</dd></div>
     </dl>
-    <dl class="steering wide-only">
+    <dl class="steering">
       for steering in Steering.all {
         <div>
           <dt>
@@ -30,7 +30,7 @@ pub view Ledger(now: Readout) {
         </div>
       }
     </dl>
-    <div class="lens wide-only">
+    <div class="lens">
       "Color by"
       <div class="segmented" role="group" aria-label="Color people by">
         for lens in Lens.all {

@@ -3,8 +3,10 @@ import browser
 import gpu
 import graphics
 import shading { Vec2, vec2 }
+import ../people/crowd { Percent }
 import ../scene/palette { Lens }
 import ../scene/scene { Scene }
+import ../world
 import ./readout { Readout }
 import ./session { Input, Session }
 
@@ -20,6 +22,7 @@ pub table Speed | times: Int {
 pub var speed = Speed.stroll
 pub var is_paused = false
 pub var lens = Lens.workplace
+pub var turnover: Percent = world.usual_turnover
 pub var readout: Readout? = none
 
 // Everyone lands in the same town first.
@@ -35,6 +38,7 @@ pub fn send(input: Input) { @inputs.push(input) }
 pub fn set_speed(chosen: Speed) { (@speed, @is_paused) = (chosen, false) }
 pub fn toggle_pause() { @is_paused = not @is_paused }
 pub fn look_through(chosen: Lens) { @lens = chosen }
+pub fn set_turnover(share: Percent) { @turnover = share }
 pub fn sail_on() { @seed = 2 + Random.below(65_000) }
 pub fn draw_on(canvas: HTMLCanvasElement) { @screen = canvas }
 
@@ -70,6 +74,7 @@ task play {
     }
 
     session.resize(window_size())
+    session.set_turnover(@turnover)
     for input in received { session.receive(input) }
     session.advance(F32(seconds), if @is_paused { 0 } else { F32(@speed.times) })
     @readout = Readout.of(session)

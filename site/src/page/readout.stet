@@ -4,10 +4,12 @@ import ../scene/palette { Steering }
 import ../timetable
 import ../town/layout
 import ../town/town { Workplace }
-import ../world { World }
+import ../world { Morning, World }
 import ./acquaintance { Portrait }
 import ./hand { Target, Tool }
 import ./session { Session }
+
+pub const mornings_charted = 20
 
 // `at` is the point of the window where it goes, which is clear of the workplace's door.
 pub data Nameplate { key workplace: Workplace, at: Vec2, arrived: Int, staff: Int }
@@ -23,6 +25,7 @@ pub data Readout {
   gone_home: Size,
   steering: List<Int>,
   nameplates: List<Nameplate>,
+  history: List<Morning>,
   target: Target?,
   tool: Tool,
   hint: Text,
@@ -42,6 +45,7 @@ pub fn Readout.of(session: Session) -> Readout {
     gone_home: roll.gone_home,
     steering: count_steering(world),
     nameplates: Workplace.all.map(workplace => nameplate_of(workplace, session)),
+    history: world.history[max(world.history.size - mornings_charted, 0)..],
     tool: session.tool,
     hint: target.map(it => it.hint(world.town)) else session.tool.hint,
     portrait: session.watched.map(id => Portrait.of(id, world)),

@@ -1,6 +1,7 @@
 // One visit to the world: its clock, the camera, and whatever the viewer is doing.
 import shading { Vec2 }
 import extra/gestures { Motion }
+import ../people/crowd { Percent }
 import ../scene/ferry { Ferry }
 import ../scene/figures { Figure }
 import ../scene/overlay { Overlay }
@@ -58,6 +59,8 @@ pub fn Session.new(seed: Int, window: Vec2) -> Session {
 }
 
 pub fn Session.resize(edit self, window: Vec2) { @camera.resize(window) }
+
+pub fn Session.set_turnover(edit self, share: Percent) { @world.turnover = share }
 
 // ## Time
 

@@ -1,0 +1,73 @@
+// The panel about earlier mornings, with the key to the pavement's colors.
+import ../scene/palette
+import ../world { Morning }
+import ./ledger { Swatch }
+import ./play
+import ./readout { mornings_charted }
+
+const column = 10.0
+const height = 44.0
+
+pub view History(mornings: List<Morning>) {
+  <section class="panel history" aria-label="Earlier mornings">
+    if mornings.last() is some(last) {
+      <Chart mornings={mornings}/>
+      <p class="summary">
+        "Morning {last.number} ended with "
+        <span class="regulars">{last.regulars.with_noun("regular", "regulars")}</span>
+        " and "<span class="gone-home">"{last.gone_home.with_commas()} gone home"</span>". "
+        <span class="detours">"Detours were {last.detour_percent}%"</span>" of the walking."
+      </p>
+    } else {
+      <p class="summary">"Nobody knows the way yet, so everyone follows whoever walks briskly."</p>
+    }
+    <p class="key">
+      <span><Swatch color={palette.useful}/>"Useful route"</span>
+      <span><Swatch color={palette.detour}/>"Detour"</span>
+    </p>
+    <label>
+      <span>"New faces each morning: {play.turnover}%"</span>
+      <input
+        type="range"
+        aria-label="New faces each morning"
+        min="0"
+        max="100"
+        step="5"
+        value={play.turnover}
+        on.input={play.set_turnover(value)}
+      />
+    </label>
+  </section>
+}
+
+// Each morning is a column. Regulars rise from the bottom, those who went home hang from the top,
+// and a tick marks the share of detours.
+view Chart(mornings: List<Morning>) {
+  <svg
+    viewBox="0 0 {column * F64(mornings_charted)} {height}"
+    role="img"
+    aria-label="Regulars, people gone home and detours, by morning"
+  >
+    for index, morning in mornings key morning.number {
+      (x, width) = (F64(index) * column, column - 2.0)
+      per_person = height / F64(max(morning.arrived + morning.gone_home, 1))
+      regulars = F64(morning.regulars) * per_person
+      <rect class="everyone" x={x} y="0" width={width} height={height}/>
+      <rect class="regulars" x={x} y={height - regulars} width={width} height={regulars}/>
+      <rect
+        class="gone-home"
+        x={x}
+        y="0"
+        width={width}
+        height={F64(morning.gone_home) * per_person}
+      />
+      <rect
+        class="detours"
+        x={x}
+        y={height * (1.0 - F64(morning.detour_percent) / 100.0) - 1.0}
+        width={width}
+        height="2"
+      />
+    }
+  </svg>
+}
