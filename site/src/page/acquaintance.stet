@@ -88,9 +88,7 @@ pub fn show(id: Size, world: World, everyone: [Figure], edit overlay: Overlay) {
     show_thoughts(walker, everyone[id], world, everyone, edit overlay)
   }
 
-  if everyone[id].presence > 0 {
-    overlay.add_ring(everyone[id].at, 10, (white * 1.4).opaque())
-  }
+  if everyone[id].presence > 0 { overlay.add_ring(everyone[id].at, 7, (white * 1.4).opaque()) }
 }
 
 // A needle for where they think work lies, and a ring round their guide.
@@ -103,10 +101,10 @@ fn show_thoughts(
 ) {
   if walker.reason is :habit | :homeward { return }
   needle = direction(F32(crowd.bearing_of(walker, walker.way.from, world.town)).to_radians())
-  overlay.add_line(figure.at + needle * 10, figure.at + needle * 38, 1, white.opaque())
+  overlay.add_line(figure.at + needle * 7, figure.at + needle * 38, 1, white.opaque())
 
   guide = everyone[walker.guide() else return]
   if guide.presence > 0 {
-    overlay.add_ring(guide.at, 6.5, srgb(Steering.guide.color).opaque())
+    overlay.add_ring(guide.at, 5, srgb(Steering.guide.color).opaque())
   }
 }

@@ -99,7 +99,7 @@ pub fn Target.show_pointed_at(self, town: Town, crowd: [Figure], edit overlay: O
       overlay.add_ring(Arrow.of(town.signs[index], town.streets).at, sign_radius + 5, highlight)
     :workplace(place) => overlay.add_ring(town.plot_of(place), layout.plot_radius + 6, highlight)
     :lane(id) => overlay.trace_lane(town.streets.lanes[id], 1.5, highlight)
-    :person(id) => overlay.add_ring(crowd[id].at, 7, highlight)
+    :person(id) => overlay.add_ring(crowd[id].at, 5, highlight)
   }
 }
 

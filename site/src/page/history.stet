@@ -48,11 +48,13 @@ view Chart(mornings: List<Morning>) {
     role="img"
     aria-label="Regulars, people gone home and detours, by morning"
   >
+    for index in 0..mornings_charted {
+      <rect class="everyone" x={F64(index) * column} y="0" width={column - 2.0} height={height}/>
+    }
     for index, morning in mornings key morning.number {
       (x, width) = (F64(index) * column, column - 2.0)
       per_person = height / F64(max(morning.arrived + morning.gone_home, 1))
       regulars = F64(morning.regulars) * per_person
-      <rect class="everyone" x={x} y="0" width={width} height={height}/>
       <rect class="regulars" x={x} y={height - regulars} width={width} height={regulars}/>
       <rect
         class="gone-home"

@@ -12,7 +12,7 @@ test "each morning is charted and summed up, and a ferry of new faces has nobody
   first = world.history[0]
 
   tab = open_town()
-  expect tab.count(css(".history rect")) == 0
+  expect tab.count(css(".history rect.regulars")) == 0
   tab.type("New faces each morning", "100")
   tab.click("10×")
   wait(8s)

@@ -43,13 +43,18 @@ pub fn Walker.new(nature: Nature, door: JunctionId, gangway: Way) -> Walker {
   Walker { nature, memory: Memory.new(), expected_door: door, way: gangway }
 }
 
+// Anyone who has found their way to work before at least strides down the pier.
+pub fn Walker.first_reason(self) -> Reason {
+  if @memory.turns.is_empty() { :guess } else { :habit }
+}
+
 pub fn Walker.step_ashore(edit self, gangway: Way) {
   claim identical(@memory.reached, old @memory.reached)
 
   @memory.start_morning()
   @mornings += 1
   (@way, @along, @pause) = (gangway, 0, 0)
-  @reason = if @memory.turns.has(gangway.from) { :habit } else { :guess }
+  @reason = @first_reason()
   (@ticks_left, @has_experimented) = (@nature.patience, false)
 }
 

@@ -22,7 +22,9 @@ pub fn Arrow.of(sign: Sign, plan: Streets) -> Arrow {
 pub fn Arrow.quad(self) -> Quad { Quad.square(@at, 28) }
 
 pub fn Arrow.color_at(self, pixel: Fragment, light: Light) -> Rgba {
-  offset = pixel.position_2d() - @at
+  // A sign shrinks as the viewer comes close, so that it doesn't hide the people who are reading
+  // it.
+  offset = (pixel.position_2d() - @at) * (1 + light.detail(1) * 0.9)
   at = seen_from(offset, @pointing)
   board = to_arrow(at)
   post = (at + vec2(11, 0)).length()

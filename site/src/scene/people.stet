@@ -2,6 +2,7 @@
 import graphics { Fragment }
 import shading { Quad, Rgb, Rgba, Vec2, mix, saturate, sin, smoothstep, srgb, vec2, white }
 import ../people/walker { Walker }
+import ../people/wayfinding { Reason }
 import ../town/town { Workplace }
 import ../world { World }
 import ./figures { Figure }
@@ -12,13 +13,13 @@ import ./shapes { seen_from, to_box, to_segment }
 const workplace_colors: List<Rgb> = Workplace.all.map(place => srgb(palette.of_workplace(place)))
 const steering_colors: List<Rgb> = Steering.all.map(steering => srgb(steering.color))
 
-// People are drawn larger than life, so that they can be seen with the whole town in view.
-const stature: F32 = 1.2
-
 const ink = srgb(0x14151f)
+const black_hair = srgb(0x2a1f1c)
+const fair_hair = srgb(0xc99a5a)
 const leather = srgb(0x8a4f2a)
 
-// `swing` runs from -1 to 1 as their arms and legs swing.
+// `swing` runs from -1 to 1 as their arms and legs swing. Someone whose hat would match their coat
+// goes bareheaded.
 pub data Person {
   at: Vec2,
   facing: Vec2,
@@ -26,6 +27,7 @@ pub data Person {
   presence: F32,
   coat: Rgb,
   hat: Rgb,
+  hair: Rgb,
   has_suitcase: Bool,
 }
 
@@ -34,7 +36,9 @@ pub fn visible(crowd: [Figure], world: World, lens: Lens) -> List<Person> {
   for id, figure in crowd {
     if figure.presence == 0 { continue }
     walker = world.crowd.walkers[id]
-    (coat, hat) = clothes_of(walker, lens)
+    is_aboard = id >= world.crowd.roll.ashore
+    (coat, hat) =
+      clothes_of(walker, if is_aboard { walker.first_reason() } else { walker.reason }, lens)
     people.push(Person {
       at: figure.at,
       facing: figure.facing,
@@ -42,7 +46,8 @@ pub fn visible(crowd: [Figure], world: World, lens: Lens) -> List<Person> {
       presence: figure.presence,
       coat,
       hat,
-      has_suitcase: walker.mornings <= 1,
+      hair: black_hair.mix(fair_hair, shading.random(id * 3).powi(2)),
+      has_suitcase: walker.mornings == (if is_aboard { 0 } else { 1 }),
     })
   }
 
@@ -51,8 +56,8 @@ pub fn visible(crowd: [Figure], world: World, lens: Lens) -> List<Person> {
 
 // Someone who is sure of the way wears their workplace's color all over. Anyone else is pale, and
 // only their hat tells the viewer where they're bound.
-fn clothes_of(walker: Walker, lens: Lens) -> (Rgb, Rgb) {
-  steering = palette.steering_of(walker.reason)
+fn clothes_of(walker: Walker, reason: Reason, lens: Lens) -> (Rgb, Rgb) {
+  steering = palette.steering_of(reason)
   color = match lens {
     :workplace => workplace_colors[Int(walker.nature.workplace)]
     :steering => steering_colors[Int(steering)]
@@ -61,10 +66,15 @@ fn clothes_of(walker: Walker, lens: Lens) -> (Rgb, Rgb) {
   if lens == :steering or steering == :memory { (color, color) } else { (white * 0.9, color) }
 }
 
-pub fn Person.quad(self, light: Light) -> Quad { Quad.square(@at, 5 * stature + light.pixel) }
+// From far off, people are drawn larger than life, so that they can still be seen.
+fn stature(light: Light) -> F32 { mix(1.2, 0.8, light.detail(1)) }
+
+pub fn Person.quad(self, light: Light) -> Quad {
+  Quad.square(@at, 5 * stature(light) + light.pixel)
+}
 
 pub fn Person.color_at(self, pixel: Fragment, light: Light) -> Rgba? {
-  offset = (pixel.position_2d() - @at) / stature
+  offset = (pixel.position_2d() - @at) / stature(light)
   at = seen_from(offset, @facing)
   detail = light.detail(1.7)
   (head, body) = (at.length() - 1.25, mix(at.length() - 2.3, @to_body(at), detail))
@@ -81,11 +91,12 @@ pub fn Person.color_at(self, pixel: Fragment, light: Light) -> Rgba? {
   if cover == 0 { return none }
 
   brim = smoothstep(0.25, 0.05, head.abs()) * detail
+  crown = if @hat == @coat { @hat.mix(@hair, detail) } else { @hat }
   sunny = 1 - offset.dot(light.shadow.normalize_or_zero()) * 0.1 * detail
   color = ink
     .mix(leather, light.cover(luggage))
     .mix(@coat, light.cover(body))
-    .mix(@hat, light.cover(head - 0.35 * (1 - detail)))
+    .mix(crown, light.cover(head - 0.35 * (1 - detail)))
     .mix(ink, brim * 0.6)
   (color * light.on_people() * sunny).with_alpha(cover * saturate(@presence * 2))
 }
