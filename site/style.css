@@ -104,5 +104,6 @@ dialog { pointer-events: auto; }
   aside { inset: 0.5rem 0.5rem 8rem; width: auto; }
   main > footer { inset: auto 0.5rem 0.5rem; flex-direction: column; text-align: center; }
   aside .history, aside .steering, aside .lens { display: none; }
-  .toolbar { flex-wrap: wrap; justify-content: center; }
+  .toolbar { flex-wrap: wrap; justify-content: center; gap: 0.1rem; padding: 0.2rem; }
+  .toolbar button.small { padding-inline: 0.35rem; font-size: 0.8rem; }
 }

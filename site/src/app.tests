@@ -5,6 +5,7 @@ import ./looking {
   is_rose, is_water, open_town, skip,
 }
 import ./scene/blocks
+import ./scene/harbor
 import ./scene/palette
 import ./timetable
 import ./town/geography
@@ -64,6 +65,15 @@ test "each workplace and each sign has its own color, and a yard's rim fills as 
   expect brightness(color_on_map(tab, rim)) < 130
   skip(tab, 15s)
   expect has_hue_of(color_on_map(tab, rim), palette.of_workplace(:bakery))
+}
+
+test "boats lie along the sea wall" {
+  set_time_limit(3m)
+  tab = open_town()
+  draw(tab)
+  for boat in harbor.boats(0.4)[..6] {
+    expect geography.from_water(boat.at) < -10 and not is_water(color_on_map(tab, boat.at))
+  }
 }
 
 test "roofs and trees stand in the blocks" {

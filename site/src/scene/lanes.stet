@@ -94,6 +94,14 @@ pub fn glow_at(at: Vec2, record: Texture) -> Rgb {
 
 // ## Stones
 
+// The shadow that a bridge or the pier throws on the water.
+pub fn Piece.shadow_at(self, at: Vec2, light: Light) -> F32 {
+  // Both are straight, so a point that's in line with any one piece is on the deck.
+  is_on_deck = (@end - @start).normalize_or_zero().cross(at - @start).abs() < @radius + curb_width
+  if is_on_deck or geography.from_water(at) > 0 { return 0 }
+  smoothstep(curb_width + 1, curb_width - 1, @distance_to(at - light.shadow * 5))
+}
+
 pub fn Piece.curb_at(self, pixel: Fragment, light: Light) -> Rgba? {
   at = pixel.position_2d()
   cover = light.cover(@distance_to(at) - curb_width)

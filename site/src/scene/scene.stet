@@ -10,6 +10,7 @@ import ./blocks { Blocks }
 import ./ferry { Ferry }
 import ./figures { Figure }
 import ./ground
+import ./harbor
 import ./houses { House }
 import ./landmarks { Landmark }
 import ./lanes { Piece }
@@ -74,8 +75,9 @@ pub fn Scene.draw(edit self, canvas: HTMLCanvasElement, world: World, crowd: [Fi
     @draw_streets(edit pass, workplaces, light, record)
     light_the_ground(edit pass, light, shade, record)
     @draw_blocks(edit pass, workplaces, light)
-    draw_ferry(edit pass, Ferry.at_time(shot.clock), light)
+    draw_boats(edit pass, Ferry.at_time(shot.clock), light)
     draw_people(edit pass, world, crowd, shot.lens, light)
+    draw_gulls(edit pass, light)
     draw_strokes(edit pass, shot.overlay, light)
     draw_markers(edit pass, world.town, shot.overlay, light)
   })
@@ -136,6 +138,12 @@ fn Scene.draw_shade(self, edit frame: Frame, view: Camera2d, light: Light) -> Te
     (edit pass) => {
       pass.camera = view
       pass.draw_quads(
+        @pieces,
+        :max,
+        piece => piece.quad(14),
+        (pixel, piece) => rgba(piece.shadow_at(pixel.position_2d(), light), 0, 0, 1),
+      )
+      pass.draw_quads(
         @houses,
         :max,
         house => house.shadow_quad(light),
@@ -195,7 +203,13 @@ fn draw_landmarks(edit pass: RenderPass, workplaces: gpu.Buffer<Landmark>, light
   )
 }
 
-fn draw_ferry(edit pass: RenderPass, boat: Ferry, light: Light) {
+fn draw_boats(edit pass: RenderPass, boat: Ferry, light: Light) {
+  pass.draw_quads(
+    gpu.Buffer.of(harbor.boats(light.seconds)),
+    :alpha,
+    it => it.quad(),
+    (pixel, it) => it.color_at(pixel, light),
+  )
   pass.draw_quads(
     gpu.Buffer.of([boat]),
     :alpha,
@@ -216,6 +230,15 @@ fn draw_people(edit pass: RenderPass, world: World, crowd: [Figure], lens: Lens,
     :alpha,
     person => person.quad(light),
     (pixel, person) => person.color_at(pixel, light),
+  )
+}
+
+fn draw_gulls(edit pass: RenderPass, light: Light) {
+  pass.draw_quads(
+    gpu.Buffer.of(harbor.gulls(light.seconds)),
+    :alpha,
+    gull => gull.quad(),
+    (pixel, gull) => gull.color_at(pixel, light),
   )
 }
 
