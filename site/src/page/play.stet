@@ -6,6 +6,7 @@ import shading { Vec2, vec2 }
 import ../people/crowd { Percent }
 import ../scene/palette { Lens }
 import ../scene/scene { Scene }
+import ../town/town { town_count }
 import ../world
 import ./readout { Readout }
 import ./session { Input, Session }
@@ -39,7 +40,11 @@ pub fn set_speed(chosen: Speed) { (@speed, @is_paused) = (chosen, false) }
 pub fn toggle_pause() { @is_paused = not @is_paused }
 pub fn look_through(chosen: Lens) { @lens = chosen }
 pub fn set_turnover(share: Percent) { @turnover = share }
-pub fn sail_on() { @seed = 2 + Random.below(65_000) }
+
+pub fn sail_on() {
+  @seed = (@seed + Random.below(town_count - 1)) % town_count + 1
+}
+
 pub fn draw_on(canvas: HTMLCanvasElement) { @screen = canvas }
 
 // A browser may take its GPU away, as after a long sleep, and then have none for a while.

@@ -26,6 +26,9 @@ pub type Town {
   from_doors: List<List<Int>> = [],
 }
 
+// The page offers the towns whose seeds are from 1 to this, and a test visits every one.
+pub const town_count = 300
+
 pub fn Town.new(seed: Int) -> Town {
   plan = layout.lay_out(seed)
   var town = Town { closed: List.filled(plan.lanes.size, false), streets: plan }

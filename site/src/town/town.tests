@@ -59,3 +59,13 @@ test "a moved sign points the shortest way, and can be turned through every lane
 
   expect pointed.size == quay.exits.size and town.signposted(1, :bakery) == best
 }
+
+test "in every town on offer, each lane and each plot can be reached from the ferry" {
+  set_time_limit(2m)
+  for seed in 1..=town_count {
+    town = Town.new(seed)
+    for id, junction in town.streets.junctions {
+      expect junction.exits.is_empty() or town.from_berth[id] < routes.unreachable
+    }
+  }
+}
