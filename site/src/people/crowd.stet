@@ -61,6 +61,7 @@ pub fn Crowd.land(edit self, town: Town, due: Int) {
 // Whoever is still out at the last bell goes home.
 pub fn Crowd.ring_last_bell(edit self) {
   claim @roll.walking == 0 and @roll.ashore == old @roll.ashore
+  claim @roll.arrived == old @roll.arrived
 
   for id in 0..@walkers.size { @roll.send_home(id) }
 }
@@ -77,9 +78,37 @@ pub fn Crowd.attendance(self, workplace: Workplace) -> (Int, Int) {
   (arrived, staff)
 }
 
+// Nobody sets off down a closed lane.
+spec fn keeps_to_open_lanes(before: Walker, after: Walker, town: Town) -> Bool {
+  after.way == before.way or town.closed.get(after.way.lane) == false
+}
+
+// A junction only counts as reached once its walker has come to the end of a lane that touches it.
+spec fn learns_only_on_foot(before: Walker, after: Walker) -> Bool {
+  every junction: JunctionId {
+    not after.memory.reached.has(junction)
+      or before.memory.reached.has(junction)
+      or ((junction == before.way.from or junction == before.way.to)
+        and before.along + before.pace() >= before.way.length)
+  }
+}
+
 // Everyone who is walking takes one stride.
 pub fn Crowd.step(edit self, town: Town, edit paving: Pavement) {
+  claim @walkers.size == old @walkers.size
+  claim every id in 0..@walkers.size {
+    keeps_to_open_lanes((old @walkers)[id], @walkers[id], town)
+      and learns_only_on_foot((old @walkers)[id], @walkers[id])
+  }
+
   for id in 0..@roll.ashore {
+    invariant @walkers.size == old @walkers.size
+    invariant every later in id..@walkers.size { identical(@walkers[later], (old @walkers)[later]) }
+    invariant every done in 0..id {
+      keeps_to_open_lanes((old @walkers)[done], @walkers[done], town)
+        and learns_only_on_foot((old @walkers)[done], @walkers[done])
+    }
+
     if not @roll.is_walking(id) { continue }
     edit walker = @walkers[id]
     if walker.stride() {
@@ -91,7 +120,18 @@ pub fn Crowd.step(edit self, town: Town, edit paving: Pavement) {
   }
 }
 
+// One walker may have taken an open lane. They've reached nowhere new, and nobody else has changed.
+spec fn only_turns(before: [Walker], after: [Walker], id: Size, town: Town) -> Bool {
+  after.size == before.size
+    and id < after.size
+    and keeps_to_open_lanes(before[id], after[id], town)
+    and identical(after[id].memory.reached, before[id].memory.reached)
+    and every other in 0..after.size { other == id or identical(after[other], before[other]) }
+}
+
 fn Crowd.meet_junction(edit self, id: Size, town: Town) {
+  claim only_turns(old @walkers, @walkers, id, town)
+
   edit walker = @walkers[id]
   (here, door) = (walker.way.to, town.door_of(walker.nature.workplace))
   if here == door {
@@ -106,6 +146,8 @@ fn Crowd.meet_junction(edit self, id: Size, town: Town) {
 }
 
 fn Crowd.turn(edit self, id: Size, town: Town) {
+  claim only_turns(old @walkers, @walkers, id, town)
+
   corner = @corner_of(@walkers[id], town)
   @walkers[id].turn(corner, edit @rng)
   if @walkers[id].is_at_junction() { return }
@@ -116,6 +158,8 @@ fn Crowd.turn(edit self, id: Size, town: Town) {
 
 // All that a walker can see from the junction that they've come to.
 fn Crowd.corner_of(self, walker: Walker, town: Town) -> Corner {
+  claim every way in result.exits { town.closed.get(way.lane) == false }
+
   junction = walker.way.to
   exits = town.open_exits(junction)
   Corner {
