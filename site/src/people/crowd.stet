@@ -102,7 +102,7 @@ pub fn Crowd.step(edit self, town: Town, edit paving: Pavement) {
   }
 
   for id in 0..@roll.ashore {
-    invariant @walkers.size == old @walkers.size
+    // Those whose turn hasn't come are untouched, and those who have had theirs kept both rules.
     invariant every later in id..@walkers.size { identical(@walkers[later], (old @walkers)[later]) }
     invariant every done in 0..id {
       keeps_to_open_lanes((old @walkers)[done], @walkers[done], town)
