@@ -10,15 +10,13 @@ import ./blocks { Blocks }
 import ./ferry { Ferry }
 import ./figures { Figure }
 import ./ground
-import ./harbor
 import ./houses { House }
 import ./landmarks { Landmark }
 import ./lanes { Piece }
+import ./layers
 import ./light { Light }
-import ./markers { Arrow }
 import ./overlay { Overlay }
 import ./palette { Lens }
-import ./people
 import ./trees { Tree }
 
 const lamp_reach: F32 = 34
@@ -75,11 +73,11 @@ pub fn Scene.draw(edit self, canvas: HTMLCanvasElement, world: World, crowd: [Fi
     @draw_streets(edit pass, workplaces, light, record)
     light_the_ground(edit pass, light, shade, record)
     @draw_blocks(edit pass, workplaces, light)
-    draw_boats(edit pass, Ferry.at_time(shot.clock), light)
-    draw_people(edit pass, world, crowd, shot.lens, light)
-    draw_gulls(edit pass, light)
-    draw_strokes(edit pass, shot.overlay, light)
-    draw_markers(edit pass, world.town, shot.overlay, light)
+    layers.draw_boats(edit pass, Ferry.at_time(shot.clock), light)
+    layers.draw_people(edit pass, world, crowd, shot.lens, light)
+    layers.draw_gulls(edit pass, light)
+    layers.draw_strokes(edit pass, shot.overlay, light)
+    layers.draw_markers(edit pass, world.town, shot.overlay, light)
   })
 
   frame.render_to_screen(black, (edit pass) => {
@@ -191,87 +189,7 @@ fn Scene.draw_blocks(self, edit pass: RenderPass, workplaces: gpu.Buffer<Landmar
     (pixel, house) => house.color_at(pixel, light),
   )
   pass.draw_quads(@trees, :alpha, tree => tree.quad(), (pixel, tree) => tree.color_at(pixel, light))
-  draw_landmarks(edit pass, workplaces, light)
-}
-
-fn draw_landmarks(edit pass: RenderPass, workplaces: gpu.Buffer<Landmark>, light: Light) {
-  pass.draw_quads(
-    workplaces,
-    :alpha,
-    site => site.quad(),
-    (pixel, site) => site.color_at(pixel, light),
-  )
-}
-
-fn draw_boats(edit pass: RenderPass, boat: Ferry, light: Light) {
-  pass.draw_quads(
-    gpu.Buffer.of(harbor.boats(light.seconds)),
-    :alpha,
-    it => it.quad(),
-    (pixel, it) => it.color_at(pixel, light),
-  )
-  pass.draw_quads(
-    gpu.Buffer.of([boat]),
-    :alpha,
-    it => it.quad(),
-    (pixel, it) => it.color_at(pixel, light),
-  )
-}
-
-fn draw_people(edit pass: RenderPass, world: World, crowd: [Figure], lens: Lens, light: Light) {
-  pass.draw_quads(
-    gpu.Buffer.of(people.threads(crowd, world)),
-    :alpha,
-    thread => thread.quad(light),
-    (pixel, thread) => thread.color_at(pixel, light),
-  )
-  pass.draw_quads(
-    gpu.Buffer.of(people.visible(crowd, world, lens)),
-    :alpha,
-    person => person.quad(light),
-    (pixel, person) => person.color_at(pixel, light),
-  )
-}
-
-fn draw_gulls(edit pass: RenderPass, light: Light) {
-  pass.draw_quads(
-    gpu.Buffer.of(harbor.gulls(light.seconds)),
-    :alpha,
-    gull => gull.quad(),
-    (pixel, gull) => gull.color_at(pixel, light),
-  )
-}
-
-fn draw_strokes(edit pass: RenderPass, marks: Overlay, light: Light) {
-  strokes = gpu.Buffer.of(marks.strokes)
-  pass.draw_quads(
-    strokes,
-    :alpha,
-    stroke => stroke.quad(light),
-    (pixel, stroke) => stroke.edge_at(pixel, light),
-  )
-  pass.draw_quads(
-    strokes,
-    :alpha,
-    stroke => stroke.quad(light),
-    (pixel, stroke) => stroke.color_at(pixel, light),
-  )
-}
-
-fn draw_markers(edit pass: RenderPass, town: Town, marks: Overlay, light: Light) {
-  pass.draw_quads(
-    gpu.Buffer.of(markers.barriers(town)),
-    :alpha,
-    barrier => barrier.quad(),
-    (pixel, barrier) => barrier.color_at(pixel, light),
-  )
-  pass.draw_quads(
-    gpu.Buffer.of(town.signs.map(sign => Arrow.of(sign, town.streets)) + marks.arrows),
-    :alpha,
-    arrow => arrow.quad(),
-    (pixel, arrow) => arrow.color_at(pixel, light),
-  )
-  draw_landmarks(edit pass, gpu.Buffer.of(marks.landmarks), light)
+  layers.draw_landmarks(edit pass, workplaces, light)
 }
 
 // Darkens the corners a little, and lets bright lights fade gently to white.
