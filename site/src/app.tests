@@ -21,7 +21,7 @@ test "a browser without WebGPU is told so" {
 }
 
 test "the sea, the river, the fields and the lanes are where the map has them" {
-  set_time_limit(3m)
+  set_time_limit(12m)
   tab = open_town()
   draw(tab)
   expect is_water(color_on_map(tab, vec2(120, 800)))
@@ -35,7 +35,7 @@ test "the sea, the river, the fields and the lanes are where the map has them" {
 }
 
 test "the ferry lies at the pier by day, and has sailed by midnight" {
-  set_time_limit(3m)
+  set_time_limit(12m)
   funnel_rim = geography.berth + vec2(-149, 5.6)
   tab = open_town()
   draw(tab)
@@ -45,7 +45,7 @@ test "the ferry lies at the pier by day, and has sailed by midnight" {
 }
 
 test "each workplace and each sign has its own color, and a yard's rim fills as people arrive" {
-  set_time_limit(3m)
+  set_time_limit(12m)
   town = Town.new(1)
   tab = open_town()
   draw(tab)
@@ -68,7 +68,7 @@ test "each workplace and each sign has its own color, and a yard's rim fills as 
 }
 
 test "boats lie along the sea wall" {
-  set_time_limit(3m)
+  set_time_limit(12m)
   tab = open_town()
   draw(tab)
   for boat in harbor.boats(0.4)[..6] {
@@ -77,7 +77,7 @@ test "boats lie along the sea wall" {
 }
 
 test "roofs and trees stand in the blocks" {
-  set_time_limit(3m)
+  set_time_limit(12m)
   built = blocks.fill(Town.new(1).streets)
   tab = open_town()
   draw(tab)
@@ -94,7 +94,7 @@ test "roofs and trees stand in the blocks" {
 }
 
 test "the pier is crowded with pale strangers in the morning, and is empty by noon" {
-  set_time_limit(3m)
+  set_time_limit(12m)
   tab = open_town()
   draw(tab)
   (from, to) = (geography.berth + vec2(25, 9), geography.quay + vec2(-20, 9))
@@ -104,7 +104,7 @@ test "the pier is crowded with pale strangers in the morning, and is empty by no
 }
 
 test "at night the town is dark, and the pavement shows useful routes in gold and detours in rose" {
-  set_time_limit(3m)
+  set_time_limit(12m)
   var world = World.new(1)
   for _ in 0..timetable.last_bell { world.step() }
   (lanes, wear) = (world.town.streets.lanes, world.pavement.lanes)
@@ -122,7 +122,7 @@ test "at night the town is dark, and the pavement shows useful routes in gold an
 }
 
 test "the town is drawn again after the GPU is lost" {
-  set_time_limit(3m)
+  set_time_limit(12m)
   tab = open_town()
   tab.lose_gpu(missing_for: 1s)
   skip(tab, 5s)

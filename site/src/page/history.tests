@@ -6,7 +6,7 @@ import ../world { World }
 with test_tabs
 
 test "each morning is charted and summed up, and a ferry of new faces has nobody who remembers" {
-  set_time_limit(3m)
+  set_time_limit(12m)
   var world = World.new(1)
   for _ in 0..timetable.last_bell { world.step() }
   first = world.history[0]

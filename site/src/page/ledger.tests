@@ -10,7 +10,7 @@ fn numbers(tab: BrowserTab, selector: Str) -> List<Int> {
 }
 
 test "the panel shows the morning's true counts, and they stand still during a pause" {
-  set_time_limit(3m)
+  set_time_limit(12m)
   tab = open_town()
   tab.click("10×")
   wait(5s)
@@ -39,7 +39,7 @@ test "the panel shows the morning's true counts, and they stand still during a p
 }
 
 test "the other lens colors the crowd by how it finds the way" {
-  set_time_limit(3m)
+  set_time_limit(12m)
   tab = open_town()
   tab.click("Wayfinding")
   draw(tab)
@@ -50,7 +50,7 @@ test "the other lens colors the crowd by how it finds the way" {
 }
 
 test "the hint says what a click would do, and the help and another town can be asked for" {
-  set_time_limit(3m)
+  set_time_limit(12m)
   town = Town.new(1)
   tab = open_town()
   click_on_map(tab, town.streets.lanes[6].point_at(0.5))

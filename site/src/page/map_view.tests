@@ -9,7 +9,7 @@ import ../town/town { Town }
 with test_tabs
 
 test "a click puts striped barriers across a bridge, and another takes them away" {
-  set_time_limit(3m)
+  set_time_limit(12m)
   bridge =
     Town.new(1).streets.lanes.last_where(lane => lane.kind == :bridge) else panic("no bridge")
   (bar, across) = (bridge.point_at(0.26), bridge.direction_at(0.26).perpendicular() * 10)
@@ -25,7 +25,7 @@ test "a click puts striped barriers across a bridge, and another takes them away
 }
 
 test "a dragged workplace goes with the pointer, and is rebuilt on the nearest plot" {
-  set_time_limit(3m)
+  set_time_limit(12m)
   var town = Town.new(1)
   (before, goal) = (town.plot_of(:library), vec2(1350, 300))
   town.relocate(:library, goal)

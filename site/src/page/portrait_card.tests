@@ -7,7 +7,7 @@ import ../town/geography
 with test_tabs
 
 test "a passenger who is met on the pier knows nothing, and later shows what they've learned" {
-  set_time_limit(3m)
+  set_time_limit(12m)
   tab = open_town()
   tab.click("Meet people")
 

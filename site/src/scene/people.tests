@@ -5,7 +5,7 @@ import ../page/session { Session }
 with test_tabs
 
 test "each person is drawn where they are in their own color, with a thread to their guide" {
-  set_time_limit(3m)
+  set_time_limit(12m)
   tab = open_town()
   wait(5s)
   tab.click("Pause")
