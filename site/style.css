@@ -107,3 +107,8 @@ dialog { pointer-events: auto; }
   .toolbar { flex-wrap: wrap; justify-content: center; gap: 0.1rem; padding: 0.2rem; }
   .toolbar button.small { padding-inline: 0.35rem; font-size: 0.8rem; }
 }
+
+/* In a low window, the panels would otherwise cover the ferry. */
+@media (max-height: 46rem) {
+  aside .steering, aside .history svg { display: none; }
+}
