@@ -97,8 +97,8 @@ main > footer {
 .hint { margin: 0; padding: 0.35rem 0.9rem; border-radius: 1rem; background: var(--glass); font-size: 0.9rem; }
 .toolbar { display: flex; flex: none; align-items: center; gap: 0.4rem; padding: 0.3rem 0.4rem; }
 dialog { pointer-events: auto; }
-.help { max-width: 34rem; }
-.help h2 { font-family: var(--font-heading); }
+.help { width: 42rem; max-width: calc(100vw - 2rem); }
+.help h2 { font-family: var(--font-heading); outline: none; }
 
 @media (max-width: 48rem) {
   aside { inset: 0.5rem 0.5rem 8rem; width: auto; }
@@ -110,5 +110,8 @@ dialog { pointer-events: auto; }
 
 /* In a low window, the panels would otherwise cover the ferry. */
 @media (max-height: 46rem) {
-  aside .steering, aside .history svg { display: none; }
+  aside .steering { display: none; }
+}
+@media (max-height: 36rem) {
+  aside .history svg { display: none; }
 }

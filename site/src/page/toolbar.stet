@@ -89,7 +89,7 @@ pub view Toolbar(tool: Tool) {
 
 view Help(on.close) {
   <dialog.Dialog class="help stack" aria-label="Help" on.close={on.close()}>
-    <h2>"Who knows the way?"</h2>
+    <h2 tabindex="-1" autofocus>"Who knows the way?"</h2>
     <p>
       "Strangers, in pale coats, know only roughly where their work lies. They follow whoever walks "
       "briskly in about that direction, and leave when the direction seems wrong. Each morning they "
