@@ -1,7 +1,8 @@
-import shading { vec2 }
+import shading { direction, vec2 }
 import test_tabs
 import ../looking {
-  click_on_map, colors_along, draw, has_hue_of, is_red, is_white, open_town, point_on_map, skip,
+  click_on_map, color_on_map, colors_along, draw, has_hue_of, is_red, is_white, open_town,
+  point_on_map, skip,
 }
 import ../scene/palette
 import ../town/town { Town }
@@ -44,4 +45,10 @@ test "a dragged workplace goes with the pointer, and is rebuilt on the nearest p
   expect colors_along(tab, after - wing, after + wing, 6).any(color => has_hue_of(color, blue))
   expect not colors_along(tab, before - wing, before + wing, 6)
     .any(color => has_hue_of(color, blue))
+
+  // The houses that stood there have been cleared from its yard.
+  yard = List.filled_by(24, k => color_on_map(tab, after + direction(F32(k) * 0.26) * 28))
+  expect not yard.any(
+    color => color.r > Int(color.g) + 30 or color.g > Int(max(color.r, color.b)) + 15
+  )
 }
