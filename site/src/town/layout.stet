@@ -4,7 +4,7 @@ import math { tau }
 import random { Rng }
 import shading { Vec2, direction, mix, smoothstep, vec2 }
 import ./geography
-import ./streets { Junction, JunctionId, Lane, LaneKind, Streets }
+import ./streets { JunctionId, Lane, LaneKind, Streets, has_pier }
 
 const spacing: F32 = 76
 const longest_lane: F32 = 185
@@ -16,19 +16,16 @@ const bridges: [F32; _] = [310, 600, 890, 1220]
 pub const plot_radius: F32 = 33
 
 pub fn lay_out(seed: Int) -> Streets {
-  var rng = random.new(seed), plan = Streets {}
+  claim has_pier(result)
+
+  var rng = random.new(seed), plan = Streets.new()
   add_harbor(edit plan)
   for along in bridges { add_bridge(edit plan, along) }
   line_the_banks(edit plan, edit rng)
   scatter_junctions(edit plan, edit rng)
   join_neighbors(edit plan, edit rng)
-  for id in 0..plan.junctions.size { plan.junctions[id].plot = plot_beside(plan, id) }
+  for id in 0..plan.junctions.size { plan.set_plot(id, plot_beside(plan, id)) }
   plan
-}
-
-fn add_junction(edit plan: Streets, at: Vec2) -> JunctionId {
-  plan.junctions.push(Junction { at })
-  plan.junctions.size - 1
 }
 
 fn straight(plan: Streets, kind: LaneKind, from: JunctionId, to: JunctionId, width: F32) -> Lane {
@@ -37,18 +34,22 @@ fn straight(plan: Streets, kind: LaneKind, from: JunctionId, to: JunctionId, wid
 
 // The pier, and the streets that fan out from its foot.
 fn add_harbor(edit plan: Streets) {
-  berth = add_junction(edit plan, geography.berth)
-  quay = add_junction(edit plan, geography.quay)
+  claim if (old plan.junctions).is_empty() { has_pier(plan) }
+
+  berth = plan.add_junction(geography.berth)
+  quay = plan.add_junction(geography.quay)
   plan.add_lane(straight(plan, :pier, berth, quay, 40))
   for degrees in [-84, -29, 27, 86] {
-    end = add_junction(edit plan, geography.quay + direction(F32(degrees).to_radians()) * 108)
+    end = plan.add_junction(geography.quay + direction(F32(degrees).to_radians()) * 108)
     plan.add_lane(Lane { ..straight(plan, :alley, quay, end, 26), bend: 0.04 })
   }
 }
 
 fn add_bridge(edit plan: Streets, along: F32) {
-  near = add_junction(edit plan, beside_river(along, -1))
-  far = add_junction(edit plan, beside_river(along, 1))
+  claim if has_pier(old plan) { has_pier(plan) }
+
+  near = plan.add_junction(beside_river(along, -1))
+  far = plan.add_junction(beside_river(along, 1))
   plan.add_lane(straight(plan, :bridge, near, far, 23))
 }
 
@@ -61,6 +62,8 @@ fn beside_river(along: F32, side: F32) -> Vec2 {
 
 // The waterside is settled first, so that the town comes right down to the river.
 fn line_the_banks(edit plan: Streets, edit rng: Rng) {
+  claim if has_pier(old plan) { has_pier(plan) }
+
   for _ in 0..40 {
     side: F32 = if rng.chance(0.5) { -1 } else { 1 }
     settle(edit plan, beside_river(F32(rng.float()) * 1400, side))
@@ -68,6 +71,8 @@ fn line_the_banks(edit plan: Streets, edit rng: Rng) {
 }
 
 fn scatter_junctions(edit plan: Streets, edit rng: Rng) {
+  claim if has_pier(old plan) { has_pier(plan) }
+
   for _ in 0..2500 {
     (x, y) = rng.float32_pair()
     settle(edit plan, vec2(x, y) * geography.extent)
@@ -78,10 +83,12 @@ fn scatter_junctions(edit plan: Streets, edit rng: Rng) {
 fn settle(edit plan: Streets, at: Vec2) {
   if geography.from_water(at) < 26 or geography.from_country(at) < 0 { return }
   if plan.junctions.any(other => (other.at - at).length() < spacing) { return }
-  _ = add_junction(edit plan, at)
+  _ = plan.add_junction(at)
 }
 
 fn join_neighbors(edit plan: Streets, edit rng: Rng) {
+  claim if has_pier(old plan) { has_pier(plan) }
+
   for to in 0..plan.junctions.size {
     for from in streets.berth + 1..to {
       if not are_neighbors(plan, from, to) { continue }

@@ -1,10 +1,11 @@
 import shading { vec2 }
-import ./streets { Junction, Lane }
+import ./streets { Lane }
 
 // A right-angled triangle, whose lanes are 30, 40 and 50 long.
 fn triangle() -> Streets {
   corners = [vec2(0, 0), vec2(30, 0), vec2(30, 40)]
-  var plan = Streets { junctions: corners.map(at => Junction { at }) }
+  var plan = Streets.new()
+  for at in corners { _ = plan.add_junction(at) }
   for (from, to) in [(0, 1), (1, 2), (0, 2)] {
     plan.add_lane(Lane { kind: :alley, from, to, start: corners[from], end: corners[to], width: 9 })
   }

@@ -32,7 +32,26 @@ pub data Way { lane: LaneId, from: JunctionId, to: JunctionId, length: Size, hea
 // `plot` is the middle of a space beside the junction that's large enough for a workplace.
 pub data Junction { at: Vec2, exits: List<Way> = [], plot: Vec2? = none }
 
-pub data Streets { junctions: List<Junction> = [], lanes: List<Lane> = [] }
+pub type Streets {
+  pub readonly junctions: List<Junction> = [],
+  pub readonly lanes: List<Lane> = [],
+}
+  // A junction's exits start there, and each runs from one end of a real lane to the other.
+  claim every id, junction in @junctions {
+    every way in junction.exits { way.from == id and runs_along(way, @lanes) }
+  }
+
+pub spec fn runs_along(way: Way, lanes: [Lane]) -> Bool {
+  lane = lanes.get(way.lane) else return false
+  (way.from == lane.from and way.to == lane.to) or (way.from == lane.to and way.to == lane.from)
+}
+
+// The first way out of the berth is a pier.
+pub spec fn has_pier(plan: Streets) -> Bool {
+  plan.junctions.size > berth
+    and plan.junctions[berth].exits.size > 0
+    and plan.lanes.get(plan.junctions[berth].exits[0].lane)?.kind == :pier
+}
 
 // A lane's curve is measured and drawn as this many straight pieces.
 pub const pieces_per_lane = 8
@@ -72,7 +91,22 @@ pub fn Way.index(self) -> Int {
   @lane * 2 + (if @from < @to { 0 } else { 1 })
 }
 
+pub fn Streets.new() -> Streets { Streets {} }
+
+pub fn Streets.add_junction(edit self, at: Vec2) -> JunctionId {
+  @junctions.push(Junction { at })
+  @junctions.size - 1
+}
+
+pub fn Streets.set_plot(edit self, id: JunctionId, plot: Vec2?) {
+  claim if has_pier(old self) { has_pier(self) }
+
+  @junctions[id].plot = plot
+}
+
 pub fn Streets.add_lane(edit self, lane: Lane) {
+  claim if has_pier(old self) { has_pier(self) }
+
   way = Way {
     lane: @lanes.size,
     from: lane.from,

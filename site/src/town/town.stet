@@ -25,6 +25,9 @@ pub type Town {
   from_berth: List<Int> = [],
   from_doors: List<List<Int>> = [],
 }
+  // The pier is always open, so everyone can get off the ferry and back to it.
+  claim streets.has_pier(@streets) and @closed.size == @streets.lanes.size
+  claim every id, lane in @streets.lanes { lane.kind != :pier or not @closed[id] }
 
 // The page offers the towns whose seeds are from 1 to this, and a test visits every one.
 pub const town_count = 300
@@ -48,14 +51,26 @@ fn Town.survey(edit self) {
 
 // ## Lanes
 
+// A way that starts at this junction, and runs the length of a lane that's open.
+pub spec fn Town.is_open_from(self, junction: JunctionId, way: Way) -> Bool {
+  way.from == junction
+    and streets.runs_along(way, @streets.lanes)
+    and @closed.get(way.lane) == false
+}
+
 pub fn Town.open_exits(self, junction: JunctionId) -> List<Way> {
-  claim every way in result { not @closed[way.lane] }
+  claim every way in result { @is_open_from(junction, way) }
+  claim every way in @streets.junctions[junction].exits { @closed[way.lane] or result.has(way) }
 
   @streets.junctions[junction].exits.filter(way => not @closed[way.lane])
 }
 
 // Closes an open lane, or opens a closed one. The pier always stays open.
 pub fn Town.toggle_lane(edit self, lane: LaneId) {
+  claim every id, is_closed in old @closed {
+    (@closed[id] != is_closed) == (id == lane and @streets.lanes[id].kind != :pier)
+  }
+
   if @streets.lanes[lane].kind == :pier { return }
   @closed[lane] = not @closed[lane]
   @survey()
