@@ -4,6 +4,7 @@ import ../pavement { Pavement, mark_of }
 import ../town/compass { Heading }
 import ../town/streets { JunctionId, Way }
 import ../town/town { Town, Workplace }
+import ./conduct
 import ./roll { Roll }
 import ./walker { Nature, Walker }
 import ./wayfinding { Corner, Passer }
@@ -52,6 +53,16 @@ pub fn Crowd.board(edit self, town: Town, turnover: Percent) {
 
 // Lets people off the ferry until this many are ashore.
 pub fn Crowd.land(edit self, town: Town, due: Int) {
+  claim @walkers.size == old @walkers.size
+  claim @roll.ashore == max(old @roll.ashore, min(due, @walkers.size))
+  claim every id in 0..@walkers.size {
+    if old @roll.ashore <= id < @roll.ashore {
+      @roll.is_walking(id) and conduct.steps_ashore((old @walkers)[id], @walkers[id], town)
+    } else {
+      @is_as_in(old self, id)
+    }
+  }
+
   for _ in @roll.ashore..due {
     id = @roll.land_next() else return
     @walkers[id].step_ashore(town.streets.gangway())
@@ -78,60 +89,61 @@ pub fn Crowd.attendance(self, workplace: Workplace) -> (Int, Int) {
   (arrived, staff)
 }
 
-// Nobody sets off down a closed lane.
-spec fn keeps_to_open_lanes(before: Walker, after: Walker, town: Town) -> Bool {
-  after.way == before.way or town.closed.get(after.way.lane) == false
-}
-
-// A junction only counts as reached once its walker has come to the end of a lane that touches it.
-spec fn learns_only_on_foot(before: Walker, after: Walker) -> Bool {
-  every junction: JunctionId {
-    not after.memory.reached.has(junction)
-      or before.memory.reached.has(junction)
-      or ((junction == before.way.from or junction == before.way.to)
-        and before.along + before.pace() >= before.way.length)
-  }
-}
-
 // Everyone who is walking takes one stride.
 pub fn Crowd.step(edit self, town: Town, edit paving: Pavement) {
-  claim @walkers.size == old @walkers.size
-  claim every id in 0..@walkers.size {
-    keeps_to_open_lanes((old @walkers)[id], @walkers[id], town)
-      and learns_only_on_foot((old @walkers)[id], @walkers[id])
-  }
+  claim @walkers.size == old @walkers.size and @roll.ashore == old @roll.ashore
+  claim every id in 0..@walkers.size { @follows_from(old self, id, town) }
 
   for id in 0..@roll.ashore {
-    // Those whose turn hasn't come are untouched, and those who have had theirs kept both rules.
-    invariant every later in id..@walkers.size { identical(@walkers[later], (old @walkers)[later]) }
-    invariant every done in 0..id {
-      keeps_to_open_lanes((old @walkers)[done], @walkers[done], town)
-        and learns_only_on_foot((old @walkers)[done], @walkers[done])
-    }
+    // Those whose turn hasn't come are untouched, and those who have had theirs kept the rules.
+    invariant every later in id..@walkers.size { @is_as_in(old self, later) }
+    invariant every done in 0..id { @follows_from(old self, done, town) }
 
-    if not @roll.is_walking(id) { continue }
-    edit walker = @walkers[id]
-    if walker.stride() {
-      is_useful = town.is_useful(walker.way, walker.nature.workplace)
-      paving.tread(walker.way, mark_of(is_useful, walker.reason))
-    }
-
-    if walker.is_at_junction() { @meet_junction(id, town) }
+    if @roll.is_walking(id) { @advance(id, town, edit paving) }
   }
 }
 
-// One walker may have taken an open lane. They've reached nowhere new, and nobody else has changed.
-spec fn only_turns(before: [Walker], after: [Walker], id: Size, town: Town) -> Bool {
-  after.size == before.size
-    and id < after.size
-    and keeps_to_open_lanes(before[id], after[id], town)
-    and identical(after[id].memory.reached, before[id].memory.reached)
-    and every other in 0..after.size { other == id or identical(after[other], before[other]) }
+// One tick has taken this passenger lawfully from where they were in the earlier crowd.
+pub spec fn Crowd.follows_from(self, earlier: Crowd, id: Size, town: Town) -> Bool {
+  id < earlier.walkers.size
+    and id < @walkers.size
+    and conduct.is_lawful(
+      earlier.walkers[id],
+      earlier.roll.statuses[id],
+      @walkers[id],
+      @roll.statuses[id],
+      town,
+    )
+}
+
+pub spec fn Crowd.is_as_in(self, earlier: Crowd, id: Size) -> Bool {
+  id < earlier.walkers.size
+    and id < @walkers.size
+    and identical(@walkers[id], earlier.walkers[id])
+    and @roll.statuses[id] == earlier.roll.statuses[id]
+}
+
+spec fn Crowd.differs_only_in(self, earlier: Crowd, id: Size) -> Bool {
+  @walkers.size == earlier.walkers.size
+    and @roll.ashore == earlier.roll.ashore
+    and every other in 0..@walkers.size { other == id or @is_as_in(earlier, other) }
+}
+
+// One walker's share of a tick.
+fn Crowd.advance(edit self, id: Size, town: Town, edit paving: Pavement) {
+  proved require id < @walkers.size and @roll.is_walking(id)
+  claim @differs_only_in(old self, id) and @follows_from(old self, id, town)
+
+  edit walker = @walkers[id]
+  if walker.stride() {
+    is_useful = town.is_useful(walker.way, walker.nature.workplace)
+    paving.tread(walker.way, mark_of(is_useful, walker.reason))
+  }
+
+  if walker.is_at_junction() { @meet_junction(id, town) }
 }
 
 fn Crowd.meet_junction(edit self, id: Size, town: Town) {
-  claim only_turns(old @walkers, @walkers, id, town)
-
   edit walker = @walkers[id]
   (here, door) = (walker.way.to, town.door_of(walker.nature.workplace))
   if here == door {
@@ -146,8 +158,6 @@ fn Crowd.meet_junction(edit self, id: Size, town: Town) {
 }
 
 fn Crowd.turn(edit self, id: Size, town: Town) {
-  claim only_turns(old @walkers, @walkers, id, town)
-
   corner = @corner_of(@walkers[id], town)
   @walkers[id].turn(corner, edit @rng)
   if @walkers[id].is_at_junction() { return }
@@ -158,7 +168,7 @@ fn Crowd.turn(edit self, id: Size, town: Town) {
 
 // All that a walker can see from the junction that they've come to.
 fn Crowd.corner_of(self, walker: Walker, town: Town) -> Corner {
-  claim every way in result.exits { town.closed.get(way.lane) == false }
+  claim every way in result.exits { town.is_open_from(walker.way.to, way) }
 
   junction = walker.way.to
   exits = town.open_exits(junction)
