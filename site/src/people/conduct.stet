@@ -8,7 +8,10 @@ import ./walker { Walker }
 // `was` and `now` are what the roll says of them before and after the tick.
 pub spec fn is_lawful(before: Walker, was: Status, after: Walker, now: Status, town: Town) -> Bool {
   if was != :walking { return now == was and identical(after, before) }
-  walks_on(before, after, town) and learns_only_on_foot(before, after)
+  after.nature == before.nature
+    and walks_on(before, after, town)
+    and learns_only_on_foot(before, after)
+    and learns_only_at_work(before, after, now)
 }
 
 // This tick's stride brings them to the end of their lane, or they're there already.
@@ -23,13 +26,26 @@ pub spec fn walks_on(before: Walker, after: Walker, town: Town) -> Bool {
     or (finishes_lane(before) and town.is_open_from(before.way.to, after.way) and after.along == 0)
 }
 
-// A junction only counts as reached once its walker has come to the end of a lane that touches it.
+// A lane joins their trail, and its ends count as reached, just when they take its last step.
 pub spec fn learns_only_on_foot(before: Walker, after: Walker) -> Bool {
-  every junction: JunctionId {
-    not after.memory.reached.has(junction)
-      or before.memory.reached.has(junction)
-      or ((junction == before.way.from or junction == before.way.to) and finishes_lane(before))
-  }
+  way = before.way
+  is_last_step = before.along < way.length and finishes_lane(before)
+  after.memory.trail
+      == (if is_last_step { before.memory.trail + [way] } else { before.memory.trail })
+    and every junction: JunctionId {
+      after.memory.reached.has(junction)
+        == (before.memory.reached.has(junction)
+          or (is_last_step and (junction == way.from or junction == way.to)))
+    }
+}
+
+// Only a walk that ends at work teaches any turnings. They're ones that were taken on that walk,
+// and at most four are at new junctions.
+pub spec fn learns_only_at_work(before: Walker, after: Walker, now: Status) -> Bool {
+  (known, learned) = (before.memory.turns, after.memory.turns)
+  if now != :arrived { return identical(learned, known) }
+  learned.size <= known.size + 4
+    and every junction, way in learned { known.get(junction) == way or after.memory.trail.has(way) }
 }
 
 // Every walk starts from the ferry's end of an open lane, with nothing learned on the way over.
@@ -39,4 +55,12 @@ pub spec fn steps_ashore(before: Walker, after: Walker, town: Town) -> Bool {
     and after.memory.trail.is_empty()
     and identical(after.memory.reached, before.memory.reached)
     and identical(after.memory.turns, before.memory.turns)
+}
+
+// Someone who has never been to the town.
+pub spec fn is_newcomer(walker: Walker) -> Bool {
+  walker.mornings == 0
+    and walker.memory.reached.size == 0
+    and walker.memory.turns.size == 0
+    and not walker.memory.knows_the_way
 }

@@ -29,6 +29,9 @@ pub type Crowd {
   claim @walkers.size == @roll.statuses.size
 
 pub fn Crowd.new(town: Town, passengers: Size, seed: Int) -> Crowd {
+  claim result.walkers.size == passengers and result.roll.ashore == 0
+  claim every walker in result.walkers { conduct.is_newcomer(walker) }
+
   var rng = random.new(seed)
   walkers = List.filled_by(passengers, _ => newcomer(town, edit rng))
   departures = List.filled(town.streets.lanes.size * 2, List<Size>())
@@ -43,6 +46,17 @@ fn newcomer(town: Town, edit rng: Rng) -> Walker {
 // Fills the next morning's ferry. Some seats go to newcomers, and so do half of the seats of those
 // who gave up.
 pub fn Crowd.board(edit self, town: Town, turnover: Percent) {
+  claim @walkers.size == old @walkers.size and @roll.ashore == 0
+
+  // Nobody inherits a memory with a seat, and nobody learns or forgets anything overnight.
+  claim every id, before in old @walkers {
+    conduct.is_newcomer(@walkers[id]) or (turnover < 100 and identical(@walkers[id], before))
+  }
+
+  claim every id, before in old @walkers {
+    turnover > 0 or (old @roll.statuses)[id] == :gone_home or identical(@walkers[id], before)
+  }
+
   for id in 0..@walkers.size {
     is_discouraged = @roll.statuses[id] == :gone_home and @rng.chance(0.5)
     if is_discouraged or @rng.below(100) < turnover { @walkers[id] = newcomer(town, edit @rng) }

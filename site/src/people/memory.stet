@@ -61,8 +61,9 @@ pub fn Memory.expect_change(edit self) {
 // Learns from a walk that ended at work. What's learned is the way that they really came, detours
 // and all, except that an experiment is dropped if it turned out longer than the usual route.
 pub fn Memory.learn(edit self, was_experiment: Bool) {
-  claim identical(@reached, old @reached)
+  claim identical(@reached, old @reached) and @trail == old @trail
   claim @turns.size <= old @turns.size + lessons_per_morning
+  claim every junction, way in @turns { (old @turns).get(junction) == way or @trail.has(way) }
 
   route = without_loops(@trail)
   length = route.sum(way => way.length)
