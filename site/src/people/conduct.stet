@@ -10,6 +10,8 @@ pub spec fn is_lawful(before: Walker, was: Status, after: Walker, now: Status, t
   if was != :walking { return now == was and identical(after, before) }
   after.nature == before.nature
     and walks_on(before, after, town)
+    and now == status_after(before, town)
+    and loses_patience(before, after)
     and learns_only_on_foot(before, after)
     and learns_only_at_work(before, after, now)
 }
@@ -24,6 +26,23 @@ pub spec fn finishes_lane(walker: Walker) -> Bool {
 pub spec fn walks_on(before: Walker, after: Walker, town: Town) -> Bool {
   (after.way == before.way and after.along == before.along + before.pace())
     or (finishes_lane(before) and town.is_open_from(before.way.to, after.way) and after.along == 0)
+}
+
+// They arrive just when they come to their own door. They go home just when they've run out of
+// patience and come to the ferry. Anywhere else, they still count as walking.
+pub spec fn status_after(walker: Walker, town: Town) -> Status {
+  if not finishes_lane(walker) { return :walking }
+  if walker.way.to == town.door_of(walker.nature.workplace) { return :arrived }
+  if walker.way.to == streets.berth and walker.ticks_left <= 1 { :gone_home } else { :walking }
+}
+
+// Patience runs out a tick at a time. Only the notice on the old door gives them fresh heart.
+pub spec fn loses_patience(before: Walker, after: Walker) -> Bool {
+  after.ticks_left == before.ticks_left - 1
+    or (finishes_lane(before)
+      and before.way.to == before.expected_door
+      and after.expected_door != before.expected_door
+      and after.ticks_left == before.nature.patience)
 }
 
 // A lane joins their trail, and its ends count as reached, just when they take its last step.
@@ -52,6 +71,8 @@ pub spec fn learns_only_at_work(before: Walker, after: Walker, now: Status) -> B
 pub spec fn steps_ashore(before: Walker, after: Walker, town: Town) -> Bool {
   town.is_open_from(streets.berth, after.way)
     and after.along == 0
+    and after.nature == before.nature
+    and after.ticks_left == before.nature.patience
     and after.memory.trail.is_empty()
     and identical(after.memory.reached, before.memory.reached)
     and identical(after.memory.turns, before.memory.turns)

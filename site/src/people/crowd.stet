@@ -86,7 +86,10 @@ pub fn Crowd.land(edit self, town: Town, due: Int) {
 // Whoever is still out at the last bell goes home.
 pub fn Crowd.ring_last_bell(edit self) {
   claim @roll.walking == 0 and @roll.ashore == old @roll.ashore
-  claim @roll.arrived == old @roll.arrived
+  claim @roll.arrived == old @roll.arrived and identical(@walkers, old @walkers)
+  claim every id, was in old @roll.statuses {
+    @roll.statuses[id] == if was == :walking { :gone_home } else { was }
+  }
 
   for id in 0..@walkers.size { @roll.send_home(id) }
 }

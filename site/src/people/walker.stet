@@ -14,6 +14,8 @@ pub type Gait = Int where 120 <= it <= 180
 pub data Nature { workplace: Workplace, gait: Gait, skew: Int, patience: Int }
 
 pub fn Nature.random(edit rng: Rng) -> Nature {
+  claim -42 <= result.skew <= 42 and 1100 <= result.patience <= 1500
+
   Nature {
     workplace: Workplace.all[rng.below(Workplace.all.size)],
     gait: 120 + rng.below(61),
@@ -23,7 +25,7 @@ pub fn Nature.random(edit rng: Rng) -> Nature {
 }
 
 // `expected_door` is where they believe their workplace to be. They're `along` steps down `way`,
-// and stand still for `pause` more ticks.
+// stand still for `pause` more ticks, and give up after `ticks_left`.
 pub type Walker {
   pub readonly nature: Nature,
   pub readonly memory: Memory,
@@ -33,7 +35,7 @@ pub type Walker {
   pub readonly along: Size = 0,
   pub readonly reason: Reason = :guess,
   pub readonly pause: Size = 0,
-  ticks_left: Int = 0,
+  pub readonly ticks_left: Int = 0,
   has_experimented: Bool = false,
 }
 
@@ -125,6 +127,19 @@ pub fn Walker.stride(edit self) -> Bool {
 pub fn Walker.turn(edit self, corner: Corner, edit rng: Rng) {
   claim identical(@memory.reached, old @memory.reached)
   claim (@way == old @way and @along == old @along) or (corner.exits.has(@way) and @along == 0)
+
+  // Someone who has given up goes back the way that they came, or waits for that way to open.
+  claim if old @has_given_up() {
+    if (old @memory).way_back() is some(back) and corner.exits.has(back) {
+      @way == back and @reason == :homeward
+    } else {
+      @way == old @way and @along == old @along
+    }
+  }
+
+  claim if not old @has_given_up() and not corner.exits.is_empty() {
+    @along == 0 and @reason != :homeward
+  }
 
   if @memory.turns.get(corner.junction) is some(usual) and not corner.exits.has(usual) {
     @memory.expect_change()
