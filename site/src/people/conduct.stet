@@ -1,7 +1,10 @@
 // What one tick may do to one passenger, as someone who compared them before and after would put
 // it. Nothing here runs. crowd.stet proves these rules of every tick.
+import ../town/compass { angle_between }
 import ../town/streets { JunctionId }
 import ../town/town { Town }
+import ./crowd { bearing_of }
+import ./guides { about_right, brisk }
 import ./roll { Status }
 import ./walker { Walker }
 
@@ -12,6 +15,7 @@ pub spec fn is_lawful(before: Walker, was: Status, after: Walker, now: Status, t
     and walks_on(before, after, town)
     and now == status_after(before, town)
     and loses_patience(before, after)
+    and doubts_odd_turns(before, after, town)
     and learns_only_on_foot(before, after)
     and learns_only_at_work(before, after, now)
 }
@@ -43,6 +47,20 @@ pub spec fn loses_patience(before: Walker, after: Walker) -> Bool {
       and before.way.to == before.expected_door
       and after.expected_door != before.expected_door
       and after.ticks_left == before.nature.patience)
+}
+
+// A guide is always brisk. Nobody takes up with one who is heading the wrong way, and each wrong
+// turn behind the same guide adds to the doubt that the follower already had, which has a limit.
+pub spec fn doubts_odd_turns(before: Walker, after: Walker, town: Town) -> Bool {
+  if after.way == before.way and after.reason == before.reason { return true }
+  if not finishes_lane(before) { return false }
+  :guide(guide) = after.reason else return true
+  off_course = angle_between(after.way.heading, bearing_of(after, before.way.to, town))
+  if off_course <= about_right { return guide.pace >= brisk and guide.doubt == 0 }
+  :guide(earlier) = before.reason else return false
+  guide.pace >= brisk
+    and guide.id == earlier.id
+    and guide.doubt == earlier.doubt + off_course - about_right
 }
 
 // A lane joins their trail, and its ends count as reached, just when they take its last step.

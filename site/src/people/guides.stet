@@ -60,6 +60,15 @@ pub fn reconsider(guide: Glimpse, bearing: Heading, doubt: Doubt) -> Doubt? {
   claim if looks_promising(guide, bearing) { result == 0 }
   claim if guide.pace < brisk or off_course > 120 { result is none }
 
+  // A brisk guide is only abandoned when this turn would take doubt past its limit.
+  claim if guide.pace >= brisk and off_course > about_right {
+    if result is some(grown) {
+      grown == doubt + off_course - about_right
+    } else {
+      doubt + off_course - about_right > most_doubt
+    }
+  }
+
   // Doubt grows at each wrong turn and has a limit, so nobody is led astray forever.
   claim if off_course > about_right and result is some(grown) { grown > doubt }
 

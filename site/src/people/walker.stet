@@ -141,6 +141,21 @@ pub fn Walker.turn(edit self, corner: Corner, edit rng: Rng) {
     @along == 0 and @reason != :homeward
   }
 
+  // Anyone else brings the doubt that they had to the choice. Only a regular may experiment.
+  spec old_doubt = if old @reason is :guide(guide) { guide.doubt } else { 0 }
+  claim if not old @has_given_up() and not corner.exits.is_empty() {
+    if @reason == :experiment {
+      old @memory.knows_the_way and not old @has_experimented
+    } else {
+      wayfinding.is_most_trusted(
+        Choice { way: @way, reason: @reason },
+        corner,
+        old @memory,
+        old_doubt,
+      )
+    }
+  }
+
   if @memory.turns.get(corner.junction) is some(usual) and not corner.exits.has(usual) {
     @memory.expect_change()
   }

@@ -58,3 +58,20 @@ test "someone who runs out of patience turns back, or waits if the way back is c
   walker.turn(quay, edit rng)
   expect walker.reason == :homeward and walker.way == pier.reversed()
 }
+
+test "doubt builds up from one junction to the next, and a good turn clears it" {
+  var walker = ashore(), rng = random.new(1), doubts = List<Doubt?>()
+  for index, heading in [0, 85, 90, 30, 100, 100] {
+    _ = walk_to_junction(edit walker)
+    way = Way { lane: index + 1, from: index + 1, to: index + 2, length: 1000, heading }
+    passer = Passer { id: 9, way, pace: 200 }
+    guide = if walker.guide() == 9 { some(passer) } else { none }
+    walker.turn(
+      Corner { junction: way.from, exits: [way], bearing: 0, passers: [passer], guide },
+      edit rng,
+    )
+    doubts.push(if walker.reason is :guide(following) { following.doubt } else { none })
+  }
+
+  expect doubts == [some(0), some(20), some(45), some(0), some(35), none]
+}

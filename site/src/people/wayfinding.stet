@@ -37,6 +37,7 @@ const idle_curiosity = 0.03
 pub fn choose(corner: Corner, memory: Memory, doubt: Doubt, edit rng: Rng) -> Choice? {
   claim (result is none) == corner.exits.is_empty()
   claim if result is some(choice) { corner.exits.has(choice.way) }
+  claim if result is some(choice) { is_most_trusted(choice, corner, memory, doubt) }
 
   if memory.turns.get(corner.junction) is some(way) and is_fresh(way, corner, memory) {
     return Choice { way, reason: :habit }
@@ -49,6 +50,48 @@ pub fn choose(corner: Corner, memory: Memory, doubt: Doubt, edit rng: Rng) -> Ch
   if keep_guide(corner, memory, doubt) is some(choice) { return choice }
   if find_guide(corner, memory) is some(choice) { return choice }
   guess(corner, memory, edit rng)
+}
+
+// The choice comes from the first source that has a lane to offer: memory, a sign, the guide whom
+// they have, or a new one. They only guess if none has.
+pub spec fn is_most_trusted(choice: Choice, corner: Corner, memory: Memory, doubt: Doubt) -> Bool {
+  if memory.turns.get(corner.junction) is some(way) and is_untried(way, corner, memory) {
+    return choice == Choice { way, reason: :habit }
+  }
+
+  if corner.sign is some(way) and is_untried(way, corner, memory) {
+    return choice == Choice { way, reason: :sign }
+  }
+
+  if corner.guide is some(guide)
+      and is_untried(guide.way, corner, memory)
+      and guides.reconsider(
+        Glimpse { pace: guide.pace, heading: guide.way.heading },
+        corner.bearing,
+        doubt,
+      ) is some(grown) {
+    return choice.way == guide.way
+      and choice.reason == :guide(Following { id: guide.id, pace: guide.pace, doubt: grown })
+  }
+
+  match choice.reason {
+    :guide(guide) => {
+      passer = Passer { id: guide.id, way: choice.way, pace: guide.pace }
+      corner.passers.has(passer) and is_worth_following(passer, corner, memory) and guide.doubt == 0
+    }
+    :guess => every passer in corner.passers { not is_worth_following(passer, corner, memory) }
+    else => false
+  }
+}
+
+spec fn is_untried(way: Way, corner: Corner, memory: Memory) -> Bool {
+  corner.exits.has(way) and every walked in memory.trail { walked.lane != way.lane }
+}
+
+spec fn is_worth_following(passer: Passer, corner: Corner, memory: Memory) -> Bool {
+  is_untried(passer.way, corner, memory)
+    and passer.pace >= guides.brisk
+    and angle_between(passer.way.heading, corner.bearing) <= guides.about_right
 }
 
 // A lane that they've already been along this morning didn't get them there, so no habit, sign or
