@@ -9,6 +9,8 @@ import ./roll { Roll }
 import ./walker { Nature, Walker }
 import ./wayfinding { Corner, Passer }
 
+part appearances
+
 // From a corner, one can make out this many people in each lane, and see this many steps along it.
 const faces_per_lane = 4
 const sight = 5500
@@ -146,10 +148,26 @@ spec fn Crowd.differs_only_in(self, earlier: Crowd, id: Size) -> Bool {
     and every other in 0..@walkers.size { other == id or @is_as_in(earlier, other) }
 }
 
+// If the walker has a guide, that's someone who is walking the same way, at the pace that was seen.
+spec fn Crowd.has_guide_of(self, walker: Walker) -> Bool {
+  :guide(guide) = walker.reason else return true
+  @is_there(Passer { id: guide.id, way: walker.way, pace: guide.pace })
+}
+
+spec fn Crowd.is_there(self, passer: Passer) -> Bool {
+  other = @walkers.get(passer.id) else return false
+  @roll.statuses[passer.id] == :walking and other.way == passer.way and other.pace() == passer.pace
+}
+
 // One walker's share of a tick.
 fn Crowd.advance(edit self, id: Size, town: Town, edit paving: Pavement) {
   proved require id < @walkers.size and @roll.is_walking(id)
   claim @differs_only_in(old self, id) and @follows_from(old self, id, town)
+
+  // Whoever sets off can be seen to, wherever they're going, and their guide is really there.
+  claim if @walkers[id].way != (old @walkers)[id].way {
+    @departures.get(@walkers[id].way.index())?.last() == id and @has_guide_of(@walkers[id])
+  }
 
   edit walker = @walkers[id]
   if walker.stride() {
@@ -175,6 +193,8 @@ fn Crowd.meet_junction(edit self, id: Size, town: Town) {
 }
 
 fn Crowd.turn(edit self, id: Size, town: Town) {
+  claim if @walkers[id].way != (old @walkers)[id].way { @has_guide_of(@walkers[id]) }
+
   corner = @corner_of(@walkers[id], town)
   @walkers[id].turn(corner, edit @rng)
   if @walkers[id].is_at_junction() { return }
@@ -186,6 +206,17 @@ fn Crowd.turn(edit self, id: Size, town: Town) {
 // All that a walker can see from the junction that they've come to.
 fn Crowd.corner_of(self, walker: Walker, town: Town) -> Corner {
   claim every way in result.exits { town.is_open_from(walker.way.to, way) }
+  claim result.passers == @in_sight(result.exits)
+  claim every passer in result.passers { @is_there(passer) }
+
+  // A follower sees which way their guide has gone from this junction, however far ahead they are.
+  claim if walker.guide() is some(id)
+      and @roll.is_walking(id)
+      and @walkers[id].way.from == walker.way.to {
+    result.guide == Passer { id, way: @walkers[id].way, pace: @walkers[id].pace() }
+  } else {
+    result.guide is none
+  }
 
   junction = walker.way.to
   exits = town.open_exits(junction)
@@ -199,7 +230,23 @@ fn Crowd.corner_of(self, walker: Walker, town: Town) -> Corner {
   }
 }
 
+spec fn Crowd.in_sight(self, exits: [Way]) -> [Passer] { exits.flat_map(way => @in_sight_on(way)) }
+
+// Of the last few people to set off down a way, those who are still on it and near enough to see.
+spec fn Crowd.in_sight_on(self, way: Way) -> [Passer] {
+  latest = @departures.get(way.index()) else return []
+  latest.flat_map(id => @sighting(id, way))
+}
+
+spec fn Crowd.sighting(self, id: Size, way: Way) -> [Passer] {
+  other = @walkers.get(id) else return []
+  if @roll.statuses[id] != :walking or other.way != way or other.along >= sight { return [] }
+  [Passer { id, way, pace: other.pace() }]
+}
+
 fn Crowd.passers_on(self, way: Way) -> List<Passer> {
+  claim result == @in_sight_on(way)
+
   @departures[way.index()].filter_map(id => {
     other = @walkers[id]
     if other.way == way and other.along < sight { @leaving(way.from, id) } else { none }

@@ -43,6 +43,7 @@ pub type Streets {
 
 pub spec fn runs_along(way: Way, lanes: [Lane]) -> Bool {
   lane = lanes.get(way.lane) else return false
+  if way.length == 0 { return false }
   (way.from == lane.from and way.to == lane.to) or (way.from == lane.to and way.to == lane.from)
 }
 

@@ -1,0 +1,60 @@
+// The proof that nobody's choice depends on where anyone else is going. Nothing here runs.
+part of crowd
+
+// Everyone is in the same place in both crowds, and walks at the same pace. They may differ in
+// their destinations, memories, patience and reasons.
+spec fn look_alike(one: Crowd, other: Crowd) -> Bool {
+  one.walkers.size == other.walkers.size
+    and one.roll.statuses == other.roll.statuses
+    and one.departures == other.departures
+    and every k in 0..one.walkers.size {
+      one.walkers[k].way == other.walkers[k].way
+        and one.walkers[k].along == other.walkers[k].along
+        and one.walkers[k].pace() == other.walkers[k].pace()
+    }
+}
+
+// The same passenger is in two crowds that look alike, and has the same luck in both.
+spec fn are_alike_to(id: Size, one: Crowd, other: Crowd) -> Bool {
+  look_alike(one, other)
+    and id < one.walkers.size
+    and identical(one.walkers[id], other.walkers[id])
+    and identical(one.rng, other.rng)
+}
+
+proof fn same_sights_on(one: Crowd, other: Crowd, way: Way) {
+  require look_alike(one, other)
+  claim one.in_sight_on(way) == other.in_sight_on(way)
+
+  if one.departures.get(way.index()) is some(latest) {
+    flat_map_same(latest, k => one.sighting(k, way), latest, k => other.sighting(k, way))
+  }
+}
+
+proof fn same_sights(one: Crowd, other: Crowd, exits: [Way]) {
+  require look_alike(one, other)
+
+  about one.in_sight(exits), other.in_sight(exits)
+  claim one.in_sight(exits) == other.in_sight(exits)
+
+  prove every way in exits { one.in_sight_on(way) == other.in_sight_on(way) } by {
+    same_sights_on(one, other, way)
+  }
+}
+
+// A walker does exactly the same in either crowd, and the two then still look alike.
+pub fn goes_by_appearances(
+  id: Size,
+  edit one: Crowd,
+  edit other: Crowd,
+  town: Town,
+  edit paving: Pavement,
+) -> ProofOnly<Bool> {
+  claim result
+
+  // A tick passes over anyone who isn't walking.
+  if not one.roll.is_walking(id) or not other.roll.is_walking(id) { return proof_only(true) }
+  one.advance(id, town, edit paving)
+  other.advance(id, town, edit paving)
+  proof_only(not are_alike_to(id, old one, old other) or are_alike_to(id, one, other))
+}
