@@ -1,3 +1,7 @@
+import ../pavement { Wear }
+import ../town/town { back_lane, hamlet, high_street }
+import ./walker { Gait }
+
 // Of 2,000 people whose morning ended in this way, how many are replaced by newcomers.
 fn seats_given_up(has_arrived: Bool, turnover: Percent) -> Int {
   town = Town.new(1)
@@ -18,4 +22,115 @@ test "newcomers get the chosen share of seats, and half of the rest of those who
   expect seats_given_up(true, 100) == 2000
   expect 920 < seats_given_up(false, 0) < 1080
   expect 1120 < seats_given_up(false, 20) < 1280
+}
+
+// ## Scenes in the hamlet
+
+// Someone who doesn't look brisk, and who would take the high street if left to guess.
+fn stranger(workplace: Workplace = :bakery, gait: Gait = 160, patience: Int = 1200) -> Walker {
+  town = hamlet()
+  nature = Nature { workplace, gait, skew: -8, patience }
+  Walker.new(nature, town.door_of(workplace), town.streets.gangway())
+}
+
+// These people step ashore together.
+fn landed(people: [Walker], town: Town) -> Crowd {
+  var crowd = Crowd { ..Crowd.new(town, people.size, 1), walkers: people }
+  crowd.land(town, people.size)
+  crowd
+}
+
+// Runs until the condition holds, and returns how the lanes were worn meanwhile.
+fn run_until(edit crowd: Crowd, town: Town, is_done: fn(Crowd) -> Bool) -> List<Wear> {
+  var paving = Pavement.new(town.streets.lanes.size)
+  for _ in 0..2000 {
+    if is_done(crowd) { return paving.lanes }
+    crowd.step(town, edit paving)
+  }
+
+  panic("it never happened")
+}
+
+fn after_a_morning(people: [Walker], town: Town = hamlet()) -> List<Walker> {
+  var crowd = landed(people, town)
+  _ = run_until(edit crowd, town, now => now.roll.walking == 0)
+  crowd.walkers
+}
+
+fn route_of(walker: Walker) -> List<JunctionId> { walker.memory.trail.map(way => way.to) }
+
+// Someone whose first morning was one when the high street was closed.
+fn old_hand(workplace: Workplace = :bakery) -> Walker {
+  var town = hamlet()
+  town.toggle_lane(high_street)
+  after_a_morning([stranger(workplace: workplace)], town: town)[0]
+}
+
+test "a stranger who is alone takes the high street" {
+  expect route_of(after_a_morning([stranger()])[0]) == [1, 2]
+}
+
+test "a barrier teaches a detour, which is kept when the barrier has gone" {
+  expect route_of(old_hand()) == [1, 7, 2]
+  expect route_of(after_a_morning([old_hand()])[0]) == [1, 7, 2]
+}
+
+test "a stranger follows a regular into a detour, wherever either of them works" {
+  for leaders_work in Workplace.all {
+    for followers_work in Workplace.all {
+      var crowd =
+        landed([old_hand(workplace: leaders_work), stranger(workplace: followers_work)], hamlet())
+      _ = run_until(edit crowd, hamlet(), now => now.walkers[1].way.from == 1)
+      expect crowd.walkers[1].guide() == 0 and crowd.walkers[1].way.lane == back_lane
+    }
+  }
+}
+
+test "a detour is handed down to a follower, and by them to a third who never met its finder" {
+  heir = after_a_morning([old_hand(), stranger()])[1]
+  expect heir.memory.turns.get(1)?.lane == back_lane and heir.memory.knows_the_way
+
+  third = after_a_morning([heir, stranger()])[1]
+  expect third.memory.turns.get(1)?.lane == back_lane and third.memory.knows_the_way
+}
+
+test "the pavement marks a detour for its leader and their follower, and the high street as useful" {
+  var crowd = landed([old_hand(), stranger()], hamlet())
+  wear = run_until(edit crowd, hamlet(), now => now.roll.walking == 0)
+  expect wear[..3] == [Wear { useful: 2 }, Wear {}, Wear { detour: 2 }]
+
+  crowd = landed([stranger()], hamlet())
+  expect run_until(edit crowd, hamlet(), now => now.roll.walking == 0)[high_street]
+    == Wear { useful: 1 }
+}
+
+test "a regular who has got too far ahead isn't followed" {
+  follower = after_a_morning([old_hand(), stranger(gait: 120)])[1]
+  expect route_of(follower) == [1, 2]
+}
+
+test "of a throng in one lane, only the last four can be made out" {
+  var crowd = landed(List.filled(6, old_hand()), hamlet())
+  _ = run_until(edit crowd, hamlet(), now => now.walkers[5].way.from == 1)
+  expect crowd.passers_on(crowd.walkers[5].way).map(passer => passer.id) == [2, 3, 4, 5]
+}
+
+test "someone who gives up is walking all the way back, waits at a barrier, and goes home at the ferry" {
+  var town = hamlet()
+  var crowd = landed([stranger(workplace: :library, patience: 150)], town)
+  _ = run_until(edit crowd, town, now => now.walkers[0].has_given_up())
+  town.toggle_lane(high_street)
+  _ = run_until(edit crowd, town, now => now.walkers[0].ticks_left == -600)
+  expect crowd.roll.statuses == [:walking] and route_of(crowd.walkers[0]) == [1, 2]
+
+  town.toggle_lane(high_street)
+  _ = run_until(edit crowd, town, now => now.roll.walking == 0)
+  expect crowd.roll.statuses == [:gone_home] and route_of(crowd.walkers[0]) == [1, 2, 1, 0]
+  expect crowd.walkers[0].memory.turns.is_empty()
+}
+
+test "a bearing is out by its owner's skew, until the workplace is in sight" {
+  expect bearing_of(stranger(), 1, hamlet()) == 352
+  expect bearing_of(stranger(), 4, hamlet()) == 172
+  expect bearing_of(stranger(), 3, hamlet()) == 180
 }

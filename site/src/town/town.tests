@@ -1,3 +1,28 @@
+import ./streets { Lane }
+
+// A town small enough to stage a scene in. The high street runs due east from the quay, past each
+// workplace's door in turn, and the back lane is a longer way to the first of them.
+//
+//     berth 0 === quay 1 --- high street --- 2 --- 3 --- 4 --- 5 --- 6
+//                       \                   /
+//                        back lane --- 7 ---
+pub fn hamlet() -> Town {
+  var plan = Streets.new()
+  for x in [0, 100, 400, 500, 600, 700, 800] { _ = plan.add_junction(vec2(F32(x), 0)) }
+  _ = plan.add_junction(vec2(205, 150))
+  for (from, to) in [(0, 1), (1, 2), (1, 7), (7, 2), (2, 3), (3, 4), (4, 5), (5, 6)] {
+    (start, end) = (plan.junctions[from].at, plan.junctions[to].at)
+    plan.add_lane(Lane { kind: if from == 0 { :pier } else { :alley }, from, to, start, end, width: 9 })
+  }
+
+  var town = Town { closed: List.filled(8, false), doors: [2, 3, 4, 5, 6], streets: plan }
+  town.survey()
+  town
+}
+
+pub const high_street: LaneId = 1
+pub const back_lane: LaneId = 2
+
 test "a new town has two true signs for each workplace, each at its own junction" (seed: u16) {
   town = Town.new(seed)
   expect Workplace.all.all(workplace => town.signs.count(sign => sign.workplace == workplace) == 2)
