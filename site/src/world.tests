@@ -103,8 +103,9 @@ fn old_hands_on(lane: Size, world: World) -> Int {
   world.crowd.walkers.count(walker => walker.mornings > 5 and walker.memory.times_along(lane) > 0)
 }
 
-test "a regular's detour is handed down to the strangers who follow them" {
-  var world = World.new(1, passengers: 600)
+// Runs a full ferry to the end of its sixth morning. Returns each newcomer of that morning who
+// followed a regular into a detour, with the way that they were led down.
+fn lead_astray(edit world: World) -> Set<(Int, Way)> {
   run_mornings(edit world, 5)
   run_to(edit world, 0)
   var led_astray = Set<(Int, Way)>()
@@ -119,12 +120,30 @@ test "a regular's detour is handed down to the strangers who follow them" {
     }
   }
 
-  var inherited = 0
-  for (id, way) in led_astray {
-    if world.crowd.walkers[id].memory.turns.get(way.from) == way { inherited += 1 }
+  led_astray
+}
+
+// people/crowd.tests stages this and the next with two people. These see that it happens in a town.
+test "strangers follow regulars into detours" {
+  set_time_limit(120s)
+  var world = World.new(1)
+  expect lead_astray(edit world).size > 300
+}
+
+test "a regular's detour is handed down to every follower who takes it early in a walk to work" {
+  set_time_limit(120s)
+  var world = World.new(1), heirs = 0
+  for (id, way) in lead_astray(edit world) {
+    memory = world.crowd.walkers[id].memory
+    has_circled = Set.of(memory.trail.map(walked => walked.from)).size < memory.trail.size
+    is_early = memory.trail.find(way) is some(0..=3)
+    if world.crowd.roll.statuses[id] != :arrived or has_circled or not is_early { continue }
+    expect memory.turns.get(way.from) == way
+    heirs += 1
   }
 
-  expect inherited > 5
+  // There are about fifty. With hardly any, the test would have had nobody to look at.
+  expect heirs > 5
 }
 
 test "the pavement weathers overnight" {
