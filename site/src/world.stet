@@ -26,6 +26,15 @@ pub type World {
   pub readonly tick: Int = 0,
   pub readonly history: List<Morning> = [],
 }
+  // People land by the timetable, and nobody is out after the last bell.
+  claim 0 <= @tick < timetable.day_length
+  claim @crowd.roll.ashore == timetable.due_ashore(@tick, @crowd.walkers.size)
+  claim @tick < timetable.last_bell or @crowd.roll.walking == 0
+  // Each morning is recorded once, and accounts for every passenger.
+  claim @history.size == if @tick < timetable.last_bell { @morning - 1 } else { @morning }
+  claim every index, past in @history {
+    past.number == index + 1 and past.arrived + past.gone_home == @crowd.walkers.size
+  }
 
 pub fn World.new(seed: Int, passengers: Size = ferry_capacity) -> World {
   town = Town.new(seed)
@@ -37,26 +46,40 @@ pub fn World.new(seed: Int, passengers: Size = ferry_capacity) -> World {
 }
 
 pub fn World.step(edit self) {
+  claim @crowd.walkers.size == old @crowd.walkers.size and identical(@town, old @town)
+  claim @tick == (old @tick + 1) % timetable.day_length
+
+  // Apart from the last bell and the next ferry, only their own walking changes those ashore.
+  claim if @tick != timetable.last_bell and @tick != 0 {
+    every id in 0..old @crowd.roll.ashore { @crowd.follows_from(old @crowd, id, @town) }
+  }
+
+  claim if @tick == timetable.last_bell {
+    @history.last()?.arrived == @crowd.roll.arrived
+      and @history.last()?.gone_home == @crowd.roll.gone_home
+  }
+
   @tick += 1
   @crowd.land(@town, timetable.due_ashore(@tick, @crowd.walkers.size))
   @crowd.step(@town, edit @pavement)
-  if @tick == timetable.last_bell { @end_morning() }
+  if @tick == timetable.last_bell {
+    @history.push(end_morning(@morning, edit @crowd, edit @pavement))
+  }
+
   if @tick > timetable.last_bell { @pavement.weather() }
-  if @tick == timetable.day_length { @begin_morning() }
+  if @tick == timetable.day_length {
+    @crowd.board(@town, @turnover)
+    (@morning, @tick) = (@morning + 1, 0)
+  }
 }
 
-fn World.end_morning(edit self) {
-  @crowd.ring_last_bell()
-  @history.push(Morning {
-    number: @morning,
-    arrived: @crowd.roll.arrived,
-    gone_home: @crowd.roll.gone_home,
-    regulars: @crowd.walkers.count(walker => walker.memory.knows_the_way),
-    detour_percent: @pavement.close_morning(),
-  })
-}
-
-fn World.begin_morning(edit self) {
-  @crowd.board(@town, @turnover)
-  (@morning, @tick) = (@morning + 1, 0)
+fn end_morning(number: Int, edit people: Crowd, edit paving: Pavement) -> Morning {
+  people.ring_last_bell()
+  Morning {
+    number,
+    arrived: people.roll.arrived,
+    gone_home: people.roll.gone_home,
+    regulars: people.walkers.count(walker => walker.memory.knows_the_way),
+    detour_percent: paving.close_morning(),
+  }
 }

@@ -33,6 +33,14 @@ pub data Readout {
 }
 
 pub fn Readout.of(session: Session) -> Readout {
+  // The panel is given true counts of heads, and they add up.
+  spec statuses = session.world.crowd.roll.statuses
+  claim result.walking == statuses.count(status => status == :walking)
+  claim result.arrived == statuses.count(status => status == :arrived)
+  claim result.gone_home == statuses.count(status => status == :gone_home)
+  claim result.ashore == result.walking + result.arrived + result.gone_home
+  claim result.steering.sum() == result.walking
+
   (world, roll) = (session.world, session.world.crowd.roll)
   target = session.target()
   Readout {

@@ -48,6 +48,7 @@ fn newcomer(town: Town, edit rng: Rng) -> Walker {
 // Fills the next morning's ferry. Some seats go to newcomers, and so do half of the seats of those
 // who gave up.
 pub fn Crowd.board(edit self, town: Town, turnover: Percent) {
+  proved require @roll.walking == 0  // The old roll is dropped, so nobody may still be out.
   claim @walkers.size == old @walkers.size and @roll.ashore == 0
 
   // Nobody inherits a memory with a seat, and nobody learns or forgets anything overnight.
@@ -98,6 +99,12 @@ pub fn Crowd.ring_last_bell(edit self) {
 
 // How many of a workplace's people have arrived, and how many it has in all.
 pub fn Crowd.attendance(self, workplace: Workplace) -> (Int, Int) {
+  claim result.0 == range_list(0, @walkers.size).count(id => {
+    @walkers[id].nature.workplace == workplace and @roll.statuses[id] == :arrived
+  })
+
+  claim result.1 == @walkers.count(walker => walker.nature.workplace == workplace)
+
   var arrived = 0, staff = 0
   for id, walker in @walkers {
     if walker.nature.workplace != workplace { continue }

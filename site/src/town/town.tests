@@ -12,7 +12,14 @@ pub fn hamlet() -> Town {
   _ = plan.add_junction(vec2(205, 150))
   for (from, to) in [(0, 1), (1, 2), (1, 7), (7, 2), (2, 3), (3, 4), (4, 5), (5, 6)] {
     (start, end) = (plan.junctions[from].at, plan.junctions[to].at)
-    plan.add_lane(Lane { kind: if from == 0 { :pier } else { :alley }, from, to, start, end, width: 9 })
+    plan.add_lane(Lane {
+      kind: if from == 0 { :pier } else { :alley },
+      from,
+      to,
+      start,
+      end,
+      width: 9,
+    })
   }
 
   var town = Town { closed: List.filled(8, false), doors: [2, 3, 4, 5, 6], streets: plan }
