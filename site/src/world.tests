@@ -1,6 +1,6 @@
 import shading { vec2 }
 import ./people/walker { Walker }
-import ./town/streets { JunctionId, Way }
+import ./town/streets { Way }
 import ./town/town { Workplace }
 
 fn run_to(edit world: World, tick: Int) {
@@ -152,55 +152,4 @@ test "the pavement weathers overnight" {
   expect world.pavement.lanes[0].useful == 100
   run_to(edit world, 0)
   expect 70 < world.pavement.lanes[0].useful < 80
-}
-
-// ## The rules, as an onlooker would check them
-
-type Meddling = toggle(u8) | move_sign(u8, u8, u8) | turn_sign(u8) | relocate(Workplace, u8, u8)
-type Meddlings = List<Meddling> where it.size <= 40
-
-fn meddle(edit town: Town, meddling: Meddling) {
-  match meddling {
-    :toggle(lane) => town.toggle_lane(Int(lane) % town.streets.lanes.size)
-    :move_sign(sign, x, y) => town.move_sign(Int(sign) % town.signs.size, vec2(F32(x), F32(y)) * 7)
-    :turn_sign(sign) => town.turn_sign(Int(sign) % town.signs.size)
-    :relocate(workplace, x, y) => town.relocate(workplace, vec2(F32(x), F32(y)) * 7)
-  }
-}
-
-// Checks one tick of one person, and notes where they've been seen to stand.
-fn observe(before: Walker, after: Walker, town: Town, edit seen: Set<JunctionId>) {
-  if after.way != before.way {
-    expect after.way.from == before.way.to and before.along + before.pace() >= before.way.length
-    expect not town.closed[after.way.lane]
-  }
-
-  seen.add(after.way.from)
-  if after.is_at_junction() { seen.add(after.way.to) }
-}
-
-test "whatever the viewer does, people keep to open lanes, and remember only where they've stood" (
-  seed: u8,
-  meddlings: Meddlings,
-) {
-  set_time_limit(120s)
-  var world = World.new(seed, passengers: 12)
-  var seen = List.filled(12, Set<JunctionId>())
-  for tick in 0..2 * timetable.day_length {
-    if tick % 100 == 0 and meddlings.get(tick / 100) is some(next) { meddle(edit world.town, next) }
-    (walkers, roll) = (world.crowd.walkers, world.crowd.roll)
-    world.step()
-    for id, walker in world.crowd.walkers {
-      if walker.mornings == 0 { seen[id].clear() }
-      if roll.is_walking(id) { observe(walkers[id], walker, world.town, edit seen[id]) }
-      if roll.is_walking(id) and world.crowd.roll.statuses[id] == :arrived {
-        expect walker.is_at_junction()
-          and walker.way.to == world.town.door_of(walker.nature.workplace)
-      }
-
-      expect walker.memory.turns.all((junction, _) => seen[id].has(junction))
-    }
-  }
-
-  expect world.history.map(morning => morning.arrived + morning.gone_home) == [12, 12]
 }

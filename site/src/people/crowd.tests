@@ -94,7 +94,7 @@ test "a detour is handed down to a follower, and by them to a third who never me
   expect third.memory.turns.get(1)?.lane == back_lane and third.memory.knows_the_way
 }
 
-test "the pavement marks a detour for its leader and their follower, and the high street as useful" {
+test "the pavement marks a detour for both leader and follower, and the high street as useful" {
   var crowd = landed([old_hand(), stranger()], hamlet())
   wear = run_until(edit crowd, hamlet(), now => now.roll.walking == 0)
   expect wear[..3] == [Wear { useful: 2 }, Wear {}, Wear { detour: 2 }]
@@ -115,7 +115,7 @@ test "of a throng in one lane, only the last four can be made out" {
   expect crowd.passers_on(crowd.walkers[5].way).map(passer => passer.id) == [2, 3, 4, 5]
 }
 
-test "someone who gives up is walking all the way back, waits at a barrier, and goes home at the ferry" {
+test "someone who gives up counts as walking, even at a barrier, until they reach the ferry" {
   var town = hamlet()
   var crowd = landed([stranger(workplace: :library, patience: 150)], town)
   _ = run_until(edit crowd, town, now => now.walkers[0].has_given_up())

@@ -1,0 +1,291 @@
+// An onlooker watches every tick of a world, keeps their own notes on each passenger, and checks
+// what they see against README.md. The figures here are written out, so as not to share a slip with
+// the code.
+import random
+import shading { vec2 }
+import ./pavement { Wear }
+import ./people/crowd { bearing_of }
+import ./people/roll { Status }
+import ./people/walker { Walker }
+import ./people/wayfinding { Reason }
+import ./timetable
+import ./town/compass { angle_between }
+import ./town/streets { JunctionId, Way }
+import ./town/town { Town, Workplace }
+import ./world { World }
+
+// The things that an onlooker may see happen.
+type Event =
+  | habit
+  | sign
+  | guess
+  | good_turn
+  | odd_turn
+  | second_odd_turn
+  | experiment_kept
+  | experiment_dropped
+  | notice
+  | wait_at_barrier
+  | home_by_ferry
+  | home_at_bell
+  | new_face
+
+// `next_along` is how far down `way` the next tick should take them. `stood_at` and `turns` go back
+// to their first morning, and `walk` is the ways that they've finished on this one.
+data Notes {
+  status: Status = :aboard,
+  way: Way,
+  along: Int = 0,
+  next_along: Int = 0,
+  reason: Reason = :guess,
+  expected_door: JunctionId,
+  walk: List<Way> = [],
+  stood_at: Set<JunctionId> = Set(),
+  turns: Map<JunctionId, Way> = Map(),
+  usual_length: Int? = none,
+  has_experimented: Bool = false,
+}
+
+// `wear` is this morning's, without the earlier mornings' underneath.
+type Onlooker { notes: List<Notes>, wear: List<Wear>, seen: Set<Event> = Set() }
+
+fn notes_on(walker: Walker) -> Notes {
+  Notes { way: walker.way, expected_door: walker.expected_door }
+}
+
+fn Onlooker.new(world: World) -> Onlooker {
+  Onlooker { notes: world.crowd.walkers.map(notes_on), wear: world.pavement.lanes }
+}
+
+fn Onlooker.watch(edit self, world: World) {
+  roll = world.crowd.roll
+  for id, walker in world.crowd.walkers {
+    edit notes = @notes[id]
+    status = roll.statuses[id]
+    if world.tick == 0 {
+      expect notes.status is :arrived | :gone_home and status == :aboard
+      if walker.mornings == 0 {
+        notes = notes_on(walker)
+        @seen.add(:new_face)
+      }
+    } else if notes.status == :aboard and status != :aboard {
+      notes.see_landing(walker, world.town)
+    } else if notes.status == :walking {
+      notes.see_tick(walker, status, world, edit @wear, edit @seen)
+    } else {
+      expect status == notes.status
+    }
+
+    expect walker.memory.reached == notes.stood_at and walker.memory.turns == notes.turns
+    (notes.status, notes.way, notes.reason) = (status, walker.way, walker.reason)
+    (notes.along, notes.next_along) = (walker.along, walker.along + walker.pace())
+  }
+
+  expect roll.ashore == @notes.count(notes => notes.status != :aboard)
+  if world.tick == timetable.last_bell { @see_evening(world) }
+  if world.tick == 0 { @wear = world.pavement.lanes }
+}
+
+fn Onlooker.see_evening(self, world: World) {
+  morning = world.history.last() else panic("a morning has ended")
+  expect morning.arrived == @notes.count(notes => notes.status == :arrived)
+  expect morning.gone_home == @notes.count(notes => notes.status == :gone_home)
+  expect morning.arrived + morning.gone_home == @notes.size
+  expect world.pavement.lanes == @wear
+}
+
+fn Notes.see_landing(edit self, walker: Walker, town: Town) {
+  expect walker.way.from == 0 and town.streets.lanes[walker.way.lane].kind == :pier
+  expect walker.along == walker.pace() and not town.closed[walker.way.lane]
+  (@walk, @has_experimented) = ([], false)
+}
+
+fn Notes.see_tick(
+  edit self,
+  walker: Walker,
+  status: Status,
+  world: World,
+  edit wear: List<Wear>,
+  edit seen: Set<Event>,
+) {
+  (here, workplace) = (@way.to, walker.nature.workplace)
+  is_at_junction = @next_along >= @way.length
+  if is_at_junction and @along < @way.length {
+    @walk.push(@way)
+    @stood_at.add(@way.from)
+    @stood_at.add(here)
+    wear[@way.lane] += wear_of(@reason, world.town.is_useful(@way, workplace))
+  }
+
+  if walker.expected_door != @expected_door {
+    expect is_at_junction and (here == @expected_door or status == :arrived)
+    expect walker.expected_door == world.town.door_of(workplace)
+    (@expected_door, @usual_length) = (walker.expected_door, none)
+    seen.add(:notice)
+  }
+
+  expect (status == :arrived) == (is_at_junction and here == world.town.door_of(workplace))
+  if status == :arrived {
+    @see_arrival(edit seen)
+  } else if is_at_junction and here == 0 and walker.has_given_up() {
+    expect status == :gone_home
+    seen.add(:home_by_ferry)
+  } else {
+    expect (status == :gone_home) == (world.tick == timetable.last_bell)
+    if status == :gone_home { seen.add(:home_at_bell) }
+    if is_at_junction { @see_junction(walker, world, edit seen) }
+  }
+
+  if walker.way == @way {
+    expect walker.along == @next_along and walker.reason == @reason
+  } else {
+    expect is_at_junction and walker.along == 0
+    expect world.town.streets.junctions[here].exits.has(walker.way) and walker.way.from == here
+    expect not world.town.closed[walker.way.lane]
+  }
+}
+
+fn wear_of(reason: Reason, is_useful: Bool) -> Wear {
+  if is_useful and reason != :homeward { return Wear { useful: 1 } }
+  if reason is :habit | :sign | :guide(_) { Wear { detour: 1 } } else { Wear { scuff: 1 } }
+}
+
+fn Notes.see_junction(edit self, walker: Walker, world: World, edit seen: Set<Event>) {
+  (here, town, way) = (@way.to, world.town, walker.way)
+  if @turns.get(here) is some(usual) and town.closed[usual.lane] { @usual_length = none }
+  if walker.has_given_up() {
+    came_by = straightened(@walk).last() else panic("they're away from the berth")
+    if town.closed[came_by.lane] {
+      expect way == @way
+      seen.add(:wait_at_barrier)
+    } else {
+      expect way.lane == came_by.lane and walker.reason == :homeward
+    }
+
+    return
+  }
+
+  if town.streets.junctions[here].exits.all(exit => town.closed[exit.lane]) { return }
+  signs = town.signs.filter(sign => sign.workplace == walker.nature.workplace)
+  remembered = @if_untried(@turns.get(here), town)
+  signposted = @if_untried(signs.first_where(sign => sign.way.from == here)?.way, town)
+  expect way != @way
+  if walker.reason == :experiment {
+    expect walker.memory.knows_the_way and not @has_experimented
+    expect @turns.get(here) is some(usual) and usual != way and @if_untried(way, town) == way
+    @has_experimented = true
+  } else if remembered is not none {
+    expect way == remembered and walker.reason == :habit
+    seen.add(:habit)
+  } else if signposted is not none {
+    expect way == signposted and walker.reason == :sign
+    seen.add(:sign)
+  } else if walker.reason == :guess {
+    seen.add(:guess)
+  } else {
+    seen.add(@see_following(walker, world))
+  }
+}
+
+// The way, unless it's closed or they've already been along its lane this morning.
+fn Notes.if_untried(self, offered: Way?, town: Town) -> Way? {
+  way = try offered
+  if town.closed[way.lane] or @walk.any(walked => walked.lane == way.lane) { none } else { way }
+}
+
+fn Notes.see_following(self, walker: Walker, world: World) -> Event {
+  :guide(guide) = walker.reason else panic("they had no reason to go that way")
+  leader = world.crowd.walkers[guide.id]
+  expect guide.pace >= 170
+    and (leader.way == walker.way or leader.memory.trail.last() == walker.way)
+  excess = angle_between(walker.way.heading, bearing_of(walker, @way.to, world.town)) - 65
+  if excess <= 0 {
+    expect guide.doubt == 0
+    return :good_turn
+  }
+
+  :guide(earlier) = @reason else panic("they took up with someone who was going the wrong way")
+  expect guide.id == earlier.id and guide.doubt == earlier.doubt + excess and guide.doubt <= 55
+  if earlier.doubt == 0 { :odd_turn } else { :second_odd_turn }
+}
+
+fn Notes.see_arrival(edit self, edit seen: Set<Event>) {
+  route = straightened(@walk)
+  length = route.sum(way => way.length)
+  if @has_experimented and @usual_length is some(usual) {
+    seen.add(if length > usual { :experiment_dropped } else { :experiment_kept })
+    if length > usual { return }
+  }
+
+  (known, unknown) =
+    (route.filter(way => @turns.has(way.from)), route.filter(way => not @turns.has(way.from)))
+  for way in known + unknown[..min(unknown.size, 4)] { @turns[way.from] = way }
+  @usual_length = length
+}
+
+// A walk without its circles: from the berth on, the way by which they last left each junction.
+fn straightened(walk: [Way]) -> List<Way> {
+  var route = List<Way>(), here = 0
+  end = walk.last()?.to else 0
+  while here != end {
+    way = walk.last_where(walked => walked.from == here) else panic("they walked on from there")
+    route.push(way)
+    here = way.to
+  }
+
+  route
+}
+
+// ## What's watched
+
+type Meddling = toggle(u8) | move_sign(u8, u8, u8) | turn_sign(u8) | relocate(Workplace, u8, u8)
+type Meddlings = List<Meddling> where it.size <= 40
+
+fn meddle(edit town: Town, meddling: Meddling) {
+  match meddling {
+    :toggle(lane) => town.toggle_lane(Int(lane) % town.streets.lanes.size)
+    :move_sign(sign, x, y) => town.move_sign(Int(sign) % town.signs.size, vec2(F32(x), F32(y)) * 7)
+    :turn_sign(sign) => town.turn_sign(Int(sign) % town.signs.size)
+    :relocate(workplace, x, y) => town.relocate(workplace, vec2(F32(x), F32(y)) * 7)
+  }
+}
+
+// Runs a world under an onlooker's eye, with a meddling every so many ticks. Returns what was seen.
+fn watch(take world: World, mornings: Int, meddlings: [Meddling], interval: Int) -> Set<Event> {
+  var onlooker = Onlooker.new(world)
+  for tick in 0..mornings * timetable.day_length {
+    if tick % interval == 0 and meddlings.get(tick / interval) is some(next) {
+      meddle(edit world.town, next)
+    }
+
+    world.step()
+    onlooker.watch(world)
+  }
+
+  expect world.history.size == mornings
+  onlooker.seen
+}
+
+test "whatever the viewer does, people keep the rules" (seed: u8, meddlings: Meddlings) {
+  set_time_limit(120s)
+  _ = watch(World.new(seed, passengers: 30), 2, meddlings, 100)
+}
+
+test "a large crowd keeps the rules for eight mornings, in which everything happens" {
+  set_time_limit(5m)
+  var rng = random.new(1), meddlings = List<Meddling>()
+  for round in 0..8 {
+    (lane, x, y) = (u8(rng.below(20)), u8(rng.between(60, 220)), u8(rng.between(20, 120)))
+    meddlings.extend([
+      :toggle(lane),
+      :turn_sign(x),
+      :toggle(y),
+      :move_sign(lane, x, y),
+      :toggle(lane),
+    ])
+    meddlings.push(:relocate(Workplace.all[round % 5], x, y))
+  }
+
+  seen = watch(World.new(each(1, 2, 3), passengers: 600), 8, meddlings, 430)
+  expect Event.all.filter(event => not seen.has(event)) == []
+}
