@@ -19,6 +19,17 @@ test "lanes only meet at junctions, and only bridges and the pier cross water" (
   }
 }
 
+test "each way has its own number, and the length and heading of its lane" (seed: u16) {
+  plan = lay_out(seed)
+  ways = plan.junctions.flat_map(junction => junction.exits)
+  expect ways.map(way => way.index()).sorted() == List.filled_by(plan.lanes.size * 2, k => k)
+  for way in ways {
+    chord = plan.junctions[way.to].at - plan.junctions[way.from].at
+    expect direction(F32(way.heading).to_radians()).dot(chord.normalize_or_zero()) > 0.9999
+    expect 99.9 < F32(way.length) / chord.length() < 112
+  }
+}
+
 test "there are plenty of plots, and none is on a lane" (seed: u16) {
   plan = lay_out(seed)
   plots = plan.junctions.filter_map(junction => junction.plot)

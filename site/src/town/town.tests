@@ -101,3 +101,77 @@ test "in every town on offer, each lane and each plot can be reached from the fe
     }
   }
 }
+
+test "a lane is useful up to an eighth over the shortest walk, and no further" {
+  // The shortest walk to the bakery is 40,000 steps, of which the pier is 10,000.
+  town = hamlet()
+  way = town.streets.junctions[1].exits[1]
+  expect town.is_useful(Way { ..way, length: 35_000 }, :bakery)
+  expect not town.is_useful(Way { ..way, length: 35_001 }, :bakery)
+}
+
+// ## Against a plain model
+
+type Change = toggle(u8) | relocate(Workplace, u8, u8) | move_sign(u8, u8, u8) | turn_sign(u8)
+type Changes = List<Change> where it.size <= 8
+
+// The shortest walks from a junction, found by trying every open way until none helps.
+fn plain_distances(town: Town, origin: JunctionId) -> Map<JunctionId, Int> {
+  var distances = Map<JunctionId, Int>(), has_improved = true
+  distances[origin] = 0
+  ways = town.streets.junctions.flat_map(junction => junction.exits)
+  while replace(edit has_improved, false) {
+    for way in ways {
+      by_this_way = (distances.get(way.from) else continue) + way.length
+      if town.closed[way.lane] or (distances.get(way.to) is some(known) and known <= by_this_way) {
+        continue
+      }
+
+      distances[way.to] = by_this_way
+      has_improved = true
+    }
+  }
+
+  distances
+}
+
+fn check_routes(town: Town, workplace: Workplace) {
+  (from_berth, to_work) = (plain_distances(town, 0), plain_distances(town, town.door_of(workplace)))
+  for id, junction in town.streets.junctions {
+    for way in junction.exits {
+      is_short = from_berth.get(id) is some(before)
+        and to_work.get(way.to) is some(after)
+        and to_work.get(0) is some(shortest)
+        and (before + way.length + after) * 8 <= shortest * 9
+      expect town.is_useful(way, workplace) == is_short
+    }
+
+    if town.best_exit(id, workplace) is some(best) {
+      expect best.from == id and not town.closed[best.lane]
+      expect best.length + to_work[best.to] == to_work[id]
+    } else {
+      expect not to_work.has(id) or id == town.door_of(workplace)
+    }
+  }
+}
+
+test "after each change, routes are still true, and no two signs or workplaces share a spot" (
+  seed: u8,
+  changes: Changes,
+) {
+  set_time_limit(120s)
+  var town = Town.new(seed)
+  for change in changes {
+    match change {
+      :toggle(lane) => town.toggle_lane(Int(lane) % town.closed.size)
+      :relocate(workplace, x, y) => town.relocate(workplace, vec2(F32(x), F32(y)) * 7)
+      :move_sign(sign, x, y) => town.move_sign(Int(sign) % 10, vec2(F32(x), F32(y)) * 7)
+      :turn_sign(sign) => town.turn_sign(Int(sign) % 10)
+    }
+
+    for workplace in Workplace.all { check_routes(town, workplace) }
+    expect Set.of(Workplace.all.map(workplace => town.door_of(workplace))).size == 5
+    expect Set.of(town.signs.map(sign => sign.way.from)).size == 10
+    expect town.signs.all(sign => town.signposted(sign.way.from, sign.workplace) == sign.way)
+  }
+}
