@@ -63,6 +63,9 @@ pub fn Walker.step_ashore(edit self, gangway: Way) {
 // ## What others can see
 
 pub fn Walker.pace(self) -> Pace {
+  // However slow their gait, someone who is striding on from memory looks worth following.
+  claim if @reason == :habit and @pause == 0 and not @is_at_junction() { result >= guides.brisk }
+
   if @pause > 0 or @is_at_junction() { return 0 }
   match @reason {
     :habit | :experiment => @nature.gait + 75
