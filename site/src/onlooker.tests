@@ -43,6 +43,7 @@ data Notes {
   stood_at: Set<JunctionId> = Set(),
   turns: Map<JunctionId, Way> = Map(),
   usual_length: Int? = none,
+  is_regular: Bool = false,
   has_experimented: Bool = false,
 }
 
@@ -77,6 +78,7 @@ fn Onlooker.watch(edit self, world: World) {
     }
 
     expect walker.memory.reached == notes.stood_at and walker.memory.turns == notes.turns
+    expect walker.memory.knows_the_way == notes.is_regular
     (notes.status, notes.way, notes.reason) = (status, walker.way, walker.reason)
     (notes.along, notes.next_along) = (walker.along, walker.along + walker.pace())
   }
@@ -91,6 +93,7 @@ fn Onlooker.see_evening(self, world: World) {
   expect morning.arrived == @notes.count(notes => notes.status == :arrived)
   expect morning.gone_home == @notes.count(notes => notes.status == :gone_home)
   expect morning.arrived + morning.gone_home == @notes.size
+  expect morning.regulars == @notes.count(notes => notes.is_regular)
   expect world.pavement.lanes == @wear
 }
 
@@ -120,7 +123,7 @@ fn Notes.see_tick(
   if walker.expected_door != @expected_door {
     expect is_at_junction and (here == @expected_door or status == :arrived)
     expect walker.expected_door == world.town.door_of(workplace)
-    (@expected_door, @usual_length) = (walker.expected_door, none)
+    (@expected_door, @usual_length, @is_regular) = (walker.expected_door, none, false)
     seen.add(:notice)
   }
 
@@ -152,7 +155,10 @@ fn wear_of(reason: Reason, is_useful: Bool) -> Wear {
 
 fn Notes.see_junction(edit self, walker: Walker, world: World, edit seen: Set<Event>) {
   (here, town, way) = (@way.to, world.town, walker.way)
-  if @turns.get(here) is some(usual) and town.closed[usual.lane] { @usual_length = none }
+  if @turns.get(here) is some(usual) and town.closed[usual.lane] {
+    (@usual_length, @is_regular) = (none, false)
+  }
+
   if walker.has_given_up() {
     came_by = straightened(@walk).last() else panic("they're away from the berth")
     if town.closed[came_by.lane] {
@@ -220,7 +226,7 @@ fn Notes.see_arrival(edit self, edit seen: Set<Event>) {
   (known, unknown) =
     (route.filter(way => @turns.has(way.from)), route.filter(way => not @turns.has(way.from)))
   for way in known + unknown[..min(unknown.size, 4)] { @turns[way.from] = way }
-  @usual_length = length
+  (@usual_length, @is_regular) = (length, unknown.size <= 4)
 }
 
 // A walk without its circles: from the berth on, the way by which they last left each junction.

@@ -54,7 +54,15 @@ pub fn goes_by_appearances(
 
   // A tick passes over anyone who isn't walking.
   if not one.roll.is_walking(id) or not other.roll.is_walking(id) { return proof_only(true) }
+  spec were_alike = are_alike_to(id, one, other)
   one.advance(id, town, edit paving)
   other.advance(id, town, edit paving)
+
+  // Taken all at once, these need a far longer search.
+  prove if were_alike { one.roll.statuses[id] == other.roll.statuses[id] }
+  prove if were_alike { one.roll.statuses == other.roll.statuses }
+  prove if were_alike { identical(one.walkers[id], other.walkers[id]) }
+  prove if were_alike { identical(one.rng, other.rng) }
+  prove if were_alike { one.departures == other.departures }
   proof_only(not are_alike_to(id, old one, old other) or are_alike_to(id, one, other))
 }

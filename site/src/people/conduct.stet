@@ -14,7 +14,7 @@ pub spec fn is_lawful(before: Walker, was: Status, after: Walker, now: Status, t
   after.nature == before.nature
     and walks_on(before, after, town)
     and now == status_after(before, town)
-    and loses_patience(before, after)
+    and loses_patience(before, after, now)
     and doubts_odd_turns(before, after, town)
     and learns_only_on_foot(before, after)
     and learns_only_at_work(before, after, now)
@@ -41,12 +41,9 @@ pub spec fn status_after(walker: Walker, town: Town) -> Status {
 }
 
 // Patience runs out a tick at a time. Only the notice on the old door gives them fresh heart.
-pub spec fn loses_patience(before: Walker, after: Walker) -> Bool {
-  after.ticks_left == before.ticks_left - 1
-    or (finishes_lane(before)
-      and before.way.to == before.expected_door
-      and after.expected_door != before.expected_door
-      and after.ticks_left == before.nature.patience)
+pub spec fn loses_patience(before: Walker, after: Walker, now: Status) -> Bool {
+  finds_notice = now == :walking and finishes_lane(before) and before.way.to == before.expected_door
+  after.ticks_left == if finds_notice { before.nature.patience } else { before.ticks_left - 1 }
 }
 
 // A guide is always brisk. Nobody takes up with one who is heading the wrong way, and each wrong

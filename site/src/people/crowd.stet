@@ -155,6 +155,14 @@ spec fn Crowd.differs_only_in(self, earlier: Crowd, id: Size) -> Bool {
     and every other in 0..@walkers.size { other == id or @is_as_in(earlier, other) }
 }
 
+// They become the latest to have set off that way, in place of the earliest if there's no room.
+spec fn joins_departures(id: Size, way: Way, before: [List<Size>], after: [List<Size>]) -> Bool {
+  after.size == before.size and every index, earlier in before {
+    kept = earlier[if earlier.size == faces_per_lane { 1 } else { 0 }..]
+    if index == way.index() { after[index] == kept + [id] } else { after[index] == earlier }
+  }
+}
+
 // If the walker has a guide, that's someone who is walking the same way, at the pace that was seen.
 spec fn Crowd.has_guide_of(self, walker: Walker) -> Bool {
   :guide(guide) = walker.reason else return true
@@ -173,7 +181,8 @@ fn Crowd.advance(edit self, id: Size, town: Town, edit paving: Pavement) {
 
   // Whoever sets off can be seen to, wherever they're going, and their guide is really there.
   claim if @walkers[id].way != (old @walkers)[id].way {
-    @departures.get(@walkers[id].way.index())?.last() == id and @has_guide_of(@walkers[id])
+    joins_departures(id, @walkers[id].way, old @departures, @departures)
+      and @has_guide_of(@walkers[id])
   }
 
   edit walker = @walkers[id]
@@ -201,6 +210,7 @@ fn Crowd.meet_junction(edit self, id: Size, town: Town) {
 
 fn Crowd.turn(edit self, id: Size, town: Town) {
   claim if @walkers[id].way != (old @walkers)[id].way { @has_guide_of(@walkers[id]) }
+  claim @walkers[id].has_chosen((old @walkers)[id], (old self).corner_of((old @walkers)[id], town))
 
   corner = @corner_of(@walkers[id], town)
   @walkers[id].turn(corner, edit @rng)

@@ -130,34 +130,7 @@ pub fn Walker.stride(edit self) -> Bool {
 pub fn Walker.turn(edit self, corner: Corner, edit rng: Rng) {
   claim identical(@memory.reached, old @memory.reached)
   claim (@way == old @way and @along == old @along) or (corner.exits.has(@way) and @along == 0)
-
-  // Someone who has given up goes back the way that they came, or waits for that way to open.
-  claim if old @has_given_up() {
-    if (old @memory).way_back() is some(back) and corner.exits.has(back) {
-      @way == back and @reason == :homeward
-    } else {
-      @way == old @way and @along == old @along
-    }
-  }
-
-  claim if not old @has_given_up() and not corner.exits.is_empty() {
-    @along == 0 and @reason != :homeward
-  }
-
-  // Anyone else brings the doubt that they had to the choice. Only a regular may experiment.
-  spec old_doubt = if old @reason is :guide(guide) { guide.doubt } else { 0 }
-  claim if not old @has_given_up() and not corner.exits.is_empty() {
-    if @reason == :experiment {
-      old @memory.knows_the_way and not old @has_experimented
-    } else {
-      wayfinding.is_most_trusted(
-        Choice { way: @way, reason: @reason },
-        corner,
-        old @memory,
-        old_doubt,
-      )
-    }
-  }
+  claim @has_chosen(old self, corner)
 
   if @memory.turns.get(corner.junction) is some(usual) and not corner.exits.has(usual) {
     @memory.expect_change()
@@ -167,6 +140,29 @@ pub fn Walker.turn(edit self, corner: Corner, edit rng: Rng) {
   (@way, @along, @reason) = (choice.way, 0, choice.reason)
   if choice.reason == :experiment { @has_experimented = true }
   @pause += @hesitation(edit rng)
+}
+
+// Someone who has given up goes back the way that they came, or waits for that way to open. Anyone
+// else takes an exit if there is one, and brings the doubt that they had to the choice. Only a
+// regular may experiment, and only once in a morning.
+pub spec fn Walker.has_chosen(self, before: Walker, corner: Corner) -> Bool {
+  has_stayed = @way == before.way and @along == before.along
+  if before.has_given_up() {
+    if before.memory.way_back() is some(back) and corner.exits.has(back) {
+      return @way == back and @reason == :homeward
+    }
+
+    return has_stayed
+  }
+
+  if corner.exits.is_empty() { return has_stayed }
+  if @along != 0 { return false }
+  if @reason == :experiment {
+    return before.memory.knows_the_way and not before.has_experimented
+  }
+
+  doubt = if before.reason is :guide(guide) { guide.doubt } else { 0 }
+  wayfinding.is_most_trusted(Choice { way: @way, reason: @reason }, corner, before.memory, doubt)
 }
 
 fn Walker.choose(self, corner: Corner, edit rng: Rng) -> Choice? {
