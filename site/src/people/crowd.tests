@@ -75,6 +75,17 @@ test "a barrier teaches a detour, which is kept when the barrier has gone" {
   expect route_of(after_a_morning([old_hand()])[0]) == [1, 7, 2]
 }
 
+test "someone who is still dithering at a corner when their lane is closed takes another" {
+  var town = hamlet()
+  var crowd = landed([stranger()], town)
+  _ = run_until(edit crowd, town, now => now.walkers[0].way.lane == high_street)
+  expect crowd.walkers[0].along == 0 and crowd.walkers[0].pause > 0
+
+  town.toggle_lane(high_street)
+  _ = run_until(edit crowd, town, now => now.roll.walking == 0)
+  expect route_of(crowd.walkers[0]) == [1, 7, 2]
+}
+
 test "a stranger follows a regular into a detour, wherever either of them works" {
   for leaders_work in Workplace.all {
     for followers_work in Workplace.all {
