@@ -13,6 +13,7 @@ pub spec fn is_lawful(before: Walker, was: Status, after: Walker, now: Status, t
   if was != :walking { return now == was and identical(after, before) }
   after.nature == before.nature
     and walks_on(before, after, town)
+    and keeps_out_of_closed_lanes(before, after, town)
     and now == status_after(before, town)
     and loses_patience(before, after, now)
     and doubts_odd_turns(before, after, town)
@@ -30,6 +31,12 @@ pub spec fn finishes_lane(walker: Walker) -> Bool {
 pub spec fn walks_on(before: Walker, after: Walker, town: Town) -> Bool {
   (after.way == before.way and after.along == before.along + before.pace())
     or (finishes_lane(before) and town.is_open_from(before.way.to, after.way) and after.along == 0)
+}
+
+// Anyone who is partway down a closed lane was in it already, and not just standing at its mouth.
+pub spec fn keeps_out_of_closed_lanes(before: Walker, after: Walker, town: Town) -> Bool {
+  is_inside = 0 < after.along < after.way.length and town.closed.get(after.way.lane) == true
+  not is_inside or (before.way == after.way and before.along > 0)
 }
 
 // They arrive just when they come to their own door. They go home just when they've run out of
