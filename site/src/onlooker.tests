@@ -25,6 +25,7 @@ type Event =
   | experiment_kept
   | experiment_dropped
   | notice
+  | shut_out
   | wait_at_barrier
   | home_by_ferry
   | home_at_bell
@@ -111,6 +112,12 @@ fn Notes.see_tick(
   edit wear: List<Wear>,
   edit seen: Set<Event>,
 ) {
+  // Someone whose lane is closed before their first step in it is still at the junction.
+  if @along == 0 and world.town.closed[@way.lane] {
+    (@way, @along, @next_along) = (@way.reversed(), @way.length, @way.length)
+    seen.add(:shut_out)
+  }
+
   (here, workplace) = (@way.to, walker.nature.workplace)
   is_at_junction = @next_along >= @way.length
   if is_at_junction and @along < @way.length {
@@ -244,11 +251,21 @@ fn straightened(walk: [Way]) -> List<Way> {
 
 // ## What's watched
 
-type Meddling = toggle(u8) | move_sign(u8, u8, u8) | turn_sign(u8) | relocate(Workplace, u8, u8)
+// `forestall` closes a lane that someone has chosen and not yet entered.
+type Meddling =
+  | toggle(u8)
+  | forestall
+  | move_sign(u8, u8, u8)
+  | turn_sign(u8)
+  | relocate(Workplace, u8, u8)
+
 type Meddlings = List<Meddling> where it.size <= 40
 
-fn meddle(edit town: Town, meddling: Meddling) {
+fn meddle(edit world: World, meddling: Meddling) {
+  chosen = world.crowd.walkers.first_where(walker => walker.along == 0 and walker.pause > 0)?.way
+  edit town = world.town
   match meddling {
+    :forestall => if chosen is some(way) { town.toggle_lane(way.lane) }
     :toggle(lane) => town.toggle_lane(Int(lane) % town.streets.lanes.size)
     :move_sign(sign, x, y) => town.move_sign(Int(sign) % town.signs.size, vec2(F32(x), F32(y)) * 7)
     :turn_sign(sign) => town.turn_sign(Int(sign) % town.signs.size)
@@ -261,7 +278,7 @@ fn watch(take world: World, mornings: Int, meddlings: [Meddling], interval: Int)
   var onlooker = Onlooker.new(world)
   for tick in 0..mornings * timetable.day_length {
     if tick % interval == 0 and meddlings.get(tick / interval) is some(next) {
-      meddle(edit world.town, next)
+      meddle(edit world, next)
     }
 
     world.step()
@@ -292,6 +309,7 @@ test "a large crowd keeps the rules for eight mornings, in which everything happ
     meddlings.push(:relocate(Workplace.all[round % 5], x, y))
   }
 
+  meddlings.insert(1, :forestall)
   seen = watch(World.new(each(1, 2, 3), passengers: 600), 8, meddlings, 430)
   expect Event.all.filter(event => not seen.has(event)) == []
 }

@@ -15,9 +15,9 @@ pub spec fn is_lawful(before: Walker, was: Status, after: Walker, now: Status, t
     and walks_on(before, after, town)
     and keeps_out_of_closed_lanes(before, after, town)
     and now == status_after(before, town)
-    and loses_patience(before, after, now)
+    and loses_patience(before, after, now, town)
     and doubts_odd_turns(before, after, town)
-    and learns_only_on_foot(before, after)
+    and learns_only_on_foot(before, after, town)
     and learns_only_at_work(before, after, now)
 }
 
@@ -26,11 +26,29 @@ pub spec fn finishes_lane(walker: Walker) -> Bool {
   walker.along + walker.pace() >= walker.way.length
 }
 
-// Nobody jumps, and nobody sets off down a closed lane. They go one pace farther, or else they
-// finish their lane and enter an open one that starts where it ended.
+// Their lane has been closed before they took a step in it.
+pub spec fn is_shut_out(walker: Walker, town: Town) -> Bool {
+  walker.along == 0 and town.closed.get(walker.way.lane) == true
+}
+
+// The junction that this tick finds them at, if any.
+pub spec fn junction_met(walker: Walker, town: Town) -> JunctionId? {
+  if is_shut_out(walker, town) { return walker.way.from }
+  if finishes_lane(walker) { walker.way.to } else { none }
+}
+
+// Nobody jumps. They enter an open lane from the junction that they're at, or stay at the mouth of
+// one that they're shut out of, or go one pace farther.
 pub spec fn walks_on(before: Walker, after: Walker, town: Town) -> Bool {
-  (after.way == before.way and after.along == before.along + before.pace())
-    or (finishes_lane(before) and town.is_open_from(before.way.to, after.way) and after.along == 0)
+  if junction_met(before, town) is some(here) and town.is_open_from(here, after.way) {
+    if after.along == 0 { return true }
+  }
+
+  if is_shut_out(before, town) {
+    return after.way == before.way.reversed() and after.along == after.way.length
+  }
+
+  after.way == before.way and after.along == before.along + before.pace()
 }
 
 // Anyone who is partway down a closed lane was in it already, and not just standing at its mouth.
@@ -42,24 +60,27 @@ pub spec fn keeps_out_of_closed_lanes(before: Walker, after: Walker, town: Town)
 // They arrive just when they come to their own door. They go home just when they've run out of
 // patience and come to the ferry. Anywhere else, they still count as walking.
 pub spec fn status_after(walker: Walker, town: Town) -> Status {
-  if not finishes_lane(walker) { return :walking }
-  if walker.way.to == town.door_of(walker.nature.workplace) { return :arrived }
-  if walker.way.to == streets.berth and walker.ticks_left <= 1 { :gone_home } else { :walking }
+  here = junction_met(walker, town) else return :walking
+  if here == town.door_of(walker.nature.workplace) { return :arrived }
+  if here == streets.berth and walker.ticks_left <= 1 { :gone_home } else { :walking }
 }
 
 // Patience runs out a tick at a time. Only the notice on the old door gives them fresh heart.
-pub spec fn loses_patience(before: Walker, after: Walker, now: Status) -> Bool {
-  finds_notice = now == :walking and finishes_lane(before) and before.way.to == before.expected_door
+pub spec fn loses_patience(before: Walker, after: Walker, now: Status, town: Town) -> Bool {
+  finds_notice = now == :walking and junction_met(before, town) == before.expected_door
   after.ticks_left == if finds_notice { before.nature.patience } else { before.ticks_left - 1 }
 }
 
 // A guide is always brisk. Nobody takes up with one who is heading the wrong way, and each wrong
 // turn behind the same guide adds to the doubt that the follower already had, which has a limit.
 pub spec fn doubts_odd_turns(before: Walker, after: Walker, town: Town) -> Bool {
-  if after.way == before.way and after.reason == before.reason { return true }
-  if not finishes_lane(before) { return false }
+  if after.reason == before.reason and (after.way == before.way or after.is_at_junction()) {
+    return true
+  }
+
+  here = junction_met(before, town) else return false
   :guide(guide) = after.reason else return true
-  off_course = angle_between(after.way.heading, bearing_of(after, before.way.to, town))
+  off_course = angle_between(after.way.heading, bearing_of(after, here, town))
   if off_course <= about_right { return guide.pace >= brisk and guide.doubt == 0 }
   :guide(earlier) = before.reason else return false
   guide.pace >= brisk
@@ -68,9 +89,10 @@ pub spec fn doubts_odd_turns(before: Walker, after: Walker, town: Town) -> Bool 
 }
 
 // A lane joins their trail, and its ends count as reached, just when they take its last step.
-pub spec fn learns_only_on_foot(before: Walker, after: Walker) -> Bool {
+pub spec fn learns_only_on_foot(before: Walker, after: Walker, town: Town) -> Bool {
   way = before.way
-  is_last_step = before.along < way.length and finishes_lane(before)
+  is_last_step =
+    before.along < way.length and finishes_lane(before) and not is_shut_out(before, town)
   after.memory.trail
       == (if is_last_step { before.memory.trail + [way] } else { before.memory.trail })
     and every junction: JunctionId {

@@ -180,12 +180,13 @@ fn Crowd.advance(edit self, id: Size, town: Town, edit paving: Pavement) {
   claim @differs_only_in(old self, id) and @follows_from(old self, id, town)
 
   // Whoever sets off can be seen to, wherever they're going, and their guide is really there.
-  claim if @walkers[id].way != (old @walkers)[id].way {
+  claim if @walkers[id].way != (old @walkers)[id].way and not @walkers[id].is_at_junction() {
     joins_departures(id, @walkers[id].way, old @departures, @departures)
       and @has_guide_of(@walkers[id])
   }
 
   edit walker = @walkers[id]
+  if walker.along == 0 and town.closed[walker.way.lane] { walker.step_back() }
   if walker.stride() {
     is_useful = town.is_useful(walker.way, walker.nature.workplace)
     paving.tread(walker.way, mark_of(is_useful, walker.reason))

@@ -126,6 +126,10 @@ pub fn Walker.stride(edit self) -> Bool {
   @is_at_junction()
 }
 
+// They haven't yet taken a step down their lane, and now can't. They stand as if they had just come
+// out of it, which is at the same junction, with the choice to make again.
+pub fn Walker.step_back(edit self) { (@way, @along) = (@way.reversed(), @way.length) }
+
 // Chooses a lane and sets off down it. Someone who has no lane to take stays where they are.
 pub fn Walker.turn(edit self, corner: Corner, edit rng: Rng) {
   claim identical(@memory.reached, old @memory.reached)
