@@ -75,3 +75,42 @@ test "doubt builds up from one junction to the next, and a good turn clears it" 
 
   expect doubts == [some(0), some(20), some(45), some(0), some(35), none]
 }
+
+fn way_between(from: JunctionId, to: JunctionId) -> Way {
+  Way { lane: from * 10 + to, from, to, length: 1000, heading: 0 }
+}
+
+// Walks to the next junction, where only one lane is open, and takes it.
+fn go_on_to(edit walker: Walker, to: JunctionId) {
+  var rng = random.new(1)
+  _ = walk_to_junction(edit walker)
+  here = walker.way.to
+  walker.turn(Corner { junction: here, exits: [way_between(here, to)], bearing: 0 }, edit rng)
+}
+
+test "a longer experiment is dropped, even if it passes a barrier on a route that was given up" {
+  // They first got to work by way of junction 3, and have since learned to go straight there.
+  var walker = ashore()
+  routes: List<List<JunctionId>> = [[3, 2], [2]]
+  for route in routes {
+    for to in route { go_on_to(edit walker, to) }
+    _ = walk_to_junction(edit walker)
+    walker.arrive()
+    walker.step_ashore(pier)
+  }
+
+  // A sign tempts them to junction 3, where the lane that they remember is closed.
+  (usual, tempting) = (way_between(1, 2), way_between(1, 3))
+  _ = walk_to_junction(edit walker)
+  var rng = random.new(1)
+  before = copy walker
+  while walker.reason != :experiment {
+    walker = copy before
+    walker.turn(Corner { ..quay, exits: [usual, tempting], sign: tempting }, edit rng)
+  }
+
+  for to in [4, 2] { go_on_to(edit walker, to) }
+  _ = walk_to_junction(edit walker)
+  walker.arrive()
+  expect walker.memory.turns.get(1) == usual and walker.memory.knows_the_way
+}
