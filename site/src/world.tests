@@ -1,3 +1,4 @@
+import random
 import shading { vec2 }
 import ./people/walker { Walker }
 import ./town/streets { Way }
@@ -144,6 +145,46 @@ test "a regular's detour is handed down to every follower who takes it early in 
 
   // There are about fifty. With hardly any, the test would have had nobody to look at.
   expect heirs > 5
+}
+
+// How far it is to work by the turnings that someone remembers, if they lead there by open lanes.
+fn remembered_length(walker: Walker, world: World) -> Int? {
+  var here = 0, length = 0
+  for _ in 0..=walker.memory.turns.size {
+    if here == world.town.door_of(walker.nature.workplace) { return length }
+    way = try walker.memory.turns.get(here)
+    if world.town.closed[way.lane] { return none }
+    (here, length) = (way.to, length + way.length)
+  }
+
+  none
+}
+
+test "however lanes are closed, a regular whose route is open never trades it for a longer one" {
+  set_time_limit(5m)
+  seed = each(1..=4)
+  var world = World.new(seed, passengers: 600), rng = random.new(seed), shortened = 0
+  world.turnover = 0
+  for _ in 0..16 {
+    before = world.crowd.walkers.map(walker => {
+      if walker.memory.knows_the_way { remembered_length(walker, world) } else { none }
+    })
+
+    run_mornings(edit world, 1)
+    for id, walker in world.crowd.walkers {
+      (was, now) = (before[id] else continue, remembered_length(walker, world) else continue)
+      expect now <= was
+      if now < was { shortened += 1 }
+    }
+
+    // A lane that someone has just used is closed, so that old routes are left with barriers on.
+    trail = world.crowd.walkers[rng.below(600)].memory.trail
+    lane = trail[trail.size / 2].lane
+    world.town.toggle_lane(lane)
+    run_to(edit world, 0)
+  }
+
+  expect shortened > 0
 }
 
 test "the pavement weathers overnight" {
