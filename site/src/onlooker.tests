@@ -43,7 +43,7 @@ data Notes {
   walk: List<Way> = [],
   stood_at: Set<JunctionId> = Set(),
   turns: Map<JunctionId, Way> = Map(),
-  usual_length: Int? = none,
+  usual_route: List<Way>? = none,
   is_regular: Bool = false,
   has_experimented: Bool = false,
 }
@@ -130,7 +130,7 @@ fn Notes.see_tick(
   if walker.expected_door != @expected_door {
     expect is_at_junction and (here == @expected_door or status == :arrived)
     expect walker.expected_door == world.town.door_of(workplace)
-    (@expected_door, @usual_length, @is_regular) = (walker.expected_door, none, false)
+    (@expected_door, @usual_route, @is_regular) = (walker.expected_door, none, false)
     seen.add(:notice)
   }
 
@@ -162,8 +162,9 @@ fn wear_of(reason: Reason, is_useful: Bool) -> Wear {
 
 fn Notes.see_junction(edit self, walker: Walker, world: World, edit seen: Set<Event>) {
   (here, town, way) = (@way.to, world.town, walker.way)
-  if @turns.get(here) is some(usual) and town.closed[usual.lane] {
-    (@usual_length, @is_regular) = (none, false)
+  if @usual_route is some(route)
+      and route.any(usual => usual.from == here and town.closed[usual.lane]) {
+    (@usual_route, @is_regular) = (none, false)
   }
 
   if walker.has_given_up() {
@@ -224,16 +225,16 @@ fn Notes.see_following(self, walker: Walker, world: World) -> Event {
 
 fn Notes.see_arrival(edit self, edit seen: Set<Event>) {
   route = straightened(@walk)
-  length = route.sum(way => way.length)
-  if @has_experimented and @usual_length is some(usual) {
-    seen.add(if length > usual { :experiment_dropped } else { :experiment_kept })
-    if length > usual { return }
+  if @has_experimented and @usual_route is some(usual) {
+    is_longer = route.sum(way => way.length) > usual.sum(way => way.length)
+    seen.add(if is_longer { :experiment_dropped } else { :experiment_kept })
+    if is_longer { return }
   }
 
   (known, unknown) =
     (route.filter(way => @turns.has(way.from)), route.filter(way => not @turns.has(way.from)))
   for way in known + unknown[..min(unknown.size, 4)] { @turns[way.from] = way }
-  (@usual_length, @is_regular) = (length, unknown.size <= 4)
+  (@usual_route, @is_regular) = (route, unknown.size <= 4)
 }
 
 // A walk without its circles: from the berth on, the way by which they last left each junction.

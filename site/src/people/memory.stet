@@ -4,14 +4,14 @@ import ../town/streets { JunctionId, LaneId, Way }
 // A morning's walk fixes no more than this many new junctions in the mind.
 pub const lessons_per_morning = 4
 
-// `trail` is the ways that they've walked to the end of this morning. `usual_length` is the length
-// of the route that they last learned from, and `knows_the_way` is true if they learned all of it.
+// `trail` is the ways that they've walked to the end of this morning. `usual_route` is the route
+// that they last learned from, and `knows_the_way` is true if they learned all of it.
 pub type Memory {
   pub readonly reached: Set<JunctionId> = Set(),
   pub readonly turns: Map<JunctionId, Way> = Map(),
   pub readonly trail: List<Way> = [],
   pub readonly knows_the_way: Bool = false,
-  usual_length: Int? = none,
+  usual_route: List<Way>? = none,
 }
   // People remember only junctions that they have reached, and only lanes that they have walked to
   // the end of.
@@ -54,8 +54,14 @@ pub fn Memory.way_back(self) -> Way? { without_loops(@trail).last().map(way => w
 pub fn Memory.expect_change(edit self) {
   claim identical(@reached, old @reached)
 
-  @usual_length = none
+  @usual_route = none
   @knows_the_way = false
+}
+
+// They may remember turnings from routes that they've given up, and a barrier there changes
+// nothing.
+pub fn Memory.find_closed(edit self, way: Way) {
+  if @usual_route is some(usual) and usual.has(way) { @expect_change() }
 }
 
 // Learns from a walk that ended at work. What's learned is the way that they really came, detours
@@ -66,8 +72,9 @@ pub fn Memory.learn(edit self, was_experiment: Bool) {
   claim every junction, way in @turns { (old @turns).get(junction) == way or @trail.has(way) }
 
   route = without_loops(@trail)
-  length = route.sum(way => way.length)
-  if was_experiment and @usual_length is some(usual) and length > usual { return }
+  if was_experiment and @usual_route is some(usual) and length_of(route) > length_of(usual) {
+    return
+  }
 
   var lessons = 0
   for way in route {
@@ -79,9 +86,11 @@ pub fn Memory.learn(edit self, was_experiment: Bool) {
     @turns[way.from] = way
   }
 
-  @usual_length = length
   @knows_the_way = route.all(way => @turns.has(way.from))
+  @usual_route = route
 }
+
+fn length_of(route: [Way]) -> Int { route.sum(way => way.length) }
 
 // Anyone can tell when they've come round in a circle, so those stretches are cut out.
 fn without_loops(trail: [Way]) -> List<Way> {

@@ -136,8 +136,8 @@ pub fn Walker.turn(edit self, corner: Corner, edit rng: Rng) {
   claim (@way == old @way and @along == old @along) or (corner.exits.has(@way) and @along == 0)
   claim @has_chosen(old self, corner)
 
-  if @memory.turns.get(corner.junction) is some(usual) and not corner.exits.has(usual) {
-    @memory.expect_change()
+  if @memory.turns.get(corner.junction) is some(way) and not corner.exits.has(way) {
+    @memory.find_closed(way)
   }
 
   choice = @choose(corner, edit rng) else return
