@@ -187,6 +187,17 @@ test "however lanes are closed, a regular whose route is open never trades it fo
   expect shortened > 0
 }
 
+test "a blind alley doesn't turn gold" {
+  var world = World.new(6)
+  alley = world.town.streets.junctions[23].exits[0].lane
+  expect world.town.streets.junctions[23].exits.size == 1
+  expect Workplace.all.all(workplace => world.town.door_of(workplace) != 23)
+  run_mornings(edit world, 1)
+  wear = world.pavement.lanes[alley]
+  expect wear.useful == 0
+  expect wear.detour + wear.scuff > 0
+}
+
 test "the pavement weathers overnight" {
   var world = World.new(1, passengers: 100)
   run_mornings(edit world, 1)
