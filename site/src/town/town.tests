@@ -155,6 +155,21 @@ fn check_routes(town: Town, workplace: Workplace) {
   }
 }
 
+// Useful ways join up into routes. Each leads on to another or to the door, and is led into by
+// another or from the berth, and nobody has to turn round in a lane to keep to them.
+fn check_useful_ways_join_up(town: Town, workplace: Workplace) {
+  for junction in town.streets.junctions {
+    for way in junction.exits {
+      if not town.is_useful(way, workplace) { continue }
+      onward = town.open_exits(way.to).filter(exit => exit.lane != way.lane)
+      behind = town.open_exits(way.from).filter(exit => exit.lane != way.lane)
+      expect way.to == town.door_of(workplace)
+        or onward.any(exit => town.is_useful(exit, workplace))
+      expect way.from == 0 or behind.any(exit => town.is_useful(exit.reversed(), workplace))
+    }
+  }
+}
+
 test "after each change, routes are still true, and no two signs or workplaces share a spot" (
   seed: u8,
   changes: Changes,
@@ -169,7 +184,11 @@ test "after each change, routes are still true, and no two signs or workplaces s
       :turn_sign(sign) => town.turn_sign(Int(sign) % 10)
     }
 
-    for workplace in Workplace.all { check_routes(town, workplace) }
+    for workplace in Workplace.all {
+      check_routes(town, workplace)
+      check_useful_ways_join_up(town, workplace)
+    }
+
     expect Set.of(Workplace.all.map(workplace => town.door_of(workplace))).size == 5
     expect Set.of(town.signs.map(sign => sign.way.from)).size == 10
     expect town.signs.all(sign => town.signposted(sign.way.from, sign.workplace) == sign.way)
