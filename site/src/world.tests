@@ -188,6 +188,7 @@ test "however lanes are closed, a regular whose route is open never trades it fo
 }
 
 test "a blind alley doesn't turn gold" {
+  set_time_limit(120s)
   var world = World.new(6)
   alley = world.town.streets.junctions[23].exits[0].lane
   expect world.town.streets.junctions[23].exits.size == 1

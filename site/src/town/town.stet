@@ -16,14 +16,16 @@ pub table Workplace | title: Str    | site: Vec2 {
 // A sign stands at the start of `way`, and says that it leads to the workplace. It may be wrong.
 pub data Sign { workplace: Workplace, way: Way }
 
-// `from_berth` and `from_doors` are true distances, which are worked out again after each change.
+// `from_doors` has true distances to each junction, and the approaches have them to each way.
+// They're worked out again after each change.
 pub type Town {
   pub readonly streets: Streets,
   pub readonly closed: List<Bool>,
   pub readonly signs: List<Sign> = [],
   doors: List<JunctionId> = [],
-  from_berth: List<Int> = [],
   from_doors: List<List<Int>> = [],
+  berth_approaches: List<Int> = [],
+  door_approaches: List<List<Int>> = [],
 }
   // The pier is always open, so everyone can get off the ferry and back to it.
   claim streets.has_pier(@streets) and @closed.size == @streets.lanes.size
@@ -45,8 +47,9 @@ pub fn Town.new(seed: Int) -> Town {
 }
 
 fn Town.survey(edit self) {
-  @from_berth = routes.distances_from(@streets, streets.berth, @closed)
   @from_doors = @doors.map(door => routes.distances_from(@streets, door, @closed))
+  @berth_approaches = routes.approaches_from(@streets, streets.berth, @closed)
+  @door_approaches = @doors.map(door => routes.approaches_from(@streets, door, @closed))
 }
 
 // ## Lanes
@@ -77,11 +80,11 @@ pub fn Town.toggle_lane(edit self, lane: LaneId) {
 }
 
 // Whether this way is part of a walk from the ferry to the workplace that's within an eighth of the
-// shortest.
+// shortest, and has no U-turn.
 pub fn Town.is_useful(self, way: Way, workplace: Workplace) -> Bool {
-  to_work = @from_doors[Int(workplace)]
-  shortest = to_work[streets.berth]
-  by_this_way = @from_berth[way.from] + way.length + to_work[way.to]
+  shortest = @from_doors[Int(workplace)][streets.berth]
+  onward = @door_approaches[Int(workplace)][way.reversed().index()]
+  by_this_way = @berth_approaches[way.index()] + way.length + onward
   shortest < routes.unreachable and by_this_way <= shortest + shortest / 8
 }
 

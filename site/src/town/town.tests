@@ -96,8 +96,9 @@ test "in every town on offer, each lane and each plot can be reached from the fe
   set_time_limit(2m)
   for seed in 1..=town_count {
     town = Town.new(seed)
+    from_berth = routes.distances_from(town.streets, streets.berth, town.closed)
     for id, junction in town.streets.junctions {
-      expect junction.exits.is_empty() or town.from_berth[id] < routes.unreachable
+      expect junction.exits.is_empty() or from_berth[id] < routes.unreachable
     }
   }
 }
@@ -135,12 +136,35 @@ fn plain_distances(town: Town, origin: JunctionId) -> Map<JunctionId, Int> {
   distances
 }
 
+// The same for walks that have no U-turn, up to the start of each way.
+fn plain_approaches(town: Town, origin: JunctionId) -> Map<Way, Int> {
+  var distances = Map.of(town.streets.junctions[origin].exits, way => (way, 0)), has_improved = true
+  while replace(edit has_improved, false) {
+    for way, before in copy distances {
+      if town.closed[way.lane] { continue }
+      for next in town.streets.junctions[way.to].exits {
+        if next.to == way.from
+            or (distances.get(next) is some(known) and known <= before + way.length) {
+          continue
+        }
+
+        distances[next] = before + way.length
+        has_improved = true
+      }
+    }
+  }
+
+  distances
+}
+
 fn check_routes(town: Town, workplace: Workplace) {
-  (from_berth, to_work) = (plain_distances(town, 0), plain_distances(town, town.door_of(workplace)))
+  door = town.door_of(workplace)
+  to_work = plain_distances(town, door)
+  (from_berth, from_door) = (plain_approaches(town, 0), plain_approaches(town, door))
   for id, junction in town.streets.junctions {
     for way in junction.exits {
-      is_short = from_berth.get(id) is some(before)
-        and to_work.get(way.to) is some(after)
+      is_short = from_berth.get(way) is some(before)
+        and from_door.get(way.reversed()) is some(after)
         and to_work.get(0) is some(shortest)
         and (before + way.length + after) * 8 <= shortest * 9
       expect town.is_useful(way, workplace) == is_short
@@ -150,7 +174,7 @@ fn check_routes(town: Town, workplace: Workplace) {
       expect best.from == id and not town.closed[best.lane]
       expect best.length + to_work[best.to] == to_work[id]
     } else {
-      expect not to_work.has(id) or id == town.door_of(workplace)
+      expect not to_work.has(id) or id == door
     }
   }
 }
@@ -160,7 +184,9 @@ fn check_routes(town: Town, workplace: Workplace) {
 fn check_useful_ways_join_up(town: Town, workplace: Workplace) {
   for junction in town.streets.junctions {
     for way in junction.exits {
-      if not town.is_useful(way, workplace) { continue }
+      // A closed lane is judged as if it alone were open, for those who are still walking out of
+      // it.
+      if town.closed[way.lane] or not town.is_useful(way, workplace) { continue }
       onward = town.open_exits(way.to).filter(exit => exit.lane != way.lane)
       behind = town.open_exits(way.from).filter(exit => exit.lane != way.lane)
       expect way.to == town.door_of(workplace)
