@@ -1,0 +1,20 @@
+import ../timetable
+
+fn run_to(edit world: World, tick: Int) {
+  world.step()
+  while world.tick != tick { world.step() }
+}
+
+test "people who are fenced in are said to be waiting" {
+  var world = World.new(1, passengers: 300)
+  run_to(edit world, 700)
+  for way in copy world.town.streets.junctions[3].exits { world.town.toggle_lane(way.lane) }
+  run_to(edit world, timetable.last_bell - 1)
+
+  var said = Set<Text>()
+  for id, walker in world.crowd.walkers {
+    if walker.way.to == 3 and walker.is_at_junction() { said.add(Portrait.of(id, world).doing) }
+  }
+
+  expect said == Set.of(["Waiting for a barrier to be lifted."])
+}
