@@ -66,6 +66,7 @@ table doing(status: Status, reason: Reason) -> Str {
   :walking   | :guide(_)   => "Following someone who looks sure."
   :walking   | :guess      => "Has nobody to follow, and is guessing."
   :walking   | :homeward   => "Has had enough, and is running for the ferry."
+  :walking   | :waiting    => "Waiting for a barrier to be lifted."
 }
 
 // Draws this morning's walk in white, and each remembered turning in their workplace's color.

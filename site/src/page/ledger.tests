@@ -46,7 +46,7 @@ test "the other lens colors the crowd by how it finds the way" {
   lane = Town.new(1).streets.lanes[3]
   crowd = colors_along(tab, lane.point_at(0.5), lane.point_at(0.9), 20)
   expect crowd.count(color => has_hue_of(color, Steering.guide.color)) >= 6
-  expect tab.count(css(".steering .swatch")) == 5
+  expect tab.count(css(".steering .swatch")) == 6
 }
 
 test "the hint says what a click would do, and the help and another town can be asked for" {

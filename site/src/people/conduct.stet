@@ -15,6 +15,7 @@ pub spec fn is_lawful(before: Walker, was: Status, after: Walker, now: Status, t
     and walks_on(before, after, town)
     and keeps_out_of_closed_lanes(before, after, town)
     and now == status_after(before, town)
+    and is_said_to_wait(after, now)
     and loses_patience(before, after, now, town)
     and doubts_odd_turns(before, after, town)
     and learns_only_on_foot(before, after, town)
@@ -63,6 +64,11 @@ pub spec fn status_after(walker: Walker, town: Town) -> Status {
   here = junction_met(walker, town) else return :walking
   if here == town.door_of(walker.nature.workplace) { return :arrived }
   if here == streets.berth and walker.ticks_left <= 1 { :gone_home } else { :walking }
+}
+
+// Whoever is left standing at a junction is shown as waiting, and not as going anywhere.
+pub spec fn is_said_to_wait(walker: Walker, now: Status) -> Bool {
+  now != :walking or not walker.is_at_junction() or walker.reason == :waiting
 }
 
 // Patience runs out a tick at a time. Only the notice on the old door gives them fresh heart.

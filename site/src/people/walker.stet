@@ -73,6 +73,7 @@ pub fn Walker.pace(self) -> Pace {
     :guide(guide) => min(guide.pace, @nature.gait + 65)
     :guess => @nature.gait
     :homeward => @nature.gait + 130  // They run, so as not to miss the ferry.
+    :waiting => 0
   }
 }
 

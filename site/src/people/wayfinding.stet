@@ -23,7 +23,7 @@ pub data Corner {
 
 pub data Following { id: Size, pace: Pace, doubt: Doubt }
 
-pub type Reason = habit | experiment | sign | guide(Following) | guess | homeward
+pub type Reason = habit | experiment | sign | guide(Following) | guess | homeward | waiting
 
 pub data Choice { way: Way, reason: Reason }
 

@@ -20,6 +20,7 @@ pub table Steering | label: Str       | color: u32 {
   sign             | "By a sign"      | 0x5fe88a
   guesswork        | "Guessing"       | 0xffffff
   homeward         | "Giving up"      | 0xff4d5e
+  waiting          | "At a barrier"   | 0xb79cff
 }
 
 pub table steering_of(reason: Reason) -> Steering {
@@ -28,6 +29,7 @@ pub table steering_of(reason: Reason) -> Steering {
   :sign                 => :sign
   :guess                => :guesswork
   :homeward             => :homeward
+  :waiting              => :waiting
 }
 
 // What the color of a coat shows.
