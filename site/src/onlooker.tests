@@ -147,7 +147,9 @@ fn Notes.see_tick(
   }
 
   if walker.way == @way {
-    expect walker.along == @next_along and walker.reason == @reason
+    is_held_up = is_at_junction and status != :arrived and not (here == 0 and walker.has_given_up())
+    expect walker.along == @next_along
+      and walker.reason == if is_held_up { :waiting } else { @reason }
   } else {
     expect is_at_junction and walker.along == 0
     expect world.town.streets.junctions[here].exits.has(walker.way) and walker.way.from == here

@@ -100,7 +100,7 @@ fn show_thoughts(
   everyone: [Figure],
   edit overlay: Overlay,
 ) {
-  if walker.reason is :habit | :homeward { return }
+  if walker.reason is :habit | :homeward | :waiting { return }
   needle = direction(F32(crowd.bearing_of(walker, walker.way.from, world.town)).to_radians())
   overlay.add_line(figure.at + needle * 7, figure.at + needle * 38, 1, white.opaque())
 

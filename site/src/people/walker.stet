@@ -131,7 +131,7 @@ pub fn Walker.stride(edit self) -> Bool {
 // out of it, which is at the same junction, with the choice to make again.
 pub fn Walker.step_back(edit self) { (@way, @along) = (@way.reversed(), @way.length) }
 
-// Chooses a lane and sets off down it. Someone who has no lane to take stays where they are.
+// Chooses a lane and sets off down it. Someone who has no lane to take waits where they are.
 pub fn Walker.turn(edit self, corner: Corner, edit rng: Rng) {
   claim identical(@memory.reached, old @memory.reached)
   claim (@way == old @way and @along == old @along) or (corner.exits.has(@way) and @along == 0)
@@ -141,7 +141,11 @@ pub fn Walker.turn(edit self, corner: Corner, edit rng: Rng) {
     @memory.find_closed(way)
   }
 
-  choice = @choose(corner, edit rng) else return
+  choice = @choose(corner, edit rng) else {
+    @reason = :waiting
+    return
+  }
+
   (@way, @along, @reason) = (choice.way, 0, choice.reason)
   if choice.reason == :experiment { @has_experimented = true }
   @pause += @hesitation(edit rng)
@@ -151,7 +155,7 @@ pub fn Walker.turn(edit self, corner: Corner, edit rng: Rng) {
 // else takes an exit if there is one, and brings the doubt that they had to the choice. Only a
 // regular may experiment, and only once in a morning.
 pub spec fn Walker.has_chosen(self, before: Walker, corner: Corner) -> Bool {
-  has_stayed = @way == before.way and @along == before.along
+  has_stayed = @way == before.way and @along == before.along and @reason == :waiting
   if before.has_given_up() {
     if before.memory.way_back() is some(back) and corner.exits.has(back) {
       return @way == back and @reason == :homeward
