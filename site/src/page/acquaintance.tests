@@ -18,3 +18,12 @@ test "people who are fenced in are said to be waiting" {
 
   expect said == Set.of(["Waiting for a barrier to be lifted."])
 }
+
+test "someone who gave up and has come back isn't taken for a newcomer in their own seat" {
+  var world = World.new(1, passengers: 300)
+  run_to(edit world, 0)
+  id = world.crowd.walkers.find_where(
+    walker => walker.mornings == 1 and walker.memory.turns.is_empty()
+  ) else panic("some come back")
+  expect Portrait.of(id, world).standing == "Still learning, 1 morning in town"
+}
