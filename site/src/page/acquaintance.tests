@@ -27,3 +27,23 @@ test "someone who gave up and has come back isn't taken for a newcomer in their 
   ) else panic("some come back")
   expect Portrait.of(id, world).standing == "Still learning, 1 morning in town"
 }
+
+test "from the ferry to the night, only this morning's newcomers are called strangers" (
+  seed: u8,
+  turnover: crowd.Percent,
+) {
+  set_time_limit(120s)
+  var world = World.new(seed, passengers: 20)
+  world.turnover = turnover
+  for _ in 0..2 {
+    yesterday = world.crowd.walkers.map(walker => walker.nature)
+    run_to(edit world, 0)
+    for tick in [1, 460, timetable.last_bell] {
+      run_to(edit world, tick)
+      for id, walker in world.crowd.walkers {
+        is_stranger = walker.nature != yesterday[id] and world.crowd.roll.statuses[id] != :arrived
+        expect Portrait.of(id, world).standing.starts_with("A stranger") == is_stranger
+      }
+    }
+  }
+}
