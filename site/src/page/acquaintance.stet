@@ -34,7 +34,7 @@ pub fn Portrait.of(id: Size, world: World) -> Portrait {
   Portrait {
     name: name_of(id, walker),
     workplace: walker.nature.workplace,
-    standing: standing_of(walker, world.morning),
+    standing: standing_of(id, world),
     doing: doing(world.crowd.roll.statuses[id], walker.reason),
     reached: walker.memory.reached.size,
     remembered: walker.memory.turns.size,
@@ -47,9 +47,14 @@ fn name_of(id: Size, walker: Walker) -> Text {
   "{first_names[number % first_names.size]} {surnames[number % surnames.size]}"
 }
 
-fn standing_of(walker: Walker, morning: Int) -> Text {
-  if walker.mornings <= 1 and walker.memory.turns.is_empty() {
-    return if morning == 1 { "A stranger here" } else { "A stranger, in a seat that was given up" }
+fn standing_of(id: Size, world: World) -> Text {
+  walker = world.crowd.walkers[id]
+  if world.crowd.is_first_morning_of(id) and walker.memory.turns.is_empty() {
+    return if world.morning == 1 {
+      "A stranger here"
+    } else {
+      "A stranger, in a seat that was given up"
+    }
   }
 
   rank = if walker.memory.knows_the_way { "A regular" } else { "Still learning" }

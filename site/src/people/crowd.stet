@@ -97,6 +97,11 @@ pub fn Crowd.ring_last_bell(edit self) {
   for id in 0..@walkers.size { @roll.send_home(id) }
 }
 
+// A walker's mornings are counted as they step ashore.
+pub fn Crowd.is_first_morning_of(self, id: Size) -> Bool {
+  @walkers[id].mornings == if id < @roll.ashore { 1 } else { 0 }
+}
+
 // How many of a workplace's people have arrived, and how many it has in all.
 pub fn Crowd.attendance(self, workplace: Workplace) -> (Int, Int) {
   claim result.0 == range_list(0, @walkers.size).count(id => {

@@ -47,7 +47,7 @@ pub fn visible(crowd: [Figure], world: World, lens: Lens) -> List<Person> {
       coat,
       hat,
       hair: black_hair.mix(fair_hair, shading.random(id * 3).powi(2)),
-      has_suitcase: walker.mornings == (if is_aboard { 0 } else { 1 }),
+      has_suitcase: world.crowd.is_first_morning_of(id),
     })
   }
 
