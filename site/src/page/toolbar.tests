@@ -1,4 +1,4 @@
-import test_tabs { css, wait }
+import test_tabs { BrowserTab, becomes_true, css, wait }
 import ../looking { open_town }
 
 with test_tabs
@@ -10,4 +10,36 @@ test "on a tablet, the whole toolbar is at the bottom of the window" {
   wait(100ms)
   bar = tab.bounding_box(css(".toolbar"))
   expect bar.x + bar.width <= 820.0 and bar.y + bar.height > 1160.0
+}
+
+// The panels and the hint are inside the window and clear of each other, and the hint leaves the
+// toolbar at the bottom.
+fn fits(tab: BrowserTab, width: Int, height: Int) -> Bool {
+  tab.resize(width, height)
+  boxes = tab.bounding_boxes(css(".panel, .hint")).filter(box => box.width > 0.0)
+  bar = tab.bounding_box(css(".toolbar"))
+  F64(height) - (bar.y + bar.height) < 20.0 and boxes.all(box => {
+    min(box.x, box.y) >= 0.0
+      and box.x + box.width <= F64(width)
+      and box.y + box.height <= F64(height)
+      and boxes.count(other => other.overlaps(box)) == 1
+  })
+}
+
+test "the panels fit windows of every shape, on both sides of each of the style sheet's limits" {
+  set_time_limit(12m)
+  tab = open_town()
+  tab.click("10×")
+  expect becomes_true(10s, () => tab.has_text(css(".summary"), "Morning 1 ended"))
+  tab.click("Pause")
+  wait(100ms)
+
+  var misfits = List<(Int, Int)>()
+  for width in [320, 390, 768, 769, 844, 1024, 1360] {
+    for height in [360, 430, 576, 577, 736, 737, 1180] {
+      if not fits(tab, width, height) { misfits.push((width, height)) }
+    }
+  }
+
+  expect misfits == []
 }
