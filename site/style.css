@@ -39,6 +39,7 @@ aside {
   pointer-events: none;
 }
 aside .panel { display: grid; gap: 0.6rem; font-size: 0.88rem; }
+aside .panel:last-child { overflow-y: auto; }
 aside h1, aside h2 { margin: 0; font-family: var(--font-heading); font-weight: 500; line-height: 1.2; }
 aside h1 { font-size: 1.3rem; }
 aside h2 { font-size: 1.1rem; }
@@ -89,12 +90,13 @@ main > footer {
   position: fixed;
   inset: auto 0.7rem 0.7rem 17.8rem;
   display: flex;
+  flex-wrap: wrap;
   align-items: center;
-  justify-content: space-between;
+  justify-content: flex-end;
   gap: 0.5rem;
   pointer-events: none;
 }
-.hint { margin: 0; padding: 0.35rem 0.9rem; border-radius: 1rem; background: var(--glass); font-size: 0.9rem; }
+.hint { margin: 0 auto 0 0; padding: 0.35rem 0.9rem; border-radius: 1rem; background: var(--glass); font-size: 0.9rem; }
 .toolbar { display: flex; flex: none; align-items: center; gap: 0.4rem; padding: 0.3rem 0.4rem; }
 dialog { pointer-events: auto; }
 .help { width: 42rem; max-width: calc(100vw - 2rem); }
@@ -103,6 +105,7 @@ dialog { pointer-events: auto; }
 @media (max-width: 48rem) {
   aside { inset: 0.5rem 0.5rem 8rem; width: auto; }
   main > footer { inset: auto 0.5rem 0.5rem; flex-direction: column; text-align: center; }
+  .hint { margin: 0; }
   aside .history, aside .steering, aside .lens { display: none; }
   .toolbar { flex-wrap: wrap; justify-content: center; gap: 0.1rem; padding: 0.2rem; }
   .toolbar button.small { padding-inline: 0.35rem; font-size: 0.8rem; }
