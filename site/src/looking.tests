@@ -5,8 +5,9 @@ import test_tabs { BrowserTab, TestColor, css, open_blank_tab, wait }
 // In a window of this size, a pixel is exactly this many of the map's units.
 const units_per_pixel = 1.25
 
-pub fn open_town() -> BrowserTab {
+pub fn open_town(has_touch_screen: Bool = false) -> BrowserTab {
   tab = open_blank_tab()
+  if has_touch_screen { tab.add_touch_screen() }
   tab.add_gpu()
   tab.resize(1360, 848)
   tab.set_frame_rate(10)
@@ -72,4 +73,14 @@ pub fn click_on_map(tab: BrowserTab, at: Vec2) {
   point_on_map(tab, at)
   tab.pointer_down()
   tab.pointer_up()
+}
+
+pub fn finger_down_on_map(tab: BrowserTab, at: Vec2, finger: Int = 1) {
+  (x, y) = (F64(at.x) / units_per_pixel, F64(at.y) / units_per_pixel)
+  tab.finger_down(css("canvas"), x, y, finger: finger)
+}
+
+pub fn finger_move_on_map(tab: BrowserTab, at: Vec2, finger: Int = 1) {
+  (x, y) = (F64(at.x) / units_per_pixel, F64(at.y) / units_per_pixel)
+  tab.finger_move(css("canvas"), x, y, finger: finger)
 }

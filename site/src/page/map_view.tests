@@ -1,8 +1,8 @@
 import shading { direction, vec2 }
-import test_tabs
+import test_tabs { BoundingBox, BrowserTab, css, wait }
 import ../looking {
-  click_on_map, color_on_map, colors_along, draw, has_hue_of, is_red, is_white, open_town,
-  point_on_map, skip,
+  click_on_map, color_on_map, colors_along, draw, finger_down_on_map, finger_move_on_map,
+  has_hue_of, is_red, is_white, open_town, point_on_map, skip,
 }
 import ../scene/palette
 import ../town/town { Town }
@@ -51,4 +51,23 @@ test "a dragged workplace goes with the pointer, and is rebuilt on the nearest p
   expect not yard.any(
     color => color.r > Int(color.g) + 30 or color.g > Int(max(color.r, color.b)) + 15
   )
+}
+
+// The nameplates move with the camera, and each with its workplace.
+fn nameplates(tab: BrowserTab) -> List<BoundingBox> {
+  wait(200ms)
+  tab.bounding_boxes(css(".nameplates li"))
+}
+
+test "a workplace that one finger is carrying doesn't land where another taps" {
+  set_time_limit(12m)
+  tab = open_town(has_touch_screen: true)
+  tab.press("p")
+  before = nameplates(tab)
+  finger_down_on_map(tab, Town.new(1).plot_of(:library))
+  finger_move_on_map(tab, vec2(750, 375))
+  finger_down_on_map(tab, vec2(1560, 250), finger: 2)
+  tab.finger_up(finger: 2)
+  tab.finger_up()
+  expect nameplates(tab) == before
 }
