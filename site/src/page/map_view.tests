@@ -71,3 +71,44 @@ test "a workplace that one finger is carrying doesn't land where another taps" {
   tab.finger_up()
   expect nameplates(tab) == before
 }
+
+type Interruption = second_lifts_first | second_lifts_last | pinch | cancel | lost_gpu
+
+fn interrupt(tab: BrowserTab, interruption: Interruption) {
+  thumb = vec2(1560, 250)
+  match interruption {
+    :second_lifts_first | :second_lifts_last | :pinch => {
+      finger_down_on_map(tab, thumb, finger: 2)
+      if interruption == :pinch { finger_move_on_map(tab, thumb - vec2(40, 0), finger: 2) }
+      for finger in if interruption == :second_lifts_last { [1, 2] } else { [2, 1] } {
+        tab.finger_up(finger: finger)
+      }
+    }
+    :cancel => tab.cancel_touch()
+    :lost_gpu => {
+      tab.lose_gpu(missing_for: 1s)
+      wait(200ms)
+      tab.finger_up()
+      wait(5s)
+    }
+  }
+}
+
+test "however a drag is interrupted, nothing is moved, and the next drag is a new one" {
+  set_time_limit(12m)
+  (interruption, town) = (each(Interruption.all), Town.new(1))
+  tab = open_town(has_touch_screen: true)
+  tab.press("p")
+  before = nameplates(tab)
+  finger_down_on_map(tab, town.plot_of(:library))
+  finger_move_on_map(tab, vec2(750, 375))
+  wait(100ms)
+  interrupt(tab, interruption)
+  expect nameplates(tab) == before
+
+  finger_down_on_map(tab, town.plot_of(:bakery))
+  finger_move_on_map(tab, vec2(750, 375))
+  tab.finger_up()
+  after = nameplates(tab)
+  expect after[0] != before[0] and after[1..] == before[1..]
+}
