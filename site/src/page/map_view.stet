@@ -15,7 +15,9 @@ pub view MapView() {
     if event.button != 0 { return }
     @pointers.press(event)
     point(event)
-    if @pointers.count() == 1 { play.send(:press) }
+
+    // A second finger starts a pinch, so the first lets go of whatever it held.
+    play.send(if @pointers.count() == 1 { :press } else { :leave })
   }
 
   fn move(event: PointerEvent) {

@@ -74,6 +74,7 @@ task play {
     last_frame = now
     received = replace(edit @inputs, [])
     if @has_gpu != true {
+      session.receive(:leave)  // The end of a drag may be among the inputs that are passed over.
       scene = none
       continue
     }
