@@ -112,3 +112,14 @@ test "however a drag is interrupted, nothing is moved, and the next drag is a ne
   after = nameplates(tab)
   expect after[0] != before[0] and after[1..] == before[1..]
 }
+
+test "the arrow keys look around after the help has said that they do" {
+  set_time_limit(12m)
+  tab = open_town()
+  tab.press("+")
+  tab.click("Help")
+  tab.click("Back to the town")
+  before = nameplates(tab)
+  tab.press("right")
+  expect nameplates(tab)[0].x < before[0].x
+}

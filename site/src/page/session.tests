@@ -77,3 +77,14 @@ test "a passenger can be met, and the camera then keeps them in the middle" {
   session.receive(:look_away)
   expect session.watched is none
 }
+
+test "an arrow key moves the camera off a watched passenger, and it stays there" {
+  var session = fresh()
+  session.receive(:take_up(:spyglass))
+  click(edit session, copy session.figures[1500].at)
+  session.receive(:look(Motion { x: 800.0, y: 500.0, scale: 6.0 }))
+  session.receive(:look(Motion { x: 850.0, y: 530.0, dx: -170.0 }))
+  view = session.camera.view()
+  for _ in 0..20 { session.advance(0.1, 0) }
+  expect session.camera.view() == view and session.watched == 1500
+}
