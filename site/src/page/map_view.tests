@@ -5,6 +5,7 @@ import ../looking {
   has_hue_of, is_red, is_white, open_town, point_on_map, skip,
 }
 import ../scene/palette
+import ../town/geography
 import ../town/town { Town }
 
 with test_tabs
@@ -122,4 +123,34 @@ test "the arrow keys look around after the help has said that they do" {
   before = nameplates(tab)
   tab.press("right")
   expect nameplates(tab)[0].x < before[0].x
+}
+
+test "wherever the focus is, and whoever is watched, each arrow key does one lasting thing" {
+  set_time_limit(12m)
+  (is_watching, slider) = (each(false, true), "New faces each morning")
+  tab = open_town()
+  tab.press("p")
+  if is_watching {
+    tab.press("m")
+    click_on_map(tab, geography.berth + vec2(90, 0))
+  }
+
+  tab.press("+")
+  tab.press("+")
+  wait(3s)
+  expect tab.count(css(".portrait")) == if is_watching { 1 } else { 0 }
+  for _ in 0..tab.count(css("button, input")) {
+    tab.press("tab")
+    is_on_slider = not is_watching and tab.is_focused(slider)
+    before = nameplates(tab)
+    tab.press("right")
+    after = nameplates(tab)
+    if is_on_slider {
+      expect tab.value(slider) == "20" and after == before
+    } else {
+      expect after[0].x < before[0].x and nameplates(tab) == after
+    }
+
+    tab.press("left")
+  }
 }
