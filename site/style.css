@@ -13,7 +13,7 @@
 html, body { margin: 0; height: 100%; overflow: hidden; background: #0d2a3a; }
 main { font-variant-numeric: tabular-nums; }
 
-canvas { position: fixed; inset: 0; width: 100%; height: 100%; touch-action: none; outline: none; }
+canvas { position: fixed; inset: 0; width: 100%; height: 100%; touch-action: none; }
 canvas.can-click { cursor: pointer; }
 canvas.can-carry { cursor: grab; }
 canvas.can-carry:active { cursor: grabbing; }

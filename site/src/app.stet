@@ -12,6 +12,7 @@ var listener = shortcuts.Listener()
 
 fn press_key(event: KeyEvent) {
   if @listener.press(event, toolbar.commands) is some(action) { toolbar.run(action) }
+  map_view.press_key(event)
 }
 
 view Page() {

@@ -35,9 +35,15 @@ pub view History(mornings: List<Morning>) {
         step="5"
         value={play.turnover}
         on.input={play.set_turnover(value)}
+        on.keydown={keep_arrow_keys(event)}
       />
     </label>
   </section>
+}
+
+// On the slider they move its knob, and not the camera.
+fn keep_arrow_keys(event: KeyEvent) {
+  if event.key.starts_with("Arrow") { event.stop_propagation() }
 }
 
 // Each morning is a column. Regulars rise from the bottom, those who went home hang from the top,

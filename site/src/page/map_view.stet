@@ -5,6 +5,13 @@ import shading { vec2 }
 import extra/gestures { Pointers }
 import ./play
 
+// The map fills the window, so its keys work wherever the focus is.
+pub fn press_key(event: KeyEvent) {
+  (width, height) = Window.size()
+  on_map = KeyEvent { ..event, target_is_self: true }
+  if gestures.key(on_map, F64(width), F64(height)) is some(motion) { play.send(:look(motion)) }
+}
+
 pub view MapView() {
   var pointers = Pointers.new()
   live target = play.readout?.target
@@ -30,15 +37,7 @@ pub view MapView() {
     play.send(:leave)
   }
 
-  fn press_key(event: KeyEvent) {
-    (width, height) = Window.size()
-    if gestures.key(event, F64(width), F64(height)) is some(motion) { play.send(:look(motion)) }
-  }
-
   <canvas
-    tabindex="0"
-    autofocus
-    on.keydown={press_key(event)}
     class.can-click={@target is not none}
     class.can-carry={@target?.can_be_carried() == true}
     role="img"

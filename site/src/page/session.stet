@@ -33,7 +33,7 @@ pub type Input =
   | take_up(Tool)
   | look_away
 
-// The camera tracks the `watched` passenger until the viewer drags it away.
+// The camera tracks the `watched` passenger until the viewer moves it away.
 // `held` is what was under the pointer when it was pressed, and it's carried once it's been
 // dragged. `unspent` is the part of a tick that has passed since the world's last step.
 pub type Session {
@@ -96,10 +96,16 @@ pub fn Session.receive(edit self, input: Input) {
     :press => @held = @target()
     :drag(motion) => @drag(motion)
     :lift(is_click) => @lift(is_click)
-    :look(motion) => @camera.follow(motion)
+    :look(motion) => @look(motion)
     :take_up(tool) => @tool = tool
     :look_away => @watched = none
   }
+}
+
+// A zoom keeps the watched passenger in the middle, and an arrow key leaves them.
+fn Session.look(edit self, motion: Motion) {
+  if motion.dx != 0.0 or motion.dy != 0.0 { @is_tracking = false }
+  @camera.follow(motion)
 }
 
 // One finger carries whatever it picked up. Any other drag or pinch moves the camera.
