@@ -16,6 +16,7 @@ pub spec fn is_lawful(before: Walker, was: Status, after: Walker, now: Status, t
     and keeps_out_of_closed_lanes(before, after, town)
     and now == status_after(before, town)
     and is_said_to_wait(after, now)
+    and waits_only_when_barred(after, now, town)
     and loses_patience(before, after, now, town)
     and doubts_odd_turns(before, after, town)
     and learns_only_on_foot(before, after, town)
@@ -71,6 +72,17 @@ pub spec fn is_said_to_wait(walker: Walker, now: Status) -> Bool {
   now != :walking or not walker.is_at_junction() or walker.reason == :waiting
 }
 
+// Nobody is left standing at a junction that has an open lane, unless they've given up and it isn't
+// the one that they came by.
+pub spec fn waits_only_when_barred(walker: Walker, now: Status, town: Town) -> Bool {
+  if now != :walking or not walker.is_at_junction() { return true }
+  junction = town.streets.junctions.get(walker.way.to) else return true
+  every exit in junction.exits {
+    town.closed.get(exit.lane) == true
+      or (walker.has_given_up() and walker.memory.way_back() != exit)
+  }
+}
+
 // Patience runs out a tick at a time. Only the notice on the old door gives them fresh heart.
 pub spec fn loses_patience(before: Walker, after: Walker, now: Status, town: Town) -> Bool {
   finds_notice = now == :walking and junction_met(before, town) == before.expected_door
@@ -109,11 +121,12 @@ pub spec fn learns_only_on_foot(before: Walker, after: Walker, town: Town) -> Bo
 }
 
 // Only a walk that ends at work teaches any turnings. They're ones that were taken on that walk,
-// and at most four are at new junctions.
+// at most four are at new junctions, and no junction is forgotten.
 pub spec fn learns_only_at_work(before: Walker, after: Walker, now: Status) -> Bool {
   (known, learned) = (before.memory.turns, after.memory.turns)
   if now != :arrived { return identical(learned, known) }
   learned.size <= known.size + 4
+    and (every junction, _ in known { learned.has(junction) })
     and every junction, way in learned { known.get(junction) == way or after.memory.trail.has(way) }
 }
 

@@ -69,6 +69,7 @@ pub fn Memory.find_closed(edit self, way: Way) {
 pub fn Memory.learn(edit self, was_experiment: Bool) {
   claim identical(@reached, old @reached) and @trail == old @trail
   claim @turns.size <= old @turns.size + lessons_per_morning
+  claim every junction, _ in old @turns { @turns.has(junction) }
   claim every junction, way in @turns { (old @turns).get(junction) == way or @trail.has(way) }
 
   route = without_loops(@trail)
