@@ -21,6 +21,7 @@ pub spec fn is_lawful(before: Walker, was: Status, after: Walker, now: Status, t
     and doubts_odd_turns(before, after, town)
     and learns_only_on_foot(before, after, town)
     and learns_only_at_work(before, after, now)
+    and learns_from_arriving(before, after, now)
 }
 
 // This tick's stride brings them to the end of their lane, or they're there already.
@@ -130,12 +131,23 @@ pub spec fn learns_only_at_work(before: Walker, after: Walker, now: Status) -> B
     and every junction, way in learned { known.get(junction) == way or after.memory.trail.has(way) }
 }
 
+// Whoever gets to work learns four new junctions or becomes a regular, unless they experimented.
+pub spec fn learns_from_arriving(before: Walker, after: Walker, now: Status) -> Bool {
+  if before.has_experimented { return true }
+  if now != :arrived {
+    return not after.has_experimented or after.reason == :experiment
+  }
+
+  after.memory.knows_the_way or after.memory.turns.size == before.memory.turns.size + 4
+}
+
 // Every walk starts from the ferry's end of an open lane, with nothing learned on the way over.
 pub spec fn steps_ashore(before: Walker, after: Walker, town: Town) -> Bool {
   town.is_open_from(streets.berth, after.way)
     and after.along == 0
     and after.nature == before.nature
     and after.ticks_left == before.nature.patience
+    and not after.has_experimented
     and after.memory.trail.is_empty()
     and identical(after.memory.reached, before.memory.reached)
     and identical(after.memory.turns, before.memory.turns)

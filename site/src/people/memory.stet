@@ -72,13 +72,22 @@ pub fn Memory.learn(edit self, was_experiment: Bool) {
   claim every junction, _ in old @turns { @turns.has(junction) }
   claim every junction, way in @turns { (old @turns).get(junction) == way or @trail.has(way) }
 
+  // A walk that wasn't an experiment teaches all of its junctions, or else a full morning's worth.
+  claim was_experiment
+    or @turns.size == old @turns.size + lessons_per_morning
+    or (@knows_the_way and every way in without_loops(@trail) { @turns.has(way.from) })
+
   route = without_loops(@trail)
   if was_experiment and @usual_route is some(usual) and length_of(route) > length_of(usual) {
     return
   }
 
   var lessons = 0
-  for way in route {
+  for index, way in route {
+    invariant lessons <= lessons_per_morning and @turns.size == old @turns.size + lessons
+    invariant lessons == lessons_per_morning
+      or every done in route[..index] { @turns.has(done.from) }
+
     if not @turns.has(way.from) {
       if lessons == lessons_per_morning { continue }
       lessons += 1

@@ -36,7 +36,7 @@ pub type Walker {
   pub readonly reason: Reason = :guess,
   pub readonly pause: Size = 0,
   pub readonly ticks_left: Int = 0,
-  has_experimented: Bool = false,
+  pub readonly has_experimented: Bool = false,
 }
 
 pub fn Walker.new(nature: Nature, door: JunctionId, gangway: Way) -> Walker {
