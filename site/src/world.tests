@@ -4,7 +4,7 @@ import ./people/walker { Walker }
 import ./town/streets { Way }
 import ./town/town { Workplace }
 
-fn run_to(edit world: World, tick: Int) {
+pub fn run_to(edit world: World, tick: Int) {
   world.step()
   while world.tick != tick { world.step() }
 }

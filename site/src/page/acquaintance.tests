@@ -1,8 +1,14 @@
 import ../timetable
+import ../world { run_to }
 
-fn run_to(edit world: World, tick: Int) {
-  world.step()
-  while world.tick != tick { world.step() }
+test "the card counts the junctions on a first walk, and those that were learned from it" {
+  var world = World.new(1, passengers: 100)
+  run_to(edit world, timetable.last_bell)
+  for id, walker in world.crowd.walkers {
+    person = Portrait.of(id, world)
+    expect person.reached == Set.of(walker.memory.trail.flat_map(way => [way.from, way.to])).size
+    expect person.remembered == if person.doing == "Safely at work." { 4 } else { 0 }
+  }
 }
 
 test "people who are fenced in are said to be waiting" {

@@ -29,7 +29,7 @@ test "a passenger who is met on the pier knows nothing, and later shows what the
   expect becomes_true(6s, () => tab.is_visible("Safely at work."))
   tab.click("Pause")
   draw(tab)
-  expect tab.has_text(css(".portrait"), "and remembers 4.")
+  expect tab.has_text(css(".portrait"), "Has reached 6 junctions, and remembers 4.")
   expect has_hue_of(color_on_map(tab, geography.berth + vec2(25, 0)), palette.of_workplace(:bakery))
 
   tab.click("Stop watching")
