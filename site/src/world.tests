@@ -70,6 +70,29 @@ test "after a move, regulars go to the old door first, and in time learn the new
   expect settled > bakers.size * 3 / 4
 }
 
+test "strangers whose workplace moves before they land all go to its old door" {
+  set_time_limit(120s)
+  var world = World.new(1)
+  old_door = world.town.door_of(:bakery)
+  world.town.relocate(:bakery, vec2(850, 420))
+  run_mornings(edit world, 1)
+  bakers = staff(world, :bakery)
+  expect bakers.size == 607 and bakers.all(walker => walker.memory.reached.has(old_door))
+}
+
+test "a far move sends most of a workplace's people home, and it recovers over the next mornings" {
+  set_time_limit(120s)
+  var world = World.new(1), arrivals = List<(Int, Int)>()
+  world.town.relocate(:glasshouse, vec2(400, 850))
+  for _ in 0..5 {
+    run_mornings(edit world, 1)
+    arrivals.push(world.crowd.attendance(:glasshouse))
+  }
+
+  ((first, first_staff), (last, last_staff)) = (arrivals[0], arrivals[4])
+  expect first < first_staff / 4 and last > last_staff * 3 / 4
+}
+
 test "strangers go where a sign at the quay points, even when it's wrong" {
   var world = World.new(1, passengers: 200)
   world.town.move_sign(0, world.town.streets.junctions[1].at)
@@ -205,4 +228,13 @@ test "the pavement weathers overnight" {
   expect world.pavement.lanes[0].useful == 100
   run_to(edit world, 0)
   expect 70 < world.pavement.lanes[0].useful < 80
+}
+
+test "the first town, left alone, has the mornings that it has always had" {
+  set_time_limit(5m)
+  var world = World.new(1)
+  run_mornings(edit world, 10)
+  (first, tenth) = (world.history[0], world.history[9])
+  expect (first.arrived, first.gone_home) == (2561, 439)
+  expect (tenth.arrived, tenth.gone_home, tenth.regulars) == (2900, 100, 1921)
 }

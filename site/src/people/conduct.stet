@@ -18,6 +18,7 @@ pub spec fn is_lawful(before: Walker, was: Status, after: Walker, now: Status, t
     and is_said_to_wait(after, now)
     and waits_only_when_barred(after, now, town)
     and loses_patience(before, after, now, town)
+    and learns_of_a_move_at_a_door(before, after, town)
     and doubts_odd_turns(before, after, town)
     and learns_only_on_foot(before, after, town)
     and learns_only_at_work(before, after, now)
@@ -90,6 +91,14 @@ pub spec fn loses_patience(before: Walker, after: Walker, now: Status, town: Tow
   after.ticks_left == if finds_notice { before.nature.patience } else { before.ticks_left - 1 }
 }
 
+// They go on expecting the same door until they come to it and read its notice, or come upon the
+// real one.
+pub spec fn learns_of_a_move_at_a_door(before: Walker, after: Walker, town: Town) -> Bool {
+  (here, door) = (junction_met(before, town), town.door_of(before.nature.workplace))
+  after.expected_door == before.expected_door
+    or (after.expected_door == door and (here == before.expected_door or here == door))
+}
+
 // A guide is always brisk. Nobody takes up with one who is heading the wrong way, and each wrong
 // turn behind the same guide adds to the doubt that the follower already had, which has a limit.
 pub spec fn doubts_odd_turns(before: Walker, after: Walker, town: Town) -> Bool {
@@ -146,6 +155,7 @@ pub spec fn steps_ashore(before: Walker, after: Walker, town: Town) -> Bool {
   town.is_open_from(streets.berth, after.way)
     and after.along == 0
     and after.nature == before.nature
+    and after.expected_door == before.expected_door
     and after.ticks_left == before.nature.patience
     and not after.has_experimented
     and after.memory.trail.is_empty()

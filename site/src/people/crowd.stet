@@ -289,3 +289,9 @@ pub fn bearing_of(walker: Walker, junction: JunctionId, town: Town) -> Heading {
   skew = if toward.length() < landmark_range { 0 } else { walker.nature.skew }
   compass.turned(compass.heading_of(toward), skew)
 }
+
+// Nobody senses a move. Their bearing is the same in the same streets, wherever the workplaces are.
+pub proof fn moves_are_not_sensed(walker: Walker, junction: JunctionId, town: Town, moved: Town) {
+  require identical(town.streets, moved.streets)
+  claim bearing_of(walker, junction, town) == bearing_of(walker, junction, moved)
+}

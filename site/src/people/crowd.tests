@@ -1,3 +1,4 @@
+import shading { vec2 }
 import ../pavement { Wear }
 import ../town/town { back_lane, hamlet, high_street }
 import ./walker { Gait }
@@ -144,4 +145,13 @@ test "a bearing is out by its owner's skew, until the workplace is in sight" {
   expect bearing_of(stranger(), 1, hamlet()) == 352
   expect bearing_of(stranger(), 4, hamlet()) == 172
   expect bearing_of(stranger(), 3, hamlet()) == 180
+}
+
+test "a bearing still points at the old door after a move" {
+  var town = Town.new(1), rng = random.new(1)
+  walker = newcomer(town, edit rng)
+  before = bearing_of(walker, 1, town)
+  town.relocate(walker.nature.workplace, vec2(400, 850))
+  expect town.door_of(walker.nature.workplace) != walker.expected_door
+  expect bearing_of(walker, 1, town) == before
 }
