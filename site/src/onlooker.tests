@@ -26,13 +26,16 @@ type Event =
   | experiment_dropped
   | notice
   | shut_out
+  | turned_away
+  | home_another_way
   | wait_at_barrier
   | home_by_ferry
   | home_at_bell
   | new_face
 
 // `next_along` is how far down `way` the next tick should take them. `stood_at` and `turns` go back
-// to their first morning, and `walk` is the ways that they've finished on this one.
+// to their first morning, and `walk` is the ways that they've finished on this one. `barred_after`
+// is how many of those they had finished when a barrier blocked their way home.
 data Notes {
   status: Status = :aboard,
   way: Way,
@@ -46,6 +49,7 @@ data Notes {
   usual_route: List<Way>? = none,
   is_regular: Bool = false,
   has_experimented: Bool = false,
+  barred_after: Size? = none,
 }
 
 // `wear` is this morning's, without the earlier mornings' underneath.
@@ -101,7 +105,7 @@ fn Onlooker.see_evening(self, world: World) {
 fn Notes.see_landing(edit self, walker: Walker, town: Town) {
   expect walker.way.from == 0 and town.streets.lanes[walker.way.lane].kind == :pier
   expect walker.along == walker.pace() and not town.closed[walker.way.lane]
-  (@walk, @has_experimented) = ([], false)
+  (@walk, @has_experimented, @barred_after) = ([], false, none)
 }
 
 fn Notes.see_tick(
@@ -131,6 +135,7 @@ fn Notes.see_tick(
     expect is_at_junction and (here == @expected_door or status == :arrived)
     expect walker.expected_door == world.town.door_of(workplace)
     (@expected_door, @usual_route, @is_regular) = (walker.expected_door, none, false)
+    @barred_after = none
     seen.add(:notice)
   }
 
@@ -139,7 +144,7 @@ fn Notes.see_tick(
     @see_arrival(edit seen)
   } else if is_at_junction and here == 0 and walker.has_given_up() {
     expect status == :gone_home
-    seen.add(:home_by_ferry)
+    seen.add(if @barred_after is none { :home_by_ferry } else { :home_another_way })
   } else {
     expect (status == :gone_home) == (world.tick == timetable.last_bell)
     if status == :gone_home { seen.add(:home_at_bell) }
@@ -170,14 +175,7 @@ fn Notes.see_junction(edit self, walker: Walker, world: World, edit seen: Set<Ev
   }
 
   if walker.has_given_up() {
-    came_by = straightened(@walk).last() else panic("they're away from the berth")
-    if town.closed[came_by.lane] {
-      expect way == @way
-      seen.add(:wait_at_barrier)
-    } else {
-      expect way.lane == came_by.lane and walker.reason == :homeward
-    }
-
+    @see_going_home(walker, town, edit seen)
     return
   }
 
@@ -201,6 +199,34 @@ fn Notes.see_junction(edit self, walker: Walker, world: World, edit seen: Set<Ev
   } else {
     seen.add(@see_following(walker, world))
   }
+}
+
+fn Notes.see_going_home(edit self, walker: Walker, town: Town, edit seen: Set<Event>) {
+  came_by = straightened(@walk).last() else panic("they're away from the berth")
+  if @barred_after is none and town.closed[came_by.lane] {
+    @barred_after = @walk.size
+    seen.add(:turned_away)
+  }
+
+  start = @barred_after else {
+    expect walker.way.lane == came_by.lane and walker.reason == :homeward
+    return
+  }
+
+  junction = town.streets.junctions[@way.to]
+  open = junction.exits.filter(exit => not town.closed[exit.lane])
+  uses = open.map(exit => @walk[start..].count(walked => walked.lane == exit.lane))
+  fewest = uses.min() else {
+    expect walker.way == @way
+    seen.add(:wait_at_barrier)
+    return
+  }
+
+  ferry = compass.heading_of(vec2(200, 520) - junction.at)
+  least_used =
+    open.filter(exit => @walk[start..].count(walked => walked.lane == exit.lane) == fewest)
+  best = least_used.sorted_by(exit => (angle_between(exit.heading, ferry), exit.lane))[0]
+  expect walker.way == best and walker.reason == :homeward
 }
 
 // The way, unless it's closed or they've already been along its lane this morning.
@@ -254,10 +280,12 @@ fn straightened(walk: [Way]) -> List<Way> {
 
 // ## What's watched
 
-// `forestall` closes a lane that someone has chosen and not yet entered.
+// `forestall` closes a lane that someone has chosen and not yet entered. `fence_in` closes every
+// lane at the junction that someone is running to.
 type Meddling =
   | toggle(u8)
   | forestall
+  | fence_in
   | move_sign(u8, u8, u8)
   | turn_sign(u8)
   | relocate(Workplace, u8, u8)
@@ -266,9 +294,13 @@ type Meddlings = List<Meddling> where it.size <= 40
 
 fn meddle(edit world: World, meddling: Meddling) {
   chosen = world.crowd.walkers.first_where(walker => walker.along == 0 and walker.pause > 0)?.way
+  runners_goal = world.crowd.walkers.first_where(
+    walker => walker.reason == :homeward and not walker.is_at_junction()
+  )?.way.to
   edit town = world.town
   match meddling {
     :forestall => if chosen is some(way) { town.toggle_lane(way.lane) }
+    :fence_in => for way in town.open_exits(runners_goal else return) { town.toggle_lane(way.lane) }
     :toggle(lane) => town.toggle_lane(Int(lane) % town.streets.lanes.size)
     :move_sign(sign, x, y) => town.move_sign(Int(sign) % town.signs.size, vec2(F32(x), F32(y)) * 7)
     :turn_sign(sign) => town.turn_sign(Int(sign) % town.signs.size)
@@ -313,6 +345,7 @@ test "a large crowd keeps the rules for eight mornings, in which everything happ
   }
 
   meddlings.insert(1, :forestall)
+  meddlings.insert(43, :fence_in)
   seen = watch(World.new(each(1, 2, 3), passengers: 600), 8, meddlings, 430)
   expect Event.all.filter(event => not seen.has(event)) == []
 }

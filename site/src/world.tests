@@ -52,6 +52,32 @@ test "when the bridges are closed, nobody gets to work across the river" {
   expect world.crowd.roll.arrived > 30
 }
 
+test "those whom a closed bridge turns away don't wait, and some get home by another" {
+  set_time_limit(120s)
+  var world = World.new(1)
+  run_to(edit world, 1200)
+  world.town.toggle_lane(6)
+  lanes = copy world.town.streets.lanes
+  expect lanes[6].kind == :bridge
+  while world.tick < 2099 {
+    world.step()
+    expect world.crowd.walkers.all(walker => walker.reason != :waiting)
+    roll = world.crowd.roll
+    expect roll.ashore == roll.walking + roll.arrived + roll.gone_home
+  }
+
+  var by_another_bridge = 0
+  for id, walker in world.crowd.walkers {
+    used = walker.since_barrier else continue
+    if world.crowd.roll.statuses[id] == :gone_home
+        and used.any(lane => lanes[lane].kind == :bridge) {
+      by_another_bridge += 1
+    }
+  }
+
+  expect by_another_bridge > 0
+}
+
 test "after a move, regulars go to the old door first, and in time learn the new one" {
   var world = World.new(1, passengers: 300)
   world.turnover = 0

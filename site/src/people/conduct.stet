@@ -74,15 +74,11 @@ pub spec fn is_said_to_wait(walker: Walker, now: Status) -> Bool {
   now != :walking or not walker.is_at_junction() or walker.reason == :waiting
 }
 
-// Nobody is left standing at a junction that has an open lane, unless they've given up and it isn't
-// the one that they came by.
+// Nobody is left standing at a junction that has an open lane, whether or not they've given up.
 pub spec fn waits_only_when_barred(walker: Walker, now: Status, town: Town) -> Bool {
   if now != :walking or not walker.is_at_junction() { return true }
   junction = town.streets.junctions.get(walker.way.to) else return true
-  every exit in junction.exits {
-    town.closed.get(exit.lane) == true
-      or (walker.has_given_up() and walker.memory.way_back() != exit)
-  }
+  every exit in junction.exits { town.closed.get(exit.lane) == true }
 }
 
 // Patience runs out a tick at a time. Only the notice on the old door gives them fresh heart.

@@ -246,6 +246,7 @@ fn Crowd.corner_of(self, walker: Walker, town: Town) -> Corner {
   Corner {
     junction,
     bearing: bearing_of(walker, junction, town),
+    ferry: ferry_from(junction, town),
     sign: town.signposted(junction, walker.nature.workplace),
     passers: exits.flat_map(way => @passers_on(way)),
     guide: if walker.guide() is some(guide) { @leaving(junction, guide) } else { none },
@@ -280,6 +281,12 @@ fn Crowd.passers_on(self, way: Way) -> List<Passer> {
 fn Crowd.leaving(self, junction: JunctionId, id: Size) -> Passer? {
   if not @roll.is_walking(id) or @walkers[id].way.from != junction { return none }
   @walkers[id].as_seen(id)
+}
+
+// Anyone can tell which way the ferry lies, whatever their sense of direction.
+pub fn ferry_from(junction: JunctionId, town: Town) -> Heading {
+  junctions = town.streets.junctions
+  compass.heading_of(junctions[streets.berth].at - junctions[junction].at)
 }
 
 // A walker's rough idea of which way work lies from a junction.

@@ -127,18 +127,66 @@ test "of a throng in one lane, only the last four can be made out" {
   expect crowd.passers_on(crowd.walkers[5].way).map(passer => passer.id) == [2, 3, 4, 5]
 }
 
-test "someone who gives up counts as walking, even at a barrier, until they reach the ferry" {
-  var town = hamlet()
+// One stranger, who has just given up partway along the high street.
+fn giving_up(town: Town) -> Crowd {
   var crowd = landed([stranger(workplace: :library, patience: 150)], town)
   _ = run_until(edit crowd, town, now => now.walkers[0].has_given_up())
-  town.toggle_lane(high_street)
+  crowd
+}
+
+test "someone who gives up waits where every lane is closed, and runs down whichever is opened" {
+  (opened, route): (Size, List<JunctionId>) =
+    each((0, [1, 2, 1, 0]), (1, [1, 2, 7, 1, 0]), (2, [1, 2, 3]))
+  var town = hamlet()
+  var crowd = giving_up(town)
+  exits = copy town.streets.junctions[2].exits
+  for way in exits { town.toggle_lane(way.lane) }
   _ = run_until(edit crowd, town, now => now.walkers[0].ticks_left == -600)
   expect crowd.roll.statuses == [:walking] and route_of(crowd.walkers[0]) == [1, 2]
+  expect crowd.walkers[0].reason == :waiting
 
+  town.toggle_lane(exits[opened].lane)
+  _ = run_until(edit crowd, town, now => now.walkers[0].ticks_left == -601)
+  expect crowd.walkers[0].way == exits[opened] and crowd.walkers[0].pace() == 290
+  expect crowd.walkers[0].reason == :homeward
+
+  _ = run_until(edit crowd, town, now => route_of(now.walkers[0]) == route)
+  expect crowd.roll.statuses == [if route.last() == 0 { :gone_home } else { :walking }]
+  expect crowd.walkers[0].memory.turns.is_empty()
+}
+
+test "someone whose way back is barred tries a blind alley, goes round, and learns nothing" {
+  var town = hamlet(has_blind_alley: true)
+  var crowd = giving_up(town)
+  town.toggle_lane(high_street)
+  _ = run_until(edit crowd, town, now => now.walkers[0].reason == :homeward)
+  wear = run_until(edit crowd, town, now => now.roll.walking == 0)
+  expect crowd.roll.statuses == [:gone_home] and route_of(crowd.walkers[0]) == [1, 2, 8, 2, 7, 1, 0]
+  expect wear.all(lane => lane.useful + lane.detour == 0) and wear[back_lane].scuff == 1
+
+  // The next morning they remember no turning, and retrace their steps again.
+  expect crowd.walkers[0].memory.turns.is_empty()
+  again = after_a_morning(crowd.walkers, town: hamlet(has_blind_alley: true))[0]
+  expect again.since_barrier is none and route_of(again) == [1, 2, 1, 0]
+}
+
+test "someone who is on their way round keeps on, though the barrier is lifted" {
+  var town = hamlet(has_blind_alley: true)
+  var crowd = giving_up(town)
+  town.toggle_lane(high_street)
+  _ = run_until(edit crowd, town, now => now.walkers[0].way.lane == 3)
   town.toggle_lane(high_street)
   _ = run_until(edit crowd, town, now => now.roll.walking == 0)
-  expect crowd.roll.statuses == [:gone_home] and route_of(crowd.walkers[0]) == [1, 2, 1, 0]
-  expect crowd.walkers[0].memory.turns.is_empty()
+  expect route_of(crowd.walkers[0]) == [1, 2, 8, 2, 7, 1, 0]
+}
+
+test "someone whose way back is closed before their first step on it goes round too" {
+  var town = hamlet()
+  var crowd = giving_up(town)
+  _ = run_until(edit crowd, town, now => now.walkers[0].reason == :homeward)
+  town.toggle_lane(high_street)
+  _ = run_until(edit crowd, town, now => now.roll.walking == 0)
+  expect route_of(crowd.walkers[0]) == [1, 2, 7, 1, 0]
 }
 
 test "a bearing is out by its owner's skew, until the workplace is in sight" {

@@ -1,6 +1,6 @@
 // One passenger: who they are, what they know, and where they've got to this morning.
 import random { Rng }
-import ../town/streets { JunctionId, Way }
+import ../town/streets { JunctionId, LaneId, Way }
 import ../town/town { Workplace }
 import ./guides { Doubt, Pace }
 import ./memory { Memory }
@@ -25,7 +25,9 @@ pub fn Nature.random(edit rng: Rng) -> Nature {
 }
 
 // `expected_door` is where they believe their workplace to be. They're `along` steps down `way`,
-// stand still for `pause` more ticks, and give up after `ticks_left`.
+// stand still for `pause` more ticks, and give up after `ticks_left`. If a barrier then blocks
+// their way back, `since_barrier` has each lane that they've walked to the end of since they met
+// it.
 pub type Walker {
   pub readonly nature: Nature,
   pub readonly memory: Memory,
@@ -37,6 +39,7 @@ pub type Walker {
   pub readonly pause: Size = 0,
   pub readonly ticks_left: Int = 0,
   pub readonly has_experimented: Bool = false,
+  pub readonly since_barrier: List<LaneId>? = none,
 }
 
 pub fn Walker.new(nature: Nature, door: JunctionId, gangway: Way) -> Walker {
@@ -57,7 +60,7 @@ pub fn Walker.step_ashore(edit self, gangway: Way) {
   @mornings += 1
   (@way, @along, @pause) = (gangway, 0, 0)
   @reason = @first_reason()
-  (@ticks_left, @has_experimented) = (@nature.patience, false)
+  (@ticks_left, @has_experimented, @since_barrier) = (@nature.patience, false, none)
 }
 
 // ## What others can see
@@ -123,8 +126,10 @@ pub fn Walker.stride(edit self) -> Bool {
   if @is_at_junction() { return false }
   @along += @pace()
   if @pause > 0 { @pause -= 1 }
-  if @is_at_junction() { @memory.walked(@way) }
-  @is_at_junction()
+  if not @is_at_junction() { return false }
+  @memory.walked(@way)
+  if edit @since_barrier is some(used) { used.push(@way.lane) }
+  true
 }
 
 // They haven't yet taken a step down their lane, and now can't. They stand as if they had just come
@@ -141,6 +146,10 @@ pub fn Walker.turn(edit self, corner: Corner, edit rng: Rng) {
     @memory.find_closed(way)
   }
 
+  if @has_given_up() and @since_barrier is none and @way_home(corner) is none {
+    @since_barrier = some([])
+  }
+
   choice = @choose(corner, edit rng) else {
     @reason = :waiting
     return
@@ -151,21 +160,27 @@ pub fn Walker.turn(edit self, corner: Corner, edit rng: Rng) {
   @pause += @hesitation(edit rng)
 }
 
-// Someone who has given up goes back the way that they came, or waits for that way to open. Anyone
-// else takes an exit if there is one, and brings the doubt that they had to the choice. Only a
-// regular may experiment, and only once in a morning.
+// Everyone takes an exit if there is one. Someone who has given up goes back the way that they came
+// until that's barred, and from then on seeks the ferry. Anyone else brings the doubt that they had
+// to the choice. Only a regular may experiment, and only once in a morning.
 pub spec fn Walker.has_chosen(self, before: Walker, corner: Corner) -> Bool {
   has_stayed = @way == before.way and @along == before.along and @reason == :waiting
-  if before.has_given_up() {
-    if before.memory.way_back() is some(back) and corner.exits.has(back) {
-      return @way == back and @reason == :homeward
-    }
-
-    return has_stayed
-  }
-
   if corner.exits.is_empty() { return has_stayed }
   if @along != 0 { return false }
+  if before.has_given_up() {
+    if @reason != :homeward { return false }
+    if before.since_barrier is none
+        and before.memory.way_back() is some(back)
+        and corner.exits.has(back) {
+      return @way == back
+    }
+
+    used = before.since_barrier else []
+    return every other in corner.exits {
+      wayfinding.is_as_good_a_way_home(@way, other, corner.ferry, used)
+    }
+  }
+
   if @reason == :experiment {
     return before.memory.knows_the_way and not before.has_experimented
   }
@@ -178,8 +193,7 @@ fn Walker.choose(self, corner: Corner, edit rng: Rng) -> Choice? {
   claim if result is some(choice) { corner.exits.has(choice.way) }
 
   if @has_given_up() {
-    way = try @memory.way_back()
-    return if corner.exits.has(way) { Choice { way, reason: :homeward } } else { none }
+    return Choice { way: try @way_home(corner), reason: :homeward }
   }
 
   if @memory.knows_the_way and not @has_experimented {
@@ -188,6 +202,15 @@ fn Walker.choose(self, corner: Corner, edit rng: Rng) -> Choice? {
 
   doubt: Doubt = if @reason is :guide(guide) { guide.doubt } else { 0 }
   wayfinding.choose(corner, @memory, doubt, edit rng)
+}
+
+fn Walker.way_home(self, corner: Corner) -> Way? {
+  if @since_barrier is some(used) {
+    return wayfinding.seek_ferry(corner.exits, corner.ferry, used)
+  }
+
+  back = try @memory.way_back()
+  if corner.exits.has(back) { back } else { none }
 }
 
 // It takes a moment to read a sign, and longer to make up one's own mind.
@@ -205,7 +228,7 @@ pub fn Walker.read_notice(edit self, door: JunctionId) {
 
   @expected_door = door
   @memory.expect_change()
-  (@pause, @ticks_left) = (40, @nature.patience)
+  (@pause, @ticks_left, @since_barrier) = (40, @nature.patience, none)
 }
 
 pub fn Walker.arrive(edit self) {

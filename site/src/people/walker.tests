@@ -1,6 +1,6 @@
 const pier = Way { lane: 0, from: 0, to: 1, length: 1000, heading: 0 }
 const lane = Way { lane: 1, from: 1, to: 2, length: 1000, heading: 0 }
-const quay = Corner { junction: 1, exits: [pier.reversed(), lane], bearing: 0 }
+const quay = Corner { junction: 1, exits: [pier.reversed(), lane], bearing: 0, ferry: 180 }
 
 fn ashore(patience: Int = 999) -> Walker {
   var walker = Walker.new(Nature { workplace: :bakery, gait: 125, skew: 0, patience }, 2, pier)
@@ -50,13 +50,42 @@ test "a follower keeps to their guide's pace, as far as their legs allow" {
   }
 }
 
-test "someone who runs out of patience turns back, or waits if the way back is closed" {
+test "someone who runs out of patience turns back, even if another lane points at the ferry" {
+  var walker = ashore(patience: 5), rng = random.new(1)
+  _ = walk_to_junction(edit walker)
+  walker.turn(Corner { ..quay, ferry: lane.heading }, edit rng)
+  expect walker.reason == :homeward and walker.way == pier.reversed()
+}
+
+// They've given up, and found the way back closed at the quay. They're at the end of the only lane
+// that was open.
+fn turned_away() -> Walker {
   var walker = ashore(patience: 5), rng = random.new(1)
   _ = walk_to_junction(edit walker)
   walker.turn(Corner { ..quay, exits: [lane] }, edit rng)
-  expect walker.is_at_junction()
-  walker.turn(quay, edit rng)
-  expect walker.reason == :homeward and walker.way == pier.reversed()
+  expect walker.reason == :homeward and walker.way == lane
+  _ = walk_to_junction(edit walker)
+  walker
+}
+
+const onward = Way { lane: 2, from: 2, to: 3, length: 1000, heading: 90 }
+const fork = Corner { junction: 2, exits: [lane.reversed(), onward], bearing: 0, ferry: 180 }
+
+test "someone who seeks the ferry heeds no sign or guide" {
+  var walker = turned_away(), rng = random.new(1)
+  east = Way { lane: 3, from: 2, to: 4, length: 1000, heading: 0 }
+  passer = Passer { id: 9, way: east, pace: 200 }
+  exits = [east] + fork.exits
+  walker.turn(Corner { ..fork, exits, sign: east, passers: [passer], guide: passer }, edit rng)
+  expect walker.reason == :homeward and walker.way == onward
+}
+
+test "someone who takes fresh heart and gives up again retraces their steps at first" {
+  var walker = turned_away(), rng = random.new(1)
+  walker.read_notice(7)
+  while not walker.has_given_up() { _ = walker.stride() }
+  walker.turn(fork, edit rng)
+  expect walker.reason == :homeward and walker.way == lane.reversed()
 }
 
 test "doubt builds up from one junction to the next, and a good turn clears it" {
@@ -67,7 +96,7 @@ test "doubt builds up from one junction to the next, and a good turn clears it" 
     passer = Passer { id: 9, way, pace: 200 }
     guide = if walker.guide() == 9 { some(passer) } else { none }
     walker.turn(
-      Corner { junction: way.from, exits: [way], bearing: 0, passers: [passer], guide },
+      Corner { junction: way.from, exits: [way], bearing: 0, ferry: 180, passers: [passer], guide },
       edit rng,
     )
     doubts.push(if walker.reason is :guide(following) { following.doubt } else { none })
@@ -85,7 +114,10 @@ fn go_on_to(edit walker: Walker, to: JunctionId) {
   var rng = random.new(1)
   _ = walk_to_junction(edit walker)
   here = walker.way.to
-  walker.turn(Corner { junction: here, exits: [way_between(here, to)], bearing: 0 }, edit rng)
+  walker.turn(
+    Corner { junction: here, exits: [way_between(here, to)], bearing: 0, ferry: 180 },
+    edit rng,
+  )
 }
 
 test "a longer experiment is dropped, even if it passes a barrier on a route that was given up" {

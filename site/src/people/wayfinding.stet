@@ -2,7 +2,7 @@
 // seen from the corner. There's no map here, and nobody else's destination.
 import random { Rng }
 import ../town/compass { Heading, angle_between }
-import ../town/streets { JunctionId, Way }
+import ../town/streets { JunctionId, LaneId, Way }
 import ./guides { Doubt, Glimpse, Pace }
 import ./memory { Memory }
 
@@ -11,11 +11,12 @@ pub data Passer { id: Size, way: Way, pace: Pace }
 
 // `exits` are the open lanes. `sign` is where a sign for this person's workplace points, `guide` is
 // whoever they've been following if that one is still in sight, and `bearing` is their rough idea
-// of where work lies.
+// of where work lies. `ferry` is the direction of the ferry.
 pub data Corner {
   junction: JunctionId,
   exits: List<Way>,
   bearing: Heading,
+  ferry: Heading,
   sign: Way? = none,
   passers: List<Passer> = [],
   guide: Passer? = none,
@@ -142,4 +143,23 @@ pub fn experiment(corner: Corner, memory: Memory, edit rng: Rng) -> Choice? {
   way = try others.min_by(other => angle_between(other.heading, corner.bearing))
   if angle_between(way.heading, corner.bearing) > 90 { return none }
   Choice { way, reason: :experiment }
+}
+
+// For someone whose way back was barred, and who has walked the `used` lanes since. It's given no
+// more of the corner than this, so it can't heed a sign or a guide. The first exit wins a tie.
+pub fn seek_ferry(exits: [Way], ferry: Heading, used: [LaneId]) -> Way? {
+  claim (result is none) == exits.is_empty()
+  claim if result is some(way) {
+    exits.has(way) and every other in exits { is_as_good_a_way_home(way, other, ferry, used) }
+  }
+
+  exits.min_by(exit => (used.count(lane => lane == exit.lane), angle_between(exit.heading, ferry)))
+}
+
+// It has been used less than the other, or as much and points at least as nearly at the ferry.
+pub spec fn is_as_good_a_way_home(way: Way, other: Way, ferry: Heading, used: [LaneId]) -> Bool {
+  (uses, others_uses) =
+    (used.count(lane => lane == way.lane), used.count(lane => lane == other.lane))
+  if uses != others_uses { return uses < others_uses }
+  angle_between(way.heading, ferry) <= angle_between(other.heading, ferry)
 }

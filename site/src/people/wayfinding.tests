@@ -2,7 +2,7 @@
 const east = Way { lane: 1, from: 1, to: 2, length: 100, heading: 0 }
 const south_east = Way { lane: 2, from: 1, to: 3, length: 100, heading: 60 }
 const north = Way { lane: 3, from: 1, to: 4, length: 100, heading: 265 }
-const fork = Corner { junction: 1, exits: [north, south_east, east], bearing: 350 }
+const fork = Corner { junction: 1, exits: [north, south_east, east], bearing: 350, ferry: 180 }
 
 fn choice_at(corner: Corner, memory: Memory = Memory.new(), doubt: Doubt = 0) -> Choice? {
   var rng = random.new(1)
@@ -59,4 +59,13 @@ test "a sign tempts a regular off their route far more often than idle curiosity
   }
 
   expect 10 < idle < 60 and 340 < tempted < 460
+}
+
+test "the way to the ferry is the least used lane, then the best aimed, and then the first" {
+  expect seek_ferry(fork.exits, 180, []) == north
+  expect seek_ferry(fork.exits, 180, [north.lane]) == south_east
+  expect seek_ferry(fork.exits, 180, [3, 3, 2, 2, 1]) == east
+  expect seek_ferry(fork.exits, 30, []) == south_east
+  expect seek_ferry(fork.exits.reversed(), 30, []) == east
+  expect seek_ferry([], 180, []) is none
 }

@@ -6,11 +6,15 @@ import ./streets { Lane }
 //     berth 0 === quay 1 --- high street --- 2 --- 3 --- 4 --- 5 --- 6
 //                       \                   /
 //                        back lane --- 7 ---
-pub fn hamlet() -> Town {
+//
+// The blind alley runs from 2 to 8, just north of the high street.
+pub fn hamlet(has_blind_alley: Bool = false) -> Town {
   var plan = Streets.new()
   for x in [0, 100, 400, 500, 600, 700, 800] { _ = plan.add_junction(vec2(F32(x), 0)) }
   _ = plan.add_junction(vec2(205, 150))
-  for (from, to) in [(0, 1), (1, 2), (1, 7), (7, 2), (2, 3), (3, 4), (4, 5), (5, 6)] {
+  var ends: List<(Size, Size)> = [(0, 1), (1, 2), (1, 7), (7, 2), (2, 3), (3, 4), (4, 5), (5, 6)]
+  if has_blind_alley { ends.push((2, plan.add_junction(vec2(300, -20)))) }
+  for (from, to) in ends {
     (start, end) = (plan.junctions[from].at, plan.junctions[to].at)
     plan.add_lane(Lane {
       kind: if from == 0 { :pier } else { :alley },
@@ -22,7 +26,7 @@ pub fn hamlet() -> Town {
     })
   }
 
-  var town = Town { closed: List.filled(8, false), doors: [2, 3, 4, 5, 6], streets: plan }
+  var town = Town { closed: List.filled(ends.size, false), doors: [2, 3, 4, 5, 6], streets: plan }
   town.survey()
   town
 }
