@@ -3,10 +3,11 @@
 import ../town/compass { angle_between }
 import ../town/streets { JunctionId }
 import ../town/town { Town }
-import ./crowd { bearing_of }
+import ./crowd { bearing_of, ferry_from }
 import ./guides { about_right, brisk }
 import ./roll { Status }
 import ./walker { Walker }
+import ./wayfinding { is_as_good_a_way_home }
 
 // `was` and `now` are what the roll says of them before and after the tick.
 pub spec fn is_lawful(before: Walker, was: Status, after: Walker, now: Status, town: Town) -> Bool {
@@ -17,6 +18,8 @@ pub spec fn is_lawful(before: Walker, was: Status, after: Walker, now: Status, t
     and now == status_after(before, town)
     and is_said_to_wait(after, now)
     and waits_only_when_barred(after, now, town)
+    and counts_lanes_since_a_barrier(before, after, now, town)
+    and makes_for_the_ferry(before, after, now, town)
     and loses_patience(before, after, now, town)
     and learns_of_a_move_at_a_door(before, after, town)
     and doubts_odd_turns(before, after, town)
@@ -33,6 +36,10 @@ pub spec fn finishes_lane(walker: Walker) -> Bool {
 // Their lane has been closed before they took a step in it.
 pub spec fn is_shut_out(walker: Walker, town: Town) -> Bool {
   walker.along == 0 and town.closed.get(walker.way.lane) == true
+}
+
+pub spec fn takes_last_step(walker: Walker, town: Town) -> Bool {
+  walker.along < walker.way.length and finishes_lane(walker) and not is_shut_out(walker, town)
 }
 
 // The junction that this tick finds them at, if any.
@@ -81,6 +88,50 @@ pub spec fn waits_only_when_barred(walker: Walker, now: Status, town: Town) -> B
   every exit in junction.exits { town.closed.get(exit.lane) == true }
 }
 
+// Someone who has given up starts counting lanes when they find their way back barred. From then on
+// each lane that they finish is counted, until a notice gives them fresh heart.
+pub spec fn counts_lanes_since_a_barrier(
+  before: Walker,
+  after: Walker,
+  now: Status,
+  town: Town,
+) -> Bool {
+  here = junction_met(before, town) else return after.since_barrier == before.since_barrier
+  if now != :walking { return true }
+  if here == before.expected_door and not after.has_given_up() {
+    return after.since_barrier is none
+  }
+
+  if here != before.expected_door and before.since_barrier is some(used) {
+    return after.since_barrier
+      == if takes_last_step(before, town) { used + [before.way.lane] } else { used }
+  }
+
+  junction = town.streets.junctions.get(here) else return true
+  can_go_back = after.memory.way_back() is some(back)
+    and junction.exits.has(back)
+    and town.closed.get(back.lane) == false
+  if after.has_given_up() and not can_go_back {
+    after.since_barrier?.size == 0
+  } else {
+    after.since_barrier is none
+  }
+}
+
+// Someone who has given up leaves a junction at a run. They go back the way that they came, or once
+// that has been barred, by a lane that no open one is better than.
+pub spec fn makes_for_the_ferry(before: Walker, after: Walker, now: Status, town: Town) -> Bool {
+  here = junction_met(before, town) else return true
+  if now != :walking or not after.has_given_up() or after.is_at_junction() { return true }
+  if after.reason != :homeward { return false }
+  used = after.since_barrier else return after.memory.way_back() == after.way
+  junction = town.streets.junctions.get(here) else return true
+  every exit in junction.exits {
+    town.closed.get(exit.lane) == true
+      or is_as_good_a_way_home(after.way, exit, ferry_from(here, town), used)
+  }
+}
+
 // Patience runs out a tick at a time. Only the notice on the old door gives them fresh heart.
 pub spec fn loses_patience(before: Walker, after: Walker, now: Status, town: Town) -> Bool {
   finds_notice = now == :walking and junction_met(before, town) == before.expected_door
@@ -115,8 +166,7 @@ pub spec fn doubts_odd_turns(before: Walker, after: Walker, town: Town) -> Bool 
 // A lane joins their trail, and its ends count as reached, just when they take its last step.
 pub spec fn learns_only_on_foot(before: Walker, after: Walker, town: Town) -> Bool {
   way = before.way
-  is_last_step =
-    before.along < way.length and finishes_lane(before) and not is_shut_out(before, town)
+  is_last_step = takes_last_step(before, town)
   after.memory.trail
       == (if is_last_step { before.memory.trail + [way] } else { before.memory.trail })
     and every junction: JunctionId {
@@ -154,6 +204,7 @@ pub spec fn steps_ashore(before: Walker, after: Walker, town: Town) -> Bool {
     and after.expected_door == before.expected_door
     and after.ticks_left == before.nature.patience
     and not after.has_experimented
+    and after.since_barrier is none
     and after.memory.trail.is_empty()
     and identical(after.memory.reached, before.memory.reached)
     and identical(after.memory.turns, before.memory.turns)
