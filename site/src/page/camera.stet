@@ -9,7 +9,7 @@ const picture = geography.extent + vec2(0, 60)
 const closest = 12.0
 
 // `window` is in the page's pixels.
-pub type Camera { window: Vec2, zoom: Zoom }
+pub type Camera { pub readonly window: Vec2, zoom: Zoom }
 
 // A tall window starts close to the harbor, since the whole town would be tiny in it.
 pub fn Camera.new(window: Vec2) -> Camera {

@@ -1,5 +1,5 @@
 // One visit to the world: its clock, the camera, and whatever the viewer is doing.
-import shading { Vec2 }
+import shading { Vec2, vec2 }
 import extra/gestures { Motion }
 import ../people/crowd { Percent }
 import ../scene/ferry { Ferry }
@@ -11,6 +11,7 @@ import ../timetable
 import ../world { World }
 import ./acquaintance
 import ./camera { Camera }
+import ./cross { Cross }
 import ./hand { Target, Tool }
 
 // The page opens with the crowd already pouring up the pier.
@@ -22,7 +23,8 @@ const empty_streets_haste: F32 = 4
 // A click counts if it's within this many pixels of a lane.
 const slack_pixels: F32 = 7
 
-// Points are in the window's pixels. `look` is a turn of the wheel or an arrow key.
+// Points are in the window's pixels. `look` is a turn of the wheel, and `steer` is an arrow key or
+// a zoom key.
 pub type Input =
   | point(Vec2)
   | leave
@@ -30,18 +32,26 @@ pub type Input =
   | drag(Motion)
   | lift(is_click: Bool)
   | look(Motion)
+  | steer(Motion)
+  | toggle_cross
+  | hide_cross
+  | click_at_cross
+  | grab
+  | put_back
   | take_up(Tool)
   | look_away
 
 // The camera tracks the `watched` passenger until the viewer moves it away.
 // `held` is what was under the pointer when it was pressed, and it's carried once it's been
-// dragged. `unspent` is the part of a tick that has passed since the world's last step.
+// dragged. The `cross` takes the pointer's place while it shows. `unspent` is the part of a tick
+// that has passed since the world's last step.
 pub type Session {
   pub readonly world: World,
   pub readonly figures: List<Figure>,
   pub readonly camera: Camera,
   pub readonly tool: Tool = :barrier,
   pub readonly watched: Size? = none,
+  pub readonly cross: Cross? = none,
   is_tracking: Bool = false,
   pointer: Vec2? = none,
   held: Target? = none,
@@ -58,7 +68,10 @@ pub fn Session.new(seed: Int, window: Vec2) -> Session {
   Session { world, figures: crowd, camera: Camera.new(window) }
 }
 
-pub fn Session.resize(edit self, window: Vec2) { @camera.resize(window) }
+pub fn Session.resize(edit self, window: Vec2) {
+  @camera.resize(window)
+  if edit @cross is some(cross) { cross.keep_within(window) }
+}
 
 pub fn Session.set_turnover(edit self, share: Percent) { @world.turnover = share }
 
@@ -87,16 +100,22 @@ fn Session.haste(self) -> F32 {
   if is_daytime and @world.crowd.roll.walking == 0 { empty_streets_haste } else { 1 }
 }
 
-// ## The pointer
+// ## The pointer and the cross
 
 pub fn Session.receive(edit self, input: Input) {
   match input {
-    :point(at) => @pointer = at
+    :point(at) => (@pointer, @cross) = (at, none)
     :leave => (@pointer, @held, @is_carrying) = (none, none, false)
     :press => @held = @target()
     :drag(motion) => @drag(motion)
     :lift(is_click) => @lift(is_click)
     :look(motion) => @look(motion)
+    :steer(motion) => @steer(motion)
+    :toggle_cross => @toggle_cross()
+    :hide_cross => @cross = none
+    :click_at_cross => @click_at_cross()
+    :grab => @grab()
+    :put_back => if edit @cross is some(cross) { cross.carried = none }
     :take_up(tool) => @tool = tool
     :look_away => @watched = none
   }
@@ -119,20 +138,67 @@ fn Session.drag(edit self, motion: Motion) {
 fn Session.lift(edit self, is_click: Bool) {
   was_carrying = replace(edit @is_carrying, false)
   held = @held.take() else return
-  if is_click and held is :person(id) {
-    (@watched, @is_tracking) = (id, true)
-  } else if is_click {
-    held.click(edit @world.town)
+  if is_click {
+    @click(held)
   } else if was_carrying and @pointer is some(at) {
     held.drop_at(@camera.to_map(at), edit @world.town)
   }
 }
 
+fn Session.click(edit self, target: Target) {
+  if target is :person(id) {
+    (@watched, @is_tracking) = (id, true)
+  } else {
+    target.click(edit @world.town)
+  }
+}
+
+// The pointer lets go of whatever it held, since the cross takes its place.
+fn Session.toggle_cross(edit self) {
+  (@held, @is_carrying) = (none, false)
+  @cross = if @cross is none { Cross { at: @camera.window / 2 } } else { none }
+}
+
+// While the cross shows, the arrow keys move it, and a zoom keeps the same place under it.
+fn Session.steer(edit self, motion: Motion) {
+  edit cross = @cross else return @look(motion)
+
+  // An arrow key's motion is the map's, which goes against the arrow.
+  if vec2(F32(-motion.dx), F32(-motion.dy)).normalize() is some(direction) {
+    cross.step_toward(direction, edit @camera)
+    @is_tracking = false
+  } else {
+    @camera.follow(Motion { ..motion, x: F64(cross.at.x), y: F64(cross.at.y) })
+  }
+}
+
+// As with the pointer, there's no clicking in the middle of a drag.
+fn Session.click_at_cross(edit self) {
+  cross = @cross else return
+  if cross.carried is none and @target() is some(target) { @click(target) }
+}
+
+fn Session.grab(edit self) {
+  target = @target()
+  edit cross = @cross else return
+  if cross.carried.take() is some(carried) {
+    carried.drop_at(@camera.to_map(cross.at), edit @world.town)
+  } else if target?.can_be_carried() == true {
+    cross.carried = target
+  }
+}
+
+// The point of the window that the viewer is pointing at.
+fn Session.aim(self) -> Vec2? {
+  if @cross is some(cross) { cross.at } else { @pointer }
+}
+
 // What the viewer is holding, or else what they're pointing at.
 pub fn Session.target(self) -> Target? {
   if @held is some(held) { return held }
+  if @cross?.carried is some(carried) { return carried }
   slack = slack_pixels * @camera.units_per_pixel()
-  hand.target_at(@camera.to_map(try @pointer), slack, @tool, @world.town, @figures)
+  hand.target_at(@camera.to_map(try @aim()), slack, @tool, @world.town, @figures)
 }
 
 // ## Drawing
@@ -140,8 +206,8 @@ pub fn Session.target(self) -> Target? {
 fn Session.overlay(self) -> Overlay {
   var marks = Overlay {}
   if @watched is some(id) { acquaintance.show(id, @world, @figures, edit marks) }
-  if @target() is some(target) and @pointer is some(at) {
-    if @is_carrying {
+  if @target() is some(target) and @aim() is some(at) {
+    if @is_carrying or @cross?.carried is not none {
       target.show_carried(@camera.to_map(at), @world, edit marks)
     } else {
       target.show_pointed_at(@world.town, @figures, edit marks)

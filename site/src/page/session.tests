@@ -1,5 +1,6 @@
-import shading { vec2 }
+import random
 import ../scene/markers { Arrow }
+import ../town/town { Workplace }
 
 // In a window of this size, the window's pixels are the map's units.
 fn fresh() -> Session { Session.new(1, vec2(1700, 1060)) }
@@ -87,4 +88,192 @@ test "an arrow key moves the camera off a watched passenger, and it stays there"
   view = session.camera.view()
   for _ in 0..20 { session.advance(0.1, 0) }
   expect session.camera.view() == view and session.watched == 1500
+}
+
+// ## The cross
+
+fn arrow(edit session: Session, x: F64, y: F64) {
+  session.receive(:steer(Motion { x: 0.0, y: 0.0, dx: -x, dy: -y }))
+}
+
+fn zoom_by(edit session: Session, scale: F64) {
+  session.receive(:steer(Motion { x: 0.0, y: 0.0, scale }))
+}
+
+fn cross_of(session: Session) -> Vec2 { session.cross?.at else panic("no cross") }
+
+// Presses the arrow keys until the cross is within half a step of a point of the map.
+fn steer_to(edit session: Session, goal: Vec2) {
+  for _ in 0..5000 {
+    apart = session.camera.to_window(goal) - cross_of(session)
+    if apart.max_abs_component() <= 5.1 { return }
+    if apart.x.abs() > 5.1 {
+      arrow(edit session, F64(apart.x), 0.0)
+    } else {
+      arrow(edit session, 0.0, F64(apart.y))
+    }
+  }
+
+  panic("the cross can't get there")
+}
+
+fn with_cross_at(goal: Vec2) -> Session {
+  var session = fresh()
+  session.receive(:toggle_cross)
+  steer_to(edit session, goal)
+  session
+}
+
+test "the cross starts in the middle, and the map only follows it near an edge" {
+  var session = fresh()
+  session.receive(:toggle_cross)
+  expect session.cross?.at == vec2(850, 530)
+  zoom_by(edit session, 2.0)
+  view = session.camera.view()
+  for _ in 0..50 { arrow(edit session, 1.0, 0.0) }
+  expect (cross_of(session) - vec2(1350, 530)).length() < 0.1 and session.camera.view() == view
+
+  for _ in 0..40 { arrow(edit session, 1.0, 0.0) }
+  expect 1349 < cross_of(session).x < 1361
+  expect (session.camera.to_map(cross_of(session)) - vec2(1300, 530)).length() < 0.1
+
+  // Where the map ends, the cross goes on to the window's edge, and stays in a smaller window.
+  for _ in 0..200 { arrow(edit session, 1.0, 0.0) }
+  expect cross_of(session).x == 1700
+  session.resize(vec2(400, 300))
+  expect cross_of(session) == vec2(400, 300)
+}
+
+test "a zoom key keeps the same place under the cross" {
+  var session = with_cross_at(vec2(500, 200))
+  zoom_by(edit session, 4.0)
+  expect (session.camera.to_map(cross_of(session)) - vec2(500, 200)).length() < 0.1
+  expect session.camera.units_per_pixel() < 0.3
+}
+
+test "in any window, the cross can reach every lane, sign, workplace and plot" {
+  set_time_limit(120s)
+  window = each(vec2(1360, 848), vec2(390, 844), vec2(844, 390))
+  var session = Session.new(each(1, 2), window)
+  town = copy session.world.town
+  session.receive(:toggle_cross)
+  zoom_by(edit session, 4.0)
+  for id, lane in town.streets.lanes {
+    steer_to(edit session, lane.point_at(0.5))
+    expect session.target() == if lane.kind == :pier { none } else { some(Target.lane(id)) }
+  }
+
+  for index, sign in town.signs {
+    steer_to(edit session, Arrow.of(sign, town.streets).at)
+    expect session.target() == :sign(index)
+  }
+
+  for workplace in Workplace.all {
+    steer_to(edit session, town.plot_of(workplace))
+    expect session.target() == :workplace(workplace)
+  }
+
+  zoom_by(edit session, 12.0)
+  for id, junction in town.streets.junctions {
+    plot = junction.plot else continue
+    steer_to(edit session, plot)
+    is_free = town.free_plot_near(plot, :library) == id
+    expect (town.free_plot_near(session.camera.to_map(cross_of(session)), :library) == id)
+      == is_free
+  }
+}
+
+fn have_the_same_town(one: Session, other: Session) -> Bool {
+  (a, b) = (one.world.town, other.world.town)
+  a.closed == b.closed
+    and a.signs == b.signs
+    and Workplace.all.all(it => a.door_of(it) == b.door_of(it))
+}
+
+test "the keys do what the pointer does at the same place" {
+  set_time_limit(120s)
+  var by_keys = fresh(), by_pointer = fresh(), rng = random.new(each(1, 2, 3))
+  by_keys.receive(:toggle_cross)
+  for round in 0..60 {
+    town = copy by_keys.world.town
+    tool = Tool.all[rng.below(2)]
+    by_keys.receive(:take_up(tool))
+    by_pointer.receive(:take_up(tool))
+    steer_to(edit by_keys, match round % 4 {
+      0 => town.streets.lanes[rng.below(town.streets.lanes.size)].point_at(0.5)
+      1 => Arrow.of(town.signs[rng.below(10)], town.streets).at
+      2 => town.plot_of(Workplace.all[rng.below(5)])
+      else => by_keys.figures[rng.below(1500)].at
+    })
+
+    from = cross_of(by_keys)
+    by_pointer.receive(:point(from))
+    expect by_keys.target() == by_pointer.target() and by_keys.overlay() == by_pointer.overlay()
+    if rng.chance(0.5) {
+      by_keys.receive(:click_at_cross)
+      click(edit by_pointer, from)
+    } else {
+      by_keys.receive(:grab)
+      is_carrying = by_keys.cross?.carried is not none
+      expect is_carrying == (by_pointer.target()?.can_be_carried() == true)
+      if not is_carrying { continue }
+      steer_to(edit by_keys, vec2(F32(rng.below(1700)), F32(rng.below(1060))))
+      carry(edit by_pointer, from, cross_of(by_keys))
+      expect by_keys.overlay() == by_pointer.overlay()
+      by_keys.receive(:grab)
+      by_pointer.receive(:lift(false))
+    }
+
+    expect have_the_same_town(by_keys, by_pointer) and by_keys.watched == by_pointer.watched
+  }
+
+  expect by_keys.watched is not none and by_keys.world.town.closed.has(true)
+}
+
+test "what the cross carries is put back by Escape, and by hiding the cross in any way" {
+  interruption = each(Input.put_back, Input.toggle_cross, Input.hide_cross, Input.point(vec2(9, 9)))
+  var session = with_cross_at(fresh().world.town.plot_of(:bakery))
+  session.receive(:grab)
+  expect session.cross?.carried == :workplace(:bakery)
+  steer_to(edit session, vec2(100, 100))
+  session.receive(interruption)
+  expect (session.cross is not none) == (interruption == :put_back)
+
+  if session.cross is none { session.receive(:toggle_cross) }
+  steer_to(edit session, vec2(100, 100))
+  session.receive(:grab)
+  expect have_the_same_town(session, fresh()) and session.target() is none
+}
+
+test "with no cross, its keys do nothing to what the pointer is on" {
+  var session = fresh()
+  session.receive(:point(Arrow.of(session.world.town.signs[3], session.world.town.streets).at))
+  for input in [Input.click_at_cross, :grab, :point(vec2(800, 300)), :grab] {
+    session.receive(input)
+  }
+
+  expect have_the_same_town(session, fresh()) and session.cross is none
+}
+
+test "a sign that the cross is carrying can't be clicked, or dropped by the pointer" {
+  town = fresh().world.town
+  var session = fresh()
+  carry(edit session, town.plot_of(:library), vec2(800, 300))
+  session.receive(:toggle_cross)
+  steer_to(edit session, Arrow.of(town.signs[3], town.streets).at)
+  session.receive(:grab)
+  steer_to(edit session, town.streets.lanes[6].point_at(0.5))
+  for input in [Input.click_at_cross, :lift(false), :leave] { session.receive(input) }
+  expect have_the_same_town(session, fresh()) and session.cross?.carried == :sign(3)
+}
+
+test "moving the cross leaves a watched passenger" {
+  var session = with_cross_at(fresh().figures[1500].at)
+  session.receive(:take_up(:spyglass))
+  session.receive(:click_at_cross)
+  zoom_by(edit session, 6.0)
+  arrow(edit session, 1.0, 0.0)
+  view = session.camera.view()
+  for _ in 0..20 { session.advance(0.1, 1) }
+  expect session.camera.view() == view and session.watched is not none
 }
