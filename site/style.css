@@ -18,6 +18,15 @@ canvas.can-click { cursor: pointer; }
 canvas.can-carry { cursor: grab; }
 canvas.can-carry:active { cursor: grabbing; }
 
+.cross {
+  position: fixed;
+  translate: -50% -50%;
+  color: white;
+  filter: drop-shadow(0 0 1px black) drop-shadow(0 0 1px black) drop-shadow(0 0 2px black);
+  pointer-events: none;
+}
+.cross svg { display: block; width: 2.2rem; height: 2.2rem; }
+
 .panel {
   padding: 0.8rem 0.9rem;
   border: 1px solid rgb(255 255 255 / 0.1);

@@ -3,7 +3,7 @@ import widgets/shortcuts
 import widgets/tooltips
 import ./page/history { History }
 import ./page/ledger { Ledger, Nameplates }
-import ./page/map_view { MapView }
+import ./page/map_view { CrossView, MapView }
 import ./page/play
 import ./page/portrait_card { PortraitCard }
 import ./page/toolbar { Toolbar }
@@ -11,12 +11,16 @@ import ./page/toolbar { Toolbar }
 var listener = shortcuts.Listener()
 
 fn press_key(event: KeyEvent) {
-  if @listener.press(event, toolbar.commands) is some(action) { toolbar.run(action) }
+  if @listener.press(event, toolbar.commands) is some(action) {
+    // A key that's held down is still one click, and not a lane that flickers open and shut.
+    if not (event.repeat and action is :cross(_)) { toolbar.run(action) }
+  }
+
   map_view.press_key(event)
 }
 
 view Page() {
-  <main class="dark" on.keydown={press_key(event)}>
+  <main class="dark" on.keydown={press_key(event)} on.pointermove={play.send(:hide_cross)}>
     <MapView/>
     if play.has_gpu == false {
       <p class="panel no-gpu" role="alert">"This page needs WebGPU."</p>
@@ -34,6 +38,7 @@ view Page() {
         <p class="hint">{now.hint}</p>
         <Toolbar tool={now.tool}/>
       </footer>
+      if now.cross is some(at) { <CrossView at={at}/> }
     }
     <tooltips.Tooltips/>
   </main>

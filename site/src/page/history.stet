@@ -41,9 +41,9 @@ pub view History(mornings: List<Morning>) {
   </section>
 }
 
-// On the slider they move its knob, and not the camera.
+// On the slider they move its knob, and not the camera. But a cross that's showing has them first.
 fn keep_arrow_keys(event: KeyEvent) {
-  if event.key.starts_with("Arrow") { event.stop_propagation() }
+  if event.key.starts_with("Arrow") and not play.has_cross { event.stop_propagation() }
 }
 
 // Each morning is a column. Regulars rise from the bottom, those who went home hang from the top,

@@ -1,7 +1,8 @@
 // The canvas that shows the town. It turns the pointer, the wheel and the arrow keys into inputs
 // for the session.
 import browser
-import shading { vec2 }
+import icons { Icon }
+import shading { Vec2, vec2 }
 import extra/gestures { Pointers }
 import ./play
 
@@ -9,7 +10,11 @@ import ./play
 pub fn press_key(event: KeyEvent) {
   (width, height) = Window.size()
   on_map = KeyEvent { ..event, target_is_self: true }
-  if gestures.key(on_map, F64(width), F64(height)) is some(motion) { play.send(:look(motion)) }
+  motion = gestures.key(on_map, F64(width), F64(height)) else return
+  play.send(:steer(motion))
+
+  // A key that moves the cross mustn't also move a slider that has the focus.
+  if play.has_cross { event.prevent_default() }
 }
 
 pub view MapView() {
@@ -50,4 +55,11 @@ pub view MapView() {
     on.pointerleave={play.send(:leave)}
     on.wheel.prevent={play.send(:look(gestures.wheel(event, always_zooms: true)))}
   ></canvas>
+}
+
+// It's drawn over the panels, so that it's never lost behind one.
+pub view CrossView(at: Vec2) {
+  <div class="cross" style.left="{F64(at.x)}px" style.top="{F64(at.y)}px">
+    <Icon name={icons.plus}/>
+  </div>
 }

@@ -25,6 +25,7 @@ pub var is_paused = false
 pub var lens = Lens.workplace
 pub var turnover: Percent = world.usual_turnover
 pub var readout: Readout? = none
+pub live has_cross = @readout?.cross is not none
 
 // Everyone lands in the same town first.
 var seed = 1

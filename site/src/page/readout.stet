@@ -27,6 +27,7 @@ pub data Readout {
   nameplates: List<Nameplate>,
   history: List<Morning>,
   target: Target?,
+  cross: Vec2?,
   tool: Tool,
   hint: Text,
   portrait: Portrait?,
@@ -54,6 +55,7 @@ pub fn Readout.of(session: Session) -> Readout {
     steering: count_steering(world),
     nameplates: Workplace.all.map(workplace => nameplate_of(workplace, session)),
     history: world.history[max(world.history.size - mornings_charted, 0)..],
+    cross: session.cross?.at,
     tool: session.tool,
     hint: target.map(it => it.hint(world.town)) else session.tool.hint,
     portrait: session.watched.map(id => Portrait.of(id, world)),

@@ -4,8 +4,9 @@ import widgets/dialog
 import widgets/shortcuts { Command }
 import ./hand { Tool }
 import ./play { Speed }
+import ./session { Input }
 
-pub type Action = take_up(Tool) | pause | speed(Speed) | switch_lens | new_town | help
+pub type Action = take_up(Tool) | pause | speed(Speed) | switch_lens | cross(Input) | new_town | help
 
 pub const commands: List<Command<Action>> = [
   Command { id: :take_up(:barrier), label: "Close lanes", keys: "l" },
@@ -15,6 +16,10 @@ pub const commands: List<Command<Action>> = [
   Command { id: :speed(:hurry), label: "Watch in a hurry", keys: "2" },
   Command { id: :speed(:rush), label: "Let the mornings rush by", keys: "3" },
   Command { id: :switch_lens, label: "Change what colors show", keys: "c" },
+  Command { id: :cross(:toggle_cross), label: "Show or hide the cross", keys: "k" },
+  Command { id: :cross(:click_at_cross), label: "Click at the cross", keys: "x" },
+  Command { id: :cross(:grab), label: "Pick up or put down at the cross", keys: "g" },
+  Command { id: :cross(:put_back), label: "Put it back unmoved", keys: "escape" },
   Command { id: :help, label: "Help", keys: "?" },
 ]
 
@@ -26,6 +31,7 @@ pub fn run(action: Action) {
     :pause => play.toggle_pause()
     :speed(speed) => play.set_speed(speed)
     :switch_lens => play.look_through(if play.lens == :workplace { :steering } else { :workplace })
+    :cross(input) => play.send(input)
     :new_town => offer_new_town()
     :help => @shows_help = true
   }
@@ -104,6 +110,11 @@ view Help(on.close) {
       "Click a lane to close or open it. Drag a sign or a workplace to move it, and click a sign to "
       "turn it. Scroll or pinch to zoom, and drag or use the arrow keys to look around."
     </p>
+    <p>
+      "To play without a pointer, press K for a cross that stands for it. The arrow keys then move "
+      "the cross, and + and - zoom."
+    </p>
+    <p>"A town isn't saved, so a reload starts again."</p>
     <shortcuts.Sheet commands={commands}/>
     <button class="primary" on.click={on.close()}>"Back to the town"</button>
   </dialog.Dialog>
