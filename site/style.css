@@ -47,12 +47,12 @@ aside {
   width: 16rem;
   pointer-events: none;
 }
-aside .panel { display: grid; gap: 0.6rem; font-size: 0.88rem; }
+aside .panel, .more section { display: grid; gap: 0.6rem; font-size: 0.88rem; }
 aside .panel:last-child { overflow-y: auto; }
-aside h1, aside h2 { margin: 0; font-family: var(--font-heading); font-weight: 500; line-height: 1.2; }
+aside h1, aside h2, .more h2 { margin: 0; font-family: var(--font-heading); font-weight: 500; line-height: 1.2; }
 aside h1 { font-size: 1.3rem; }
-aside h2 { font-size: 1.1rem; }
-aside p, aside dl, aside dd { margin: 0; }
+aside h2, .more h2 { font-size: 1.1rem; }
+aside p, aside dl, aside dd, .more :is(section, p, dl, dd) { margin: 0; }
 aside hgroup p { margin-top: 0.2rem; font-size: 0.82rem; }
 aside strong { color: var(--foreground); }
 
@@ -78,6 +78,26 @@ aside strong { color: var(--foreground); }
 .detours { color: #f07ccb; }
 .key { display: flex; gap: 1rem; }
 .history label { font-size: 0.8rem; font-weight: 400; color: var(--muted-foreground); }
+
+/* The button shows only while the panels leave something out, as they do for a passenger's card. */
+.ledger { position: relative; }
+.open-more { display: none; position: absolute; top: 0.45rem; right: 0.3rem; }
+.open-more span { display: none; }
+aside:has(.portrait) .open-more { display: inline-flex; }
+
+/* The town isn't dimmed behind the sheet, so that a change of colors can be seen. */
+.more {
+  display: grid;
+  grid-template-columns: repeat(auto-fit, minmax(15rem, 1fr));
+  align-items: start;
+  gap: 0.6rem 2rem;
+  padding: 0.5rem max(1rem, 50vw - 20rem) 1rem;
+  border-radius: 0.8rem 0.8rem 0 0;
+  background: rgb(10 22 34);
+}
+.more::backdrop { background: none; }
+.more header { display: flex; grid-column: 1 / -1; align-items: center; justify-content: space-between; margin: 0; }
+.more .steering, .more .history { padding: 0; border: 0; background: none; }
 
 .portrait { position: relative; }
 .portrait button { position: absolute; top: 0.4rem; right: 0.4rem; }
@@ -116,6 +136,7 @@ dialog { pointer-events: auto; }
   main > footer { inset: auto 0.5rem 0.5rem; flex-direction: column; text-align: center; }
   .hint { margin: 0; }
   aside .history, aside .steering, aside .lens { display: none; }
+  .open-more, .open-more span { display: inline-flex; }
   .toolbar { flex-wrap: wrap; justify-content: center; gap: 0.1rem; padding: 0.2rem; }
   .toolbar button.small { padding-inline: 0.35rem; font-size: 0.8rem; }
 }
@@ -123,6 +144,7 @@ dialog { pointer-events: auto; }
 /* In a low window, the panels would otherwise cover the ferry. */
 @media (max-height: 46rem) {
   aside .steering { display: none; }
+  .open-more { display: inline-flex; }
 }
 @media (max-height: 36rem) {
   aside .history svg { display: none; }

@@ -4,6 +4,7 @@ import widgets/tooltips
 import ./page/history { History }
 import ./page/ledger { Ledger, Nameplates }
 import ./page/map_view { CrossView, MapView }
+import ./page/more { MoreSheet }
 import ./page/play
 import ./page/portrait_card { PortraitCard }
 import ./page/toolbar { Toolbar }
@@ -20,6 +21,8 @@ fn press_key(event: KeyEvent) {
 }
 
 view Page() {
+  var shows_more = false
+
   <main class="dark" on.keydown={press_key(event)} on.pointermove={play.send(:hide_cross)}>
     <MapView/>
     if play.has_gpu == false {
@@ -27,7 +30,7 @@ view Page() {
     } else if play.readout is some(now) {
       <Nameplates nameplates={now.nameplates}/>
       <aside>
-        <Ledger now={now}/>
+        <Ledger now={now} on.more={@shows_more = true}/>
         if now.portrait is some(person) {
           <PortraitCard person={person}/>
         } else {
@@ -38,6 +41,7 @@ view Page() {
         <p class="hint">{now.hint}</p>
         <Toolbar tool={now.tool}/>
       </footer>
+      if @shows_more { <MoreSheet now={now} on.close={@shows_more = false}/> }
       if now.cross is some(at) { <CrossView at={at}/> }
     }
     <tooltips.Tooltips/>

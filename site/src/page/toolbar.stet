@@ -6,7 +6,14 @@ import ./hand { Tool }
 import ./play { Speed }
 import ./session { Input }
 
-pub type Action = take_up(Tool) | pause | speed(Speed) | switch_lens | cross(Input) | new_town | help
+pub type Action =
+  | take_up(Tool)
+  | pause
+  | speed(Speed)
+  | switch_lens
+  | cross(Input)
+  | new_town
+  | help
 
 pub const commands: List<Command<Action>> = [
   Command { id: :take_up(:barrier), label: "Close lanes", keys: "l" },
