@@ -103,7 +103,7 @@ aside:has(.portrait) .open-more { display: inline-flex; }
 .portrait button { position: absolute; top: 0.4rem; right: 0.4rem; }
 .doing { min-height: 2.8em; font-style: italic; }
 
-.nameplates { margin: 0; padding: 0; list-style: none; pointer-events: none; }
+.nameplates { position: fixed; margin: 0; padding: 0; list-style: none; pointer-events: none; }
 .nameplates li {
   position: fixed;
   margin: 0;
@@ -129,16 +129,30 @@ main > footer {
 .toolbar { display: flex; flex: none; align-items: center; gap: 0.4rem; padding: 0.3rem 0.4rem; }
 dialog { pointer-events: auto; }
 .help { width: 42rem; max-width: calc(100vw - 2rem); }
+.help .shortcuts { display: grid; grid-template-columns: repeat(auto-fit, minmax(min(16rem, 100%), 1fr)); column-gap: 2rem; }
 .help h2 { font-family: var(--font-heading); outline: none; }
 
 @media (max-width: 48rem) {
-  aside { inset: 0.5rem 0.5rem 8rem; width: auto; }
-  main > footer { inset: auto 0.5rem 0.5rem; flex-direction: column; text-align: center; }
+  main { position: fixed; inset: 0.5rem; display: flex; flex-direction: column; gap: 0.5rem; }
+  aside { position: relative; inset: auto; flex: 1; width: auto; min-height: 0; }
+  main > footer { position: relative; inset: auto; flex-direction: column; text-align: center; }
   .hint { margin: 0; }
   aside .history, aside .steering, aside .lens { display: none; }
   .open-more, .open-more span { display: inline-flex; }
-  .toolbar { flex-wrap: wrap; justify-content: center; gap: 0.1rem; padding: 0.2rem; }
+}
+
+/* A finger's larger buttons need this, beside the panels as well as on a narrow screen. */
+@media (max-width: 52rem) {
+  .toolbar { gap: 0.1rem; padding: 0.2rem; }
   .toolbar button.small { padding-inline: 0.35rem; font-size: 0.8rem; }
+}
+
+/* On a phone the tools have one full row, and the clock and the rest have another. */
+@media (max-width: 30rem) {
+  .toolbar { display: grid; grid-template-columns: auto 1fr auto auto; align-self: stretch; gap: 0.25rem; }
+  .toolbar > :first-child { grid-column: 1 / -1; }
+  .toolbar .segmented { width: 100%; }
+  .toolbar .segmented button { flex: 1; }
 }
 
 /* In a low window, the panels would otherwise cover the ferry. */
