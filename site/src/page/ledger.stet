@@ -10,7 +10,12 @@ pub view Ledger(now: Readout, on.more) {
       <h1>"Off the Morning Ferry"</h1>
       <p><strong>"Morning {now.morning}"</strong>" · {now.phase}"</p>
     </hgroup>
-    <button class="ghost small open-more" aria-label="More" aria-haspopup="dialog" on.click={on.more()}>
+    <button
+      class="ghost small open-more"
+      aria-label="More"
+      aria-haspopup="dialog"
+      on.click={on.more()}
+    >
       <Icon name={icons.sliders_horizontal}/><span>"More"</span>
     </button>
     <div class="share-bar" aria-hidden="true">

@@ -103,6 +103,14 @@ fn Session.haste(self) -> F32 {
 // ## The pointer and the cross
 
 pub fn Session.receive(edit self, input: Input) {
+  // With no cross, X and G do nothing.
+  claim if old @cross is none and input is :click_at_cross | :grab { identical(self, old self) }
+
+  // Only a click or a drop changes the town, so whatever is let go of in any other way is unmoved.
+  claim input is :lift(_) | :click_at_cross | :grab or identical(@world, old @world)
+  claim if input == :grab and old @cross?.carried is none { identical(@world, old @world) }
+  claim if input is :put_back | :toggle_cross | :hide_cross | :point(_) { @cross?.carried is none }
+
   match input {
     :point(at) => (@pointer, @cross) = (at, none)
     :leave => (@pointer, @held, @is_carrying) = (none, none, false)
