@@ -123,7 +123,7 @@ pub spec fn counts_lanes_since_a_barrier(
 pub spec fn makes_for_the_ferry(before: Walker, after: Walker, now: Status, town: Town) -> Bool {
   here = junction_met(before, town) else return true
   if now != :walking or not after.has_given_up() or after.is_at_junction() { return true }
-  if after.reason != :homeward { return false }
+  if after.reason != :homeward or after.pause > 0 { return false }
   used = after.since_barrier else return after.memory.way_back() == after.way
   junction = town.streets.junctions.get(here) else return true
   every exit in junction.exits {

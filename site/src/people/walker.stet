@@ -157,7 +157,7 @@ pub fn Walker.turn(edit self, corner: Corner, edit rng: Rng) {
 
   (@way, @along, @reason) = (choice.way, 0, choice.reason)
   if choice.reason == :experiment { @has_experimented = true }
-  @pause += @hesitation(edit rng)
+  @pause = if choice.reason == :homeward { 0 } else { @pause + @hesitation(edit rng) }
 }
 
 // Everyone takes an exit if there is one. Someone who has given up goes back the way that they came

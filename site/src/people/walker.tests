@@ -68,6 +68,21 @@ fn turned_away() -> Walker {
   walker
 }
 
+test "someone who was fenced in while dithering, and has given up since, runs off at once" {
+  var walker = ashore(patience: 20), rng = random.new(1)
+  _ = walk_to_junction(edit walker)
+  walker.turn(quay, edit rng)
+  expect walker.pause > 0
+  walker.step_back()
+  while not walker.has_given_up() {
+    _ = walker.stride()
+    walker.turn(Corner { ..quay, exits: [] }, edit rng)
+  }
+
+  walker.turn(Corner { ..quay, exits: [lane] }, edit rng)
+  expect walker.way == lane and walker.pace() == 255
+}
+
 const onward = Way { lane: 2, from: 2, to: 3, length: 1000, heading: 90 }
 const fork = Corner { junction: 2, exits: [lane.reversed(), onward], bearing: 0, ferry: 180 }
 
