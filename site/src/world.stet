@@ -2,18 +2,20 @@
 import ./pavement { Pavement }
 import ./people/crowd { Crowd, Percent }
 import ./timetable
+import ./town/changes { Change }
 import ./town/town { Town }
 
 pub const ferry_capacity = 3000
 pub const usual_turnover: Percent = 15
 
-// How one morning ended.
+// How one morning ended. `changes_so_far` counts all that the viewer had made by its last bell.
 pub data Morning {
   number: Int,
   arrived: Size,
   gone_home: Size,
   regulars: Size,
   detour_percent: Int,
+  changes_so_far: Size,
 }
 
 // `turnover` is the share of seats that go to newcomers each morning.
@@ -63,7 +65,7 @@ pub fn World.step(edit self) {
   @crowd.land(@town, timetable.due_ashore(@tick, @crowd.walkers.size))
   @crowd.step(@town, edit @pavement)
   if @tick == timetable.last_bell {
-    @history.push(end_morning(@morning, edit @crowd, edit @pavement))
+    @history.push(end_morning(@morning, @town, edit @crowd, edit @pavement))
   }
 
   if @tick > timetable.last_bell { @pavement.weather() }
@@ -73,7 +75,7 @@ pub fn World.step(edit self) {
   }
 }
 
-fn end_morning(number: Int, edit people: Crowd, edit paving: Pavement) -> Morning {
+fn end_morning(number: Int, town: Town, edit people: Crowd, edit paving: Pavement) -> Morning {
   people.ring_last_bell()
   Morning {
     number,
@@ -81,5 +83,18 @@ fn end_morning(number: Int, edit people: Crowd, edit paving: Pavement) -> Mornin
     gone_home: people.roll.gone_home,
     regulars: people.walkers.count(walker => walker.memory.knows_the_way),
     detour_percent: paving.close_morning(),
+    changes_so_far: town.changes.count,
   }
+}
+
+// A change that's made after the last bell belongs to the next morning, which is the first that it
+// can affect.
+pub fn World.morning_of(self, change: Change) -> Int {
+  @history.partition_point(past => past.changes_so_far < change.number) + 1
+}
+
+// Whether the viewer changed anything on a morning that has ended.
+pub fn World.had_change(self, morning: Int) -> Bool {
+  before = if morning == 1 { 0 } else { @history[morning - 2].changes_so_far }
+  @history[morning - 1].changes_so_far > before
 }

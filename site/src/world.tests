@@ -264,3 +264,16 @@ test "the first town, left alone, has the mornings that it has always had" {
   expect (first.arrived, first.gone_home) == (2561, 439)
   expect (tenth.arrived, tenth.gone_home, tenth.regulars) == (2900, 100, 1921)
 }
+
+test "a change belongs to the morning that it's made on, or after the last bell to the next" {
+  var world = World.new(1, passengers: 5)
+  for tick in [timetable.last_bell - 1, timetable.last_bell, 0] {
+    run_to(edit world, tick)
+    world.town.toggle_lane(6)
+  }
+
+  run_mornings(edit world, 3)
+  world.town.toggle_lane(6)
+  expect world.town.changes.latest.map(change => world.morning_of(change)) == [1, 2, 2, 5]
+  expect [1, 2, 3, 4].filter(morning => world.had_change(morning)) == [1, 2]
+}

@@ -1,5 +1,6 @@
 // The town as it stands today: its streets, and everything in them that the viewer can change.
 import shading { Vec2, vec2 }
+import ./changes { ChangeLog }
 import ./layout
 import ./routes
 import ./streets { JunctionId, LaneId, Streets, Way }
@@ -22,6 +23,7 @@ pub type Town {
   pub readonly streets: Streets,
   pub readonly closed: List<Bool>,
   pub readonly signs: List<Sign> = [],
+  pub readonly changes: ChangeLog = ChangeLog.new(),
   doors: List<JunctionId> = [],
   from_doors: List<List<Int>> = [],
   berth_approaches: List<Int> = [],
@@ -76,6 +78,7 @@ pub fn Town.toggle_lane(edit self, lane: LaneId) {
 
   if @streets.lanes[lane].kind == :pier { return }
   @closed[lane] = not @closed[lane]
+  @changes.record(if @closed[lane] { :closed(lane) } else { :opened(lane) })
   @survey()
 }
 
@@ -123,7 +126,10 @@ fn Town.is_built_on(self, plot: Vec2, mover: Workplace) -> Bool {
 
 // Moves a workplace to the free plot that's nearest to a point. Its signs aren't corrected.
 pub fn Town.relocate(edit self, workplace: Workplace, near: Vec2) {
-  @doors[Int(workplace)] = @free_plot_near(near, workplace) else return
+  door = @free_plot_near(near, workplace) else return
+  if door == @door_of(workplace) { return }
+  @doors[Int(workplace)] = door
+  @changes.record(:moved(workplace))
   @survey()
 }
 
@@ -160,7 +166,10 @@ pub fn Town.sign_near(self, at: Vec2, workplace: Workplace, moved: Size?) -> Sig
 }
 
 pub fn Town.move_sign(edit self, index: Size, near: Vec2) {
-  @signs[index] = @sign_near(near, @signs[index].workplace, index) else return
+  sign = @sign_near(near, @signs[index].workplace, index) else return
+  if sign == @signs[index] { return }
+  @signs[index] = sign
+  @changes.record(:placed_sign(index, sign.way.from))
 }
 
 // Turns a sign to point down the next lane of its junction.
@@ -168,7 +177,9 @@ pub fn Town.turn_sign(edit self, index: Size) {
   way = @signs[index].way
   exits = @streets.junctions[way.from].exits
   current = exits.find(way) else panic("a sign points down one of its junction's lanes")
+  if exits.size == 1 { return }
   @signs[index].way = exits[(current + 1) % exits.size]
+  @changes.record(:turned_sign(index, way.from))
 }
 
 // The way that a sign at this junction gives for the workplace.
