@@ -6,12 +6,14 @@ import shading { vec2 }
 import ./pavement { Wear }
 import ./people/crowd { bearing_of }
 import ./people/roll { Status }
+import ./people/sources { Passenger, Source }
 import ./people/walker { Walker }
 import ./people/wayfinding { Reason }
 import ./timetable
+import ./town/changes { Change }
 import ./town/compass { angle_between }
 import ./town/streets { JunctionId, Way }
-import ./town/town { Town, Workplace }
+import ./town/town { Sign, Town, Workplace }
 import ./world { World }
 
 // The things that an onlooker may see happen.
@@ -32,10 +34,18 @@ type Event =
   | home_by_ferry
   | home_at_bell
   | new_face
+  | closing_recalled
+  | move_recalled
+  | sign_recalled
+  | passenger_recalled
+  | turned_aside_at_sign
+  | turned_aside_behind_guide
+  | change_handed_on
 
 // `next_along` is how far down `way` the next tick should take them. `stood_at` and `turns` go back
 // to their first morning, and `walk` is the ways that they've finished on this one. `barred_after`
-// is how many of those they had finished when a barrier blocked their way home.
+// is how many of those they had finished when a barrier blocked their way home. `source`,
+// `walk_sources` and `turn_sources` have the sources of `way`, `walk` and `turns`.
 data Notes {
   status: Status = :aboard,
   way: Way,
@@ -50,10 +60,21 @@ data Notes {
   is_regular: Bool = false,
   has_experimented: Bool = false,
   barred_after: Size? = none,
+  themself: Source? = none,
+  turned_aside_by: Source? = none,
+  source: Source? = none,
+  walk_sources: List<Source> = [],
+  turn_sources: Map<JunctionId, Source> = Map(),
 }
 
-// `wear` is this morning's, without the earlier mornings' underneath.
-type Onlooker { notes: List<Notes>, wear: List<Wear>, seen: Set<Event> = Set() }
+// `wear` is this morning's, without the earlier mornings' underneath. `changes` has every one that
+// the viewer has made.
+type Onlooker {
+  notes: List<Notes>,
+  wear: List<Wear>,
+  changes: List<Change> = [],
+  seen: Set<Event> = Set(),
+}
 
 fn notes_on(walker: Walker) -> Notes {
   Notes { way: walker.way, expected_door: walker.expected_door }
@@ -63,9 +84,23 @@ fn Onlooker.new(world: World) -> Onlooker {
   Onlooker { notes: world.crowd.walkers.map(notes_on), wear: world.pavement.lanes }
 }
 
+fn Onlooker.see_changes(edit self, world: World) {
+  for change in world.town.changes.latest {
+    if change.number <= @changes.size { continue }
+    @changes.push(change)
+    for id, walker in world.crowd.walkers {
+      if change.deed != :moved(walker.nature.workplace) { continue }
+      for junction in @notes[id].turns.keys() {
+        @notes[id].turn_sources[junction] = :change(change)
+      }
+    }
+  }
+}
+
 fn Onlooker.watch(edit self, world: World) {
   roll = world.crowd.roll
   for id, walker in world.crowd.walkers {
+    guides_source = if walker.guide() is some(guide) { copy @notes[guide].source } else { none }
     edit notes = @notes[id]
     status = roll.statuses[id]
     if world.tick == 0 {
@@ -76,14 +111,19 @@ fn Onlooker.watch(edit self, world: World) {
       }
     } else if notes.status == :aboard and status != :aboard {
       notes.see_landing(walker, world.town)
+      notes.see_first_source(id, walker, world.morning, @changes.size)
     } else if notes.status == :walking {
-      notes.see_tick(walker, status, world, edit @wear, edit @seen)
+      notes.see_tick(walker, status, world, @changes, edit @wear, edit @seen)
+      if walker.way != notes.way {
+        notes.source = notes.source_for(walker, guides_source, world.town, @changes, edit @seen)
+      }
     } else {
       expect status == notes.status
     }
 
     expect walker.memory.reached == notes.stood_at and walker.memory.turns == notes.turns
     expect walker.memory.knows_the_way == notes.is_regular
+    expect status != :walking or notes.source == world.crowd.lineages[id].current
     (notes.status, notes.way, notes.reason) = (status, walker.way, walker.reason)
     (notes.along, notes.next_along) = (walker.along, walker.along + walker.pace())
   }
@@ -113,6 +153,7 @@ fn Notes.see_tick(
   walker: Walker,
   status: Status,
   world: World,
+  made: [Change],
   edit wear: List<Wear>,
   edit seen: Set<Event>,
 ) {
@@ -126,6 +167,7 @@ fn Notes.see_tick(
   is_at_junction = @next_along >= @way.length
   if is_at_junction and @along < @way.length {
     @walk.push(@way)
+    @walk_sources.push(@source else panic("they set off"))
     @stood_at.add(@way.from)
     @stood_at.add(here)
     wear[@way.lane] += wear_of(@reason, world.town.is_useful(@way, workplace))
@@ -136,6 +178,7 @@ fn Notes.see_tick(
     expect walker.expected_door == world.town.door_of(workplace)
     (@expected_door, @usual_route, @is_regular) = (walker.expected_door, none, false)
     @barred_after = none
+    @turned_aside_by = last_of(made, deed => deed == :moved(workplace))
     seen.add(:notice)
   }
 
@@ -149,6 +192,9 @@ fn Notes.see_tick(
     expect (status == :gone_home) == (world.tick == timetable.last_bell)
     if status == :gone_home { seen.add(:home_at_bell) }
     if is_at_junction { @see_junction(walker, world, edit seen) }
+    if is_at_junction and @turns.get(here) is some(turning) and world.town.closed[turning.lane] {
+      @turned_aside_by = last_of(made, deed => deed == :closed(turning.lane))
+    }
   }
 
   if walker.way == @way {
@@ -261,7 +307,12 @@ fn Notes.see_arrival(edit self, edit seen: Set<Event>) {
 
   (known, unknown) =
     (route.filter(way => @turns.has(way.from)), route.filter(way => not @turns.has(way.from)))
-  for way in known + unknown[..min(unknown.size, 4)] { @turns[way.from] = way }
+  for way in known + unknown[..min(unknown.size, 4)] {
+    @turns[way.from] = way
+    crossing = @walk.find_last_where(walked => walked == way) else panic("they walked it")
+    @turn_sources[way.from] = @walk_sources[crossing]
+  }
+
   (@usual_route, @is_regular) = (route, unknown.size <= 4)
 }
 
@@ -276,6 +327,58 @@ fn straightened(walk: [Way]) -> List<Way> {
   }
 
   route
+}
+
+// ## Sources
+
+fn last_of(made: [Change], is_meant: fn(changes.Deed) -> Bool) -> Source? {
+  :change(try made.last_where(change => is_meant(change.deed)))
+}
+
+fn Notes.see_first_source(edit self, seat: Size, walker: Walker, morning: Int, made: Size) {
+  @themself = :passenger(Passenger { seat, nature: walker.nature, morning, changes_before: made })
+  (@walk_sources, @turned_aside_by) = ([], none)
+  @source = if @turn_sources.has(0) { @turn_sources[0] } else { @themself }
+}
+
+// The source of the lane that they've just set off down.
+fn Notes.source_for(
+  self,
+  walker: Walker,
+  guides_source: Source?,
+  town: Town,
+  made: [Change],
+  edit seen: Set<Event>,
+) -> Source? {
+  here = walker.way.from
+  if walker.reason == :habit {
+    seen.add(match @turn_sources[here] {
+      :passenger(_) => :passenger_recalled
+      :change(change) if change.deed is :closed(_) => :closing_recalled
+      :change(change) if change.deed is :moved(_) => :move_recalled
+      else => :sign_recalled
+    })
+
+    return @turn_sources[here]
+  }
+
+  if @turned_aside_by is not none {
+    if walker.reason == :sign { seen.add(:turned_aside_at_sign) }
+    if walker.reason is :guide(_) { seen.add(:turned_aside_behind_guide) }
+    return @turned_aside_by
+  }
+
+  if walker.reason == :sign {
+    sign = Sign { workplace: walker.nature.workplace, way: walker.way }
+    index = town.signs.find(sign) else panic("a sign points that way")
+    touched =
+      last_of(made, deed => deed == :placed_sign(index, here) or deed == :turned_sign(index, here))
+    return touched else :first_sign(index, here)
+  }
+
+  if walker.reason is not :guide(_) { return @themself }
+  if guides_source is some(:change(_)) { seen.add(:change_handed_on) }
+  guides_source
 }
 
 // ## What's watched
@@ -314,6 +417,7 @@ fn watch(take world: World, mornings: Int, meddlings: [Meddling], interval: Int)
   for tick in 0..mornings * timetable.day_length {
     if tick % interval == 0 and meddlings.get(tick / interval) is some(next) {
       meddle(edit world, next)
+      onlooker.see_changes(world)
     }
 
     world.step()

@@ -62,7 +62,7 @@ pub fn World.step(edit self) {
   }
 
   @tick += 1
-  @crowd.land(@town, timetable.due_ashore(@tick, @crowd.walkers.size))
+  @crowd.land(@town, timetable.due_ashore(@tick, @crowd.walkers.size), @morning)
   @crowd.step(@town, edit @pavement)
   if @tick == timetable.last_bell {
     @history.push(end_morning(@morning, @town, edit @crowd, edit @pavement))

@@ -6,6 +6,7 @@ import ../town/streets { JunctionId, Way }
 import ../town/town { Town, Workplace }
 import ./conduct
 import ./roll { Roll }
+import ./sources { Lineage }
 import ./walker { Nature, Walker }
 import ./wayfinding { Corner, Passer }
 
@@ -20,10 +21,11 @@ const landmark_range: F32 = 170
 
 pub type Percent = Int where 0 <= it <= 100
 
-// A passenger's id is their place in both `walkers` and the roll. `departures` has the last few
-// people to have set off down each way.
+// A passenger's id is their place in `walkers`, `lineages` and the roll. `departures` has the last
+// few people to have set off down each way.
 pub type Crowd {
   pub readonly walkers: List<Walker>,
+  pub readonly lineages: List<Lineage>,
   pub readonly roll: Roll,
   departures: List<List<Size>>,
   rng: Rng,
@@ -37,7 +39,8 @@ pub fn Crowd.new(town: Town, passengers: Size, seed: Int) -> Crowd {
   var rng = random.new(seed)
   walkers = List.filled_by(passengers, _ => newcomer(town, edit rng))
   departures = List.filled(town.streets.lanes.size * 2, List<Size>())
-  Crowd { walkers, roll: Roll.new(passengers), departures, rng }
+  lineages = List.filled_by(passengers, id => Lineage.new(id, walkers[id].nature))
+  Crowd { walkers, lineages, roll: Roll.new(passengers), departures, rng }
 }
 
 fn newcomer(town: Town, edit rng: Rng) -> Walker {
@@ -62,14 +65,17 @@ pub fn Crowd.board(edit self, town: Town, turnover: Percent) {
 
   for id in 0..@walkers.size {
     is_discouraged = @roll.statuses[id] == :gone_home and @rng.chance(0.5)
-    if is_discouraged or @rng.below(100) < turnover { @walkers[id] = newcomer(town, edit @rng) }
+    if is_discouraged or @rng.below(100) < turnover {
+      @walkers[id] = newcomer(town, edit @rng)
+      @lineages[id] = Lineage.new(id, @walkers[id].nature)
+    }
   }
 
   @roll = Roll.new(@walkers.size)
 }
 
 // Lets people off the ferry until this many are ashore.
-pub fn Crowd.land(edit self, town: Town, due: Int) {
+pub fn Crowd.land(edit self, town: Town, due: Int, morning: Int) {
   claim @walkers.size == old @walkers.size
   claim @roll.ashore == max(old @roll.ashore, min(due, @walkers.size))
   claim every id in 0..@walkers.size {
@@ -83,6 +89,7 @@ pub fn Crowd.land(edit self, town: Town, due: Int) {
   for _ in @roll.ashore..due {
     id = @roll.land_next() else return
     @walkers[id].step_ashore(town.streets.gangway())
+    @lineages[id].step_ashore(morning, @walkers[id].reason, town)
   }
 }
 
@@ -195,6 +202,7 @@ fn Crowd.advance(edit self, id: Size, town: Town, edit paving: Pavement) {
   if walker.stride() {
     is_useful = town.is_useful(walker.way, walker.nature.workplace)
     paving.tread(walker.way, mark_of(is_useful, walker.reason))
+    @lineages[id].cross(walker.way)
   }
 
   if walker.is_at_junction() { @meet_junction(id, town) }
@@ -204,13 +212,18 @@ fn Crowd.meet_junction(edit self, id: Size, town: Town) {
   edit walker = @walkers[id]
   (here, door) = (walker.way.to, town.door_of(walker.nature.workplace))
   if here == door {
-    walker.arrive()
+    @lineages[id].learn(walker.arrive(), town)
     @roll.arrive(id)
   } else if here == streets.berth and walker.has_given_up() {
     @roll.send_home(id)
   } else {
-    if here == walker.expected_door { walker.read_notice(door) }
+    if here == walker.expected_door {
+      walker.read_notice(door)
+      @lineages[id].read_notice(town)
+    }
+
     @turn(id, town)
+    @note_source(id, here, town)
   }
 }
 
@@ -224,6 +237,18 @@ fn Crowd.turn(edit self, id: Size, town: Town) {
   edit latest = @departures[@walkers[id].way.index()]
   if latest.size == faces_per_lane { latest.remove(0) }
   latest.push(id)
+}
+
+// They've just chosen a lane from this junction, or found that there's none.
+fn Crowd.note_source(edit self, id: Size, here: JunctionId, town: Town) {
+  walker = @walkers[id]
+  if walker.memory.turns.get(here) is some(remembered) and town.closed[remembered.lane] {
+    @lineages[id].find_closed(remembered, town)
+  }
+
+  if walker.is_at_junction() { return }
+  followed = walker.guide().map(guide => @lineages[guide].current)
+  @lineages[id].set_off(here, walker.reason, followed, town)
 }
 
 // All that a walker can see from the junction that they've come to.

@@ -7,7 +7,7 @@ import ./walker { Gait }
 fn seats_given_up(has_arrived: Bool, turnover: Percent) -> Int {
   town = Town.new(1)
   var crowd = Crowd.new(town, 2000, 1)
-  crowd.land(town, 2000)
+  crowd.land(town, 2000, 1)
   if has_arrived {
     for id in 0..2000 { crowd.roll.arrive(id) }
   }
@@ -34,10 +34,19 @@ fn stranger(workplace: Workplace = :bakery, gait: Gait = 160, patience: Int = 12
   Walker.new(nature, town.door_of(workplace), town.streets.gangway())
 }
 
+// Whatever turnings they bring into a scene are their own finds.
+fn lineage_of(id: Size, walker: Walker, town: Town) -> Lineage {
+  var lineage = Lineage.new(id, walker.nature)
+  for _, way in walker.memory.turns { lineage.cross(way) }
+  lineage.learn(walker.memory.turns.values(), town)
+  lineage
+}
+
 // These people step ashore together.
 fn landed(people: [Walker], town: Town) -> Crowd {
-  var crowd = Crowd { ..Crowd.new(town, people.size, 1), walkers: people }
-  crowd.land(town, people.size)
+  lineages = List.filled_by(people.size, id => lineage_of(id, people[id], town))
+  var crowd = Crowd { ..Crowd.new(town, people.size, 1), walkers: people, lineages }
+  crowd.land(town, people.size, 1)
   crowd
 }
 

@@ -66,7 +66,8 @@ pub fn Memory.find_closed(edit self, way: Way) {
 
 // Learns from a walk that ended at work. What's learned is the way that they really came, detours
 // and all, except that an experiment is dropped if it turned out longer than the usual route.
-pub fn Memory.learn(edit self, was_experiment: Bool) {
+// Returns the turnings that were learned, whether for the first time or again.
+pub fn Memory.learn(edit self, was_experiment: Bool) -> ignorable List<Way> {
   claim identical(@reached, old @reached) and @trail == old @trail
   claim @turns.size <= old @turns.size + lessons_per_morning
   claim every junction, _ in old @turns { @turns.has(junction) }
@@ -79,10 +80,10 @@ pub fn Memory.learn(edit self, was_experiment: Bool) {
 
   route = without_loops(@trail)
   if was_experiment and @usual_route is some(usual) and length_of(route) > length_of(usual) {
-    return
+    return []
   }
 
-  var lessons = 0
+  var lessons = 0, learned = List<Way>()
   for index, way in route {
     invariant lessons <= lessons_per_morning and @turns.size == old @turns.size + lessons
     invariant lessons == lessons_per_morning
@@ -94,10 +95,12 @@ pub fn Memory.learn(edit self, was_experiment: Bool) {
     }
 
     @turns[way.from] = way
+    learned.push(way)
   }
 
   @knows_the_way = route.all(way => @turns.has(way.from))
   @usual_route = route
+  learned
 }
 
 fn length_of(route: [Way]) -> Int { route.sum(way => way.length) }

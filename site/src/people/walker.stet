@@ -231,7 +231,8 @@ pub fn Walker.read_notice(edit self, door: JunctionId) {
   (@pause, @ticks_left, @since_barrier) = (40, @nature.patience, none)
 }
 
-pub fn Walker.arrive(edit self) {
+// Returns the turnings that the walk taught them.
+pub fn Walker.arrive(edit self) -> ignorable List<Way> {
   claim identical(@memory.reached, old @memory.reached)
 
   if @expected_door != @way.to { @memory.expect_change() }
