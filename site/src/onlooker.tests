@@ -3,6 +3,7 @@
 // the code.
 import random
 import shading { vec2 }
+import ./census { Crossings }
 import ./pavement { Wear }
 import ./people/crowd { bearing_of }
 import ./people/roll { Status }
@@ -67,11 +68,15 @@ data Notes {
   turn_sources: Map<JunctionId, Source> = Map(),
 }
 
-// `wear` is this morning's, without the earlier mornings' underneath. `changes` has every one that
+// One lane that someone has walked to the end of. `wear` is the mark that it left.
+data Crossing { lane: Size, workplace: Workplace, wear: Wear, source: Source }
+
+// `wear` is as it was at the start of the morning, before `crossings`. `changes` has every one that
 // the viewer has made.
 type Onlooker {
   notes: List<Notes>,
   wear: List<Wear>,
+  crossings: List<Crossing> = [],
   changes: List<Change> = [],
   seen: Set<Event> = Set(),
 }
@@ -113,7 +118,7 @@ fn Onlooker.watch(edit self, world: World) {
       notes.see_landing(walker, world.town)
       notes.see_first_source(id, walker, world.morning, @changes.size)
     } else if notes.status == :walking {
-      notes.see_tick(walker, status, world, @changes, edit @wear, edit @seen)
+      notes.see_tick(walker, status, world, @changes, edit @crossings, edit @seen)
       if walker.way != notes.way {
         notes.source = notes.source_for(walker, guides_source, world.town, @changes, edit @seen)
       }
@@ -130,7 +135,7 @@ fn Onlooker.watch(edit self, world: World) {
 
   expect roll.ashore == @notes.count(notes => notes.status != :aboard)
   if world.tick == timetable.last_bell { @see_evening(world) }
-  if world.tick == 0 { @wear = world.pavement.lanes }
+  if world.tick == 0 { (@wear, @crossings) = (world.pavement.lanes, []) }
 }
 
 fn Onlooker.see_evening(self, world: World) {
@@ -139,7 +144,34 @@ fn Onlooker.see_evening(self, world: World) {
   expect morning.gone_home == @notes.count(notes => notes.status == :gone_home)
   expect morning.arrived + morning.gone_home == @notes.size
   expect morning.regulars == @notes.count(notes => notes.is_regular)
-  expect world.pavement.lanes == @wear
+
+  var wear = copy @wear
+  for crossing in @crossings { wear[crossing.lane] += crossing.wear }
+  expect world.pavement.lanes == wear
+
+  counted = world.pavement.census()
+  check_traffic(counted.town, @crossings)
+  for lane, traffic in counted.lanes {
+    check_traffic(traffic, @crossings.filter(crossing => crossing.lane == lane))
+  }
+}
+
+fn check_traffic(traffic: census.Traffic, crossings: [Crossing]) {
+  expect traffic.by_workplace == Workplace.all.map(workplace => {
+    marks = crossings.filter(it => it.workplace == workplace).map(it => it.wear)
+    Crossings {
+      gold: marks.count(mark => mark.useful > 0),
+      rose: marks.count(mark => mark.detour > 0),
+      neither: marks.count(mark => mark.scuff > 0),
+    }
+  })
+
+  var by_source = Map<Source, Size>()
+  for crossing in crossings {
+    if crossing.wear.detour > 0 { by_source.get_or_insert(crossing.source, 0) += 1 }
+  }
+
+  expect traffic.by_source == by_source
 }
 
 fn Notes.see_landing(edit self, walker: Walker, town: Town) {
@@ -154,7 +186,7 @@ fn Notes.see_tick(
   status: Status,
   world: World,
   made: [Change],
-  edit wear: List<Wear>,
+  edit crossings: List<Crossing>,
   edit seen: Set<Event>,
 ) {
   // Someone whose lane is closed before their first step in it is still at the junction.
@@ -167,10 +199,12 @@ fn Notes.see_tick(
   is_at_junction = @next_along >= @way.length
   if is_at_junction and @along < @way.length {
     @walk.push(@way)
-    @walk_sources.push(@source else panic("they set off"))
+    source = copy @source else panic("they set off")
+    @walk_sources.push(source)
     @stood_at.add(@way.from)
     @stood_at.add(here)
-    wear[@way.lane] += wear_of(@reason, world.town.is_useful(@way, workplace))
+    wear = wear_of(@reason, world.town.is_useful(@way, workplace))
+    crossings.push(Crossing { lane: @way.lane, workplace, wear, source })
   }
 
   if walker.expected_door != @expected_door {

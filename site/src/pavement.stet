@@ -1,6 +1,9 @@
 // The pavement's record of who has walked where. Nobody steers by it.
+import ./census { Census }
+import ./people/sources { Source }
 import ./people/wayfinding { Reason }
 import ./town/streets { Way }
+import ./town/town { Workplace }
 
 // A lane is `useful` to someone if it's on a nearly shortest route to their work. Otherwise it's a
 // `detour` if they were sure of it, whether from habit, a guide or a sign, and a `scuff` if not.
@@ -28,16 +31,26 @@ fn Wear.add(edit self, mark: Mark, amount: F32) {
 const weathering: F32 = 0.999
 
 // Each lane's wear is counted in crossings. `today` is the distance that was walked this morning.
-pub type Pavement { pub readonly lanes: List<Wear>, today: Wear = Wear {} }
+// `counting` has this morning's crossings, and `counted` has the last finished morning's.
+pub type Pavement {
+  pub readonly lanes: List<Wear>,
+  today: Wear = Wear {},
+  counting: Census,
+  counted: Census? = none,
+}
 
 pub fn Pavement.new(lane_count: Size) -> Pavement {
-  Pavement { lanes: List.filled(lane_count, Wear {}) }
+  Pavement { lanes: List.filled(lane_count, Wear {}), counting: Census.new(lane_count) }
 }
 
-pub fn Pavement.tread(edit self, way: Way, mark: Mark) {
+pub fn Pavement.tread(edit self, way: Way, mark: Mark, workplace: Workplace, source: Source) {
   @lanes[way.lane].add(mark, 1)
+  @counting.count(way.lane, mark, workplace, source)
   @today.add(mark, F32(way.length) / streets.steps_per_unit)
 }
+
+// The last finished morning, or the first morning so far.
+pub fn Pavement.census(self) -> read Census { @counted else @counting }
 
 pub fn Pavement.weather(edit self) {
   for edit wear in @lanes { wear *= weathering }
@@ -45,6 +58,7 @@ pub fn Pavement.weather(edit self) {
 
 // Returns the percentage of this morning's walking that was on detours, and starts a new count.
 pub fn Pavement.close_morning(edit self) -> Int {
+  @counted = replace(edit @counting, Census.new(@lanes.size))
   today = replace(edit @today, Wear {})
   total = max(today.useful + today.detour + today.scuff, 1)
   (today.detour / total * 100).round().to_int_clamped(0, 100)
@@ -60,8 +74,19 @@ test mark_of {
 
 test "the share of detours goes by distance, and starts afresh each morning" {
   var pavement = Pavement.new(2)
-  pavement.tread(Way { lane: 0, from: 0, to: 1, length: 3000, heading: 0 }, :useful)
-  pavement.tread(Way { lane: 1, from: 1, to: 2, length: 1000, heading: 0 }, :detour)
+  source = Source.first_sign(0, 0)
+  pavement.tread(
+    Way { lane: 0, from: 0, to: 1, length: 3000, heading: 0 },
+    :useful,
+    :bakery,
+    source,
+  )
+  pavement.tread(
+    Way { lane: 1, from: 1, to: 2, length: 1000, heading: 0 },
+    :detour,
+    :bakery,
+    source,
+  )
   expect pavement.lanes == [Wear { useful: 1 }, Wear { detour: 1 }]
   expect pavement.close_morning() == 25
   expect pavement.close_morning() == 0

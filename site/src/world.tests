@@ -9,7 +9,7 @@ pub fn run_to(edit world: World, tick: Int) {
   while world.tick != tick { world.step() }
 }
 
-fn run_mornings(edit world: World, mornings: Int) {
+pub fn run_mornings(edit world: World, mornings: Int) {
   for _ in 0..mornings { run_to(edit world, timetable.last_bell) }
 }
 

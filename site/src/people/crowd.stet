@@ -6,7 +6,7 @@ import ../town/streets { JunctionId, Way }
 import ../town/town { Town, Workplace }
 import ./conduct
 import ./roll { Roll }
-import ./sources { Lineage }
+import ./sources { Lineage, Passenger }
 import ./walker { Nature, Walker }
 import ./wayfinding { Corner, Passer }
 
@@ -109,6 +109,13 @@ pub fn Crowd.is_first_morning_of(self, id: Size) -> Bool {
   @walkers[id].mornings == if id < @roll.ashore { 1 } else { 0 }
 }
 
+// Whether a passenger of some morning still has their seat. Whoever has it has landed every morning
+// since they got it.
+pub fn Crowd.still_comes(self, who: Passenger) -> Bool {
+  @lineages[who.seat].own.morning - @walkers[who.seat].mornings < who.morning
+    and @walkers[who.seat].mornings > 0
+}
+
 // How many of a workplace's people have arrived, and how many it has in all.
 pub fn Crowd.attendance(self, workplace: Workplace) -> (Int, Int) {
   claim result.0 == range_list(0, @walkers.size).count(id => {
@@ -200,8 +207,9 @@ fn Crowd.advance(edit self, id: Size, town: Town, edit paving: Pavement) {
   edit walker = @walkers[id]
   if walker.along == 0 and town.closed[walker.way.lane] { walker.step_back() }
   if walker.stride() {
-    is_useful = town.is_useful(walker.way, walker.nature.workplace)
-    paving.tread(walker.way, mark_of(is_useful, walker.reason))
+    workplace = walker.nature.workplace
+    mark = mark_of(town.is_useful(walker.way, workplace), walker.reason)
+    paving.tread(walker.way, mark, workplace, @lineages[id].current)
     @lineages[id].cross(walker.way)
   }
 

@@ -1,4 +1,5 @@
 import shading { vec2 }
+import ../census { Crossings, Share }
 import ../pavement { Wear }
 import ../town/town { back_lane, hamlet, high_street }
 import ./walker { Gait }
@@ -123,6 +124,58 @@ test "the pavement marks a detour for both leader and follower, and the high str
   crowd = landed([stranger()], hamlet())
   expect run_until(edit crowd, hamlet(), now => now.roll.walking == 0)[high_street]
     == Wear { useful: 1 }
+}
+
+fn give_seat(edit crowd: Crowd, id: Size, walker: Walker) {
+  (crowd.walkers[id], crowd.lineages[id]) = (walker, Lineage.new(id, walker.nature))
+}
+
+// Each passenger lands at their own tick. Returns the pavement after the last bell.
+fn staggered(
+  edit crowd: Crowd,
+  morning: Int,
+  landings: [Int],
+  bars_back_lane_at: Int?,
+) -> Pavement {
+  var town = hamlet()
+  var paving = Pavement.new(town.streets.lanes.size)
+  for tick in 0..1000 {
+    if tick == bars_back_lane_at { town.toggle_lane(back_lane) }
+    crowd.land(town, landings.count(landing => landing <= tick), morning)
+    crowd.step(town, edit paving)
+  }
+
+  crowd.ring_last_bell()
+  paving
+}
+
+test "a guess, or a run for the ferry, is the source for followers and their heirs after its maker has gone" {
+  // A looks brisk, and with this luck guesses the back lane. The lane that is read is the next.
+  is_running = each(false, true)
+  patience = if is_running { 100 } else { 1200 }
+  a = Walker.new(Nature { workplace: :library, gait: 180, skew: 42, patience }, 6, stranger().way)
+  var crowd = Crowd.new(hamlet(), 4, 2)
+  for id, walker in [a, stranger(), stranger(), stranger()] { give_seat(edit crowd, id, walker) }
+
+  // A is out of sight by the time that C comes to the quay, so C follows B.
+  first = staggered(edit crowd, 1, [0, 10, 35, 500], if is_running { 120 } else { none })
+  finder = copy crowd.lineages[0].own
+  expect crowd.walkers[1].guide() == 0 and crowd.walkers[2].guide() == 1
+  expect (crowd.walkers[0].since_barrier is not none) == is_running
+  lane = first.census().lanes[3]
+  expect lane.total() == 3 and lane.by_workplace[4] == Crossings { neither: 1 }
+  expect lane.leaders() == [Share { source: :passenger(finder), rose: 2 }]
+  expect finder.morning == 1 and crowd.still_comes(finder)
+
+  // Only C keeps their seat, and D lands just behind them.
+  crowd.board(hamlet(), 0)
+  for id in [0, 1, 3] { give_seat(edit crowd, id, stranger()) }
+  expect not crowd.still_comes(finder)
+  second = staggered(edit crowd, 2, [0, 0, 300, 300], none)
+  expect crowd.walkers[2].reason == :habit and crowd.walkers[3].guide() == 2
+  expect second.census().lanes[3].total() == 2
+  expect second.census().lanes[3].leaders() == [Share { source: :passenger(finder), rose: 2 }]
+  expect not crowd.still_comes(finder) and crowd.still_comes(crowd.lineages[0].own)
 }
 
 test "a regular who has got too far ahead isn't followed" {
