@@ -2,7 +2,7 @@
 import shading { direction, srgb, white }
 import ../people/crowd
 import ../people/roll { Status }
-import ../people/walker { Walker }
+import ../people/walker { Nature, Walker }
 import ../people/wayfinding { Reason }
 import ../scene/figures { Figure }
 import ../scene/overlay { Overlay }
@@ -32,7 +32,7 @@ pub data Portrait {
 pub fn Portrait.of(id: Size, world: World) -> Portrait {
   walker = world.crowd.walkers[id]
   Portrait {
-    name: name_of(id, walker),
+    name: name_of(id, walker.nature),
     workplace: walker.nature.workplace,
     standing: standing_of(id, world),
     doing: doing(world.crowd.roll.statuses[id], walker.reason),
@@ -42,8 +42,8 @@ pub fn Portrait.of(id: Size, world: World) -> Portrait {
 }
 
 // Someone's nature never changes, so neither does a name that's made from it.
-fn name_of(id: Size, walker: Walker) -> Text {
-  number = id + walker.nature.patience * 61 + walker.nature.gait
+pub fn name_of(id: Size, nature: Nature) -> Text {
+  number = id + nature.patience * 61 + nature.gait
   "{first_names[number % first_names.size]} {surnames[number % surnames.size]}"
 }
 

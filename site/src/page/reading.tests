@@ -1,0 +1,77 @@
+import shading { vec2 }
+import ../world { run_mornings, run_to }
+
+fn lines(entries: [Entry]) -> List<Text> {
+  entries.map(entry => "{entry.title} | {entry.detail} | {entry.rose}")
+}
+
+fn rows(report: LaneReport) -> List<(Text, Int, Int, Int)> {
+  report.rows.map(row => (row.workplace, row.gold, row.rose, row.neither))
+}
+
+test "after ten mornings, an alley and the busiest bridge tell whom their rose came from" {
+  set_time_limit(2m)
+  var world = World.new(1)
+  run_mornings(edit world, 10)
+  expect world.town.streets.lanes[95].distance_to(vec2(1044, 767)) < 0
+  alley = LaneReport.of(95, world)
+  expect (alley.title, alley.period) == ("Alley in the south", "morning 10")
+  expect (alley.crossings, alley.rose, alley.other_rose) == (367, 293, 2)
+  expect rows(alley) == [
+    ("Bakery", 0, 0, 0),
+    ("Observatory", 0, 3, 2),
+    ("Glasshouse", 0, 56, 0),
+    ("Foundry", 67, 0, 2),
+    ("Library", 0, 234, 3),
+  ]
+  expect lines(alley.leaders) == [
+    "Soren Pike on morning 3 | Of the Library | 234",
+    "Dov Novak on morning 3 | Of the Glasshouse | 53",
+    "Jory Marsh on morning 5 | Of the Foundry | 4",
+  ]
+
+  bridge = LaneReport.of(6, world)
+  expect (bridge.rows.sum(row => row.gold), bridge.rows.sum(row => row.neither)) == (991, 11)
+  expect lines(bridge.leaders) == ["Dov Novak on morning 2 | Of the Foundry, no longer comes | 28"]
+  expect (bridge.rose, bridge.other_rose) == (28, 0)
+  expect bridge.leaders[0].to_meet is none and alley.leaders[1].to_meet is not none
+
+  run_to(edit world, 1200)
+  expect LaneReport.of(95, world) == alley
+}
+
+test "a passenger can be met until their seat changes hands, from the ferry to the night" (
+  seed: u8,
+) {
+  set_time_limit(120s)
+  var world = World.new(seed, passengers: 20), everyone = List<Passenger>()
+  world.turnover = 40
+  for _ in 0..3 {
+    run_mornings(edit world, 1)
+    everyone.extend(world.crowd.lineages.map(lineage => lineage.own))
+    for tick in [2101, 0, 460] {
+      run_to(edit world, tick)
+      for who in everyone {
+        has_seat = world.crowd.walkers[who.seat].nature == who.nature
+        expect (Entry.of(:passenger(who), 0, world).to_meet == who) == has_seat
+      }
+    }
+  }
+}
+
+test "signs, closings and moves are told in plain words, with a morning if they have one" {
+  var world = World.new(1, passengers: 5)
+  world.town.toggle_lane(95)
+  world.town.turn_sign(0)
+  run_to(edit world, 0)
+  world.town.move_sign(9, vec2(1400, 200))
+  world.town.relocate(:bakery, vec2(850, 420))
+  all = [Source.first_sign(0, 1)] + world.town.changes.latest.map(change => Source.change(change))
+  expect lines(all.map(source => Entry.of(source, 7, world))) == [
+    "Sign to the Bakery | In the west, as the town put it up | 7",
+    "Alley closed on morning 1 | In the south | 7",
+    "Sign to the Bakery turned on morning 1 | In the west | 7",
+    "Sign to the Library placed on morning 2 | In the north-east | 7",
+    "Bakery moved on morning 2 |  | 7",
+  ]
+}
