@@ -79,11 +79,11 @@ aside strong { color: var(--foreground); }
 .key { display: flex; gap: 1rem; }
 .history label { font-size: 0.8rem; font-weight: 400; color: var(--muted-foreground); }
 
-/* The button shows only while the panels leave something out, as they do for a passenger's card. */
+/* The button shows only while the panels leave something out, as they do for a card. */
 .ledger { position: relative; }
 .open-more { display: none; position: absolute; top: 0.45rem; right: 0.3rem; }
 .open-more span { display: none; }
-aside:has(.portrait) .open-more { display: inline-flex; }
+aside:has(.portrait, .reading) .open-more { display: inline-flex; }
 
 /* The town isn't dimmed behind the sheet, so that a change of colors can be seen. */
 .more {
@@ -99,9 +99,27 @@ aside:has(.portrait) .open-more { display: inline-flex; }
 .more header { display: flex; grid-column: 1 / -1; align-items: center; justify-content: space-between; margin: 0; }
 .more .steering, .more .history { padding: 0; border: 0; background: none; }
 
-.portrait { position: relative; }
-.portrait button { position: absolute; top: 0.4rem; right: 0.4rem; }
+.portrait, .reading { position: relative; }
+.portrait button, .reading > button { position: absolute; top: 0.4rem; right: 0.4rem; }
 .doing { min-height: 2.8em; font-style: italic; }
+
+/* A card that's being read keeps its heading in view, and scrolls the rest if it has to. */
+aside .panel.reading { display: flex; flex-direction: column; gap: 0.3rem; min-height: 0; padding-bottom: 0.4rem; overflow: visible; }
+aside:has(.reading) .steering { display: none; }
+.reading hgroup { padding-right: 1.5rem; }
+.reading h2 { outline: none; }
+.pages { min-height: 0; margin-inline: -0.5rem; padding: 0.2rem 0.5rem; overflow-y: auto; border-radius: 0.4rem; outline-offset: -2px; scrollbar-width: thin; }
+.pages h3 { margin: 0 0 0.1rem; font: inherit; color: var(--muted-foreground); }
+.sources { margin: 0 -0.35rem; padding: 0; list-style: none; }
+.sources li { display: flex; align-items: center; gap: 0.2rem; margin: 0 0 0.15rem; }
+.sources li > .small { flex: none; padding-inline: 0.4rem; font-size: 0.76rem; }
+.entry { display: block; flex: 1; padding: 0.2rem 0.35rem; font-size: 0.84rem; line-height: 1.25; }
+.entry span { display: block; }
+.entry b { margin-right: 0.2rem; font-weight: 600; color: #f07ccb; }
+.entry small { font-size: 0.76rem; color: var(--muted-foreground); }
+.pages .crossings { margin-top: 0.4rem; border: 0; background: none; }
+.crossings :is(th, td) { height: auto; padding: 0.1rem 0 0.1rem 0.4rem; background: none; font-size: 0.8rem; }
+.crossings :is(th, td):first-child { padding-left: 0; }
 
 .nameplates { position: fixed; margin: 0; padding: 0; list-style: none; pointer-events: none; }
 .nameplates li {
@@ -147,6 +165,11 @@ dialog { pointer-events: auto; }
   .toolbar button.small { padding-inline: 0.35rem; font-size: 0.8rem; }
 }
 
+/* Where the toolbar has one row and little room, each tool's name takes two lines. */
+@media (30rem < width <= 64rem) {
+  .toolbar .tools button { width: min-content; font-size: 0.76rem; line-height: 1; white-space: normal; }
+}
+
 /* On a phone the tools have one full row, and the clock and the rest have another. */
 @media (max-width: 30rem) {
   .toolbar { display: grid; grid-template-columns: auto 1fr auto auto; align-self: stretch; gap: 0.25rem; }
@@ -162,4 +185,21 @@ dialog { pointer-events: auto; }
 }
 @media (max-height: 36rem) {
   aside .history svg { display: none; }
+}
+
+/* In a small window a card that's being read leaves room for the map: beside it if the window is
+   wide, and above it if it's tall, where page/camera.stet moves the town up. */
+@media (max-width: 48rem), (max-height: 36rem) {
+  aside:has(.reading) :is(h1, .share-bar, .lens) { display: none; }
+  aside:has(.reading) .ledger { gap: 0.3rem; padding-block: 0.5rem; }
+  aside:has(.reading) .ledger hgroup p { margin-right: 1.8rem; overflow: hidden; text-overflow: ellipsis; white-space: nowrap; }
+  aside:has(.reading) .ledger hgroup { min-width: 0; }
+  aside:has(.reading) .open-more { top: 0; }
+  aside:has(.reading) .open-more span { display: none; }
+}
+@media (max-width: 48rem) and (orientation: landscape) {
+  aside:has(.reading) { width: 16rem; }
+}
+@media (max-width: 48rem) and (orientation: portrait) {
+  aside .reading { max-height: 30vh; }
 }

@@ -7,6 +7,7 @@ import ./page/map_view { CrossView, MapView }
 import ./page/more { MoreSheet }
 import ./page/play
 import ./page/portrait_card { PortraitCard }
+import ./page/reading_cards { LaneCard }
 import ./page/toolbar { Toolbar }
 
 var listener = shortcuts.Listener()
@@ -33,6 +34,8 @@ view Page() {
         <Ledger now={now} on.more={@shows_more = true}/>
         if now.portrait is some(person) {
           <PortraitCard person={person}/>
+        } else if now.lane is some(report) {
+          <LaneCard key={report.lane} report={report}/>
         } else {
           <History mornings={now.history}/>
         }

@@ -8,8 +8,13 @@ import ../town/geography
 const picture = geography.extent + vec2(0, 60)
 const closest = 12.0
 
-// `window` is in the page's pixels.
-pub type Camera { pub readonly window: Vec2, zoom: Zoom }
+// In a tall window that's no wider than this, style.css lays a card across the lower part.
+const widest_stacked: F32 = 768
+const card_cover: F32 = 0.4
+
+// `window` is in the page's pixels. The map is framed as if the `covered` share of its height, at
+// the bottom, weren't there.
+pub type Camera { pub readonly window: Vec2, zoom: Zoom, covered: F32 = 0 }
 
 // A tall window starts close to the harbor, since the whole town would be tiny in it.
 pub fn Camera.new(window: Vec2) -> Camera {
@@ -19,9 +24,16 @@ pub fn Camera.new(window: Vec2) -> Camera {
 
 pub fn Camera.resize(edit self, window: Vec2) { @window = window }
 
+// Slides the town out from under a card that's being read, and back once that's closed.
+pub fn Camera.make_room(edit self, has_card: Bool, seconds: F32) {
+  is_stacked = has_card and @window.x <= min(@window.y, widest_stacked)
+  @covered = if is_stacked { min(@covered + seconds * 2, card_cover) } else { max(@covered - seconds * 2, 0) }
+}
+
 fn Camera.extents(self) -> (Extent, Extent) {
   fitted = picture * min(@window.x / picture.x, @window.y / picture.y)
-  (Extent.new(F64(@window.x), F64(fitted.x)), Extent.new(F64(@window.y), F64(fitted.y)))
+  height = @window.y * (1 - @covered)
+  (Extent.new(F64(@window.x), F64(fitted.x)), Extent.new(F64(height), F64(fitted.y)))
 }
 
 pub fn Camera.follow(edit self, motion: Motion) {

@@ -11,10 +11,11 @@ import ../world { World }
 
 pub type Target = sign(Size) | workplace(Workplace) | lane(LaneId) | person(Size)
 
-// What a click in a lane is for. Signs and workplaces can be moved with either tool.
+// What a click in a lane is for. Signs and workplaces can be moved with any tool.
 pub table Tool | label: Str    | hint: Str {
   barrier      | "Close lanes" | "Click a lane to close it. Drag a sign or a workplace. Scroll to come closer."
   spyglass     | "Meet people" | "Click anyone in the crowd, to see what they know and whom they follow."
+  reader       | "Read lanes"  | "Click a lane, to see who crossed it and where its detours came from."
 }
 
 const sign_radius: F32 = 17
@@ -24,7 +25,7 @@ const highlight = (white * 1.4).opaque()
 pub fn target_at(at: Vec2, slack: F32, tool: Tool, town: Town, crowd: [Figure]) -> Target? {
   if fixture_at(at, slack, town) is some(fixture) { return fixture }
   match tool {
-    :barrier => lane_at(at, slack, town)
+    :barrier | :reader => lane_at(at, slack, tool, town)
     :spyglass => person_at(at, slack * 3, crowd)
   }
 }
@@ -54,10 +55,11 @@ fn person_at(at: Vec2, reach: F32, crowd: [Figure]) -> Target? {
   nearest
 }
 
-fn lane_at(at: Vec2, slack: F32, town: Town) -> Target? {
+// The pier can be read, but not closed.
+fn lane_at(at: Vec2, slack: F32, tool: Tool, town: Town) -> Target? {
   lanes = town.streets.lanes
   nearest = try List.filled_by(lanes.size, id => id).min_by(id => lanes[id].distance_to(at))
-  if lanes[nearest].kind != :pier and lanes[nearest].distance_to(at) < slack {
+  if (tool == :reader or lanes[nearest].kind != :pier) and lanes[nearest].distance_to(at) < slack {
     :lane(nearest)
   } else {
     none
@@ -83,11 +85,12 @@ pub fn Target.drop_at(self, at: Vec2, edit town: Town) {
 }
 
 // What the viewer could do with it.
-pub fn Target.hint(self, town: Town) -> Text {
+pub fn Target.hint(self, tool: Tool, town: Town) -> Text {
   match self {
     :sign(index) => "A sign to the {town.signs[index].workplace.title}. Drag it to another junction, or click to turn it."
     :workplace(place) =>
       "Drag the {place.title} to move it. Its regulars will still go to the old door."
+    :lane(id) if tool == :reader => "Click to read this {town.streets.lanes[id].kind.name}."
     :lane(id) => "Click to {if town.closed[id] { "open" } else { "close" }} this {town.streets.lanes[id].kind.name}."
     :person(_) => "Click to watch this passenger."
   }

@@ -1,12 +1,17 @@
-// What the viewer is told of a lane that they're reading, and of where its rose came from.
+// What the viewer is told and shown of a lane that they're reading, and of where its rose came
+// from.
 import fields
-import shading { Vec2 }
+import shading { Vec2, white }
 import ../people/sources { Passenger, Source }
+import ../scene/overlay { Overlay }
 import ../town/changes { Deed }
 import ../town/streets { JunctionId, LaneId }
 import ../town/town { Town, Workplace }
 import ../world { World }
 import ./acquaintance
+
+// What the viewer has open.
+pub type Topic = lane(LaneId)
 
 // A source in plain words, with its rose crossings. `to_meet` is a passenger who still comes.
 pub data Entry { key source: Source, title: Text, detail: Text, rose: Size, to_meet: Passenger? }
@@ -46,6 +51,12 @@ pub fn LaneReport.of(lane: LaneId, world: World) -> LaneReport {
     }),
     other_rose: traffic.rose() - leaders.sum(entry => entry.rose),
     leaders,
+  }
+}
+
+pub fn Topic.show(self, town: Town, edit overlay: Overlay) {
+  match self {
+    :lane(id) => overlay.outline_lane(town.streets.lanes[id], (white * 1.4).opaque())
   }
 }
 

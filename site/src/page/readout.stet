@@ -7,6 +7,7 @@ import ../town/town { Workplace }
 import ../world { Morning, World }
 import ./acquaintance { Portrait }
 import ./hand { Target, Tool }
+import ./reading { LaneReport }
 import ./session { Session }
 
 pub const mornings_charted = 20
@@ -31,6 +32,7 @@ pub data Readout {
   tool: Tool,
   hint: Text,
   portrait: Portrait?,
+  lane: LaneReport?,
 }
 
 pub fn Readout.of(session: Session) -> Readout {
@@ -57,8 +59,9 @@ pub fn Readout.of(session: Session) -> Readout {
     history: world.history[max(world.history.size - mornings_charted, 0)..],
     cross: session.cross?.at,
     tool: session.tool,
-    hint: target.map(it => it.hint(world.town)) else session.tool.hint,
+    hint: target.map(it => it.hint(session.tool, world.town)) else session.tool.hint,
     portrait: session.watched.map(id => Portrait.of(id, world)),
+    lane: if session.reading is some(:lane(id)) { LaneReport.of(id, world) } else { none },
     target,
   }
 }

@@ -2,6 +2,7 @@
 import shading { Vec2, vec2 }
 import extra/gestures { Motion }
 import ../people/crowd { Percent }
+import ../people/sources { Passenger }
 import ../scene/ferry { Ferry }
 import ../scene/figures { Figure }
 import ../scene/overlay { Overlay }
@@ -13,6 +14,7 @@ import ./acquaintance
 import ./camera { Camera }
 import ./cross { Cross }
 import ./hand { Target, Tool }
+import ./reading { Topic }
 
 // The page opens with the crowd already pouring up the pier.
 const opening_tick = 480
@@ -24,7 +26,7 @@ const empty_streets_haste: F32 = 4
 const slack_pixels: F32 = 7
 
 // Points are in the window's pixels. `look` is a turn of the wheel, and `steer` is an arrow key or
-// a zoom key.
+// a zoom key. `look_away` closes whichever card is open.
 pub type Input =
   | point(Vec2)
   | leave
@@ -39,6 +41,7 @@ pub type Input =
   | grab
   | put_back
   | take_up(Tool)
+  | meet(Passenger)
   | look_away
 
 // The camera tracks the `watched` passenger until the viewer moves it away.
@@ -51,6 +54,7 @@ pub type Session {
   pub readonly camera: Camera,
   pub readonly tool: Tool = :barrier,
   pub readonly watched: Size? = none,
+  pub readonly reading: Topic? = none,
   pub readonly cross: Cross? = none,
   is_tracking: Bool = false,
   pointer: Vec2? = none,
@@ -59,6 +63,8 @@ pub type Session {
   unspent: F32 = 0,
   seconds: F32 = 0,
 }
+  // One card is open at a time.
+  claim @watched is none or @reading is none
 
 pub fn Session.new(seed: Int, window: Vec2) -> Session {
   var world = World.new(seed)
@@ -88,6 +94,7 @@ pub fn Session.advance(edit self, seconds: F32, speed: F32) {
   }
 
   figures.follow(edit @figures, @world, Ferry.at_time(@clock()), ticks)
+  @camera.make_room(@reading is not none, seconds)
   if @is_tracking and @watched is some(id) {
     @camera.drift_toward(@figures[id].at, min(seconds * 3, 1))
   }
@@ -125,7 +132,8 @@ pub fn Session.receive(edit self, input: Input) {
     :grab => @grab()
     :put_back => if edit @cross is some(cross) { cross.carried = none }
     :take_up(tool) => @tool = tool
-    :look_away => @watched = none
+    :meet(who) => if @world.crowd.still_comes(who) { @watch(who.seat) }
+    :look_away => @read(none)
   }
 }
 
@@ -154,12 +162,19 @@ fn Session.lift(edit self, is_click: Bool) {
 }
 
 fn Session.click(edit self, target: Target) {
-  if target is :person(id) {
-    (@watched, @is_tracking) = (id, true)
-  } else {
-    target.click(edit @world.town)
+  match target {
+    :person(id) => @watch(id)
+    :lane(id) if @tool == :reader => @read(:lane(id))
+    else => target.click(edit @world.town)
   }
 }
+
+fn Session.watch(edit self, id: Size) {
+  @read(none)
+  (@watched, @is_tracking) = (id, true)
+}
+
+fn Session.read(edit self, topic: Topic?) { (@watched, @reading) = (none, topic) }
 
 // The pointer lets go of whatever it held, since the cross takes its place.
 fn Session.toggle_cross(edit self) {
@@ -214,6 +229,7 @@ pub fn Session.target(self) -> Target? {
 fn Session.overlay(self) -> Overlay {
   var marks = Overlay {}
   if @watched is some(id) { acquaintance.show(id, @world, @figures, edit marks) }
+  if @reading is some(topic) { topic.show(@world.town, edit marks) }
   if @target() is some(target) and @aim() is some(at) {
     if @is_carrying or @cross?.carried is not none {
       target.show_carried(@camera.to_map(at), @world, edit marks)

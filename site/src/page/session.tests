@@ -90,6 +90,74 @@ test "an arrow key moves the camera off a watched passenger, and it stays there"
   expect session.camera.view() == view and session.watched == 1500
 }
 
+// ## Reading
+
+test "with Read lanes in hand no click closes a lane, and signs and workplaces are as ever" {
+  var reader = fresh(), closer = fresh()
+  town = copy reader.world.town
+
+  // The tool is taken up in the middle of the first click.
+  for input in [
+    Input.point(town.streets.lanes[6].point_at(0.5)),
+    :press,
+    :take_up(:reader),
+    :lift(true),
+  ] {
+    reader.receive(input)
+  }
+
+  expect reader.reading == :lane(6)
+  for id, lane in town.streets.lanes {
+    click(edit reader, lane.point_at(0.5))
+    expect reader.reading == :lane(id)
+  }
+
+  for tool in [Tool.reader, Tool.barrier] {
+    edit session = if tool == :reader { reader } else { closer }
+    click(edit session, Arrow.of(town.signs[3], town.streets).at)
+    for from in [Arrow.of(town.signs[4], town.streets).at, town.plot_of(:library)] {
+      carry(edit session, from, vec2(1350, 300))
+      session.receive(:lift(false))
+    }
+  }
+
+  expect have_the_same_town(reader, closer) and reader.world.town.changes.count == 3
+}
+
+test "in a tall window the town slides up from under a lane's card, and in a wide one it stays" {
+  window = each(vec2(390, 844), vec2(844, 390))
+  var session = Session.new(1, window)
+  lanes = copy session.world.town.streets.lanes
+  session.receive(:take_up(:reader))
+  session.receive(:look(Motion { x: 0.0, y: 0.0, scale: 0.1 }))
+  before = session.camera.view()
+  click(edit session, session.camera.to_window(lanes[95].point_at(0.5)))
+  for _ in 0..3 { session.advance(0.1, 0) }
+  expect session.reading == :lane(95)
+  if window.x < window.y {
+    expect lanes.all(lane => 110 < session.camera.to_window(lane.start).y < 400)
+  } else {
+    expect session.camera.view() == before
+  }
+
+  session.receive(:look_away)
+  for _ in 0..3 { session.advance(0.1, 0) }
+  expect session.camera.view() == before
+}
+
+test "a passenger whose seat has just changed hands isn't met in someone else's place" {
+  var session = fresh()
+  who = copy session.world.crowd.lineages[0].own
+  session.set_turnover(100)
+  session.receive(:meet(who))
+  expect session.watched == 0
+
+  session.receive(:look_away)
+  while session.world.morning == 1 { session.advance(0.1, 10) }
+  session.receive(:meet(who))
+  expect session.watched is none
+}
+
 // ## The cross
 
 fn arrow(edit session: Session, x: F64, y: F64) {
@@ -193,10 +261,11 @@ fn have_the_same_town(one: Session, other: Session) -> Bool {
 test "the keys do what the pointer does at the same place" {
   set_time_limit(120s)
   var by_keys = fresh(), by_pointer = fresh(), rng = random.new(each(1, 2, 3))
+  var has_met = false
   by_keys.receive(:toggle_cross)
-  for round in 0..60 {
+  for round in 0..90 {
     town = copy by_keys.world.town
-    tool = Tool.all[rng.below(2)]
+    tool = Tool.all[rng.below(3)]
     by_keys.receive(:take_up(tool))
     by_pointer.receive(:take_up(tool))
     steer_to(edit by_keys, match round % 4 {
@@ -225,9 +294,11 @@ test "the keys do what the pointer does at the same place" {
     }
 
     expect have_the_same_town(by_keys, by_pointer) and by_keys.watched == by_pointer.watched
+    expect by_keys.reading == by_pointer.reading
+    has_met = has_met or by_keys.watched is not none
   }
 
-  expect by_keys.watched is not none and by_keys.world.town.closed.has(true)
+  expect has_met and by_keys.world.town.closed.has(true)
 }
 
 test "what the cross carries is put back by Escape, and by hiding the cross in any way" {

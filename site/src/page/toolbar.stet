@@ -18,6 +18,7 @@ pub type Action =
 pub const commands: List<Command<Action>> = [
   Command { id: :take_up(:barrier), label: "Close lanes", keys: "l" },
   Command { id: :take_up(:spyglass), label: "Meet people", keys: "m" },
+  Command { id: :take_up(:reader), label: "Read lanes", keys: "r" },
   Command { id: :pause, label: "Pause or go on", keys: "p" },
   Command { id: :speed(:stroll), label: "Watch at a stroll", keys: "1" },
   Command { id: :speed(:hurry), label: "Watch in a hurry", keys: "2" },
@@ -55,7 +56,7 @@ action offer_new_town() {
 
 pub view Toolbar(tool: Tool) {
   <div class="panel toolbar">
-    <div class="segmented" role="group" aria-label="Tool">
+    <div class="segmented tools" role="group" aria-label="Tool">
       for choice in Tool.all {
         <button class="small" aria-pressed={tool == choice} on.click={run(:take_up(choice))}>
           {choice.label}

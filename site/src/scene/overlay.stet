@@ -31,6 +31,18 @@ pub fn Overlay.trace_lane(edit self, lane: Lane, weight: F32, color: Rgba) {
   for k in 0..streets.pieces_per_lane { @add_line(lane.joint(k), lane.joint(k + 1), weight, color) }
 }
 
+// A line along each of its curbs, and across each end.
+pub fn Overlay.outline_lane(edit self, lane: Lane, color: Rgba) {
+  edges = List.filled_by(streets.pieces_per_lane + 1, k => {
+    aside =
+      lane.direction_at(F32(k) / streets.pieces_per_lane).perpendicular() * (lane.width / 2 + 2)
+    (lane.joint(k) - aside, lane.joint(k) + aside)
+  })
+
+  corners = edges.map(edge => edge.0) + edges.map(edge => edge.1).reversed()
+  for k, corner in corners { @add_line(corner, corners[(k + 1) % corners.size], 1, color) }
+}
+
 pub fn Stroke.quad(self, light: Light) -> Quad {
   reach = @gap + (@weight + 4) * light.pixel
   if @from == @to { Quad.square(@from, reach) } else { Quad.stroke(@from, @to, reach) }

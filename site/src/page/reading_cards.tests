@@ -1,0 +1,91 @@
+import shading { Vec2, vec2 }
+import test_tabs { BrowserTab, becomes_true, css, wait }
+import ../looking { click_on_map, colors_along, draw, is_white, open_town, point_on_map }
+import ../town/geography
+import ../town/town { Town }
+
+with test_tabs
+
+const alley = vec2(1044, 767)
+
+fn read_lane(tab: BrowserTab, at: Vec2) {
+  tab.press("r")
+  click_on_map(tab, at)
+  wait(100ms)
+}
+
+fn click(tab: BrowserTab, label: Str) {
+  tab.click(label)
+  wait(100ms)
+}
+
+fn heading(tab: BrowserTab) -> List<Text> { tab.texts(css(".reading hgroup > *")) }
+
+fn entries(tab: BrowserTab) -> List<Text> { tab.texts(css(".sources .entry > *")) }
+
+// Lets the mornings rush by, and pauses just after this one's bell.
+fn rush_to_bell(tab: BrowserTab, morning: Int) {
+  tab.press("3")
+  expect becomes_true(2m, () => tab.has_text(css(".ledger hgroup"), "Morning {morning} · Night"))
+  tab.press("p")
+  wait(100ms)
+}
+
+test "a lane's card gives each workplace's crossings and the sources of its rose, who can be met" {
+  set_time_limit(12m)
+  tab = open_town()
+  read_lane(tab, alley)
+  expect heading(tab) == ["Alley in the south", "0 crossings on morning 1 so far"]
+  expect tab.is_visible("Nobody crossed.")
+
+  rush_to_bell(tab, 10)
+  expect heading(tab) == ["Alley in the south", "367 crossings on morning 10"]
+  expect tab.texts(css(".crossings th")) == ["Workplace", "Gold", "Rose", "Neither"]
+  expect tab.texts(css(".crossings td")).join(" ")
+    == "Bakery 0 0 0 Observatory 0 3 2 Glasshouse 0 56 0 Foundry 67 0 2 Library 0 234 3"
+  expect not tab.overflows_horizontally(css(".crossings"))
+  expect tab.texts(css(".reading h3")) == ["Where its 293 rose came from"]
+  expect entries(tab) == [
+    "Soren Pike on morning 3", "234 rose", "Of the Library",
+    "Dov Novak on morning 3", "53 rose", "Of the Glasshouse",
+    "Jory Marsh on morning 5", "4 rose", "Of the Foundry",
+    "The rest", "2 rose",
+  ]
+
+  click(tab, "Meet Dov Novak on morning 3")
+  expect tab.texts(css(".portrait h2")) == ["Dov Novak"] and tab.count(css(".reading")) == 0
+  expect tab.is_visible("Bound for the Glasshouse")
+
+  read_lane(tab, Town.new(1).streets.lanes[6].point_at(0.5))
+  expect entries(tab) == ["Dov Novak on morning 2", "28 rose", "Of the Foundry, no longer comes"]
+  expect tab.count(css(".portrait")) == 0 and tab.count(css(".sources .small")) == 0
+}
+
+test "the pier can be read, and the first morning's card keeps up with it" {
+  set_time_limit(12m)
+  tab = open_town()
+  read_lane(tab, geography.berth + vec2(60, 0))
+  expect tab.texts(css(".hint")) == ["Click to read this pier."]
+  before = heading(tab)
+  expect before[0] == "The pier" and before[1].ends_with("on morning 1 so far")
+  expect tab.is_visible("No crossing was rose.")
+  wait(1s)
+  expect heading(tab) != before
+}
+
+test "the lane that's being read is outlined, until its card is closed" {
+  set_time_limit(12m)
+  lane = Town.new(1).streets.lanes[95]
+  (middle, aside) = (lane.point_at(0.5), lane.direction_at(0.5).perpendicular() * lane.width / 2)
+  tab = open_town()
+  read_lane(tab, alley)
+  point_on_map(tab, vec2(20, 500))
+  draw(tab)
+  expect [aside, -aside].all(
+    it => colors_along(tab, middle + it, middle + it * 1.5, 6).any(is_white)
+  )
+
+  click(tab, "Stop reading")
+  expect not colors_along(tab, middle + aside, middle + aside * 1.5, 6).any(is_white)
+  expect tab.count(css(".reading")) == 0 and tab.is_visible(css(".history"))
+}
