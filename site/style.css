@@ -114,9 +114,15 @@ aside:has(.reading) .steering { display: none; }
 .sources li { display: flex; align-items: center; gap: 0.2rem; margin: 0 0 0.15rem; }
 .sources li > .small { flex: none; padding-inline: 0.4rem; font-size: 0.76rem; }
 .entry { display: block; flex: 1; padding: 0.2rem 0.35rem; font-size: 0.84rem; line-height: 1.25; }
-.entry span { display: block; }
-.entry b { margin-right: 0.2rem; font-weight: 600; color: #f07ccb; }
-.entry small { font-size: 0.76rem; color: var(--muted-foreground); }
+button.entry { border-radius: 0.4rem; background: rgb(255 255 255 / 0.06); outline-offset: -2px; }
+@media (hover: hover) { button.entry:hover { background: rgb(255 255 255 / 0.12); } }
+button.entry[aria-pressed=true] { background: rgb(240 124 203 / 0.18); box-shadow: inset 0 0 0 1px #f07ccb; }
+.entry span, .trace span { display: block; }
+.entry b, .trace b { margin-right: 0.2rem; font-weight: 600; color: #f07ccb; }
+.entry small, .trace small { font-size: 0.76rem; color: var(--muted-foreground); }
+.trace { display: flex; flex: none; align-items: center; min-height: 2.6rem; padding-top: 0.2rem; border-top: 1px solid rgb(255 255 255 / 0.12); outline: none; font-size: 0.8rem; line-height: 1.25; }
+.trace p { flex: 1; }
+.trace button { flex: none; height: 2.2rem; min-height: 0; margin-right: -0.5rem; }
 .pages .crossings { margin-top: 0.4rem; border: 0; background: none; }
 .crossings :is(th, td) { height: auto; padding: 0.1rem 0 0.1rem 0.4rem; background: none; font-size: 0.8rem; }
 .crossings :is(th, td):first-child { padding-left: 0; }
@@ -195,11 +201,11 @@ dialog { pointer-events: auto; }
   aside:has(.reading) .ledger hgroup p { margin-right: 1.8rem; overflow: hidden; text-overflow: ellipsis; white-space: nowrap; }
   aside:has(.reading) .ledger hgroup { min-width: 0; }
   aside:has(.reading) .open-more { top: 0; }
-  aside:has(.reading) .open-more span { display: none; }
+  aside:has(.reading) .open-more span, main:has(.reading):not(:has(.cross)) .hint { display: none; }
 }
 @media (max-width: 48rem) and (orientation: landscape) {
   aside:has(.reading) { width: 16rem; }
 }
 @media (max-width: 48rem) and (orientation: portrait) {
-  aside .reading { max-height: 30vh; }
+  aside .reading { max-height: 38vh; }
 }

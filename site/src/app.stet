@@ -35,7 +35,7 @@ view Page() {
         if now.portrait is some(person) {
           <PortraitCard person={person}/>
         } else if now.lane is some(report) {
-          <LaneCard key={report.lane} report={report}/>
+          <LaneCard key={report.lane} report={report} trace={now.trace}/>
         } else {
           <History mornings={now.history}/>
         }

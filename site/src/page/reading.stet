@@ -1,9 +1,10 @@
 // What the viewer is told and shown of a lane that they're reading, and of where its rose came
 // from.
 import fields
-import shading { Vec2, white }
+import shading { Vec2, sqrt, srgb, white }
 import ../people/sources { Passenger, Source }
 import ../scene/overlay { Overlay }
+import ../scene/palette
 import ../town/changes { Deed }
 import ../town/streets { JunctionId, LaneId }
 import ../town/town { Town, Workplace }
@@ -63,6 +64,32 @@ pub fn Topic.show(self, town: Town, edit overlay: Overlay) {
 // The morning that the pavement's census covers.
 fn period_of(world: World) -> Text {
   if world.history.last() is some(last) { "morning {last.number}" } else { "morning 1 so far" }
+}
+
+// ## Tracing
+
+// The entry has the source's rose crossings in the whole town, which had `town_rose`.
+pub data Trace { entry: Entry, town_rose: Int }
+
+pub fn Trace.of(source: Source, world: World) -> Trace {
+  town = world.pavement.census().town
+  Trace { entry: Entry.of(source, town.rose_from(source), world), town_rose: town.rose() }
+}
+
+// Lights each lane where the source had rose crossings. The more it had, the wider and paler.
+pub fn show_trace(source: Source, world: World, edit overlay: Overlay) {
+  overlay.dims_the_town = true
+  counts = world.pavement.census().lanes.map(traffic => traffic.rose_from(source))
+  lit = List
+    .filled_by(counts.size, id => id)
+    .filter(id => counts[id] > 0)
+    .sorted_by(id => counts[id])
+  most = counts[lit.last() else return]
+  for id in lit {
+    strength = sqrt(F32(counts[id]) / F32(most))
+    color = srgb(palette.detour) * (0.8 + strength * 1.6)
+    overlay.trace_lane(world.town.streets.lanes[id], 1 + strength * 2.6, color.opaque())
+  }
 }
 
 // ## Plain words

@@ -75,3 +75,22 @@ test "signs, closings and moves are told in plain words, with a morning if they 
     "Bakery moved on morning 2 |  | 7",
   ]
 }
+
+test "a trace lights just the lanes where its source had rose, more strongly where it had more" {
+  var world = World.new(1, passengers: 600)
+  run_mornings(edit world, 2)
+  census = world.pavement.census()
+  source = census.town.leaders()[0].source
+  var overlay = Overlay {}, lit = List<(Int, F32, F32)>()
+  show_trace(source, world, edit overlay)
+  for id, lane in world.town.streets.lanes {
+    rose = census.lanes[id].rose_from(source)
+    stroke = overlay.strokes.first_where(it => it.from == lane.joint(3))
+    expect (stroke is none) == (rose == 0)
+    if stroke is some(it) { lit.push((rose, it.weight, it.color.r)) }
+  }
+
+  expect Set.of(lit.map(it => it.0)).size > 1 and overlay.dims_the_town
+  expect lit.all(a => lit.all(b => a.0 <= b.0 or (a.1 > b.1 and a.2 > b.2)))
+  expect Trace.of(source, world).entry.rose == lit.sum(it => it.0)
+}

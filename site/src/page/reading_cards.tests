@@ -1,8 +1,12 @@
 import shading { Vec2, vec2 }
 import test_tabs { BrowserTab, becomes_true, css, wait }
-import ../looking { click_on_map, colors_along, draw, is_white, open_town, point_on_map }
+import ../looking {
+  brightness, click_on_map, color_on_map, colors_along, draw, is_gold, is_rose, is_white, open_town,
+  point_on_map,
+}
 import ../town/geography
 import ../town/town { Town }
+import ../world { World, run_mornings }
 
 with test_tabs
 
@@ -22,6 +26,13 @@ fn click(tab: BrowserTab, label: Str) {
 fn heading(tab: BrowserTab) -> List<Text> { tab.texts(css(".reading hgroup > *")) }
 
 fn entries(tab: BrowserTab) -> List<Text> { tab.texts(css(".sources .entry > *")) }
+
+fn choose(tab: BrowserTab, title: Str) {
+  tab.click(css(".entry span", text: title))
+  wait(100ms)
+}
+
+fn traced(tab: BrowserTab) -> List<Text> { tab.texts(css(".trace p > *")) }
 
 // Lets the mornings rush by, and pauses just after this one's bell.
 fn rush_to_bell(tab: BrowserTab, morning: Int) {
@@ -51,6 +62,11 @@ test "a lane's card gives each workplace's crossings and the sources of its rose
     "Jory Marsh on morning 5", "4 rose", "Of the Foundry",
     "The rest", "2 rose",
   ]
+
+  choose(tab, "Soren Pike on morning 3")
+  expect traced(tab) == ["Soren Pike on morning 3", "485 of the town's 8,073 rose"]
+  expect tab.texts(css(".entry[aria-pressed=true] span")) == ["Soren Pike on morning 3"]
+  expect tab.texts(css(".roll dd")) == ["3,000", "2,900", "0", "100"]
 
   click(tab, "Meet Dov Novak on morning 3")
   expect tab.texts(css(".portrait h2")) == ["Dov Novak"] and tab.count(css(".reading")) == 0
@@ -88,4 +104,49 @@ test "the lane that's being read is outlined, until its card is closed" {
   click(tab, "Stop reading")
   expect not colors_along(tab, middle + aside, middle + aside * 1.5, 6).any(is_white)
   expect tab.count(css(".reading")) == 0 and tab.is_visible(css(".history"))
+}
+
+test "a trace lights its lanes alike by night and by day, dims other wear, and keeps up with the bell" {
+  set_time_limit(12m)
+  var world = World.new(1)
+  run_mornings(edit world, 1)
+  (lanes, census) = (copy world.town.streets.lanes, copy world.pavement.census())
+  first = LaneReport.of(95, world).leaders[0]
+  strongest = List
+      .filled_by(lanes.size, id => id)
+      .filter(id => id != 95)
+      .max_by(id => census.lanes[id].rose_from(first.source))
+    else panic("no lanes")
+  (lit, golden) = (lanes[strongest].point_at(0.5), lanes[3].point_at(0.7))
+
+  tab = open_town()
+  read_lane(tab, alley)
+  rush_to_bell(tab, 1)
+  draw(tab)
+  undimmed = color_on_map(tab, golden)
+  choose(tab, first.title)
+  by_night = color_on_map(tab, lit)
+  expect is_gold(undimmed) and brightness(color_on_map(tab, golden)) < brightness(undimmed) * 2 / 3
+  expect is_rose(by_night) and brightness(by_night) > 550
+
+  tab.set_gpu_drawing(false)
+  tab.press("3")
+  expect becomes_true(1m, () => tab.has_text(css(".ledger hgroup"), "Morning 2 · Finding"))
+  wait(2s)
+  tab.press("p")
+  draw(tab)
+  expect color_on_map(tab, lit) == by_night and brightness(color_on_map(tab, golden)) < 300
+
+  tab.set_gpu_drawing(false)
+  rush_to_bell(tab, 2)
+  run_mornings(edit world, 1)
+  town = world.pavement.census().town
+  expect town.rose_from(first.source) != census.town.rose_from(first.source)
+  expect traced(tab)[1]
+    == "{town.rose_from(first.source).with_commas()} of the town's {town.rose().with_commas()} rose"
+
+  click(tab, "Stop tracing")
+  draw(tab)
+  expect traced(tab) == ["Choose a source to trace it on the map."]
+  expect is_gold(color_on_map(tab, golden))
 }

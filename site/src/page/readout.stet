@@ -7,7 +7,7 @@ import ../town/town { Workplace }
 import ../world { Morning, World }
 import ./acquaintance { Portrait }
 import ./hand { Target, Tool }
-import ./reading { LaneReport }
+import ./reading { LaneReport, Trace }
 import ./session { Session }
 
 pub const mornings_charted = 20
@@ -33,6 +33,7 @@ pub data Readout {
   hint: Text,
   portrait: Portrait?,
   lane: LaneReport?,
+  trace: Trace?,
 }
 
 pub fn Readout.of(session: Session) -> Readout {
@@ -62,6 +63,7 @@ pub fn Readout.of(session: Session) -> Readout {
     hint: target.map(it => it.hint(session.tool, world.town)) else session.tool.hint,
     portrait: session.watched.map(id => Portrait.of(id, world)),
     lane: if session.reading is some(:lane(id)) { LaneReport.of(id, world) } else { none },
+    trace: session.traced.map(source => Trace.of(source, world)),
     target,
   }
 }

@@ -2,7 +2,7 @@
 import shading { Vec2, vec2 }
 import extra/gestures { Motion }
 import ../people/crowd { Percent }
-import ../people/sources { Passenger }
+import ../people/sources { Passenger, Source }
 import ../scene/ferry { Ferry }
 import ../scene/figures { Figure }
 import ../scene/overlay { Overlay }
@@ -41,6 +41,7 @@ pub type Input =
   | grab
   | put_back
   | take_up(Tool)
+  | trace(Source)
   | meet(Passenger)
   | look_away
 
@@ -55,6 +56,7 @@ pub type Session {
   pub readonly tool: Tool = :barrier,
   pub readonly watched: Size? = none,
   pub readonly reading: Topic? = none,
+  pub readonly traced: Source? = none,
   pub readonly cross: Cross? = none,
   is_tracking: Bool = false,
   pointer: Vec2? = none,
@@ -63,8 +65,9 @@ pub type Session {
   unspent: F32 = 0,
   seconds: F32 = 0,
 }
-  // One card is open at a time.
+  // One card is open at a time, and a trace doesn't outlast its card.
   claim @watched is none or @reading is none
+  claim @traced is none or @reading is not none
 
 pub fn Session.new(seed: Int, window: Vec2) -> Session {
   var world = World.new(seed)
@@ -132,6 +135,7 @@ pub fn Session.receive(edit self, input: Input) {
     :grab => @grab()
     :put_back => if edit @cross is some(cross) { cross.carried = none }
     :take_up(tool) => @tool = tool
+    :trace(source) => @traced = if @reading is none or @traced == source { none } else { source }
     :meet(who) => if @world.crowd.still_comes(who) { @watch(who.seat) }
     :look_away => @read(none)
   }
@@ -174,7 +178,10 @@ fn Session.watch(edit self, id: Size) {
   (@watched, @is_tracking) = (id, true)
 }
 
-fn Session.read(edit self, topic: Topic?) { (@watched, @reading) = (none, topic) }
+fn Session.read(edit self, topic: Topic?) {
+  if topic != @reading { @traced = none }
+  (@watched, @reading) = (none, topic)
+}
 
 // The pointer lets go of whatever it held, since the cross takes its place.
 fn Session.toggle_cross(edit self) {
@@ -229,6 +236,7 @@ pub fn Session.target(self) -> Target? {
 fn Session.overlay(self) -> Overlay {
   var marks = Overlay {}
   if @watched is some(id) { acquaintance.show(id, @world, @figures, edit marks) }
+  if @traced is some(source) { reading.show_trace(source, @world, edit marks) }
   if @reading is some(topic) { topic.show(@world.town, edit marks) }
   if @target() is some(target) and @aim() is some(at) {
     if @is_carrying or @cross?.carried is not none {

@@ -124,6 +124,39 @@ test "with Read lanes in hand no click closes a lane, and signs and workplaces a
   expect have_the_same_town(reader, closer) and reader.world.town.changes.count == 3
 }
 
+test "a trace lasts until it's chosen again, another is chosen, or its card is closed" {
+  (one, other) = (Source.first_sign(0, 1), Source.first_sign(1, 2))
+  var tracing = fresh()
+  lanes = copy tracing.world.town.streets.lanes
+  tracing.receive(:take_up(:reader))
+  click(edit tracing, lanes[95].point_at(0.5))
+  tracing.receive(:trace(one))
+
+  // It outlasts a second click on its lane, another tool, a change and a bell.
+  click(edit tracing, lanes[95].point_at(0.5))
+  tracing.receive(:take_up(:barrier))
+  click(edit tracing, lanes[6].point_at(0.5))
+  while tracing.world.morning == 1 { tracing.advance(0.1, 10) }
+  expect tracing.traced == one and tracing.overlay().dims_the_town
+
+  meeting = Input.meet(
+    tracing.world.crowd.lineages.map(it => it.own).max_by(it => it.morning) else panic("nobody")
+  )
+  endings: List<(List<Input>, Source?)> = [
+    ([:trace(one)], none),
+    ([:trace(other)], other),
+    ([:look_away, :trace(other)], none),
+    ([meeting], none),
+    ([:take_up(:reader), :point(lanes[6].point_at(0.5)), :press, :lift(true)], none),
+  ]
+
+  for (inputs, traced) in endings {
+    var session = copy tracing
+    for input in inputs { session.receive(input) }
+    expect session.traced == traced and session.overlay().dims_the_town == (traced is not none)
+  }
+}
+
 test "in a tall window the town slides up from under a lane's card, and in a wide one it stays" {
   window = each(vec2(390, 844), vec2(844, 390))
   var session = Session.new(1, window)

@@ -28,6 +28,12 @@ pub fn Light.at(clock: F32, seconds: F32, pixel: F32) -> Light {
   }
 }
 
+// Daylight is turned down to about dusk, so that a trace stands out as well as it does at night.
+pub fn Light.dimmed(self) -> Light {
+  share = mix(0.3, 1, @night)
+  Light { ..self, sun: @sun * share, sky: @sky * share }
+}
+
 // The light on level ground, when `exposure` of the sun reaches it.
 pub fn Light.on_ground(self, exposure: F32 = 1) -> Rgb { @sky + @sun * exposure }
 

@@ -8,11 +8,13 @@ import ./light { Light }
 import ./markers { Arrow }
 import ./shapes { to_segment }
 
-// The arrows and landmarks here are ones that the viewer hasn't put down yet.
+// The arrows and landmarks here are ones that the viewer hasn't put down yet. The town is
+// dimmed under a trace, even one that lights no lane.
 pub data Overlay {
   strokes: List<Stroke> = [],
   arrows: List<Arrow> = [],
   landmarks: List<Landmark> = [],
+  dims_the_town: Bool = false,
 }
 
 // A line that keeps `gap` away from a segment, on every side. `weight` is its half width in pixels,

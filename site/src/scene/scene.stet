@@ -2,7 +2,7 @@
 import browser
 import gpu
 import graphics { Frame, RenderPass, Texture }
-import shading { Camera2d, Quad, Rgb, Vec2, black, rgba, smoothstep, transparent, vec2 }
+import shading { Camera2d, Quad, Rgb, Vec2, black, mix, rgba, smoothstep, transparent, vec2 }
 import ../town/geography
 import ../town/town { Town, Workplace }
 import ../world { World }
@@ -20,6 +20,9 @@ import ./palette { Lens }
 import ./trees { Tree }
 
 const lamp_reach: F32 = 34
+
+// How much of the wear still shows under a trace. At night it glows, so less is needed.
+fn dimmed_wear(light: Light) -> F32 { mix(0.45, 0.16, light.night) }
 
 // The parts of a town that stay on the GPU from frame to frame. `doors` is where the workplaces
 // stood when room was last made for them among the `blocks`.
@@ -65,8 +68,10 @@ pub fn Scene.draw(edit self, canvas: HTMLCanvasElement, world: World, crowd: [Fi
   workplaces = gpu.Buffer.of(sites)
 
   var frame = Frame.new(canvas)
-  light = Light.at(shot.clock, shot.seconds, shot.view.size.y / F32(frame.height))
-  record = @draw_record(edit frame, world)
+  is_dim = shot.overlay.dims_the_town
+  full_light = Light.at(shot.clock, shot.seconds, shot.view.size.y / F32(frame.height))
+  light = if is_dim { full_light.dimmed() } else { full_light }
+  record = @draw_record(edit frame, world, if is_dim { dimmed_wear(light) } else { 1 })
   shade = @draw_shade(edit frame, shot.view, light)
   picture = frame.render_to_texture(frame.width, frame.height, transparent, (edit pass) => {
     pass.camera = shot.view
@@ -86,7 +91,7 @@ pub fn Scene.draw(edit self, canvas: HTMLCanvasElement, world: World, crowd: [Fi
 }
 
 // A map of the wear on every lane, which the cobbles and the night's glow are both colored from.
-fn Scene.draw_record(self, edit frame: Frame, world: World) -> Texture {
+fn Scene.draw_record(self, edit frame: Frame, world: World, strength: F32) -> Texture {
   wear = gpu.Buffer.of(world.pavement.lanes)
   frame.render_to_texture(1530, 900, transparent, (edit pass) => {
     pass.camera = Camera2d { top_left: Vec2.zero(), size: geography.extent }
@@ -94,7 +99,7 @@ fn Scene.draw_record(self, edit frame: Frame, world: World) -> Texture {
       @pieces,
       :max,
       piece => piece.quad(lanes.glow_reach),
-      (pixel, piece) => piece.wear_at(pixel.position_2d(), wear.items()[piece.lane]),
+      (pixel, piece) => piece.wear_at(pixel.position_2d(), wear.items()[piece.lane]) * strength,
     )
   })
 }
