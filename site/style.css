@@ -72,11 +72,12 @@ aside strong { color: var(--foreground); }
 .lens button { padding-inline: 0.4rem; font-size: 0.76rem; }
 
 .history svg { width: 100%; }
-.history rect { fill: currentColor; }
+.history :is(rect, path) { fill: currentColor; }
 .everyone { color: rgb(255 255 255 / 0.12); }
 .regulars { color: #8fc7e8; }
 .detours { color: #f07ccb; }
-.key { display: flex; gap: 1rem; }
+.key { display: flex; flex-wrap: wrap; gap: 0 1rem; }
+.key:has(.changed) { justify-content: space-between; gap: 0; }
 .history label { font-size: 0.8rem; font-weight: 400; color: var(--muted-foreground); }
 
 /* The button shows only while the panels leave something out, as they do for a card. */
@@ -149,7 +150,7 @@ main > footer {
   gap: 0.5rem;
   pointer-events: none;
 }
-.hint { margin: 0 auto 0 0; padding: 0.35rem 0.9rem; border-radius: 1rem; background: var(--glass); font-size: 0.9rem; }
+.hint { flex: 1 1 18rem; max-width: fit-content; margin: 0 auto 0 0; padding: 0.35rem 0.9rem; border-radius: 1rem; background: var(--glass); font-size: 0.9rem; }
 .toolbar { display: flex; flex: none; align-items: center; gap: 0.4rem; padding: 0.3rem 0.4rem; }
 dialog { pointer-events: auto; }
 .help { width: 42rem; max-width: calc(100vw - 2rem); }
@@ -160,7 +161,7 @@ dialog { pointer-events: auto; }
   main { position: fixed; inset: 0.5rem; display: flex; flex-direction: column; gap: 0.5rem; }
   aside { position: relative; inset: auto; flex: 1; width: auto; min-height: 0; }
   main > footer { position: relative; inset: auto; flex-direction: column; text-align: center; }
-  .hint { margin: 0; }
+  .hint { flex: initial; margin: 0; }
   aside .history, aside .steering, aside .lens { display: none; }
   .open-more, .open-more span { display: inline-flex; }
 }
@@ -176,9 +177,14 @@ dialog { pointer-events: auto; }
   .toolbar .tools button { width: min-content; font-size: 0.76rem; line-height: 1; white-space: normal; }
 }
 
+@media (max-width: 64rem) {
+  .open-changes { min-width: 2.25rem; }
+  .open-changes span { display: none; }
+}
+
 /* On a phone the tools have one full row, and the clock and the rest have another. */
 @media (max-width: 30rem) {
-  .toolbar { display: grid; grid-template-columns: auto 1fr auto auto; align-self: stretch; gap: 0.25rem; }
+  .toolbar { display: grid; grid-template-columns: auto auto 1fr auto auto; align-self: stretch; gap: 0.25rem; }
   .toolbar > :first-child { grid-column: 1 / -1; }
   .toolbar .segmented { width: 100%; }
   .toolbar .segmented button { flex: 1; }

@@ -7,7 +7,7 @@ import ./page/map_view { CrossView, MapView }
 import ./page/more { MoreSheet }
 import ./page/play
 import ./page/portrait_card { PortraitCard }
-import ./page/reading_cards { LaneCard }
+import ./page/reading_cards { ChangeList, LaneCard }
 import ./page/toolbar { Toolbar }
 
 var listener = shortcuts.Listener()
@@ -36,13 +36,15 @@ view Page() {
           <PortraitCard person={person}/>
         } else if now.lane is some(report) {
           <LaneCard key={report.lane} report={report} trace={now.trace}/>
+        } else if now.changes is some(report) {
+          <ChangeList report={report} trace={now.trace}/>
         } else {
-          <History mornings={now.history}/>
+          <History mornings={now.history} changed={now.changed_mornings}/>
         }
       </aside>
       <footer>
         <p class="hint">{now.hint}</p>
-        <Toolbar tool={now.tool}/>
+        <Toolbar tool={now.tool} shows_changes={now.changes is not none}/>
       </footer>
       if @shows_more { <MoreSheet now={now} on.close={@shows_more = false}/> }
       if now.cross is some(at) { <CrossView at={at}/> }

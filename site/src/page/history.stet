@@ -7,11 +7,12 @@ import ./readout { mornings_charted }
 
 const column = 10.0
 const height = 44.0
+const mark_height = 7.0
 
-pub view History(mornings: List<Morning>) {
+pub view History(mornings: List<Morning>, changed: List<Int>) {
   <section class="panel history" aria-label="Earlier mornings">
     if mornings.last() is some(last) {
-      <Chart mornings={mornings}/>
+      <Chart mornings={mornings} changed={changed}/>
       <p class="summary">
         "Morning {last.number} ended with "
         <span class="regulars">{last.regulars.with_noun("regular", "regulars")}</span>
@@ -24,6 +25,7 @@ pub view History(mornings: List<Morning>) {
     <p class="key">
       <span><Swatch color={palette.useful}/>"Useful route"</span>
       <span><Swatch color={palette.detour}/>"Detour"</span>
+      if not changed.is_empty() { <span class="changed">"▲ Change"</span> }
     </p>
     <label>
       <span>"New faces each morning: {play.turnover}%"</span>
@@ -47,12 +49,13 @@ fn keep_arrow_keys(event: KeyEvent) {
 }
 
 // Each morning is a column. Regulars rise from the bottom, those who went home hang from the top,
-// and a tick marks the share of detours.
-view Chart(mornings: List<Morning>) {
+// and a tick marks the share of detours. An arrowhead underneath marks a morning that had a change.
+view Chart(mornings: List<Morning>, changed: List<Int>) {
+  marked = changed.map(number => ". Changed on morning {number}").join("")
   <svg
-    viewBox="0 0 {column * F64(mornings_charted)} {height}"
+    viewBox="0 0 {column * F64(mornings_charted)} {height + mark_height}"
     role="img"
-    aria-label="Regulars, people gone home and detours, by morning"
+    aria-label="Regulars, people gone home and detours, by morning{marked}"
   >
     for index in 0..mornings_charted {
       <rect class="everyone" x={F64(index) * column} y="0" width={column - 2.0} height={height}/>
@@ -76,6 +79,12 @@ view Chart(mornings: List<Morning>) {
         width={width}
         height="2"
       />
+      if changed.has(morning.number) {
+        <path
+          class="changed"
+          d="M{x} {height + mark_height} h{width} l{-width / 2.0} {1.5 - mark_height} z"
+        />
+      }
     }
   </svg>
 }

@@ -15,6 +15,6 @@ pub view MoreSheet(now: Readout, on.close) {
       </button>
     </header>
     <section aria-label="Wayfinding"><Wayfinding counts={now.steering}/></section>
-    <History mornings={now.history}/>
+    <History mornings={now.history} changed={now.changed_mornings}/>
   </dialog.Sheet>
 }

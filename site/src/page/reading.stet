@@ -1,5 +1,5 @@
-// What the viewer is told and shown of a lane that they're reading, and of where its rose came
-// from.
+// What the viewer is told and shown of a lane or the changes that they're reading, and of where its
+// rose came from.
 import fields
 import shading { Vec2, sqrt, srgb, white }
 import ../people/sources { Passenger, Source }
@@ -12,7 +12,7 @@ import ../world { World }
 import ./acquaintance
 
 // What the viewer has open.
-pub type Topic = lane(LaneId)
+pub type Topic = lane(LaneId) | changes
 
 // A source in plain words, with its rose crossings. `to_meet` is a passenger who still comes.
 pub data Entry { key source: Source, title: Text, detail: Text, rose: Size, to_meet: Passenger? }
@@ -56,9 +56,25 @@ pub fn LaneReport.of(lane: LaneId, world: World) -> LaneReport {
 }
 
 pub fn Topic.show(self, town: Town, edit overlay: Overlay) {
-  match self {
-    :lane(id) => overlay.outline_lane(town.streets.lanes[id], (white * 1.4).opaque())
-  }
+  :lane(id) = self else return
+  overlay.outline_lane(town.streets.lanes[id], (white * 1.4).opaque())
+}
+
+// The newest comes first, and each entry has its rose crossings in the whole town.
+pub data ChangeReport { period: Text, entries: List<Entry> }
+
+pub fn ChangeReport.of(world: World) -> ChangeReport {
+  town = world.pavement.census().town
+  entries = world.town.changes.latest.reversed().map(change => {
+    Entry.of(:change(change), town.rose_from(:change(change)), world)
+  })
+
+  ChangeReport { period: period_of(world), entries }
+}
+
+// An opening is listed among the changes, but nothing ever comes from one.
+pub fn Entry.can_be_traced(self) -> Bool {
+  not (@source is :change(change) and change.deed is :opened(_))
 }
 
 // The morning that the pavement's census covers.

@@ -94,3 +94,43 @@ test "a trace lights just the lanes where its source had rose, more strongly whe
   expect lit.all(a => lit.all(b => a.0 <= b.0 or (a.1 > b.1 and a.2 > b.2)))
   expect Trace.of(source, world).entry.rose == lit.sum(it => it.0)
 }
+
+test "Changes has the opening and then the closing, and nobody crossed the bridge in between" {
+  set_time_limit(2m)
+  var world = World.new(1)
+  run_mornings(edit world, 4)
+  expect ChangeReport.of(world).entries.is_empty()
+
+  // Both the night before and the ferry's approach are before anyone lands.
+  before_landing = each(2200, 100)
+  run_to(edit world, before_landing)
+  world.town.toggle_lane(6)
+  expect lines(ChangeReport.of(world).entries) == ["Bridge closed on morning 5 | In the center | 0"]
+  run_mornings(edit world, 1)
+  expect LaneReport.of(6, world).crossings == 0
+
+  run_mornings(edit world, 2)
+  run_to(edit world, before_landing)
+  world.town.toggle_lane(6)
+  run_mornings(edit world, 1)
+  report = ChangeReport.of(world)
+  expect report.period == "morning 8"
+  expect lines(report.entries) == [
+    "Bridge opened on morning 8 | In the center | 0",
+    "Bridge closed on morning 5 | In the center | 2268",
+  ]
+}
+
+test "two closings of one lane are separate sources, and the opening between them is none" {
+  set_time_limit(2m)
+  var world = World.new(1)
+  run_mornings(edit world, 3)
+  world.town.toggle_lane(6)
+  run_mornings(edit world, 1)
+  for _ in 0..2 { world.town.toggle_lane(6) }
+  run_mornings(edit world, 1)
+  entries = ChangeReport.of(world).entries
+  expect entries.map(entry => entry.can_be_traced()) == [true, false, true]
+  expect entries.map(entry => entry.rose > 0) == [true, false, true]
+  expect entries[0].source != entries[2].source
+}

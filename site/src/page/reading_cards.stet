@@ -1,8 +1,8 @@
-// The panel about the lane that's being read.
+// The panels that list sources: a lane's card, and the viewer's changes.
 import icons { Icon }
 import extra/data_table
 import ./play
-import ./reading { Entry, LaneReport, Trace, WorkplaceRow }
+import ./reading { ChangeReport, Entry, LaneReport, Trace, WorkplaceRow }
 
 pub view LaneCard(report: LaneReport, trace: Trace?) {
   <Card
@@ -18,6 +18,29 @@ pub view LaneCard(report: LaneReport, trace: Trace?) {
       <Sources report={report} trace={trace}/>
       <Crossings rows={report.rows}/>
     }
+  </Card>
+}
+
+pub view ChangeList(report: ChangeReport, trace: Trace?) {
+  <Card
+    title="Changes"
+    subtitle="With their rose on {report.period}"
+    closer="Hide the changes"
+    trace={trace}
+    can_trace={not report.entries.is_empty()}
+  >
+    if report.entries.is_empty() {
+      <p>"None yet. Close a lane, turn a sign or move a workplace, and see what comes of it."</p>
+    }
+    <ul class="sources">
+      for entry in report.entries {
+        if entry.can_be_traced() {
+          <SourceRow entry={entry} trace={trace}/>
+        } else {
+          <li><div class="entry"><span>{entry.title}</span><small>{entry.detail}</small></div></li>
+        }
+      }
+    </ul>
   </Card>
 }
 

@@ -150,3 +150,54 @@ test "a trace lights its lanes alike by night and by day, dims other wear, and k
   expect traced(tab) == ["Choose a source to trace it on the map."]
   expect is_gold(color_on_map(tab, golden))
 }
+
+fn toggle_bridge(tab: BrowserTab) {
+  tab.press("l")
+  click_on_map(tab, Town.new(1).streets.lanes[6].point_at(0.5))
+  wait(100ms)
+}
+
+test "Changes lists what was done, the chart marks its mornings, and another town has neither" {
+  set_time_limit(12m)
+  tab = open_town()
+  rush_to_bell(tab, 4)
+  toggle_bridge(tab)
+  rush_to_bell(tab, 7)
+  toggle_bridge(tab)
+  rush_to_bell(tab, 8)
+  expect tab.attribute(css(".history svg"), "aria-label")
+    == "Regulars, people gone home and detours, by morning. Changed on morning 5. Changed on morning 8"
+  columns = tab.bounding_boxes(css(".history .everyone"))
+  marks = tab.bounding_boxes(css(".history path"))
+  expect marks.size == 2
+  expect (marks[0].x - columns[4].x).abs() < 0.5 and (marks[1].x - columns[7].x).abs() < 0.5
+
+  click(tab, "Changes")
+  expect heading(tab) == ["Changes", "With their rose on morning 8"]
+  expect entries(tab) == [
+    "Bridge opened on morning 8", "In the center",
+    "Bridge closed on morning 5", "2,268 rose", "In the center",
+  ]
+  expect tab.count(css("button.entry")) == 1
+
+  // The trace goes on after its change has dropped off the list.
+  choose(tab, "Bridge closed on morning 5")
+  for _ in 0..30 { toggle_bridge(tab) }
+  expect tab.count(css(".entry")) == 30 and tab.count(css(".entry[aria-pressed=true]")) == 0
+  expect traced(tab)[0] == "Bridge closed on morning 5" and traced(tab)[1].starts_with("2,268 of")
+  tab.press_in(css(".sources li:nth-child(2) button"), "enter")
+  wait(100ms)
+  expect traced(tab)[0] == "Bridge closed on morning 9" and traced(tab)[1].starts_with("0 of")
+
+  tab.click("Another town")
+  tab.click("Sail")
+  wait(300ms)
+  expect tab.count(css(".reading")) == 0
+  rush_to_bell(tab, 1)
+  expect tab.count(css(".history .regulars")) > 0 and tab.count(css(".changed")) == 0
+  tab.press("h")
+  wait(100ms)
+  expect tab.has_text(css(".reading"), "None yet.") and tab.count(css(".entry, .trace")) == 0
+  click(tab, "Changes")
+  expect tab.count(css(".reading")) == 0
+}

@@ -7,7 +7,7 @@ import ../town/town { Workplace }
 import ../world { Morning, World }
 import ./acquaintance { Portrait }
 import ./hand { Target, Tool }
-import ./reading { LaneReport, Trace }
+import ./reading { ChangeReport, LaneReport, Trace }
 import ./session { Session }
 
 pub const mornings_charted = 20
@@ -16,6 +16,7 @@ pub const mornings_charted = 20
 pub data Nameplate { key workplace: Workplace, at: Vec2, arrived: Int, staff: Int }
 
 // `steering` counts the walkers by what they're steering by, in the order of `Steering.all`.
+// `changed_mornings` are those of the `history` on which the viewer changed something.
 pub data Readout {
   morning: Int,
   phase: Text,
@@ -27,12 +28,14 @@ pub data Readout {
   steering: List<Int>,
   nameplates: List<Nameplate>,
   history: List<Morning>,
+  changed_mornings: List<Int>,
   target: Target?,
   cross: Vec2?,
   tool: Tool,
   hint: Text,
   portrait: Portrait?,
   lane: LaneReport?,
+  changes: ChangeReport?,
   trace: Trace?,
 }
 
@@ -47,6 +50,7 @@ pub fn Readout.of(session: Session) -> Readout {
 
   (world, roll) = (session.world, session.world.crowd.roll)
   target = session.target()
+  history = world.history[max(world.history.size - mornings_charted, 0)..]
   Readout {
     morning: world.morning,
     phase: phase_of(world),
@@ -57,12 +61,14 @@ pub fn Readout.of(session: Session) -> Readout {
     gone_home: roll.gone_home,
     steering: count_steering(world),
     nameplates: Workplace.all.map(workplace => nameplate_of(workplace, session)),
-    history: world.history[max(world.history.size - mornings_charted, 0)..],
+    history,
+    changed_mornings: history.map(past => past.number).filter(number => world.had_change(number)),
     cross: session.cross?.at,
     tool: session.tool,
     hint: target.map(it => it.hint(session.tool, world.town)) else session.tool.hint,
     portrait: session.watched.map(id => Portrait.of(id, world)),
     lane: if session.reading is some(:lane(id)) { LaneReport.of(id, world) } else { none },
+    changes: if session.reading == :changes { ChangeReport.of(world) } else { none },
     trace: session.traced.map(source => Trace.of(source, world)),
     target,
   }

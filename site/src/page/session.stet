@@ -41,6 +41,7 @@ pub type Input =
   | grab
   | put_back
   | take_up(Tool)
+  | toggle_changes
   | trace(Source)
   | meet(Passenger)
   | look_away
@@ -135,6 +136,7 @@ pub fn Session.receive(edit self, input: Input) {
     :grab => @grab()
     :put_back => if edit @cross is some(cross) { cross.carried = none }
     :take_up(tool) => @tool = tool
+    :toggle_changes => @read(if @reading == :changes { none } else { :changes })
     :trace(source) => @traced = if @reading is none or @traced == source { none } else { source }
     :meet(who) => if @world.crowd.still_comes(who) { @watch(who.seat) }
     :look_away => @read(none)

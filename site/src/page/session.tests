@@ -147,6 +147,9 @@ test "a trace lasts until it's chosen again, another is chosen, or its card is c
     ([:trace(other)], other),
     ([:look_away, :trace(other)], none),
     ([meeting], none),
+    ([:toggle_changes], none),
+    ([:toggle_changes, :trace(other)], other),
+    ([:toggle_changes, :trace(other), :toggle_changes], none),
     ([:take_up(:reader), :point(lanes[6].point_at(0.5)), :press, :lift(true)], none),
   ]
 

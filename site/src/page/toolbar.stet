@@ -8,6 +8,7 @@ import ./session { Input }
 
 pub type Action =
   | take_up(Tool)
+  | toggle_changes
   | pause
   | speed(Speed)
   | switch_lens
@@ -19,6 +20,7 @@ pub const commands: List<Command<Action>> = [
   Command { id: :take_up(:barrier), label: "Close lanes", keys: "l" },
   Command { id: :take_up(:spyglass), label: "Meet people", keys: "m" },
   Command { id: :take_up(:reader), label: "Read lanes", keys: "r" },
+  Command { id: :toggle_changes, label: "Show or hide your changes", keys: "h" },
   Command { id: :pause, label: "Pause or go on", keys: "p" },
   Command { id: :speed(:stroll), label: "Watch at a stroll", keys: "1" },
   Command { id: :speed(:hurry), label: "Watch in a hurry", keys: "2" },
@@ -36,6 +38,7 @@ var shows_help = false
 pub fn run(action: Action) {
   match action {
     :take_up(tool) => play.send(:take_up(tool))
+    :toggle_changes => play.send(:toggle_changes)
     :pause => play.toggle_pause()
     :speed(speed) => play.set_speed(speed)
     :switch_lens => play.look_through(if play.lens == :workplace { :steering } else { :workplace })
@@ -54,7 +57,7 @@ action offer_new_town() {
   }
 }
 
-pub view Toolbar(tool: Tool) {
+pub view Toolbar(tool: Tool, shows_changes: Bool) {
   <div class="panel toolbar">
     <div class="segmented tools" role="group" aria-label="Tool">
       for choice in Tool.all {
@@ -63,6 +66,16 @@ pub view Toolbar(tool: Tool) {
         </button>
       }
     </div>
+    <button
+      class="ghost small open-changes"
+      aria-label="Changes"
+      aria-pressed={shows_changes}
+      data-tip="Changes"
+      data-tip-keys="H"
+      on.click={run(:toggle_changes)}
+    >
+      <Icon name={icons.history}/><span>"Changes"</span>
+    </button>
     <button
       class="ghost icon"
       aria-label={if play.is_paused { "Go on" } else { "Pause" }}

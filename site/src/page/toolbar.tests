@@ -61,7 +61,7 @@ test "a phone's toolbar has the tools across one row and the rest on another, an
   tab = open_town(has_touch_screen: each(false, true))
   for width in [320, 390, 480, 481, 768] {
     tab.resize(width, 844)
-    expect rows(tab) == if width <= 480 { [1, 4] } else { [5] }
+    expect rows(tab) == if width <= 480 { [1, 5] } else { [6] }
     expect not tab.overflows_horizontally(css(".toolbar"))
     expect width > 480 or tab.bounding_box(role(:group, "Tool")).width > F64(width - 30)
   }

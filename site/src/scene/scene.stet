@@ -22,7 +22,7 @@ import ./trees { Tree }
 const lamp_reach: F32 = 34
 
 // How much of the wear still shows under a trace. At night it glows, so less is needed.
-fn dimmed_wear(light: Light) -> F32 { mix(0.45, 0.16, light.night) }
+fn dimmed_wear(light: Light) -> F32 { mix(0.55, 0.16, light.night) }
 
 // The parts of a town that stay on the GPU from frame to frame. `doors` is where the workplaces
 // stood when room was last made for them among the `blocks`.
