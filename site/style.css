@@ -5,6 +5,7 @@
   --font-size: 14px;
   --font-heading: "Iowan Old Style", "Palatino Linotype", Palatino, Georgia, serif;
   --glass: rgb(10 22 34 / 0.8);
+  --panel: rgb(10 22 34);
   --arrived: #9be3a8;
   --walking: #f2eee4;
   --gone-home: #ff8f8f;
@@ -31,7 +32,7 @@ canvas.can-carry:active { cursor: grabbing; }
   padding: 0.8rem 0.9rem;
   border: 1px solid rgb(255 255 255 / 0.1);
   border-radius: 0.8rem;
-  background: var(--glass);
+  background: var(--panel);
   pointer-events: auto;
 }
 .no-gpu { position: fixed; top: 40%; left: 50%; translate: -50%; }
@@ -94,7 +95,7 @@ aside:has(.portrait, .reading) .open-more { display: inline-flex; }
   gap: 0.6rem 2rem;
   padding: 0.5rem max(1rem, 50vw - 20rem) 1rem;
   border-radius: 0.8rem 0.8rem 0 0;
-  background: rgb(10 22 34);
+  background: var(--panel);
 }
 .more::backdrop { background: none; }
 .more header { display: flex; grid-column: 1 / -1; align-items: center; justify-content: space-between; margin: 0; }
@@ -110,6 +111,12 @@ aside:has(.reading) .steering { display: none; }
 .reading hgroup { padding-right: 1.5rem; }
 .reading h2 { outline: none; }
 .pages { min-height: 0; margin-inline: -0.5rem; padding: 0.2rem 0.5rem; overflow-y: auto; border-radius: 0.4rem; outline-offset: -2px; scrollbar-width: thin; }
+/* A glow along the bottom says that there's more, until the panel's color scrolls over it. */
+.pages {
+  background:
+    linear-gradient(transparent, var(--panel) 60%) bottom / 100% 2rem no-repeat local,
+    radial-gradient(farthest-side at bottom, rgb(255 255 255 / 0.35), transparent) bottom / 100% 0.7rem no-repeat;
+}
 .pages h3 { margin: 0 0 0.1rem; font: inherit; color: var(--muted-foreground); }
 .sources { margin: 0 -0.35rem; padding: 0; list-style: none; }
 .sources li { display: flex; align-items: center; gap: 0.2rem; margin: 0 0 0.15rem; }
@@ -129,16 +136,24 @@ button.entry[aria-pressed=true] { background: rgb(240 124 203 / 0.18); box-shado
 .crossings :is(th, td):first-child { padding-left: 0; }
 
 .nameplates { position: fixed; margin: 0; padding: 0; list-style: none; pointer-events: none; }
+
+/* A nameplate is centered on its point, but slides a little to stay whole: inside the window, and
+   out from under a panel that runs along the left or the top. */
 .nameplates li {
   position: fixed;
+  left: var(--x);
+  top: var(--y);
   margin: 0;
   padding: 0.05rem 0.5rem;
   border-radius: 1rem;
   background: var(--glass);
   font-size: 0.8rem;
   white-space: nowrap;
-  translate: -50% -50%;
+  translate:
+    clamp(min(var(--clear-left, 0px) - var(--x), 0px), -50%, max(100vw - var(--x) - 100%, -100%))
+    clamp(min(var(--clear-top, 0px) - var(--y), 60%), -50%, max(100dvh - var(--y) - 100%, -100%));
 }
+.nameplates .out-of-view { opacity: 0; }
 
 main > footer {
   position: fixed;
@@ -150,7 +165,7 @@ main > footer {
   gap: 0.5rem;
   pointer-events: none;
 }
-.hint { flex: 1 1 18rem; max-width: fit-content; margin: 0 auto 0 0; padding: 0.35rem 0.9rem; border-radius: 1rem; background: var(--glass); font-size: 0.9rem; }
+.hint { flex: 1 1 18rem; max-width: fit-content; margin: 0 auto 0 0; padding: 0.35rem 0.9rem; border-radius: 1rem; background: var(--panel); font-size: 0.9rem; }
 .toolbar { display: flex; flex: none; align-items: center; gap: 0.4rem; padding: 0.3rem 0.4rem; }
 dialog { pointer-events: auto; }
 .help { width: 42rem; max-width: calc(100vw - 2rem); }
@@ -162,6 +177,7 @@ dialog { pointer-events: auto; }
   aside { position: relative; inset: auto; flex: 1; width: auto; min-height: 0; }
   main > footer { position: relative; inset: auto; flex-direction: column; text-align: center; }
   .hint { flex: initial; margin: 0; }
+  main:not(:has(.reading)) { --clear-top: 9.5rem; }
   aside .history, aside .steering, aside .lens { display: none; }
   .open-more, .open-more span { display: inline-flex; }
 }
@@ -197,6 +213,10 @@ dialog { pointer-events: auto; }
 }
 @media (max-height: 36rem) {
   aside .history svg { display: none; }
+}
+
+@media (max-height: 36rem) and (width > 48rem) {
+  main { --clear-left: 16.9rem; }
 }
 
 /* In a small window a card that's being read leaves room for the map: beside it if the window is

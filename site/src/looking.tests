@@ -2,14 +2,14 @@
 import shading { Vec2, vec3 }
 import test_tabs { BrowserTab, TestColor, css, open_blank_tab, wait }
 
-// In a window of this size, a pixel is exactly this many of the map's units.
+// In a window of the usual size, a pixel is exactly this many of the map's units.
 const units_per_pixel = 1.25
 
-pub fn open_town(has_touch_screen: Bool = false) -> BrowserTab {
+pub fn open_town(has_touch_screen: Bool = false, width: Int = 1360, height: Int = 848) -> BrowserTab {
   tab = open_blank_tab()
   if has_touch_screen { tab.add_touch_screen() }
   tab.add_gpu()
-  tab.resize(1360, 848)
+  tab.resize(width, height)
   tab.set_frame_rate(10)
   tab.set_gpu_drawing(false)
   tab.visit("/")

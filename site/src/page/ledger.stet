@@ -69,7 +69,11 @@ pub view Swatch(color: u32) {
 pub view Nameplates(nameplates: List<Nameplate>) {
   <ul class="nameplates" aria-label="Workplaces">
     for plate in nameplates {
-      <li style.left="{F64(plate.at.x)}px" style.top="{F64(plate.at.y)}px">
+      <li
+        class.out-of-view={not plate.is_in_view}
+        style.--x="{F64(plate.at.x)}px"
+        style.--y="{F64(plate.at.y)}px"
+      >
         <strong>{plate.workplace.title}</strong>" {plate.arrived}/{plate.staff}"
       </li>
     }

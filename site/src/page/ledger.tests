@@ -66,3 +66,31 @@ test "the hint says what a click would do, and the help and another town can be 
   wait(300ms)
   expect tab.bounding_boxes(css(".nameplates li")) != before
 }
+
+test "a nameplate that shows is whole, wherever the window's edges fall" {
+  set_time_limit(12m)
+  tab = open_town()
+  tab.resize(390, 844)
+  var shown = Set<Text>()
+
+  // The whole town is in view at first, and then each nameplate is carried past the window's edges.
+  for key in ["p", "+", "+"] + List.filled(12, "right") + List.filled(24, "left") {
+    tab.press(key)
+    wait(100ms)
+    plates = css(".nameplates li:not(.out-of-view)")
+    expect key != "p" or tab.count(plates) == 5
+    if tab.count(plates) == 0 { continue }
+    expect tab.bounding_boxes(plates).all(box => box.x > -0.1 and box.x + box.width < 390.1)
+    shown.add(tab.texts(plates).join(", "))
+  }
+
+  expect shown.size > 3
+}
+
+test "on a phone's opening view, the Bakery's nameplate slides out from under the top panel" {
+  set_time_limit(12m)
+  (width, height) = each((844, 390), (390, 844))
+  tab = open_town(width: width, height: height)
+  (ledger, plate) = (tab.bounding_box(css(".ledger")), tab.bounding_boxes(css(".nameplates li"))[0])
+  expect not plate.overlaps(ledger)
+}

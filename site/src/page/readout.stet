@@ -13,7 +13,7 @@ import ./session { Session }
 pub const mornings_charted = 20
 
 // `at` is the point of the window where it goes, which is clear of the workplace's door.
-pub data Nameplate { key workplace: Workplace, at: Vec2, arrived: Int, staff: Int }
+pub data Nameplate { key workplace: Workplace, at: Vec2, is_in_view: Bool, arrived: Int, staff: Int }
 
 // `steering` counts the walkers by what they're steering by, in the order of `Steering.all`.
 // `changed_mornings` are those of the `history` on which the viewer changed something.
@@ -97,5 +97,6 @@ fn nameplate_of(workplace: Workplace, session: Session) -> Nameplate {
   (plot, door) = (town.plot_of(workplace), town.streets.junctions[town.door_of(workplace)].at)
   away = vec2(0, if door.y > plot.y { -1 } else { 1 })
   at = session.camera.to_window(plot + away * layout.plot_radius) + away * 12
-  Nameplate { workplace, at, arrived, staff }
+  is_in_view = at == at.max(Vec2.zero()).min(session.camera.window)
+  Nameplate { workplace, at, is_in_view, arrived, staff }
 }
