@@ -235,3 +235,8 @@ dialog { pointer-events: auto; }
 @media (max-width: 48rem) and (orientation: portrait) {
   aside .reading { max-height: 38vh; }
 }
+@media (max-height: 24rem) {
+  aside .panel.reading { gap: 0; padding-block: 0.4rem 0.1rem; }
+  aside:has(.reading) .ledger { gap: 0; padding-block: 0.3rem; }
+  aside:has(.reading) .roll dd { font-size: 0.9rem; }
+}

@@ -25,7 +25,7 @@ fn hint(tab: BrowserTab) -> Text { tab.texts(css(".hint")).join("") }
 fn nameplates(tab: BrowserTab) -> List<BoundingBox> { tab.bounding_boxes(css(".nameplates li")) }
 
 // The whole map is in the window, so it stays still. Returns the point of it that the cross got to.
-fn steer_to(tab: BrowserTab, goal: Vec2) -> Vec2 {
+pub fn steer_to(tab: BrowserTab, goal: Vec2) -> Vec2 {
   steps = (goal / 1.25 - cross_at(tab)) / 10
   for (count, back, forth) in [(steps.x, "left", "right"), (steps.y, "up", "down")] {
     for _ in 0..count.abs().round().to_int_clamped(0, 200) {

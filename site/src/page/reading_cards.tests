@@ -7,6 +7,9 @@ import ../looking {
 import ../town/geography
 import ../town/town { Town }
 import ../world { World, run_mornings }
+import ./camera { Camera }
+import ./cross { steer_to }
+import ./toolbar { fits }
 
 with test_tabs
 
@@ -200,4 +203,133 @@ test "Changes lists what was done, the chart marks its mornings, and another tow
   expect tab.has_text(css(".reading"), "None yet.") and tab.count(css(".entry, .trace")) == 0
   click(tab, "Changes")
   expect tab.count(css(".reading")) == 0
+}
+
+// ## By keys, by touch and in every window
+
+// These lanes are in view as any window opens. The first is closed after the first morning, and the
+// second is read after the next.
+const to_close = 66
+const to_read = 33
+
+fn middle_of(lane: Size) -> Vec2 { Town.new(1).streets.lanes[lane].point_at(0.5) }
+
+// The lane is lit at this point of the window, and no panel is in front of it.
+fn is_lit_at(tab: BrowserTab, at: Vec2) -> Bool {
+  (x, y) = (F64(at.x), F64(at.y))
+  draw(tab)
+  color = tab.color_at(css("canvas"), x, y)
+  tab.set_gpu_drawing(false)
+  is_rose(color)
+    and brightness(color) > 550
+    and tab.bounding_boxes(css(".panel, .hint")).all(box => {
+      not (box.x <= x <= box.x + box.width and box.y <= y <= box.y + box.height)
+    })
+}
+
+fn press(tab: BrowserTab, keys: [Str]) {
+  for key in keys {
+    tab.press(key)
+    wait(100ms)
+  }
+}
+
+test "the keys alone read a lane, trace its first source, meet them and trace a closing" {
+  set_time_limit(12m)
+  tab = open_town()
+  rush_to_bell(tab, 2)
+  press(tab, ["k"])
+  _ = steer_to(tab, middle_of(to_close))
+  press(tab, ["x", "r"])
+  rush_to_bell(tab, 3)
+  _ = steer_to(tab, middle_of(to_read))
+
+  // Tab passes the button that closes the card, and then the part that scrolls.
+  press(tab, ["x", "k", "tab", "tab", "tab", "enter"])
+  expect traced(tab)[0] == "Edda Costa on morning 2" and is_lit_at(tab, middle_of(to_read) / 1.25)
+  press(tab, ["tab", "enter"])
+  expect tab.texts(css(".portrait h2")) == ["Edda Costa"]
+  expect not is_lit_at(tab, middle_of(to_read) / 1.25)
+
+  press(tab, ["h", "tab", "tab", "tab", "space"])
+  expect entries(tab) == ["Alley closed on morning 3", "3,185 rose", "In the west"]
+  expect traced(tab)[1].starts_with("3,185 of the town's")
+  press(tab, ["space"])
+  expect tab.count(css(".trace b")) == 0
+
+  press(tab, ["?"])
+  expect ["R", "H"].all(key => tab.texts(css(".shortcuts kbd.shortcut")).has(key))
+  expect tab.has_text(css(".help"), "With Read lanes in hand, click a lane")
+}
+
+fn tap(tab: BrowserTab, target: Str) {
+  tab.tap(target)
+  wait(300ms)
+}
+
+fn tap_lane(tab: BrowserTab, lane: Size, camera: Camera) {
+  at = camera.to_window(middle_of(lane))
+  tab.finger_down(css("canvas"), F64(at.x), F64(at.y))
+  tab.finger_up()
+  wait(300ms)
+}
+
+test "on a phone, a finger reads a lane, traces its first source, meets them and traces a closing" {
+  set_time_limit(12m)
+  (width, height) = each((390, 844), (844, 390))
+  var camera = Camera.new(vec2(F32(width), F32(height)))
+  tab = open_town(has_touch_screen: true, width: width, height: height)
+  rush_to_bell(tab, 2)
+  tap_lane(tab, to_close, camera)
+  rush_to_bell(tab, 3)
+  tap(tab, "Read lanes")
+  tap_lane(tab, to_read, camera)
+  tap(tab, css(".entry span", text: "Edda Costa on morning 2"))
+  camera.make_room(true, 1)
+  expect is_lit_at(tab, camera.to_window(middle_of(to_read)))
+
+  // The table is reached by scrolling the card.
+  tab.scroll_by(css(".pages"), 0.0, 500.0)
+  wait(300ms)
+  (pages, table) = (tab.bounding_box(css(".pages")), tab.bounding_box(css(".crossings")))
+  expect pages.y <= table.y and table.y + table.height <= pages.y + pages.height
+
+  tap(tab, "Meet Edda Costa on morning 2")
+  expect tab.texts(css(".portrait h2")) == ["Edda Costa"]
+  tap(tab, "Changes")
+  tap(tab, css("button.entry"))
+  expect traced(tab)[0] == "Alley closed on morning 3" and traced(tab)[1].starts_with("3,185 of")
+}
+
+// A source and the trace's total can be seen, and the panels leave a quarter of the window clear.
+fn leaves_room(tab: BrowserTab, width: Int, height: Int) -> Bool {
+  if not fits(tab, width, height) { return false }
+  (card, note) = (tab.bounding_box(css(".reading")), tab.bounding_box(css(".trace")))
+  covered = tab.bounding_boxes(css(".panel, .hint")).sum(box => box.width * box.height)
+  tab.bounding_box(css(".pages")).height >= 38.0
+    and note.y + note.height <= card.y + card.height
+    and covered < F64(width * height) * 0.75
+}
+
+test "a full card and a full list fit every window, and leave the map in view" {
+  set_time_limit(12m)
+  tab = open_town(has_touch_screen: each(false, true))
+  rush_to_bell(tab, 1)
+  for _ in 0..30 { toggle_bridge(tab) }
+  read_lane(tab, alley)
+
+  var misfits = List<(Int, Int)>()
+  for opener in ["r", "h"] {
+    press(tab, [opener, "tab", "tab", "tab", "enter"])
+    expect tab.count(css(".trace b")) == 1
+    for width in [320, 390, 481, 568, 667, 768, 769, 844, 1025, 1360] {
+      for height in [320, 390, 568, 577, 737, 844, 1180] {
+        if max(width, height) >= 568 and not leaves_room(tab, width, height) {
+          misfits.push((width, height))
+        }
+      }
+    }
+  }
+
+  expect misfits == []
 }

@@ -132,8 +132,19 @@ view Help(on.close) {
       "turn it. Scroll or pinch to zoom, and drag or use the arrow keys to look around."
     </p>
     <p>
+      "With Read lanes in hand, click a lane to see who crossed it on the last finished morning, and "
+      "where its rose came from. A source is a passenger who went their own way, a sign, a closing or "
+      "a move, and it's handed on to whoever follows or remembers that turning. Choose one to trace "
+      "it: its lanes light up, more strongly where it had more. Choose it again to stop."
+    </p>
+    <p>
+      "Changes, the button with a clock, lists your latest 30 and the rose that came from each, and "
+      "they can be traced too. The chart marks their mornings. One that's made at night counts "
+      "toward the next morning."
+    </p>
+    <p>
       "To play without a pointer, press K for a cross that stands for it. The arrow keys then move "
-      "the cross, and + and - zoom."
+      "the cross, and + and - zoom. In a card, Tab goes from source to source, and Enter chooses."
     </p>
     <p>"A town isn't saved, so a reload starts again."</p>
     <shortcuts.Sheet commands={commands}/>

@@ -16,7 +16,7 @@ test "on a tablet, the whole toolbar is at the bottom of the window" {
 
 // The panels and the hint are inside the window and clear of each other, and the hint leaves the
 // toolbar at the bottom.
-fn fits(tab: BrowserTab, width: Int, height: Int) -> Bool {
+pub fn fits(tab: BrowserTab, width: Int, height: Int) -> Bool {
   tab.resize(width, height)
   boxes = tab.bounding_boxes(css(".panel, .hint")).filter(box => box.width > 0.0)
   bar = tab.bounding_box(css(".toolbar"))
@@ -37,7 +37,7 @@ test "the panels fit windows of every shape, on both sides of each of the style 
   wait(100ms)
 
   var misfits = List<(Int, Int)>()
-  for width in [320, 390, 480, 481, 768, 769, 832, 833, 844, 1024, 1360] {
+  for width in [320, 390, 480, 481, 768, 769, 832, 833, 844, 1024, 1025, 1360] {
     for height in [360, 430, 576, 577, 736, 737, 1180] {
       if not fits(tab, width, height) { misfits.push((width, height)) }
     }
