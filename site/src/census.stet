@@ -17,7 +17,15 @@ pub type Traffic {
   // Every rose crossing has exactly one source.
   claim @by_source.values().sum() == @by_workplace.sum(crossings => crossings.rose)
 
+spec fn rose_in(traffic: Traffic) -> Int { traffic.by_workplace.sum(crossings => crossings.rose) }
+
 fn Traffic.add(edit self, mark: Mark, workplace: Workplace, source: Source) {
+  claim rose_in(self) == rose_in(old self) + if mark == :detour { 1 } else { 0 }
+  claim every other: Source {
+    @rose_from(other)
+      == (old self).rose_from(other) + if mark == :detour and other == source { 1 } else { 0 }
+  }
+
   edit crossings = @by_workplace[Int(workplace)]
   match mark {
     :useful => crossings.gold += 1
@@ -31,7 +39,11 @@ fn Traffic.add(edit self, mark: Mark, workplace: Workplace, source: Source) {
 
 pub fn Traffic.total(self) -> Int { @by_workplace.sum(it => it.gold + it.rose + it.neither) }
 
-pub fn Traffic.rose(self) -> Int { @by_workplace.sum(crossings => crossings.rose) }
+pub fn Traffic.rose(self) -> Int {
+  claim result == @by_source.values().sum()
+
+  @by_workplace.sum(crossings => crossings.rose)
+}
 
 pub fn Traffic.rose_from(self, source: Source) -> Size { @by_source.get(source) else 0 }
 
@@ -43,12 +55,20 @@ pub fn Traffic.leaders(self) -> List<Share> {
 }
 
 pub type Census { pub readonly lanes: List<Traffic>, pub readonly town: Traffic = Traffic {} }
+  // The town's rose is that of its lanes, both in all and from each source.
+  claim rose_in(@town) == @lanes.sum(lane => rose_in(lane))
+  claim every source: Source {
+    @town.rose_from(source) == @lanes.sum(lane => lane.rose_from(source))
+  }
 
 pub fn Census.new(lane_count: Size) -> Census {
   Census { lanes: List.filled(lane_count, Traffic {}) }
 }
 
 pub fn Census.count(edit self, lane: LaneId, mark: Mark, workplace: Workplace, source: Source) {
+  claim @lanes[lane].rose_from(source)
+    == (old @lanes)[lane].rose_from(source) + if mark == :detour { 1 } else { 0 }
+
   @lanes[lane].add(mark, workplace, source)
   @town.add(mark, workplace, source)
 }

@@ -5,7 +5,11 @@ import test_tabs { BrowserTab, TestColor, css, open_blank_tab, wait }
 // In a window of the usual size, a pixel is exactly this many of the map's units.
 const units_per_pixel = 1.25
 
-pub fn open_town(has_touch_screen: Bool = false, width: Int = 1360, height: Int = 848) -> BrowserTab {
+pub fn open_town(
+  has_touch_screen: Bool = false,
+  width: Int = 1360,
+  height: Int = 848,
+) -> BrowserTab {
   tab = open_blank_tab()
   if has_touch_screen { tab.add_touch_screen() }
   tab.add_gpu()

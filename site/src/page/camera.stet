@@ -27,7 +27,11 @@ pub fn Camera.resize(edit self, window: Vec2) { @window = window }
 // Slides the town out from under a card that's being read, and back once that's closed.
 pub fn Camera.make_room(edit self, has_card: Bool, seconds: F32) {
   is_stacked = has_card and @window.x <= min(@window.y, widest_stacked)
-  @covered = if is_stacked { min(@covered + seconds * 2, card_cover) } else { max(@covered - seconds * 2, 0) }
+  @covered = if is_stacked {
+    min(@covered + seconds * 2, card_cover)
+  } else {
+    max(@covered - seconds * 2, 0)
+  }
 }
 
 fn Camera.extents(self) -> (Extent, Extent) {

@@ -52,6 +52,7 @@ fn keep_arrow_keys(event: KeyEvent) {
 // and a tick marks the share of detours. An arrowhead underneath marks a morning that had a change.
 view Chart(mornings: List<Morning>, changed: List<Int>) {
   marked = changed.map(number => ". Changed on morning {number}").join("")
+
   <svg
     viewBox="0 0 {column * F64(mornings_charted)} {height + mark_height}"
     role="img"

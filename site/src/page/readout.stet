@@ -13,7 +13,13 @@ import ./session { Session }
 pub const mornings_charted = 20
 
 // `at` is the point of the window where it goes, which is clear of the workplace's door.
-pub data Nameplate { key workplace: Workplace, at: Vec2, is_in_view: Bool, arrived: Int, staff: Int }
+pub data Nameplate {
+  key workplace: Workplace,
+  at: Vec2,
+  is_in_view: Bool,
+  arrived: Int,
+  staff: Int,
+}
 
 // `steering` counts the walkers by what they're steering by, in the order of `Steering.all`.
 // `changed_mornings` are those of the `history` on which the viewer changed something.

@@ -122,6 +122,9 @@ pub fn Session.receive(edit self, input: Input) {
   claim if input == :grab and old @cross?.carried is none { identical(@world, old @world) }
   claim if input is :put_back | :toggle_cross | :hide_cross | :point(_) { @cross?.carried is none }
 
+  // With Read lanes in hand, no click closes a lane or opens one.
+  claim if old @tool == :reader { @world.town.closed == old @world.town.closed }
+
   match input {
     :point(at) => (@pointer, @cross) = (at, none)
     :leave => (@pointer, @held, @is_carrying) = (none, none, false)

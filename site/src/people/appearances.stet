@@ -2,7 +2,7 @@
 part of crowd
 
 // Everyone is in the same place in both crowds, and walks at the same pace. They may differ in
-// their destinations, memories, patience and reasons.
+// their destinations, memories, patience and reasons, and anyone may differ in their sources.
 spec fn look_alike(one: Crowd, other: Crowd) -> Bool {
   one.walkers.size == other.walkers.size
     and one.roll.statuses == other.roll.statuses
@@ -42,21 +42,52 @@ proof fn same_sights(one: Crowd, other: Crowd, exits: [Way]) {
   }
 }
 
-// A walker does exactly the same in either crowd, and the two then still look alike.
+// The second half of a tick. Only the proof below calls this.
+fn meet_by_appearances(id: Size, edit one: Crowd, edit other: Crowd, town: Town) {
+  claim if are_alike_to(id, old one, old other) { are_alike_to(id, one, other) }
+
+  spec were_alike = are_alike_to(id, one, other)
+  _ = one.meet_junction(id, town)
+  _ = other.meet_junction(id, town)
+
+  // Taken all at once, these need a far longer search.
+  prove if were_alike { one.roll.statuses[id] == other.roll.statuses[id] }
+  prove if were_alike { one.roll.statuses == other.roll.statuses }
+  prove if were_alike { identical(one.walkers[id], other.walkers[id]) }
+  prove if were_alike { identical(one.rng, other.rng) }
+  prove if were_alike { one.departures == other.departures }
+}
+
+// A walker does exactly the same in either crowd, on either pavement, and the two then still look
+// alike.
 pub fn goes_by_appearances(
   id: Size,
   edit one: Crowd,
   edit other: Crowd,
   town: Town,
   edit paving: Pavement,
+  edit other_paving: Pavement,
 ) -> ProofOnly<Bool> {
   claim result
 
   // A tick passes over anyone who isn't walking.
   if not one.roll.is_walking(id) or not other.roll.is_walking(id) { return proof_only(true) }
   spec were_alike = are_alike_to(id, one, other)
+
+  // The tick is first played out on copies, a half at a time.
+  var one_copy = copy one, other_copy = copy other
+  var worn = copy paving, other_worn = copy other_paving
+  one_copy.stride(id, town, edit worn)
+  other_copy.stride(id, town, edit other_worn)
+  prove if were_alike { are_alike_to(id, one_copy, other_copy) }
+  if one_copy.walkers[id].is_at_junction() {
+    meet_by_appearances(id, edit one_copy, edit other_copy, town)
+  }
+
+  prove if were_alike { are_alike_to(id, one_copy, other_copy) }
+
   one.advance(id, town, edit paving)
-  other.advance(id, town, edit paving)
+  other.advance(id, town, edit other_paving)
 
   // Taken all at once, these need a far longer search.
   prove if were_alike { one.roll.statuses[id] == other.roll.statuses[id] }

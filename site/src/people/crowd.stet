@@ -30,7 +30,7 @@ pub type Crowd {
   departures: List<List<Size>>,
   rng: Rng,
 }
-  claim @walkers.size == @roll.statuses.size
+  claim @walkers.size == @roll.statuses.size and @walkers.size == @lineages.size
 
 pub fn Crowd.new(town: Town, passengers: Size, seed: Int) -> Crowd {
   claim result.walkers.size == passengers and result.roll.ashore == 0
@@ -57,6 +57,12 @@ pub fn Crowd.board(edit self, town: Town, turnover: Percent) {
   // Nobody inherits a memory with a seat, and nobody learns or forgets anything overnight.
   claim every id, before in old @walkers {
     conduct.is_newcomer(@walkers[id]) or (turnover < 100 and identical(@walkers[id], before))
+  }
+
+  // Nor does anybody inherit a source.
+  claim every id, before in old @walkers {
+    (identical(@walkers[id], before) and identical(@lineages[id], (old @lineages)[id]))
+      or identical(@lineages[id], Lineage.new(id, @walkers[id].nature))
   }
 
   claim every id, before in old @walkers {
@@ -204,6 +210,39 @@ fn Crowd.advance(edit self, id: Size, town: Town, edit paving: Pavement) {
       and @has_guide_of(@walkers[id])
   }
 
+  // A source passes from one person to another only by being followed down that lane.
+  claim every other in 0..@lineages.size {
+    other == id or identical(@lineages[other], (old @lineages)[other])
+  }
+
+  claim @lineages[id].keeps_to_its_own((old @lineages)[id], (old @walkers)[id].way)
+  claim if conduct.junction_met((old @walkers)[id], town) is not none
+      and not @walkers[id].is_at_junction() {
+    @lineages[id].has_source_by_the_rules(
+      @walkers[id].way,
+      @walkers[id].reason,
+      old @lineages,
+      town,
+    )
+  } else {
+    @lineages[id].current == (old @lineages)[id].current
+  }
+
+  @stride(id, town, edit paving)
+  walker = @walkers[id]
+  if not walker.is_at_junction() { return }
+  (here, finds_notice) = (walker.way.to, walker.way.to == walker.expected_door)
+  learned = @meet_junction(id, town)
+  if @roll.is_walking(id) {
+    followed = @walkers[id].guide().map(guide => @lineages[guide].current)
+    @lineages[id].turn(here, finds_notice, @walkers[id], followed, town)
+  } else {
+    @lineages[id].learn(learned, town)
+  }
+}
+
+// A lane that they finish wears the pavement.
+fn Crowd.stride(edit self, id: Size, town: Town, edit paving: Pavement) {
   edit walker = @walkers[id]
   if walker.along == 0 and town.closed[walker.way.lane] { walker.step_back() }
   if walker.stride() {
@@ -212,27 +251,27 @@ fn Crowd.advance(edit self, id: Size, town: Town, edit paving: Pavement) {
     paving.tread(walker.way, mark, workplace, @lineages[id].current)
     @lineages[id].cross(walker.way)
   }
-
-  if walker.is_at_junction() { @meet_junction(id, town) }
 }
 
-fn Crowd.meet_junction(edit self, id: Size, town: Town) {
+// Returns the turnings that they learn, if this is their door.
+fn Crowd.meet_junction(edit self, id: Size, town: Town) -> List<Way> {
+  claim identical(@lineages, old @lineages)
+
   edit walker = @walkers[id]
   (here, door) = (walker.way.to, town.door_of(walker.nature.workplace))
   if here == door {
-    @lineages[id].learn(walker.arrive(), town)
     @roll.arrive(id)
-  } else if here == streets.berth and walker.has_given_up() {
+    return walker.arrive()
+  }
+
+  if here == streets.berth and walker.has_given_up() {
     @roll.send_home(id)
   } else {
-    if here == walker.expected_door {
-      walker.read_notice(door)
-      @lineages[id].read_notice(town)
-    }
-
+    if here == walker.expected_door { walker.read_notice(door) }
     @turn(id, town)
-    @note_source(id, here, town)
   }
+
+  []
 }
 
 fn Crowd.turn(edit self, id: Size, town: Town) {
@@ -245,18 +284,6 @@ fn Crowd.turn(edit self, id: Size, town: Town) {
   edit latest = @departures[@walkers[id].way.index()]
   if latest.size == faces_per_lane { latest.remove(0) }
   latest.push(id)
-}
-
-// They've just chosen a lane from this junction, or found that there's none.
-fn Crowd.note_source(edit self, id: Size, here: JunctionId, town: Town) {
-  walker = @walkers[id]
-  if walker.memory.turns.get(here) is some(remembered) and town.closed[remembered.lane] {
-    @lineages[id].find_closed(remembered, town)
-  }
-
-  if walker.is_at_junction() { return }
-  followed = walker.guide().map(guide => @lineages[guide].current)
-  @lineages[id].set_off(here, walker.reason, followed, town)
 }
 
 // All that a walker can see from the junction that they've come to.

@@ -76,6 +76,8 @@ pub fn Town.toggle_lane(edit self, lane: LaneId) {
     (@closed[id] != is_closed) == (id == lane and @streets.lanes[id].kind != :pier)
   }
 
+  claim @changes.count == old @changes.count + if @closed == old @closed { 0 } else { 1 }
+
   if @streets.lanes[lane].kind == :pier { return }
   @closed[lane] = not @closed[lane]
   @changes.record(if @closed[lane] { :closed(lane) } else { :opened(lane) })
@@ -126,6 +128,8 @@ fn Town.is_built_on(self, plot: Vec2, mover: Workplace) -> Bool {
 
 // Moves a workplace to the free plot that's nearest to a point. Its signs aren't corrected.
 pub fn Town.relocate(edit self, workplace: Workplace, near: Vec2) {
+  claim @changes.count == old @changes.count + if @doors == old @doors { 0 } else { 1 }
+
   door = @free_plot_near(near, workplace) else return
   if door == @door_of(workplace) { return }
   @doors[Int(workplace)] = door
@@ -166,6 +170,8 @@ pub fn Town.sign_near(self, at: Vec2, workplace: Workplace, moved: Size?) -> Sig
 }
 
 pub fn Town.move_sign(edit self, index: Size, near: Vec2) {
+  claim @changes.count == old @changes.count + if @signs == old @signs { 0 } else { 1 }
+
   sign = @sign_near(near, @signs[index].workplace, index) else return
   if sign == @signs[index] { return }
   @signs[index] = sign
