@@ -8,11 +8,13 @@ import ./town/town { Town }
 pub const ferry_capacity = 3000
 pub const usual_turnover: Percent = 15
 
-// How one morning ended. `changes_so_far` counts all that the viewer had made by its last bell.
+// How one morning ended. `never_landed` are those of `gone_home` who were still aboard at its bell,
+// and `changes_so_far` counts all that the viewer had made by then.
 pub data Morning {
   number: Int,
   arrived: Size,
   gone_home: Size,
+  never_landed: Size,
   regulars: Size,
   detour_percent: Int,
   changes_so_far: Size,
@@ -28,9 +30,13 @@ pub type World {
   pub readonly tick: Int = 0,
   pub readonly history: List<Morning> = [],
 }
-  // People land by the timetable, and nobody is out after the last bell.
+  // People land by the timetable until the bell, and nobody lands or is out after it.
   claim 0 <= @tick < timetable.day_length
-  claim @crowd.roll.ashore == timetable.due_ashore(@tick, @crowd.walkers.size)
+  claim if @tick < timetable.last_bell {
+    @crowd.roll.ashore == timetable.due_ashore(@tick, @crowd.walkers.size)
+  } else {
+    @history.last()?.never_landed == @crowd.roll.aboard()
+  }
   claim @tick < timetable.last_bell or @crowd.roll.walking == 0
   // Each morning is recorded once, and accounts for every passenger.
   claim @history.size == if @tick < timetable.last_bell { @morning - 1 } else { @morning }
@@ -59,11 +65,15 @@ pub fn World.step(edit self) {
   claim if @tick == timetable.last_bell {
     @history.last()?.arrived == @crowd.roll.arrived
       and @history.last()?.gone_home == @crowd.roll.gone_home
+      and @crowd.roll.ashore == @crowd.walkers.size
   }
 
   @tick += 1
-  @crowd.land(@town, timetable.due_ashore(@tick, @crowd.walkers.size), @morning)
-  @crowd.step(@town, edit @pavement)
+  if @tick <= timetable.last_bell {
+    @crowd.land(@town, timetable.due_ashore(@tick, @crowd.walkers.size), @morning)
+    @crowd.step(@town, edit @pavement)
+  }
+
   if @tick == timetable.last_bell {
     @history.push(end_morning(@morning, @town, edit @crowd, edit @pavement))
   }
@@ -75,12 +85,22 @@ pub fn World.step(edit self) {
   }
 }
 
+pub fn World.is_night(self) -> Bool { @tick >= timetable.last_bell }
+
+// Ends the morning there and then. The clock skips to the last bell, so the night is as ever.
+pub fn World.ring_bell(edit self) {
+  if @is_night() { return }
+  @tick = timetable.last_bell
+  @history.push(end_morning(@morning, @town, edit @crowd, edit @pavement))
+}
+
 fn end_morning(number: Int, town: Town, edit people: Crowd, edit paving: Pavement) -> Morning {
   people.ring_last_bell()
   Morning {
     number,
     arrived: people.roll.arrived,
-    gone_home: people.roll.gone_home,
+    gone_home: people.roll.gone_home + people.roll.aboard(),
+    never_landed: people.roll.aboard(),
     regulars: people.walkers.count(walker => walker.memory.knows_the_way),
     detour_percent: paving.close_morning(),
     changes_so_far: town.changes.count,

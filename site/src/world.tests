@@ -277,3 +277,102 @@ test "a change belongs to the morning that it's made on, or after the last bell 
   expect world.town.changes.latest.map(change => world.morning_of(change)) == [1, 2, 2, 5]
   expect [1, 2, 3, 4].filter(morning => world.had_change(morning)) == [1, 2]
 }
+
+// ## Ringing the bell early
+
+fn ending_of(world: World) -> (Int, Int, Int, Int) {
+  last = world.history.last() else panic("no morning has ended")
+  (last.number, last.arrived, last.gone_home, last.regulars)
+}
+
+fn ticks_until(edit world: World, is_done: fn(World) -> Bool) -> Int {
+  var ticks = 0
+  while not is_done(world) {
+    world.step()
+    ticks += 1
+  }
+
+  ticks
+}
+
+test "the bell ends the tenth morning there and then, and the night and the next are as long as ever" {
+  set_time_limit(5m)
+  var world = World.new(1)
+  run_mornings(edit world, 9)
+  run_to(edit world, 1500)
+  expect (world.crowd.roll.arrived, world.crowd.roll.walking) == (2677, 323)
+  world.ring_bell()
+  expect world.is_night() and ending_of(world) == (10, 2677, 323, 1909)
+  expect world.history[9].detour_percent == 20 and world.pavement.census().town.rose() == 7621
+  alley = copy world.pavement.census().lanes[95]
+  expect (alley.total(), alley.rose()) == (358, 290)
+
+  wear = world.pavement.lanes[95].detour
+  expect ticks_until(edit world, now => now.morning == 11) == 300
+  expect 0.74 < world.pavement.lanes[95].detour / wear < 0.75
+  expect ticks_until(edit world, now => now.is_night()) == 2100
+  expect ending_of(world) == (11, 2878, 122, 1869)
+}
+
+test "a first morning that's cut short sends most strangers home, and leaves few regulars on the next" {
+  set_time_limit(2m)
+  var world = World.new(1)
+  run_to(edit world, 900)
+  world.ring_bell()
+  expect ending_of(world) == (1, 375, 2625, 0) and world.pavement.census().lanes[95].total() == 55
+  run_mornings(edit world, 1)
+  expect ending_of(world) == (2, 2553, 447, 288)
+}
+
+test "ringing on every tick of every night leaves the first town's mornings as they were" {
+  set_time_limit(5m)
+  var world = World.new(1)
+  while world.history.size < 10 {
+    if world.is_night() { world.ring_bell() }
+    world.step()
+  }
+
+  expect ending_of(world) == (10, 2900, 100, 1921)
+}
+
+test "a morning ends once, from its first tick to its last, and nobody lands or steps after the bell" {
+  (tick, ashore) = each((0, 0), (120, 0), (460, 50), (799, 99), (800, 100), (2099, 100))
+  var world = World.new(1, passengers: 100)
+  for _ in 0..tick { world.step() }
+  before = copy world
+  for _ in 0..3 { world.ring_bell() }
+  expect world.pavement.lanes == before.pavement.lanes
+  run_to(edit world, timetable.day_length - 1)
+  expect world.crowd.walkers == before.crowd.walkers
+
+  (roll, arrived) = (world.crowd.roll, before.crowd.roll.arrived)
+  expect (roll.ashore, roll.walking, roll.gone_home) == (ashore, 0, ashore - arrived)
+  expect world.history.map(past => (past.arrived, past.gone_home, past.never_landed))
+    == [(arrived, 100 - arrived, 100 - ashore)]
+}
+
+test "about half of those who never landed don't come back, as with those who were out" {
+  var world = World.new(1, passengers: 2000)
+  world.turnover = 0
+  run_to(edit world, 460)
+  before = world.crowd.walkers.map(walker => walker.nature)
+  world.ring_bell()
+  run_to(edit world, 0)
+  is_new = List.filled_by(2000, id => world.crowd.walkers[id].nature != before[id])
+  expect [is_new[..1000], is_new[1000..]].all(seats => 440 < seats.count(it => it) < 560)
+}
+
+test "ringing isn't a change, and one that's made after it belongs to the next morning" {
+  var world = World.new(1, passengers: 5)
+  run_to(edit world, 900)
+  world.town.toggle_lane(6)
+  world.ring_bell()
+  world.town.toggle_lane(7)
+  for _ in 0..2 {
+    run_to(edit world, 900)
+    world.ring_bell()
+  }
+
+  expect world.town.changes.latest.map(change => world.morning_of(change)) == [1, 2]
+  expect [1, 2, 3].filter(morning => world.had_change(morning)) == [1, 2]
+}

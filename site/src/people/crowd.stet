@@ -49,7 +49,7 @@ fn newcomer(town: Town, edit rng: Rng) -> Walker {
 }
 
 // Fills the next morning's ferry. Some seats go to newcomers, and so do half of the seats of those
-// who gave up.
+// who didn't get to work.
 pub fn Crowd.board(edit self, town: Town, turnover: Percent) {
   proved require @roll.walking == 0  // The old roll is dropped, so nobody may still be out.
   claim @walkers.size == old @walkers.size and @roll.ashore == 0
@@ -66,11 +66,13 @@ pub fn Crowd.board(edit self, town: Town, turnover: Percent) {
   }
 
   claim every id, before in old @walkers {
-    turnover > 0 or (old @roll.statuses)[id] == :gone_home or identical(@walkers[id], before)
+    turnover > 0
+      or (old @roll.statuses)[id] is :gone_home | :aboard
+      or identical(@walkers[id], before)
   }
 
   for id in 0..@walkers.size {
-    is_discouraged = @roll.statuses[id] == :gone_home and @rng.chance(0.5)
+    is_discouraged = @roll.statuses[id] != :arrived and @rng.chance(0.5)
     if is_discouraged or @rng.below(100) < turnover {
       @walkers[id] = newcomer(town, edit @rng)
       @lineages[id] = Lineage.new(id, @walkers[id].nature)
@@ -99,7 +101,7 @@ pub fn Crowd.land(edit self, town: Town, due: Int, morning: Int) {
   }
 }
 
-// Whoever is still out at the last bell goes home.
+// Whoever is still out at the last bell goes home. Anyone still aboard stays there, and sails.
 pub fn Crowd.ring_last_bell(edit self) {
   claim @roll.walking == 0 and @roll.ashore == old @roll.ashore
   claim @roll.arrived == old @roll.arrived and identical(@walkers, old @walkers)

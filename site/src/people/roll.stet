@@ -29,6 +29,8 @@ pub fn Roll.new(passengers: Size) -> Roll {
 
 pub fn Roll.is_walking(self, id: Size) -> Bool { @statuses[id] == :walking }
 
+pub fn Roll.aboard(self) -> Size { @statuses.size - @ashore }
+
 // Lets the next passenger off the ferry, and returns who it was, or none if the ferry is empty.
 pub fn Roll.land_next(edit self) -> Size? {
   claim (result is none) == (old @ashore == old @statuses.size)
