@@ -72,13 +72,14 @@ data Notes {
 data Crossing { lane: Size, workplace: Workplace, wear: Wear, source: Source }
 
 // `wear` is as it was at the start of the morning, before `crossings`. `changes` has every one that
-// the viewer has made.
+// the viewer has made. `was_rung` is true from an early bell until the next morning.
 type Onlooker {
   notes: List<Notes>,
   wear: List<Wear>,
   crossings: List<Crossing> = [],
   changes: List<Change> = [],
   seen: Set<Event> = Set(),
+  was_rung: Bool = false,
 }
 
 fn notes_on(walker: Walker) -> Notes {
@@ -109,11 +110,15 @@ fn Onlooker.watch(edit self, world: World) {
     edit notes = @notes[id]
     status = roll.statuses[id]
     if world.tick == 0 {
-      expect notes.status is :arrived | :gone_home and status == :aboard
+      expect notes.status is :arrived | :gone_home or (@was_rung and notes.status == :aboard)
+      expect status == :aboard
       if walker.mornings == 0 {
         notes = notes_on(walker)
         @seen.add(:new_face)
       }
+    } else if @was_rung {
+      expect status == if notes.status == :walking { :gone_home } else { notes.status }
+      expect (walker.way, walker.along) == (notes.way, notes.along)
     } else if notes.status == :aboard and status != :aboard {
       notes.see_landing(walker, world.town)
       notes.see_first_source(id, walker, world.morning, @changes.size)
@@ -135,13 +140,22 @@ fn Onlooker.watch(edit self, world: World) {
 
   expect roll.ashore == @notes.count(notes => notes.status != :aboard)
   if world.tick == timetable.last_bell { @see_evening(world) }
-  if world.tick == 0 { (@wear, @crossings) = (world.pavement.lanes, []) }
+  if world.tick == 0 {
+    (@wear, @crossings, @was_rung) = (world.pavement.lanes, [], false)
+  }
+}
+
+fn Onlooker.see_ringing(edit self, world: World) {
+  @was_rung = true
+  @watch(world)
 }
 
 fn Onlooker.see_evening(self, world: World) {
   morning = world.history.last() else panic("a morning has ended")
   expect morning.arrived == @notes.count(notes => notes.status == :arrived)
-  expect morning.gone_home == @notes.count(notes => notes.status == :gone_home)
+  expect morning.never_landed == @notes.count(notes => notes.status == :aboard)
+  expect morning.gone_home == @notes.count(notes => notes.status is :gone_home | :aboard)
+  expect @was_rung or morning.never_landed == 0
   expect morning.arrived + morning.gone_home == @notes.size
   expect morning.regulars == @notes.count(notes => notes.is_regular)
 
@@ -428,6 +442,7 @@ type Meddling =
   | relocate(Workplace, u8, u8)
 
 type Meddlings = List<Meddling> where it.size <= 40
+type Daytime = Int where 0 <= it < 2100
 
 fn meddle(edit world: World, meddling: Meddling) {
   chosen = world.crowd.walkers.first_where(walker => walker.along == 0 and walker.pause > 0)?.way
@@ -445,26 +460,55 @@ fn meddle(edit world: World, meddling: Meddling) {
   }
 }
 
-// Runs a world under an onlooker's eye, with a meddling every so many ticks. Returns what was seen.
-fn watch(take world: World, mornings: Int, meddlings: [Meddling], interval: Int) -> Set<Event> {
+// Runs a world under an onlooker's eye, with a meddling every so many ticks. `bells` has the tick
+// at which each of the first mornings is cut short. Returns what was seen.
+fn watch(
+  take world: World,
+  mornings: Int,
+  meddlings: [Meddling],
+  interval: Int,
+  bells: [Daytime] = [],
+) -> Set<Event> {
   var onlooker = Onlooker.new(world)
-  for tick in 0..mornings * timetable.day_length {
+  skipped = bells.sum(tick => 2100 - tick)
+  for tick in 0..mornings * timetable.day_length - skipped {
     if tick % interval == 0 and meddlings.get(tick / interval) is some(next) {
       meddle(edit world, next)
       onlooker.see_changes(world)
+    }
+
+    if bells.get(world.morning - 1) == world.tick {
+      world.ring_bell()
+      onlooker.see_ringing(world)
     }
 
     world.step()
     onlooker.watch(world)
   }
 
-  expect world.history.size == mornings
+  expect world.history.size == mornings and world.tick == 0
   onlooker.seen
 }
 
 test "whatever the viewer does, people keep the rules" (seed: u8, meddlings: Meddlings) {
   set_time_limit(120s)
   _ = watch(World.new(seed, passengers: 30), 2, meddlings, 100)
+}
+
+test "whenever the bell is rung, people keep the rules on that morning and the next" (
+  seed: u8,
+  meddlings: Meddlings,
+  first: Daytime,
+  second: Daytime,
+) {
+  set_time_limit(120s)
+  _ = watch(World.new(seed, passengers: 30), 3, meddlings, 100, bells: [first, second])
+}
+
+test "a large crowd keeps the rules when the bell finds some at work, some out and some aboard" {
+  set_time_limit(5m)
+  seen = watch(World.new(1, passengers: 600), 6, [], 100, bells: [1500, 700, 0, 1200, 460])
+  expect seen.has(:habit) and seen.has(:passenger_recalled)
 }
 
 test "a large crowd keeps the rules for eight mornings, in which everything happens" {
