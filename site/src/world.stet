@@ -80,7 +80,7 @@ pub fn World.step(edit self) {
 
   if @tick > timetable.last_bell { @pavement.weather() }
   if @tick == timetable.day_length {
-    @crowd.board(@town, @turnover)
+    @crowd.board(@town, @turnover, @morning + 1)
     (@morning, @tick) = (@morning + 1, 0)
   }
 }

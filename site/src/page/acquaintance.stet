@@ -35,7 +35,7 @@ pub fn Portrait.of(id: Size, world: World) -> Portrait {
     name: name_of(id, walker.nature),
     workplace: walker.nature.workplace,
     standing: standing_of(id, world),
-    doing: doing(world.crowd.roll.statuses[id], walker.reason),
+    doing: doing(world.crowd.roll.statuses[id], walker.reason, world.is_night()),
     reached: walker.memory.reached.size,
     remembered: walker.memory.turns.size,
   }
@@ -50,7 +50,7 @@ pub fn name_of(id: Size, nature: Nature) -> Text {
 fn standing_of(id: Size, world: World) -> Text {
   walker = world.crowd.walkers[id]
   if world.crowd.is_first_morning_of(id) and walker.memory.turns.is_empty() {
-    return if world.morning == 1 {
+    return if world.crowd.lineages[id].first_morning == 1 {
       "A stranger here"
     } else {
       "A stranger, in a seat that was given up"
@@ -61,17 +61,18 @@ fn standing_of(id: Size, world: World) -> Text {
   "{rank}, {walker.mornings.with_noun("morning", "mornings")} in town"
 }
 
-table doing(status: Status, reason: Reason) -> Str {
-  :aboard    | _           => "Waiting on the ferry."
-  :arrived   | _           => "Safely at work."
-  :gone_home | _           => "Gave up, and has gone home."
-  :walking   | :habit      => "Knows this turning, and strides on."
-  :walking   | :experiment => "Wonders whether this lane is quicker."
-  :walking   | :sign       => "Going the way that a sign pointed."
-  :walking   | :guide(_)   => "Following someone who looks sure."
-  :walking   | :guess      => "Has nobody to follow, and is guessing."
-  :walking   | :homeward   => "Has had enough, and is running for the ferry."
-  :walking   | :waiting    => "Waiting for a barrier to be lifted."
+table doing(status: Status, reason: Reason, is_night: Bool) -> Str {
+  :aboard    | _           | true => "Went home without landing."
+  :aboard    | _           | _    => "Waiting on the ferry."
+  :arrived   | _           | _    => "Safely at work."
+  :gone_home | _           | _    => "Gave up, and has gone home."
+  :walking   | :habit      | _    => "Knows this turning, and strides on."
+  :walking   | :experiment | _    => "Wonders whether this lane is quicker."
+  :walking   | :sign       | _    => "Going the way that a sign pointed."
+  :walking   | :guide(_)   | _    => "Following someone who looks sure."
+  :walking   | :guess      | _    => "Has nobody to follow, and is guessing."
+  :walking   | :homeward   | _    => "Has had enough, and is running for the ferry."
+  :walking   | :waiting    | _    => "Waiting for a barrier to be lifted."
 }
 
 // Draws this morning's walk in white, and each remembered turning in their workplace's color.

@@ -53,3 +53,21 @@ test "from the ferry to the night, only this morning's newcomers are called stra
     }
   }
 }
+
+test "someone whom the bell kept aboard has gone home, and comes back a stranger in their own seat" {
+  var world = World.new(1, passengers: 100)
+  run_to(edit world, 100)
+  yesterday = world.crowd.walkers.map(walker => walker.nature)
+  world.ring_bell()
+  expect Portrait.of(0, world).doing == "Went home without landing."
+
+  run_to(edit world, 0)
+  expect Portrait.of(0, world).doing == "Waiting on the ferry."
+  run_to(edit world, 460)
+  said = List.filled_by(
+    100,
+    id => (world.crowd.walkers[id].nature == yesterday[id], Portrait.of(id, world).standing),
+  )
+  expect Set.of(said)
+    == Set.of([(true, "A stranger here"), (false, "A stranger, in a seat that was given up")])
+}

@@ -134,3 +134,15 @@ test "two closings of one lane are separate sources, and the opening between the
   expect entries.map(entry => entry.rose > 0) == [true, false, true]
   expect entries[0].source != entries[2].source
 }
+
+test "a passenger can still be met after a morning on which the bell kept them aboard" {
+  var world = World.new(1, passengers: 100)
+  run_mornings(edit world, 1)
+  everyone = world.crowd.lineages.map(lineage => lineage.own)
+  run_to(edit world, 100)
+  world.ring_bell()
+  run_mornings(edit world, 1)
+  kept = everyone.filter(who => world.crowd.walkers[who.seat].nature == who.nature)
+  expect 0 < kept.size < 100
+  expect everyone.filter_map(who => Entry.of(:passenger(who), 0, world).to_meet) == kept
+}

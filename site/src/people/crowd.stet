@@ -39,7 +39,7 @@ pub fn Crowd.new(town: Town, passengers: Size, seed: Int) -> Crowd {
   var rng = random.new(seed)
   walkers = List.filled_by(passengers, _ => newcomer(town, edit rng))
   departures = List.filled(town.streets.lanes.size * 2, List<Size>())
-  lineages = List.filled_by(passengers, id => Lineage.new(id, walkers[id].nature))
+  lineages = List.filled_by(passengers, id => Lineage.new(id, walkers[id].nature, 1))
   Crowd { walkers, lineages, roll: Roll.new(passengers), departures, rng }
 }
 
@@ -50,7 +50,7 @@ fn newcomer(town: Town, edit rng: Rng) -> Walker {
 
 // Fills the next morning's ferry. Some seats go to newcomers, and so do half of the seats of those
 // who didn't get to work.
-pub fn Crowd.board(edit self, town: Town, turnover: Percent) {
+pub fn Crowd.board(edit self, town: Town, turnover: Percent, morning: Int) {
   proved require @roll.walking == 0  // The old roll is dropped, so nobody may still be out.
   claim @walkers.size == old @walkers.size and @roll.ashore == 0
 
@@ -62,7 +62,7 @@ pub fn Crowd.board(edit self, town: Town, turnover: Percent) {
   // Nor does anybody inherit a source.
   claim every id, before in old @walkers {
     (identical(@walkers[id], before) and identical(@lineages[id], (old @lineages)[id]))
-      or identical(@lineages[id], Lineage.new(id, @walkers[id].nature))
+      or identical(@lineages[id], Lineage.new(id, @walkers[id].nature, morning))
   }
 
   claim every id, before in old @walkers {
@@ -75,7 +75,7 @@ pub fn Crowd.board(edit self, town: Town, turnover: Percent) {
     is_discouraged = @roll.statuses[id] != :arrived and @rng.chance(0.5)
     if is_discouraged or @rng.below(100) < turnover {
       @walkers[id] = newcomer(town, edit @rng)
-      @lineages[id] = Lineage.new(id, @walkers[id].nature)
+      @lineages[id] = Lineage.new(id, @walkers[id].nature, morning)
     }
   }
 
@@ -117,11 +117,9 @@ pub fn Crowd.is_first_morning_of(self, id: Size) -> Bool {
   @walkers[id].mornings == if id < @roll.ashore { 1 } else { 0 }
 }
 
-// Whether a passenger of some morning still has their seat. Whoever has it has landed every morning
-// since they got it.
+// Whether a passenger of some morning still has their seat.
 pub fn Crowd.still_comes(self, who: Passenger) -> Bool {
-  @lineages[who.seat].own.morning - @walkers[who.seat].mornings < who.morning
-    and @walkers[who.seat].mornings > 0
+  @lineages[who.seat].first_morning <= who.morning
 }
 
 // How many of a workplace's people have arrived, and how many it has in all.

@@ -14,7 +14,7 @@ fn seats_given_up(has_arrived: Bool, turnover: Percent) -> Int {
   }
 
   crowd.ring_last_bell()
-  crowd.board(town, turnover)
+  crowd.board(town, turnover, 2)
   crowd.walkers.count(walker => walker.mornings == 0)
 }
 
@@ -37,7 +37,7 @@ fn stranger(workplace: Workplace = :bakery, gait: Gait = 160, patience: Int = 12
 
 // Whatever turnings they bring into a scene are their own finds.
 fn lineage_of(id: Size, walker: Walker, town: Town) -> Lineage {
-  var lineage = Lineage.new(id, walker.nature)
+  var lineage = Lineage.new(id, walker.nature, 1)
   for _, way in walker.memory.turns { lineage.cross(way) }
   lineage.learn(walker.memory.turns.values(), town)
   lineage
@@ -126,8 +126,8 @@ test "the pavement marks a detour for both leader and follower, and the high str
     == Wear { useful: 1 }
 }
 
-fn give_seat(edit crowd: Crowd, id: Size, walker: Walker) {
-  (crowd.walkers[id], crowd.lineages[id]) = (walker, Lineage.new(id, walker.nature))
+fn give_seat(edit crowd: Crowd, id: Size, walker: Walker, morning: Int) {
+  (crowd.walkers[id], crowd.lineages[id]) = (walker, Lineage.new(id, walker.nature, morning))
 }
 
 // Each passenger lands at their own tick. Returns the pavement after the last bell.
@@ -155,7 +155,7 @@ test "a guess, or a run for the ferry, is the source for followers and their hei
   patience = if is_running { 100 } else { 1200 }
   a = Walker.new(Nature { workplace: :library, gait: 180, skew: 42, patience }, 6, stranger().way)
   var crowd = Crowd.new(hamlet(), 4, 2)
-  for id, walker in [a, stranger(), stranger(), stranger()] { give_seat(edit crowd, id, walker) }
+  for id, walker in [a, stranger(), stranger(), stranger()] { give_seat(edit crowd, id, walker, 1) }
 
   // A is out of sight by the time that C comes to the quay, so C follows B.
   first = staggered(edit crowd, 1, [0, 10, 35, 500], if is_running { 120 } else { none })
@@ -168,8 +168,8 @@ test "a guess, or a run for the ferry, is the source for followers and their hei
   expect finder.morning == 1 and crowd.still_comes(finder)
 
   // Only C keeps their seat, and D lands just behind them.
-  crowd.board(hamlet(), 0)
-  for id in [0, 1, 3] { give_seat(edit crowd, id, stranger()) }
+  crowd.board(hamlet(), 0, 2)
+  for id in [0, 1, 3] { give_seat(edit crowd, id, stranger(), 2) }
   expect not crowd.still_comes(finder)
   second = staggered(edit crowd, 2, [0, 0, 300, 300], none)
   expect crowd.walkers[2].reason == :habit and crowd.walkers[3].guide() == 2

@@ -26,9 +26,11 @@ pub fn Source.seniority(self) -> (Int, Int, Int) {
 pub data Lesson { source: Source, changes_before: Size }
 
 // One passenger's sources. `current` is for the lane that they're in, and `crossings` is for the
-// last lane that they've finished from each junction this morning.
+// last lane that they've finished from each junction this morning. `first_morning` is the first on
+// which the seat was theirs, whether or not they landed.
 pub type Lineage {
   pub readonly own: Passenger,
+  pub readonly first_morning: Int,
   pub readonly current: Source,
   pub readonly turned_aside_by: Change? = none,
   pub readonly crossings: Map<JunctionId, Source> = Map(),
@@ -36,9 +38,9 @@ pub type Lineage {
 }
 
 // Their morning is 0 until they first land.
-pub fn Lineage.new(seat: Size, nature: Nature) -> Lineage {
+pub fn Lineage.new(seat: Size, nature: Nature, first_morning: Int) -> Lineage {
   own = Passenger { seat, nature, morning: 0, changes_before: 0 }
-  Lineage { own, current: :passenger(own) }
+  Lineage { own, first_morning, current: :passenger(own) }
 }
 
 pub fn Lineage.step_ashore(edit self, morning: Int, reason: Reason, town: Town) {
