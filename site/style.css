@@ -183,7 +183,7 @@ dialog { pointer-events: auto; }
 }
 
 /* A finger's larger buttons need this, beside the panels as well as on a narrow screen. */
-@media (max-width: 52rem) {
+@media (max-width: 54rem) {
   .toolbar { gap: 0.1rem; padding: 0.2rem; }
   .toolbar button.small { padding-inline: 0.35rem; font-size: 0.8rem; }
 }
@@ -193,17 +193,20 @@ dialog { pointer-events: auto; }
   .toolbar .tools button { width: min-content; font-size: 0.76rem; line-height: 1; white-space: normal; }
 }
 
-@media (max-width: 64rem) {
+@media (max-width: 66rem) {
   .open-changes { min-width: 2.25rem; }
   .open-changes span { display: none; }
 }
 
 /* On a phone the tools have one full row, and the clock and the rest have another. */
 @media (max-width: 30rem) {
-  .toolbar { display: grid; grid-template-columns: auto auto 1fr auto auto; align-self: stretch; gap: 0.25rem; }
+  .toolbar { display: grid; grid-template-columns: auto auto 1fr auto auto auto; align-self: stretch; gap: 0.25rem; }
   .toolbar > :first-child { grid-column: 1 / -1; }
   .toolbar .segmented { width: 100%; }
   .toolbar .segmented button { flex: 1; }
+}
+@media (max-width: 22rem) {
+  .toolbar .icon { width: 2.25rem; min-width: 0; }
 }
 
 /* In a low window, the panels would otherwise cover the ferry. */

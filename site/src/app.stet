@@ -14,8 +14,9 @@ var listener = shortcuts.Listener()
 
 fn press_key(event: KeyEvent) {
   if @listener.press(event, toolbar.commands) is some(action) {
-    // A key that's held down is still one click, and not a lane that flickers open and shut.
-    if not (event.repeat and action is :cross(_)) { toolbar.run(action) }
+    // A key that's held down is still one press, and not a lane that flickers open and shut, or a
+    // bell that ends each morning as it begins.
+    if not (event.repeat and action is :cross(_) | :ring_bell) { toolbar.run(action) }
   }
 
   map_view.press_key(event)
@@ -44,7 +45,7 @@ view Page() {
       </aside>
       <footer>
         <p class="hint">{now.hint}</p>
-        <Toolbar tool={now.tool} shows_changes={now.changes is not none}/>
+        <Toolbar tool={now.tool} shows_changes={now.changes is not none} is_night={now.is_night}/>
       </footer>
       if @shows_more { <MoreSheet now={now} on.close={@shows_more = false}/> }
       if now.cross is some(at) { <CrossView at={at}/> }

@@ -26,16 +26,16 @@ fn click(tab: BrowserTab, label: Str) {
   wait(100ms)
 }
 
-fn heading(tab: BrowserTab) -> List<Text> { tab.texts(css(".reading hgroup > *")) }
+pub fn heading(tab: BrowserTab) -> List<Text> { tab.texts(css(".reading hgroup > *")) }
 
-fn entries(tab: BrowserTab) -> List<Text> { tab.texts(css(".sources .entry > *")) }
+pub fn entries(tab: BrowserTab) -> List<Text> { tab.texts(css(".sources .entry > *")) }
 
-fn choose(tab: BrowserTab, title: Str) {
+pub fn choose(tab: BrowserTab, title: Str) {
   tab.click(css(".entry span", text: title))
   wait(100ms)
 }
 
-fn traced(tab: BrowserTab) -> List<Text> { tab.texts(css(".trace p > *")) }
+pub fn traced(tab: BrowserTab) -> List<Text> { tab.texts(css(".trace p > *")) }
 
 // Lets the mornings rush by, and pauses just after this one's bell.
 fn rush_to_bell(tab: BrowserTab, morning: Int) {
@@ -227,7 +227,7 @@ fn is_lit_at(tab: BrowserTab, at: Vec2) -> Bool {
     })
 }
 
-fn press(tab: BrowserTab, keys: [Str]) {
+pub fn press(tab: BrowserTab, keys: [Str]) {
   for key in keys {
     tab.press(key)
     wait(100ms)
@@ -262,12 +262,12 @@ test "the keys alone read a lane, trace its first source, meet them and trace a 
   expect tab.has_text(css(".help"), "With Read lanes in hand, click a lane")
 }
 
-fn tap(tab: BrowserTab, target: Str) {
+pub fn tap(tab: BrowserTab, target: Str) {
   tab.tap(target)
   wait(300ms)
 }
 
-fn tap_lane(tab: BrowserTab, lane: Size, camera: Camera) {
+pub fn tap_lane(tab: BrowserTab, lane: Size, camera: Camera) {
   at = camera.to_window(middle_of(lane))
   tab.finger_down(css("canvas"), F64(at.x), F64(at.y))
   tab.finger_up()

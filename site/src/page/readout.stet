@@ -26,6 +26,7 @@ pub data Nameplate {
 pub data Readout {
   morning: Int,
   phase: Text,
+  is_night: Bool,
   passengers: Size,
   ashore: Size,
   walking: Size,
@@ -60,6 +61,7 @@ pub fn Readout.of(session: Session) -> Readout {
   Readout {
     morning: world.morning,
     phase: phase_of(world),
+    is_night: world.is_night(),
     passengers: roll.statuses.size,
     ashore: roll.ashore,
     walking: roll.walking,
@@ -81,10 +83,11 @@ pub fn Readout.of(session: Session) -> Readout {
 }
 
 fn phase_of(world: World) -> Text {
-  aboard = world.crowd.walkers.size - world.crowd.roll.ashore
+  aboard = world.crowd.roll.aboard()
+  if world.is_night() and aboard > 0 { return "Night: {aboard.with_commas()} never landed" }
   if world.tick < timetable.ferry_docks { return "The ferry is coming in" }
   if aboard > 0 { return "{aboard.with_commas()} still aboard" }
-  if world.tick >= timetable.last_bell { return "Night: the pavement remembers" }
+  if world.is_night() { return "Night: the pavement remembers" }
   if world.crowd.roll.walking > 0 { "Finding the way" } else { "The lanes are empty" }
 }
 

@@ -45,6 +45,7 @@ pub type Input =
   | trace(Source)
   | meet(Passenger)
   | look_away
+  | ring_bell
 
 // The camera tracks the `watched` passenger until the viewer moves it away.
 // `held` is what was under the pointer when it was pressed, and it's carried once it's been
@@ -111,6 +112,14 @@ fn Session.haste(self) -> F32 {
   if is_daytime and @world.crowd.roll.walking == 0 { empty_streets_haste } else { 1 }
 }
 
+// Figures glide on as they fade, and would stay in the lanes during a pause, so they go at once.
+// Those who are still aboard are back on deck by the next frame.
+fn Session.ring_bell(edit self) {
+  if @world.is_night() { return }
+  @world.ring_bell()
+  for edit figure in @figures { figure.presence = 0 }
+}
+
 // ## The pointer and the cross
 
 pub fn Session.receive(edit self, input: Input) {
@@ -118,7 +127,8 @@ pub fn Session.receive(edit self, input: Input) {
   claim if old @cross is none and input is :click_at_cross | :grab { identical(self, old self) }
 
   // Only a click or a drop changes the town, so whatever is let go of in any other way is unmoved.
-  claim input is :lift(_) | :click_at_cross | :grab or identical(@world, old @world)
+  claim input is :lift(_) | :click_at_cross | :grab | :ring_bell or identical(@world, old @world)
+  claim if input == :ring_bell { identical(@world.town, old @world.town) }
   claim if input == :grab and old @cross?.carried is none { identical(@world, old @world) }
   claim if input is :put_back | :toggle_cross | :hide_cross | :point(_) { @cross?.carried is none }
 
@@ -143,6 +153,7 @@ pub fn Session.receive(edit self, input: Input) {
     :trace(source) => @traced = if @reading is none or @traced == source { none } else { source }
     :meet(who) => if @world.crowd.still_comes(who) { @watch(who.seat) }
     :look_away => @read(none)
+    :ring_bell => @ring_bell()
   }
 }
 

@@ -384,3 +384,48 @@ test "moving the cross leaves a watched passenger" {
   for _ in 0..20 { session.advance(0.1, 1) }
   expect session.camera.view() == view and session.watched is not none
 }
+
+// ## The bell
+
+test "the bell leaves a sign in hand, whether the cross or the pointer carries it" {
+  town = fresh().world.town
+  (from, to) = (Arrow.of(town.signs[3], town.streets).at, town.streets.junctions[5].at)
+  var by_keys = with_cross_at(from), by_pointer = fresh()
+  by_keys.receive(:grab)
+  steer_to(edit by_keys, to)
+  carry(edit by_pointer, from, to)
+  for drop in [Input.grab, :lift(false)] {
+    edit session = if drop == :grab { by_keys } else { by_pointer }
+    session.receive(:ring_bell)
+    expect session.world.is_night() and session.world.town.changes.count == 0
+    session.receive(drop)
+    expect session.world.town.signs[3].way.from == 5
+    expect session.world.town.changes.latest.map(it => session.world.morning_of(it)) == [2]
+  }
+}
+
+test "the bell empties the lanes even in a pause, and those still aboard are on the ferry's deck" {
+  var session = fresh()
+  if each(false, true) {
+    // This ferry hasn't docked yet.
+    while session.world.morning == 1 { session.advance(0.1, 10) }
+  }
+
+  session.receive(:ring_bell)
+  ashore = session.world.crowd.roll.ashore
+  for speed in [F32(0), 1, 10, 10] {
+    session.advance(0.1, speed)
+    shown = session.figures.filter(figure => figure.presence > 0)
+    boat = Ferry.at_time(session.clock())
+    expect session.figures[..ashore].all(figure => figure.presence == 0)
+    expect shown.size == 330 and shown.all(figure => (figure.at - boat.at).length() < 90)
+  }
+}
+
+test "at night the bell doesn't hurry away those whom the last bell has just sent home" {
+  var session = fresh()
+  while not session.world.is_night() { session.advance(0.1, 1) }
+  before = copy session.figures
+  session.receive(:ring_bell)
+  expect session.figures == before and before.any(figure => figure.presence > 0)
+}

@@ -11,6 +11,7 @@ pub type Action =
   | toggle_changes
   | pause
   | speed(Speed)
+  | ring_bell
   | switch_lens
   | cross(Input)
   | new_town
@@ -25,6 +26,7 @@ pub const commands: List<Command<Action>> = [
   Command { id: :speed(:stroll), label: "Watch at a stroll", keys: "1" },
   Command { id: :speed(:hurry), label: "Watch in a hurry", keys: "2" },
   Command { id: :speed(:rush), label: "Let the mornings rush by", keys: "3" },
+  Command { id: :ring_bell, label: "Ring the bell", keys: "b" },
   Command { id: :switch_lens, label: "Change what colors show", keys: "c" },
   Command { id: :cross(:toggle_cross), label: "Show or hide the cross", keys: "k" },
   Command { id: :cross(:click_at_cross), label: "Click at the cross", keys: "x" },
@@ -41,6 +43,7 @@ pub fn run(action: Action) {
     :toggle_changes => play.send(:toggle_changes)
     :pause => play.toggle_pause()
     :speed(speed) => play.set_speed(speed)
+    :ring_bell => play.send(:ring_bell)
     :switch_lens => play.look_through(if play.lens == :workplace { :steering } else { :workplace })
     :cross(input) => play.send(input)
     :new_town => offer_new_town()
@@ -57,7 +60,7 @@ action offer_new_town() {
   }
 }
 
-pub view Toolbar(tool: Tool, shows_changes: Bool) {
+pub view Toolbar(tool: Tool, shows_changes: Bool, is_night: Bool) {
   <div class="panel toolbar">
     <div class="segmented tools" role="group" aria-label="Tool">
       for choice in Tool.all {
@@ -92,6 +95,16 @@ pub view Toolbar(tool: Tool, shows_changes: Bool) {
         </button>
       }
     </div>
+    <button
+      class="ghost icon"
+      aria-label="Ring the bell"
+      disabled={is_night}
+      data-tip="Ring the bell"
+      data-tip-keys="B"
+      on.click={run(:ring_bell)}
+    >
+      <Icon name={icons.bell}/>
+    </button>
     <button
       class="ghost icon"
       aria-label="Another town"
@@ -141,6 +154,10 @@ view Help(on.close) {
       "Changes, the button with a clock, lists your latest 30 and the rose that came from each, and "
       "they can be traced too. The chart marks their mornings. One that's made at night counts "
       "toward the next morning."
+    </p>
+    <p>
+      "Ring the bell, the button beside the speeds, ends a morning there and then. Everyone who hasn't "
+      "got to work goes home, even if they're still aboard, and about half of them never come back."
     </p>
     <p>
       "To play without a pointer, press K for a cross that stands for it. The arrow keys then move "

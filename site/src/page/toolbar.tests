@@ -37,7 +37,9 @@ test "the panels fit windows of every shape, on both sides of each of the style 
   wait(100ms)
 
   var misfits = List<(Int, Int)>()
-  for width in [320, 390, 480, 481, 768, 769, 832, 833, 844, 1024, 1025, 1360] {
+  for width in [
+    320, 352, 353, 390, 480, 481, 768, 769, 832, 833, 844, 864, 865, 1024, 1025, 1056, 1057, 1360,
+  ] {
     for height in [360, 430, 576, 577, 736, 737, 1180] {
       if not fits(tab, width, height) { misfits.push((width, height)) }
     }
@@ -61,7 +63,7 @@ test "a phone's toolbar has the tools across one row and the rest on another, an
   tab = open_town(has_touch_screen: each(false, true))
   for width in [320, 390, 480, 481, 768] {
     tab.resize(width, 844)
-    expect rows(tab) == if width <= 480 { [1, 5] } else { [6] }
+    expect rows(tab) == if width <= 480 { [1, 6] } else { [7] }
     expect not tab.overflows_horizontally(css(".toolbar"))
     expect width > 480 or tab.bounding_box(role(:group, "Tool")).width > F64(width - 30)
   }
