@@ -62,6 +62,27 @@ test "the button rings while people are landing, and can be pressed again after 
   expect counts(tab) == ["0", "0", "0", "0"]
 }
 
+test "the chart says who never landed, and those gone home don't hide its regulars" {
+  set_time_limit(12m)
+  var world = World.new(1)
+  run_mornings(edit world, 2)
+  run_to(edit world, 0)
+  aboard = world.crowd.walkers.count(walker => walker.memory.knows_the_way)
+
+  tab = open_town()
+  tab.press("3")
+  expect becomes_true(1m, () => phase(tab) == "Morning 3 · The ferry is coming in")
+  press(tab, ["b", "p"])
+  expect tab.texts(css(".summary")) == [
+    "Morning 3 ended with {aboard} regulars and 3,000 gone home, 3,000 of them without landing. Detours were 0% of the walking.",
+  ]
+
+  regulars = tab.bounding_boxes(css(".history rect.regulars"))
+  gone_home = tab.bounding_boxes(css(".history rect.gone-home"))
+  expect regulars[2].height > 0.0 and regulars[2].x + regulars[2].width < gone_home[2].x + 0.01
+  expect (regulars[1].x, regulars[1].width) == (gone_home[1].x, gone_home[1].width)
+}
+
 test "a B that's held down through the night doesn't end the next morning" {
   set_time_limit(12m)
   tab = open_town()

@@ -16,7 +16,9 @@ pub view History(mornings: List<Morning>, changed: List<Int>) {
       <p class="summary">
         "Morning {last.number} ended with "
         <span class="regulars">{last.regulars.with_noun("regular", "regulars")}</span>
-        " and "<span class="gone-home">"{last.gone_home.with_commas()} gone home"</span>". "
+        " and "<span class="gone-home">"{last.gone_home.with_commas()} gone home"</span>
+        if last.never_landed > 0 { ", {last.never_landed.with_commas()} of them without landing" }
+        ". "
         <span class="detours">"Detours were {last.detour_percent}%"</span>" of the walking."
       </p>
     } else {
@@ -65,12 +67,15 @@ view Chart(mornings: List<Morning>, changed: List<Int>) {
       (x, width) = (F64(index) * column, column - 2.0)
       per_person = height / F64(max(morning.arrived + morning.gone_home, 1))
       regulars = F64(morning.regulars) * per_person
-      <rect class="regulars" x={x} y={height - regulars} width={width} height={regulars}/>
+
+      // An early bell sends regulars home too. Bars that would then overlap stand side by side.
+      bar = if morning.regulars > morning.arrived { width / 2.0 } else { width }
+      <rect class="regulars" x={x} y={height - regulars} width={bar} height={regulars}/>
       <rect
         class="gone-home"
-        x={x}
+        x={x + width - bar}
         y="0"
-        width={width}
+        width={bar}
         height={F64(morning.gone_home) * per_person}
       />
       <rect

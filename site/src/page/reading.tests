@@ -146,3 +146,12 @@ test "a passenger can still be met after a morning on which the bell kept them a
   expect 0 < kept.size < 100
   expect everyone.filter_map(who => Entry.of(:passenger(who), 0, world).to_meet) == kept
 }
+
+test "a lane's card moves on to a morning as soon as it's cut short" {
+  var world = World.new(1)
+  run_to(edit world, 900)
+  before = LaneReport.of(95, world)
+  world.ring_bell()
+  expect (before.period, before.crossings) == ("morning 1 so far", 55)
+  expect LaneReport.of(95, world) == LaneReport { ..before, period: "morning 1" }
+}
