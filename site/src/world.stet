@@ -68,6 +68,10 @@ pub fn World.step(edit self) {
       and @crowd.roll.ashore == @crowd.walkers.size
   }
 
+  // Nobody lands or moves between the bell and the next ferry, and no other morning ends.
+  claim if old @tick >= timetable.last_bell and @tick != 0 { identical(@crowd, old @crowd) }
+  claim @tick == timetable.last_bell or @history == old @history
+
   @tick += 1
   if @tick <= timetable.last_bell {
     @crowd.land(@town, timetable.due_ashore(@tick, @crowd.walkers.size), @morning)
@@ -89,6 +93,26 @@ pub fn World.is_night(self) -> Bool { @tick >= timetable.last_bell }
 
 // Ends the morning there and then. The clock skips to the last bell, so the night is as ever.
 pub fn World.ring_bell(edit self) {
+  // A morning ends just once, since the bell does nothing at night.
+  claim @tick >= timetable.last_bell
+  claim if old @tick >= timetable.last_bell { identical(self, old self) }
+  claim if old @tick < timetable.last_bell {
+    @tick == timetable.last_bell
+      and @history[..@history.size - 1] == old @history
+      and @history.last()?.arrived == old @crowd.roll.arrived
+  }
+
+  // It changes nothing in the town, and nobody lands, takes a step or gets a source.
+  claim @morning == old @morning and identical(@town, old @town)
+  claim identical(@pavement.lanes, old @pavement.lanes)
+  claim identical(@crowd.walkers, old @crowd.walkers)
+  claim identical(@crowd.lineages, old @crowd.lineages)
+
+  // Whoever was out goes home. Nobody is called out of work, or counted as ashore who never was.
+  claim every id, was in old @crowd.roll.statuses {
+    @crowd.roll.statuses[id] == if was == :walking { :gone_home } else { was }
+  }
+
   if @is_night() { return }
   @tick = timetable.last_bell
   @history.push(end_morning(@morning, @town, edit @crowd, edit @pavement))

@@ -17,7 +17,9 @@ pub view History(mornings: List<Morning>, changed: List<Int>) {
         "Morning {last.number} ended with "
         <span class="regulars">{last.regulars.with_noun("regular", "regulars")}</span>
         " and "<span class="gone-home">"{last.gone_home.with_commas()} gone home"</span>
-        if last.never_landed > 0 { ", {last.never_landed.with_commas()} of them without landing" }
+        if last.never_landed > 0 {
+          ", {last.never_landed.with_commas()} of them without landing"
+        }
         ". "
         <span class="detours">"Detours were {last.detour_percent}%"</span>" of the walking."
       </p>

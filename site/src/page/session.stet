@@ -132,6 +132,13 @@ pub fn Session.receive(edit self, input: Input) {
   claim if input == :grab and old @cross?.carried is none { identical(@world, old @world) }
   claim if input is :put_back | :toggle_cross | :hide_cross | :point(_) { @cross?.carried is none }
 
+  // The bell ends the morning, and leaves the tool, the cross, what's carried and any card or
+  // trace.
+  claim if input == :ring_bell {
+    @world.tick >= timetable.last_bell
+      and identical(self, Session { ..old self, world: @world, figures: @figures })
+  }
+
   // With Read lanes in hand, no click closes a lane or opens one.
   claim if old @tool == :reader { @world.town.closed == old @world.town.closed }
 
