@@ -376,3 +376,15 @@ test "ringing isn't a change, and one that's made after it belongs to the next m
   expect world.town.changes.latest.map(change => world.morning_of(change)) == [1, 2]
   expect [1, 2, 3].filter(morning => world.had_change(morning)) == [1, 2]
 }
+
+// ## A drop that moves nothing
+
+test "putting the Bakery down in its own yard after morning 10 leaves morning 15 as it would have been" {
+  set_time_limit(5m)
+  var world = World.new(1)
+  run_mornings(edit world, 10)
+  world.town.relocate(:bakery, vec2(500, 155))
+  run_mornings(edit world, 5)
+  last = world.history[14]
+  expect (last.arrived, last.gone_home, last.detour_percent) == (2898, 102, 19)
+}

@@ -1,0 +1,52 @@
+// Tests that the town changes only where the viewer meant it to. Points are in the window's pixels.
+import test_tabs { BoundingBox, BrowserTab, css, wait }
+import ../looking { open_town }
+import ./reading_cards { press }
+
+with test_tabs
+
+fn open_paused(has_touch_screen: Bool = false, width: Int = 1360, height: Int = 848) -> BrowserTab {
+  tab = open_town(has_touch_screen: has_touch_screen, width: width, height: height)
+  press(tab, ["p"])
+  tab
+}
+
+fn point(tab: BrowserTab, x: F64, y: F64) {
+  tab.point_at(css("canvas"), x, y)
+  wait(100ms)
+}
+
+fn press_often(tab: BrowserTab, key: Str, times: Int) {
+  for _ in 0..times { tab.press(key) }
+  wait(100ms)
+}
+
+fn nameplates(tab: BrowserTab) -> List<BoundingBox> { tab.bounding_boxes(css(".nameplates li")) }
+
+// Opens Changes, reads it and closes it again.
+fn changes(tab: BrowserTab) -> List<Text> {
+  press(tab, ["h"])
+  listed = tab.texts(css(".entry span"))
+  expect listed.is_empty() == tab.has_text(css(".reading"), "None yet.")
+  press(tab, ["h"])
+  listed
+}
+
+test "the Bakery stays when it's dragged away and back, or picked up and put down by the keys" {
+  set_time_limit(12m)
+  tab = open_paused()
+  before = nameplates(tab)
+  point(tab, 400.0, 124.0)
+  tab.pointer_down()
+  point(tab, 600.0, 300.0)
+  point(tab, 400.0, 124.0)
+  tab.pointer_up()
+  expect changes(tab) == [] and nameplates(tab) == before
+
+  press(tab, ["k"])
+  press_often(tab, "left", 28)
+  press_often(tab, "up", 30)
+  expect tab.has_text(css(".hint"), "Drag the Bakery")
+  press(tab, ["g", "g"])
+  expect changes(tab) == [] and nameplates(tab) == before
+}
