@@ -1,4 +1,5 @@
 import random
+import shading { direction }
 import ../scene/markers { Arrow }
 import ../town/town { Workplace }
 
@@ -383,6 +384,136 @@ test "moving the cross leaves a watched passenger" {
   view = session.camera.view()
   for _ in 0..20 { session.advance(0.1, 1) }
   expect session.camera.view() == view and session.watched is not none
+}
+
+// ## Putting something down where it was
+
+// The tests look at the town from these windows, zoomed right out, right in and in between.
+const windows: List<Vec2> = [vec2(1360, 848), vec2(844, 390), vec2(320, 568)]
+const zooms: List<F64> = [0.01, 3.0, 100.0]
+
+fn zoomed(seed: Int, window: Vec2, scale: F64) -> Session {
+  var session = Session.new(seed, window)
+  zoom_by(edit session, scale)
+  session
+}
+
+// Points of the map on rings round this one, out to a radius.
+fn points_round(middle: Vec2, radius: F32) -> List<Vec2> {
+  List.filled_by(120, k => middle + direction(F32(k) * 2.4) * (radius * F32(k / 12 + 1) / 10))
+}
+
+// Carries whatever is at one point of the map to another, by way of the sea. Returns the middle of
+// the ring that showed where it would land.
+fn put_down(edit session: Session, from: Vec2, to: Vec2, by_keys: Bool) -> Vec2 {
+  (start, end) = (session.camera.to_window(from), session.camera.to_window(to))
+  if by_keys {
+    session.cross = Cross { at: start }
+    session.receive(:grab)
+    if edit session.cross is some(cross) { cross.at = end }
+  } else {
+    carry(edit session, start, session.camera.to_window(vec2(9, 9)))
+    session.receive(:point(end))
+  }
+
+  [ring] = session.overlay().strokes else panic("one ring")
+  session.receive(if by_keys { :grab } else { :lift(false) })
+  ring.from
+}
+
+test "a workplace that's let go anywhere in its own yard stays, and any other drop lands in its ring" {
+  set_time_limit(120s)
+  var session = Session.new(each(1, 2, 3, 4), vec2(1360, 848))
+  by_keys = each(false, true)
+  for workplace in Workplace.all {
+    (plot, count) = (session.world.town.plot_of(workplace), session.world.town.changes.count)
+    for at in points_round(plot, 32.9) {
+      expect put_down(edit session, plot, at, by_keys) == plot
+      expect session.world.town.changes.count == count
+    }
+
+    for at in points_round(plot, 150) {
+      ring = put_down(edit session, session.world.town.plot_of(workplace), at, by_keys)
+      expect ring == session.world.town.plot_of(workplace)
+    }
+
+    expect session.world.town.changes.count > count
+  }
+}
+
+test "at any zoom, whatever is put down at the point where it was picked up stays, as its ring shows" {
+  set_time_limit(120s)
+  var session = zoomed(1, each(windows), each(zooms))
+  (town, by_keys) = (copy session.world.town, each(false, true))
+  homes = town.signs.map(sign => town.streets.junctions[sign.way.from].at)
+    + Workplace.all.map(workplace => town.plot_of(workplace))
+  var tried = List<Vec2>()
+  for at in homes.flat_map(home => points_round(home, 90)) {
+    session.receive(:point(session.camera.to_window(at)))
+    home = match session.target() {
+      some(:sign(index)) => homes[index]
+      some(:workplace(place)) => town.plot_of(place)
+      else => continue
+    }
+
+    expect put_down(edit session, at, at, by_keys) == home
+    expect session.world.town.changes.count == 0
+    tried.push(home)
+  }
+
+  expect homes.all(home => tried.has(home))
+}
+
+test "a sign that lies is put right where it stands, from wherever it's picked up" {
+  set_time_limit(120s)
+  var session = zoomed(1, each(windows), each(zooms))
+  town = copy session.world.town
+  for index, sign in town.signs {
+    for at in points_round(town.streets.junctions[sign.way.from].at, 90) {
+      if session.world.town.signs[index] == sign { session.world.town.turn_sign(index) }
+      session.receive(:point(session.camera.to_window(at)))
+      if session.target() != :sign(index) { continue }
+      _ = put_down(edit session, at, at, false)
+      expect session.world.town.signs[index] == sign
+    }
+  }
+}
+
+test "a drop in place doesn't turn a sign that has no right way to point" {
+  var session = fresh()
+  town = copy session.world.town
+  for id, lane in town.streets.lanes {
+    if lane.kind == :bridge { session.world.town.toggle_lane(id) }
+  }
+
+  cut_off = town.signs.filter(it => session.world.town.best_exit(it.way.from, it.workplace) is none)
+  for sign in cut_off {
+    at = Arrow.of(sign, town.streets).at
+    _ = put_down(edit session, at, at, false)
+  }
+
+  expect cut_off.size >= 2 and session.world.town.signs == town.signs
+}
+
+test "following a passenger doesn't take the map from under what's in hand, and goes on afterward" {
+  var session = fresh()
+  session.receive(:meet(session.world.crowd.lineages[1500].own))
+  zoom_by(edit session, 4.0)
+  at = session.camera.to_window(session.world.town.plot_of(:bakery))
+  by_keys = each(false, true)
+  if by_keys {
+    session.cross = Cross { at }
+    session.receive(:grab)
+  } else {
+    carry(edit session, at, at)
+  }
+
+  for _ in 0..20 { session.advance(0.1, 1) }
+  session.receive(if by_keys { :grab } else { :lift(false) })
+  expect session.world.town.changes.count == 0
+
+  for _ in 0..20 { session.advance(0.1, 0) }
+  expect (session.camera.to_map(vec2(850, 530)) - session.figures[1500].at).length() < 5
 }
 
 // ## The bell

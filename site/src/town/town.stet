@@ -130,6 +130,11 @@ fn Town.is_built_on(self, plot: Vec2, mover: Workplace) -> Bool {
 pub fn Town.relocate(edit self, workplace: Workplace, near: Vec2) {
   claim @changes.count == old @changes.count + if @doors == old @doors { 0 } else { 1 }
 
+  // A workplace that's let go anywhere in its own yard stays, even if another plot is nearer.
+  claim if (old @plot_of(workplace) - near).length() < layout.plot_radius {
+    identical(self, old self)
+  }
+
   door = @free_plot_near(near, workplace) else return
   if door == @door_of(workplace) { return }
   @doors[Int(workplace)] = door
