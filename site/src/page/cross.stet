@@ -2,7 +2,7 @@
 import shading { Vec2, vec2 }
 import extra/gestures { Motion }
 import ./camera { Camera }
-import ./hand { Target }
+import ./hand { Grip }
 
 // An arrow key moves it this many pixels, which is too few to step over a lane at any zoom.
 const step: F32 = 10
@@ -11,7 +11,7 @@ const step: F32 = 10
 const margin: F32 = 0.2
 
 // `at` is in the window's pixels.
-pub data Cross { at: Vec2, carried: Target? = none }
+pub data Cross { at: Vec2, carried: Grip? = none }
 
 // Takes a step over the map. Near an edge the map moves instead, for as long as it can.
 pub fn Cross.step_toward(edit self, direction: Vec2, edit camera: Camera) {

@@ -11,6 +11,9 @@ import ../world { World }
 
 pub type Target = sign(Size) | workplace(Workplace) | lane(LaneId) | person(Size)
 
+// Something that the viewer has taken hold of, and the point of the map where they did.
+pub data Grip { target: Target, from: Vec2 }
+
 // What a click in a lane is for. Signs and workplaces can be moved with any tool.
 pub table Tool | label: Str    | hint: Str {
   barrier      | "Close lanes" | "Click a lane to close it. Drag a sign or a workplace. Scroll to come closer."
@@ -37,8 +40,7 @@ fn fixture_at(at: Vec2, slack: F32, town: Town) -> Target? {
     return :sign(index)
   }
 
-  if Workplace.all.first_where(place => (town.plot_of(place) - at).length() < layout.plot_radius)
-      is some(place) {
+  if Workplace.all.first_where(place => town.is_in_yard(at, place)) is some(place) {
     return :workplace(place)
   }
 
@@ -76,10 +78,22 @@ pub fn Target.click(self, edit town: Town) {
   }
 }
 
-pub fn Target.drop_at(self, at: Vec2, edit town: Town) {
-  match self {
-    :sign(index) => town.move_sign(index, at)
-    :workplace(place) => town.relocate(place, at)
+// The point that a drop counts for. From far off a sign can be picked up over another junction, so
+// whatever is let go within `slack` of where it was picked up goes back to where it stands.
+fn Grip.landing(self, at: Vec2, slack: F32, town: Town) -> Vec2 {
+  if (at - @from).length() >= slack { return at }
+  match @target {
+    :sign(index) => town.streets.junctions[town.signs[index].way.from].at
+    :workplace(place) => town.plot_of(place)
+    :lane(_) | :person(_) => at
+  }
+}
+
+pub fn Grip.drop_at(self, at: Vec2, slack: F32, edit town: Town) {
+  near = @landing(at, slack, town)
+  match @target {
+    :sign(index) => town.move_sign(index, near)
+    :workplace(place) => town.relocate(place, near)
     :lane(_) | :person(_) => {}
   }
 }
@@ -107,16 +121,17 @@ pub fn Target.show_pointed_at(self, town: Town, crowd: [Figure], edit overlay: O
 }
 
 // Shows the thing in the viewer's hand, and a ring where it would land.
-pub fn Target.show_carried(self, at: Vec2, world: World, edit overlay: Overlay) {
+pub fn Grip.show_carried(self, at: Vec2, slack: F32, world: World, edit overlay: Overlay) {
   town = world.town
-  match self {
+  near = @landing(at, slack, town)
+  match @target {
     :sign(index) => {
-      landed = town.sign_near(at, town.signs[index].workplace, index) else return
+      landed = town.sign_near(near, town.signs[index].workplace, index) else return
       overlay.add_ring(town.streets.junctions[landed.way.from].at, sign_radius, highlight)
       overlay.arrows.push(Arrow { ..Arrow.of(landed, town.streets), at })
     }
     :workplace(place) => {
-      door = town.streets.junctions[town.free_plot_near(at, place) else return]
+      door = town.streets.junctions[town.door_for_drop(near, place) else return]
       plot = door.plot else return
       overlay.add_ring(plot, layout.plot_radius, highlight)
       overlay.landmarks.push(Landmark {

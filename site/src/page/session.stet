@@ -13,7 +13,7 @@ import ../world { World }
 import ./acquaintance
 import ./camera { Camera }
 import ./cross { Cross }
-import ./hand { Target, Tool }
+import ./hand { Grip, Target, Tool }
 import ./reading { Topic }
 
 // The page opens with the crowd already pouring up the pier.
@@ -22,7 +22,8 @@ const opening_tick = 480
 // Once the streets are empty, the rest of the day passes this many times faster.
 const empty_streets_haste: F32 = 4
 
-// A click counts if it's within this many pixels of a lane.
+// A click counts if it's within this many pixels of a lane, and a drop this near to where it was
+// picked up is at the same point.
 const slack_pixels: F32 = 7
 
 // Points are in the window's pixels. `look` is a turn of the wheel, and `steer` is an arrow key or
@@ -62,7 +63,7 @@ pub type Session {
   pub readonly cross: Cross? = none,
   is_tracking: Bool = false,
   pointer: Vec2? = none,
-  held: Target? = none,
+  held: Grip? = none,
   is_carrying: Bool = false,
   unspent: F32 = 0,
   seconds: F32 = 0,
@@ -99,6 +100,9 @@ pub fn Session.advance(edit self, seconds: F32, speed: F32) {
   }
 
   figures.follow(edit @figures, @world, Ferry.at_time(@clock()), ticks)
+
+  // The map doesn't slide from under something that's in hand.
+  if @held?.target.can_be_carried() == true or @cross?.carried is not none { return }
   @camera.make_room(@reading is not none, seconds)
   if @is_tracking and @watched is some(id) {
     @camera.drift_toward(@figures[id].at, min(seconds * 3, 1))
@@ -145,7 +149,7 @@ pub fn Session.receive(edit self, input: Input) {
   match input {
     :point(at) => (@pointer, @cross) = (at, none)
     :leave => (@pointer, @held, @is_carrying) = (none, none, false)
-    :press => @held = @target()
+    :press => @held = @grip()
     :drag(motion) => @drag(motion)
     :lift(is_click) => @lift(is_click)
     :look(motion) => @look(motion)
@@ -172,7 +176,7 @@ fn Session.look(edit self, motion: Motion) {
 
 // One finger carries whatever it picked up. Any other drag or pinch moves the camera.
 fn Session.drag(edit self, motion: Motion) {
-  @is_carrying = motion.pointer_count == 1 and @held?.can_be_carried() == true
+  @is_carrying = motion.pointer_count == 1 and @held?.target.can_be_carried() == true
   if @is_carrying { return }
   (@held, @is_tracking) = (none, false)
   @camera.follow(motion)
@@ -182,9 +186,9 @@ fn Session.lift(edit self, is_click: Bool) {
   was_carrying = replace(edit @is_carrying, false)
   held = @held.take() else return
   if is_click {
-    @click(held)
+    @click(held.target)
   } else if was_carrying and @pointer is some(at) {
-    held.drop_at(@camera.to_map(at), edit @world.town)
+    held.drop_at(@camera.to_map(at), @slack(), edit @world.town)
   }
 }
 
@@ -232,12 +236,12 @@ fn Session.click_at_cross(edit self) {
 }
 
 fn Session.grab(edit self) {
-  target = @target()
+  (grip, slack) = (@grip(), @slack())
   edit cross = @cross else return
   if cross.carried.take() is some(carried) {
-    carried.drop_at(@camera.to_map(cross.at), edit @world.town)
-  } else if target?.can_be_carried() == true {
-    cross.carried = target
+    carried.drop_at(@camera.to_map(cross.at), slack, edit @world.town)
+  } else if grip?.target.can_be_carried() == true {
+    cross.carried = grip
   }
 }
 
@@ -246,13 +250,17 @@ fn Session.aim(self) -> Vec2? {
   if @cross is some(cross) { cross.at } else { @pointer }
 }
 
+fn Session.slack(self) -> F32 { slack_pixels * @camera.units_per_pixel() }
+
 // What the viewer is holding, or else what they're pointing at.
-pub fn Session.target(self) -> Target? {
+fn Session.grip(self) -> Grip? {
   if @held is some(held) { return held }
   if @cross?.carried is some(carried) { return carried }
-  slack = slack_pixels * @camera.units_per_pixel()
-  hand.target_at(@camera.to_map(try @aim()), slack, @tool, @world.town, @figures)
+  from = @camera.to_map(try @aim())
+  Grip { target: try hand.target_at(from, @slack(), @tool, @world.town, @figures), from }
 }
+
+pub fn Session.target(self) -> Target? { @grip()?.target }
 
 // ## Drawing
 
@@ -261,11 +269,11 @@ fn Session.overlay(self) -> Overlay {
   if @watched is some(id) { acquaintance.show(id, @world, @figures, edit marks) }
   if @traced is some(source) { reading.show_trace(source, @world, edit marks) }
   if @reading is some(topic) { topic.show(@world.town, edit marks) }
-  if @target() is some(target) and @aim() is some(at) {
+  if @grip() is some(grip) and @aim() is some(at) {
     if @is_carrying or @cross?.carried is not none {
-      target.show_carried(@camera.to_map(at), @world, edit marks)
+      grip.show_carried(@camera.to_map(at), @slack(), @world, edit marks)
     } else {
-      target.show_pointed_at(@world.town, @figures, edit marks)
+      grip.target.show_pointed_at(@world.town, @figures, edit marks)
     }
   }
 

@@ -342,7 +342,7 @@ test "what the cross carries is put back by Escape, and by hiding the cross in a
   interruption = each(Input.put_back, Input.toggle_cross, Input.hide_cross, Input.point(vec2(9, 9)))
   var session = with_cross_at(fresh().world.town.plot_of(:bakery))
   session.receive(:grab)
-  expect session.cross?.carried == :workplace(:bakery)
+  expect session.cross?.carried?.target == :workplace(:bakery)
   steer_to(edit session, vec2(100, 100))
   session.receive(interruption)
   expect (session.cross is not none) == (interruption == :put_back)
@@ -372,7 +372,7 @@ test "a sign that the cross is carrying can't be clicked, or dropped by the poin
   session.receive(:grab)
   steer_to(edit session, town.streets.lanes[6].point_at(0.5))
   for input in [Input.click_at_cross, :lift(false), :leave] { session.receive(input) }
-  expect have_the_same_town(session, fresh()) and session.cross?.carried == :sign(3)
+  expect have_the_same_town(session, fresh()) and session.cross?.carried?.target == :sign(3)
 }
 
 test "moving the cross leaves a watched passenger" {

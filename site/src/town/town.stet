@@ -108,6 +108,16 @@ pub fn Town.plot_of(self, workplace: Workplace) -> Vec2 {
   @streets.junctions[@door_of(workplace)].plot else panic("a door is always beside a plot")
 }
 
+pub fn Town.is_in_yard(self, at: Vec2, workplace: Workplace) -> Bool {
+  (@plot_of(workplace) - at).length() < layout.plot_radius
+}
+
+// The door that a workplace would have if it were let go here. Plots overlap, so even in its own
+// yard another may be nearer.
+pub fn Town.door_for_drop(self, at: Vec2, workplace: Workplace) -> JunctionId? {
+  if @is_in_yard(at, workplace) { @door_of(workplace) } else { @free_plot_near(at, workplace) }
+}
+
 // The door of the nearest plot that no other workplace is in the way of.
 pub fn Town.free_plot_near(self, at: Vec2, workplace: Workplace) -> JunctionId? {
   var nearest: JunctionId? = none, distance = F32.infinity()
@@ -135,7 +145,7 @@ pub fn Town.relocate(edit self, workplace: Workplace, near: Vec2) {
     identical(self, old self)
   }
 
-  door = @free_plot_near(near, workplace) else return
+  door = @door_for_drop(near, workplace) else return
   if door == @door_of(workplace) { return }
   @doors[Int(workplace)] = door
   @changes.record(:moved(workplace))
@@ -159,7 +169,7 @@ fn Town.put_up_signs(edit self, workplace: Workplace) {
 }
 
 // A sign for the nearest junction that hasn't got one, apart from the sign that's being moved. It
-// points the shortest way if it can.
+// points the shortest way if it can, and one that stays at its junction is only turned if it lies.
 pub fn Town.sign_near(self, at: Vec2, workplace: Workplace, moved: Size?) -> Sign? {
   var nearest: Sign? = none, distance = F32.infinity()
   for id, junction in @streets.junctions {
@@ -167,11 +177,23 @@ pub fn Town.sign_near(self, at: Vec2, workplace: Workplace, moved: Size?) -> Sig
     standing = @signs.find_where(sign => sign.way.from == id)
     is_free = id != streets.berth and (standing is none or standing == moved)
     if not is_free or (junction.at - at).length() >= distance { continue }
-    nearest = Sign { workplace, way: @best_exit(id, workplace) else any_exit }
+    nearest = if standing is some(index) and not @lies(@signs[index]) {
+      @signs[index]
+    } else {
+      Sign { workplace, way: @best_exit(id, workplace) else any_exit }
+    }
+
     distance = (junction.at - at).length()
   }
 
   nearest
+}
+
+// Another of its junction's lanes is a shorter way to its workplace.
+fn Town.lies(self, sign: Sign) -> Bool {
+  (way, to_work) = (sign.way, @from_doors[Int(sign.workplace)])
+  @best_exit(way.from, sign.workplace) is not none
+    and (@closed[way.lane] or way.length + to_work[way.to] > to_work[way.from])
 }
 
 pub fn Town.move_sign(edit self, index: Size, near: Vec2) {
