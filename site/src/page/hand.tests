@@ -50,3 +50,19 @@ test "the Bakery stays when it's dragged away and back, or picked up and put dow
   press(tab, ["g", "g"])
   expect changes(tab) == [] and nameplates(tab) == before
 }
+
+test "Escape backs out of a drag, which would otherwise have moved the Bakery" {
+  set_time_limit(12m)
+  tab = open_paused()
+  before = nameplates(tab)
+  for backs_out in [true, false] {
+    point(tab, 400.0, 124.0)
+    tab.pointer_down()
+    point(tab, 600.0, 300.0)
+    if backs_out { press(tab, ["escape"]) }
+    point(tab, 620.0, 310.0)
+    tab.pointer_up()
+    expect changes(tab) == if backs_out { [] } else { ["Bakery moved on morning 1"] }
+    expect (nameplates(tab) == before) == backs_out
+  }
+}
