@@ -136,6 +136,10 @@ pub fn Session.receive(edit self, input: Input) {
   claim if input == :grab and old @cross?.carried is none { identical(@world, old @world) }
   claim if input is :put_back | :toggle_cross | :hide_cross | :point(_) { @cross?.carried is none }
 
+  // After Escape the pointer holds nothing until it's pressed again, and letting go does nothing.
+  claim if input == :put_back or (old @held is none and input != :press) { @held is none }
+  claim if input is :lift(_) and old @held is none { identical(@world, old @world) }
+
   // The bell ends the morning, and leaves the tool, the cross, what's carried and any card or
   // trace.
   claim if input == :ring_bell {

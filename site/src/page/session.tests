@@ -516,6 +516,33 @@ test "following a passenger doesn't take the map from under what's in hand, and 
   expect (session.camera.to_map(vec2(850, 530)) - session.figures[1500].at).length() < 5
 }
 
+test "after Escape, the rest of a press does nothing, whatever it was on, and the next is a new one" {
+  var session = zoomed(1, vec2(1700, 1060), 1.2)
+  (town, view) = (copy session.world.town, session.camera.view())
+  from = session.camera.to_window(
+    each(
+      town.plot_of(:library),
+      Arrow.of(town.signs[3], town.streets).at,
+      town.streets.lanes[6].point_at(0.5),
+    )
+  )
+
+  drag = [
+    Input.point(vec2(800, 300)),
+    :drag(Motion { x: 800.0, y: 300.0, dx: 9.0, pointer_count: 1 }),
+  ]
+  session.receive(:point(from))
+  (before, after): (List<Input>, List<Input>) = each(([], []), ([], drag), (drag, []), (drag, drag))
+  is_pan = not before.is_empty() and session.target() is some(:lane(_))
+  for input in [Input.press] + before + [:put_back] + after { session.receive(input) }
+  expect session.overlay().landmarks.is_empty() and session.overlay().arrows.is_empty()
+  session.receive(:lift(before.is_empty() and after.is_empty()))
+  expect session.world.town.changes.count == 0 and (session.camera.view() != view) == is_pan
+
+  click(edit session, session.camera.to_window(town.streets.lanes[6].point_at(0.5)))
+  expect session.world.town.closed[6]
+}
+
 // ## The bell
 
 test "the bell leaves a sign in hand, whether the cross or the pointer carries it" {
