@@ -48,6 +48,9 @@ pub type Input =
   | look_away
   | ring_bell
 
+// What moving the pointer does while it's down. After Escape it does nothing until it's let go.
+type Drag = free | carrying | backed_out
+
 // The camera tracks the `watched` passenger until the viewer moves it away.
 // `held` is what was under the pointer when it was pressed, and it's carried once it's been
 // dragged. The `cross` takes the pointer's place while it shows. `unspent` is the part of a tick
@@ -64,7 +67,7 @@ pub type Session {
   is_tracking: Bool = false,
   pointer: Vec2? = none,
   held: Grip? = none,
-  is_carrying: Bool = false,
+  dragging: Drag = :free,
   unspent: F32 = 0,
   seconds: F32 = 0,
 }
@@ -152,7 +155,7 @@ pub fn Session.receive(edit self, input: Input) {
 
   match input {
     :point(at) => (@pointer, @cross) = (at, none)
-    :leave => (@pointer, @held, @is_carrying) = (none, none, false)
+    :leave => (@pointer, @held, @dragging) = (none, none, :free)
     :press => @held = @grip()
     :drag(motion) => @drag(motion)
     :lift(is_click) => @lift(is_click)
@@ -162,7 +165,7 @@ pub fn Session.receive(edit self, input: Input) {
     :hide_cross => @cross = none
     :click_at_cross => @click_at_cross()
     :grab => @grab()
-    :put_back => if edit @cross is some(cross) { cross.carried = none }
+    :put_back => @put_back()
     :take_up(tool) => @tool = tool
     :toggle_changes => @read(if @reading == :changes { none } else { :changes })
     :trace(source) => @traced = if @reading is none or @traced == source { none } else { source }
@@ -180,20 +183,28 @@ fn Session.look(edit self, motion: Motion) {
 
 // One finger carries whatever it picked up. Any other drag or pinch moves the camera.
 fn Session.drag(edit self, motion: Motion) {
-  @is_carrying = motion.pointer_count == 1 and @held?.target.can_be_carried() == true
-  if @is_carrying { return }
-  (@held, @is_tracking) = (none, false)
+  if motion.pointer_count == 1 {
+    if @held?.target.can_be_carried() == true { @dragging = :carrying }
+    if @dragging != :free { return }
+  }
+
+  (@held, @dragging, @is_tracking) = (none, :free, false)
   @camera.follow(motion)
 }
 
 fn Session.lift(edit self, is_click: Bool) {
-  was_carrying = replace(edit @is_carrying, false)
+  was_carrying = replace(edit @dragging, :free) == :carrying
   held = @held.take() else return
   if is_click {
     @click(held.target)
   } else if was_carrying and @pointer is some(at) {
     held.drop_at(@camera.to_map(at), @slack(), edit @world.town)
   }
+}
+
+fn Session.put_back(edit self) {
+  if @held.take() is not none { @dragging = :backed_out }
+  if edit @cross is some(cross) { cross.carried = none }
 }
 
 fn Session.click(edit self, target: Target) {
@@ -216,7 +227,7 @@ fn Session.read(edit self, topic: Topic?) {
 
 // The pointer lets go of whatever it held, since the cross takes its place.
 fn Session.toggle_cross(edit self) {
-  (@held, @is_carrying) = (none, false)
+  (@held, @dragging) = (none, :free)
   @cross = if @cross is none { Cross { at: @camera.window / 2 } } else { none }
 }
 
@@ -274,7 +285,7 @@ fn Session.overlay(self) -> Overlay {
   if @traced is some(source) { reading.show_trace(source, @world, edit marks) }
   if @reading is some(topic) { topic.show(@world.town, edit marks) }
   if @grip() is some(grip) and @aim() is some(at) {
-    if @is_carrying or @cross?.carried is not none {
+    if @dragging == :carrying or @cross?.carried is not none {
       grip.show_carried(@camera.to_map(at), @slack(), @world, edit marks)
     } else {
       grip.target.show_pointed_at(@world.town, @figures, edit marks)

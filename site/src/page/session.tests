@@ -529,7 +529,7 @@ test "after Escape, the rest of a press does nothing, whatever it was on, and th
 
   drag = [
     Input.point(vec2(800, 300)),
-    :drag(Motion { x: 800.0, y: 300.0, dx: 9.0, pointer_count: 1 }),
+    :drag(Motion { x: 800.0, y: 300.0, dx: -9.0, pointer_count: 1 }),
   ]
   session.receive(:point(from))
   (before, after): (List<Input>, List<Input>) = each(([], []), ([], drag), (drag, []), (drag, drag))
