@@ -66,3 +66,32 @@ test "Escape backs out of a drag, which would otherwise have moved the Bakery" {
     expect (nameplates(tab) == before) == backs_out
   }
 }
+
+// ## The panels
+
+// Taps or clicks a point of the window, whatever is there.
+fn press_at(tab: BrowserTab, x: F64, y: F64, by_touch: Bool) {
+  if by_touch {
+    tab.finger_down(css("html"), x, y)
+    tab.finger_up()
+  } else {
+    tab.point_at(css("html"), x, y)
+    tab.pointer_down()
+    tab.pointer_up()
+  }
+
+  wait(100ms)
+}
+
+test "no tap or click on the hint closes a lane behind it" {
+  set_time_limit(12m)
+  (by_touch, width, height) = each((true, 844, 390), (false, 1024, 768))
+  tab = open_paused(has_touch_screen: by_touch, width: width, height: height)
+  if by_touch { press_at(tab, 360.0, 302.0, by_touch) } else { press(tab, ["+"]) }
+  hint = tab.bounding_box(css(".hint"))
+  for k in 0..24 {
+    press_at(tab, hint.x + hint.width * (F64(k) + 0.5) / 24.0, hint.y + hint.height / 2.0, by_touch)
+  }
+
+  expect changes(tab) == []
+}
