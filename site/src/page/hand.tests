@@ -1,6 +1,8 @@
 // Tests that the town changes only where the viewer meant it to. Points are in the window's pixels.
+import shading { vec2 }
 import test_tabs { BoundingBox, BrowserTab, css, wait }
-import ../looking { open_town }
+import ../looking { click_on_map, open_town }
+import ../town/geography
 import ./reading_cards { press }
 
 with test_tabs
@@ -93,5 +95,39 @@ test "no tap or click on the hint closes a lane behind it" {
     press_at(tab, hint.x + hint.width * (F64(k) + 0.5) / 24.0, hint.y + hint.height / 2.0, by_touch)
   }
 
+  expect changes(tab) == []
+}
+
+// It goes by whatever is laid over the map, so a new panel is tried too. Nameplates aren't panels.
+test "a press that begins on anything over the map stays off the map, even if it's dragged onto it" {
+  set_time_limit(12m)
+  (tab, card) = (open_paused(), each("", "m", "r", "h"))
+  if card != "" { press(tab, [card]) }
+  click_on_map(tab, geography.berth + vec2(90, 0))
+  press(tab, ["l", "+", "+"])
+  expect tab.count(css(".portrait, .reading")) == if card == "" { 0 } else { 1 }
+  for (width, height) in [(1360, 848), (844, 390), (375, 667)] {
+    tab.resize(width, height)
+    wait(2s)
+    before = nameplates(tab)
+    for group in ["aside", "main > footer"] {
+      for k in 1..=tab.count(css("{group} > *")) {
+        panel = css("{group} > :nth-child({k})")
+        if not tab.is_visible(panel) { continue }
+
+        // This step fails if the map is what's under the pointer.
+        tab.point_at(panel, tab.bounding_box(panel).width / 2.0, 2.0)
+        tab.pointer_down()
+        point(tab, F64(width) * 0.6, F64(height) * 0.35)
+        tab.pointer_up()
+        tab.hover(css(".roll"))
+        wait(100ms)
+      }
+    }
+
+    expect nameplates(tab) == before
+  }
+
+  if card == "h" { press(tab, ["h"]) }
   expect changes(tab) == []
 }
