@@ -33,8 +33,9 @@ canvas.can-carry:active { cursor: grabbing; }
   border: 1px solid rgb(255 255 255 / 0.1);
   border-radius: 0.8rem;
   background: var(--panel);
-  pointer-events: auto;
 }
+/* The map can be reached between the panels, but not through one, or through the hint. */
+aside > *, main > footer > *, dialog { pointer-events: auto; }
 .no-gpu { position: fixed; top: 40%; left: 50%; translate: -50%; }
 
 /* The panels keep to the top and bottom of the sea, and leave the ferry in view between them. */
@@ -167,7 +168,6 @@ main > footer {
 }
 .hint { flex: 1 1 18rem; max-width: fit-content; margin: 0 auto 0 0; padding: 0.35rem 0.9rem; border-radius: 1rem; background: var(--panel); font-size: 0.9rem; }
 .toolbar { display: flex; flex: none; align-items: center; gap: 0.4rem; padding: 0.3rem 0.4rem; }
-dialog { pointer-events: auto; }
 .help { width: 42rem; max-width: calc(100vw - 2rem); }
 .help .shortcuts { display: grid; grid-template-columns: repeat(auto-fit, minmax(min(16rem, 100%), 1fr)); column-gap: 2rem; }
 .help h2 { font-family: var(--font-heading); outline: none; }

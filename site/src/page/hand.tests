@@ -104,7 +104,9 @@ test "a press that begins on anything over the map stays off the map, even if it
   (tab, card) = (open_paused(), each("", "m", "r", "h"))
   if card != "" { press(tab, [card]) }
   click_on_map(tab, geography.berth + vec2(90, 0))
-  press(tab, ["l", "+", "+"])
+
+  // Zoomed in, a drag would move the map. The arrow key stops it from following a passenger.
+  press(tab, ["l", "+", "right"])
   expect tab.count(css(".portrait, .reading")) == if card == "" { 0 } else { 1 }
   for (width, height) in [(1360, 848), (844, 390), (375, 667)] {
     tab.resize(width, height)
