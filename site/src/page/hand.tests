@@ -3,7 +3,7 @@ import shading { vec2 }
 import test_tabs { BoundingBox, BrowserTab, css, wait }
 import ../looking { click_on_map, open_town }
 import ../town/geography
-import ./reading_cards { press }
+import ./reading_cards { heading, press, tap }
 
 with test_tabs
 
@@ -132,4 +132,55 @@ test "a press that begins on anything over the map stays off the map, even if it
 
   if card == "h" { press(tab, ["h"]) }
   expect changes(tab) == []
+}
+
+// ## Meeting and reading near a sign
+
+fn cross_to_the_foundrys_sign(tab: BrowserTab) {
+  press(tab, ["k"])
+  press_often(tab, "left", 23)
+  press_often(tab, "down", 5)
+}
+
+test "close up, a click on a passenger near a sign opens their card" {
+  set_time_limit(12m)
+  tab = open_paused()
+  press(tab, ["m"])
+  cross_to_the_foundrys_sign(tab)
+  press_often(tab, "+", 12)
+  press(tab, ["k"])
+  press_at(tab, 437.0, 395.0, false)
+  cards = tab.count(css(".portrait"))
+  expect changes(tab) == [] and cards == 1
+}
+
+test "on a phone, a tap on a lane near a sign reads it" {
+  set_time_limit(12m)
+  tab = open_paused(has_touch_screen: true, width: 844, height: 390)
+  tap(tab, "Read lanes")
+  press_at(tab, 330.0, 222.0, true)
+  expect tab.count(css(".reading")) == 1 and heading(tab)[0] == "Alley in the west"
+  expect changes(tab) == []
+}
+
+test "with Read lanes in hand X leaves a sign alone and G picks it up, and with Close lanes X turns it" {
+  set_time_limit(12m)
+  tab = open_paused()
+  press(tab, ["r"])
+  cross_to_the_foundrys_sign(tab)
+  press(tab, ["x"])
+  expect changes(tab) == []
+  expect tab.texts(css(".hint"))
+    == ["Click to read this alley, or drag to move the Foundry's sign."]
+
+  press(tab, ["g", "up", "up", "up", "up", "up"])
+  expect tab.texts(css(".hint")) == ["A sign to the Foundry. Drag it to another junction."]
+  press(tab, ["escape", "down", "down", "down", "down", "down", "l"])
+  expect tab.texts(css(".hint"))
+    == ["A sign to the Foundry. Drag it to another junction, or click to turn it."]
+  press(tab, ["x"])
+  expect changes(tab) == ["Sign to the Foundry turned on morning 1"]
+
+  press(tab, ["?"])
+  expect tab.has_text(css(".help"), "Only Close lanes turns a sign")
 }
