@@ -150,8 +150,11 @@ pub fn Session.receive(edit self, input: Input) {
       and identical(self, Session { ..old self, world: @world, figures: @figures })
   }
 
-  // With Read lanes in hand, no click closes a lane or opens one.
-  claim if old @tool == :reader { @world.town.closed == old @world.town.closed }
+  // With Meet people or Read lanes in hand, no click changes the town, and nothing closes a lane.
+  claim if old @tool is :spyglass | :reader {
+    @world.town.closed == old @world.town.closed
+      and (input is not :lift(true) | :click_at_cross or identical(@world, old @world))
+  }
 
   match input {
     :point(at) => (@pointer, @cross) = (at, none)

@@ -2,6 +2,7 @@ import random
 import shading { direction }
 import ../scene/markers { Arrow }
 import ../town/town { Workplace }
+import ./readout { Readout }
 
 // In a window of this size, the window's pixels are the map's units.
 fn fresh() -> Session { Session.new(1, vec2(1700, 1060)) }
@@ -541,6 +542,60 @@ test "after Escape, the rest of a press does nothing, whatever it was on, and th
 
   click(edit session, session.camera.to_window(town.streets.lanes[6].point_at(0.5)))
   expect session.world.town.closed[6]
+}
+
+// ## Meeting and reading near a sign or a workplace
+
+// The nearest passenger within 21 pixels, or lane within 7, as if there were nothing else in town.
+fn plain_target(session: Session, at: Vec2) -> Target? {
+  (pixel, lanes) = (session.camera.units_per_pixel(), session.world.town.streets.lanes)
+  var found: Target? = none, nearest = pixel * if session.tool == :reader { F32(7) } else { 21 }
+  if session.tool == :reader {
+    for id, lane in lanes {
+      if lane.distance_to(at) < nearest { (found, nearest) = (:lane(id), lane.distance_to(at)) }
+    }
+  } else {
+    for id, figure in session.figures {
+      apart = (figure.at - at).length()
+      if figure.presence == 1 and apart < nearest { (found, nearest) = (:person(id), apart) }
+    }
+  }
+
+  found
+}
+
+test "a click to meet or read goes where the hint and the highlight say, whatever else stands there" {
+  set_time_limit(120s)
+  var session = zoomed(1, each(windows), each(zooms))
+  (town, tool) = (copy session.world.town, each(Tool.spyglass, Tool.reader))
+  spots = town.signs.map(sign => Arrow.of(sign, town.streets).at) + [town.plot_of(:bakery)]
+  for k, near in spots.flat_map(spot => points_round(spot, 40)).chunks(7).map(few => few[0]) {
+    pixel = session.camera.to_window(near)
+    for input in [Input.look_away, :take_up(:barrier), :point(pixel)] { session.receive(input) }
+    can_carry = session.target()?.can_be_carried() == true
+    session.receive(:take_up(tool))
+    wanted = plain_target(session, session.camera.to_map(pixel))
+    hint = Readout.of(session).hint.lower_ascii()
+    expect hint.starts_with("click to") == (wanted is not none)
+    expect hint.contains("drag") == can_carry and not hint.contains("turn")
+    var highlight = Overlay {}
+    if wanted is some(it) { it.show_pointed_at(town, session.figures, edit highlight) }
+    expect highlight.strokes.all(stroke => session.overlay().strokes.has(stroke))
+    expect session.overlay().strokes.size == highlight.strokes.size + if can_carry { 1 } else { 0 }
+
+    // It's the same by X, and if the tool is only taken up in the middle of the click.
+    if k % 3 == 0 { session.cross = Cross { at: pixel } }
+    inputs: List<Input> = match k % 3 {
+      0 => [:click_at_cross]
+      1 => [:press, :lift(true)]
+      else => [:take_up(:barrier), :press, :take_up(tool), :lift(true)]
+    }
+
+    for input in inputs { session.receive(input) }
+    expect session.world.town.changes.count == 0
+    expect session.watched == if wanted is some(:person(id)) { some(id) } else { none }
+    expect session.reading == if wanted is some(:lane(id)) { some(Topic.lane(id)) } else { none }
+  }
 }
 
 // ## The bell
