@@ -14,7 +14,10 @@ pub type Target = sign(Size) | workplace(Workplace) | lane(LaneId) | person(Size
 // Something that the viewer has taken hold of, and the point of the map where they did.
 pub data Grip { target: Target, from: Vec2 }
 
-// What a click in a lane is for. Signs and workplaces can be moved with any tool.
+// What a click at some point would go to, and what a drag from there would carry.
+pub data Reach { to_click: Target? = none, to_carry: Grip? = none }
+
+// What a click is for. Signs and workplaces can be moved with any tool.
 pub table Tool | label: Str    | hint: Str {
   barrier      | "Close lanes" | "Click a lane to close it. Drag a sign or a workplace. Scroll to come closer."
   spyglass     | "Meet people" | "Click anyone in the crowd, to see what they know and whom they follow."
@@ -24,13 +27,17 @@ pub table Tool | label: Str    | hint: Str {
 const sign_radius: F32 = 17
 const highlight = (white * 1.4).opaque()
 
-// The thing that's at a point of the map, or within `slack` of it.
-pub fn target_at(at: Vec2, slack: F32, tool: Tool, town: Town, crowd: [Figure]) -> Target? {
-  if fixture_at(at, slack, town) is some(fixture) { return fixture }
-  match tool {
+// What's at a point of the map, or within `slack` of it. Only with Close lanes does a sign or a
+// workplace take the click.
+pub fn Reach.at(at: Vec2, slack: F32, tool: Tool, town: Town, crowd: [Figure]) -> Reach {
+  fixture = fixture_at(at, slack, town)
+  to_click = match tool {
+    :barrier if fixture is not none => fixture
     :barrier | :reader => lane_at(at, slack, tool, town)
     :spyglass => person_at(at, slack * 3, crowd)
   }
+
+  Reach { to_click, to_carry: fixture.map(target => Grip { target, from: at }) }
 }
 
 fn fixture_at(at: Vec2, slack: F32, town: Town) -> Target? {
@@ -98,15 +105,37 @@ pub fn Grip.drop_at(self, at: Vec2, slack: F32, edit town: Town) {
   }
 }
 
-// What the viewer could do with it.
-pub fn Target.hint(self, tool: Tool, town: Town) -> Text {
-  match self {
-    :sign(index) => "A sign to the {town.signs[index].workplace.title}. Drag it to another junction, or click to turn it."
+// What the viewer could do here.
+pub fn Reach.hint(self, tool: Tool, town: Town) -> Text {
+  click: Text = match @to_click {
+    some(:lane(id)) if tool == :reader => "Click to read this {town.streets.lanes[id].kind.name}"
+    some(:lane(id)) => "Click to {if town.closed[id] { "open" } else { "close" }} this {town.streets.lanes[id].kind.name}"
+    some(:person(_)) => "Click to watch this passenger"
+    else => return @fixture_hint(town) else tool.hint
+  }
+
+  match @to_carry?.target {
+    some(:sign(index)) => "{click}, or drag to move the {town.signs[index].workplace.title}'s sign."
+    some(:workplace(place)) => "{click}, or drag to move the {place.title}."
+    else => "{click}."
+  }
+}
+
+fn Reach.fixture_hint(self, town: Town) -> Text? {
+  or_turn = if @to_click is some(:sign(_)) { ", or click to turn it" } else { "" }
+  match try @to_carry?.target {
+    :sign(index) => "A sign to the {town.signs[index].workplace.title}. Drag it to another junction{or_turn}."
     :workplace(place) =>
       "Drag the {place.title} to move it. Its regulars will still go to the old door."
-    :lane(id) if tool == :reader => "Click to read this {town.streets.lanes[id].kind.name}."
-    :lane(id) => "Click to {if town.closed[id] { "open" } else { "close" }} this {town.streets.lanes[id].kind.name}."
-    :person(_) => "Click to watch this passenger."
+    :lane(_) | :person(_) => none
+  }
+}
+
+// Highlights whatever the hint speaks of.
+pub fn Reach.show(self, town: Town, crowd: [Figure], edit overlay: Overlay) {
+  if @to_click is some(target) { target.show_pointed_at(town, crowd, edit overlay) }
+  if @to_carry is some(grip) and @to_click != grip.target {
+    grip.target.show_pointed_at(town, crowd, edit overlay)
   }
 }
 

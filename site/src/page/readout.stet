@@ -56,7 +56,7 @@ pub fn Readout.of(session: Session) -> Readout {
   claim result.steering.sum() == result.walking
 
   (world, roll) = (session.world, session.world.crowd.roll)
-  target = session.target()
+  reach = session.reach()
   history = world.history[max(world.history.size - mornings_charted, 0)..]
   Readout {
     morning: world.morning,
@@ -73,12 +73,12 @@ pub fn Readout.of(session: Session) -> Readout {
     changed_mornings: history.map(past => past.number).filter(number => world.had_change(number)),
     cross: session.cross?.at,
     tool: session.tool,
-    hint: target.map(it => it.hint(session.tool, world.town)) else session.tool.hint,
+    hint: reach.hint(session.tool, world.town),
     portrait: session.watched.map(id => Portrait.of(id, world)),
     lane: if session.reading is some(:lane(id)) { LaneReport.of(id, world) } else { none },
     changes: if session.reading == :changes { ChangeReport.of(world) } else { none },
     trace: session.traced.map(source => Trace.of(source, world)),
-    target,
+    target: if reach.to_click is none { reach.to_carry?.target } else { reach.to_click },
   }
 }
 

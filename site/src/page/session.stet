@@ -13,7 +13,7 @@ import ../world { World }
 import ./acquaintance
 import ./camera { Camera }
 import ./cross { Cross }
-import ./hand { Grip, Target, Tool }
+import ./hand { Grip, Reach, Target, Tool }
 import ./reading { Topic }
 
 // The page opens with the crowd already pouring up the pier.
@@ -66,7 +66,7 @@ pub type Session {
   pub readonly cross: Cross? = none,
   is_tracking: Bool = false,
   pointer: Vec2? = none,
-  held: Grip? = none,
+  held: Reach? = none,
   dragging: Drag = :free,
   unspent: F32 = 0,
   seconds: F32 = 0,
@@ -105,7 +105,7 @@ pub fn Session.advance(edit self, seconds: F32, speed: F32) {
   figures.follow(edit @figures, @world, Ferry.at_time(@clock()), ticks)
 
   // The map doesn't slide from under something that's in hand.
-  if @held?.target.can_be_carried() == true or @cross?.carried is not none { return }
+  if @held?.to_carry is not none or @cross?.carried is not none { return }
   @camera.make_room(@reading is not none, seconds)
   if @is_tracking and @watched is some(id) {
     @camera.drift_toward(@figures[id].at, min(seconds * 3, 1))
@@ -159,7 +159,7 @@ pub fn Session.receive(edit self, input: Input) {
   match input {
     :point(at) => (@pointer, @cross) = (at, none)
     :leave => (@pointer, @held, @dragging) = (none, none, :free)
-    :press => @held = @grip()
+    :press => @held = @reach()
     :drag(motion) => @drag(motion)
     :lift(is_click) => @lift(is_click)
     :look(motion) => @look(motion)
@@ -169,7 +169,7 @@ pub fn Session.receive(edit self, input: Input) {
     :click_at_cross => @click_at_cross()
     :grab => @grab()
     :put_back => @put_back()
-    :take_up(tool) => @tool = tool
+    :take_up(tool) => @take_up(tool)
     :toggle_changes => @read(if @reading == :changes { none } else { :changes })
     :trace(source) => @traced = if @reading is none or @traced == source { none } else { source }
     :meet(who) => if @world.crowd.still_comes(who) { @watch(who.seat) }
@@ -187,7 +187,7 @@ fn Session.look(edit self, motion: Motion) {
 // One finger carries whatever it picked up. Any other drag or pinch moves the camera.
 fn Session.drag(edit self, motion: Motion) {
   if motion.pointer_count == 1 {
-    if @held?.target.can_be_carried() == true { @dragging = :carrying }
+    if @held?.to_carry is not none { @dragging = :carrying }
     if @dragging != :free { return }
   }
 
@@ -199,9 +199,16 @@ fn Session.lift(edit self, is_click: Bool) {
   was_carrying = replace(edit @dragging, :free) == :carrying
   held = @held.take() else return
   if is_click {
-    @click(held.target)
-  } else if was_carrying and @pointer is some(at) {
-    held.drop_at(@camera.to_map(at), @slack(), edit @world.town)
+    @click(held.to_click else return)
+  } else if was_carrying and held.to_carry is some(grip) and @pointer is some(at) {
+    grip.drop_at(@camera.to_map(at), @slack(), edit @world.town)
+  }
+}
+
+// In the middle of a click, it goes to whatever is there for the new tool.
+fn Session.take_up(edit self, tool: Tool) {
+  if replace(edit @tool, tool) != tool and @dragging == :free and @held.take() is not none {
+    @held = @reach()
   }
 }
 
@@ -214,7 +221,7 @@ fn Session.click(edit self, target: Target) {
   match target {
     :person(id) => @watch(id)
     :lane(id) if @tool == :reader => @read(:lane(id))
-    else => target.click(edit @world.town)
+    else => if @tool == :barrier { target.click(edit @world.town) }
   }
 }
 
@@ -250,15 +257,15 @@ fn Session.steer(edit self, motion: Motion) {
 // As with the pointer, there's no clicking in the middle of a drag.
 fn Session.click_at_cross(edit self) {
   cross = @cross else return
-  if cross.carried is none and @target() is some(target) { @click(target) }
+  if cross.carried is none and @reach().to_click is some(target) { @click(target) }
 }
 
 fn Session.grab(edit self) {
-  (grip, slack) = (@grip(), @slack())
+  (grip, slack) = (@reach().to_carry, @slack())
   edit cross = @cross else return
   if cross.carried.take() is some(carried) {
     carried.drop_at(@camera.to_map(cross.at), slack, edit @world.town)
-  } else if grip?.target.can_be_carried() == true {
+  } else {
     cross.carried = grip
   }
 }
@@ -270,15 +277,17 @@ fn Session.aim(self) -> Vec2? {
 
 fn Session.slack(self) -> F32 { slack_pixels * @camera.units_per_pixel() }
 
-// What the viewer is holding, or else what they're pointing at.
-fn Session.grip(self) -> Grip? {
-  if @held is some(held) { return held }
-  if @cross?.carried is some(carried) { return carried }
-  from = @camera.to_map(try @aim())
-  Grip { target: try hand.target_at(from, @slack(), @tool, @world.town, @figures), from }
+fn Session.carried(self) -> Grip? {
+  if @dragging == :carrying { @held?.to_carry } else { @cross?.carried }
 }
 
-pub fn Session.target(self) -> Target? { @grip()?.target }
+// What the viewer is holding, or else what they're pointing at.
+pub fn Session.reach(self) -> Reach {
+  if @carried() is some(grip) { return Reach { to_carry: grip } }
+  if @held is some(held) { return held }
+  at = @camera.to_map(@aim() else return Reach {})
+  Reach.at(at, @slack(), @tool, @world.town, @figures)
+}
 
 // ## Drawing
 
@@ -287,12 +296,10 @@ fn Session.overlay(self) -> Overlay {
   if @watched is some(id) { acquaintance.show(id, @world, @figures, edit marks) }
   if @traced is some(source) { reading.show_trace(source, @world, edit marks) }
   if @reading is some(topic) { topic.show(@world.town, edit marks) }
-  if @grip() is some(grip) and @aim() is some(at) {
-    if @dragging == :carrying or @cross?.carried is not none {
-      grip.show_carried(@camera.to_map(at), @slack(), @world, edit marks)
-    } else {
-      grip.target.show_pointed_at(@world.town, @figures, edit marks)
-    }
+  if @carried() is some(grip) and @aim() is some(at) {
+    grip.show_carried(@camera.to_map(at), @slack(), @world, edit marks)
+  } else {
+    @reach().show(@world.town, @figures, edit marks)
   }
 
   marks

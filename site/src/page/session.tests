@@ -94,7 +94,7 @@ test "an arrow key moves the camera off a watched passenger, and it stays there"
 
 // ## Reading
 
-test "with Read lanes in hand no click closes a lane, and signs and workplaces are as ever" {
+test "with Read lanes in hand no click closes a lane, and signs and workplaces are carried as ever" {
   var reader = fresh(), closer = fresh()
   town = copy reader.world.town
 
@@ -116,14 +116,13 @@ test "with Read lanes in hand no click closes a lane, and signs and workplaces a
 
   for tool in [Tool.reader, Tool.barrier] {
     edit session = if tool == :reader { reader } else { closer }
-    click(edit session, Arrow.of(town.signs[3], town.streets).at)
     for from in [Arrow.of(town.signs[4], town.streets).at, town.plot_of(:library)] {
       carry(edit session, from, vec2(1350, 300))
       session.receive(:lift(false))
     }
   }
 
-  expect have_the_same_town(reader, closer) and reader.world.town.changes.count == 3
+  expect have_the_same_town(reader, closer) and reader.world.town.changes.count == 2
 }
 
 test "a trace lasts until it's chosen again, another is chosen, or its card is closed" {
@@ -266,17 +265,17 @@ test "in any window, the cross can reach every lane, sign, workplace and plot" {
   zoom_by(edit session, 4.0)
   for id, lane in town.streets.lanes {
     steer_to(edit session, lane.point_at(0.5))
-    expect session.target() == if lane.kind == :pier { none } else { some(Target.lane(id)) }
+    expect session.reach().to_click == if lane.kind == :pier { none } else { some(Target.lane(id)) }
   }
 
   for index, sign in town.signs {
     steer_to(edit session, Arrow.of(sign, town.streets).at)
-    expect session.target() == :sign(index)
+    expect session.reach().to_click == :sign(index)
   }
 
   for workplace in Workplace.all {
     steer_to(edit session, town.plot_of(workplace))
-    expect session.target() == :workplace(workplace)
+    expect session.reach().to_click == :workplace(workplace)
   }
 
   zoom_by(edit session, 12.0)
@@ -315,14 +314,14 @@ test "the keys do what the pointer does at the same place" {
 
     from = cross_of(by_keys)
     by_pointer.receive(:point(from))
-    expect by_keys.target() == by_pointer.target() and by_keys.overlay() == by_pointer.overlay()
+    expect by_keys.reach() == by_pointer.reach() and by_keys.overlay() == by_pointer.overlay()
     if rng.chance(0.5) {
       by_keys.receive(:click_at_cross)
       click(edit by_pointer, from)
     } else {
       by_keys.receive(:grab)
       is_carrying = by_keys.cross?.carried is not none
-      expect is_carrying == (by_pointer.target()?.can_be_carried() == true)
+      expect is_carrying == (by_pointer.reach().to_carry is not none)
       if not is_carrying { continue }
       steer_to(edit by_keys, vec2(F32(rng.below(1700)), F32(rng.below(1060))))
       carry(edit by_pointer, from, cross_of(by_keys))
@@ -351,7 +350,7 @@ test "what the cross carries is put back by Escape, and by hiding the cross in a
   if session.cross is none { session.receive(:toggle_cross) }
   steer_to(edit session, vec2(100, 100))
   session.receive(:grab)
-  expect have_the_same_town(session, fresh()) and session.target() is none
+  expect have_the_same_town(session, fresh()) and session.reach() == Reach {}
 }
 
 test "with no cross, its keys do nothing to what the pointer is on" {
@@ -451,7 +450,7 @@ test "at any zoom, whatever is put down at the point where it was picked up stay
   var tried = List<Vec2>()
   for at in homes.flat_map(home => points_round(home, 90)) {
     session.receive(:point(session.camera.to_window(at)))
-    home = match session.target() {
+    home = match session.reach().to_click {
       some(:sign(index)) => homes[index]
       some(:workplace(place)) => town.plot_of(place)
       else => continue
@@ -473,7 +472,7 @@ test "a sign that lies is put right where it stands, from wherever it's picked u
     for at in points_round(town.streets.junctions[sign.way.from].at, 90) {
       if session.world.town.signs[index] == sign { session.world.town.turn_sign(index) }
       session.receive(:point(session.camera.to_window(at)))
-      if session.target() != :sign(index) { continue }
+      if session.reach().to_click != :sign(index) { continue }
       _ = put_down(edit session, at, at, false)
       expect session.world.town.signs[index] == sign
     }
@@ -534,7 +533,7 @@ test "after Escape, the rest of a press does nothing, whatever it was on, and th
   ]
   session.receive(:point(from))
   (before, after): (List<Input>, List<Input>) = each(([], []), ([], drag), (drag, []), (drag, drag))
-  is_pan = not before.is_empty() and session.target() is some(:lane(_))
+  is_pan = not before.is_empty() and session.reach().to_click is some(:lane(_))
   for input in [Input.press] + before + [:put_back] + after { session.receive(input) }
   expect session.overlay().landmarks.is_empty() and session.overlay().arrows.is_empty()
   session.receive(:lift(before.is_empty() and after.is_empty()))
@@ -564,6 +563,13 @@ fn plain_target(session: Session, at: Vec2) -> Target? {
   found
 }
 
+test "on a phone held sideways, the middle of lane 44 can be read though a sign's reach covers it" {
+  var session = Session.new(1, vec2(844, 390))
+  session.receive(:take_up(:reader))
+  click(edit session, vec2(330, 222))
+  expect session.reading == :lane(44) and session.reach().to_carry?.target is some(:sign(_))
+}
+
 test "a click to meet or read goes where the hint and the highlight say, whatever else stands there" {
   set_time_limit(120s)
   var session = zoomed(1, each(windows), each(zooms))
@@ -572,7 +578,7 @@ test "a click to meet or read goes where the hint and the highlight say, whateve
   for k, near in spots.flat_map(spot => points_round(spot, 40)).chunks(7).map(few => few[0]) {
     pixel = session.camera.to_window(near)
     for input in [Input.look_away, :take_up(:barrier), :point(pixel)] { session.receive(input) }
-    can_carry = session.target()?.can_be_carried() == true
+    can_carry = session.reach().to_carry is not none
     session.receive(:take_up(tool))
     wanted = plain_target(session, session.camera.to_map(pixel))
     hint = Readout.of(session).hint.lower_ascii()

@@ -141,8 +141,10 @@ view Help(on.close) {
       "round. Close a bridge for a few mornings, open it again, and see how long the detour lasts."
     </p>
     <p>
-      "Click a lane to close or open it. Drag a sign or a workplace to move it, and click a sign to "
-      "turn it. Scroll or pinch to zoom, and drag or use the arrow keys to look around."
+      "With Close lanes in hand, click a lane to close or open it, or a sign to turn it. Only Close "
+      "lanes turns a sign: with Meet people or Read lanes, a click goes to the passenger or the lane "
+      "there. With any tool, drag a sign or a workplace to move it, and press Escape to back out. "
+      "Scroll or pinch to zoom, and drag or use the arrow keys to look around."
     </p>
     <p>
       "With Read lanes in hand, click a lane to see who crossed it on the last finished morning, and "
