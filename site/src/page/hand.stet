@@ -124,7 +124,8 @@ pub fn Reach.hint(self, tool: Tool, town: Town) -> Text {
 fn Reach.fixture_hint(self, town: Town) -> Text? {
   or_turn = if @to_click is some(:sign(_)) { ", or click to turn it" } else { "" }
   match try @to_carry?.target {
-    :sign(index) => "A sign to the {town.signs[index].workplace.title}. Drag it to another junction{or_turn}."
+    :sign(index) =>
+      "A sign to the {town.signs[index].workplace.title}. Drag it to another junction{or_turn}."
     :workplace(place) =>
       "Drag the {place.title} to move it. Its regulars will still go to the old door."
     :lane(_) | :person(_) => none

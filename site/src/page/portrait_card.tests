@@ -1,8 +1,12 @@
-import shading { vec2 }
-import test_tabs { becomes_true, css, wait }
+import shading { Vec2, vec2 }
+import test_tabs { BoundingBox, BrowserTab, becomes_true, css, wait }
 import ../looking { click_on_map, color_on_map, draw, has_hue_of, open_town }
 import ../scene/palette
 import ../town/geography
+import ../town/town { Town, Workplace }
+import ./acquaintance { Portrait }
+import ./reading_cards { press, tap }
+import ./session { Input, Session }
 
 with test_tabs
 
@@ -35,4 +39,83 @@ test "a passenger who is met on the pier knows nothing, and later shows what the
   tab.click("Stop watching")
   wait(100ms)
   expect tab.count(css(".portrait")) == 0
+}
+
+// ## Keeping the passenger in view
+
+// A page, and a town with no page that's kept in step with it, to tell where its people are.
+data Watch { tab: BrowserTab, twin: Session }
+
+fn open_paused(has_touch_screen: Bool, width: Int, height: Int) -> Watch {
+  tab = open_town(has_touch_screen: has_touch_screen, width: width, height: height)
+  press(tab, ["p"])
+  var twin = Session.new(1, vec2(F32(width), F32(height)))
+  for _ in 0..3 { twin.advance(0.1, 1) }
+  Watch { tab, twin }
+}
+
+fn Watch.walk(edit self, frames: Int) {
+  @tab.press("p")
+  wait(100ms * frames)
+  @tab.press("p")
+  for _ in 0..frames { @twin.advance(0.1, 1) }
+}
+
+// The point of the window that a nameplate is anchored to.
+fn anchor_of(tab: BrowserTab, workplace: Workplace) -> Vec2 {
+  style = tab.attribute(css(".nameplates li:nth-child({Int(workplace) + 1})"), "style") else ""
+  [x, y] = style.words().list().filter_map(word => word.replace("px;", "").to_float())
+    else panic("no anchor in {style}")
+  vec2(F32(x), F32(y))
+}
+
+// Where the passenger whose card is open is in the window. The nameplates tell where the map is.
+fn Watch.passenger_at(self) -> Vec2 {
+  (world, town) = (@twin.world, @twin.world.town)
+  (bakery, foundry) = (anchor_of(@tab, :bakery), anchor_of(@tab, :foundry))
+  scale = (foundry.x - bakery.x) / (town.plot_of(:foundry).x - town.plot_of(:bakery).x)
+  plot = bakery + vec2(0, 33 * scale + 12)
+  seat = @twin.watched else panic("nobody is watched")
+  expect @tab.texts(css(".portrait h2")) == [Portrait.of(seat, world).name]
+  plot + (@twin.figures[seat].at - town.plot_of(:bakery)) * scale
+}
+
+// Says what's wrong, if anything is.
+fn Watch.fault(self, width: Int, height: Int) -> Text? {
+  at = @passenger_at().to_f64()
+  passenger = BoundingBox { x: at.x - 8.0, y: at.y - 8.0, width: 16.0, height: 16.0 }
+  if min(at.x, at.y) < 8.0 or at.x > F64(width - 8) or at.y > F64(height - 8) { return "outside" }
+  covers = @tab.bounding_boxes(css(".panel, .hint, .nameplates li:not(.out-of-view)"))
+  if covers.any(box => box.overlaps(passenger)) { return "covered" }
+
+  panels = @tab.bounding_boxes(css(".panel, .hint"))
+  if panels.sum(box => box.width * box.height) > F64(width * height) * 0.75 { return "crowded" }
+  [card, .., last] = @tab.bounding_boxes(css(".portrait, .portrait p")) else return "no card"
+  if last.y + last.height > card.y + card.height { return "cut off" }
+  none
+}
+
+fn Watch.meet_at(edit self, pixel: Vec2) {
+  tap(@tab, "Meet people")
+  @tab.finger_down(css("canvas"), F64(pixel.x), F64(pixel.y))
+  @tab.finger_up()
+  for input in [Input.take_up(:spyglass), :point(pixel), :press, :lift(true)] {
+    @twin.receive(input)
+  }
+}
+
+test "on a phone, someone who is met on the pier can be seen, and can still be as they walk" {
+  set_time_limit(12m)
+  (width, height, pier) = each((667, 375, vec2(139, 184)), (375, 667, vec2(80, 327)))
+  var watch = open_paused(true, width, height)
+  watch.meet_at(pier)
+  wait(2s)
+  expect watch.fault(width, height) is none
+  for zoom in [["0"], List.filled(12, "+")] {
+    for key in zoom { watch.tab.press(key) }
+    for _ in 0..4 {
+      watch.walk(5)
+      expect watch.fault(width, height) is none
+    }
+  }
 }
