@@ -5,8 +5,10 @@ import ../scene/palette
 import ../town/geography
 import ../town/town { Town, Workplace }
 import ./acquaintance { Portrait }
-import ./reading_cards { press, tap }
+import ./reading { LaneReport }
+import ./reading_cards { press, tap, tap_lane }
 import ./session { Input, Session }
+import ./toolbar { fits }
 
 with test_tabs
 
@@ -54,11 +56,13 @@ fn open_paused(has_touch_screen: Bool, width: Int, height: Int) -> Watch {
   Watch { tab, twin }
 }
 
-fn Watch.walk(edit self, frames: Int) {
-  @tab.press("p")
+fn Watch.walk(edit self, frames: Int, rushes: Bool = false) {
+  @tab.press(if rushes { "3" } else { "1" })
   wait(100ms * frames)
   @tab.press("p")
-  for _ in 0..frames { @twin.advance(0.1, 1) }
+  for _ in 0..frames {
+    @twin.advance(0.1, if rushes { 10 } else { 1 })
+  }
 }
 
 // The point of the window that a nameplate is anchored to.
@@ -104,18 +108,69 @@ fn Watch.meet_at(edit self, pixel: Vec2) {
   }
 }
 
+fn Watch.expect_to_see_them_walk(edit self, width: Int, height: Int) {
+  wait(2s)
+  expect @fault(width, height) is none
+  for zoom in [["0"], List.filled(12, "+")] {
+    for key in zoom { @tab.press(key) }
+    for _ in 0..6 {
+      @walk(5)
+      expect @fault(width, height) is none
+    }
+  }
+}
+
 test "on a phone, someone who is met on the pier can be seen, and can still be as they walk" {
   set_time_limit(12m)
   (width, height, pier) = each((667, 375, vec2(139, 184)), (375, 667, vec2(80, 327)))
   var watch = open_paused(true, width, height)
   watch.meet_at(pier)
+  watch.expect_to_see_them_walk(width, height)
+}
+
+test "on any phone, so can someone on the pier who is met by a source's button" {
+  set_time_limit(12m)
+  var watch = open_paused(true, 844, 390)
+  while watch.twin.world.morning == 1 { watch.walk(10, rushes: true) }
+  entry = LaneReport.of(33, watch.twin.world).leaders.first_where(it => it.to_meet is not none)
+    else panic("no source still comes")
+  who = entry.to_meet else panic("they still come")
+  while not watch.twin.world.crowd.roll.is_walking(who.seat) { watch.walk(3) }
+  expect watch.twin.world.crowd.walkers[who.seat].way == watch.twin.world.town.streets.gangway()
+
+  tap(watch.tab, "Read lanes")
+  tap_lane(watch.tab, 33, watch.twin.camera)
+  (width, height) = each((667, 375), (568, 320), (844, 390), (375, 667), (320, 568))
+  watch.tab.resize(width, height)
+  watch.tab.tap("Meet {entry.title}")
+  watch.twin.receive(:meet(who))
+  watch.expect_to_see_them_walk(width, height)
+}
+
+test "in windows of every shape, the card is whole and the passenger is in view, near or far" {
+  set_time_limit(12m)
+  (has_touch_screen, keys): (Bool, List<Str>) = each((true, ["0"]), (false, ["k", "+", "+", "+"]))
+  var watch = open_paused(has_touch_screen, 1360, 848)
+
+  // A later morning's stranger has the most on their card.
+  while watch.twin.world.morning == 1 or watch.twin.world.tick < 200 { watch.walk(5, rushes: true) }
+  crowd = copy watch.twin.world.crowd
+  seat = List.filled_by(crowd.roll.ashore, id => id).last_where(id => crowd.is_first_morning_of(id))
+    else panic("no stranger has landed")
+  watch.meet_at(watch.twin.camera.to_window(watch.twin.figures[seat].at))
   wait(2s)
-  expect watch.fault(width, height) is none
-  for zoom in [["0"], List.filled(12, "+")] {
-    for key in zoom { watch.tab.press(key) }
-    for _ in 0..4 {
-      watch.walk(5)
-      expect watch.fault(width, height) is none
+  press(watch.tab, keys)
+  expect watch.tab.is_visible("A stranger, in a seat that was given up")
+
+  var faults = List<Text>()
+  for width in [320, 390, 480, 481, 568, 667, 768, 769, 844, 1025, 1360] {
+    for height in [320, 385, 480, 568, 577, 737, 1180] {
+      if max(width, height) < 480 { continue }
+      if not fits(watch.tab, width, height) { faults.push("{width} by {height}: overlapping") }
+      wait(300ms)
+      if watch.fault(width, height) is some(fault) { faults.push("{width} by {height}: {fault}") }
     }
   }
+
+  expect faults.join(", ") == ""
 }
