@@ -177,7 +177,7 @@ main > footer {
   aside { position: relative; inset: auto; flex: 1; width: auto; min-height: 0; }
   main > footer { position: relative; inset: auto; flex-direction: column; text-align: center; }
   .hint { flex: initial; margin: 0; }
-  main:not(:has(.reading)) { --clear-top: 9.5rem; }
+  main:not(:has(.portrait, .reading)) { --clear-top: 9.5rem; }
   aside .history, aside .steering, aside .lens { display: none; }
   .open-more, .open-more span { display: inline-flex; }
 }
@@ -222,24 +222,32 @@ main > footer {
   main { --clear-left: 16.9rem; }
 }
 
-/* In a small window a card that's being read leaves room for the map: beside it if the window is
-   wide, and above it if it's tall, where page/camera.stet moves the town up. */
+/* In a small window a card leaves room for the map: beside it if the window is wide, and above it
+   if it's tall. page/camera.stet moves the town, or the passenger, into that room. */
 @media (max-width: 48rem), (max-height: 36rem) {
-  aside:has(.reading) :is(h1, .share-bar, .lens) { display: none; }
-  aside:has(.reading) .ledger { gap: 0.3rem; padding-block: 0.5rem; }
-  aside:has(.reading) .ledger hgroup p { margin-right: 1.8rem; overflow: hidden; text-overflow: ellipsis; white-space: nowrap; }
-  aside:has(.reading) .ledger hgroup { min-width: 0; }
-  aside:has(.reading) .open-more { top: 0; }
-  aside:has(.reading) .open-more span, main:has(.reading):not(:has(.cross)) .hint { display: none; }
+  aside:has(.portrait, .reading) :is(h1, .share-bar, .lens) { display: none; }
+  aside:has(.portrait, .reading) .ledger { gap: 0.3rem; padding-block: 0.5rem; }
+  aside:has(.portrait, .reading) .ledger hgroup p { margin-right: 1.8rem; overflow: hidden; text-overflow: ellipsis; white-space: nowrap; }
+  aside:has(.portrait, .reading) .ledger hgroup { min-width: 0; }
+  aside:has(.portrait, .reading) .open-more { top: 0; }
+  aside:has(.portrait, .reading) .open-more span, main:has(.portrait, .reading):not(:has(.cross)) .hint { display: none; }
+  aside .panel.portrait { gap: 0.25rem; padding-block: 0.5rem; line-height: 1.25; }
+  .portrait button { top: 0; right: 0.3rem; }
+  .doing { min-height: 2.5em; }
 }
 @media (max-width: 48rem) and (orientation: landscape) {
-  aside:has(.reading) { width: 16rem; }
+  aside:has(.portrait, .reading) { width: 16rem; }
+  main:has(.portrait) .hint { position: absolute; inset: auto 0 calc(100% + 0.5rem) 16.5rem; margin-inline: auto; }
 }
 @media (max-width: 48rem) and (orientation: portrait) {
   aside .reading { max-height: 38vh; }
 }
 @media (max-height: 24rem) {
   aside .panel.reading { gap: 0; padding-block: 0.4rem 0.1rem; }
-  aside:has(.reading) .ledger { gap: 0; padding-block: 0.3rem; }
-  aside:has(.reading) .roll dd { font-size: 0.9rem; }
+  aside:has(.portrait, .reading) .ledger { gap: 0; padding-block: 0.3rem; }
+  aside:has(.portrait, .reading) .roll dd { font-size: 0.9rem; }
+}
+@media (max-width: 30rem) and (max-height: 24rem) {
+  aside:has(.portrait) .roll { display: none; }
+  aside:has(.portrait) .ledger { padding-block: 0.65rem; }
 }

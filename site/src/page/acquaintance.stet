@@ -20,6 +20,9 @@ const surnames: List<Text> = [
   "Lund", "Marsh", "Novak", "Okoro", "Pike", "Rusk", "Sato", "Tern",
 ]
 
+// The ring that marks them is this large on the map.
+pub const ring_radius: F32 = 7
+
 pub data Portrait {
   name: Text,
   workplace: Workplace,
@@ -95,7 +98,7 @@ pub fn show(id: Size, world: World, everyone: [Figure], edit overlay: Overlay) {
     show_thoughts(walker, everyone[id], world, everyone, edit overlay)
   }
 
-  if everyone[id].presence > 0 { overlay.add_ring(everyone[id].at, 7, (white * 1.4).opaque()) }
+  if everyone[id].presence > 0 { overlay.add_ring(everyone[id].at, ring_radius, (white * 1.4).opaque()) }
 }
 
 // A needle for where they think work lies, and a ring round their guide.

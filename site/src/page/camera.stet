@@ -3,6 +3,7 @@ import shading { Camera2d, Vec2, vec2 }
 import extra/gestures { Motion }
 import extra/zoomable/zoom { Extent, Zoom }
 import ../town/geography
+import ./clearing { Cover }
 
 // The camera roams over the map, and a strip below it that the toolbar can cover.
 const picture = geography.extent + vec2(0, 60)
@@ -13,8 +14,13 @@ const widest_stacked: F32 = 768
 const card_cover: F32 = 0.4
 
 // `window` is in the page's pixels. The map is framed as if the `covered` share of its height, at
-// the bottom, weren't there.
-pub type Camera { pub readonly window: Vec2, zoom: Zoom, covered: F32 = 0 }
+// the bottom, weren't there. It has slid `overshoot` pixels past its edges, to keep someone in view.
+pub type Camera {
+  pub readonly window: Vec2,
+  zoom: Zoom,
+  covered: F32 = 0,
+  overshoot: Vec2 = Vec2.zero(),
+}
 
 // A tall window starts close to the harbor, since the whole town would be tiny in it.
 pub fn Camera.new(window: Vec2) -> Camera {
@@ -40,23 +46,52 @@ fn Camera.extents(self) -> (Extent, Extent) {
   (Extent.new(F64(@window.x), F64(fitted.x)), Extent.new(F64(height), F64(fitted.y)))
 }
 
+// The map can be brought back from past its edges, but not taken farther.
 pub fn Camera.follow(edit self, motion: Motion) {
-  (across, down) = @extents()
-  @zoom.follow(motion, across, down, closest)
+  (least, most) = (@overshoot.min(Vec2.zero()), @overshoot.max(Vec2.zero()))
+  @follow_past_edges(motion)
+  @overshoot = @overshoot.max(least).min(most)
 }
 
-// Moves this share of the way to having a point in the middle, as far as the map's edges allow.
-pub fn Camera.drift_toward(edit self, at: Vec2, share: F32) {
-  middle = (@window / 2).to_f64()
-  shift = (middle - @to_window(at).to_f64()) * F64(share)
-  @follow(Motion { x: middle.x, y: middle.y, dx: shift.x, dy: shift.y })
+fn Camera.follow_past_edges(edit self, motion: Motion) {
+  (across, down) = @extents()
+  goal = vec2(F32(motion.x), F32(motion.y))
+  moved = @to_map(goal - vec2(F32(motion.dx), F32(motion.dy)))
+  slid = replace(edit @overshoot, Vec2.zero()).to_f64()
+  whole = Motion { ..motion, dx: motion.dx + slid.x, dy: motion.dy + slid.y }
+  @zoom.follow(whole, across, down, closest)
+  @overshoot = goal - @to_window(moved)
+}
+
+// Moves this share of the way back within the map's edges.
+pub fn Camera.ease_back(edit self, share: F32) {
+  @overshoot = if @overshoot.length() < 0.5 { Vec2.zero() } else { @overshoot * (1 - share) }
+}
+
+// Moves this share of the way to having a point in the middle, as far as the map's edges allow. If
+// the middle is crowded by the panels, it makes for the nearest open space.
+pub fn Camera.drift_toward(edit self, at: Vec2, panels: [Cover], share: F32) {
+  middle = clearing.nearest(@window / 2, min(@window.x, @window.y) / 4, @window, panels)
+  @follow(toward(middle, @to_window(at), share))
+}
+
+// Moves this share of the way to having a point `margin` pixels clear, even past the map's edges.
+pub fn Camera.uncover(edit self, at: Vec2, margin: F32, panels: [Cover], share: F32) {
+  pixel = @to_window(at)
+  clear = clearing.nearest(pixel, margin, @window, panels)
+  if clear != pixel { @follow_past_edges(toward(clear, pixel, share)) }
+}
+
+fn toward(goal: Vec2, from: Vec2, share: F32) -> Motion {
+  (to, shift) = (goal.to_f64(), ((goal - from) * share).to_f64())
+  Motion { x: to.x, y: to.y, dx: shift.x, dy: shift.y }
 }
 
 // The point of the map that's under a pixel of the window.
 pub fn Camera.to_map(self, pixel: Vec2) -> Vec2 {
   (across, down) = @extents()
-  x = zoom.point_at(F64(pixel.x), @zoom.x, @zoom.scale, across)
-  y = zoom.point_at(F64(pixel.y), @zoom.y, @zoom.scale, down)
+  x = zoom.point_at(F64(pixel.x - @overshoot.x), @zoom.x, @zoom.scale, across)
+  y = zoom.point_at(F64(pixel.y - @overshoot.y), @zoom.y, @zoom.scale, down)
   vec2(F32(x), F32(y)) * picture
 }
 

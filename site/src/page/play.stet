@@ -2,17 +2,23 @@
 import browser
 import gpu
 import graphics
+import page
 import shading { Vec2, vec2 }
 import ../people/crowd { Percent }
 import ../scene/palette { Lens }
 import ../scene/scene { Scene }
 import ../town/town { town_count }
 import ../world
+import ./clearing { Cover }
 import ./readout { Readout }
 import ./session { Input, Session }
 
 // A hidden tab gets no frames, so the time between two is limited to this.
 const longest_frame_ms = 100.0
+
+// What's over the map while a passenger's card is open. The footer counts as a whole, so that the
+// map doesn't shift as the hint in it changes.
+const panels: List<Text> = [".ledger", ".portrait", ".hint", "main > footer"]
 
 pub table Speed | times: Int {
   stroll        | 1
@@ -83,6 +89,7 @@ task play {
     session.resize(window_size())
     session.set_turnover(@turnover)
     for input in received { session.receive(input) }
+    if session.watched is not none { session.set_panels(measure(panels)) }
     session.advance(F32(seconds), if @is_paused { 0 } else { F32(@speed.times) })
     @readout = Readout.of(session)
     if scene is none { scene = Scene.new(session.world.town) }
@@ -96,4 +103,12 @@ task play {
 fn window_size() -> Vec2 {
   (width, height) = Window.size()
   vec2(F32(max(width, 1)), F32(max(height, 1)))
+}
+
+// Where these are, as the last frame left them.
+fn measure(selectors: [Text]) -> List<Cover> {
+  selectors.filter_map(selector => page.rect(selector)).map(box => {
+    low = vec2(F32(box.x), F32(box.y))
+    Cover { low, high: low + vec2(F32(box.width), F32(box.height)) }
+  })
 }

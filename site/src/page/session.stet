@@ -12,6 +12,7 @@ import ../timetable
 import ../world { World }
 import ./acquaintance
 import ./camera { Camera }
+import ./clearing { Cover }
 import ./cross { Cross }
 import ./hand { Grip, Reach, Target, Tool }
 import ./reading { Topic }
@@ -25,6 +26,11 @@ const empty_streets_haste: F32 = 4
 // A click counts if it's within this many pixels of a lane, and a drop this near to where it was
 // picked up is at the same point.
 const slack_pixels: F32 = 7
+
+// The camera takes this long to bring a passenger out from under the panels, and from then on keeps
+// the ring round them this many pixels clear.
+const glide_seconds: F32 = 0.5
+const clear_pixels: F32 = 32
 
 // Points are in the window's pixels. `look` is a turn of the wheel, and `steer` is an arrow key or
 // a zoom key. `look_away` closes whichever card is open.
@@ -51,7 +57,8 @@ pub type Input =
 // What moving the pointer does while it's down. After Escape it does nothing until it's let go.
 type Drag = free | carrying | backed_out
 
-// The camera tracks the `watched` passenger until the viewer moves it away.
+// The camera tracks the `watched` passenger until the viewer moves it away, and has `glide_left`
+// seconds to get them clear of the `panels`.
 // `held` is what was under the pointer when it was pressed, and it's carried once it's been
 // dragged. The `cross` takes the pointer's place while it shows. `unspent` is the part of a tick
 // that has passed since the world's last step.
@@ -65,6 +72,8 @@ pub type Session {
   pub readonly traced: Source? = none,
   pub readonly cross: Cross? = none,
   is_tracking: Bool = false,
+  glide_left: F32 = 0,
+  panels: List<Cover> = [],
   pointer: Vec2? = none,
   held: Reach? = none,
   dragging: Drag = :free,
@@ -88,6 +97,8 @@ pub fn Session.resize(edit self, window: Vec2) {
   if edit @cross is some(cross) { cross.keep_within(window) }
 }
 
+pub fn Session.set_panels(edit self, take panels: List<Cover>) { @panels = panels }
+
 pub fn Session.set_turnover(edit self, share: Percent) { @world.turnover = share }
 
 // ## Time
@@ -100,15 +111,34 @@ pub fn Session.advance(edit self, seconds: F32, speed: F32) {
   while @unspent >= 1 {
     @world.step()
     @unspent -= 1
+    if @world.tick == 0 { @glide_left = glide_seconds }  // Everyone is back on the ferry.
   }
 
   figures.follow(edit @figures, @world, Ferry.at_time(@clock()), ticks)
+  @move_camera(seconds)
+}
 
+fn Session.move_camera(edit self, seconds: F32) {
   // The map doesn't slide from under something that's in hand.
-  if @held?.to_carry is not none or @cross?.carried is not none { return }
+  if @held?.to_carry is not none or @cross?.carried is not none {
+    @glide_left = glide_seconds
+    return
+  }
+
+  share = min(seconds * 3, 1)
   @camera.make_room(@reading is not none, seconds)
+  if @is_tracking or @watched is none { @camera.ease_back(share) }
   if @is_tracking and @watched is some(id) {
-    @camera.drift_toward(@figures[id].at, min(seconds * 3, 1))
+    at = @figures[id].at
+    margin = acquaintance.ring_radius / @camera.units_per_pixel() + clear_pixels
+    @camera.drift_toward(at, @panels, share)
+    @camera.uncover(
+      at,
+      margin,
+      @panels,
+      if seconds < @glide_left { seconds / @glide_left } else { 1 },
+    )
+    @glide_left = max(@glide_left - seconds, 0)
   }
 }
 
@@ -227,7 +257,7 @@ fn Session.click(edit self, target: Target) {
 
 fn Session.watch(edit self, id: Size) {
   @read(none)
-  (@watched, @is_tracking) = (id, true)
+  (@watched, @is_tracking, @glide_left) = (id, true, glide_seconds)
 }
 
 fn Session.read(edit self, topic: Topic?) {

@@ -1,6 +1,7 @@
 import random
 import shading { direction }
 import ../scene/markers { Arrow }
+import ../town/geography
 import ../town/town { Workplace }
 import ./readout { Readout }
 
@@ -90,6 +91,63 @@ test "an arrow key moves the camera off a watched passenger, and it stays there"
   view = session.camera.view()
   for _ in 0..20 { session.advance(0.1, 0) }
   expect session.camera.view() == view and session.watched == 1500
+}
+
+// A phone held sideways, with its panels down the left and along the bottom.
+const sideways_panels: List<Cover> = [
+  Cover { low: vec2(8, 8), high: vec2(264, 78) },
+  Cover { low: vec2(8, 148), high: vec2(264, 307) },
+  Cover { low: vec2(8, 315), high: vec2(659, 367) },
+]
+
+fn following(seat: Size, scale: F64) -> Session {
+  var session = zoomed(1, vec2(667, 375), scale)
+  session.set_panels(sideways_panels)
+  session.watch(seat)
+  session
+}
+
+test "at any speed and zoom, a followed passenger is clear on every frame but the first of a morning's" {
+  set_time_limit(120s)
+  seat = each(Size(5), 1520, 1700)  // They're far inland, on the pier and aboard.
+  var session = following(seat, each(zooms)), frames = 0
+  speed: F32 = each(0, 1, 10)
+  for frame in 0..120 {
+    morning = session.world.morning
+    if frame == 30 { session.receive(:ring_bell) }
+    if frame % 9 == 8 {
+      session.receive(:look(Motion { x: 600.0, y: 20.0, scale: 1.5 }))
+    }
+
+    session.advance(0.1, speed)
+    frames = if session.world.morning == morning { frames + 1 } else { 0 }
+    if frames <= 6 { continue }
+    at = session.camera.to_window(session.figures[seat].at)
+    expect 30 < at.x < 637 and 30 < at.y < 285
+    expect at.x > 294 or 108 < at.y < 118
+  }
+}
+
+test "a map that has slid past its edge stays when it's left, can be dragged back, and goes back by itself" {
+  var session = following(1420, 0.01)
+  session.set_panels([Cover { low: vec2(8, 8), high: vec2(264, 367) }])
+  within_edges = session.camera.view()
+  for _ in 0..20 { session.advance(0.1, 0) }
+  slid = session.camera.to_window(geography.berth)
+  expect slid.x > 250
+
+  // It can't be dragged any farther out, but trying to stops the following.
+  carry(edit session, vec2(300, 50), vec2(340, 50))
+  session.receive(:lift(false))
+  for _ in 0..20 { session.advance(0.1, 1) }
+  expect (session.camera.to_window(geography.berth) - slid).length() < 0.1
+
+  carry(edit session, vec2(280, 20), vec2(230, 20))
+  session.receive(:lift(false))
+  expect (session.camera.to_window(geography.berth) - slid + vec2(50, 0)).length() < 0.1
+  session.receive(:look_away)
+  for _ in 0..20 { session.advance(0.1, 0) }
+  expect session.camera.view() == within_edges
 }
 
 // ## Reading
