@@ -147,6 +147,23 @@ test "on any phone, so can someone on the pier who is met by a source's button" 
   watch.expect_to_see_them_walk(width, height)
 }
 
+test "no nameplate hides a followed passenger on their way to work, and each comes back afterward" {
+  set_time_limit(12m)
+  var watch = open_paused(true, 375, 667)
+  watch.meet_at(vec2(80, 327))
+  press(watch.tab, ["0"])
+  wait(2s)
+  var fewest = 5
+  while watch.twin.world.crowd.roll.is_walking(watch.twin.watched else panic("nobody was met")) {
+    expect watch.fault(375, 667) is none
+    fewest = min(fewest, watch.tab.count(css(".nameplates li:not(.out-of-view)")))
+    watch.walk(5)
+  }
+
+  watch.walk(15)
+  expect fewest < 5 and watch.tab.count(css(".nameplates .out-of-view")) == 0
+}
+
 test "in windows of every shape, the card is whole and the passenger is in view, near or far" {
   set_time_limit(12m)
   (has_touch_screen, keys): (Bool, List<Str>) = each((true, ["0"]), (false, ["k", "+", "+", "+"]))
