@@ -98,7 +98,9 @@ pub fn show(id: Size, world: World, everyone: [Figure], edit overlay: Overlay) {
     show_thoughts(walker, everyone[id], world, everyone, edit overlay)
   }
 
-  if everyone[id].presence > 0 { overlay.add_ring(everyone[id].at, ring_radius, (white * 1.4).opaque()) }
+  if everyone[id].presence > 0 {
+    overlay.add_ring(everyone[id].at, ring_radius, (white * 1.4).opaque())
+  }
 }
 
 // A needle for where they think work lies, and a ring round their guide.

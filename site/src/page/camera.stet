@@ -14,7 +14,8 @@ const widest_stacked: F32 = 768
 const card_cover: F32 = 0.4
 
 // `window` is in the page's pixels. The map is framed as if the `covered` share of its height, at
-// the bottom, weren't there. It has slid `overshoot` pixels past its edges, to keep someone in view.
+// the bottom, weren't there. It has slid `overshoot` pixels past its edges, to keep someone in
+// view.
 pub type Camera {
   pub readonly window: Vec2,
   zoom: Zoom,

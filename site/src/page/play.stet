@@ -7,7 +7,7 @@ import shading { Vec2, vec2 }
 import ../people/crowd { Percent }
 import ../scene/palette { Lens }
 import ../scene/scene { Scene }
-import ../town/town { town_count }
+import ../town/town { Workplace, town_count }
 import ../world
 import ./clearing { Cover }
 import ./readout { Readout }
@@ -19,6 +19,7 @@ const longest_frame_ms = 100.0
 // What's over the map while a passenger's card is open. The footer counts as a whole, so that the
 // map doesn't shift as the hint in it changes.
 const panels: List<Text> = [".ledger", ".portrait", ".hint", "main > footer"]
+const plates: List<Text> = Workplace.all.map(place => ".nameplates li:nth-child({Int(place) + 1})")
 
 pub table Speed | times: Int {
   stroll        | 1
@@ -89,9 +90,10 @@ task play {
     session.resize(window_size())
     session.set_turnover(@turnover)
     for input in received { session.receive(input) }
-    if session.watched is not none { session.set_panels(measure(panels)) }
+    is_watching = session.watched is not none
+    if is_watching { session.set_panels(measure(panels)) }
     session.advance(F32(seconds), if @is_paused { 0 } else { F32(@speed.times) })
-    @readout = Readout.of(session)
+    @readout = Readout.of(session, plates: if is_watching { measure(plates) } else { [] })
     if scene is none { scene = Scene.new(session.world.town) }
     graphics.resize_to_display(canvas)
     if edit scene is some(ready) {

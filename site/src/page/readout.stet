@@ -6,6 +6,7 @@ import ../town/layout
 import ../town/town { Workplace }
 import ../world { Morning, World }
 import ./acquaintance { Portrait }
+import ./clearing { Cover }
 import ./hand { Target, Tool }
 import ./reading { ChangeReport, LaneReport, Trace }
 import ./session { Session }
@@ -46,7 +47,9 @@ pub data Readout {
   trace: Trace?,
 }
 
-pub fn Readout.of(session: Session) -> Readout {
+// `plates` are where the nameplates were last drawn. The camera can't dodge one, so any that's in
+// the way of a followed passenger is hidden.
+pub fn Readout.of(session: Session, plates: [Cover] = []) -> Readout {
   // The panel is given true counts of heads, and they add up.
   spec statuses = session.world.crowd.roll.statuses
   claim result.walking == statuses.count(status => status == :walking)
@@ -68,7 +71,7 @@ pub fn Readout.of(session: Session) -> Readout {
     arrived: roll.arrived,
     gone_home: roll.gone_home,
     steering: count_steering(world),
-    nameplates: Workplace.all.map(workplace => nameplate_of(workplace, session)),
+    nameplates: Workplace.all.map(workplace => nameplate_of(workplace, session, plates)),
     history,
     changed_mornings: history.map(past => past.number).filter(number => world.had_change(number)),
     cross: session.cross?.at,
@@ -100,12 +103,13 @@ fn count_steering(world: World) -> List<Int> {
   counts
 }
 
-fn nameplate_of(workplace: Workplace, session: Session) -> Nameplate {
+fn nameplate_of(workplace: Workplace, session: Session, plates: [Cover]) -> Nameplate {
   (arrived, staff) = session.world.crowd.attendance(workplace)
   town = session.world.town
   (plot, door) = (town.plot_of(workplace), town.streets.junctions[town.door_of(workplace)].at)
   away = vec2(0, if door.y > plot.y { -1 } else { 1 })
   at = session.camera.to_window(plot + away * layout.plot_radius) + away * 12
   is_in_view = at == at.max(Vec2.zero()).min(session.camera.window)
+    and not (plates.get(Int(workplace)) is some(plate) and session.is_in_the_way(plate))
   Nameplate { workplace, at, is_in_view, arrived, staff }
 }

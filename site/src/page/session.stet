@@ -130,16 +130,23 @@ fn Session.move_camera(edit self, seconds: F32) {
   if @is_tracking or @watched is none { @camera.ease_back(share) }
   if @is_tracking and @watched is some(id) {
     at = @figures[id].at
-    margin = acquaintance.ring_radius / @camera.units_per_pixel() + clear_pixels
+    glide: F32 = if seconds < @glide_left { seconds / @glide_left } else { 1 }
     @camera.drift_toward(at, @panels, share)
-    @camera.uncover(
-      at,
-      margin,
-      @panels,
-      if seconds < @glide_left { seconds / @glide_left } else { 1 },
-    )
+    @camera.uncover(at, @elbow_room(), @panels, glide)
     @glide_left = max(@glide_left - seconds, 0)
   }
+}
+
+fn Session.elbow_room(self) -> F32 {
+  acquaintance.ring_radius / @camera.units_per_pixel() + clear_pixels
+}
+
+// Whether this is over the passenger whom the camera is following, or is about to be.
+pub fn Session.is_in_the_way(self, cover: Cover) -> Bool {
+  figure = @figures[@watched else return false]
+  @is_tracking
+    and figure.presence > 0
+    and cover.is_near(@camera.to_window(figure.at), @elbow_room())
 }
 
 fn Session.clock(self) -> F32 { F32(@world.tick) + @unspent }
