@@ -1,5 +1,5 @@
 import ../timetable
-import ../world { run_to }
+import ../world { run_mornings, run_to }
 
 test "the card counts the junctions on a first walk, and those that were learned from it" {
   var world = World.new(1, passengers: 100)
@@ -70,4 +70,36 @@ test "someone whom the bell kept aboard has gone home, and comes back a stranger
   )
   expect Set.of(said)
     == Set.of([(true, "A stranger here"), (false, "A stranger, in a seat that was given up")])
+}
+
+// How many cards say that their passenger was sent home, and how many that they gave up.
+fn leavers(world: World) -> (Int, Int) {
+  said = List.filled_by(world.crowd.walkers.size, id => Portrait.of(id, world).doing)
+  (
+    said.count(words => words == "Sent home by the bell."),
+    said.count(words => words == "Gave up, and has gone home."),
+  )
+}
+
+test "an early bell is said to have sent people home, unless their time for searching had run out" {
+  set_time_limit(5m)
+  var world = World.new(1)
+  run_mornings(edit world, 9)
+  run_to(edit world, 900)
+  var early = copy world
+  early.ring_bell()
+  dov = Portrait.of(1, early)
+  expect (dov.name, dov.doing) == ("Dov Haddad", "Sent home by the bell.")
+  expect leavers(early) == (2124, 0) and early.crowd.roll.gone_home == 2124
+
+  run_to(edit world, 1500)
+  world.ring_bell()
+  expect leavers(world) == (309, 14) and world.crowd.roll.gone_home == 323
+}
+
+test "so is the last bell" {
+  var world = World.new(1)
+  run_mornings(edit world, 1)
+  expect (world.crowd.roll.arrived, world.crowd.roll.gone_home) == (2561, 439)
+  expect leavers(world) == (28, 411)
 }
