@@ -33,6 +33,13 @@ pub data Portrait {
 }
 
 pub fn Portrait.of(id: Size, world: World) -> Portrait {
+  // Only someone whose time for searching had run out is said to have given up. Anyone else who has
+  // gone home was sent by the bell.
+  spec has_gone = world.crowd.roll.statuses[id] == :gone_home
+  spec had_time = world.crowd.walkers[id].ticks_left > 0
+  claim (result.doing == "Gave up, and has gone home.") == (has_gone and not had_time)
+  claim (result.doing == "Sent home by the bell.") == (has_gone and had_time)
+
   walker = world.crowd.walkers[id]
   Portrait {
     name: name_of(id, walker.nature),
