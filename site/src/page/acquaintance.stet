@@ -45,7 +45,12 @@ pub fn Portrait.of(id: Size, world: World) -> Portrait {
     name: name_of(id, walker.nature),
     workplace: walker.nature.workplace,
     standing: standing_of(id, world),
-    doing: doing(world.crowd.roll.statuses[id], walker.reason, world.is_night()),
+    doing: doing(
+      world.crowd.roll.statuses[id],
+      walker.reason,
+      world.is_night(),
+      walker.has_given_up(),
+    ),
     reached: walker.memory.reached.size,
     remembered: walker.memory.turns.size,
   }
@@ -71,18 +76,19 @@ fn standing_of(id: Size, world: World) -> Text {
   "{rank}, {walker.mornings.with_noun("morning", "mornings")} in town"
 }
 
-table doing(status: Status, reason: Reason, is_night: Bool) -> Str {
-  :aboard    | _           | true => "Went home without landing."
-  :aboard    | _           | _    => "Waiting on the ferry."
-  :arrived   | _           | _    => "Safely at work."
-  :gone_home | _           | _    => "Gave up, and has gone home."
-  :walking   | :habit      | _    => "Knows this turning, and strides on."
-  :walking   | :experiment | _    => "Wonders whether this lane is quicker."
-  :walking   | :sign       | _    => "Going the way that a sign pointed."
-  :walking   | :guide(_)   | _    => "Following someone who looks sure."
-  :walking   | :guess      | _    => "Has nobody to follow, and is guessing."
-  :walking   | :homeward   | _    => "Has had enough, and is running for the ferry."
-  :walking   | :waiting    | _    => "Waiting for a barrier to be lifted."
+table doing(status: Status, reason: Reason, is_night: Bool, has_given_up: Bool) -> Str {
+  :aboard    | _           | true | _    => "Went home without landing."
+  :aboard    | _           | _    | _    => "Waiting on the ferry."
+  :arrived   | _           | _    | _    => "Safely at work."
+  :gone_home | _           | _    | true => "Gave up, and has gone home."
+  :gone_home | _           | _    | _    => "Sent home by the bell."
+  :walking   | :habit      | _    | _    => "Knows this turning, and strides on."
+  :walking   | :experiment | _    | _    => "Wonders whether this lane is quicker."
+  :walking   | :sign       | _    | _    => "Going the way that a sign pointed."
+  :walking   | :guide(_)   | _    | _    => "Following someone who looks sure."
+  :walking   | :guess      | _    | _    => "Has nobody to follow, and is guessing."
+  :walking   | :homeward   | _    | _    => "Has had enough, and is running for the ferry."
+  :walking   | :waiting    | _    | _    => "Waiting for a barrier to be lifted."
 }
 
 // Draws this morning's walk in white, and each remembered turning in their workplace's color.
