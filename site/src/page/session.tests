@@ -537,6 +537,23 @@ test "a sign that lies is put right where it stands, from wherever it's picked u
   }
 }
 
+test "what the cross picks up and puts down stays, however it zooms in between" {
+  var session = zoomed(1, each(windows), 0.01)
+  town = copy session.world.town
+  session.receive(:toggle_cross)
+  (before, between) = each((1.0, 1.5), (1.0, 100.0), (100.0, 0.01))
+  for at in town.signs.map(sign => Arrow.of(sign, town.streets).at) + [town.plot_of(:foundry)] {
+    zoom_by(edit session, 0.01)
+    zoom_by(edit session, before)
+    steer_to(edit session, at)
+    session.receive(:grab)
+    expect session.cross?.carried is not none
+    zoom_by(edit session, between)
+    session.receive(:grab)
+    expect session.world.town.changes.count == 0
+  }
+}
+
 test "a drop in place doesn't turn a sign that has no right way to point" {
   var session = fresh()
   town = copy session.world.town
