@@ -26,4 +26,13 @@ pub fn Cross.step_toward(edit self, direction: Vec2, edit camera: Camera) {
   @keep_within(camera.window)
 }
 
+// Zooms about the cross. If the map's edges make it slip, whatever is carried goes with the map.
+pub fn Cross.zoom(edit self, motion: Motion, edit camera: Camera) {
+  place = camera.to_map(@at)
+  camera.follow(Motion { ..motion, x: F64(@at.x), y: F64(@at.y) })
+  if @carried is none { return }
+  @at = camera.to_window(place)
+  @keep_within(camera.window)
+}
+
 pub fn Cross.keep_within(edit self, window: Vec2) { @at = @at.max(vec2(0, 0)).min(window) }

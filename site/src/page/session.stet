@@ -287,7 +287,7 @@ fn Session.steer(edit self, motion: Motion) {
     cross.step_toward(direction, edit @camera)
     @is_tracking = false
   } else {
-    @camera.follow(Motion { ..motion, x: F64(cross.at.x), y: F64(cross.at.y) })
+    cross.zoom(motion, edit @camera)
   }
 }
 
