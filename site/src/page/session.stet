@@ -29,7 +29,7 @@ const slack_pixels: F32 = 7
 
 // The camera takes this long to bring a passenger out from under the panels, and from then on keeps
 // the ring round them this many pixels clear.
-const glide_seconds: F32 = 0.5
+const glide_seconds: F32 = 0.3
 const clear_pixels: F32 = 32
 
 // Points are in the window's pixels. `look` is a turn of the wheel, and `steer` is an arrow key or
@@ -58,9 +58,8 @@ pub type Input =
 type Drag = free | carrying | backed_out
 
 // The camera tracks the `watched` passenger until the viewer moves it away, and has `glide_left`
-// seconds to get them clear of the `panels`.
-// `held` is what was under the pointer when it was pressed, and it's carried once it's been
-// dragged. The `cross` takes the pointer's place while it shows. `unspent` is the part of a tick
+// seconds to get them clear of the `panels`. `held` is what was under the pointer when it was
+// pressed. The `cross` takes the pointer's place while it shows. `unspent` is the part of a tick
 // that has passed since the world's last step.
 pub type Session {
   pub readonly world: World,
@@ -137,6 +136,7 @@ fn Session.move_camera(edit self, seconds: F32) {
   }
 }
 
+// How many pixels to keep clear round a followed passenger.
 fn Session.elbow_room(self) -> F32 {
   acquaintance.ring_radius / @camera.units_per_pixel() + clear_pixels
 }

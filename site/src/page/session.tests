@@ -107,7 +107,7 @@ fn following(seat: Size, scale: F64) -> Session {
   session
 }
 
-test "at any speed and zoom, a followed passenger is clear on every frame but the first of a morning's" {
+test "at any speed and zoom, a followed passenger is clear on every frame, once the camera is there" {
   set_time_limit(120s)
   seat = each(Size(5), 1520, 1700)  // They're far inland, on the pier and aboard.
   var session = following(seat, each(zooms)), frames = 0
@@ -121,7 +121,7 @@ test "at any speed and zoom, a followed passenger is clear on every frame but th
 
     session.advance(0.1, speed)
     frames = if session.world.morning == morning { frames + 1 } else { 0 }
-    if frames <= 6 { continue }
+    if frames <= 4 { continue }
     at = session.camera.to_window(session.figures[seat].at)
     expect 30 < at.x < 637 and 30 < at.y < 285
     expect at.x > 294 or 108 < at.y < 118
