@@ -1,5 +1,8 @@
 # Reviews
 
+The ticket "Five faults" dealt with both reviews below. Their bugs are mended, apart from the covered
+nameplate, which is allowed. README.md has the answers to their questions.
+
 ## 2027-01-09, of commit f2f282f
 
 I read the rules, their claims and the page, and played it in Chromium with a software GPU, by mouse,
