@@ -96,6 +96,19 @@ test "a moved sign points the shortest way, and can be turned through every lane
   expect pointed.size == quay.exits.size and town.signposted(1, :bakery) == best
 }
 
+test "where two lanes are equally short, a sign that's dropped in place keeps to either" {
+  var town = Town.new(113), kept = 0
+  junction = copy town.streets.junctions[78]
+  town.move_sign(0, junction.at)
+  for way in junction.exits {
+    town.signs[0].way = way
+    town.move_sign(0, junction.at)
+    if town.signs[0].way == way { kept += 1 }
+  }
+
+  expect kept == 2 and junction.exits.size > 2
+}
+
 test "in every town on offer, each lane and each plot can be reached from the ferry" {
   set_time_limit(2m)
   for seed in 1..=town_count {
