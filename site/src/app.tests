@@ -1,8 +1,8 @@
 import shading { vec2 }
 import test_tabs { open_tab, role, wait }
 import ./looking {
-  brightness, colors_along, is_white, color_on_map, draw, has_hue_of, is_cobble, is_gold, is_red,
-  is_rose, is_water, open_town, skip,
+  brightness, color_on_map, colors_along, draw, has_hue_of, is_cobble, is_gold, is_red, is_rose,
+  is_water, is_white, open_town, skip,
 }
 import ./scene/blocks
 import ./scene/harbor

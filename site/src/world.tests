@@ -2,7 +2,7 @@ import random
 import shading { vec2 }
 import ./people/walker { Walker }
 import ./town/streets { Way }
-import ./town/town { Workplace }
+import ./town/town { Workplace, close_bridges }
 
 pub fn run_to(edit world: World, tick: Int) {
   world.step()
@@ -15,12 +15,6 @@ pub fn run_mornings(edit world: World, mornings: Int) {
 
 fn staff(world: World, workplace: Workplace) -> List<Walker> {
   world.crowd.walkers.filter(walker => walker.nature.workplace == workplace)
-}
-
-fn close_bridges(edit world: World) {
-  for id, lane in copy world.town.streets.lanes {
-    if lane.kind == :bridge { world.town.toggle_lane(id) }
-  }
 }
 
 test "over the mornings, strangers become regulars and fewer give up" {
@@ -43,7 +37,7 @@ test "those who came as strangers are later followed by other strangers" {
 
 test "when the bridges are closed, nobody gets to work across the river" {
   var world = World.new(1, passengers: 200)
-  close_bridges(edit world)
+  close_bridges(edit world.town)
   run_mornings(edit world, 1)
   for id, walker in world.crowd.walkers {
     if walker.nature.workplace == :foundry { expect world.crowd.roll.statuses[id] == :gone_home }

@@ -1,34 +1,24 @@
 // Tests of the page's Ring the bell button, and of its key.
 import shading { vec2 }
 import test_tabs { BrowserTab, becomes_true, css, wait }
-import ../looking { click_on_map, open_town }
+import ../looking {
+  choose, click_on_map, counts, entries, heading, numbers, open_town, phase, press, rush_to,
+  steer_to, tap, tap_lane, traced,
+}
 import ../scene/markers { Arrow }
 import ../town/town { Town }
 import ../world { World, run_mornings, run_to }
 import ./camera { Camera }
-import ./cross { steer_to }
-import ./reading_cards { choose, entries, heading, press, tap, tap_lane, traced }
 
 with test_tabs
 
-fn phase(tab: BrowserTab) -> Text { tab.texts(css(".ledger hgroup p"))[0] }
-
-fn counts(tab: BrowserTab) -> List<Text> { tab.texts(css(".roll dd")) }
-
 fn mornings_charted(tab: BrowserTab) -> Int { tab.count(css(".history rect.regulars")) }
-
-// Lets the mornings rush by, and pauses once this one's ferry is empty.
-fn rush_to_finding(tab: BrowserTab, morning: Int) {
-  tab.press("3")
-  expect becomes_true(2m, () => phase(tab) == "Morning {morning} · Finding the way")
-  press(tab, ["p"])
-}
 
 test "three presses in a pause end one morning, and the town stays paused" {
   set_time_limit(12m)
   tab = open_town()
-  rush_to_finding(tab, 1)
-  arrived = counts(tab)[1].to_int() else panic("under a thousand have arrived")
+  rush_to(tab, 1, "Finding the way")
+  arrived = numbers(tab, ".roll dd")[1]
   gone_home = (3000 - arrived).with_commas()
   expect not tab.is_disabled("Ring the bell")
   tab.press("b")
@@ -100,7 +90,7 @@ test "a trace moves on to the morning that was cut short, and a later closing be
   set_time_limit(12m)
   lanes = Town.new(1).streets.lanes
   tab = open_town()
-  rush_to_finding(tab, 3)
+  rush_to(tab, 3, "Finding the way")
 
   // The same is done in a town that has no page.
   var world = World.new(1)
@@ -137,7 +127,7 @@ test "B leaves the cross carrying its sign, and Help lists it" {
   set_time_limit(12m)
   town = Town.new(1)
   tab = open_town()
-  rush_to_finding(tab, 1)
+  rush_to(tab, 1, "Finding the way")
   press(tab, ["k"])
   _ = steer_to(tab, Arrow.of(town.signs[9], town.streets).at)
   press(tab, ["g"])
@@ -156,7 +146,7 @@ test "on a phone with a lane's card open, one tap rings, and no tap on the butto
   set_time_limit(12m)
   (width, height) = each((390, 844), (844, 390))
   tab = open_town(has_touch_screen: true, width: width, height: height)
-  rush_to_finding(tab, 1)
+  rush_to(tab, 1, "Finding the way")
   tap(tab, "Read lanes")
   tap_lane(tab, 33, Camera.new(vec2(F32(width), F32(height))))
   tap(tab, "Close lanes")

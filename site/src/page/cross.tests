@@ -1,6 +1,7 @@
-import test_tabs { BoundingBox, BrowserTab, css, wait }
+import test_tabs { BrowserTab, css, wait }
 import ../looking {
-  click_on_map, color_on_map, colors_along, draw, has_hue_of, is_white, open_town, point_on_map,
+  click_on_map, color_on_map, cross_at, draw, has_hue_of, hint, nameplates, open_town, point_on_map,
+  press, steer_to, to_map,
 }
 import ../scene/markers { Arrow }
 import ../scene/palette
@@ -9,41 +10,12 @@ import ../town/town { Town }
 
 with test_tabs
 
-fn middle_of(box: BoundingBox) -> Vec2 {
-  vec2(F32(box.x + box.width / 2.0), F32(box.y + box.height / 2.0))
-}
-
-fn press(tab: BrowserTab, key: Str) {
-  tab.press(key)
-  wait(100ms)
-}
-
-fn cross_at(tab: BrowserTab) -> Vec2 { middle_of(tab.bounding_box(css(".cross"))) }
-
-fn hint(tab: BrowserTab) -> Text { tab.texts(css(".hint")).join("") }
-
-fn nameplates(tab: BrowserTab) -> List<BoundingBox> { tab.bounding_boxes(css(".nameplates li")) }
-
-// The whole map is in the window, so it stays still. Returns the point of it that the cross got to.
-pub fn steer_to(tab: BrowserTab, goal: Vec2) -> Vec2 {
-  steps = (goal / 1.25 - cross_at(tab)) / 10
-  for (count, back, forth) in [(steps.x, "left", "right"), (steps.y, "up", "down")] {
-    for _ in 0..count.abs().round().to_int_clamped(0, 200) {
-      tab.press(if count < 0 { back } else { forth })
-    }
-  }
-
-  wait(100ms)
-  expect (cross_at(tab) - goal / 1.25).max_abs_component() < 5.1
-  cross_at(tab) * 1.25
-}
-
 // The town is paused, the cross is showing, and the focus is on the 3× button.
 fn open_with_cross() -> BrowserTab {
   tab = open_town()
   tab.focus("3×")
   tab.press("p")
-  press(tab, "k")
+  press(tab, ["k"])
   tab
 }
 
@@ -59,7 +31,7 @@ test "the keys alone close a bridge and open it, turn a sign and carry it" {
   expect cross_at(tab) == vec2(680, 424)
   _ = steer_to(tab, town.streets.lanes[6].point_at(0.5))
   expect hint(tab) == "Click to close this bridge."
-  press(tab, "x")
+  press(tab, ["x"])
   expect hint(tab) == "Click to open this bridge."
 
   // A key that's held down counts once.
@@ -70,17 +42,17 @@ test "the keys alone close a bridge and open it, turn a sign and carry it" {
   expect hint(tab) == "Click to close this bridge."
 
   _ = steer_to(tab, Arrow.of(town.signs[9], town.streets).at)
-  press(tab, "x")
+  press(tab, ["x"])
   town.turn_sign(9)
   draw(tab)
   expect shows_sign(tab, town, 9) and not shows_sign(tab, Town.new(1), 9)
 
   tab.set_gpu_drawing(false)
   _ = steer_to(tab, Arrow.of(town.signs[9], town.streets).at)
-  press(tab, "g")
+  press(tab, ["g"])
   turned = copy town
   town.move_sign(9, steer_to(tab, vec2(1000, 800)))
-  press(tab, "g")
+  press(tab, ["g"])
   draw(tab)
   expect shows_sign(tab, town, 9) and not shows_sign(tab, turned, 9) and tab.is_focused("3×")
 }
@@ -91,25 +63,25 @@ test "the keys alone carry a workplace to a corner, meet a passenger, and put a 
   tab = open_with_cross()
   before = nameplates(tab)
   from = steer_to(tab, town.plot_of(:library))
-  press(tab, "g")
+  press(tab, ["g"])
   to = steer_to(tab, vec2(1600, 930))
-  press(tab, "g")
+  press(tab, ["g"])
   moved = nameplates(tab)
   expect moved[..4] == before[..4] and moved[4].x > 1000.0
 
-  press(tab, "m")
+  press(tab, ["m"])
   pier = steer_to(tab, geography.berth + vec2(100, 0))
-  press(tab, "x")
+  press(tab, ["x"])
   card = tab.texts(css(".portrait"))
   expect card.size == 1
 
   _ = steer_to(tab, town.plot_of(:bakery))
-  press(tab, "g")
+  press(tab, ["g"])
   _ = steer_to(tab, vec2(700, 40))
   expect hint(tab).starts_with("Drag the Bakery")
-  press(tab, "escape")
+  press(tab, ["escape"])
   expect not hint(tab).starts_with("Drag the Bakery")
-  press(tab, "g")
+  press(tab, ["g"])
   expect nameplates(tab) == moved
 
   // The pointer does the same at the same places.
@@ -118,7 +90,7 @@ test "the keys alone carry a workplace to a corner, meet a passenger, and put a 
   other.pointer_down()
   point_on_map(other, to)
   other.pointer_up()
-  press(other, "m")
+  press(other, ["m"])
   click_on_map(other, pier)
   wait(100ms)
   expect nameplates(other) == moved and other.texts(css(".portrait")) == card
@@ -128,10 +100,10 @@ test "the cross goes at a second K, or when the pointer moves over the map or a 
   set_time_limit(12m)
   tab = open_with_cross()
   expect tab.count(css(".cross")) == 1
-  press(tab, "k")
+  press(tab, ["k"])
   expect tab.count(css(".cross")) == 0
   for target in [css("canvas"), css(".ledger h1")] {
-    press(tab, "k")
+    press(tab, ["k"])
     expect tab.count(css(".cross")) == 1
     tab.hover(target)
     wait(100ms)
@@ -145,25 +117,25 @@ test "wherever the focus is, the cross has the arrow keys and Escape, and nothin
   _ = steer_to(tab, Town.new(1).plot_of(:library))
   before = nameplates(tab)
   for _ in 0..tab.count(css("button, input")) {
-    press(tab, "tab")
+    press(tab, ["tab"])
     from = cross_at(tab)
     tab.press("g")
     for _ in 0..5 { tab.press("up") }
-    press(tab, "escape")
+    press(tab, ["escape"])
     expect (cross_at(tab) - from - vec2(0, -50)).length() < 0.1
     expect not hint(tab).starts_with("Drag the Library")
     expect tab.value("New faces each morning") == "15" and nameplates(tab) == before
-    _ = steer_to(tab, from * 1.25)
+    _ = steer_to(tab, to_map(from))
   }
 }
 
 test "the help lists the cross's keys, and says that a town isn't saved" {
   set_time_limit(12m)
   tab = open_with_cross()
-  press(tab, "?")
+  press(tab, ["?"])
   keys = tab.texts(css(".shortcuts kbd.shortcut"))
   expect ["K", "X", "G", "Esc"].all(key => keys.has(key))
   expect tab.is_visible("A town isn't saved, so a reload starts again.")
-  press(tab, "escape")
+  press(tab, ["escape"])
   expect tab.count(css(".help")) == 0 and tab.count(css(".cross")) == 1
 }

@@ -1,38 +1,13 @@
 // Tests that the town changes only where the viewer meant it to. Points are in the window's pixels.
 import shading { vec2 }
-import test_tabs { BoundingBox, BrowserTab, css, wait }
-import ../looking { click_on_map, open_town }
+import test_tabs { BrowserTab, css, wait }
+import ../looking {
+  changes, click_on_map, heading, hint, nameplates, open_paused, point, press, press_at,
+  press_often, tap,
+}
 import ../town/geography
-import ./reading_cards { heading, press, tap }
 
 with test_tabs
-
-fn open_paused(has_touch_screen: Bool = false, width: Int = 1360, height: Int = 848) -> BrowserTab {
-  tab = open_town(has_touch_screen: has_touch_screen, width: width, height: height)
-  press(tab, ["p"])
-  tab
-}
-
-fn point(tab: BrowserTab, x: F64, y: F64) {
-  tab.point_at(css("canvas"), x, y)
-  wait(100ms)
-}
-
-fn press_often(tab: BrowserTab, key: Str, times: Int) {
-  for _ in 0..times { tab.press(key) }
-  wait(100ms)
-}
-
-fn nameplates(tab: BrowserTab) -> List<BoundingBox> { tab.bounding_boxes(css(".nameplates li")) }
-
-// Opens Changes, reads it and closes it again.
-fn changes(tab: BrowserTab) -> List<Text> {
-  press(tab, ["h"])
-  listed = tab.texts(css(".entry span"))
-  expect listed.is_empty() == tab.has_text(css(".reading"), "None yet.")
-  press(tab, ["h"])
-  listed
-}
 
 test "the Bakery stays when it's dragged away and back, or picked up and put down by the keys" {
   set_time_limit(12m)
@@ -71,28 +46,14 @@ test "Escape backs out of a drag, which would otherwise have moved the Bakery" {
 
 // ## The panels
 
-// Taps or clicks a point of the window, whatever is there.
-fn press_at(tab: BrowserTab, x: F64, y: F64, by_touch: Bool) {
-  if by_touch {
-    tab.finger_down(css("html"), x, y)
-    tab.finger_up()
-  } else {
-    tab.point_at(css("html"), x, y)
-    tab.pointer_down()
-    tab.pointer_up()
-  }
-
-  wait(100ms)
-}
-
 test "no tap or click on the hint closes a lane behind it" {
   set_time_limit(12m)
   (by_touch, width, height) = each((true, 844, 390), (false, 1024, 768))
   tab = open_paused(has_touch_screen: by_touch, width: width, height: height)
   if by_touch { press_at(tab, 360.0, 302.0, by_touch) } else { press(tab, ["+"]) }
-  hint = tab.bounding_box(css(".hint"))
+  box = tab.bounding_box(css(".hint"))
   for k in 0..24 {
-    press_at(tab, hint.x + hint.width * (F64(k) + 0.5) / 24.0, hint.y + hint.height / 2.0, by_touch)
+    press_at(tab, box.x + box.width * (F64(k) + 0.5) / 24.0, box.y + box.height / 2.0, by_touch)
   }
 
   expect changes(tab) == []
@@ -170,14 +131,12 @@ test "with Read lanes in hand X leaves a sign alone and G picks it up, and with 
   cross_to_the_foundrys_sign(tab)
   press(tab, ["x"])
   expect changes(tab) == []
-  expect tab.texts(css(".hint"))
-    == ["Click to read this alley, or drag to move the Foundry's sign."]
+  expect hint(tab) == "Click to read this alley, or drag to move the Foundry's sign."
 
   press(tab, ["g", "up", "up", "up", "up", "up"])
-  expect tab.texts(css(".hint")) == ["A sign to the Foundry. Drag it to another junction."]
+  expect hint(tab) == "A sign to the Foundry. Drag it to another junction."
   press(tab, ["escape", "down", "down", "down", "down", "down", "l"])
-  expect tab.texts(css(".hint"))
-    == ["A sign to the Foundry. Drag it to another junction, or click to turn it."]
+  expect hint(tab) == "A sign to the Foundry. Drag it to another junction, or click to turn it."
   press(tab, ["x"])
   expect changes(tab) == ["Sign to the Foundry turned on morning 1"]
 

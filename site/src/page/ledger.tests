@@ -1,13 +1,11 @@
-import test_tabs { BrowserTab, css, wait }
-import ../looking { click_on_map, colors_along, draw, has_hue_of, open_town }
+import test_tabs { css, wait }
+import ../looking {
+  click_on_map, colors_along, draw, has_hue_of, nameplates, numbers, open_town, phase,
+}
 import ../town/town { Town, Workplace }
 import ../world { World }
 
 with test_tabs
-
-fn numbers(tab: BrowserTab, selector: Str) -> List<Int> {
-  tab.texts(css(selector)).map(text => text.replace(",", "").to_int() else panic("not a number"))
-}
 
 test "the panel shows the morning's true counts, and they stand still during a pause" {
   set_time_limit(12m)
@@ -20,7 +18,7 @@ test "the panel shows the morning's true counts, and they stand still during a p
   [ashore, arrived, walking, gone_home] = shown else panic("four figures")
   expect ashore == 3000 and arrived + walking + gone_home == 3000 and min(walking, gone_home) > 0
   expect numbers(tab, ".steering dd").sum() == walking
-  expect tab.texts(css(".ledger hgroup p")) == ["Morning 1 · Finding the way"]
+  expect phase(tab) == "Morning 1 · Finding the way"
 
   // The same town, run without a page, passes through the same figures.
   var world = World.new(1)
@@ -60,11 +58,11 @@ test "the hint says what a click would do, and the help and another town can be 
   tab.click("Help")
   expect tab.is_visible("Who knows the way?")
   tab.click("Back to the town")
-  before = tab.bounding_boxes(css(".nameplates li"))
+  before = nameplates(tab)
   tab.click("Another town")
   tab.click("Sail")
   wait(300ms)
-  expect tab.bounding_boxes(css(".nameplates li")) != before
+  expect nameplates(tab) != before
 }
 
 test "a nameplate that shows is whole, wherever the window's edges fall" {
@@ -91,6 +89,6 @@ test "on a phone's opening view, the Bakery's nameplate slides out from under th
   set_time_limit(12m)
   (width, height) = each((844, 390), (390, 844))
   tab = open_town(width: width, height: height)
-  (ledger, plate) = (tab.bounding_box(css(".ledger")), tab.bounding_boxes(css(".nameplates li"))[0])
+  (ledger, plate) = (tab.bounding_box(css(".ledger")), nameplates(tab)[0])
   expect not plate.overlaps(ledger)
 }

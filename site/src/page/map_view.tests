@@ -1,8 +1,8 @@
 import shading { direction, vec2 }
-import test_tabs { BoundingBox, BrowserTab, css, wait }
+import test_tabs { BrowserTab, css, wait }
 import ../looking {
   click_on_map, color_on_map, colors_along, draw, finger_down_on_map, finger_move_on_map,
-  has_hue_of, is_red, is_white, open_town, point_on_map, skip,
+  has_hue_of, is_red, is_white, nameplates, open_town, point_on_map, skip,
 }
 import ../scene/palette
 import ../town/geography
@@ -52,12 +52,6 @@ test "a dragged workplace goes with the pointer, and is rebuilt on the nearest p
   expect not yard.any(
     color => color.r > Int(color.g) + 30 or color.g > Int(max(color.r, color.b)) + 15
   )
-}
-
-// The nameplates move with the camera, and each with its workplace.
-fn nameplates(tab: BrowserTab) -> List<BoundingBox> {
-  wait(200ms)
-  tab.bounding_boxes(css(".nameplates li"))
 }
 
 test "a workplace that one finger is carrying doesn't land where another taps" {

@@ -1,11 +1,9 @@
 import shading { vec2 }
 import test_tabs { BrowserTab, becomes_true, css, wait }
-import ../looking { click_on_map, open_town }
+import ../looking { click_on_map, numbers, open_town }
 import ../town/geography
 
 with test_tabs
-
-fn number_in(text: Str) -> Int { text.replace(",", "").to_int() else panic("not a number") }
 
 // Each of these has something to show, and all of it is inside the window.
 fn are_in_view(tab: BrowserTab, selector: Str, width: Int, height: Int) -> Bool {
@@ -39,10 +37,10 @@ test "a phone or a tablet has every control one press away, while the town goes 
   expect tab.texts(css(".more .key > span")) == ["Useful route", "Detour"]
   expect tab.count(css(".more rect.regulars")) == 1
   expect tab.has_text(css(".more .summary"), "Morning 1 ended with 0 regulars and 439 gone home.")
-  counts = tab.texts(css(".more .steering dd")).map(text => number_in(text))
-  expect counts.size == 6 and counts.sum() == number_in(tab.texts(css(".roll .walking dd"))[0])
+  steering = numbers(tab, ".more .steering dd")
+  expect steering.size == 6 and steering.sum() == numbers(tab, ".roll .walking dd")[0]
   wait(500ms)
-  expect tab.texts(css(".more .steering dd")).map(text => number_in(text)) != counts
+  expect numbers(tab, ".more .steering dd") != steering
 
   tab.tap("Back to the town")
   expect tab.count(css(".more")) == 0 and tab.is_visible("Close lanes")

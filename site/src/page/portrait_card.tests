@@ -1,14 +1,14 @@
 import shading { Vec2, vec2 }
 import test_tabs { BoundingBox, BrowserTab, becomes_true, css, wait }
-import ../looking { click_on_map, color_on_map, draw, has_hue_of, open_town }
+import ../looking {
+  click_on_map, color_on_map, draw, fits, has_hue_of, open_paused, open_town, press, tap, tap_lane,
+}
 import ../scene/palette
 import ../town/geography
 import ../town/town { Town, Workplace }
 import ./acquaintance { Portrait }
 import ./reading { LaneReport }
-import ./reading_cards { press, tap, tap_lane }
 import ./session { Input, Session }
-import ./toolbar { fits }
 
 with test_tabs
 
@@ -48,9 +48,8 @@ test "a passenger who is met on the pier knows nothing, and later shows what the
 // A page, and a town with no page that's kept in step with it, to tell where its people are.
 data Watch { tab: BrowserTab, twin: Session }
 
-fn open_paused(has_touch_screen: Bool, width: Int, height: Int) -> Watch {
-  tab = open_town(has_touch_screen: has_touch_screen, width: width, height: height)
-  press(tab, ["p"])
+fn Watch.new(has_touch_screen: Bool, width: Int, height: Int) -> Watch {
+  tab = open_paused(has_touch_screen: has_touch_screen, width: width, height: height)
   var twin = Session.new(1, vec2(F32(width), F32(height)))
   for _ in 0..3 { twin.advance(0.1, 1) }
   Watch { tab, twin }
@@ -123,14 +122,14 @@ fn Watch.expect_to_see_them_walk(edit self, width: Int, height: Int) {
 test "on a phone, someone who is met on the pier can be seen, and can still be as they walk" {
   set_time_limit(12m)
   (width, height, pier) = each((667, 375, vec2(139, 184)), (375, 667, vec2(80, 327)))
-  var watch = open_paused(true, width, height)
+  var watch = Watch.new(true, width, height)
   watch.meet_at(pier)
   watch.expect_to_see_them_walk(width, height)
 }
 
 test "on any phone, so can someone on the pier who is met by a source's button" {
   set_time_limit(12m)
-  var watch = open_paused(true, 844, 390)
+  var watch = Watch.new(true, 844, 390)
   while watch.twin.world.morning == 1 { watch.walk(10, rushes: true) }
   entry = LaneReport.of(33, watch.twin.world).leaders.first_where(it => it.to_meet is not none)
     else panic("no source still comes")
@@ -149,7 +148,7 @@ test "on any phone, so can someone on the pier who is met by a source's button" 
 
 test "no nameplate hides a followed passenger on their way to work, and each comes back afterward" {
   set_time_limit(12m)
-  var watch = open_paused(true, 375, 667)
+  var watch = Watch.new(true, 375, 667)
   watch.meet_at(vec2(80, 327))
   press(watch.tab, ["0"])
   wait(2s)
@@ -167,7 +166,7 @@ test "no nameplate hides a followed passenger on their way to work, and each com
 test "in windows of every shape, the card is whole and the passenger is in view, near or far" {
   set_time_limit(12m)
   (has_touch_screen, keys): (Bool, List<Str>) = each((true, ["0"]), (false, ["k", "+", "+", "+"]))
-  var watch = open_paused(has_touch_screen, 1360, 848)
+  var watch = Watch.new(has_touch_screen, 1360, 848)
 
   // A later morning's stranger has the most on their card.
   while watch.twin.world.morning == 1 or watch.twin.world.tick < 200 { watch.walk(5, rushes: true) }

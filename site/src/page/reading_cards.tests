@@ -1,15 +1,14 @@
 import shading { Vec2, vec2 }
 import test_tabs { BrowserTab, becomes_true, css, wait }
 import ../looking {
-  brightness, click_on_map, color_on_map, colors_along, draw, is_gold, is_rose, is_white, open_town,
-  point_on_map,
+  brightness, choose, click, click_on_map, color_on_map, colors_along, draw, entries, fits, heading,
+  is_gold, is_rose, is_white, middle_of_lane, open_town, point_on_map, press, rush_to, steer_to,
+  tap, tap_lane, to_window, traced,
 }
 import ../town/geography
 import ../town/town { Town }
 import ../world { World, run_mornings }
 import ./camera { Camera }
-import ./cross { steer_to }
-import ./toolbar { fits }
 
 with test_tabs
 
@@ -21,30 +20,6 @@ fn read_lane(tab: BrowserTab, at: Vec2) {
   wait(100ms)
 }
 
-fn click(tab: BrowserTab, label: Str) {
-  tab.click(label)
-  wait(100ms)
-}
-
-pub fn heading(tab: BrowserTab) -> List<Text> { tab.texts(css(".reading hgroup > *")) }
-
-pub fn entries(tab: BrowserTab) -> List<Text> { tab.texts(css(".sources .entry > *")) }
-
-pub fn choose(tab: BrowserTab, title: Str) {
-  tab.click(css(".entry span", text: title))
-  wait(100ms)
-}
-
-pub fn traced(tab: BrowserTab) -> List<Text> { tab.texts(css(".trace p > *")) }
-
-// Lets the mornings rush by, and pauses just after this one's bell.
-fn rush_to_bell(tab: BrowserTab, morning: Int) {
-  tab.press("3")
-  expect becomes_true(2m, () => tab.has_text(css(".ledger hgroup"), "Morning {morning} · Night"))
-  tab.press("p")
-  wait(100ms)
-}
-
 test "a lane's card gives each workplace's crossings and the sources of its rose, who can be met" {
   set_time_limit(12m)
   tab = open_town()
@@ -52,7 +27,7 @@ test "a lane's card gives each workplace's crossings and the sources of its rose
   expect heading(tab) == ["Alley in the south", "0 crossings on morning 1 so far"]
   expect tab.is_visible("Nobody crossed.")
 
-  rush_to_bell(tab, 10)
+  rush_to(tab, 10, "Night")
   expect heading(tab) == ["Alley in the south", "367 crossings on morning 10"]
   expect tab.texts(css(".crossings th")) == ["Workplace", "Gold", "Rose", "Neither"]
   expect tab.texts(css(".crossings td")).join(" ")
@@ -75,7 +50,7 @@ test "a lane's card gives each workplace's crossings and the sources of its rose
   expect tab.texts(css(".portrait h2")) == ["Dov Novak"] and tab.count(css(".reading")) == 0
   expect tab.is_visible("Bound for the Glasshouse")
 
-  read_lane(tab, Town.new(1).streets.lanes[6].point_at(0.5))
+  read_lane(tab, middle_of_lane(6))
   expect entries(tab) == ["Dov Novak on morning 2", "28 rose", "Of the Foundry, no longer comes"]
   expect tab.count(css(".portrait")) == 0 and tab.count(css(".sources .small")) == 0
 }
@@ -124,7 +99,7 @@ test "a trace lights its lanes alike by night and by day, dims other wear, and k
 
   tab = open_town()
   read_lane(tab, alley)
-  rush_to_bell(tab, 1)
+  rush_to(tab, 1, "Night")
   draw(tab)
   undimmed = color_on_map(tab, golden)
   choose(tab, first.title)
@@ -141,7 +116,7 @@ test "a trace lights its lanes alike by night and by day, dims other wear, and k
   expect color_on_map(tab, lit) == by_night and brightness(color_on_map(tab, golden)) < 300
 
   tab.set_gpu_drawing(false)
-  rush_to_bell(tab, 2)
+  rush_to(tab, 2, "Night")
   run_mornings(edit world, 1)
   town = world.pavement.census().town
   expect town.rose_from(first.source) != census.town.rose_from(first.source)
@@ -156,18 +131,18 @@ test "a trace lights its lanes alike by night and by day, dims other wear, and k
 
 fn toggle_bridge(tab: BrowserTab) {
   tab.press("l")
-  click_on_map(tab, Town.new(1).streets.lanes[6].point_at(0.5))
+  click_on_map(tab, middle_of_lane(6))
   wait(100ms)
 }
 
 test "Changes lists what was done, the chart marks its mornings, and another town has neither" {
   set_time_limit(12m)
   tab = open_town()
-  rush_to_bell(tab, 4)
+  rush_to(tab, 4, "Night")
   toggle_bridge(tab)
-  rush_to_bell(tab, 7)
+  rush_to(tab, 7, "Night")
   toggle_bridge(tab)
-  rush_to_bell(tab, 8)
+  rush_to(tab, 8, "Night")
   expect tab.attribute(css(".history svg"), "aria-label")
     == "Regulars, people gone home and detours, by morning. Changed on morning 5. Changed on morning 8"
   columns = tab.bounding_boxes(css(".history .everyone"))
@@ -196,7 +171,7 @@ test "Changes lists what was done, the chart marks its mornings, and another tow
   tab.click("Sail")
   wait(300ms)
   expect tab.count(css(".reading")) == 0
-  rush_to_bell(tab, 1)
+  rush_to(tab, 1, "Night")
   expect tab.count(css(".history .regulars")) > 0 and tab.count(css(".changed")) == 0
   tab.press("h")
   wait(100ms)
@@ -212,8 +187,6 @@ test "Changes lists what was done, the chart marks its mornings, and another tow
 const to_close = 66
 const to_read = 33
 
-fn middle_of(lane: Size) -> Vec2 { Town.new(1).streets.lanes[lane].point_at(0.5) }
-
 // The lane is lit at this point of the window, and no panel is in front of it.
 fn is_lit_at(tab: BrowserTab, at: Vec2) -> Bool {
   (x, y) = (F64(at.x), F64(at.y))
@@ -227,29 +200,23 @@ fn is_lit_at(tab: BrowserTab, at: Vec2) -> Bool {
     })
 }
 
-pub fn press(tab: BrowserTab, keys: [Str]) {
-  for key in keys {
-    tab.press(key)
-    wait(100ms)
-  }
-}
-
 test "the keys alone read a lane, trace its first source, meet them and trace a closing" {
   set_time_limit(12m)
   tab = open_town()
-  rush_to_bell(tab, 2)
+  rush_to(tab, 2, "Night")
   press(tab, ["k"])
-  _ = steer_to(tab, middle_of(to_close))
+  _ = steer_to(tab, middle_of_lane(to_close))
   press(tab, ["x", "r"])
-  rush_to_bell(tab, 3)
-  _ = steer_to(tab, middle_of(to_read))
+  rush_to(tab, 3, "Night")
+  _ = steer_to(tab, middle_of_lane(to_read))
 
   // Tab passes the button that closes the card, and then the part that scrolls.
   press(tab, ["x", "k", "tab", "tab", "tab", "enter"])
-  expect traced(tab)[0] == "Edda Costa on morning 2" and is_lit_at(tab, middle_of(to_read) / 1.25)
+  expect traced(tab)[0] == "Edda Costa on morning 2"
+    and is_lit_at(tab, to_window(middle_of_lane(to_read)))
   press(tab, ["tab", "enter"])
   expect tab.texts(css(".portrait h2")) == ["Edda Costa"]
-  expect not is_lit_at(tab, middle_of(to_read) / 1.25)
+  expect not is_lit_at(tab, to_window(middle_of_lane(to_read)))
 
   press(tab, ["h", "tab", "tab", "tab", "space"])
   expect entries(tab) == ["Alley closed on morning 3", "3,185 rose", "In the west"]
@@ -262,31 +229,19 @@ test "the keys alone read a lane, trace its first source, meet them and trace a 
   expect tab.has_text(css(".help"), "With Read lanes in hand, click a lane")
 }
 
-pub fn tap(tab: BrowserTab, target: Str) {
-  tab.tap(target)
-  wait(300ms)
-}
-
-pub fn tap_lane(tab: BrowserTab, lane: Size, camera: Camera) {
-  at = camera.to_window(middle_of(lane))
-  tab.finger_down(css("canvas"), F64(at.x), F64(at.y))
-  tab.finger_up()
-  wait(300ms)
-}
-
 test "on a phone, a finger reads a lane, traces its first source, meets them and traces a closing" {
   set_time_limit(12m)
   (width, height) = each((390, 844), (844, 390))
   var camera = Camera.new(vec2(F32(width), F32(height)))
   tab = open_town(has_touch_screen: true, width: width, height: height)
-  rush_to_bell(tab, 2)
+  rush_to(tab, 2, "Night")
   tap_lane(tab, to_close, camera)
-  rush_to_bell(tab, 3)
+  rush_to(tab, 3, "Night")
   tap(tab, "Read lanes")
   tap_lane(tab, to_read, camera)
   tap(tab, css(".entry span", text: "Edda Costa on morning 2"))
   camera.make_room(true, 1)
-  expect is_lit_at(tab, camera.to_window(middle_of(to_read)))
+  expect is_lit_at(tab, camera.to_window(middle_of_lane(to_read)))
 
   // The table is reached by scrolling the card.
   tab.scroll_by(css(".pages"), 0.0, 500.0)
@@ -314,7 +269,7 @@ fn leaves_room(tab: BrowserTab, width: Int, height: Int) -> Bool {
 test "a full card and a full list fit every window, and leave the map in view" {
   set_time_limit(12m)
   tab = open_town(has_touch_screen: each(false, true))
-  rush_to_bell(tab, 1)
+  rush_to(tab, 1, "Night")
   for _ in 0..30 { toggle_bridge(tab) }
   read_lane(tab, alley)
 

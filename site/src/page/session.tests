@@ -2,7 +2,7 @@ import random
 import shading { direction }
 import ../scene/markers { Arrow }
 import ../town/geography
-import ../town/town { Workplace }
+import ../town/town { Workplace, close_bridges }
 import ./readout { Readout }
 
 // In a window of this size, the window's pixels are the map's units.
@@ -557,10 +557,7 @@ test "what the cross picks up and puts down stays, however it zooms in between" 
 test "a drop in place doesn't turn a sign that has no right way to point" {
   var session = fresh()
   town = copy session.world.town
-  for id, lane in town.streets.lanes {
-    if lane.kind == :bridge { session.world.town.toggle_lane(id) }
-  }
-
+  close_bridges(edit session.world.town)
   cut_off = town.signs.filter(it => session.world.town.best_exit(it.way.from, it.workplace) is none)
   for sign in cut_off {
     at = Arrow.of(sign, town.streets).at

@@ -1,6 +1,6 @@
 import shading { vec2 }
 import test_tabs { BrowserTab, becomes_true, css, role, wait }
-import ../looking { click_on_map, open_town }
+import ../looking { click_on_map, fits, open_town }
 import ../town/geography
 
 with test_tabs
@@ -12,20 +12,6 @@ test "on a tablet, the whole toolbar is at the bottom of the window" {
   wait(100ms)
   bar = tab.bounding_box(css(".toolbar"))
   expect bar.x + bar.width <= 820.0 and bar.y + bar.height > 1160.0
-}
-
-// The panels and the hint are inside the window and clear of each other, and the hint leaves the
-// toolbar at the bottom.
-pub fn fits(tab: BrowserTab, width: Int, height: Int) -> Bool {
-  tab.resize(width, height)
-  boxes = tab.bounding_boxes(css(".panel, .hint")).filter(box => box.width > 0.0)
-  bar = tab.bounding_box(css(".toolbar"))
-  F64(height) - (bar.y + bar.height) < 20.0 and boxes.all(box => {
-    min(box.x, box.y) >= 0.0
-      and box.x + box.width <= F64(width)
-      and box.y + box.height <= F64(height)
-      and boxes.count(other => other.overlaps(box)) == 1
-  })
 }
 
 test "the panels fit windows of every shape, on both sides of each of the style sheet's limits" {

@@ -1,5 +1,5 @@
-import test_tabs { BrowserTab, css, wait }
-import ../looking { brightness, color_on_map, colors_along, draw, has_hue_of, open_town }
+import test_tabs { BrowserTab, wait }
+import ../looking { brightness, color_on_map, colors_along, draw, has_hue_of, numbers, open_town }
 import ../page/session { Session }
 
 with test_tabs
@@ -13,7 +13,7 @@ test "each person is drawn where they are in their own color, with a thread to t
 
   // The same visit is played without a page, until as many people are ashore.
   var twin = Session.new(1, vec2(1360, 848))
-  ashore = tab.texts(css(".roll dd"))[0].replace(",", "").to_int() else panic("not a number")
+  ashore = numbers(tab, ".roll dd")[0]
   while twin.world.crowd.roll.ashore < ashore { twin.advance(0.1, 1) }
   everyone = visible(twin.figures, twin.world, :workplace)
 

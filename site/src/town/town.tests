@@ -34,6 +34,12 @@ pub fn hamlet(has_blind_alley: Bool = false) -> Town {
 pub const high_street: LaneId = 1
 pub const back_lane: LaneId = 2
 
+pub fn close_bridges(edit town: Town) {
+  for id, lane in copy town.streets.lanes {
+    if lane.kind == :bridge { town.toggle_lane(id) }
+  }
+}
+
 test "a new town has two true signs for each workplace, each at its own junction" (seed: u16) {
   town = Town.new(seed)
   expect Workplace.all.all(workplace => town.signs.count(sign => sign.workplace == workplace) == 2)
@@ -64,10 +70,7 @@ test "the shortest way is useful, until there's no way at all" {
   var town = Town.new(1)
   gangway = town.streets.gangway()
   expect town.is_useful(gangway, :foundry) and not town.is_useful(gangway.reversed(), :foundry)
-  for id, lane in copy town.streets.lanes {
-    if lane.kind == :bridge { town.toggle_lane(id) }
-  }
-
+  close_bridges(edit town)
   expect not town.is_useful(gangway, :foundry) and town.is_useful(gangway, :bakery)
 }
 
