@@ -1,8 +1,8 @@
 import shading { vec2 }
-import test_tabs { open_tab, role, wait }
+import test_tabs { becomes_true, css, open_tab, role, wait }
 import ./looking {
-  brightness, color_on_map, colors_along, draw, has_hue_of, is_cobble, is_gold, is_red, is_rose,
-  is_water, is_white, open_town, skip,
+  brightness, color_on_map, colors_along, draw, fits, has_hue_of, is_cobble, is_gold, is_red,
+  is_rose, is_water, is_white, open_town, skip,
 }
 import ./scene/blocks
 import ./scene/harbor
@@ -19,6 +19,28 @@ test "a browser without WebGPU is told so" {
   wait(100ms)
   expect tab.texts(role(:alert)) == ["This page needs WebGPU."]
 }
+
+test "the panels fit windows of every shape, on both sides of each of the style sheet's limits" {
+  set_time_limit(12m)
+  tab = open_town(has_touch_screen: each(false, true))
+  tab.click("10×")
+  expect becomes_true(10s, () => tab.has_text(css(".summary"), "Morning 1 ended"))
+  tab.click("Pause")
+  wait(100ms)
+
+  var misfits = List<(Int, Int)>()
+  for width in [
+    320, 352, 353, 390, 480, 481, 768, 769, 832, 833, 844, 864, 865, 1024, 1025, 1056, 1057, 1360,
+  ] {
+    for height in [360, 430, 576, 577, 736, 737, 1180] {
+      if not fits(tab, width, height) { misfits.push((width, height)) }
+    }
+  }
+
+  expect misfits == []
+}
+
+// ## The picture
 
 test "the sea, the river, the fields and the lanes are where the map has them" {
   set_time_limit(12m)

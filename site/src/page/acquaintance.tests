@@ -97,7 +97,7 @@ test "an early bell is said to have sent people home, unless their time for sear
   expect leavers(world) == (309, 14) and world.crowd.roll.gone_home == 323
 }
 
-test "so is the last bell" {
+test "the last bell is said to have sent home only those who still had time to search" {
   var world = World.new(1)
   run_mornings(edit world, 1)
   expect (world.crowd.roll.arrived, world.crowd.roll.gone_home) == (2561, 439)

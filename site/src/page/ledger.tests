@@ -1,7 +1,5 @@
 import test_tabs { css, wait }
-import ../looking {
-  click_on_map, colors_along, draw, has_hue_of, nameplates, numbers, open_town, phase,
-}
+import ../looking { colors_along, draw, has_hue_of, nameplates, numbers, open_town, phase }
 import ../town/town { Town, Workplace }
 import ../world { World }
 
@@ -45,24 +43,6 @@ test "the other lens colors the crowd by how it finds the way" {
   crowd = colors_along(tab, lane.point_at(0.5), lane.point_at(0.9), 20)
   expect crowd.count(color => has_hue_of(color, Steering.guide.color)) >= 6
   expect tab.count(css(".steering .swatch")) == 6
-}
-
-test "the hint says what a click would do, and the help and another town can be asked for" {
-  set_time_limit(12m)
-  town = Town.new(1)
-  tab = open_town()
-  click_on_map(tab, town.streets.lanes[6].point_at(0.5))
-  wait(100ms)
-  expect tab.texts(css(".hint")) == ["Click to open this bridge."]
-
-  tab.click("Help")
-  expect tab.is_visible("Who knows the way?")
-  tab.click("Back to the town")
-  before = nameplates(tab)
-  tab.click("Another town")
-  tab.click("Sail")
-  wait(300ms)
-  expect nameplates(tab) != before
 }
 
 test "a nameplate that shows is whole, wherever the window's edges fall" {

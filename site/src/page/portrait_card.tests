@@ -43,6 +43,16 @@ test "a passenger who is met on the pier knows nothing, and later shows what the
   expect tab.count(css(".portrait")) == 0
 }
 
+test "on a phone, a passenger's card is clear of the hint and the toolbar" {
+  set_time_limit(12m)
+  tab = open_town(has_touch_screen: true)
+  tab.press("m")
+  click_on_map(tab, geography.berth + vec2(90, 0))
+  wait(100ms)
+  expect tab.count(css(".portrait")) == 1
+  expect fits(tab, 390, 844) and fits(tab, 320, 568)
+}
+
 // ## Keeping the passenger in view
 
 // A page, and a town with no page that's kept in step with it, to tell where its people are.

@@ -1,7 +1,5 @@
-import shading { vec2 }
-import test_tabs { BrowserTab, becomes_true, css, role, wait }
-import ../looking { click_on_map, fits, open_town }
-import ../town/geography
+import test_tabs { BrowserTab, css, role, wait }
+import ../looking { click_on_map, hint, middle_of_lane, nameplates, open_paused, open_town, press }
 
 with test_tabs
 
@@ -12,26 +10,6 @@ test "on a tablet, the whole toolbar is at the bottom of the window" {
   wait(100ms)
   bar = tab.bounding_box(css(".toolbar"))
   expect bar.x + bar.width <= 820.0 and bar.y + bar.height > 1160.0
-}
-
-test "the panels fit windows of every shape, on both sides of each of the style sheet's limits" {
-  set_time_limit(12m)
-  tab = open_town(has_touch_screen: each(false, true))
-  tab.click("10×")
-  expect becomes_true(10s, () => tab.has_text(css(".summary"), "Morning 1 ended"))
-  tab.click("Pause")
-  wait(100ms)
-
-  var misfits = List<(Int, Int)>()
-  for width in [
-    320, 352, 353, 390, 480, 481, 768, 769, 832, 833, 844, 864, 865, 1024, 1025, 1056, 1057, 1360,
-  ] {
-    for height in [360, 430, 576, 577, 736, 737, 1180] {
-      if not fits(tab, width, height) { misfits.push((width, height)) }
-    }
-  }
-
-  expect misfits == []
 }
 
 // How many of the toolbar's controls are on each of its rows.
@@ -55,12 +33,31 @@ test "a phone's toolbar has the tools across one row and the rest on another, an
   }
 }
 
-test "on a phone, a passenger's card is clear of the hint and the toolbar" {
+test "the hint says what a click would do, and the help and another town can be asked for" {
   set_time_limit(12m)
-  tab = open_town(has_touch_screen: true)
-  tab.press("m")
-  click_on_map(tab, geography.berth + vec2(90, 0))
+  tab = open_town()
+  click_on_map(tab, middle_of_lane(6))
   wait(100ms)
-  expect tab.count(css(".portrait")) == 1
-  expect fits(tab, 390, 844) and fits(tab, 320, 568)
+  expect hint(tab) == "Click to open this bridge."
+
+  tab.click("Help")
+  expect tab.is_visible("Who knows the way?")
+  tab.click("Back to the town")
+  before = nameplates(tab)
+  tab.click("Another town")
+  tab.click("Sail")
+  wait(300ms)
+  expect nameplates(tab) != before
+}
+
+test "the help lists the cross's keys, and says that a town isn't saved" {
+  set_time_limit(12m)
+  tab = open_paused()
+  tab.focus("3×")
+  press(tab, ["k", "?"])
+  keys = tab.texts(css(".shortcuts kbd.shortcut"))
+  expect ["K", "X", "G", "Esc"].all(key => keys.has(key))
+  expect tab.is_visible("A town isn't saved, so a reload starts again.")
+  press(tab, ["escape"])
+  expect tab.count(css(".help")) == 0 and tab.count(css(".cross")) == 1
 }

@@ -1,3 +1,5 @@
+// Tests of playing the page without a pointer.
+import shading { vec2 }
 import test_tabs { BrowserTab, css, wait }
 import ../looking {
   click_on_map, color_on_map, cross_at, draw, has_hue_of, hint, nameplates, open_town, point_on_map,
@@ -127,15 +129,4 @@ test "wherever the focus is, the cross has the arrow keys and Escape, and nothin
     expect tab.value("New faces each morning") == "15" and nameplates(tab) == before
     _ = steer_to(tab, to_map(from))
   }
-}
-
-test "the help lists the cross's keys, and says that a town isn't saved" {
-  set_time_limit(12m)
-  tab = open_with_cross()
-  press(tab, ["?"])
-  keys = tab.texts(css(".shortcuts kbd.shortcut"))
-  expect ["K", "X", "G", "Esc"].all(key => keys.has(key))
-  expect tab.is_visible("A town isn't saved, so a reload starts again.")
-  press(tab, ["escape"])
-  expect tab.count(css(".help")) == 0 and tab.count(css(".cross")) == 1
 }
