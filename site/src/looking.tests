@@ -35,7 +35,7 @@ pub fn open_paused(
 // Lets the mornings rush by, and pauses as soon as the panel gives this one and this phase of it.
 pub fn rush_to(tab: BrowserTab, morning: Int, phase_begins: Str) {
   tab.press("3")
-  expect becomes_true(2m, () => phase(tab).starts_with("Morning {morning} · {phase_begins}"))
+  expect becomes_true(4m, () => phase(tab).starts_with("Morning {morning} · {phase_begins}"))
   press(tab, ["p"])
 }
 
@@ -83,6 +83,14 @@ pub fn press_at(tab: BrowserTab, x: F64, y: F64, by_touch: Bool) {
     tab.pointer_up()
   }
 
+  wait(100ms)
+}
+
+pub fn drag(tab: BrowserTab, from: Vec2, to: Vec2) {
+  point(tab, F64(from.x), F64(from.y))
+  tab.pointer_down()
+  point(tab, F64(to.x), F64(to.y))
+  tab.pointer_up()
   wait(100ms)
 }
 
@@ -151,6 +159,9 @@ pub fn numbers(tab: BrowserTab, selector: Str) -> List<Int> {
 }
 
 pub fn hint(tab: BrowserTab) -> Text { tab.texts(css(".hint")).join("") }
+
+// What the chart says of the last finished morning.
+pub fn summary(tab: BrowserTab) -> Text { tab.texts(css(".summary")).join("") }
 
 // These three read a lane's card, or Changes.
 pub fn heading(tab: BrowserTab) -> List<Text> { tab.texts(css(".reading hgroup > *")) }

@@ -250,13 +250,19 @@ test "the pavement weathers overnight" {
   expect 70 < world.pavement.lanes[0].useful < 80
 }
 
-test "the first town, left alone, has the mornings that it has always had" {
+test "a town that's left alone has the mornings that it has always had" {
   set_time_limit(5m)
-  var world = World.new(1)
+  (seed, first_ending, tenth_ending) = each(
+    (1, (2561, 439), (2900, 100, 1921)),
+    (2, (2664, 336), (2891, 109, 1750)),
+    (77, (2745, 255), (2929, 71, 2017)),
+  )
+
+  var world = World.new(seed)
   run_mornings(edit world, 10)
   (first, tenth) = (world.history[0], world.history[9])
-  expect (first.arrived, first.gone_home) == (2561, 439)
-  expect (tenth.arrived, tenth.gone_home, tenth.regulars) == (2900, 100, 1921)
+  expect (first.arrived, first.gone_home) == first_ending
+  expect (tenth.arrived, tenth.gone_home, tenth.regulars) == tenth_ending
 }
 
 test "a change belongs to the morning that it's made on, or after the last bell to the next" {

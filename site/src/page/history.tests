@@ -1,5 +1,5 @@
 import test_tabs { css, wait }
-import ../looking { open_town }
+import ../looking { open_town, rush_to, summary }
 import ../timetable
 import ../world { World }
 
@@ -23,4 +23,12 @@ test "each morning is charted and summed up, and a ferry of new faces has nobody
   expect tab.has_text(css(".ledger hgroup"), "Morning 2")
   steering = tab.texts(css(".steering dd"))
   expect steering[0] == "0" and steering[1] != "0"
+}
+
+test "the chart keeps to the latest 20 mornings" {
+  set_time_limit(12m)
+  tab = open_town()
+  rush_to(tab, 22, "Night")
+  expect tab.count(css(".history rect.regulars")) == 20
+  expect summary(tab).starts_with("Morning 22 ended with 1,879 regulars and 101 gone home.")
 }

@@ -2,7 +2,8 @@ import shading { direction, vec2 }
 import test_tabs { BrowserTab, css, wait }
 import ../looking {
   click_on_map, color_on_map, colors_along, draw, finger_down_on_map, finger_move_on_map,
-  has_hue_of, is_red, is_white, nameplates, open_town, point_on_map, skip,
+  has_hue_of, hint, is_red, is_white, nameplates, open_paused, open_town, point, point_on_map,
+  press, skip,
 }
 import ../scene/palette
 import ../town/geography
@@ -106,6 +107,26 @@ test "however a drag is interrupted, nothing is moved, and the next drag is a ne
   tab.finger_up()
   after = nameplates(tab)
   expect after[0] != before[0] and after[1..] == before[1..]
+}
+
+// The kind of cursor that style.css gives the map at a point of the window.
+fn cursor_at(tab: BrowserTab, x: F64, y: F64) -> Str {
+  point(tab, x, y)
+  if tab.count(css("canvas.can-carry")) == 1 { return "grabbing" }
+  if tab.count(css("canvas.can-click")) == 1 { "clicking" } else { "plain" }
+}
+
+test "the cursor is for clicking on a passenger or a lane, and otherwise for grabbing what's there" {
+  set_time_limit(12m)
+  tab = open_paused()
+  expect cursor_at(tab, 521.0, 494.0) == "grabbing"
+  press(tab, ["m"])
+  expect cursor_at(tab, 521.0, 494.0) == "clicking"
+  expect hint(tab) == "Click to watch this passenger, or drag to move the Glasshouse's sign."
+  press(tab, ["r"])
+  expect cursor_at(tab, 521.0, 494.0) == "clicking"
+  expect cursor_at(tab, 400.0, 124.0) == "grabbing"
+  expect cursor_at(tab, 1300.0, 40.0) == "plain"
 }
 
 test "the arrow keys look around after the help has said that they do" {

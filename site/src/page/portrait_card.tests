@@ -1,7 +1,8 @@
 import shading { Vec2, vec2 }
 import test_tabs { BoundingBox, BrowserTab, becomes_true, css, wait }
 import ../looking {
-  click_on_map, color_on_map, draw, fits, has_hue_of, open_paused, open_town, press, tap, tap_lane,
+  changes, click, click_on_map, color_on_map, draw, fits, has_hue_of, nameplates, open_paused,
+  open_town, press, press_at, tap, tap_lane,
 }
 import ../scene/palette
 import ../town/geography
@@ -51,6 +52,21 @@ test "on a phone, a passenger's card is clear of the hint and the toolbar" {
   wait(100ms)
   expect tab.count(css(".portrait")) == 1
   expect fits(tab, 390, 844) and fits(tab, 320, 568)
+}
+
+test "in the very smallest windows, a passenger's card takes the room of the counts" {
+  set_time_limit(12m)
+  tab = open_paused()
+  press(tab, ["m"])
+  click_on_map(tab, geography.berth + vec2(90, 0))
+  wait(100ms)
+  for (width, height, shows_counts) in [(481, 384, true), (480, 385, true), (480, 384, false)] {
+    tab.resize(width, height)
+    expect tab.is_visible(css(".roll")) == shows_counts
+  }
+
+  click(tab, "Stop watching")
+  expect tab.is_visible(css(".roll"))
 }
 
 // ## Keeping the passenger in view
@@ -154,6 +170,39 @@ test "on any phone, so can someone on the pier who is met by a source's button" 
   watch.tab.tap("Meet {entry.title}")
   watch.twin.receive(:meet(who))
   watch.expect_to_see_them_walk(width, height)
+}
+
+fn spread_two_fingers(tab: BrowserTab) {
+  tab.finger_down(css("canvas"), 170.0, 200.0)
+  tab.finger_down(css("canvas"), 210.0, 200.0, finger: 2)
+  tab.finger_move(css("canvas"), 150.0, 200.0)
+  tab.finger_move(css("canvas"), 230.0, 200.0, finger: 2)
+  tab.finger_up(finger: 2)
+  tab.finger_up()
+}
+
+test "a pinch stops the following and leaves the card open, but a zoom by the keys goes on following" {
+  set_time_limit(12m)
+  tab = open_paused(has_touch_screen: true, width: 375, height: 667)
+  tap(tab, "Meet people")
+  press_at(tab, 80.0, 327.0, true)
+  wait(2s)
+  (unzoomed, pinches) = (nameplates(tab), each(true, false))
+  if pinches { spread_two_fingers(tab) } else { press(tab, ["+", "+"]) }
+  expect nameplates(tab) != unzoomed
+  if not pinches { wait(3s) }
+
+  left_at = anchor_of(tab, :bakery)
+  press(tab, ["1"])
+  wait(3s)
+  expect tab.texts(css(".portrait h2")) == ["Soren Juhl"]
+  expect if pinches {
+    anchor_of(tab, :bakery) == left_at
+  } else {
+    (anchor_of(tab, :bakery) - left_at).length() > 50
+  }
+
+  expect changes(tab) == []
 }
 
 test "no nameplate hides a followed passenger on their way to work, and each comes back afterward" {

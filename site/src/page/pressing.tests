@@ -1,11 +1,12 @@
 // Tests that the town changes only where the viewer meant it to. Points are in the window's pixels.
 import shading { vec2 }
-import test_tabs { BrowserTab, css, wait }
+import test_tabs { BoundingBox, BrowserTab, css, wait }
 import ../looking {
-  changes, click_on_map, heading, hint, nameplates, open_paused, point, press, press_at,
+  changes, click_on_map, entries, heading, hint, nameplates, open_paused, point, press, press_at,
   press_often, tap,
 }
 import ../town/geography
+import ../town/town { Workplace }
 
 with test_tabs
 
@@ -44,6 +45,13 @@ test "Escape backs out of a drag, which would otherwise have moved the Bakery" {
   }
 }
 
+test "a sign swings from under the click that turns it, so a second closes the alley there" {
+  set_time_limit(12m)
+  tab = open_paused()
+  for _ in 0..2 { press_at(tab, 521.0, 494.0, false) }
+  expect changes(tab) == ["Alley closed on morning 1", "Sign to the Glasshouse turned on morning 1"]
+}
+
 // ## The panels
 
 test "no tap or click on the hint closes a lane behind it" {
@@ -57,6 +65,16 @@ test "no tap or click on the hint closes a lane behind it" {
   }
 
   expect changes(tab) == []
+}
+
+test "a tap on a nameplate goes through to the lane behind it" {
+  set_time_limit(12m)
+  tab = open_paused(has_touch_screen: true, width: 844, height: 390)
+  tapped = BoundingBox { x: 516.0, y: 61.0, width: 1.0, height: 1.0 }
+  expect nameplates(tab)[Int(Workplace.observatory)].overlaps(tapped)
+  press_at(tab, tapped.x, tapped.y, true)
+  press(tab, ["h"])
+  expect entries(tab) == ["Alley closed on morning 1", "0 rose", "In the north"]
 }
 
 // It goes by whatever is laid over the map, so a new panel is tried too. Nameplates aren't panels.

@@ -1,9 +1,9 @@
 import shading { Vec2, vec2 }
 import test_tabs { BrowserTab, becomes_true, css, wait }
 import ../looking {
-  brightness, choose, click, click_on_map, color_on_map, colors_along, draw, entries, fits, heading,
-  is_gold, is_rose, is_white, middle_of_lane, open_town, point_on_map, press, rush_to, steer_to,
-  tap, tap_lane, to_window, traced,
+  brightness, choose, click, click_on_map, color_on_map, colors_along, counts, drag, draw, entries,
+  fits, heading, is_gold, is_rose, is_white, middle_of_lane, open_town, point_on_map, press,
+  press_at, rush_to, steer_to, summary, tap, tap_lane, to_window, traced,
 }
 import ../town/geography
 import ../town/town { Town }
@@ -44,7 +44,7 @@ test "a lane's card gives each workplace's crossings and the sources of its rose
   choose(tab, "Soren Pike on morning 3")
   expect traced(tab) == ["Soren Pike on morning 3", "485 of the town's 8,073 rose"]
   expect tab.texts(css(".entry[aria-pressed=true] span")) == ["Soren Pike on morning 3"]
-  expect tab.texts(css(".roll dd")) == ["3,000", "2,900", "0", "100"]
+  expect counts(tab) == ["3,000", "2,900", "0", "100"]
 
   click(tab, "Meet Dov Novak on morning 3")
   expect tab.texts(css(".portrait h2")) == ["Dov Novak"] and tab.count(css(".reading")) == 0
@@ -178,6 +178,45 @@ test "Changes lists what was done, the chart marks its mornings, and another tow
   expect tab.has_text(css(".reading"), "None yet.") and tab.count(css(".entry, .trace")) == 0
   click(tab, "Changes")
   expect tab.count(css(".reading")) == 0
+}
+
+// README.md gives this as its example.
+test "the detours round a bridge outlive its barrier" {
+  set_time_limit(12m)
+  tab = open_town()
+  for morning in [4, 9] {
+    rush_to(tab, morning, "Night")
+    press_at(tab, 655.0, 461.0, false)
+  }
+
+  press(tab, ["h"])
+  expect entries(tab)[2..] == ["Bridge closed on morning 5", "1,116 rose", "In the center"]
+  press(tab, ["h"])
+  expect summary(tab)
+    == "Morning 9 ended with 1,747 regulars and 170 gone home. Detours were 24% of the walking."
+
+  rush_to(tab, 15, "Night")
+  expect summary(tab)
+    == "Morning 15 ended with 1,862 regulars and 116 gone home. Detours were 24% of the walking."
+  press(tab, ["h"])
+  expect entries(tab) == [
+    "Bridge opened on morning 10", "In the center",
+    "Bridge closed on morning 5", "1,275 rose", "In the center",
+  ]
+}
+
+test "a move that's undone the same night changes nobody's morning, but is still a source" {
+  set_time_limit(12m)
+  tab = open_town()
+  rush_to(tab, 10, "Night")
+  drag(tab, vec2(390, 120), vec2(600, 300))
+  drag(tab, vec2(613, 262), vec2(390, 120))
+  rush_to(tab, 11, "Night")
+  expect counts(tab) == ["3,000", "2,907", "0", "93"]
+  expect summary(tab).starts_with("Morning 11 ended with 1,919 regulars and 93 gone home.")
+  press(tab, ["h"])
+  expect entries(tab).filter(text => text != "")
+    == ["Bakery moved on morning 11", "721 rose", "Bakery moved on morning 11", "0 rose"]
 }
 
 // ## By keys, by touch and in every window

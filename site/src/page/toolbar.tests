@@ -1,5 +1,8 @@
 import test_tabs { BrowserTab, css, role, wait }
-import ../looking { click_on_map, hint, middle_of_lane, nameplates, open_paused, open_town, press }
+import ../looking {
+  changes, click, click_on_map, counts, hint, middle_of_lane, nameplates, open_paused, open_town,
+  press,
+}
 
 with test_tabs
 
@@ -60,4 +63,31 @@ test "the help lists the cross's keys, and says that a town isn't saved" {
   expect tab.is_visible("A town isn't saved, so a reload starts again.")
   press(tab, ["escape"])
   expect tab.count(css(".help")) == 0 and tab.count(css(".cross")) == 1
+}
+
+test "C switches what the colors show, and a speed's key ends a pause" {
+  set_time_limit(12m)
+  tab = open_paused()
+  for swatches in [6, 0] {
+    press(tab, ["c"])
+    expect tab.count(css(".steering .swatch")) == swatches
+  }
+
+  paused = counts(tab)
+  press(tab, ["2"])
+  expect tab.attribute("3×", "aria-pressed") == "true" and tab.is_visible("Pause")
+  expect counts(tab) != paused
+}
+
+test "Escape turns down the offer of another town, and leaves this one as it was" {
+  set_time_limit(12m)
+  tab = open_paused()
+  click_on_map(tab, middle_of_lane(6))
+  before = counts(tab)
+  click(tab, "Another town")
+  expect tab.is_visible("Sail")
+  press(tab, ["escape"])
+  wait(300ms)
+  expect not tab.is_visible("Sail")
+  expect counts(tab) == before and changes(tab) == ["Bridge closed on morning 1"]
 }
