@@ -131,10 +131,9 @@ test "at night the town is dark, and the pavement shows useful routes in gold an
   for _ in 0..timetable.last_bell { world.step() }
   (lanes, wear) = (world.town.streets.lanes, world.pavement.lanes)
   ids = List.filled_by(lanes.size - 1, k => k + 1)
-  useful = ids.max_by(id => wear[id].useful - wear[id].detour * 9) else panic("no lanes")
-  detour = ids.max_by(id => wear[id].detour - wear[id].useful * 9) else panic("no lanes")
-  unused =
-    ids.min_by(id => wear[id].useful + wear[id].detour + wear[id].scuff) else panic("no lanes")
+  useful = ids.max_by(id => wear[id].gold - wear[id].rose * 9) else panic("no lanes")
+  detour = ids.max_by(id => wear[id].rose - wear[id].gold * 9) else panic("no lanes")
+  unused = ids.min_by(id => wear[id].gold + wear[id].rose + wear[id].neither) else panic("no lanes")
 
   tab = open_town()
   skip(tab, 58s)

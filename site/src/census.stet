@@ -20,17 +20,17 @@ pub type Traffic {
 spec fn rose_in(traffic: Traffic) -> Int { traffic.by_workplace.sum(crossings => crossings.rose) }
 
 fn Traffic.add(edit self, mark: Mark, workplace: Workplace, source: Source) {
-  claim rose_in(self) == rose_in(old self) + if mark == :detour { 1 } else { 0 }
+  claim rose_in(self) == rose_in(old self) + if mark == :rose { 1 } else { 0 }
   claim every other: Source {
     @rose_from(other)
-      == (old self).rose_from(other) + if mark == :detour and other == source { 1 } else { 0 }
+      == (old self).rose_from(other) + if mark == :rose and other == source { 1 } else { 0 }
   }
 
   edit crossings = @by_workplace[Int(workplace)]
   match mark {
-    :useful => crossings.gold += 1
-    :scuff => crossings.neither += 1
-    :detour => {
+    :gold => crossings.gold += 1
+    :neither => crossings.neither += 1
+    :rose => {
       crossings.rose += 1
       @by_source.get_or_insert(source, 0) += 1
     }
@@ -67,7 +67,7 @@ pub fn Census.new(lane_count: Size) -> Census {
 
 pub fn Census.count(edit self, lane: LaneId, mark: Mark, workplace: Workplace, source: Source) {
   claim @lanes[lane].rose_from(source)
-    == (old @lanes)[lane].rose_from(source) + if mark == :detour { 1 } else { 0 }
+    == (old @lanes)[lane].rose_from(source) + if mark == :rose { 1 } else { 0 }
 
   @lanes[lane].add(mark, workplace, source)
   @town.add(mark, workplace, source)

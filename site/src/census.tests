@@ -25,13 +25,13 @@ test "the three sources of most rose lead, and in a tie the older comes first" {
 
   for start in 0..oldest_first.size - 2 {
     var traffic = Traffic {}
-    for source in reverse oldest_first[start..] { traffic.add(:detour, :bakery, source) }
+    for source in reverse oldest_first[start..] { traffic.add(:rose, :bakery, source) }
     expect traffic.leaders().map(share => share.source) == oldest_first[start..start + 3]
 
     youngest = oldest_first[7]
-    traffic.add(:detour, :library, youngest)
-    traffic.add(:useful, :library, youngest)
-    traffic.add(:scuff, :library, youngest)
+    traffic.add(:rose, :library, youngest)
+    traffic.add(:gold, :library, youngest)
+    traffic.add(:neither, :library, youngest)
     expect traffic.leaders()[0] == Share { source: youngest, rose: 2 }
   }
 }

@@ -174,15 +174,15 @@ fn check_traffic(traffic: census.Traffic, crossings: [Crossing]) {
   expect traffic.by_workplace == Workplace.all.map(workplace => {
     marks = crossings.filter(it => it.workplace == workplace).map(it => it.wear)
     Crossings {
-      gold: marks.count(mark => mark.useful > 0),
-      rose: marks.count(mark => mark.detour > 0),
-      neither: marks.count(mark => mark.scuff > 0),
+      gold: marks.count(mark => mark.gold > 0),
+      rose: marks.count(mark => mark.rose > 0),
+      neither: marks.count(mark => mark.neither > 0),
     }
   })
 
   var by_source = Map<Source, Size>()
   for crossing in crossings {
-    if crossing.wear.detour > 0 { by_source.get_or_insert(crossing.source, 0) += 1 }
+    if crossing.wear.rose > 0 { by_source.get_or_insert(crossing.source, 0) += 1 }
   }
 
   expect traffic.by_source == by_source
@@ -257,8 +257,8 @@ fn Notes.see_tick(
 }
 
 fn wear_of(reason: Reason, is_useful: Bool) -> Wear {
-  if is_useful and reason != :homeward { return Wear { useful: 1 } }
-  if reason is :habit | :sign | :guide(_) { Wear { detour: 1 } } else { Wear { scuff: 1 } }
+  if is_useful and reason != :homeward { return Wear { gold: 1 } }
+  if reason is :habit | :sign | :guide(_) { Wear { rose: 1 } } else { Wear { neither: 1 } }
 }
 
 fn Notes.see_junction(edit self, walker: Walker, world: World, edit seen: Set<Event>) {

@@ -5,25 +5,25 @@ import ./people/wayfinding { Reason }
 import ./town/streets { Way }
 import ./town/town { Workplace }
 
-// A lane is `useful` to someone if it's on a nearly shortest route to their work. Otherwise it's a
-// `detour` if they were sure of it, whether from habit, a guide or a sign, and a `scuff` if not.
-pub type Mark = useful | detour | scuff
+// A crossing is `gold` if its lane is on a nearly shortest route to the walker's work. Otherwise
+// it's `rose`, a detour, if they were sure of it, whether from habit, a guide or a sign.
+pub type Mark = gold | rose | neither
 
 pub table mark_of(is_useful: Bool, reason: Reason) -> Mark {
-  _     | :homeward             => :scuff
-  true  | _                     => :useful
-  false | :guess or :experiment => :scuff
-  false | _                     => :detour
+  _     | :homeward             => :neither
+  true  | _                     => :gold
+  false | :guess or :experiment => :neither
+  false | _                     => :rose
 }
 
-pub data Wear { useful: F32 = 0, detour: F32 = 0, scuff: F32 = 0 }
+pub data Wear { gold: F32 = 0, rose: F32 = 0, neither: F32 = 0 }
 pub Wear is vector
 
 fn Wear.add(edit self, mark: Mark, amount: F32) {
   match mark {
-    :useful => @useful += amount
-    :detour => @detour += amount
-    :scuff => @scuff += amount
+    :gold => @gold += amount
+    :rose => @rose += amount
+    :neither => @neither += amount
   }
 }
 
@@ -60,34 +60,24 @@ pub fn Pavement.weather(edit self) {
 pub fn Pavement.close_morning(edit self) -> Int {
   @counted = replace(edit @counting, Census.new(@lanes.size))
   today = replace(edit @today, Wear {})
-  total = max(today.useful + today.detour + today.scuff, 1)
-  (today.detour / total * 100).round().to_int_clamped(0, 100)
+  total = max(today.gold + today.rose + today.neither, 1)
+  (today.rose / total * 100).round().to_int_clamped(0, 100)
 }
 
 test mark_of {
-  true, :guess    => :useful
-  true, :homeward => :scuff
-  false, :habit   => :detour
-  false, :sign    => :detour
-  false, :guess   => :scuff
+  true, :guess    => :gold
+  true, :homeward => :neither
+  false, :habit   => :rose
+  false, :sign    => :rose
+  false, :guess   => :neither
 }
 
 test "the share of detours goes by distance, and starts afresh each morning" {
   var pavement = Pavement.new(2)
   source = Source.first_sign(0, 0)
-  pavement.tread(
-    Way { lane: 0, from: 0, to: 1, length: 3000, heading: 0 },
-    :useful,
-    :bakery,
-    source,
-  )
-  pavement.tread(
-    Way { lane: 1, from: 1, to: 2, length: 1000, heading: 0 },
-    :detour,
-    :bakery,
-    source,
-  )
-  expect pavement.lanes == [Wear { useful: 1 }, Wear { detour: 1 }]
+  pavement.tread(Way { lane: 0, from: 0, to: 1, length: 3000, heading: 0 }, :gold, :bakery, source)
+  pavement.tread(Way { lane: 1, from: 1, to: 2, length: 1000, heading: 0 }, :rose, :bakery, source)
+  expect pavement.lanes == [Wear { gold: 1 }, Wear { rose: 1 }]
   expect pavement.close_morning() == 25
   expect pavement.close_morning() == 0
 }

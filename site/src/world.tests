@@ -140,7 +140,7 @@ test "regulars keep to a detour after the barrier that caused it has gone" {
 fn busiest_bridge(world: World) -> Size {
   lanes = world.town.streets.lanes
   bridges = List.filled_by(lanes.size, id => id).filter(id => lanes[id].kind == :bridge)
-  bridges.max_by(id => world.pavement.lanes[id].useful) else panic("a town has bridges")
+  bridges.max_by(id => world.pavement.lanes[id].gold) else panic("a town has bridges")
 }
 
 fn old_hands_on(lane: Size, world: World) -> Int {
@@ -238,16 +238,16 @@ test "a blind alley doesn't turn gold" {
   expect Workplace.all.all(workplace => world.town.door_of(workplace) != 23)
   run_mornings(edit world, 1)
   wear = world.pavement.lanes[alley]
-  expect wear.useful == 0
-  expect wear.detour + wear.scuff > 0
+  expect wear.gold == 0
+  expect wear.rose + wear.neither > 0
 }
 
 test "the pavement weathers overnight" {
   var world = World.new(1, passengers: 100)
   run_mornings(edit world, 1)
-  expect world.pavement.lanes[0].useful == 100
+  expect world.pavement.lanes[0].gold == 100
   run_to(edit world, 0)
-  expect 70 < world.pavement.lanes[0].useful < 80
+  expect 70 < world.pavement.lanes[0].gold < 80
 }
 
 test "a town that's left alone has the mornings that it has always had" {
@@ -307,9 +307,9 @@ test "the bell ends the tenth morning there and then, and the night and the next
   alley = copy world.pavement.census().lanes[95]
   expect (alley.total(), alley.rose()) == (358, 290)
 
-  wear = world.pavement.lanes[95].detour
+  wear = world.pavement.lanes[95].rose
   expect ticks_until(edit world, now => now.morning == 11) == 300
-  expect 0.74 < world.pavement.lanes[95].detour / wear < 0.75
+  expect 0.74 < world.pavement.lanes[95].rose / wear < 0.75
   expect ticks_until(edit world, now => now.is_night()) == 2100
   expect ending_of(world) == (11, 2878, 122, 1869)
 }

@@ -112,7 +112,7 @@ pub fn show(id: Size, world: World, everyone: [Figure], edit overlay: Overlay) {
   }
 
   if everyone[id].presence > 0 {
-    overlay.add_ring(everyone[id].at, ring_radius, (white * 1.4).opaque())
+    overlay.add_ring(everyone[id].at, ring_radius, palette.highlight)
   }
 }
 

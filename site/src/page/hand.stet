@@ -1,9 +1,10 @@
 // What the viewer can point at in the town, and what a click or a drag does to it.
-import shading { Vec2, white }
+import shading { Vec2 }
 import ../scene/figures { Figure }
 import ../scene/landmarks { Landmark }
 import ../scene/markers { Arrow }
 import ../scene/overlay { Overlay }
+import ../scene/palette { highlight }
 import ../town/layout
 import ../town/streets { LaneId }
 import ../town/town { Town, Workplace }
@@ -25,7 +26,6 @@ pub table Tool | label: Str    | hint: Str {
 }
 
 const sign_radius: F32 = 17
-const highlight = (white * 1.4).opaque()
 
 // What's at a point of the map, or within `slack` of it. Only with Close lanes does a sign or a
 // workplace take the click.

@@ -27,8 +27,8 @@ pub view History(mornings: List<Morning>, changed: List<Int>) {
       <p class="summary">"Nobody knows the way yet, so everyone follows whoever walks briskly."</p>
     }
     <p class="key">
-      <span><Swatch color={palette.useful}/>"Useful route"</span>
-      <span><Swatch color={palette.detour}/>"Detour"</span>
+      <span><Swatch color={palette.gold}/>"Useful route"</span>
+      <span><Swatch color={palette.rose}/>"Detour"</span>
       if not changed.is_empty() { <span class="changed">"▲ Change"</span> }
     </p>
     <label>

@@ -1,7 +1,7 @@
 // What the viewer is told and shown of a lane or the changes that they're reading, and of where its
 // rose came from.
 import fields
-import shading { Vec2, sqrt, srgb, white }
+import shading { Vec2, sqrt, srgb }
 import ../people/sources { Passenger, Source }
 import ../scene/overlay { Overlay }
 import ../scene/palette
@@ -57,7 +57,7 @@ pub fn LaneReport.of(lane: LaneId, world: World) -> LaneReport {
 
 pub fn Topic.show(self, town: Town, edit overlay: Overlay) {
   :lane(id) = self else return
-  overlay.outline_lane(town.streets.lanes[id], (white * 1.4).opaque())
+  overlay.outline_lane(town.streets.lanes[id], palette.highlight)
 }
 
 // The newest comes first, and each entry has its rose crossings in the whole town.
@@ -103,7 +103,7 @@ pub fn show_trace(source: Source, world: World, edit overlay: Overlay) {
   most = counts[lit.last() else return]
   for id in lit {
     strength = sqrt(F32(counts[id]) / F32(most))
-    color = srgb(palette.detour) * (0.8 + strength * 1.6)
+    color = srgb(palette.rose) * (0.8 + strength * 1.6)
     overlay.trace_lane(world.town.streets.lanes[id], 1 + strength * 2.6, color.opaque())
   }
 }

@@ -119,11 +119,11 @@ test "a detour is handed down to a follower, and by them to a third who never me
 test "the pavement marks a detour for both leader and follower, and the high street as useful" {
   var crowd = landed([old_hand(), stranger()], hamlet())
   wear = run_until(edit crowd, hamlet(), now => now.roll.walking == 0)
-  expect wear[..3] == [Wear { useful: 2 }, Wear {}, Wear { detour: 2 }]
+  expect wear[..3] == [Wear { gold: 2 }, Wear {}, Wear { rose: 2 }]
 
   crowd = landed([stranger()], hamlet())
   expect run_until(edit crowd, hamlet(), now => now.roll.walking == 0)[high_street]
-    == Wear { useful: 1 }
+    == Wear { gold: 1 }
 }
 
 fn give_seat(edit crowd: Crowd, id: Size, walker: Walker, morning: Int) {
@@ -224,7 +224,7 @@ test "someone whose way back is barred tries a blind alley, goes round, and lear
   _ = run_until(edit crowd, town, now => now.walkers[0].reason == :homeward)
   wear = run_until(edit crowd, town, now => now.roll.walking == 0)
   expect crowd.roll.statuses == [:gone_home] and route_of(crowd.walkers[0]) == [1, 2, 8, 2, 7, 1, 0]
-  expect wear.all(lane => lane.useful + lane.detour == 0) and wear[back_lane].scuff == 1
+  expect wear.all(lane => lane.gold + lane.rose == 0) and wear[back_lane].neither == 1
 
   // The next morning they remember no turning, and retrace their steps again.
   expect crowd.walkers[0].memory.turns.is_empty()

@@ -15,8 +15,8 @@ const curb = srgb(0xb5ab98)
 const cobble = srgb(0x4f5566)
 const dust = srgb(0x7d8496)
 const planks = srgb(0x6e5a48)
-const useful_gold = srgb(palette.useful)
-const detour_rose = srgb(palette.detour)
+const useful_gold = srgb(palette.gold)
+const detour_rose = srgb(palette.rose)
 
 const curb_width: F32 = 2.2
 const cobble_size = vec2(2.7, 2.1)
@@ -67,15 +67,15 @@ pub const glow_reach: F32 = 16
 // The first few hundred crossings widen a track the most.
 fn track_radius(crossings: F32) -> F32 { 6.2 * sqrt(crossings / (crossings + 1100)) }
 
-// The wear at a point, as gold in red, rose in green and scuffs in blue. Each is over a half inside
-// its track, and tails off beyond it.
+// The wear at a point, as gold in red, rose in green and the rest in blue. Each is over a half
+// inside its track, and tails off beyond it.
 pub fn Piece.wear_at(self, at: Vec2, wear: Wear) -> Rgba {
-  (gold, rose) = (track_radius(wear.useful), track_radius(wear.detour))
+  (gold, rose) = (track_radius(wear.gold), track_radius(wear.rose))
   fit = min(1, @radius * 0.8 / max(gold + rose, 0.01))
   rgba(
     @track(at, -rose * fit, gold * fit),
     @track(at, gold * fit, rose * fit),
-    smoothstep(0, -@radius, @distance_to(at)) * wear.scuff / (wear.scuff + 250),
+    smoothstep(0, -@radius, @distance_to(at)) * wear.neither / (wear.neither + 250),
     1,
   )
 }

@@ -1,9 +1,13 @@
 // The colors that mean something. The page's legend takes its own from here too.
+import shading { white }
 import ../people/wayfinding { Reason }
 import ../town/town { Workplace }
 
-pub const useful: u32 = 0xe6bd6a
-pub const detour: u32 = 0xdb5fb4
+pub const gold: u32 = 0xe6bd6a
+pub const rose: u32 = 0xdb5fb4
+
+// It marks whatever the viewer is pointing at, reading or watching.
+pub const highlight = (white * 1.4).opaque()
 
 pub table of_workplace(workplace: Workplace) -> u32 {
   :bakery      => 0xff6347
