@@ -154,7 +154,7 @@ button.entry[aria-pressed=true] { background: rgb(240 124 203 / 0.18); box-shado
     clamp(min(var(--clear-left, 0px) - var(--x), 0px), -50%, max(100vw - var(--x) - 100%, -100%))
     clamp(min(var(--clear-top, 0px) - var(--y), 60%), -50%, max(100dvh - var(--y) - 100%, -100%));
 }
-.nameplates .out-of-view { opacity: 0; }
+.nameplates .unseen { opacity: 0; }
 
 main > footer {
   position: fixed;

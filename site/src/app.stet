@@ -14,9 +14,7 @@ var listener = shortcuts.Listener()
 
 fn press_key(event: KeyEvent) {
   if @listener.press(event, toolbar.commands) is some(action) {
-    // A key that's held down is still one press, and not a lane that flickers open and shut, or a
-    // bell that ends each morning as it begins.
-    if not (event.repeat and action is :cross(_) | :ring_bell) { toolbar.run(action) }
+    if not (event.repeat and action.ignores_repeats()) { toolbar.run(action) }
   }
 
   map_view.press_key(event)

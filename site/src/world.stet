@@ -119,7 +119,7 @@ pub fn World.ring_bell(edit self) {
 }
 
 fn end_morning(number: Int, town: Town, edit people: Crowd, edit paving: Pavement) -> Morning {
-  people.ring_last_bell()
+  people.send_walkers_home()
   Morning {
     number,
     arrived: people.roll.arrived,

@@ -48,13 +48,13 @@ fn Camera.extents(self) -> (Extent, Extent) {
 }
 
 // The map can be brought back from past its edges, but not taken farther.
-pub fn Camera.follow(edit self, motion: Motion) {
+pub fn Camera.obey(edit self, motion: Motion) {
   (least, most) = (@overshoot.min(Vec2.zero()), @overshoot.max(Vec2.zero()))
-  @follow_past_edges(motion)
+  @obey_past_edges(motion)
   @overshoot = @overshoot.max(least).min(most)
 }
 
-fn Camera.follow_past_edges(edit self, motion: Motion) {
+fn Camera.obey_past_edges(edit self, motion: Motion) {
   (across, down) = @extents()
   goal = vec2(F32(motion.x), F32(motion.y))
   moved = @to_map(goal - vec2(F32(motion.dx), F32(motion.dy)))
@@ -73,14 +73,14 @@ pub fn Camera.ease_back(edit self, share: F32) {
 // the middle is crowded by the panels, it makes for the nearest open space.
 pub fn Camera.drift_toward(edit self, at: Vec2, panels: [Cover], share: F32) {
   middle = clearing.nearest(@window / 2, min(@window.x, @window.y) / 4, @window, panels)
-  @follow(toward(middle, @to_window(at), share))
+  @obey(toward(middle, @to_window(at), share))
 }
 
 // Moves this share of the way to having a point `margin` pixels clear, even past the map's edges.
 pub fn Camera.uncover(edit self, at: Vec2, margin: F32, panels: [Cover], share: F32) {
   pixel = @to_window(at)
   clear = clearing.nearest(pixel, margin, @window, panels)
-  if clear != pixel { @follow_past_edges(toward(clear, pixel, share)) }
+  if clear != pixel { @obey_past_edges(toward(clear, pixel, share)) }
 }
 
 fn toward(goal: Vec2, from: Vec2, share: F32) -> Motion {

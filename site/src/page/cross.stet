@@ -19,7 +19,7 @@ pub fn Cross.step_toward(edit self, direction: Vec2, edit camera: Camera) {
   goal = camera.to_map(@at + stride)
   outward = ((@at + stride) / camera.window - 0.5).dot(direction)
   if outward > 0.5 - margin {
-    camera.follow(Motion { x: F64(@at.x), y: F64(@at.y), dx: F64(-stride.x), dy: F64(-stride.y) })
+    camera.obey(Motion { x: F64(@at.x), y: F64(@at.y), dx: F64(-stride.x), dy: F64(-stride.y) })
   }
 
   @at = camera.to_window(goal)
@@ -29,7 +29,7 @@ pub fn Cross.step_toward(edit self, direction: Vec2, edit camera: Camera) {
 // Zooms about the cross. If the map's edges make it slip, whatever is carried goes with the map.
 pub fn Cross.zoom(edit self, motion: Motion, edit camera: Camera) {
   place = camera.to_map(@at)
-  camera.follow(Motion { ..motion, x: F64(@at.x), y: F64(@at.y) })
+  camera.obey(Motion { ..motion, x: F64(@at.x), y: F64(@at.y) })
   if @carried is none { return }
   @at = camera.to_window(place)
   @keep_within(camera.window)

@@ -70,7 +70,7 @@ pub view Nameplates(nameplates: List<Nameplate>) {
   <ul class="nameplates" aria-label="Workplaces">
     for plate in nameplates {
       <li
-        class.out-of-view={not plate.is_in_view}
+        class.unseen={not plate.is_shown}
         style.--x="{F64(plate.at.x)}px"
         style.--y="{F64(plate.at.y)}px"
       >

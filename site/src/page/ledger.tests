@@ -55,7 +55,7 @@ test "a nameplate that shows is whole, wherever the window's edges fall" {
   for key in ["p", "+", "+"] + List.filled(12, "right") + List.filled(24, "left") {
     tab.press(key)
     wait(100ms)
-    plates = css(".nameplates li:not(.out-of-view)")
+    plates = css(".nameplates li:not(.unseen)")
     expect key != "p" or tab.count(plates) == 5
     if tab.count(plates) == 0 { continue }
     expect tab.bounding_boxes(plates).all(box => box.x > -0.1 and box.x + box.width < 390.1)

@@ -114,7 +114,7 @@ fn Watch.fault(self, width: Int, height: Int) -> Text? {
   at = @passenger_at().to_f64()
   passenger = BoundingBox { x: at.x - 8.0, y: at.y - 8.0, width: 16.0, height: 16.0 }
   if min(at.x, at.y) < 8.0 or at.x > F64(width - 8) or at.y > F64(height - 8) { return "outside" }
-  covers = @tab.bounding_boxes(css(".panel, .hint, .nameplates li:not(.out-of-view)"))
+  covers = @tab.bounding_boxes(css(".panel, .hint, .nameplates li:not(.unseen)"))
   if covers.any(box => box.overlaps(passenger)) { return "covered" }
 
   panels = @tab.bounding_boxes(css(".panel, .hint"))
@@ -214,12 +214,12 @@ test "no nameplate hides a followed passenger on their way to work, and each com
   var fewest = 5
   while watch.twin.world.crowd.roll.is_walking(watch.twin.watched else panic("nobody was met")) {
     expect watch.fault(375, 667) is none
-    fewest = min(fewest, watch.tab.count(css(".nameplates li:not(.out-of-view)")))
+    fewest = min(fewest, watch.tab.count(css(".nameplates li:not(.unseen)")))
     watch.walk(5)
   }
 
   watch.walk(15)
-  expect fewest < 5 and watch.tab.count(css(".nameplates .out-of-view")) == 0
+  expect fewest < 5 and watch.tab.count(css(".nameplates .unseen")) == 0
 }
 
 test "in windows of every shape, the card is whole and the passenger is in view, near or far" {

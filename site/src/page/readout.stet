@@ -13,14 +13,9 @@ import ./session { Session }
 
 pub const mornings_charted = 20
 
-// `at` is the point of the window where it goes, which is clear of the workplace's door.
-pub data Nameplate {
-  key workplace: Workplace,
-  at: Vec2,
-  is_in_view: Bool,
-  arrived: Int,
-  staff: Int,
-}
+// `at` is the point of the window where it goes, which is clear of the workplace's door. It isn't
+// shown if that's outside the window, or while it would hide a followed passenger.
+pub data Nameplate { key workplace: Workplace, at: Vec2, is_shown: Bool, arrived: Int, staff: Int }
 
 // `steering` counts the walkers by what they're steering by, in the order of `Steering.all`.
 // `changed_mornings` are those of the `history` on which the viewer changed something.
@@ -109,7 +104,7 @@ fn nameplate_of(workplace: Workplace, session: Session, plates: [Cover]) -> Name
   (plot, door) = (town.plot_of(workplace), town.streets.junctions[town.door_of(workplace)].at)
   away = vec2(0, if door.y > plot.y { -1 } else { 1 })
   at = session.camera.to_window(plot + away * layout.plot_radius) + away * 12
-  is_in_view = at == at.max(Vec2.zero()).min(session.camera.window)
+  is_shown = at == at.max(Vec2.zero()).min(session.camera.window)
     and not (plates.get(Int(workplace)) is some(plate) and session.is_in_the_way(plate))
-  Nameplate { workplace, at, is_in_view, arrived, staff }
+  Nameplate { workplace, at, is_shown, arrived, staff }
 }

@@ -57,7 +57,7 @@ pub type Input =
 // What moving the pointer does while it's down. After Escape it does nothing until it's let go.
 type Drag = free | carrying | backed_out
 
-// The camera tracks the `watched` passenger until the viewer moves it away, and has `glide_left`
+// The camera follows the `watched` passenger until the viewer moves it away, and has `glide_left`
 // seconds to get them clear of the `panels`. `held` is what was under the pointer when it was
 // pressed. The `cross` takes the pointer's place while it shows. `unspent` is the part of a tick
 // that has passed since the world's last step.
@@ -70,7 +70,7 @@ pub type Session {
   pub readonly reading: Topic? = none,
   pub readonly traced: Source? = none,
   pub readonly cross: Cross? = none,
-  is_tracking: Bool = false,
+  is_following: Bool = false,
   glide_left: F32 = 0,
   panels: List<Cover> = [],
   pointer: Vec2? = none,
@@ -126,8 +126,8 @@ fn Session.move_camera(edit self, seconds: F32) {
 
   share = min(seconds * 3, 1)
   @camera.make_room(@reading is not none, seconds)
-  if @is_tracking or @watched is none { @camera.ease_back(share) }
-  if @is_tracking and @watched is some(id) {
+  if @is_following or @watched is none { @camera.ease_back(share) }
+  if @is_following and @watched is some(id) {
     at = @figures[id].at
     glide: F32 = if seconds < @glide_left { seconds / @glide_left } else { 1 }
     @camera.drift_toward(at, @panels, share)
@@ -144,7 +144,7 @@ fn Session.elbow_room(self) -> F32 {
 // Whether this is over the passenger whom the camera is following, or is about to be.
 pub fn Session.is_in_the_way(self, cover: Cover) -> Bool {
   figure = @figures[@watched else return false]
-  @is_tracking
+  @is_following
     and figure.presence > 0
     and cover.is_near(@camera.to_window(figure.at), @elbow_room())
 }
@@ -217,8 +217,8 @@ pub fn Session.receive(edit self, input: Input) {
 
 // A zoom keeps the watched passenger in the middle, and an arrow key leaves them.
 fn Session.look(edit self, motion: Motion) {
-  if motion.dx != 0.0 or motion.dy != 0.0 { @is_tracking = false }
-  @camera.follow(motion)
+  if motion.dx != 0.0 or motion.dy != 0.0 { @is_following = false }
+  @camera.obey(motion)
 }
 
 // One finger carries whatever it picked up. Any other drag or pinch moves the camera.
@@ -228,8 +228,8 @@ fn Session.drag(edit self, motion: Motion) {
     if @dragging != :free { return }
   }
 
-  (@held, @dragging, @is_tracking) = (none, :free, false)
-  @camera.follow(motion)
+  (@held, @dragging, @is_following) = (none, :free, false)
+  @camera.obey(motion)
 }
 
 fn Session.lift(edit self, is_click: Bool) {
@@ -264,7 +264,7 @@ fn Session.click(edit self, target: Target) {
 
 fn Session.watch(edit self, id: Size) {
   @read(none)
-  (@watched, @is_tracking, @glide_left) = (id, true, glide_seconds)
+  (@watched, @is_following, @glide_left) = (id, true, glide_seconds)
 }
 
 fn Session.read(edit self, topic: Topic?) {
@@ -285,7 +285,7 @@ fn Session.steer(edit self, motion: Motion) {
   // An arrow key's motion is the map's, which goes against the arrow.
   if vec2(F32(-motion.dx), F32(-motion.dy)).normalize() is some(direction) {
     cross.step_toward(direction, edit @camera)
-    @is_tracking = false
+    @is_following = false
   } else {
     cross.zoom(motion, edit @camera)
   }

@@ -6,32 +6,30 @@ import ./hand { Tool }
 import ./play { Speed }
 import ./session { Input }
 
-pub type Action =
-  | take_up(Tool)
-  | toggle_changes
-  | pause
-  | speed(Speed)
-  | ring_bell
-  | switch_lens
-  | cross(Input)
-  | new_town
-  | help
+// `send` hands an input to the session.
+pub type Action = send(Input) | pause | speed(Speed) | switch_lens | new_town | help
+
+// Holding one of these keys down is still one press, and not a lane that flickers open and shut, or
+// a bell that ends each morning as it begins.
+pub fn Action.ignores_repeats(self) -> Bool {
+  self is :send(:ring_bell | :toggle_cross | :click_at_cross | :grab | :put_back)
+}
 
 pub const commands: List<Command<Action>> = [
-  Command { id: :take_up(:barrier), label: "Close lanes", keys: "l" },
-  Command { id: :take_up(:spyglass), label: "Meet people", keys: "m" },
-  Command { id: :take_up(:reader), label: "Read lanes", keys: "r" },
-  Command { id: :toggle_changes, label: "Show or hide your changes", keys: "h" },
+  Command { id: :send(:take_up(:barrier)), label: "Close lanes", keys: "l" },
+  Command { id: :send(:take_up(:spyglass)), label: "Meet people", keys: "m" },
+  Command { id: :send(:take_up(:reader)), label: "Read lanes", keys: "r" },
+  Command { id: :send(:toggle_changes), label: "Show or hide your changes", keys: "h" },
   Command { id: :pause, label: "Pause or go on", keys: "p" },
   Command { id: :speed(:stroll), label: "Watch at a stroll", keys: "1" },
   Command { id: :speed(:hurry), label: "Watch in a hurry", keys: "2" },
   Command { id: :speed(:rush), label: "Let the mornings rush by", keys: "3" },
-  Command { id: :ring_bell, label: "Ring the bell", keys: "b" },
+  Command { id: :send(:ring_bell), label: "Ring the bell", keys: "b" },
   Command { id: :switch_lens, label: "Change what colors show", keys: "c" },
-  Command { id: :cross(:toggle_cross), label: "Show or hide the cross", keys: "k" },
-  Command { id: :cross(:click_at_cross), label: "Click at the cross", keys: "x" },
-  Command { id: :cross(:grab), label: "Pick up or put down at the cross", keys: "g" },
-  Command { id: :cross(:put_back), label: "Put it back unmoved", keys: "escape" },
+  Command { id: :send(:toggle_cross), label: "Show or hide the cross", keys: "k" },
+  Command { id: :send(:click_at_cross), label: "Click at the cross", keys: "x" },
+  Command { id: :send(:grab), label: "Pick up or put down at the cross", keys: "g" },
+  Command { id: :send(:put_back), label: "Put it back unmoved", keys: "escape" },
   Command { id: :help, label: "Help", keys: "?" },
 ]
 
@@ -39,13 +37,10 @@ var shows_help = false
 
 pub fn run(action: Action) {
   match action {
-    :take_up(tool) => play.send(:take_up(tool))
-    :toggle_changes => play.send(:toggle_changes)
+    :send(input) => play.send(input)
     :pause => play.toggle_pause()
     :speed(speed) => play.set_speed(speed)
-    :ring_bell => play.send(:ring_bell)
     :switch_lens => play.look_through(if play.lens == :workplace { :steering } else { :workplace })
-    :cross(input) => play.send(input)
     :new_town => offer_new_town()
     :help => @shows_help = true
   }
@@ -64,7 +59,7 @@ pub view Toolbar(tool: Tool, shows_changes: Bool, is_night: Bool) {
   <div class="panel toolbar">
     <div class="segmented tools" role="group" aria-label="Tool">
       for choice in Tool.all {
-        <button class="small" aria-pressed={tool == choice} on.click={run(:take_up(choice))}>
+        <button class="small" aria-pressed={tool == choice} on.click={play.send(:take_up(choice))}>
           {choice.label}
         </button>
       }
@@ -75,7 +70,7 @@ pub view Toolbar(tool: Tool, shows_changes: Bool, is_night: Bool) {
       aria-pressed={shows_changes}
       data-tip="Changes"
       data-tip-keys="H"
-      on.click={run(:toggle_changes)}
+      on.click={play.send(:toggle_changes)}
     >
       <Icon name={icons.history}/><span>"Changes"</span>
     </button>
@@ -101,7 +96,7 @@ pub view Toolbar(tool: Tool, shows_changes: Bool, is_night: Bool) {
       disabled={is_night}
       data-tip="Ring the bell"
       data-tip-keys="B"
-      on.click={run(:ring_bell)}
+      on.click={play.send(:ring_bell)}
     >
       <Icon name={icons.bell}/>
     </button>

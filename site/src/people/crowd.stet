@@ -101,8 +101,9 @@ pub fn Crowd.land(edit self, town: Town, due: Int, morning: Int) {
   }
 }
 
-// Whoever is still out at the last bell goes home. Anyone still aboard stays there, and sails.
-pub fn Crowd.ring_last_bell(edit self) {
+// At the bell, early or not, whoever is still out goes home. Anyone still aboard stays there, and
+// sails.
+pub fn Crowd.send_walkers_home(edit self) {
   claim @roll.walking == 0 and @roll.ashore == old @roll.ashore
   claim @roll.arrived == old @roll.arrived and identical(@walkers, old @walkers)
   claim every id, was in old @roll.statuses {

@@ -13,7 +13,7 @@ fn seats_given_up(has_arrived: Bool, turnover: Percent) -> Int {
     for id in 0..2000 { crowd.roll.arrive(id) }
   }
 
-  crowd.ring_last_bell()
+  crowd.send_walkers_home()
   crowd.board(town, turnover, 2)
   crowd.walkers.count(walker => walker.mornings == 0)
 }
@@ -145,7 +145,7 @@ fn staggered(
     crowd.step(town, edit paving)
   }
 
-  crowd.ring_last_bell()
+  crowd.send_walkers_home()
   paving
 }
 
