@@ -1,4 +1,7 @@
-// The proof that nobody's choice depends on where anyone else is going. Nothing here runs.
+// The proof of two rules: a walker judges others only by where they are and how fast they walk, and
+// nobody steers by sources or by the pavement. It puts the same walker in two crowds that may
+// differ in everything else, and shows that a tick takes them the same way in both.
+// `goes_by_appearances` states that, and the rest leads up to it. Nothing here runs.
 part of crowd
 
 // Everyone is in the same place in both crowds, and walks at the same pace. They may differ in
@@ -22,6 +25,8 @@ spec fn are_alike_to(id: Size, one: Crowd, other: Crowd) -> Bool {
     and identical(one.rng, other.rng)
 }
 
+// ## From a corner, both crowds look the same
+
 proof fn same_sights_on(one: Crowd, other: Crowd, way: Way) {
   require look_alike(one, other)
   claim one.in_sight_on(way) == other.in_sight_on(way)
@@ -31,6 +36,8 @@ proof fn same_sights_on(one: Crowd, other: Crowd, way: Way) {
   }
 }
 
+// Nothing calls this. Its `about` line has the prover use it wherever a walker looks down the
+// exits.
 proof fn same_sights(one: Crowd, other: Crowd, exits: [Way]) {
   require look_alike(one, other)
 
@@ -42,7 +49,10 @@ proof fn same_sights(one: Crowd, other: Crowd, exits: [Way]) {
   }
 }
 
-// The second half of a tick. Only the proof below calls this.
+// ## So the walker does the same in both
+
+// The second half of `walk` keeps the crowds alike. This and `goes_by_appearances` are plain
+// functions, since a lemma can't make a call that edits.
 fn meet_by_appearances(id: Size, edit one: Crowd, edit other: Crowd, town: Town) {
   claim if are_alike_to(id, old one, old other) { are_alike_to(id, one, other) }
 
@@ -50,12 +60,16 @@ fn meet_by_appearances(id: Size, edit one: Crowd, edit other: Crowd, town: Town)
   _ = one.meet_junction(id, town)
   _ = other.meet_junction(id, town)
 
-  // Taken all at once, these need a far longer search.
+  // These are the parts of the claim. Taken all at once, they need a far longer search.
   prove if were_alike { one.roll.statuses[id] == other.roll.statuses[id] }
   prove if were_alike { one.roll.statuses == other.roll.statuses }
   prove if were_alike { identical(one.walkers[id], other.walkers[id]) }
   prove if were_alike { identical(one.rng, other.rng) }
   prove if were_alike { one.departures == other.departures }
+}
+
+spec fn differ_only_in_sources(one: Crowd, other: Crowd) -> Bool {
+  identical(one, Crowd { ..other, lineages: one.lineages })
 }
 
 // A walker does exactly the same in either crowd, on either pavement, and the two then still look
@@ -74,11 +88,12 @@ pub fn goes_by_appearances(
   if not one.roll.is_walking(id) or not other.roll.is_walking(id) { return proof_only(true) }
   spec were_alike = are_alike_to(id, one, other)
 
-  // The tick is first played out on copies, a half at a time.
+  // The prover can't compare two whole ticks at once, and a step can't be put inside a call of
+  // `advance`. So the two halves of `walk` are first played on copies, which are compared after
+  // each.
   var one_copy = copy one, other_copy = copy other
-  var worn = copy paving, other_worn = copy other_paving
-  one_copy.stride(id, town, edit worn)
-  other_copy.stride(id, town, edit other_worn)
+  _ = one_copy.stride(id, town)
+  _ = other_copy.stride(id, town)
   prove if were_alike { are_alike_to(id, one_copy, other_copy) }
   if one_copy.walkers[id].is_at_junction() {
     meet_by_appearances(id, edit one_copy, edit other_copy, town)
@@ -86,14 +101,11 @@ pub fn goes_by_appearances(
 
   prove if were_alike { are_alike_to(id, one_copy, other_copy) }
 
+  // The claim has to be about the real tick. That makes the same calls, and then only records them,
+  // so each crowd ends as its copy did.
   one.advance(id, town, edit paving)
   other.advance(id, town, edit other_paving)
-
-  // Taken all at once, these need a far longer search.
-  prove if were_alike { one.roll.statuses[id] == other.roll.statuses[id] }
-  prove if were_alike { one.roll.statuses == other.roll.statuses }
-  prove if were_alike { identical(one.walkers[id], other.walkers[id]) }
-  prove if were_alike { identical(one.rng, other.rng) }
-  prove if were_alike { one.departures == other.departures }
+  prove differ_only_in_sources(one, one_copy)
+  prove if were_alike { differ_only_in_sources(other, other_copy) }
   proof_only(not are_alike_to(id, old one, old other) or are_alike_to(id, one, other))
 }

@@ -8,7 +8,7 @@ import ./conduct
 import ./roll { Roll }
 import ./sources { Lineage, Passenger }
 import ./walker { Nature, Walker }
-import ./wayfinding { Corner, Passer }
+import ./wayfinding { Corner, Passer, Reason }
 
 part appearances
 
@@ -200,7 +200,7 @@ spec fn Crowd.is_there(self, passer: Passer) -> Bool {
   @roll.statuses[passer.id] == :walking and other.way == passer.way and other.pace() == passer.pace
 }
 
-// One walker's share of a tick.
+// One walker's share of a tick. They walk first, and only then is it recorded.
 fn Crowd.advance(edit self, id: Size, town: Town, edit paving: Pavement) {
   proved require id < @walkers.size and @roll.is_walking(id)
   claim @differs_only_in(old self, id) and @follows_from(old self, id, town)
@@ -229,50 +229,74 @@ fn Crowd.advance(edit self, id: Size, town: Town, edit paving: Pavement) {
     @lineages[id].current == (old @lineages)[id].current
   }
 
-  @stride(id, town, edit paving)
-  walker = @walkers[id]
-  if not walker.is_at_junction() { return }
-  (here, finds_notice) = (walker.way.to, walker.way.to == walker.expected_door)
-  learned = @meet_junction(id, town)
-  if @roll.is_walking(id) {
-    followed = @walkers[id].guide().map(guide => @lineages[guide].current)
-    @lineages[id].turn(here, finds_notice, @walkers[id], followed, town)
-  } else {
-    @lineages[id].learn(learned, town)
-  }
+  if @walk(id, town) is some(visit) { @record(id, visit, town, edit paving) }
 }
 
-// A lane that they finish wears the pavement.
-fn Crowd.stride(edit self, id: Size, town: Town, edit paving: Pavement) {
+// A tick found a walker at the junction where `way` ends, and `reason` is the one that they came
+// with. They've just crossed that lane, unless they were already waiting there or were shut out of
+// it.
+data Visit { way: Way, reason: Reason, has_crossed: Bool, outcome: Outcome }
+
+// Someone who stays out has chosen their next lane, or found that there's none.
+type Outcome = arrived(learned: List<Way>) | went_home | stayed_out(found_notice: Bool)
+
+// All that a walker does on one tick, which takes no account of sources or the pavement. Returns
+// none if they're still on their way down a lane.
+fn Crowd.walk(edit self, id: Size, town: Town) -> Visit? {
+  claim identical(@lineages, old @lineages)
+
+  has_crossed = @stride(id, town)
+  if not @walkers[id].is_at_junction() { return none }
+  (way, reason) = (@walkers[id].way, @walkers[id].reason)
+  Visit { way, reason, has_crossed, outcome: @meet_junction(id, town) }
+}
+
+// Returns true if that brought them to the end of their lane.
+fn Crowd.stride(edit self, id: Size, town: Town) -> Bool {
   edit walker = @walkers[id]
   if walker.along == 0 and town.closed[walker.way.lane] { walker.step_back() }
-  if walker.stride() {
-    workplace = walker.nature.workplace
-    mark = mark_of(town.is_useful(walker.way, workplace), walker.reason)
-    paving.tread(walker.way, mark, workplace, @lineages[id].current)
-    @lineages[id].cross(walker.way)
-  }
+  walker.stride()
 }
 
-// Returns the turnings that they learn, if this is their door.
-fn Crowd.meet_junction(edit self, id: Size, town: Town) -> List<Way> {
+fn Crowd.meet_junction(edit self, id: Size, town: Town) -> Outcome {
   claim identical(@lineages, old @lineages)
 
   edit walker = @walkers[id]
   (here, door) = (walker.way.to, town.door_of(walker.nature.workplace))
   if here == door {
     @roll.arrive(id)
-    return walker.arrive()
+    return :arrived(walker.arrive())
   }
 
   if here == streets.berth and walker.has_given_up() {
     @roll.send_home(id)
-  } else {
-    if here == walker.expected_door { walker.read_notice(door) }
-    @turn(id, town)
+    return :went_home
   }
 
-  []
+  found_notice = here == walker.expected_door
+  if found_notice { walker.read_notice(door) }
+  @turn(id, town)
+  :stayed_out(found_notice)
+}
+
+// Brings the pavement and the walker's sources up to date with what they've just done.
+fn Crowd.record(edit self, id: Size, visit: Visit, town: Town, edit paving: Pavement) {
+  walker = @walkers[id]
+  if visit.has_crossed {
+    workplace = walker.nature.workplace
+    mark = mark_of(town.is_useful(visit.way, workplace), visit.reason)
+    paving.tread(visit.way, mark, workplace, @lineages[id].current)
+    @lineages[id].cross(visit.way)
+  }
+
+  match visit.outcome {
+    :arrived(learned) => @lineages[id].learn(learned, town)
+    :went_home => {}
+    :stayed_out(found_notice) => {
+      followed = walker.guide().map(guide => @lineages[guide].current)
+      @lineages[id].turn(visit.way.to, found_notice, walker, followed, town)
+    }
+  }
 }
 
 fn Crowd.turn(edit self, id: Size, town: Town) {
