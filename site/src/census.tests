@@ -4,6 +4,7 @@ import ./people/sources { Passenger }
 import ./people/walker { Nature }
 import ./timetable
 import ./town/changes { Change }
+import ./town/town { drop_workplace }
 import ./world { World, run_mornings, run_to }
 
 fn passenger(seat: Size, morning: Int, changes_before: Size) -> Source {
@@ -75,13 +76,13 @@ test "a move takes over its staff's turnings, and a second drop on the same plot
   var world = World.new(1)
   run_mornings(edit world, 4)
   run_to(edit world, 100)
-  world.town.relocate(:bakery, vec2(850, 420))
+  drop_workplace(edit world.town, :bakery, vec2(850, 420))
   move = latest_change(world)
   run_mornings(edit world, 1)
   town = copy world.pavement.census().town
   expect (town.rose_from(move), town.rose()) == (5527, 12875)
 
-  world.town.relocate(:bakery, vec2(850, 420))
+  drop_workplace(edit world.town, :bakery, vec2(850, 420))
   run_mornings(edit world, 5)
   expect world.pavement.census().town.rose_from(move) == 1317 and world.town.changes.count == 1
 }

@@ -14,7 +14,7 @@ import ./timetable
 import ./town/changes { Change }
 import ./town/compass { angle_between }
 import ./town/streets { JunctionId, Way }
-import ./town/town { Sign, Town, Workplace }
+import ./town/town { Sign, Town, Workplace, drop_sign, drop_workplace }
 import ./world { World }
 
 // The things that an onlooker may see happen.
@@ -454,9 +454,10 @@ fn meddle(edit world: World, meddling: Meddling) {
     :forestall => if chosen is some(way) { town.toggle_lane(way.lane) }
     :fence_in => for way in town.open_exits(runners_goal else return) { town.toggle_lane(way.lane) }
     :toggle(lane) => town.toggle_lane(Int(lane) % town.streets.lanes.size)
-    :move_sign(sign, x, y) => town.move_sign(Int(sign) % town.signs.size, vec2(F32(x), F32(y)) * 7)
+    :move_sign(sign, x, y) =>
+      drop_sign(edit town, Int(sign) % town.signs.size, vec2(F32(x), F32(y)) * 7)
     :turn_sign(sign) => town.turn_sign(Int(sign) % town.signs.size)
-    :relocate(workplace, x, y) => town.relocate(workplace, vec2(F32(x), F32(y)) * 7)
+    :relocate(workplace, x, y) => drop_workplace(edit town, workplace, vec2(F32(x), F32(y)) * 7)
   }
 }
 

@@ -2,7 +2,7 @@ import random
 import shading { vec2 }
 import ./people/walker { Walker }
 import ./town/streets { Way }
-import ./town/town { Workplace, close_bridges }
+import ./town/town { Workplace, close_bridges, drop_sign, drop_workplace }
 
 pub fn run_to(edit world: World, tick: Int) {
   world.step()
@@ -77,7 +77,7 @@ test "after a move, regulars go to the old door first, and in time learn the new
   world.turnover = 0
   run_mornings(edit world, 4)
   old_door = world.town.door_of(:bakery)
-  world.town.relocate(:bakery, vec2(850, 420))
+  drop_workplace(edit world.town, :bakery, vec2(850, 420))
   run_mornings(edit world, 1)
   bakers = staff(world, :bakery)
   misled = bakers.count(walker => walker.memory.trail.any(way => way.to == old_door))
@@ -94,7 +94,7 @@ test "strangers whose workplace moves before they land all go to its old door" {
   set_time_limit(120s)
   var world = World.new(1)
   old_door = world.town.door_of(:bakery)
-  world.town.relocate(:bakery, vec2(850, 420))
+  drop_workplace(edit world.town, :bakery, vec2(850, 420))
   run_mornings(edit world, 1)
   bakers = staff(world, :bakery)
   expect bakers.size == 607 and bakers.all(walker => walker.memory.reached.has(old_door))
@@ -103,7 +103,7 @@ test "strangers whose workplace moves before they land all go to its old door" {
 test "a far move sends most of a workplace's people home, and it recovers over the next mornings" {
   set_time_limit(120s)
   var world = World.new(1), arrivals = List<(Int, Int)>()
-  world.town.relocate(:glasshouse, vec2(400, 850))
+  drop_workplace(edit world.town, :glasshouse, vec2(400, 850))
   for _ in 0..5 {
     run_mornings(edit world, 1)
     arrivals.push(world.crowd.attendance(:glasshouse))
@@ -115,7 +115,7 @@ test "a far move sends most of a workplace's people home, and it recovers over t
 
 test "strangers go where a sign at the quay points, even when it's wrong" {
   var world = World.new(1, passengers: 200)
-  world.town.move_sign(0, world.town.streets.junctions[1].at)
+  drop_sign(edit world.town, 0, world.town.streets.junctions[1].at)
   world.town.turn_sign(0)
   wrong = world.town.signs[0].way
   expect wrong != world.town.best_exit(1, :bakery)
@@ -383,7 +383,7 @@ test "putting the Bakery down in its own yard after morning 10 leaves morning 15
   set_time_limit(5m)
   var world = World.new(1)
   run_mornings(edit world, 10)
-  world.town.relocate(:bakery, vec2(500, 155))
+  drop_workplace(edit world.town, :bakery, vec2(500, 155))
   run_mornings(edit world, 5)
   last = world.history[14]
   expect (last.arrived, last.gone_home, last.detour_percent) == (2898, 102, 19)

@@ -8,7 +8,7 @@ import ../looking {
 import ../scene/markers { Arrow }
 import ../scene/palette
 import ../town/geography
-import ../town/town { Town }
+import ../town/town { Town, drop_sign }
 
 with test_tabs
 
@@ -53,7 +53,7 @@ test "the keys alone close a bridge and open it, turn a sign and carry it" {
   _ = steer_to(tab, Arrow.of(town.signs[9], town.streets).at)
   press(tab, ["g"])
   turned = copy town
-  town.move_sign(9, steer_to(tab, vec2(1000, 800)))
+  drop_sign(edit town, 9, steer_to(tab, vec2(1000, 800)))
   press(tab, ["g"])
   draw(tab)
   expect shows_sign(tab, town, 9) and not shows_sign(tab, turned, 9) and tab.is_focused("3×")

@@ -2,7 +2,7 @@
 import shading { Vec2, vec2 }
 import extra/gestures { Motion }
 import ./camera { Camera }
-import ./hand { Grip }
+import ./grip { Grip }
 
 // An arrow key moves it this many pixels, which is too few to step over a lane at any zoom.
 const step: F32 = 10

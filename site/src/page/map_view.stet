@@ -19,7 +19,7 @@ pub fn press_key(event: KeyEvent) {
 
 pub view MapView() {
   var pointers = Pointers.new()
-  live target = play.readout?.target
+  live cursor = play.readout?.cursor
 
   fn point(event: PointerEvent) { play.send(:point(vec2(F32(event.x), F32(event.y)))) }
 
@@ -43,8 +43,8 @@ pub view MapView() {
   }
 
   <canvas
-    class.can-click={@target is not none}
-    class.can-carry={@target?.can_be_carried() == true}
+    class.can-click={@cursor == :clicking}
+    class.can-carry={@cursor == :grabbing}
     role="img"
     aria-label="A harbor town from above, where a crowd from the ferry finds its way through crooked lanes."
     on.mount={play.draw_on(element)}

@@ -7,7 +7,7 @@ import ../looking {
 }
 import ../scene/palette
 import ../town/geography
-import ../town/town { Town }
+import ../town/town { Town, drop_workplace }
 
 with test_tabs
 
@@ -31,7 +31,7 @@ test "a dragged workplace goes with the pointer, and is rebuilt on the nearest p
   set_time_limit(12m)
   var town = Town.new(1)
   (before, goal) = (town.plot_of(:library), vec2(1350, 300))
-  town.relocate(:library, goal)
+  drop_workplace(edit town, :library, goal)
   (wing, blue) = (vec2(10, 10), palette.of_workplace(:library))
 
   tab = open_town()

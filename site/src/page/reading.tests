@@ -1,4 +1,5 @@
 import shading { vec2 }
+import ../town/town { drop_sign, drop_workplace }
 import ../world { run_mornings, run_to }
 
 fn lines(entries: [Entry]) -> List<Text> {
@@ -64,8 +65,8 @@ test "signs, closings and moves are told in plain words, with a morning if they 
   world.town.toggle_lane(95)
   world.town.turn_sign(0)
   run_to(edit world, 0)
-  world.town.move_sign(9, vec2(1400, 200))
-  world.town.relocate(:bakery, vec2(850, 420))
+  drop_sign(edit world.town, 9, vec2(1400, 200))
+  drop_workplace(edit world.town, :bakery, vec2(850, 420))
   all = [Source.first_sign(0, 1)] + world.town.changes.latest.map(change => Source.change(change))
   expect lines(all.map(source => Entry.of(source, 7, world))) == [
     "Sign to the Bakery | In the west, as the town put it up | 7",

@@ -7,7 +7,7 @@ import ../town/town { Workplace }
 import ../world { Morning, World }
 import ./acquaintance { Portrait }
 import ./clearing { Cover }
-import ./hand { Target, Tool }
+import ./reach { Cursor, Tool }
 import ./reading { ChangeReport, LaneReport, Trace }
 import ./session { Session }
 
@@ -32,7 +32,7 @@ pub data Readout {
   nameplates: List<Nameplate>,
   history: List<Morning>,
   changed_mornings: List<Int>,
-  target: Target?,
+  cursor: Cursor,
   cross: Vec2?,
   tool: Tool,
   hint: Text,
@@ -76,7 +76,7 @@ pub fn Readout.of(session: Session, plates: [Cover] = []) -> Readout {
     lane: if session.reading is some(:lane(id)) { LaneReport.of(id, world) } else { none },
     changes: if session.reading == :changes { ChangeReport.of(world) } else { none },
     trace: session.traced.map(source => Trace.of(source, world)),
-    target: if reach.to_click is none { reach.to_carry?.target } else { reach.to_click },
+    cursor: reach.cursor(),
   }
 }
 

@@ -14,7 +14,8 @@ import ./acquaintance
 import ./camera { Camera }
 import ./clearing { Cover }
 import ./cross { Cross }
-import ./hand { Grip, Reach, Target, Tool }
+import ./grip { Grip }
+import ./reach { Reach, Target, Tool }
 import ./reading { Topic }
 
 // The page opens with the crowd already pouring up the pier.
@@ -238,7 +239,7 @@ fn Session.lift(edit self, is_click: Bool) {
   if is_click {
     @click(held.to_click else return)
   } else if was_carrying and held.to_carry is some(grip) and @pointer is some(at) {
-    grip.drop_at(@camera.to_map(at), @slack(), edit @world.town)
+    @world.town.put_down(grip.drop_at(@camera.to_map(at), @slack()))
   }
 }
 
@@ -258,7 +259,9 @@ fn Session.click(edit self, target: Target) {
   match target {
     :person(id) => @watch(id)
     :lane(id) if @tool == :reader => @read(:lane(id))
-    else => if @tool == :barrier { target.click(edit @world.town) }
+    :lane(id) if @tool == :barrier => @world.town.toggle_lane(id)
+    :fixture(:sign(index)) if @tool == :barrier => @world.town.turn_sign(index)
+    else => {}
   }
 }
 
@@ -301,7 +304,7 @@ fn Session.grab(edit self) {
   (grip, slack) = (@reach().to_carry, @slack())
   edit cross = @cross else return
   if cross.carried.take() is some(carried) {
-    carried.drop_at(@camera.to_map(cross.at), slack, edit @world.town)
+    @world.town.put_down(carried.drop_at(@camera.to_map(cross.at), slack))
   } else {
     cross.carried = grip
   }
@@ -333,8 +336,8 @@ fn Session.overlay(self) -> Overlay {
   if @watched is some(id) { acquaintance.show(id, @world, @figures, edit marks) }
   if @traced is some(source) { reading.show_trace(source, @world, edit marks) }
   if @reading is some(topic) { topic.show(@world.town, edit marks) }
-  if @carried() is some(grip) and @aim() is some(at) {
-    grip.show_carried(@camera.to_map(at), @slack(), @world, edit marks)
+  if @carried() is some(carried) and @aim() is some(at) {
+    grip.show(carried.drop_at(@camera.to_map(at), @slack()), @world, edit marks)
   } else {
     @reach().show(@world.town, @figures, edit marks)
   }

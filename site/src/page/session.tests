@@ -328,12 +328,12 @@ test "in any window, the cross can reach every lane, sign, workplace and plot" {
 
   for index, sign in town.signs {
     steer_to(edit session, Arrow.of(sign, town.streets).at)
-    expect session.reach().to_click == :sign(index)
+    expect session.reach().to_click == :fixture(:sign(index))
   }
 
   for workplace in Workplace.all {
     steer_to(edit session, town.plot_of(workplace))
-    expect session.reach().to_click == :workplace(workplace)
+    expect session.reach().to_click == :fixture(:workplace(workplace))
   }
 
   zoom_by(edit session, 12.0)
@@ -400,7 +400,7 @@ test "what the cross carries is put back by Escape, and by hiding the cross in a
   interruption = each(Input.put_back, Input.toggle_cross, Input.hide_cross, Input.point(vec2(9, 9)))
   var session = with_cross_at(fresh().world.town.plot_of(:bakery))
   session.receive(:grab)
-  expect session.cross?.carried?.target == :workplace(:bakery)
+  expect session.cross?.carried?.fixture == :workplace(:bakery)
   steer_to(edit session, vec2(100, 100))
   session.receive(interruption)
   expect (session.cross is not none) == (interruption == :put_back)
@@ -430,7 +430,7 @@ test "a sign that the cross is carrying can't be clicked, or dropped by the poin
   session.receive(:grab)
   steer_to(edit session, town.streets.lanes[6].point_at(0.5))
   for input in [Input.click_at_cross, :lift(false), :leave] { session.receive(input) }
-  expect have_the_same_town(session, fresh()) and session.cross?.carried?.target == :sign(3)
+  expect have_the_same_town(session, fresh()) and session.cross?.carried?.fixture == :sign(3)
 }
 
 test "moving the cross leaves a watched passenger" {
@@ -509,8 +509,8 @@ test "at any zoom, whatever is put down at the point where it was picked up stay
   for at in homes.flat_map(home => points_round(home, 90)) {
     session.receive(:point(session.camera.to_window(at)))
     home = match session.reach().to_click {
-      some(:sign(index)) => homes[index]
-      some(:workplace(place)) => town.plot_of(place)
+      some(:fixture(:sign(index))) => homes[index]
+      some(:fixture(:workplace(place))) => town.plot_of(place)
       else => continue
     }
 
@@ -530,7 +530,7 @@ test "a sign that lies is put right where it stands, from wherever it's picked u
     for at in points_round(town.streets.junctions[sign.way.from].at, 90) {
       if session.world.town.signs[index] == sign { session.world.town.turn_sign(index) }
       session.receive(:point(session.camera.to_window(at)))
-      if session.reach().to_click != :sign(index) { continue }
+      if session.reach().to_click != :fixture(:sign(index)) { continue }
       _ = put_down(edit session, at, at, false)
       expect session.world.town.signs[index] == sign
     }
@@ -639,7 +639,7 @@ test "on a phone held sideways, the middle of lane 44 can be read though a sign'
   var session = Session.new(1, vec2(844, 390))
   session.receive(:take_up(:reader))
   click(edit session, vec2(330, 222))
-  expect session.reading == :lane(44) and session.reach().to_carry?.target is some(:sign(_))
+  expect session.reading == :lane(44) and session.reach().to_carry?.fixture is some(:sign(_))
 }
 
 test "a click to meet or read goes where the hint and the highlight say, whatever else stands there" {

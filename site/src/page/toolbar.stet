@@ -2,8 +2,8 @@
 import icons { Icon }
 import widgets/dialog
 import widgets/shortcuts { Command }
-import ./hand { Tool }
 import ./play { Speed }
+import ./reach { Tool }
 import ./session { Input }
 
 // `send` hands an input to the session.

@@ -1,7 +1,7 @@
 import shading { vec2 }
 import ../census { Crossings, Share }
 import ../pavement { Wear }
-import ../town/town { back_lane, hamlet, high_street }
+import ../town/town { back_lane, drop_workplace, hamlet, high_street }
 import ./walker { Gait }
 
 // Of 2,000 people whose morning ended in this way, how many are replaced by newcomers.
@@ -261,7 +261,7 @@ test "a bearing still points at the old door after a move" {
   var town = Town.new(1), rng = random.new(1)
   walker = newcomer(town, edit rng)
   before = bearing_of(walker, 1, town)
-  town.relocate(walker.nature.workplace, vec2(400, 850))
+  drop_workplace(edit town, walker.nature.workplace, vec2(400, 850))
   expect town.door_of(walker.nature.workplace) != walker.expected_door
   expect bearing_of(walker, 1, town) == before
 }

@@ -1,5 +1,5 @@
 import shading { vec2 }
-import ./town { Town, hamlet }
+import ./town { Town, drop_sign, drop_workplace, hamlet }
 
 fn deeds(town: Town) -> List<Deed> { town.changes.latest.map(change => change.deed) }
 
@@ -16,21 +16,21 @@ test "a drop or a click that alters nothing isn't a change" {
   quay = town.streets.junctions[1].at  // The first sign stands there.
   town.toggle_lane(town.streets.gangway().lane)
   for _ in 0..2 {
-    town.relocate(:bakery, vec2(850, 420))
-    town.move_sign(0, quay + vec2(3, 3))
+    drop_workplace(edit town, :bakery, vec2(850, 420))
+    drop_sign(edit town, 0, quay + vec2(3, 3))
   }
 
   expect deeds(town) == [:moved(:bakery)]
 
   // A sign that lies is put right by a drop on its own junction.
   town.turn_sign(0)
-  town.move_sign(0, quay)
+  drop_sign(edit town, 0, quay)
   expect deeds(town)[1..] == [:turned_sign(0, 1), :placed_sign(0, 1)]
 }
 
 test "a sign at the end of a blind alley can't be turned" {
   var town = Town.new(6)
-  town.move_sign(0, town.streets.junctions[23].at)
+  drop_sign(edit town, 0, town.streets.junctions[23].at)
   town.turn_sign(0)
   expect deeds(town) == [:placed_sign(0, 23)]
 }

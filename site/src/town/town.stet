@@ -17,6 +17,9 @@ pub table Workplace | title: Str    | site: Vec2 {
 // A sign stands at the start of `way`, and says that it leads to the workplace. It may be wrong.
 pub data Sign { workplace: Workplace, way: Way }
 
+// Something that the viewer can carry to another place. A sign is known by its place in `signs`.
+pub type Fixture = sign(Size) | workplace(Workplace)
+
 // `from_doors` has true distances to each junction, and the approaches have them to each way.
 // They're worked out again after each change.
 pub type Town {
@@ -112,12 +115,6 @@ pub fn Town.is_in_yard(self, at: Vec2, workplace: Workplace) -> Bool {
   (@plot_of(workplace) - at).length() < layout.plot_radius
 }
 
-// The door that a workplace would have if it were let go here. Plots overlap, so even in its own
-// yard another may be nearer.
-pub fn Town.door_for_drop(self, at: Vec2, workplace: Workplace) -> JunctionId? {
-  if @is_in_yard(at, workplace) { @door_of(workplace) } else { @free_plot_near(at, workplace) }
-}
-
 // The door of the nearest plot that no other workplace is in the way of.
 pub fn Town.free_plot_near(self, at: Vec2, workplace: Workplace) -> JunctionId? {
   var nearest: JunctionId? = none, distance = F32.infinity()
@@ -136,16 +133,8 @@ fn Town.is_built_on(self, plot: Vec2, mover: Workplace) -> Bool {
   })
 }
 
-// Moves a workplace to the free plot that's nearest to a point. Its signs aren't corrected.
-pub fn Town.relocate(edit self, workplace: Workplace, near: Vec2) {
-  claim @changes.count == old @changes.count + if @doors == old @doors { 0 } else { 1 }
-
-  // A workplace that's let go anywhere in its own yard stays, even if another plot is nearer.
-  claim if (old @plot_of(workplace) - near).length() < layout.plot_radius {
-    identical(self, old self)
-  }
-
-  door = @door_for_drop(near, workplace) else return
+// Its signs aren't corrected.
+fn Town.relocate(edit self, workplace: Workplace, door: JunctionId) {
   if door == @door_of(workplace) { return }
   @doors[Int(workplace)] = door
   @changes.record(:moved(workplace))
@@ -164,29 +153,44 @@ fn Town.put_up_signs(edit self, workplace: Workplace) {
 
   for thirds in 1..=2 {
     near = @streets.junctions[route[route.size * thirds / 3].from].at
-    if @sign_near(near, workplace, none) is some(sign) { @signs.push(sign) }
+    if @free_junction_near(near, none) is some(junction) {
+      @signs.push(@true_sign(workplace, junction))
+    }
   }
 }
 
-// A sign for the nearest junction that hasn't got one, apart from the sign that's being moved. It
-// points the shortest way if it can, and one that stays at its junction is only turned if it lies.
-pub fn Town.sign_near(self, at: Vec2, workplace: Workplace, moved: Size?) -> Sign? {
-  var nearest: Sign? = none, distance = F32.infinity()
+// The nearest junction that hasn't got a sign, apart from the one that's being moved.
+fn Town.free_junction_near(self, at: Vec2, moved: Size?) -> JunctionId? {
+  var nearest: JunctionId? = none, distance = F32.infinity()
   for id, junction in @streets.junctions {
-    any_exit = junction.exits.first() else continue
     standing = @signs.find_where(sign => sign.way.from == id)
     is_free = id != streets.berth and (standing is none or standing == moved)
-    if not is_free or (junction.at - at).length() >= distance { continue }
-    nearest = if standing is some(index) and not @lies(@signs[index]) {
-      @signs[index]
-    } else {
-      Sign { workplace, way: @best_exit(id, workplace) else any_exit }
+    if not is_free or junction.exits.is_empty() or (junction.at - at).length() >= distance {
+      continue
     }
 
-    distance = (junction.at - at).length()
+    (nearest, distance) = (id, (junction.at - at).length())
   }
 
   nearest
+}
+
+// It points the shortest way, or down any lane if there's no way at all.
+fn Town.true_sign(self, workplace: Workplace, junction: JunctionId) -> Sign {
+  Sign {
+    workplace,
+    way: @best_exit(junction, workplace) else @streets.junctions[junction].exits[0],
+  }
+}
+
+// How a sign would stand at this junction. One that's there already is only turned if it lies.
+pub fn Town.sign_placed_at(self, index: Size, junction: JunctionId) -> Sign {
+  sign = @signs[index]
+  if sign.way.from == junction and not @lies(sign) {
+    sign
+  } else {
+    @true_sign(sign.workplace, junction)
+  }
 }
 
 // Another of its junction's lanes is a shorter way to its workplace.
@@ -196,13 +200,11 @@ fn Town.lies(self, sign: Sign) -> Bool {
     and (@closed[way.lane] or way.length + to_work[way.to] > to_work[way.from])
 }
 
-pub fn Town.move_sign(edit self, index: Size, near: Vec2) {
-  claim @changes.count == old @changes.count + if @signs == old @signs { 0 } else { 1 }
-
-  sign = @sign_near(near, @signs[index].workplace, index) else return
+fn Town.move_sign(edit self, index: Size, junction: JunctionId) {
+  sign = @sign_placed_at(index, junction)
   if sign == @signs[index] { return }
   @signs[index] = sign
-  @changes.record(:placed_sign(index, sign.way.from))
+  @changes.record(:placed_sign(index, junction))
 }
 
 // Turns a sign to point down the next lane of its junction.
@@ -218,4 +220,39 @@ pub fn Town.turn_sign(edit self, index: Size) {
 // The way that a sign at this junction gives for the workplace.
 pub fn Town.signposted(self, junction: JunctionId, workplace: Workplace) -> Way? {
   @signs.first_where(sign => sign.way.from == junction and sign.workplace == workplace)?.way
+}
+
+// ## Putting down a sign or a workplace
+
+// It's let go `at` this point of the map, which `is_in_place` if that's where it was picked up.
+pub data Drop { fixture: Fixture, at: Vec2, is_in_place: Bool = false }
+
+// The junction that gets the sign, or the workplace's door. The nearest free one won't always do,
+// since from far off a sign can be picked up over another junction, and another plot can overlap a
+// yard.
+pub fn Town.landing(self, drop: Drop) -> JunctionId? {
+  match drop.fixture {
+    :sign(index) if drop.is_in_place => @signs[index].way.from
+    :sign(index) => @free_junction_near(drop.at, index)
+    :workplace(place) if drop.is_in_place or @is_in_yard(drop.at, place) => @door_of(place)
+    :workplace(place) => @free_plot_near(drop.at, place)
+  }
+}
+
+pub fn Town.put_down(edit self, drop: Drop) {
+  // A drop that alters nothing isn't a change.
+  claim @changes.count
+    == old @changes.count + if @doors == old @doors and @signs == old @signs { 0 } else { 1 }
+
+  // A workplace that's let go anywhere in its own yard stays, even if another plot is nearer.
+  claim if drop.fixture is :workplace(place)
+      and ((old self).plot_of(place) - drop.at).length() < layout.plot_radius {
+    identical(self, old self)
+  }
+
+  junction = @landing(drop) else return
+  match drop.fixture {
+    :sign(index) => @move_sign(index, junction)
+    :workplace(place) => @relocate(place, junction)
+  }
 }

@@ -34,6 +34,14 @@ pub fn hamlet(has_blind_alley: Bool = false) -> Town {
 pub const high_street: LaneId = 1
 pub const back_lane: LaneId = 2
 
+pub fn drop_sign(edit town: Town, index: Size, at: Vec2) {
+  town.put_down(Drop { fixture: :sign(index), at })
+}
+
+pub fn drop_workplace(edit town: Town, workplace: Workplace, at: Vec2) {
+  town.put_down(Drop { fixture: :workplace(workplace), at })
+}
+
 pub fn close_bridges(edit town: Town) {
   for id, lane in copy town.streets.lanes {
     if lane.kind == :bridge { town.toggle_lane(id) }
@@ -77,7 +85,7 @@ test "the shortest way is useful, until there's no way at all" {
 test "a workplace that's dropped on another settles beside it, and leaves its signs as they were" {
   var town = Town.new(1)
   before = town.signs
-  town.relocate(:bakery, town.plot_of(:foundry))
+  drop_workplace(edit town, :bakery, town.plot_of(:foundry))
   expect 66 < (town.plot_of(:bakery) - town.plot_of(:foundry)).length() < 250
   expect town.signs == before
 }
@@ -85,7 +93,7 @@ test "a workplace that's dropped on another settles beside it, and leaves its si
 test "a moved sign points the shortest way, and can be turned through every lane" {
   var town = Town.new(1)
   quay = town.streets.junctions[1]
-  town.move_sign(0, quay.at)
+  drop_sign(edit town, 0, quay.at)
   best = town.best_exit(1, :bakery)
   expect best is not none and town.signposted(1, :bakery) == best
   expect town.signposted(1, :library) is none
@@ -102,10 +110,10 @@ test "a moved sign points the shortest way, and can be turned through every lane
 test "where two lanes are equally short, a sign that's dropped in place keeps to either" {
   var town = Town.new(113), kept = 0
   junction = copy town.streets.junctions[78]
-  town.move_sign(0, junction.at)
+  drop_sign(edit town, 0, junction.at)
   for way in junction.exits {
     town.signs[0].way = way
-    town.move_sign(0, junction.at)
+    drop_sign(edit town, 0, junction.at)
     if town.signs[0].way == way { kept += 1 }
   }
 
@@ -225,8 +233,8 @@ test "after each change, routes are still true, and no two signs or workplaces s
   for change in changes {
     match change {
       :toggle(lane) => town.toggle_lane(Int(lane) % town.closed.size)
-      :relocate(workplace, x, y) => town.relocate(workplace, vec2(F32(x), F32(y)) * 7)
-      :move_sign(sign, x, y) => town.move_sign(Int(sign) % 10, vec2(F32(x), F32(y)) * 7)
+      :relocate(workplace, x, y) => drop_workplace(edit town, workplace, vec2(F32(x), F32(y)) * 7)
+      :move_sign(sign, x, y) => drop_sign(edit town, Int(sign) % 10, vec2(F32(x), F32(y)) * 7)
       :turn_sign(sign) => town.turn_sign(Int(sign) % 10)
     }
 
