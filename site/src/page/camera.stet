@@ -3,7 +3,6 @@ import shading { Camera2d, Vec2, vec2 }
 import extra/gestures { Motion }
 import extra/zoomable/zoom { Extent, Zoom }
 import ../town/geography
-import ./clearing { Cover }
 
 // The camera roams over the map, and a strip below it that the toolbar can cover.
 const picture = geography.extent + vec2(0, 60)
@@ -54,7 +53,7 @@ pub fn Camera.obey(edit self, motion: Motion) {
   @overshoot = @overshoot.max(least).min(most)
 }
 
-fn Camera.obey_past_edges(edit self, motion: Motion) {
+pub fn Camera.obey_past_edges(edit self, motion: Motion) {
   (across, down) = @extents()
   goal = vec2(F32(motion.x), F32(motion.y))
   moved = @to_map(goal - vec2(F32(motion.dx), F32(motion.dy)))
@@ -64,28 +63,16 @@ fn Camera.obey_past_edges(edit self, motion: Motion) {
   @overshoot = goal - @to_window(moved)
 }
 
-// Moves this share of the way back within the map's edges.
-pub fn Camera.ease_back(edit self, share: F32) {
-  @overshoot = if @overshoot.length() < 0.5 { Vec2.zero() } else { @overshoot * (1 - share) }
-}
+// When the camera moves by itself, it goes this share of the way in so many seconds.
+pub fn easing(seconds: F32) -> F32 { min(seconds * 3, 1) }
 
-// Moves this share of the way to having a point in the middle, as far as the map's edges allow. If
-// the middle is crowded by the panels, it makes for the nearest open space.
-pub fn Camera.drift_toward(edit self, at: Vec2, panels: [Cover], share: F32) {
-  middle = clearing.nearest(@window / 2, min(@window.x, @window.y) / 4, @window, panels)
-  @obey(toward(middle, @to_window(at), share))
-}
-
-// Moves this share of the way to having a point `margin` pixels clear, even past the map's edges.
-pub fn Camera.uncover(edit self, at: Vec2, margin: F32, panels: [Cover], share: F32) {
-  pixel = @to_window(at)
-  clear = clearing.nearest(pixel, margin, @window, panels)
-  if clear != pixel { @obey_past_edges(toward(clear, pixel, share)) }
-}
-
-fn toward(goal: Vec2, from: Vec2, share: F32) -> Motion {
-  (to, shift) = (goal.to_f64(), ((goal - from) * share).to_f64())
-  Motion { x: to.x, y: to.y, dx: shift.x, dy: shift.y }
+// Moves back toward being within the map's edges.
+pub fn Camera.ease_back(edit self, seconds: F32) {
+  @overshoot = if @overshoot.length() < 0.5 {
+    Vec2.zero()
+  } else {
+    @overshoot * (1 - easing(seconds))
+  }
 }
 
 // The point of the map that's under a pixel of the window.

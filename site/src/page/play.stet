@@ -90,9 +90,9 @@ task play {
     session.resize(window_size())
     session.set_turnover(@turnover)
     for input in received { session.receive(input) }
-    is_watching = session.watched is not none
-    if is_watching { session.set_panels(measure(panels)) }
-    session.advance(F32(seconds), if @is_paused { 0 } else { F32(@speed.times) })
+    is_watching = session.card.watched() is not none
+    covers = if is_watching { measure(panels) } else { [] }
+    session.advance(F32(seconds), if @is_paused { 0 } else { F32(@speed.times) }, panels: covers)
     @readout = Readout.of(session, plates: if is_watching { measure(plates) } else { [] })
     if scene is none { scene = Scene.new(session.world.town) }
     graphics.resize_to_display(canvas)

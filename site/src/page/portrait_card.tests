@@ -104,7 +104,7 @@ fn Watch.passenger_at(self) -> Vec2 {
   (bakery, foundry) = (anchor_of(@tab, :bakery), anchor_of(@tab, :foundry))
   scale = (foundry.x - bakery.x) / (town.plot_of(:foundry).x - town.plot_of(:bakery).x)
   plot = bakery + vec2(0, 33 * scale + 12)
-  seat = @twin.watched else panic("nobody is watched")
+  seat = @twin.card.watched() else panic("nobody is watched")
   expect @tab.texts(css(".portrait h2")) == [Portrait.of(seat, world).name]
   plot + (@twin.figures[seat].at - town.plot_of(:bakery)) * scale
 }
@@ -212,7 +212,9 @@ test "no nameplate hides a followed passenger on their way to work, and each com
   press(watch.tab, ["0"])
   wait(2s)
   var fewest = 5
-  while watch.twin.world.crowd.roll.is_walking(watch.twin.watched else panic("nobody was met")) {
+  while watch.twin.world.crowd.roll.is_walking(
+    watch.twin.card.watched() else panic("nobody was met")
+  ) {
     expect watch.fault(375, 667) is none
     fewest = min(fewest, watch.tab.count(css(".nameplates li:not(.unseen)")))
     watch.walk(5)

@@ -7,6 +7,7 @@ import ../town/town { Workplace }
 import ../world { Morning, World }
 import ./acquaintance { Portrait }
 import ./clearing { Cover }
+import ./following
 import ./reach { Cursor, Tool }
 import ./reading { ChangeReport, LaneReport, Trace }
 import ./session { Session }
@@ -54,7 +55,7 @@ pub fn Readout.of(session: Session, plates: [Cover] = []) -> Readout {
   claim result.steering.sum() == result.walking
 
   (world, roll) = (session.world, session.world.crowd.roll)
-  reach = session.reach()
+  (reach, card) = (session.reach(), session.card)
   history = world.history[max(world.history.size - mornings_charted, 0)..]
   Readout {
     morning: world.morning,
@@ -72,10 +73,10 @@ pub fn Readout.of(session: Session, plates: [Cover] = []) -> Readout {
     cross: session.cross?.at,
     tool: session.tool,
     hint: reach.hint(session.tool, world.town),
-    portrait: session.watched.map(id => Portrait.of(id, world)),
-    lane: if session.reading is some(:lane(id)) { LaneReport.of(id, world) } else { none },
-    changes: if session.reading == :changes { ChangeReport.of(world) } else { none },
-    trace: session.traced.map(source => Trace.of(source, world)),
+    portrait: card.watched().map(id => Portrait.of(id, world)),
+    lane: if card.topic() is some(:lane(id)) { LaneReport.of(id, world) } else { none },
+    changes: if card.topic() == :changes { ChangeReport.of(world) } else { none },
+    trace: card.traced().map(source => Trace.of(source, world)),
     cursor: reach.cursor(),
   }
 }
@@ -105,6 +106,8 @@ fn nameplate_of(workplace: Workplace, session: Session, plates: [Cover]) -> Name
   away = vec2(0, if door.y > plot.y { -1 } else { 1 })
   at = session.camera.to_window(plot + away * layout.plot_radius) + away * 12
   is_shown = at == at.max(Vec2.zero()).min(session.camera.window)
-    and not (plates.get(Int(workplace)) is some(plate) and session.is_in_the_way(plate))
+    and not (session.card is :passenger(seat, some(_))
+      and plates.get(Int(workplace)) is some(plate)
+      and following.is_in_the_way(plate, session.figures[seat], session.camera))
   Nameplate { workplace, at, is_shown, arrived, staff }
 }

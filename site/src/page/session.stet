@@ -10,13 +10,12 @@ import ../scene/palette { Lens }
 import ../scene/scene { Shot }
 import ../timetable
 import ../world { World }
-import ./acquaintance
 import ./camera { Camera }
+import ./card { Card }
 import ./clearing { Cover }
 import ./cross { Cross }
 import ./grip { Grip }
 import ./reach { Reach, Target, Tool }
-import ./reading { Topic }
 
 // The page opens with the crowd already pouring up the pier.
 const opening_tick = 480
@@ -27,11 +26,6 @@ const empty_streets_haste: F32 = 4
 // A click counts if it's within this many pixels of a lane, and a drop this near to where it was
 // picked up is at the same point.
 const slack_pixels: F32 = 7
-
-// The camera takes this long to bring a passenger out from under the panels, and from then on keeps
-// the ring round them this many pixels clear.
-const glide_seconds: F32 = 0.3
-const clear_pixels: F32 = 32
 
 // Points are in the window's pixels. `look` is a turn of the wheel, and `steer` is an arrow key or
 // a zoom key. `look_away` closes whichever card is open.
@@ -58,8 +52,7 @@ pub type Input =
 // What moving the pointer does while it's down. After Escape it does nothing until it's let go.
 type Drag = free | carrying | backed_out
 
-// The camera follows the `watched` passenger until the viewer moves it away, and has `glide_left`
-// seconds to get them clear of the `panels`. `held` is what was under the pointer when it was
+// `held` is what was under the pointer when it was
 // pressed. The `cross` takes the pointer's place while it shows. `unspent` is the part of a tick
 // that has passed since the world's last step.
 pub type Session {
@@ -67,22 +60,14 @@ pub type Session {
   pub readonly figures: List<Figure>,
   pub readonly camera: Camera,
   pub readonly tool: Tool = :barrier,
-  pub readonly watched: Size? = none,
-  pub readonly reading: Topic? = none,
-  pub readonly traced: Source? = none,
+  pub readonly card: Card = :closed,
   pub readonly cross: Cross? = none,
-  is_following: Bool = false,
-  glide_left: F32 = 0,
-  panels: List<Cover> = [],
   pointer: Vec2? = none,
   held: Reach? = none,
   dragging: Drag = :free,
   unspent: F32 = 0,
   seconds: F32 = 0,
 }
-  // One card is open at a time, and a trace doesn't outlast its card.
-  claim @watched is none or @reading is none
-  claim @traced is none or @reading is not none
 
 pub fn Session.new(seed: Int, window: Vec2) -> Session {
   var world = World.new(seed)
@@ -97,57 +82,37 @@ pub fn Session.resize(edit self, window: Vec2) {
   if edit @cross is some(cross) { cross.keep_within(window) }
 }
 
-pub fn Session.set_panels(edit self, take panels: List<Cover>) { @panels = panels }
-
 pub fn Session.set_turnover(edit self, share: Percent) { @world.turnover = share }
 
 // ## Time
 
-// Lets some real time pass. At a speed of 1, so does the same amount in the town.
-pub fn Session.advance(edit self, seconds: F32, speed: F32) {
+// Lets some real time pass. At a speed of 1, so does the same amount in the town. The `panels` are
+// those that a followed passenger is kept clear of.
+pub fn Session.advance(edit self, seconds: F32, speed: F32, panels: [Cover] = []) {
   @seconds += seconds
   ticks = seconds * speed * @haste() * timetable.ticks_per_second
   @unspent += ticks
   while @unspent >= 1 {
     @world.step()
     @unspent -= 1
-    if @world.tick == 0 { @glide_left = glide_seconds }  // Everyone is back on the ferry.
+    if @world.tick == 0 { @card.follow_afresh() }  // Everyone is back on the ferry.
   }
 
   figures.follow(edit @figures, @world, Ferry.at_time(@clock()), ticks)
-  @move_camera(seconds)
+  @move_camera(seconds, panels)
 }
 
-fn Session.move_camera(edit self, seconds: F32) {
+fn Session.move_camera(edit self, seconds: F32, panels: [Cover]) {
   // The map doesn't slide from under something that's in hand.
-  if @held?.to_carry is not none or @cross?.carried is not none {
-    @glide_left = glide_seconds
-    return
+  if @held?.to_carry is not none or @cross?.carried is not none { return @card.follow_afresh() }
+
+  @camera.make_room(@card.topic() is not none, seconds)
+  match edit @card {
+    :passenger(seat, some(following)) =>
+      following.advance(seconds, @figures[seat].at, panels, edit @camera)
+    :passenger(_, none) => {}  // The map stays where the viewer left it, even past its edge.
+    :closed | :reading(_, _) => @camera.ease_back(seconds)
   }
-
-  share = min(seconds * 3, 1)
-  @camera.make_room(@reading is not none, seconds)
-  if @is_following or @watched is none { @camera.ease_back(share) }
-  if @is_following and @watched is some(id) {
-    at = @figures[id].at
-    glide: F32 = if seconds < @glide_left { seconds / @glide_left } else { 1 }
-    @camera.drift_toward(at, @panels, share)
-    @camera.uncover(at, @elbow_room(), @panels, glide)
-    @glide_left = max(@glide_left - seconds, 0)
-  }
-}
-
-// How many pixels to keep clear round a followed passenger.
-fn Session.elbow_room(self) -> F32 {
-  acquaintance.ring_radius / @camera.units_per_pixel() + clear_pixels
-}
-
-// Whether this is over the passenger whom the camera is following, or is about to be.
-pub fn Session.is_in_the_way(self, cover: Cover) -> Bool {
-  figure = @figures[@watched else return false]
-  @is_following
-    and figure.presence > 0
-    and cover.is_near(@camera.to_window(figure.at), @elbow_room())
 }
 
 fn Session.clock(self) -> F32 { F32(@world.tick) + @unspent }
@@ -208,17 +173,17 @@ pub fn Session.receive(edit self, input: Input) {
     :grab => @grab()
     :put_back => @put_back()
     :take_up(tool) => @take_up(tool)
-    :toggle_changes => @read(if @reading == :changes { none } else { :changes })
-    :trace(source) => @traced = if @reading is none or @traced == source { none } else { source }
-    :meet(who) => if @world.crowd.still_comes(who) { @watch(who.seat) }
-    :look_away => @read(none)
+    :toggle_changes => @card.toggle_changes()
+    :trace(source) => @card.toggle_trace(source)
+    :meet(who) => if @world.crowd.still_comes(who) { @card.watch(who.seat) }
+    :look_away => @card = :closed
     :ring_bell => @ring_bell()
   }
 }
 
 // A zoom keeps the watched passenger in the middle, and an arrow key leaves them.
 fn Session.look(edit self, motion: Motion) {
-  if motion.dx != 0.0 or motion.dy != 0.0 { @is_following = false }
+  if motion.dx != 0.0 or motion.dy != 0.0 { @card.stop_following() }
   @camera.obey(motion)
 }
 
@@ -229,7 +194,8 @@ fn Session.drag(edit self, motion: Motion) {
     if @dragging != :free { return }
   }
 
-  (@held, @dragging, @is_following) = (none, :free, false)
+  (@held, @dragging) = (none, :free)
+  @card.stop_following()
   @camera.obey(motion)
 }
 
@@ -257,22 +223,12 @@ fn Session.put_back(edit self) {
 
 fn Session.click(edit self, target: Target) {
   match target {
-    :person(id) => @watch(id)
-    :lane(id) if @tool == :reader => @read(:lane(id))
+    :person(id) => @card.watch(id)
+    :lane(id) if @tool == :reader => @card.read(:lane(id))
     :lane(id) if @tool == :barrier => @world.town.toggle_lane(id)
     :fixture(:sign(index)) if @tool == :barrier => @world.town.turn_sign(index)
     else => {}
   }
-}
-
-fn Session.watch(edit self, id: Size) {
-  @read(none)
-  (@watched, @is_following, @glide_left) = (id, true, glide_seconds)
-}
-
-fn Session.read(edit self, topic: Topic?) {
-  if topic != @reading { @traced = none }
-  (@watched, @reading) = (none, topic)
 }
 
 // The pointer lets go of whatever it held, since the cross takes its place.
@@ -288,7 +244,7 @@ fn Session.steer(edit self, motion: Motion) {
   // An arrow key's motion is the map's, which goes against the arrow.
   if vec2(F32(-motion.dx), F32(-motion.dy)).normalize() is some(direction) {
     cross.step_toward(direction, edit @camera)
-    @is_following = false
+    @card.stop_following()
   } else {
     cross.zoom(motion, edit @camera)
   }
@@ -333,9 +289,7 @@ pub fn Session.reach(self) -> Reach {
 
 fn Session.overlay(self) -> Overlay {
   var marks = Overlay {}
-  if @watched is some(id) { acquaintance.show(id, @world, @figures, edit marks) }
-  if @traced is some(source) { reading.show_trace(source, @world, edit marks) }
-  if @reading is some(topic) { topic.show(@world.town, edit marks) }
+  @card.show(@world, @figures, edit marks)
   if @carried() is some(carried) and @aim() is some(at) {
     grip.show(carried.drop_at(@camera.to_map(at), @slack()), @world, edit marks)
   } else {

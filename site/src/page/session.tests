@@ -3,6 +3,7 @@ import shading { direction }
 import ../scene/markers { Arrow }
 import ../town/geography
 import ../town/town { Workplace, close_bridges }
+import ./reading { Topic }
 import ./readout { Readout }
 
 // In a window of this size, the window's pixels are the map's units.
@@ -73,13 +74,13 @@ test "a passenger can be met, and the camera then keeps them in the middle" {
   var session = fresh()
   session.receive(:take_up(:spyglass))
   click(edit session, copy session.figures[1500].at)
-  expect session.watched == 1500 and not session.world.town.closed.has(true)
+  expect session.card.watched() == 1500 and not session.world.town.closed.has(true)
 
   session.receive(:look(Motion { x: 800.0, y: 500.0, scale: 6.0 }))
   for _ in 0..40 { session.advance(0.1, 1) }
   expect (session.camera.to_map(vec2(850, 530)) - session.figures[1500].at).length() < 30
   session.receive(:look_away)
-  expect session.watched is none
+  expect session.card.watched() is none
 }
 
 test "an arrow key moves the camera off a watched passenger, and it stays there" {
@@ -90,7 +91,7 @@ test "an arrow key moves the camera off a watched passenger, and it stays there"
   session.receive(:look(Motion { x: 850.0, y: 530.0, dx: -170.0 }))
   view = session.camera.view()
   for _ in 0..20 { session.advance(0.1, 0) }
-  expect session.camera.view() == view and session.watched == 1500
+  expect session.camera.view() == view and session.card.watched() == 1500
 }
 
 // A phone held sideways, with its panels down the left and along the bottom.
@@ -102,8 +103,7 @@ const sideways_panels: List<Cover> = [
 
 fn following(seat: Size, scale: F64) -> Session {
   var session = zoomed(1, vec2(667, 375), scale)
-  session.set_panels(sideways_panels)
-  session.watch(seat)
+  session.card.watch(seat)
   session
 }
 
@@ -119,7 +119,7 @@ test "at any speed and zoom, a followed passenger is clear on every frame, once 
       session.receive(:look(Motion { x: 600.0, y: 20.0, scale: 1.5 }))
     }
 
-    session.advance(0.1, speed)
+    session.advance(0.1, speed, panels: sideways_panels)
     frames = if session.world.morning == morning { frames + 1 } else { 0 }
     if frames <= 4 { continue }
     at = session.camera.to_window(session.figures[seat].at)
@@ -130,23 +130,23 @@ test "at any speed and zoom, a followed passenger is clear on every frame, once 
 
 test "a map that has slid past its edge stays when it's left, can be dragged back, and goes back by itself" {
   var session = following(1420, 0.01)
-  session.set_panels([Cover { low: vec2(8, 8), high: vec2(264, 367) }])
+  panels = [Cover { low: vec2(8, 8), high: vec2(264, 367) }]
   within_edges = session.camera.view()
-  for _ in 0..20 { session.advance(0.1, 0) }
+  for _ in 0..20 { session.advance(0.1, 0, panels: panels) }
   slid = session.camera.to_window(geography.berth)
   expect slid.x > 250
 
   // It can't be dragged any farther out, but trying to stops the following.
   carry(edit session, vec2(300, 50), vec2(340, 50))
   session.receive(:lift(false))
-  for _ in 0..20 { session.advance(0.1, 1) }
+  for _ in 0..20 { session.advance(0.1, 1, panels: panels) }
   expect (session.camera.to_window(geography.berth) - slid).length() < 0.1
 
   carry(edit session, vec2(280, 20), vec2(230, 20))
   session.receive(:lift(false))
   expect (session.camera.to_window(geography.berth) - slid + vec2(50, 0)).length() < 0.1
   session.receive(:look_away)
-  for _ in 0..20 { session.advance(0.1, 0) }
+  for _ in 0..20 { session.advance(0.1, 0, panels: panels) }
   expect session.camera.view() == within_edges
 }
 
@@ -166,10 +166,10 @@ test "with Read lanes in hand no click closes a lane, and signs and workplaces a
     reader.receive(input)
   }
 
-  expect reader.reading == :lane(6)
+  expect reader.card.topic() == :lane(6)
   for id, lane in town.streets.lanes {
     click(edit reader, lane.point_at(0.5))
-    expect reader.reading == :lane(id)
+    expect reader.card.topic() == :lane(id)
   }
 
   for tool in [Tool.reader, Tool.barrier] {
@@ -196,7 +196,7 @@ test "a trace lasts until it's chosen again, another is chosen, or its card is c
   tracing.receive(:take_up(:barrier))
   click(edit tracing, lanes[6].point_at(0.5))
   while tracing.world.morning == 1 { tracing.advance(0.1, 10) }
-  expect tracing.traced == one and tracing.overlay().dims_the_town
+  expect tracing.card.traced() == one and tracing.overlay().dims_the_town
 
   meeting = Input.meet(
     tracing.world.crowd.lineages.map(it => it.own).max_by(it => it.morning) else panic("nobody")
@@ -215,7 +215,8 @@ test "a trace lasts until it's chosen again, another is chosen, or its card is c
   for (inputs, traced) in endings {
     var session = copy tracing
     for input in inputs { session.receive(input) }
-    expect session.traced == traced and session.overlay().dims_the_town == (traced is not none)
+    expect session.card.traced() == traced
+      and session.overlay().dims_the_town == (traced is not none)
   }
 }
 
@@ -228,7 +229,7 @@ test "in a tall window the town slides up from under a lane's card, and in a wid
   before = session.camera.view()
   click(edit session, session.camera.to_window(lanes[95].point_at(0.5)))
   for _ in 0..3 { session.advance(0.1, 0) }
-  expect session.reading == :lane(95)
+  expect session.card.topic() == :lane(95)
   if window.x < window.y {
     expect lanes.all(lane => 110 < session.camera.to_window(lane.start).y < 400)
   } else {
@@ -245,12 +246,12 @@ test "a passenger whose seat has just changed hands isn't met in someone else's 
   who = copy session.world.crowd.lineages[0].own
   session.set_turnover(100)
   session.receive(:meet(who))
-  expect session.watched == 0
+  expect session.card.watched() == 0
 
   session.receive(:look_away)
   while session.world.morning == 1 { session.advance(0.1, 10) }
   session.receive(:meet(who))
-  expect session.watched is none
+  expect session.card.watched() is none
 }
 
 // ## The cross
@@ -388,9 +389,10 @@ test "the keys do what the pointer does at the same place" {
       by_pointer.receive(:lift(false))
     }
 
-    expect have_the_same_town(by_keys, by_pointer) and by_keys.watched == by_pointer.watched
-    expect by_keys.reading == by_pointer.reading
-    has_met = has_met or by_keys.watched is not none
+    expect have_the_same_town(by_keys, by_pointer)
+      and by_keys.card.watched() == by_pointer.card.watched()
+    expect by_keys.card.topic() == by_pointer.card.topic()
+    has_met = has_met or by_keys.card.watched() is not none
   }
 
   expect has_met and by_keys.world.town.closed.has(true)
@@ -441,7 +443,7 @@ test "moving the cross leaves a watched passenger" {
   arrow(edit session, 1.0, 0.0)
   view = session.camera.view()
   for _ in 0..20 { session.advance(0.1, 1) }
-  expect session.camera.view() == view and session.watched is not none
+  expect session.camera.view() == view and session.card.watched() is not none
 }
 
 // ## Putting something down where it was
@@ -639,7 +641,7 @@ test "on a phone held sideways, the middle of lane 44 can be read though a sign'
   var session = Session.new(1, vec2(844, 390))
   session.receive(:take_up(:reader))
   click(edit session, vec2(330, 222))
-  expect session.reading == :lane(44) and session.reach().to_carry?.fixture is some(:sign(_))
+  expect session.card.topic() == :lane(44) and session.reach().to_carry?.fixture is some(:sign(_))
 }
 
 test "a click to meet or read goes where the hint and the highlight say, whatever else stands there" {
@@ -671,8 +673,9 @@ test "a click to meet or read goes where the hint and the highlight say, whateve
 
     for input in inputs { session.receive(input) }
     expect session.world.town.changes.count == 0
-    expect session.watched == if wanted is some(:person(id)) { some(id) } else { none }
-    expect session.reading == if wanted is some(:lane(id)) { some(Topic.lane(id)) } else { none }
+    expect session.card.watched() == if wanted is some(:person(id)) { some(id) } else { none }
+    expect session.card.topic()
+      == if wanted is some(:lane(id)) { some(Topic.lane(id)) } else { none }
   }
 }
 
