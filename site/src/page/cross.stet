@@ -2,7 +2,6 @@
 import shading { Vec2, vec2 }
 import extra/gestures { Motion }
 import ./camera { Camera }
-import ./grip { Grip }
 
 // An arrow key moves it this many pixels, which is too few to step over a lane at any zoom.
 const step: F32 = 10
@@ -11,7 +10,7 @@ const step: F32 = 10
 const margin: F32 = 0.2
 
 // `at` is in the window's pixels.
-pub data Cross { at: Vec2, carried: Grip? = none }
+pub data Cross { at: Vec2 }
 
 // Takes a step over the map. Near an edge the map moves instead, for as long as it can.
 pub fn Cross.step_toward(edit self, direction: Vec2, edit camera: Camera) {
@@ -27,10 +26,10 @@ pub fn Cross.step_toward(edit self, direction: Vec2, edit camera: Camera) {
 }
 
 // Zooms about the cross. If the map's edges make it slip, whatever is carried goes with the map.
-pub fn Cross.zoom(edit self, motion: Motion, edit camera: Camera) {
+pub fn Cross.zoom(edit self, motion: Motion, is_carrying: Bool, edit camera: Camera) {
   place = camera.to_map(@at)
   camera.obey(Motion { ..motion, x: F64(@at.x), y: F64(@at.y) })
-  if @carried is none { return }
+  if not is_carrying { return }
   @at = camera.to_window(place)
   @keep_within(camera.window)
 }

@@ -70,7 +70,7 @@ pub fn Readout.of(session: Session, plates: [Cover] = []) -> Readout {
     nameplates: Workplace.all.map(workplace => nameplate_of(workplace, session, plates)),
     history,
     changed_mornings: history.map(past => past.number).filter(number => world.had_change(number)),
-    cross: session.cross?.at,
+    cross: session.hand.cross?.at,
     tool: session.tool,
     hint: reach.hint(session.tool, world.town),
     portrait: card.watched().map(id => Portrait.of(id, world)),

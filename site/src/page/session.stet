@@ -1,5 +1,5 @@
 // One visit to the world: its clock, the camera, and whatever the viewer is doing.
-import shading { Vec2, vec2 }
+import shading { Vec2 }
 import extra/gestures { Motion }
 import ../people/crowd { Percent }
 import ../people/sources { Passenger, Source }
@@ -13,19 +13,15 @@ import ../world { World }
 import ./camera { Camera }
 import ./card { Card }
 import ./clearing { Cover }
-import ./cross { Cross }
-import ./grip { Grip }
-import ./reach { Reach, Target, Tool }
+import ./grip
+import ./hand { Act, Hand }
+import ./reach { Reach, Tool }
 
 // The page opens with the crowd already pouring up the pier.
 const opening_tick = 480
 
 // Once the streets are empty, the rest of the day passes this many times faster.
 const empty_streets_haste: F32 = 4
-
-// A click counts if it's within this many pixels of a lane, and a drop this near to where it was
-// picked up is at the same point.
-const slack_pixels: F32 = 7
 
 // Points are in the window's pixels. `look` is a turn of the wheel, and `steer` is an arrow key or
 // a zoom key. `look_away` closes whichever card is open.
@@ -49,11 +45,7 @@ pub type Input =
   | look_away
   | ring_bell
 
-// What moving the pointer does while it's down. After Escape it does nothing until it's let go.
-type Drag = free | carrying | backed_out
-
-// `held` is what was under the pointer when it was
-// pressed. The `cross` takes the pointer's place while it shows. `unspent` is the part of a tick
+// `unspent` is the part of a tick
 // that has passed since the world's last step.
 pub type Session {
   pub readonly world: World,
@@ -61,10 +53,7 @@ pub type Session {
   pub readonly camera: Camera,
   pub readonly tool: Tool = :barrier,
   pub readonly card: Card = :closed,
-  pub readonly cross: Cross? = none,
-  pointer: Vec2? = none,
-  held: Reach? = none,
-  dragging: Drag = :free,
+  pub readonly hand: Hand = Hand.new(),
   unspent: F32 = 0,
   seconds: F32 = 0,
 }
@@ -79,7 +68,7 @@ pub fn Session.new(seed: Int, window: Vec2) -> Session {
 
 pub fn Session.resize(edit self, window: Vec2) {
   @camera.resize(window)
-  if edit @cross is some(cross) { cross.keep_within(window) }
+  @hand.resize(window)
 }
 
 pub fn Session.set_turnover(edit self, share: Percent) { @world.turnover = share }
@@ -104,7 +93,7 @@ pub fn Session.advance(edit self, seconds: F32, speed: F32, panels: [Cover] = []
 
 fn Session.move_camera(edit self, seconds: F32, panels: [Cover]) {
   // The map doesn't slide from under something that's in hand.
-  if @held?.to_carry is not none or @cross?.carried is not none { return @card.follow_afresh() }
+  if @hand.held()?.to_carry is not none { return @card.follow_afresh() }
 
   @camera.make_room(@card.topic() is not none, seconds)
   match edit @card {
@@ -130,21 +119,28 @@ fn Session.ring_bell(edit self) {
   for edit figure in @figures { figure.presence = 0 }
 }
 
-// ## The pointer and the cross
+// ## What the viewer does
 
 pub fn Session.receive(edit self, input: Input) {
   // With no cross, X and G do nothing.
-  claim if old @cross is none and input is :click_at_cross | :grab { identical(self, old self) }
+  claim if old @hand.cross is none and input is :click_at_cross | :grab {
+    identical(self, old self)
+  }
 
   // Only a click or a drop changes the town, so whatever is let go of in any other way is unmoved.
   claim input is :lift(_) | :click_at_cross | :grab | :ring_bell or identical(@world, old @world)
   claim if input == :ring_bell { identical(@world.town, old @world.town) }
-  claim if input == :grab and old @cross?.carried is none { identical(@world, old @world) }
-  claim if input is :put_back | :toggle_cross | :hide_cross | :point(_) { @cross?.carried is none }
+  claim if input == :grab and not old @hand.carries_by_cross() { identical(@world, old @world) }
+  claim if input is :put_back | :toggle_cross | :hide_cross | :point(_) {
+    not @hand.carries_by_cross()
+  }
 
   // After Escape the pointer holds nothing until it's pressed again, and letting go does nothing.
-  claim if input == :put_back or (old @held is none and input != :press) { @held is none }
-  claim if input is :lift(_) and old @held is none { identical(@world, old @world) }
+  claim if input == :put_back or (not old @hand.holds_by_pointer() and input != :press) {
+    not @hand.holds_by_pointer()
+  }
+
+  claim if input is :lift(_) and not old @hand.holds_by_pointer() { identical(@world, old @world) }
 
   // The bell ends the morning, and leaves the tool, the cross, what's carried and any card or
   // trace.
@@ -160,18 +156,27 @@ pub fn Session.receive(edit self, input: Input) {
   }
 
   match input {
-    :point(at) => (@pointer, @cross) = (at, none)
-    :leave => (@pointer, @held, @dragging) = (none, none, :free)
-    :press => @held = @reach()
-    :drag(motion) => @drag(motion)
-    :lift(is_click) => @lift(is_click)
-    :look(motion) => @look(motion)
-    :steer(motion) => @steer(motion)
-    :toggle_cross => @toggle_cross()
-    :hide_cross => @cross = none
-    :click_at_cross => @click_at_cross()
-    :grab => @grab()
-    :put_back => @put_back()
+    :point(at) => @hand.point(at)
+    :leave => @hand.leave()
+    :press => @hand.press(@reach())
+    :drag(motion) => if @hand.drag(motion) {
+      @card.stop_following()
+      @camera.obey(motion)
+    }
+    :lift(is_click) => @carry_out(@hand.lift(is_click, @camera))
+    :look(motion) => {
+      if slides(motion) { @card.stop_following() }
+      @camera.obey(motion)
+    }
+    :steer(motion) => {
+      if slides(motion) { @card.stop_following() }
+      @hand.steer(motion, edit @camera)
+    }
+    :toggle_cross => @hand.toggle_cross(@camera.window)
+    :hide_cross => @hand.hide_cross()
+    :click_at_cross => @carry_out(@hand.click_at_cross(@reach()))
+    :grab => @carry_out(@hand.grab(@reach(), @camera))
+    :put_back => @hand.put_back()
     :take_up(tool) => @take_up(tool)
     :toggle_changes => @card.toggle_changes()
     :trace(source) => @card.toggle_trace(source)
@@ -181,108 +186,31 @@ pub fn Session.receive(edit self, input: Input) {
   }
 }
 
-// A zoom keeps the watched passenger in the middle, and an arrow key leaves them.
-fn Session.look(edit self, motion: Motion) {
-  if motion.dx != 0.0 or motion.dy != 0.0 { @card.stop_following() }
-  @camera.obey(motion)
-}
-
-// One finger carries whatever it picked up. Any other drag or pinch moves the camera.
-fn Session.drag(edit self, motion: Motion) {
-  if motion.pointer_count == 1 {
-    if @held?.to_carry is not none { @dragging = :carrying }
-    if @dragging != :free { return }
-  }
-
-  (@held, @dragging) = (none, :free)
-  @card.stop_following()
-  @camera.obey(motion)
-}
-
-fn Session.lift(edit self, is_click: Bool) {
-  was_carrying = replace(edit @dragging, :free) == :carrying
-  held = @held.take() else return
-  if is_click {
-    @click(held.to_click else return)
-  } else if was_carrying and held.to_carry is some(grip) and @pointer is some(at) {
-    @world.town.put_down(grip.drop_at(@camera.to_map(at), @slack()))
-  }
-}
+// An arrow key leaves a followed passenger, but a zoom by the wheel or the keys stays with them.
+fn slides(motion: Motion) -> Bool { motion.dx != 0.0 or motion.dy != 0.0 }
 
 // In the middle of a click, it goes to whatever is there for the new tool.
 fn Session.take_up(edit self, tool: Tool) {
-  if replace(edit @tool, tool) != tool and @dragging == :free and @held.take() is not none {
-    @held = @reach()
+  if replace(edit @tool, tool) != tool and @hand.hold is :pressing(_) { @hand.press(@pointed_at()) }
+}
+
+fn Session.carry_out(edit self, act: Act?) {
+  match (act else return, @tool) {
+    (:put_down(drop), _) => @world.town.put_down(drop)
+    (:click(:person(seat)), _) => @card.watch(seat)
+    (:click(:lane(id)), :reader) => @card.read(:lane(id))
+    (:click(:lane(id)), :barrier) => @world.town.toggle_lane(id)
+    (:click(:fixture(:sign(index))), :barrier) => @world.town.turn_sign(index)
+    (:click(_), _) => {}
   }
-}
-
-fn Session.put_back(edit self) {
-  if @held.take() is not none { @dragging = :backed_out }
-  if edit @cross is some(cross) { cross.carried = none }
-}
-
-fn Session.click(edit self, target: Target) {
-  match target {
-    :person(id) => @card.watch(id)
-    :lane(id) if @tool == :reader => @card.read(:lane(id))
-    :lane(id) if @tool == :barrier => @world.town.toggle_lane(id)
-    :fixture(:sign(index)) if @tool == :barrier => @world.town.turn_sign(index)
-    else => {}
-  }
-}
-
-// The pointer lets go of whatever it held, since the cross takes its place.
-fn Session.toggle_cross(edit self) {
-  (@held, @dragging) = (none, :free)
-  @cross = if @cross is none { Cross { at: @camera.window / 2 } } else { none }
-}
-
-// While the cross shows, the arrow keys move it, and a zoom keeps the same place under it.
-fn Session.steer(edit self, motion: Motion) {
-  edit cross = @cross else return @look(motion)
-
-  // An arrow key's motion is the map's, which goes against the arrow.
-  if vec2(F32(-motion.dx), F32(-motion.dy)).normalize() is some(direction) {
-    cross.step_toward(direction, edit @camera)
-    @card.stop_following()
-  } else {
-    cross.zoom(motion, edit @camera)
-  }
-}
-
-// As with the pointer, there's no clicking in the middle of a drag.
-fn Session.click_at_cross(edit self) {
-  cross = @cross else return
-  if cross.carried is none and @reach().to_click is some(target) { @click(target) }
-}
-
-fn Session.grab(edit self) {
-  (grip, slack) = (@reach().to_carry, @slack())
-  edit cross = @cross else return
-  if cross.carried.take() is some(carried) {
-    @world.town.put_down(carried.drop_at(@camera.to_map(cross.at), slack))
-  } else {
-    cross.carried = grip
-  }
-}
-
-// The point of the window that the viewer is pointing at.
-fn Session.aim(self) -> Vec2? {
-  if @cross is some(cross) { cross.at } else { @pointer }
-}
-
-fn Session.slack(self) -> F32 { slack_pixels * @camera.units_per_pixel() }
-
-fn Session.carried(self) -> Grip? {
-  if @dragging == :carrying { @held?.to_carry } else { @cross?.carried }
 }
 
 // What the viewer is holding, or else what they're pointing at.
-pub fn Session.reach(self) -> Reach {
-  if @carried() is some(grip) { return Reach { to_carry: grip } }
-  if @held is some(held) { return held }
-  at = @camera.to_map(@aim() else return Reach {})
-  Reach.at(at, @slack(), @tool, @world.town, @figures)
+pub fn Session.reach(self) -> Reach { @hand.held() else @pointed_at() }
+
+fn Session.pointed_at(self) -> Reach {
+  at = @hand.aim(@camera) else return Reach {}
+  Reach.at(at, hand.slack(@camera), @tool, @world.town, @figures)
 }
 
 // ## Drawing
@@ -290,8 +218,8 @@ pub fn Session.reach(self) -> Reach {
 fn Session.overlay(self) -> Overlay {
   var marks = Overlay {}
   @card.show(@world, @figures, edit marks)
-  if @carried() is some(carried) and @aim() is some(at) {
-    grip.show(carried.drop_at(@camera.to_map(at), @slack()), @world, edit marks)
+  if @hand.drop(@camera) is some(drop) {
+    grip.show(drop, @world, edit marks)
   } else {
     @reach().show(@world.town, @figures, edit marks)
   }

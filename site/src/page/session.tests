@@ -1,8 +1,9 @@
 import random
-import shading { direction }
+import shading { direction, vec2 }
 import ../scene/markers { Arrow }
 import ../town/geography
-import ../town/town { Workplace, close_bridges }
+import ../town/town { Fixture, Workplace, close_bridges }
+import ./reach { Target }
 import ./reading { Topic }
 import ./readout { Readout }
 
@@ -264,7 +265,14 @@ fn zoom_by(edit session: Session, scale: F64) {
   session.receive(:steer(Motion { x: 0.0, y: 0.0, scale }))
 }
 
-fn cross_of(session: Session) -> Vec2 { session.cross?.at else panic("no cross") }
+fn cross_of(session: Session) -> Vec2 { session.hand.cross?.at else panic("no cross") }
+
+fn place_cross(edit session: Session, pixel: Vec2) { hand.set_cross(edit session.hand, pixel) }
+
+fn on_the_cross(session: Session) -> Fixture? {
+  :carrying(grip) = session.hand.hold else return none
+  if session.hand.cross is none { none } else { grip.fixture }
+}
 
 // Presses the arrow keys until the cross is within half a step of a point of the map.
 fn steer_to(edit session: Session, goal: Vec2) {
@@ -291,7 +299,7 @@ fn with_cross_at(goal: Vec2) -> Session {
 test "the cross starts in the middle, and the map only follows it near an edge" {
   var session = fresh()
   session.receive(:toggle_cross)
-  expect session.cross?.at == vec2(850, 530)
+  expect session.hand.cross?.at == vec2(850, 530)
   zoom_by(edit session, 2.0)
   view = session.camera.view()
   for _ in 0..50 { arrow(edit session, 1.0, 0.0) }
@@ -379,7 +387,7 @@ test "the keys do what the pointer does at the same place" {
       click(edit by_pointer, from)
     } else {
       by_keys.receive(:grab)
-      is_carrying = by_keys.cross?.carried is not none
+      is_carrying = on_the_cross(by_keys) is not none
       expect is_carrying == (by_pointer.reach().to_carry is not none)
       if not is_carrying { continue }
       steer_to(edit by_keys, vec2(F32(rng.below(1700)), F32(rng.below(1060))))
@@ -402,12 +410,12 @@ test "what the cross carries is put back by Escape, and by hiding the cross in a
   interruption = each(Input.put_back, Input.toggle_cross, Input.hide_cross, Input.point(vec2(9, 9)))
   var session = with_cross_at(fresh().world.town.plot_of(:bakery))
   session.receive(:grab)
-  expect session.cross?.carried?.fixture == :workplace(:bakery)
+  expect on_the_cross(session) == :workplace(:bakery)
   steer_to(edit session, vec2(100, 100))
   session.receive(interruption)
-  expect (session.cross is not none) == (interruption == :put_back)
+  expect (session.hand.cross is not none) == (interruption == :put_back)
 
-  if session.cross is none { session.receive(:toggle_cross) }
+  if session.hand.cross is none { session.receive(:toggle_cross) }
   steer_to(edit session, vec2(100, 100))
   session.receive(:grab)
   expect have_the_same_town(session, fresh()) and session.reach() == Reach {}
@@ -420,7 +428,7 @@ test "with no cross, its keys do nothing to what the pointer is on" {
     session.receive(input)
   }
 
-  expect have_the_same_town(session, fresh()) and session.cross is none
+  expect have_the_same_town(session, fresh()) and session.hand.cross is none
 }
 
 test "a sign that the cross is carrying can't be clicked, or dropped by the pointer" {
@@ -432,7 +440,7 @@ test "a sign that the cross is carrying can't be clicked, or dropped by the poin
   session.receive(:grab)
   steer_to(edit session, town.streets.lanes[6].point_at(0.5))
   for input in [Input.click_at_cross, :lift(false), :leave] { session.receive(input) }
-  expect have_the_same_town(session, fresh()) and session.cross?.carried?.fixture == :sign(3)
+  expect have_the_same_town(session, fresh()) and on_the_cross(session) == :sign(3)
 }
 
 test "moving the cross leaves a watched passenger" {
@@ -468,9 +476,9 @@ fn points_round(middle: Vec2, radius: F32) -> List<Vec2> {
 fn put_down(edit session: Session, from: Vec2, to: Vec2, by_keys: Bool) -> Vec2 {
   (start, end) = (session.camera.to_window(from), session.camera.to_window(to))
   if by_keys {
-    session.cross = Cross { at: start }
+    place_cross(edit session, start)
     session.receive(:grab)
-    if edit session.cross is some(cross) { cross.at = end }
+    place_cross(edit session, end)
   } else {
     carry(edit session, start, session.camera.to_window(vec2(9, 9)))
     session.receive(:point(end))
@@ -549,7 +557,7 @@ test "what the cross picks up and puts down stays, however it zooms in between" 
     zoom_by(edit session, before)
     steer_to(edit session, at)
     session.receive(:grab)
-    expect session.cross?.carried is not none
+    expect on_the_cross(session) is not none
     zoom_by(edit session, between)
     session.receive(:grab)
     expect session.world.town.changes.count == 0
@@ -576,7 +584,7 @@ test "following a passenger doesn't take the map from under what's in hand, and 
   at = session.camera.to_window(session.world.town.plot_of(:bakery))
   by_keys = each(false, true)
   if by_keys {
-    session.cross = Cross { at }
+    place_cross(edit session, at)
     session.receive(:grab)
   } else {
     carry(edit session, at, at)
@@ -664,7 +672,7 @@ test "a click to meet or read goes where the hint and the highlight say, whateve
     expect session.overlay().strokes.size == highlight.strokes.size + if can_carry { 1 } else { 0 }
 
     // It's the same by X, and if the tool is only taken up in the middle of the click.
-    if k % 3 == 0 { session.cross = Cross { at: pixel } }
+    if k % 3 == 0 { place_cross(edit session, pixel) }
     inputs: List<Input> = match k % 3 {
       0 => [:click_at_cross]
       1 => [:press, :lift(true)]
