@@ -1,4 +1,5 @@
-// One visit to the world: its clock, the camera, and whatever the viewer is doing.
+// One visit to the world. It hands each of the viewer's inputs to the hand, the card or the camera,
+// and carries out the clicks and drops that come of them.
 import shading { Vec2 }
 import extra/gestures { Motion }
 import ../people/crowd { Percent }
@@ -16,12 +17,10 @@ import ./clearing { Cover }
 import ./grip
 import ./hand { Act, Hand }
 import ./reach { Reach, Tool }
+import ./town_clock { TownClock }
 
 // The page opens with the crowd already pouring up the pier.
 const opening_tick = 480
-
-// Once the streets are empty, the rest of the day passes this many times faster.
-const empty_streets_haste: F32 = 4
 
 // Points are in the window's pixels. `look` is a turn of the wheel, and `steer` is an arrow key or
 // a zoom key. `look_away` closes whichever card is open.
@@ -45,8 +44,6 @@ pub type Input =
   | look_away
   | ring_bell
 
-// `unspent` is the part of a tick
-// that has passed since the world's last step.
 pub type Session {
   pub readonly world: World,
   pub readonly figures: List<Figure>,
@@ -54,8 +51,7 @@ pub type Session {
   pub readonly tool: Tool = :barrier,
   pub readonly card: Card = :closed,
   pub readonly hand: Hand = Hand.new(),
-  unspent: F32 = 0,
-  seconds: F32 = 0,
+  clock: TownClock = TownClock.new(),
 }
 
 pub fn Session.new(seed: Int, window: Vec2) -> Session {
@@ -75,19 +71,11 @@ pub fn Session.set_turnover(edit self, share: Percent) { @world.turnover = share
 
 // ## Time
 
-// Lets some real time pass. At a speed of 1, so does the same amount in the town. The `panels` are
-// those that a followed passenger is kept clear of.
+// Lets some real time pass. A followed passenger is kept clear of the `panels`.
 pub fn Session.advance(edit self, seconds: F32, speed: F32, panels: [Cover] = []) {
-  @seconds += seconds
-  ticks = seconds * speed * @haste() * timetable.ticks_per_second
-  @unspent += ticks
-  while @unspent >= 1 {
-    @world.step()
-    @unspent -= 1
-    if @world.tick == 0 { @card.follow_afresh() }  // Everyone is back on the ferry.
-  }
-
-  figures.follow(edit @figures, @world, Ferry.at_time(@clock()), ticks)
+  morning = @world.morning
+  @clock.advance(seconds, speed, edit @world, edit @figures)
+  if @world.morning != morning { @card.follow_afresh() }  // Everyone is back on the ferry.
   @move_camera(seconds, panels)
 }
 
@@ -102,13 +90,6 @@ fn Session.move_camera(edit self, seconds: F32, panels: [Cover]) {
     :passenger(_, none) => {}  // The map stays where the viewer left it, even past its edge.
     :closed | :reading(_, _) => @camera.ease_back(seconds)
   }
-}
-
-fn Session.clock(self) -> F32 { F32(@world.tick) + @unspent }
-
-fn Session.haste(self) -> F32 {
-  is_daytime = timetable.ferry_is_empty < @world.tick < timetable.last_bell
-  if is_daytime and @world.crowd.roll.walking == 0 { empty_streets_haste } else { 1 }
 }
 
 // Figures glide on as they fade, and would stay in the lanes during a pause, so they go at once.
@@ -228,5 +209,11 @@ fn Session.overlay(self) -> Overlay {
 }
 
 pub fn Session.shot(self, lens: Lens) -> Shot {
-  Shot { view: @camera.view(), clock: @clock(), seconds: @seconds, lens, overlay: @overlay() }
+  Shot {
+    view: @camera.view(),
+    clock: @clock.time_of_day(@world),
+    seconds: @clock.seconds,
+    lens,
+    overlay: @overlay(),
+  }
 }

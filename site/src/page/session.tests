@@ -718,7 +718,7 @@ test "the bell empties the lanes even in a pause, and those still aboard are on 
   for speed in [F32(0), 1, 10, 10] {
     session.advance(0.1, speed)
     shown = session.figures.filter(figure => figure.presence > 0)
-    boat = Ferry.at_time(session.clock())
+    boat = Ferry.at_time(session.shot(:workplace).clock)
     expect session.figures[..ashore].all(figure => figure.presence == 0)
     expect shown.size == 330 and shown.all(figure => (figure.at - boat.at).length() < 90)
   }
