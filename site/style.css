@@ -240,7 +240,7 @@ main > footer {
   main:has(.portrait) .hint { position: absolute; inset: auto 0 calc(100% + 0.5rem) 16.5rem; margin-inline: auto; }
 }
 @media (max-width: 48rem) and (orientation: portrait) {
-  aside .reading { max-height: 38vh; }
+  aside .reading { max-height: var(--tallest-card); }
 }
 @media (max-height: 24rem) {
   aside .panel.reading { gap: 0; padding-block: 0.4rem 0.1rem; }

@@ -8,6 +8,7 @@ import ./page/more { MoreSheet }
 import ./page/play
 import ./page/portrait_card { PortraitCard }
 import ./page/reading_cards { ChangeList, LaneCard }
+import ./page/room
 import ./page/toolbar { Toolbar }
 
 var listener = shortcuts.Listener()
@@ -29,7 +30,7 @@ view Page() {
       <p class="panel no-gpu" role="alert">"This page needs WebGPU."</p>
     } else if play.readout is some(now) {
       <Nameplates nameplates={now.nameplates}/>
-      <aside>
+      <aside style.--tallest-card="{room.tallest_card}vh">
         <Ledger now={now} on.more={@shows_more = true}/>
         if now.portrait is some(person) {
           <PortraitCard person={person}/>

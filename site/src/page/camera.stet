@@ -8,10 +8,6 @@ import ../town/geography
 const picture = geography.extent + vec2(0, 60)
 const closest = 12.0
 
-// In a tall window that's no wider than this, style.css lays a card across the lower part.
-const widest_stacked: F32 = 768
-const card_cover: F32 = 0.4
-
 // `window` is in the page's pixels. The map is framed as if the `covered` share of its height, at
 // the bottom, weren't there. It has slid `overshoot` pixels past its edges, to keep someone in
 // view.
@@ -30,14 +26,9 @@ pub fn Camera.new(window: Vec2) -> Camera {
 
 pub fn Camera.resize(edit self, window: Vec2) { @window = window }
 
-// Slides the town out from under a card that's being read, and back once that's closed.
-pub fn Camera.make_room(edit self, has_card: Bool, seconds: F32) {
-  is_stacked = has_card and @window.x <= min(@window.y, widest_stacked)
-  @covered = if is_stacked {
-    min(@covered + seconds * 2, card_cover)
-  } else {
-    max(@covered - seconds * 2, 0)
-  }
+// Slides the town toward being framed above this share of the window's height.
+pub fn Camera.make_room(edit self, share: F32, seconds: F32) {
+  @covered = share.clamp(@covered - seconds * 2, @covered + seconds * 2)
 }
 
 fn Camera.extents(self) -> (Extent, Extent) {

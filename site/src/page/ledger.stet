@@ -70,6 +70,7 @@ pub view Nameplates(nameplates: List<Nameplate>) {
   <ul class="nameplates" aria-label="Workplaces">
     for plate in nameplates {
       <li
+        data-workplace={plate.workplace.name}
         class.unseen={not plate.is_shown}
         style.--x="{F64(plate.at.x)}px"
         style.--y="{F64(plate.at.y)}px"

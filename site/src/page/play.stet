@@ -2,24 +2,18 @@
 import browser
 import gpu
 import graphics
-import page
 import shading { Vec2, vec2 }
 import ../people/crowd { Percent }
 import ../scene/palette { Lens }
 import ../scene/scene { Scene }
-import ../town/town { Workplace, town_count }
+import ../town/town { town_count }
 import ../world
-import ./clearing { Cover }
 import ./readout { Readout }
+import ./room
 import ./session { Input, Session }
 
 // A hidden tab gets no frames, so the time between two is limited to this.
 const longest_frame_ms = 100.0
-
-// What's over the map while a passenger's card is open. The footer counts as a whole, so that the
-// map doesn't shift as the hint in it changes.
-const panels: List<Text> = [".ledger", ".portrait", ".hint", "main > footer"]
-const plates: List<Text> = Workplace.all.map(place => ".nameplates li:nth-child({Int(place) + 1})")
 
 pub table Speed | times: Int {
   stroll        | 1
@@ -90,10 +84,13 @@ task play {
     session.resize(window_size())
     session.set_turnover(@turnover)
     for input in received { session.receive(input) }
-    is_watching = session.card.watched() is not none
-    covers = if is_watching { measure(panels) } else { [] }
-    session.advance(F32(seconds), if @is_paused { 0 } else { F32(@speed.times) }, panels: covers)
-    @readout = Readout.of(session, plates: if is_watching { measure(plates) } else { [] })
+    covers = room.measure(session.card)
+    session.advance(
+      F32(seconds),
+      if @is_paused { 0 } else { F32(@speed.times) },
+      panels: covers.panels,
+    )
+    @readout = Readout.of(session, covers: covers)
     if scene is none { scene = Scene.new(session.world.town) }
     graphics.resize_to_display(canvas)
     if edit scene is some(ready) {
@@ -105,12 +102,4 @@ task play {
 fn window_size() -> Vec2 {
   (width, height) = Window.size()
   vec2(F32(max(width, 1)), F32(max(height, 1)))
-}
-
-// Where these are, as the last frame left them.
-fn measure(selectors: [Text]) -> List<Cover> {
-  selectors.filter_map(selector => page.rect(selector)).map(box => {
-    low = vec2(F32(box.x), F32(box.y))
-    Cover { low, high: low + vec2(F32(box.width), F32(box.height)) }
-  })
 }

@@ -92,7 +92,7 @@ fn Watch.walk(edit self, frames: Int, rushes: Bool = false) {
 
 // The point of the window that a nameplate is anchored to.
 fn anchor_of(tab: BrowserTab, workplace: Workplace) -> Vec2 {
-  style = tab.attribute(css(".nameplates li:nth-child({Int(workplace) + 1})"), "style") else ""
+  style = tab.attribute(css("[data-workplace={workplace.name}]"), "style") else ""
   [x, y] = ["--x: ", "--y: "].filter_map(name => (try style.cut_text(name).1).cut('p').0.to_float())
     else panic("no anchor in {style}")
   vec2(F32(x), F32(y))

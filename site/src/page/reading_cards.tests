@@ -279,7 +279,7 @@ test "on a phone, a finger reads a lane, traces its first source, meets them and
   tap(tab, "Read lanes")
   tap_lane(tab, to_read, camera)
   tap(tab, css(".entry span", text: "Edda Costa on morning 2"))
-  camera.make_room(true, 1)
+  camera.make_room(if width < height { 0.4 } else { 0 }, 1)
   expect is_lit_at(tab, camera.to_window(middle_of_lane(to_read)))
 
   // The table is reached by scrolling the card.

@@ -6,10 +6,10 @@ import ../town/layout
 import ../town/town { Workplace }
 import ../world { Morning, World }
 import ./acquaintance { Portrait }
-import ./clearing { Cover }
 import ./following
 import ./reach { Cursor, Tool }
 import ./reading { ChangeReport, LaneReport, Trace }
+import ./room { Covers }
 import ./session { Session }
 
 pub const mornings_charted = 20
@@ -43,9 +43,7 @@ pub data Readout {
   trace: Trace?,
 }
 
-// `plates` are where the nameplates were last drawn. The camera can't dodge one, so any that's in
-// the way of a followed passenger is hidden.
-pub fn Readout.of(session: Session, plates: [Cover] = []) -> Readout {
+pub fn Readout.of(session: Session, covers: Covers = Covers {}) -> Readout {
   // The panel is given true counts of heads, and they add up.
   spec statuses = session.world.crowd.roll.statuses
   claim result.walking == statuses.count(status => status == :walking)
@@ -67,7 +65,7 @@ pub fn Readout.of(session: Session, plates: [Cover] = []) -> Readout {
     arrived: roll.arrived,
     gone_home: roll.gone_home,
     steering: count_steering(world),
-    nameplates: Workplace.all.map(workplace => nameplate_of(workplace, session, plates)),
+    nameplates: Workplace.all.map(workplace => nameplate_of(workplace, session, covers)),
     history,
     changed_mornings: history.map(past => past.number).filter(number => world.had_change(number)),
     cross: session.hand.cross?.at,
@@ -99,15 +97,15 @@ fn count_steering(world: World) -> List<Int> {
   counts
 }
 
-fn nameplate_of(workplace: Workplace, session: Session, plates: [Cover]) -> Nameplate {
+fn nameplate_of(workplace: Workplace, session: Session, covers: Covers) -> Nameplate {
   (arrived, staff) = session.world.crowd.attendance(workplace)
   town = session.world.town
   (plot, door) = (town.plot_of(workplace), town.streets.junctions[town.door_of(workplace)].at)
   away = vec2(0, if door.y > plot.y { -1 } else { 1 })
   at = session.camera.to_window(plot + away * layout.plot_radius) + away * 12
-  is_shown = at == at.max(Vec2.zero()).min(session.camera.window)
-    and not (session.card is :passenger(seat, some(_))
-      and plates.get(Int(workplace)) is some(plate)
-      and following.is_in_the_way(plate, session.figures[seat], session.camera))
-  Nameplate { workplace, at, is_shown, arrived, staff }
+  is_inside = at == at.max(Vec2.zero()).min(session.camera.window)
+  is_in_the_way = session.card is :passenger(seat, some(_))
+    and covers.nameplates.get(workplace) is some(plate)
+    and following.is_in_the_way(plate, session.figures[seat], session.camera)
+  Nameplate { workplace, at, is_shown: is_inside and not is_in_the_way, arrived, staff }
 }

@@ -17,6 +17,7 @@ import ./clearing { Cover }
 import ./grip
 import ./hand { Act, Hand }
 import ./reach { Reach, Tool }
+import ./room
 import ./town_clock { TownClock }
 
 // The page opens with the crowd already pouring up the pier.
@@ -83,7 +84,7 @@ fn Session.move_camera(edit self, seconds: F32, panels: [Cover]) {
   // The map doesn't slide from under something that's in hand.
   if @hand.held()?.to_carry is not none { return @card.follow_afresh() }
 
-  @camera.make_room(@card.topic() is not none, seconds)
+  @camera.make_room(room.covered_share(@card, @camera.window), seconds)
   match edit @card {
     :passenger(seat, some(following)) =>
       following.advance(seconds, @figures[seat].at, panels, edit @camera)
