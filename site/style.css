@@ -86,7 +86,6 @@ aside strong { color: var(--foreground); }
 .ledger { position: relative; }
 .open-more { display: none; position: absolute; top: 0.45rem; right: 0.3rem; }
 .open-more span { display: none; }
-aside:has(.portrait, .reading) .open-more { display: inline-flex; }
 
 /* The town isn't dimmed behind the sheet, so that a change of colors can be seen. */
 .more {
@@ -172,82 +171,100 @@ main > footer {
 .help .shortcuts { display: grid; grid-template-columns: repeat(auto-fit, minmax(min(16rem, 100%), 1fr)); column-gap: 2rem; }
 .help h2 { font-family: var(--font-heading); outline: none; }
 
-@media (max-width: 48rem) {
-  main { position: fixed; inset: 0.5rem; display: flex; flex-direction: column; gap: 0.5rem; }
-  aside { position: relative; inset: auto; flex: 1; width: auto; min-height: 0; }
-  main > footer { position: relative; inset: auto; flex-direction: column; text-align: center; }
-  .hint { flex: initial; margin: 0; }
-  main:not(:has(.portrait, .reading)) { --clear-top: 9.5rem; }
-  aside .history, aside .steering, aside .lens { display: none; }
-  .open-more, .open-more span { display: inline-flex; }
-}
+/* ## Small windows
+   Their rules are all here, in three parts. Where two set the same thing, the later one wins. */
 
-/* A finger's larger buttons need this, beside the panels as well as on a narrow screen. */
-@media (max-width: 54rem) {
-  .toolbar { gap: 0.1rem; padding: 0.2rem; }
-  .toolbar button.small { padding-inline: 0.35rem; font-size: 0.8rem; }
-}
+/* ### The toolbar */
 
-/* Where the toolbar has one row and little room, each tool's name takes two lines. */
-@media (30rem < width <= 64rem) {
-  .toolbar .tools button { width: min-content; font-size: 0.76rem; line-height: 1; white-space: normal; }
-}
-
-@media (max-width: 66rem) {
+@media (width <= 66rem) {
   .open-changes { min-width: 2.25rem; }
   .open-changes span { display: none; }
 }
 
+/* A finger's larger buttons need this, beside the panels as well as on a narrow screen. */
+@media (width <= 54rem) {
+  .toolbar { gap: 0.1rem; padding: 0.2rem; }
+  .toolbar button.small { padding-inline: 0.35rem; font-size: 0.8rem; }
+}
+
+/* Where the toolbar has one row and little room, each tool's name takes two lines, in a
+   smaller type than the rule above gives it. */
+@media (30rem < width <= 64rem) {
+  .toolbar .tools button { width: min-content; font-size: 0.76rem; line-height: 1; white-space: normal; }
+}
+
 /* On a phone the tools have one full row, and the clock and the rest have another. */
-@media (max-width: 30rem) {
+@media (width <= 30rem) {
   .toolbar { display: grid; grid-template-columns: auto auto 1fr auto auto auto; align-self: stretch; gap: 0.25rem; }
   .toolbar > :first-child { grid-column: 1 / -1; }
   .toolbar .segmented { width: 100%; }
   .toolbar .segmented button { flex: 1; }
-}
-@media (max-width: 22rem) {
-  .toolbar .icon { width: 2.25rem; min-width: 0; }
+
+  @media (width <= 22rem) {
+    .toolbar .icon { width: 2.25rem; min-width: 0; }
+  }
 }
 
-/* In a low window, the panels would otherwise cover the ferry. */
-@media (max-height: 46rem) {
+/* ### The panels */
+
+/* In a low window they would otherwise cover the ferry. */
+@media (height <= 46rem) {
   aside .steering { display: none; }
   .open-more { display: inline-flex; }
-}
-@media (max-height: 36rem) {
-  aside .history svg { display: none; }
+
+  @media (height <= 36rem) {
+    main { --clear-left: 16.9rem; }
+    aside .history svg { display: none; }
+  }
 }
 
-@media (max-height: 36rem) and (width > 48rem) {
-  main { --clear-left: 16.9rem; }
-}
-
-/* In a small window a card leaves room for the map: beside it if the window is wide, and above it
-   if it's tall. page/camera.stet moves the town, or the passenger, into that room. */
-@media (max-width: 48rem), (max-height: 36rem) {
-  aside:has(.portrait, .reading) :is(h1, .share-bar, .lens) { display: none; }
-  aside:has(.portrait, .reading) .ledger { gap: 0.3rem; padding-block: 0.5rem; }
-  aside:has(.portrait, .reading) .ledger hgroup p { margin-right: 1.8rem; overflow: hidden; text-overflow: ellipsis; white-space: nowrap; }
-  aside:has(.portrait, .reading) .ledger hgroup { min-width: 0; }
-  aside:has(.portrait, .reading) .open-more { top: 0; }
-  aside:has(.portrait, .reading) .open-more span, main:has(.portrait, .reading):not(:has(.cross)) .hint { display: none; }
-  aside .panel.portrait { gap: 0.25rem; padding-block: 0.5rem; line-height: 1.25; }
-  .portrait button { top: 0; right: 0.3rem; }
-  .doing { min-height: 2.5em; }
-}
-@media (max-width: 48rem) and (orientation: landscape) {
-  aside:has(.portrait, .reading) { width: 16rem; }
-  main:has(.portrait) .hint { position: absolute; inset: auto 0 calc(100% + 0.5rem) 16.5rem; margin-inline: auto; }
-}
-@media (max-width: 48rem) and (orientation: portrait) {
+/* In a narrow one they're stacked, each across the window. page/room.stet has this width too. */
+@media (width <= 48rem) {
+  main { --clear-left: 0px; --clear-top: 9.5rem; position: fixed; inset: 0.5rem; display: flex; flex-direction: column; gap: 0.5rem; }
+  aside { position: relative; inset: auto; flex: 1; width: auto; min-height: 0; }
+  aside .history, aside .steering, aside .lens { display: none; }
   aside .reading { max-height: var(--tallest-card); }
+  .open-more, .open-more span { display: inline-flex; }
+  main > footer { position: relative; inset: auto; flex-direction: column; text-align: center; }
+  .hint { flex: initial; margin: 0; }
 }
-@media (max-height: 24rem) {
-  aside .panel.reading { gap: 0; padding-block: 0.4rem 0.1rem; }
-  aside:has(.portrait, .reading) .ledger { gap: 0; padding-block: 0.3rem; }
-  aside:has(.portrait, .reading) .roll dd { font-size: 0.9rem; }
-}
-@media (max-width: 30rem) and (max-height: 24rem) {
-  aside:has(.portrait) .roll { display: none; }
-  aside:has(.portrait) .ledger { padding-block: 0.65rem; }
+
+/* ### While a card is open
+   In a small window it leaves room for the map: beside it if the window is wide, and above it if it's
+   tall. page/room.stet tells the camera where that room is. */
+
+main:has(.portrait, .reading) {
+  --clear-top: 0px;
+  & .open-more { display: inline-flex; }
+
+  /* It takes the room of the title and the hint. */
+  @media (width <= 48rem) or (height <= 36rem) {
+    & aside :is(h1, .share-bar, .lens), & .open-more span, &:not(:has(.cross)) .hint { display: none; }
+    & .ledger { gap: 0.3rem; padding-block: 0.5rem; }
+    & .ledger hgroup { min-width: 0; }
+    & .ledger hgroup p { margin-right: 1.8rem; overflow: hidden; text-overflow: ellipsis; white-space: nowrap; }
+    & .open-more { top: 0; }
+    & .portrait { gap: 0.25rem; padding-block: 0.5rem; line-height: 1.25; }
+    & .portrait button { top: 0; right: 0.3rem; }
+    & .doing { min-height: 2.5em; }
+  }
+
+  /* On a phone that's held sideways, the panels go back to the left. */
+  @media (width <= 48rem) and (orientation: landscape) {
+    & aside { width: 16rem; }
+    & .reading { max-height: none; }
+    &:has(.portrait) .hint { position: absolute; inset: auto 0 calc(100% + 0.5rem) 16.5rem; margin-inline: auto; }
+  }
+
+  /* In the lowest windows the counts shrink, and in the narrowest of those a passenger's card hides them. */
+  @media (height <= 24rem) {
+    & .reading { gap: 0; padding-block: 0.4rem 0.1rem; }
+    & .ledger { gap: 0; padding-block: 0.3rem; }
+    & .roll dd { font-size: 0.9rem; }
+
+    @media (width <= 30rem) {
+      &:has(.portrait) .roll { display: none; }
+      &:has(.portrait) .ledger { padding-block: 0.65rem; }
+    }
+  }
 }
