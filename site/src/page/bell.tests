@@ -3,7 +3,7 @@ import shading { vec2 }
 import test_tabs { BrowserTab, becomes_true, css, wait }
 import ../looking {
   choose, click_on_map, counts, entries, heading, numbers, open_town, phase, press, rush_to,
-  steer_to, tap, tap_lane, traced,
+  steer_to, summary, tap, tap_lane, traced,
 }
 import ../scene/markers { Arrow }
 import ../town/town { Town }
@@ -63,9 +63,8 @@ test "the chart says who never landed, and those gone home don't hide its regula
   tab.press("3")
   expect becomes_true(1m, () => phase(tab) == "Morning 3 · The ferry is coming in")
   press(tab, ["b", "p"])
-  expect tab.texts(css(".summary")) == [
-    "Morning 3 ended with {aboard} regulars and 3,000 gone home, 3,000 of them without landing. Detours were 0% of the walking.",
-  ]
+  expect summary(tab)
+    == "Morning 3 ended with {aboard} regulars and 3,000 gone home, 3,000 of them without landing. Detours were 0% of the walking."
 
   regulars = tab.bounding_boxes(css(".history rect.regulars"))
   gone_home = tab.bounding_boxes(css(".history rect.gone-home"))

@@ -17,9 +17,8 @@ test "each morning is charted and summed up, and a ferry of new faces has nobody
   tab.click("10×")
   wait(8s)
   expect tab.count(css(".history rect.regulars")) == 1
-  expect tab.texts(css(".summary")) == [
-    "Morning 1 ended with {first.regulars} regulars and {first.gone_home} gone home. Detours were {first.detour_percent}% of the walking.",
-  ]
+  expect summary(tab)
+    == "Morning 1 ended with {first.regulars} regulars and {first.gone_home} gone home. Detours were {first.detour_percent}% of the walking."
   expect tab.has_text(css(".ledger hgroup"), "Morning 2")
   steering = tab.texts(css(".steering dd"))
   expect steering[0] == "0" and steering[1] != "0"

@@ -2,8 +2,8 @@ import shading { Vec2, vec2 }
 import test_tabs { BrowserTab, becomes_true, css, wait }
 import ../looking {
   brightness, choose, click, click_on_map, color_on_map, colors_along, counts, drag, draw, entries,
-  fits, heading, is_gold, is_rose, is_white, middle_of_lane, open_town, point_on_map, press,
-  press_at, rush_to, steer_to, summary, tap, tap_lane, to_window, traced,
+  fits, heading, hint, is_gold, is_rose, is_white, middle_of_lane, open_town, phase, point_on_map,
+  press, press_at, rush_to, steer_to, summary, tap, tap_lane, to_window, traced,
 }
 import ../town/geography
 import ../town/town { Town }
@@ -59,7 +59,7 @@ test "the pier can be read, and the first morning's card keeps up with it" {
   set_time_limit(12m)
   tab = open_town()
   read_lane(tab, geography.berth + vec2(60, 0))
-  expect tab.texts(css(".hint")) == ["Click to read this pier."]
+  expect hint(tab) == "Click to read this pier."
   before = heading(tab)
   expect before[0] == "The pier" and before[1].ends_with("on morning 1 so far")
   expect tab.is_visible("No crossing was rose.")
@@ -109,7 +109,7 @@ test "a trace lights its lanes alike by night and by day, dims other wear, and k
 
   tab.set_gpu_drawing(false)
   tab.press("3")
-  expect becomes_true(1m, () => tab.has_text(css(".ledger hgroup"), "Morning 2 · Finding"))
+  expect becomes_true(1m, () => phase(tab) == "Morning 2 · Finding the way")
   wait(2s)
   tab.press("p")
   draw(tab)
