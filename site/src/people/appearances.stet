@@ -99,7 +99,7 @@ pub fn goes_by_appearances(
     meet_by_appearances(id, edit one_copy, edit other_copy, town)
   }
 
-  prove if were_alike { are_alike_to(id, one_copy, other_copy) }
+  prove if were_alike { are_alike_to(id, one_copy, other_copy) }  // They've walked the whole tick.
 
   // The claim has to be about the real tick. That makes the same calls, and then only records them,
   // so each crowd ends as its copy did.
